@@ -1,0 +1,26 @@
+# Notes
+
+## Open questions about the spec
+SPEC.md is a brief, so these were decided without the admissions office. Each can change who gets a
+place.
+
+- **What is a course score?** Here it's the UTME score times the course's UTME weight, plus the
+  points of each subject that fills a requirement (A1 is 9, down to F9, which is 1) times that
+  requirement's weight. Subjects are put where they give the highest score. The spec doesn't mention
+  the UTME, but on grades alone thousands of applicants would tie. A course can give it no weight.
+- **Who wins a tie?** The applicant who comes first in the applicants file. The office can sort that
+  file by date of application or by lot. A course never takes an extra applicant because of a tie.
+- **Are there quotas?** None are applied, for catchment areas or anything else. A course ranks by
+  score alone, and not by how high the applicant put it.
+- **Can two sittings be combined?** The file has one grade for each subject, so the office decides
+  that before the program runs.
+
+## Rules that must always hold
+1. I qualify for a course, and get my score for it, exactly as a plain check of my grades says.
+2. None of my subjects fills two requirements of one course.
+3. No course offers more places than it has.
+4. I'm never refused a course that I qualify for and prefer, while it admits someone it ranks lower
+   or leaves a place empty.
+5. I get at most one offer, and only for a course that I chose and qualify for.
+6. If I get no offer, I'm shown every course that I qualify for and that still has a place, and no
+   other.
