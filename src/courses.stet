@@ -1,0 +1,70 @@
+// What a course asks for, and what an applicant has.
+
+// A subject's position in the list of all subjects.
+pub type Subject = Size
+
+// A grade is held as the points that it's worth, from 9 for A1 down to 1 for F9.
+pub type Grade = u8 where 1 <= it <= 9
+
+// A grade, or `not_taken`, which is below every minimum.
+pub type Points = u8 where it <= 9
+
+pub const not_taken: Points = 0
+pub const best_grade: Grade = 9
+pub const max_utme = 400
+
+pub type Utme = Int where 0 <= it <= max_utme
+pub type Score = Int where 0 <= it <= 0x7fff_ffff
+
+// One way to meet a requirement. If `subject` is none, any subject will do.
+pub data Alternative { subject: Subject?, minimum: Grade }
+
+// Needs `count` different subjects, each of which meets one of the alternatives.
+pub data Requirement { alternatives: List<Alternative>, count: Size = 1, weight: Score = 1 }
+
+pub data Course {
+  code: Text = "",
+  name: Text = "",
+  places: Size = 0,
+  minimum_utme: Utme = 0,
+  utme_weight: Score = 0,
+  requirements: List<Requirement>,
+}
+
+pub data Applicant {
+  id: Text = "",
+  name: Text = "",
+  utme: Utme = 0,
+  grades: List<Points>,      // One for each subject.
+  choices: List<Size> = [],  // Positions in the list of courses, with the favorite first.
+}
+
+// Returns the lowest grade that's accepted in this subject, or none if the subject doesn't count.
+pub fn Requirement.minimum_in(self, subject: Subject) -> Grade? {
+  var lowest: Grade? = none
+  for alternative in @alternatives {
+    if alternative.subject is some(named) and named != subject { continue }
+    lowest = min(alternative.minimum, lowest else best_grade)
+  }
+
+  lowest
+}
+
+// Returns what this grade adds to a score here, or none if it doesn't meet the requirement.
+pub fn Requirement.gain(self, subject: Subject, grade: Points) -> Int? {
+  if grade >= try @minimum_in(subject) { Int(grade) * @weight } else { none }
+}
+
+test "the most lenient alternative sets the minimum" {
+  requirement = Requirement {
+    alternatives: [
+      Alternative { subject: 1, minimum: 3 },
+      Alternative { subject: none, minimum: 6 },
+    ],
+    weight: 2,
+  }
+
+  expect requirement.gain(1, 3) == 6 and requirement.gain(0, 6) == 12
+  expect requirement.gain(1, 2) is none and requirement.gain(0, 5) is none
+  expect requirement.gain(1, not_taken) is none
+}
