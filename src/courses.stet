@@ -39,6 +39,23 @@ pub data Applicant {
   choices: List<Size> = [],  // Positions in the list of courses, with the favorite first.
 }
 
+const grade_names: List<Text> = ["F9", "E8", "D7", "C6", "C5", "C4", "B3", "B2", "A1"]
+
+pub fn grade_name(grade: Grade) -> Str { grade_names[grade - 1] }
+
+// Reads a WAEC or NECO grade, such as B3 or b3.
+pub fn parse_grade(text: Str) -> Grade? {
+  [letter, digit] = text.bytes else return none
+  if digit is not '1'..='9' { return none }
+  grade = 10 - (digit - '0')
+  if grade_name(grade)[0] == letter.upper_ascii() { grade } else { none }
+}
+
+// The most that grades can add to a score.
+pub fn Course.top_points(self) -> i128 {
+  @requirements.sum(requirement => i128(requirement.count) * requirement.weight * best_grade)
+}
+
 // Returns the lowest grade that's accepted in this subject, or none if the subject doesn't count.
 pub fn Requirement.minimum_in(self, subject: Subject) -> Grade? {
   var lowest: Grade? = none
@@ -53,6 +70,16 @@ pub fn Requirement.minimum_in(self, subject: Subject) -> Grade? {
 // Returns what this grade adds to a score here, or none if it doesn't meet the requirement.
 pub fn Requirement.gain(self, subject: Subject, grade: Points) -> Int? {
   if grade >= try @minimum_in(subject) { Int(grade) * @weight } else { none }
+}
+
+test parse_grade {
+  "A1"  => 9
+  "c6"  => 4
+  "F9"  => 1
+  "C7"  => none
+  "A0"  => none
+  "A"   => none
+  "A11" => none
 }
 
 test "the most lenient alternative sets the minimum" {

@@ -1,0 +1,124 @@
+// Reads the office's courses. README.md describes the format.
+import ./courses { Alternative, Course, Grade, Requirement, Score, Subject, max_utme, parse_grade }
+import ./sheet { BadCell, Mistake }
+
+// The largest score, which is also the most that any other number in the file can be.
+const max_number = 0x7fff_ffff
+
+pub data Catalog {
+  courses: List<Course> = [],
+  by_code: Map<Text, Size> = Map(),
+  subjects: List<Text> = [],  // The subjects that the requirements name.
+}
+
+type Columns {
+  code: Size,
+  name: Size,
+  places: Size,
+  minimum_utme: Size,
+  utme_weight: Size,
+  requirements: Size,
+}
+
+pub fn parse(text: Str) -> Catalog fails Mistake {
+  var reader = sheet.open(text), catalog = Catalog {}
+  columns = Columns {
+    code: sheet.column(reader.names, "code"),
+    name: sheet.column(reader.names, "name"),
+    places: sheet.column(reader.names, "places"),
+    minimum_utme: sheet.column(reader.names, "minimum_utme"),
+    utme_weight: sheet.column(reader.names, "utme_weight"),
+    requirements: sheet.column(reader.names, "requirements"),
+  }
+
+  while sheet.next_row(edit reader) {
+    catalog.add(reader.row, columns) catch e {
+      fail Mistake { line: reader.line, message: e.message }
+    }
+  }
+
+  catalog
+}
+
+fn Catalog.add(edit self, row: [Text], columns: Columns) {
+  code = row[columns.code].trim()
+  if code.words().count() != 1 {
+    fail BadCell { message: "a course's code has to be one word, not \"{code}\"" }
+  }
+
+  if @by_code.has(code) { fail BadCell { message: "two courses have the code {code}" } }
+
+  var requirements = List<Requirement>()
+  for text in row[columns.requirements].split(';') {
+    if not text.is_blank() { requirements.push(@parse_requirement(text.trim())) }
+  }
+
+  course = Course {
+    code,
+    name: row[columns.name].trim(),
+    places: sheet.whole_number("places", row[columns.places], max_number),
+    minimum_utme: sheet.whole_number("minimum_utme", row[columns.minimum_utme], max_utme),
+    utme_weight: sheet.whole_number("utme_weight", row[columns.utme_weight], max_number),
+    requirements,
+  }
+
+  if course.top_points() + course.utme_weight * max_utme > max_number {
+    fail BadCell { message: "these weights could give a score above {max_number.with_commas()}" }
+  }
+
+  @by_code[code] = @courses.size
+  @courses.push(course)
+}
+
+// Reads a requirement such as "2 of Physics/Chemistry C6/Geography B3 x2".
+fn Catalog.parse_requirement(edit self, text: Str) -> Requirement {
+  var rest = text, count: Size = 1, weight: Score = 1
+  if rest.cut_text(" of ") is (before, some(after)) and is_digits(before.trim()) {
+    count = sheet.whole_number("a number of subjects", before, max_number)
+    if count == 0 { fail BadCell { message: "\"{text}\" asks for no subjects" } }
+    rest = after
+  }
+
+  if rest.cut_last(' ') is (before, some(last)) and last.strip_prefix("x") is some(number) {
+    weight = sheet.whole_number("a weight", number, max_number)
+    rest = before
+  }
+
+  var alternatives = List<Alternative>(), awaiting_grade = List<Subject?>()
+  for part in rest.split('/') {
+    (name, grade) = split_off_grade(part.trim())
+    if name.is_empty() {
+      fail BadCell { message: "a subject is missing in \"{text}\"" }
+    }
+
+    awaiting_grade.push(if name == "any" { none } else { @subject_called(name) })
+    minimum = grade else continue
+    for subject in awaiting_grade { alternatives.push(Alternative { subject, minimum }) }
+    awaiting_grade.clear()
+  }
+
+  if not awaiting_grade.is_empty() {
+    fail BadCell { message: "\"{text}\" needs a minimum grade, such as C6, after its last subject" }
+  }
+
+  Requirement { alternatives, count, weight }
+}
+
+fn is_digits(text: Str) -> Bool {
+  not text.is_empty() and text.bytes.all(byte => byte.is_digit())
+}
+
+fn split_off_grade(text: Str) -> (Str, Grade?) {
+  if parse_grade(text) is some(grade) { return ("", grade) }
+  if text.cut_last(' ') is (name, some(last)) and parse_grade(last) is some(grade) {
+    return (name.trim(), grade)
+  }
+
+  (text, none)
+}
+
+fn Catalog.subject_called(edit self, name: Str) -> Subject {
+  if @subjects.find_where(each => each == name) is some(subject) { return subject }
+  @subjects.push(name)
+  @subjects.size - 1
+}

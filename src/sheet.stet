@@ -1,0 +1,39 @@
+// What the two input files have in common: CSV with a header row, and mistakes that have a line.
+import csv
+
+pub data Mistake { line: Int, message: Text }
+
+// What's wrong with a cell. Whoever reads the row adds the line.
+pub data BadCell { message: Text }
+
+pub fn mistake_in_csv(error: csv.ParseError) -> Mistake {
+  Mistake { line: error.line, message: "{error.kind.message()}" }
+}
+
+// Returns a reader that has read the header.
+pub fn open(text: Str) -> csv.Reader fails Mistake {
+  var reader = csv.named_reader(text, ',') catch e { fail mistake_in_csv(e) }
+  reader.rename_columns(name => name.trim()) catch e { fail mistake_in_csv(e) }
+  reader
+}
+
+// Moves to the next row. A spreadsheet often saves rows of empty cells, so those are skipped.
+pub fn next_row(edit reader: csv.Reader) -> Bool fails Mistake {
+  while reader.next() catch e { fail mistake_in_csv(e) } {
+    if not reader.row.all(cell => cell.is_blank()) { return true }
+  }
+
+  false
+}
+
+pub fn column(header: [Text], name: Str) -> Size fails Mistake {
+  header.find_where(each => each == name)
+    else fail Mistake { line: 1, message: "there's no column called \"{name}\"" }
+}
+
+pub fn whole_number(what: Str, cell: Str, highest: Size) -> Size fails BadCell {
+  if cell.trim().parse_digits(10) is some(number) and number <= highest { return Size(number) }
+  fail BadCell {
+    message: "{what} has to be a whole number from 0 to {highest.with_commas()}, not \"{cell}\"",
+  }
+}
