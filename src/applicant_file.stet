@@ -1,0 +1,136 @@
+// Reads the applications, in pieces on all cores. README.md describes the format.
+import csv
+import parallel
+import csv/split
+import ./course_file { Catalog }
+import ./courses { Applicant, Points, Subject, max_utme, not_taken, parse_grade }
+import ./sheet { BadCell, Mistake }
+
+pub data Applications {
+  applicants: List<Applicant>,
+  subjects: List<Text>,  // The catalog's subjects, and then those that no course names.
+}
+
+// Every other column is a subject.
+const personal_columns: List<Text> = ["id", "name", "utme", "choices"]
+
+type Header {
+  line: Size,
+  size: Size,
+  id: Size,
+  name: Size,
+  utme: Size,
+  choices: Size,
+  subjects: List<Text>,
+  subject_columns: List<Size>,
+}
+
+// Some whole rows of the file.
+type Piece { text: Str, first_line: Int }
+
+type Row { line: Int, applicant: Applicant }
+
+pub fn parse(text: Str, catalog: Catalog, piece_size: Size = 1 << 17) -> Applications
+    fails Mistake {
+  header = parse_header(text, catalog)
+  pieces = parallel.map(cut(text, piece_size), piece => parse_piece(piece, header, catalog))
+
+  var applicants = List<Applicant>(), lines = Map<Text, Int>()
+  for rows in take pieces {
+    for row in take rows {
+      first_line = lines.get_or_insert(row.applicant.id.upper_ascii(), row.line)
+      if first_line != row.line {
+        fail Mistake { line: row.line, message: "{row.applicant.id} is also on line {first_line}" }
+      }
+
+      applicants.push(take row.applicant)
+    }
+  }
+
+  Applications { applicants, subjects: header.subjects }
+}
+
+fn parse_header(text: Str, catalog: Catalog) -> Header fails Mistake {
+  reader = sheet.open(text)
+  var subjects = copy catalog.subjects
+  for name in reader.names {
+    if not name.is_empty() and not personal_columns.has(name) { subjects.push_unique(name) }
+  }
+
+  Header {
+    line: reader.line,
+    size: reader.names.size,
+    id: sheet.column(reader.names, "id"),
+    name: sheet.column(reader.names, "name"),
+    utme: sheet.column(reader.names, "utme"),
+    choices: sheet.column(reader.names, "choices"),
+    // A subject that's misspelled in either file is caught here, before it costs anyone a place.
+    subject_columns: subjects.map(subject => sheet.column(reader.names, subject)),
+    subjects,
+  }
+}
+
+fn cut(text: Str, piece_size: Size) -> List<Piece> {
+  var pieces = List<Piece>(), start = 0, first_line = 1
+  for end in split.split_offsets(text.bytes, piece_size) + [text.size] {
+    rows = text.slice(start, end) else panic("a row ends after a line feed")
+    pieces.push(Piece { text: rows, first_line })
+    first_line += rows.bytes.count(byte => byte == '\n')
+    start = end
+  }
+
+  pieces
+}
+
+fn parse_piece(piece: Piece, header: Header, catalog: Catalog) -> List<Row> fails Mistake {
+  lines_before = piece.first_line - 1
+  var reader = csv.reader(piece.text, ','), rows = List<Row>()
+  while sheet.next_row(edit reader) catch e { fail Mistake { ..e, line: lines_before + e.line } } {
+    line = lines_before + reader.line
+    if line <= header.line { continue }
+    applicant = parse_row(reader.row, header, catalog) catch e {
+      fail Mistake { line, message: e.message }
+    }
+
+    rows.push(Row { line, applicant })
+  }
+
+  rows
+}
+
+fn parse_row(cells: [Text], header: Header, catalog: Catalog) -> Applicant fails BadCell {
+  if cells.size != header.size {
+    fail BadCell { message: "the row has {cells.size} cells, and the header has {header.size}" }
+  }
+
+  id = cells[header.id].trim()
+  if id.is_empty() { fail BadCell { message: "the id is blank" } }
+
+  var grades = List<Points>.filled(header.subjects.size, not_taken)
+  for subject, column in header.subject_columns {
+    cell = cells[column].trim()
+    if cell.is_empty() { continue }
+    grades[subject] = parse_grade(cell) else fail BadCell {
+      message: "\"{cell}\" in {header.subjects[subject]} isn't a grade from A1 to F9",
+    }
+  }
+
+  Applicant {
+    id,
+    name: cells[header.name].trim(),
+    utme: sheet.whole_number("utme", cells[header.utme], max_utme),
+    grades,
+    choices: parse_choices(cells[header.choices], catalog),
+  }
+}
+
+fn parse_choices(cell: Str, catalog: Catalog) -> List<Size> fails BadCell {
+  var choices = List<Size>()
+  for code in cell.words() {
+    course = catalog.by_code.get(code) else fail BadCell { message: "there's no course {code}" }
+    if choices.has(course) { fail BadCell { message: "{code} is chosen twice" } }
+    choices.push(course)
+  }
+
+  choices
+}

@@ -1,0 +1,56 @@
+import ./course_file
+
+fn catalog() -> Catalog {
+  course_file.parse("""
+    code,name,places,minimum_utme,utme_weight,requirements
+    LAW,Law,1,0,1,English C6
+    ART,Art,1,0,1,Art/English C6
+    """) catch e {
+    panic("{e.message}")
+  }
+}
+
+const header = "id,name,utme,choices,Music,Art,English\n"
+
+fn mistake_in(rows: Str, piece_size: Size = 1000) -> Text {
+  _ = parse("{header}{rows}", catalog(), piece_size) catch e { return "{e.line}: {e.message}" }
+  "none"
+}
+
+test "reads the same applicants wherever the file is cut" {
+  rows = "1,\"Obi,\nAda\",400, ART  LAW ,a1,, F9\r\n\n,,,,,,\n2,Ṣadé,0,,,C4,"
+  applications =
+    parse("{each("", "\u{feff}", "\n\n\n")}{header}{rows}", catalog(), each(1, 7, 1000))
+  expect applications.subjects == ["English", "Art", "Music"]
+  expect applications.applicants == [
+    Applicant { id: "1", name: "Obi,\nAda", utme: 400, grades: [1, 0, 9], choices: [1, 0] },
+    Applicant { id: "2", name: "Ṣadé", utme: 0, grades: [0, 6, 0], choices: [] },
+  ]
+}
+
+test "a subject that a course names has to have a column" {
+  expect parse("id,name,utme,choices,Art,Englsh\n", catalog()) fails Mistake {
+    line: 1,
+    message: `there's no column called "English"`,
+  }
+}
+
+test mistake_in {
+  ""                       => "none"
+  "a1,A,1,,,,\nA1,B,1,,,," => "3: A1 is also on line 2"
+  " ,A,1,,,,"              => "2: the id is blank"
+  "1,A,,,,,"               => `2: utme has to be a whole number from 0 to 400, not ""`
+  "1,A,401,,,,"            => `2: utme has to be a whole number from 0 to 400, not "401"`
+  "1,A,1,MED,,,"           => "2: there's no course MED"
+  "1,A,1,LAW ART LAW,,,"   => "2: LAW is chosen twice"
+  "1,A,1,,,B4,"            => `2: "B4" in Art isn't a grade from A1 to F9`
+  "1,A,1,,,"               => "2: the row has 6 cells, and the header has 7"
+}
+
+test "a mistake has the same line wherever the file is cut" {
+  piece_size = each(1, 20, 1000)
+  rows = "1,\"A\nB\",1,,,,\n\n2,B,1,,,,\n"
+  expect mistake_in("{rows}3,C,1,MED,,,\n4,D,1,VET,,,", piece_size) == "6: there's no course MED"
+  expect mistake_in("{rows}3,\"C,1,,,,", piece_size) == "6: a quote isn't closed"
+  expect mistake_in("{rows}2,C,1,,,,", piece_size) == "6: 2 is also on line 5"
+}
