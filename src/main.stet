@@ -4,6 +4,7 @@ import io
 import system
 import ./applicant_file { Applications }
 import ./course_file { Catalog }
+import ./invent
 import ./reports
 import ./sheet
 
@@ -11,10 +12,23 @@ import ./sheet
 data Options { command: Command }
 
 type Command =
-  // print each score of each applicant who qualifies
-  | scores(courses: cli.File, applicants: cli.File)
+  | scores(courses: cli.File, applicants: cli.File)         // print who qualifies for what
+  | invent_courses(InventCourses)                           // print made-up courses
+  | invent_applicants(courses: cli.File, InventApplicants)  // print made-up applicants
+
+data InventCourses {
+  count: Size = 200,  // how many courses
+  seed: Int = 1,      // another seed gives other courses
+}
+
+data InventApplicants {
+  count: Size = 60_000,  // how many applicants
+  seed: Int = 1,         // another seed gives other applicants
+}
 
 Options is cli.Cli { command as "COMMAND" }
+InventCourses is cli.Cli
+InventApplicants is cli.Cli
 
 // Each case holds the message for the user.
 type Failure = bad_input(Text) | read_failed(Text) | write_failed(Text)
@@ -33,18 +47,29 @@ fn read_inputs(courses: cli.File, applicants: cli.File) -> (Catalog, Application
   (catalog, applications)
 }
 
+fn print(write: fn(fn([u8]) fails io.Error) fails io.Error) fails Failure {
+  io.with_stdout(write) catch e { fail Failure.write_failed("the output is incomplete: {e}") }
+}
+
 fn print_scores(courses: cli.File, applicants: cli.File) {
   (catalog, applications) = read_inputs(courses, applicants)
-  io.with_stdout(
-    add => reports.write_scores(catalog.courses, applications.applicants, add)
-  ) catch e {
-    fail Failure.write_failed("the output is incomplete: {e}")
+  print(add => reports.write_scores(catalog.courses, applications.applicants, add))
+}
+
+fn print_invented_applicants(courses: cli.File, options: InventApplicants) {
+  catalog = read_sheet(courses, course_file.parse)
+  if catalog.courses.is_empty() {
+    fail Failure.bad_input("{courses.text()} has no courses to choose")
   }
+
+  print(add => invent.write_applicants(catalog, options.count, options.seed, add))
 }
 
 fn run(command: Command) {
   match command {
     :scores(courses, applicants) => print_scores(courses, applicants)
+    :invent_courses(options) => print(add => invent.write_courses(options.count, options.seed, add))
+    :invent_applicants(courses, options) => print_invented_applicants(courses, options)
   }
 }
 

@@ -58,3 +58,15 @@ test "a file that can't be read" with scenarios {
       == CommandResult { exit_code: 2, stderr: "admit: \"x\": no such file or folder\n" }
   })
 }
+
+test "invented applicants qualify for invented courses" with scenarios {
+  with_sample(() => {
+    write_file("c.csv", run_command("invent-courses --count 3").stdout)
+    write_file("a.csv", run_command("invent-applicants c.csv --count 9 --seed 5").stdout)
+    expect run_command("scores c.csv a.csv").stdout.contains("\nU00000")
+
+    write_file("c.csv", run_command("invent-courses --count 0").stdout)
+    expect run_command("invent-applicants c.csv")
+      == CommandResult { exit_code: 1, stderr: "admit: c.csv has no courses to choose\n" }
+  })
+}
