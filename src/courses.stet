@@ -21,6 +21,7 @@ pub data Alternative { subject: Subject?, minimum: Grade }
 
 // Needs `count` different subjects, each of which meets one of the alternatives.
 pub data Requirement { alternatives: List<Alternative>, count: Size = 1, weight: Score = 1 }
+  where count >= 1
 
 pub data Course {
   code: Text = "",
