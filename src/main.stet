@@ -7,6 +7,7 @@ import ./course_file { Catalog }
 import ./invent
 import ./reports
 import ./sheet
+import ./tiles { Checker }
 
 // Checks applicants against courses' subject requirements, and fills the places by preference.
 data Options { command: Command }
@@ -53,7 +54,8 @@ fn print(write: fn(fn([u8]) fails io.Error) fails io.Error) fails Failure {
 
 fn print_scores(courses: cli.File, applicants: cli.File) {
   (catalog, applications) = read_inputs(courses, applicants)
-  print(add => reports.write_scores(catalog.courses, applications.applicants, add))
+  checker = Checker.new(catalog.courses, applications.subjects.size)
+  print(add => reports.write_scores(checker, applications.applicants, add))
 }
 
 fn print_invented_applicants(courses: cli.File, options: InventApplicants) {

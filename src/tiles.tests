@@ -1,0 +1,80 @@
+import random
+import ./courses { Alternative, Requirement }
+import ./plain
+
+fn expect_plain_scores(
+  courses: [Course],
+  applicants: [Applicant],
+  subject_count: Size = plain.subject_count,
+) {
+  scores = Checker.new(courses, subject_count).check(applicants)
+  for at, applicant in applicants {
+    for index, course in courses {
+      expect scores.get(at, index) == plain.score(course, applicant)
+    }
+  }
+}
+
+fn random_applicants(edit rng: random.Rng, count: Size) -> List<Applicant> {
+  List.filled_by(count, _ => plain.random_applicant(edit rng))
+}
+
+fn any_subject(count: Size, weight: Score) -> Requirement {
+  Requirement { alternatives: [Alternative { subject: none, minimum: 2 }], count, weight }
+}
+
+test "eligibility and scores are the plain check's" (seed: u32) {
+  var rng = random.new(seed)
+  courses = List.filled_by(rng.below(6), _ => plain.random_course(edit rng))
+  expect_plain_scores(courses, random_applicants(edit rng, rng.below(20)))
+}
+
+test "a tile of applicants may be full or not" {
+  var rng = random.new(1)
+  courses = List.filled_by(4, _ => plain.random_course(edit rng))
+  expect_plain_scores(courses, random_applicants(edit rng, each(0, 1, 63, 64, 65, 129)))
+}
+
+test "courses with many different terms take several tiles" {
+  var rng = random.new(2)
+  courses = List.filled_by(100, weight => Course { requirements: [any_subject(2, weight)] })
+  expect Checker.new(courses, plain.subject_count).tiles.size == 3
+  expect_plain_scores(courses, random_applicants(edit rng, 66))
+}
+
+test "the largest scores are exact, with a plan and without" {
+  var rng = random.new(3)
+  courses = [
+    Course { requirements: [any_subject(4, 910)] },
+    Course { requirements: [any_subject(4, 911)] },
+    Course { requirements: [any_subject(1, 5)], utme_weight: 5_368_709 },
+    Course { requirements: [any_subject(1, 238_609_294)] },
+  ]
+
+  expect Checker.new(courses, plain.subject_count).unplanned == [1, 3]
+  extremes: List<Applicant> = [
+    Applicant { utme: 400, grades: [9, 9, 9, 9, 9, 9] },
+    Applicant { utme: 400, grades: [9, 9, 9, 1, 0, 0] },
+    Applicant { utme: 0, grades: [0, 0, 0, 0, 0, 0] },
+  ]
+
+  expect_plain_scores(courses, random_applicants(edit rng, 64) + extremes)
+}
+
+test "the most tangled requirements are exact, with a plan and without" {
+  var rng = random.new(4)
+  courses = [7, 8].map(count => Course {
+    requirements: List.filled_by(count, at => Requirement {
+      alternatives: [at, at + 1, at + 3].map(subject => Alternative {
+        subject: subject % 9,
+        minimum: 3,
+      }),
+      weight: at,
+    }),
+  })
+
+  applicants =
+    List.filled_by(30, _ => Applicant { grades: List.filled_by(9, _ => u8(rng.between(2, 9))) })
+  expect Checker.new(courses, 9).unplanned == [1]
+  expect_plain_scores(courses, applicants, subject_count: 9)
+}
