@@ -47,6 +47,19 @@ pub fn Scores.get(self, applicant: Size, course: Size) -> Score? {
   if (results.qualified >> lane) & 1 == 1 { Score(results.scores[lane]) } else { none }
 }
 
+// Who qualifies for what, with a bit for each pair. That's small enough to keep for everyone.
+pub type Eligibility { course_count: Size, qualified: List<u64> }
+
+pub fn Scores.eligibility(self) -> Eligibility {
+  Eligibility { course_count: @course_count, qualified: @results.map(each => each.qualified) }
+}
+
+// Returns those of these courses that the applicant qualifies for.
+pub fn Eligibility.among(self, applicant: Size, courses: [Size]) -> List<Size> {
+  qualified = @qualified.chunk(applicant / lanes, @course_count)
+  courses.filter(course => (qualified[course] >> (applicant % lanes)) & 1 == 1)
+}
+
 pub fn Checker.new(courses: [Course], subject_count: Size) -> Checker {
   var tiles = List<CourseTile>(), tile = CourseTile {}, unplanned = List<Size>()
   for index, course in courses {

@@ -1,0 +1,75 @@
+// A whole round of admissions: checks everyone, fills the places, and says what's left.
+import parallel
+import ./courses { Applicant, Course }
+import ./placement { Bid, Candidate, Placement }
+import ./tiles { Checker, Eligibility, batch_size }
+
+// A course's candidates, from the highest ranked down. The waiting list has those who qualify, and
+// would rather have this course than what they were offered.
+pub data Lists { admitted: List<Candidate>, waiting: List<Candidate> }
+
+pub type Outcome {
+  pub readonly lists: List<Lists>,  // One for each course.
+  bids: List<List<Bid>>,
+  refusals: List<Size>,
+  eligibility: List<Eligibility>,  // One for each batch of applicants.
+  vacant_courses: List<Size>,
+}
+
+type Batch { bids: List<List<Bid>>, eligibility: Eligibility }
+
+pub fn decide(courses: [Course], applicants: [Applicant], subject_count: Size) -> Outcome {
+  checker = Checker.new(courses, subject_count)
+  batches = parallel.map(applicants.chunks(batch_size).list(), batch => check_batch(checker, batch))
+  var bids = List<List<Bid>>(), eligibility = List<Eligibility>()
+  for batch in take batches {
+    bids.append(take batch.bids)
+    eligibility.push(take batch.eligibility)
+  }
+
+  placed = placement.place(courses.map(course => course.places), bids)
+  lists = ranked_lists(bids, placed)
+  var vacant_courses = List<Size>()
+  for index, course in courses {
+    if lists[index].admitted.size < course.places { vacant_courses.push(index) }
+  }
+
+  Outcome { lists, bids, refusals: placed.refusals, eligibility, vacant_courses }
+}
+
+fn check_batch(checker: Checker, applicants: [Applicant]) -> Batch {
+  scores = checker.check(applicants)
+  bids = List.filled_by(applicants.size, at => {
+    applicants[at].choices.filter_map(course => Bid { course, score: try scores.get(at, course) })
+  })
+
+  Batch { bids, eligibility: scores.eligibility() }
+}
+
+fn ranked_lists(bids: [List<Bid>], placed: Placement) -> List<Lists> {
+  var lists = placed.admitted.map(admitted => Lists { admitted, waiting: [] })
+  for applicant, refusals in placed.refusals {
+    for bid in bids[applicant][..refusals] {
+      lists[bid.course].waiting.push(Candidate { applicant, score: bid.score })
+    }
+  }
+
+  lists.parallel_each((_, edit each) => {
+    each.admitted.sort_with((a, b) => placement.ranks_below(b, a))
+    each.waiting.sort_with((a, b) => placement.ranks_below(b, a))
+  })
+
+  lists
+}
+
+pub fn Outcome.offer(self, applicant: Size) -> Bid? { @bids[applicant].get(@refusals[applicant]) }
+
+// Returns the courses that the applicant is waiting for, with the favorite first.
+pub fn Outcome.waiting_for(self, applicant: Size) -> [Bid] {
+  @bids[applicant][..@refusals[applicant]]
+}
+
+// Returns the courses that the applicant qualifies for, and that still have a place.
+pub fn Outcome.alternatives(self, applicant: Size) -> List<Size> {
+  @eligibility[applicant / batch_size].among(applicant % batch_size, @vacant_courses)
+}
