@@ -9,6 +9,8 @@ import ./tiles { Checker, Eligibility, batch_size }
 pub data Lists { admitted: List<Candidate>, waiting: List<Candidate> }
 
 pub type Outcome {
+  pub readonly courses: [Course],
+  pub readonly applicants: [Applicant],
   pub readonly lists: List<Lists>,  // One for each course.
   bids: List<List<Bid>>,
   refusals: List<Size>,
@@ -34,7 +36,15 @@ pub fn decide(courses: [Course], applicants: [Applicant], subject_count: Size) -
     if lists[index].admitted.size < course.places { vacant_courses.push(index) }
   }
 
-  Outcome { lists, bids, refusals: placed.refusals, eligibility, vacant_courses }
+  Outcome {
+    courses,
+    applicants,
+    lists,
+    bids,
+    refusals: placed.refusals,
+    eligibility,
+    vacant_courses,
+  }
 }
 
 fn check_batch(checker: Checker, applicants: [Applicant]) -> Batch {
@@ -72,4 +82,9 @@ pub fn Outcome.waiting_for(self, applicant: Size) -> [Bid] {
 // Returns the courses that the applicant qualifies for, and that still have a place.
 pub fn Outcome.alternatives(self, applicant: Size) -> List<Size> {
   @eligibility[applicant / batch_size].among(applicant % batch_size, @vacant_courses)
+}
+
+// Counts everyone who qualifies for the course, whether or not they chose it.
+pub fn Outcome.qualified_count(self, course: Size) -> Int {
+  @eligibility.sum(batch => batch.count(course))
 }

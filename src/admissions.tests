@@ -36,6 +36,8 @@ fn expect_rules_hold(seed: Int, applicant_count: Size, most_places: Size) {
       if offers[at] == index { admitted.push(candidate) }
     }
 
+    expect outcome.qualified_count(index)
+      == applicants.count(each => plain.score(course, each) is not none)
     expect admitted.size <= course.places
     expect waiting.is_empty() or not is_vacant
 

@@ -2,10 +2,11 @@
 import cli
 import io
 import system
+import ./admissions
 import ./applicant_file { Applications }
 import ./course_file { Catalog }
 import ./invent
-import ./reports
+import ./reports { Report }
 import ./sheet
 import ./tiles { Checker }
 
@@ -13,9 +14,15 @@ import ./tiles { Checker }
 data Options { command: Command }
 
 type Command =
+  // save offers, waiting lists and alternatives
+  | place(courses: cli.File, applicants: cli.File, Place)
   | scores(courses: cli.File, applicants: cli.File)         // print who qualifies for what
   | invent_courses(InventCourses)                           // print made-up courses
   | invent_applicants(courses: cli.File, InventApplicants)  // print made-up applicants
+
+data Place {
+  out: cli.File,  // the folder for the results
+}
 
 data InventCourses {
   count: Size = 200,  // how many courses
@@ -28,6 +35,7 @@ data InventApplicants {
 }
 
 Options is cli.Cli { command as "COMMAND" }
+Place is cli.Cli { out as "-o --out FOLDER" }
 InventCourses is cli.Cli
 InventApplicants is cli.Cli
 
@@ -52,6 +60,41 @@ fn print(write: fn(fn([u8]) fails io.Error) fails io.Error) fails Failure {
   io.with_stdout(write) catch e { fail Failure.write_failed("the output is incomplete: {e}") }
 }
 
+fn place(courses: cli.File, applicants: cli.File, folder: Path) {
+  (catalog, applications) = read_inputs(courses, applicants)
+  refuse_to_overwrite(courses, folder)
+  refuse_to_overwrite(applicants, folder)
+  outcome = admissions.decide(catalog.courses, applications.applicants, applications.subjects.size)
+  save_reports(outcome, folder) catch e {
+    fail Failure.write_failed("the results are incomplete: {e}")
+  }
+
+  print(add => add(reports.totals(outcome)))
+}
+
+fn refuse_to_overwrite(input: cli.File, folder: Path) {
+  for report in Report.all {
+    is_same = io.is_same_file(input.path(), "{folder}/{report.file_name}") catch e {
+      fail Failure.write_failed("{e}")
+    }
+
+    if is_same {
+      fail Failure.bad_input("the results would overwrite {input.text()}")
+    }
+  }
+}
+
+// The old reports go first, so that a run that's cut short can't leave new offers beside an old
+// waiting list. The summary is the first to go and the last to come, so it marks a whole set.
+fn save_reports(outcome: admissions.Outcome, folder: Path) {
+  io.make_folders(folder)
+  _lock = io.lock("{folder}/")
+  for report in reverse Report.all { io.remove("{folder}/{report.file_name}") }
+  for report in Report.all {
+    io.save("{folder}/{report.file_name}", report.contents(outcome))
+  }
+}
+
 fn print_scores(courses: cli.File, applicants: cli.File) {
   (catalog, applications) = read_inputs(courses, applicants)
   checker = Checker.new(catalog.courses, applications.subjects.size)
@@ -69,6 +112,7 @@ fn print_invented_applicants(courses: cli.File, options: InventApplicants) {
 
 fn run(command: Command) {
   match command {
+    :place(courses, applicants, options) => place(courses, applicants, options.out.path())
     :scores(courses, applicants) => print_scores(courses, applicants)
     :invent_courses(options) => print(add => invent.write_courses(options.count, options.seed, add))
     :invent_applicants(courses, options) => print_invented_applicants(courses, options)

@@ -1,5 +1,5 @@
 // These tests run the real main on a simulated machine.
-import server/scenarios { CommandResult, run_command, write_file }
+import server/scenarios { CommandResult, check_concurrent, read_file, run_command, write_file }
 
 const sample_courses: [u8] = embed "../sample/courses.csv"
 const sample_applicants: [u8] = embed "../sample/applicants.csv"
@@ -68,5 +68,97 @@ test "invented applicants qualify for invented courses" with scenarios {
     write_file("c.csv", run_command("invent-courses --count 0").stdout)
     expect run_command("invent-applicants c.csv")
       == CommandResult { exit_code: 1, stderr: "admit: c.csv has no courses to choose\n" }
+  })
+}
+
+fn rows_of(file: Str) -> List<Text> {
+  text = read_file("out/{file}") else panic("the report was saved")
+  (text.strip_prefix("\u{feff}") else panic("it has a byte-order mark")).lines()
+    .map(line => "{line}")
+}
+
+test "place saves the offers, waiting lists and alternatives" with scenarios {
+  with_sample(() => {
+    expect run_command("place courses.csv applicants.csv --out out")
+      == CommandResult { stdout: "applicants: 7\noffers: 5\nunplaced: 2\nvacancies: 4\n" }
+    expect rows_of("offers.csv") == [
+      "course,rank,id,name,score,choice",
+      "MED,1,1001,Adaeze Okafor,383,1",
+      "CSC,1,1002,Musa Bello,350,2",
+      "CSC,2,1003,Folake Adeyemi,327,1",
+      "LAW,1,1005,Hauwa Garba,324,1",
+      "ECO,1,1006,Tamuno Briggs,285,2",
+    ]
+    expect rows_of("waiting.csv") == [
+      "course,rank,id,name,score,choice,offer",
+      "MED,1,1002,Musa Bello,364,1,CSC",
+      "CSC,1,1004,Emeka Nwosu,287,1,",
+      "LAW,1,1006,Tamuno Briggs,293,1,ECO",
+    ]
+    expect rows_of("alternatives.csv")
+      == ["id,name,waiting_for,open_courses", "1004,Emeka Nwosu,CSC,AGR ECO", "1007,Ekaette Udo,,"]
+    expect rows_of("summary.csv") == [
+      "course,name,places,qualified,offers,vacancies,waiting,cut_off",
+      "MED,Medicine and Surgery,1,2,1,0,1,383",
+      "CSC,Computer Science,2,4,2,0,1,327",
+      "LAW,Law,1,2,1,0,1,324",
+      "AGR,Agriculture,3,4,0,3,0,",
+      "ECO,Economics,2,5,1,1,0,285",
+    ]
+  })
+}
+
+const other_courses = "code,name,places,minimum_utme,utme_weight,requirements\nA,Art,1,0,1,\n"
+const other_applicants = "id,name,utme,choices\n1,=1+1,9,A\n2,\"Obi, Ada\",8,A\n"
+
+fn write_other_round() {
+  write_file("c.csv", other_courses)
+  write_file("a.csv", other_applicants)
+}
+
+test "a name can't break a row or run as a formula" with scenarios {
+  with_sample(() => {
+    write_other_round()
+    expect run_command("place c.csv a.csv -o out").exit_code == 0
+    expect rows_of("offers.csv")[1].contains("'=1+1")
+    expect rows_of("waiting.csv")[1] == `A,1,2,"Obi, Ada",8,1,`
+  })
+}
+
+test "the results never overwrite an input" with scenarios {
+  with_sample(() => {
+    write_file("waiting.csv", sample_applicants)
+    expect run_command("place courses.csv waiting.csv -o .")
+      == CommandResult { exit_code: 1, stderr: "admit: the results would overwrite waiting.csv\n" }
+    expect read_file("waiting.csv") == sample_applicants.utf8()
+  })
+}
+
+test "two runs at once leave one run's results" with scenarios {
+  with_sample(() => {
+    write_other_round()
+    check_concurrent("place courses.csv applicants.csv -o out", "place c.csv a.csv -o out")
+  })
+}
+
+test "whatever fails, the folder never mixes two runs, and a summary means that it's whole"
+    with scenarios {
+  with_sample(() => {
+    write_other_round()
+    _ = run_command("place c.csv a.csv -o new")
+    _ = run_command("place courses.csv applicants.csv -o old")
+    _ = run_command("place courses.csv applicants.csv -o out")
+    result = simulate(() => run_command("place c.csv a.csv -o out"))
+
+    found = Report.all.filter(report => read_file("out/{report.file_name}") is not none)
+    runs = ["old", "new"].filter(run => {
+      found.all(
+        report => read_file("out/{report.file_name}") == read_file("{run}/{report.file_name}")
+      )
+    })
+
+    expect not runs.is_empty()
+    expect found == Report.all or not found.has(:summary)
+    if result.exit_code == 0 { expect found == Report.all and runs == ["new"] }
   })
 }

@@ -60,6 +60,11 @@ pub fn Eligibility.among(self, applicant: Size, courses: [Size]) -> List<Size> {
   courses.filter(course => (qualified[course] >> (applicant % lanes)) & 1 == 1)
 }
 
+// Counts the applicants who qualify for a course.
+pub fn Eligibility.count(self, course: Size) -> Int {
+  @qualified.chunks(@course_count).map(tile => tile[course].count_ones()).sum()
+}
+
 pub fn Checker.new(courses: [Course], subject_count: Size) -> Checker {
   var tiles = List<CourseTile>(), tile = CourseTile {}, unplanned = List<Size>()
   for index, course in courses {
