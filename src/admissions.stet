@@ -84,6 +84,10 @@ pub fn Outcome.alternatives(self, applicant: Size) -> List<Size> {
   @eligibility[applicant / batch_size].among(applicant % batch_size, @vacant_courses)
 }
 
+pub fn Outcome.vacancies(self, course: Size) -> Int {
+  @courses[course].places - @lists[course].admitted.size
+}
+
 // Counts everyone who qualifies for the course, whether or not they chose it.
 pub fn Outcome.qualified_count(self, course: Size) -> Int {
   @eligibility.sum(batch => batch.count(course))

@@ -73,15 +73,16 @@ fn Catalog.add(edit self, row: [Text], columns: Columns) {
 // Reads a requirement such as "2 of Physics/Chemistry C6/Geography B3 x2".
 fn Catalog.parse_requirement(edit self, text: Str) -> Requirement {
   var rest = text, count: Size = 1, weight: Score = 1
+  if rest.cut_last(' ') is (before, some(last)) and last.strip_prefix("x") is some(number) {
+    weight = sheet.whole_number("a weight", number, max_number)
+    rest = before.trim()
+  }
+
+  without_weight = rest
   if rest.cut_text(" of ") is (before, some(after)) and is_digits(before.trim()) {
     count = sheet.whole_number("a number of subjects", before, max_number)
     if count == 0 { fail BadCell { message: "\"{text}\" asks for no subjects" } }
     rest = after
-  }
-
-  if rest.cut_last(' ') is (before, some(last)) and last.strip_prefix("x") is some(number) {
-    weight = sheet.whole_number("a weight", number, max_number)
-    rest = before
   }
 
   var alternatives = List<Alternative>(), awaiting_grade = List<Subject?>()
@@ -101,7 +102,7 @@ fn Catalog.parse_requirement(edit self, text: Str) -> Requirement {
     fail BadCell { message: "\"{text}\" needs a minimum grade, such as C6, after its last subject" }
   }
 
-  Requirement { alternatives, count, weight }
+  Requirement { alternatives, count, weight, text: without_weight }
 }
 
 fn is_digits(text: Str) -> Bool {

@@ -18,7 +18,7 @@ test "reads every part of a course" {
       minimum_utme: 200,
       utme_weight: 2,
       requirements: [
-        Requirement { alternatives: [Alternative { subject: 0, minimum: 4 }] },
+        Requirement { alternatives: [Alternative { subject: 0, minimum: 4 }], text: "English C6" },
         Requirement {
           alternatives: [
             Alternative { subject: 1, minimum: 7 },
@@ -27,8 +27,9 @@ test "reads every part of a course" {
           ],
           count: 2,
           weight: 3,
+          text: "2 of Further Maths/History of Art B3/English D7",
         },
-        Requirement { alternatives: [Alternative { subject: none, minimum: 2 }] },
+        Requirement { alternatives: [Alternative { subject: none, minimum: 2 }], text: "any e8" },
       ],
     },
   ]

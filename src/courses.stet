@@ -20,8 +20,12 @@ pub type Score = Int where 0 <= it <= 0x7fff_ffff
 pub data Alternative { subject: Subject?, minimum: Grade }
 
 // Needs `count` different subjects, each of which meets one of the alternatives.
-pub data Requirement { alternatives: List<Alternative>, count: Size = 1, weight: Score = 1 }
-  where count >= 1
+pub data Requirement {
+  alternatives: List<Alternative>,
+  count: Size = 1,
+  weight: Score = 1,
+  text: Text = "",  // As the office wrote it, without the weight.
+} where count >= 1
 
 pub data Course {
   code: Text = "",

@@ -5,6 +5,7 @@ import system
 import ./admissions
 import ./applicant_file { Applications }
 import ./course_file { Catalog }
+import ./explain
 import ./invent
 import ./reports { Report }
 import ./sheet
@@ -16,9 +17,10 @@ data Options { command: Command }
 type Command =
   // save offers, waiting lists and alternatives
   | place(courses: cli.File, applicants: cli.File, Place)
-  | scores(courses: cli.File, applicants: cli.File)         // print who qualifies for what
-  | invent_courses(InventCourses)                           // print made-up courses
-  | invent_applicants(courses: cli.File, InventApplicants)  // print made-up applicants
+  | explain(courses: cli.File, applicants: cli.File, id: Text)  // print one applicant's results
+  | scores(courses: cli.File, applicants: cli.File)             // print who qualifies for what
+  | invent_courses(InventCourses)                               // print made-up courses
+  | invent_applicants(courses: cli.File, InventApplicants)      // print made-up applicants
 
 data Place {
   out: cli.File,  // the folder for the results
@@ -95,6 +97,14 @@ fn save_reports(outcome: admissions.Outcome, folder: Path) {
   }
 }
 
+fn print_explanation(courses: cli.File, applicants: cli.File, id: Str) {
+  (catalog, applications) = read_inputs(courses, applicants)
+  at = applications.applicants.find_where(each => each.id.equals_no_case_ascii(id))
+    else fail Failure.bad_input("{applicants.text()} has no applicant {id}")
+  outcome = admissions.decide(catalog.courses, applications.applicants, applications.subjects.size)
+  print(add => add(explain.explain(outcome, applications.subjects, at)))
+}
+
 fn print_scores(courses: cli.File, applicants: cli.File) {
   (catalog, applications) = read_inputs(courses, applicants)
   checker = Checker.new(catalog.courses, applications.subjects.size)
@@ -113,6 +123,7 @@ fn print_invented_applicants(courses: cli.File, options: InventApplicants) {
 fn run(command: Command) {
   match command {
     :place(courses, applicants, options) => place(courses, applicants, options.out.path())
+    :explain(courses, applicants, id) => print_explanation(courses, applicants, id)
     :scores(courses, applicants) => print_scores(courses, applicants)
     :invent_courses(options) => print(add => invent.write_courses(options.count, options.seed, add))
     :invent_applicants(courses, options) => print_invented_applicants(courses, options)

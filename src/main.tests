@@ -162,3 +162,45 @@ test "whatever fails, the folder never mixes two runs, and a summary means that 
     if result.exit_code == 0 { expect found == Report.all and runs == ["new"] }
   })
 }
+
+fn explained(id: Str) -> List<Text> {
+  run_command("explain courses.csv applicants.csv {id}").stdout.lines().map(line => "{line}")
+}
+
+test "explain shows each choice, and what's open to someone with no offer" with scenarios {
+  with_sample(() => {
+    expect explained("1003") == [
+      "1003 Folake Adeyemi, UTME 265",
+      "1. CSC Computer Science: offered a place",
+      "   score 327 = UTME 265 + English 6 + Mathematics 9x3 + Physics 8x2 + Chemistry 6 + Economics 7",
+      "2. AGR Agriculture: qualified, but offered a higher choice",
+      "   score 306 = UTME 265 + English 6 + Chemistry 6x2 + Biology 5x3 + Physics 8",
+    ]
+    expect explained("1004") == [
+      "1004 Emeka Nwosu, UTME 240",
+      "1. CSC Computer Science: number 1 on the waiting list",
+      "   score 287 = UTME 240 + English 5 + Mathematics 7x3 + Physics 6x2 + Biology 4 + Chemistry 5",
+      "No offer. Still open:",
+      "   AGR Agriculture, 3 vacancies",
+      "   ECO Economics, 1 vacancy",
+    ]
+    expect run_command("explain courses.csv applicants.csv 9")
+      == CommandResult { exit_code: 1, stderr: "admit: applicants.csv has no applicant 9\n" }
+  })
+}
+
+test "explain says why someone doesn't qualify" with scenarios {
+  with_sample(() => {
+    write_file("applicants.csv", sample_applicants.replace("205,AGR", "205,AGR MED ECO"))
+    expect explained("1007") == [
+      "1007 Ekaette Udo, UTME 205",
+      "1. AGR Agriculture: not qualified",
+      "   meets each requirement alone, but one subject can't fill two",
+      "2. MED Medicine and Surgery: not qualified",
+      "   needs a UTME score of 250",
+      "3. ECO Economics: not qualified",
+      "   needs Mathematics C6",
+      "No offer, and qualifies for no course with a vacancy.",
+    ]
+  })
+}

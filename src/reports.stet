@@ -127,7 +127,7 @@ fn write_summary(edit writer: csv.Writer, outcome: Outcome, index: Size) {
     "{course.places}",
     "{outcome.qualified_count(index)}",
     "{lists.admitted.size}",
-    "{course.places - lists.admitted.size}",
+    "{outcome.vacancies(index)}",
     "{lists.waiting.size}",
     if lists.admitted.last() is some(lowest) { "{lowest.score}" } else { "" },
   ])

@@ -1,0 +1,77 @@
+// Tells one applicant what became of each choice, and what remains open to them.
+import printf
+import ./admissions { Outcome }
+import ./assignment { Assignment }
+import ./courses { Applicant, Course }
+
+pub fn explain(outcome: Outcome, subjects: [Text], at: Size) -> Text {
+  applicant = outcome.applicants[at]
+  var lines: List<Text> = ["{applicant.id} {applicant.name}, UTME {applicant.utme}"]
+  for position, index in applicant.choices {
+    course = outcome.courses[index]
+    heading = "{position + 1}. {course.code} {course.name}"
+    found = assignment.best(course, applicant) else {
+      lines.push("{heading}: not qualified")
+      lines.push("   {obstacle(course, applicant)}")
+      continue
+    }
+
+    lines.push("{heading}: {standing(outcome, at, index)}")
+    lines.push("   score {found.score} = {score_parts(course, applicant, found, subjects)}")
+  }
+
+  if outcome.offer(at) is none { lines.append(open_courses(outcome, at)) }
+  lines.map(line => "{printf.replace_control_chars(line)}\n").join("")
+}
+
+fn standing(outcome: Outcome, applicant: Size, course: Size) -> Text {
+  if outcome.offer(applicant)?.course == course { return "offered a place" }
+  match outcome.lists[course].waiting.find_where(each => each.applicant == applicant) {
+    some(at) => "number {at + 1} on the waiting list"
+    none => "qualified, but offered a higher choice"
+  }
+}
+
+fn score_parts(course: Course, applicant: Applicant, found: Assignment, subjects: [Text]) -> Text {
+  var parts: List<Text> = ["UTME {weighted(applicant.utme, course.utme_weight)}"]
+  for index, requirement in course.requirements {
+    for each in found.subjects {
+      if each.requirement != index { continue }
+      parts.push("{subjects[each.subject]} {weighted(each.grade, requirement.weight)}")
+    }
+  }
+
+  parts.join(" + ")
+}
+
+fn weighted(points: Int, weight: Int) -> Text {
+  if weight == 1 { "{points}" } else { "{points}x{weight}" }
+}
+
+// Gives one reason why an applicant doesn't qualify.
+fn obstacle(course: Course, applicant: Applicant) -> Text {
+  if applicant.utme < course.minimum_utme { return "needs a UTME score of {course.minimum_utme}" }
+  for requirement in course.requirements {
+    if assignment.best(Course { requirements: [requirement] }, applicant) is none {
+      return "needs {requirement.text}"
+    }
+  }
+
+  "meets each requirement alone, but one subject can't fill two"
+}
+
+fn open_courses(outcome: Outcome, applicant: Size) -> List<Text> {
+  alternatives = outcome.alternatives(applicant)
+  if alternatives.is_empty() {
+    return ["No offer, and qualifies for no course with a vacancy."]
+  }
+
+  var lines: List<Text> = ["No offer. Still open:"]
+  for index in alternatives {
+    course = outcome.courses[index]
+    vacancies = outcome.vacancies(index).with_noun("vacancy", "vacancies")
+    lines.push("   {course.code} {course.name}, {vacancies}")
+  }
+
+  lines
+}
