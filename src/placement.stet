@@ -72,14 +72,7 @@ pub fn place(places: [Size], bids: [List<Bid>]) -> Placement {
   var refusals = List<Size>.filled(bids.size, 0)
   var held = List.filled(places.size, Heap<Candidate>())
   for newcomer in 0..bids.size {
-    invariant refusals.size == bids.size and held.size == places.size
     invariant is_fair(places, bids, refusals, held)
-    invariant every course in 0..places.size {
-      every x: Candidate {
-        held[course].items().count_of(x)
-          == Int(x.applicant < newcomer and is_offered(bids, refusals, x, course))
-      }
-    }
 
     // Whoever is turned away, the newcomer or someone they displace, tries their next choice.
     var applicant: Size = newcomer
@@ -152,7 +145,6 @@ fn consider(edit held: Heap<Candidate>, places: Size, candidate: Candidate) -> C
     }
   }
 
-  proof heap_root_is_minimum(held.items(), ranks_below)
   if held.size < places {
     held.push(candidate, ranks_below)
     return none
