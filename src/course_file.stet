@@ -1,9 +1,11 @@
 // Reads the office's courses. README.md describes the format.
-import ./courses { Alternative, Course, Grade, Requirement, Score, Subject, max_utme, parse_grade }
+import ./courses {
+  Alternative, Course, Grade, Requirement, Score, Subject, max_score, max_utme, parse_grade,
+}
 import ./sheet { BadCell, Mistake }
 
-// The largest score, which is also the most that any other number in the file can be.
-const max_number = 0x7fff_ffff
+// The most that a weight, a count or a number of places can be.
+const max_number = max_score
 
 pub data Catalog {
   courses: List<Course> = [],
@@ -62,8 +64,8 @@ fn Catalog.add(edit self, row: [Text], columns: Columns) {
     requirements,
   }
 
-  if course.top_points() + course.utme_weight * max_utme > max_number {
-    fail BadCell { message: "these weights could give a score above {max_number.with_commas()}" }
+  if not course.scores_fit() {
+    fail BadCell { message: "these weights could give a score above {max_score.with_commas()}" }
   }
 
   @by_code[code] = @courses.size

@@ -12,9 +12,10 @@ pub type Points = u8 where it <= 9
 pub const not_taken: Points = 0
 pub const best_grade: Grade = 9
 pub const max_utme = 400
+pub const max_score = 0x7fff_ffff
 
 pub type Utme = Int where 0 <= it <= max_utme
-pub type Score = Int where 0 <= it <= 0x7fff_ffff
+pub type Score = Int where 0 <= it <= max_score
 
 // One way to meet a requirement. If `subject` is none, any subject will do.
 pub data Alternative { subject: Subject?, minimum: Grade }
@@ -60,6 +61,8 @@ pub fn parse_grade(text: Str) -> Grade? {
 pub fn Course.top_points(self) -> i128 {
   @requirements.sum(requirement => i128(requirement.count) * requirement.weight * best_grade)
 }
+
+pub fn Course.scores_fit(self) -> Bool { @top_points() + @utme_weight * max_utme <= max_score }
 
 // Returns the lowest grade that's accepted in this subject, or none if the subject doesn't count.
 pub fn Requirement.minimum_in(self, subject: Subject) -> Grade? {

@@ -66,6 +66,8 @@ pub fn Eligibility.count(self, course: Size) -> Int {
 }
 
 pub fn Checker.new(courses: [Course], subject_count: Size) -> Checker {
+  require courses.all(course => course.scores_fit())
+
   var tiles = List<CourseTile>(), tile = CourseTile {}, unplanned = List<Size>()
   for index, course in courses {
     course_plan = plan.for_course(course, subject_count) else {
@@ -136,8 +138,8 @@ fn applicant_tile(applicants: [Applicant], subject_count: Size) -> ApplicantTile
   tile
 }
 
-// Nothing here wraps. A course has a plan only if its points fit in an i16, and is read only if its
-// scores fit in an i32. The wrapping operators just spare each lane a test for overflow.
+// Nothing here wraps. A course has a plan only if its points fit in an i16, and `Checker.new`
+// requires its scores to fit in an i32. The wrapping operators spare each lane a test for overflow.
 simd fn check_tile(
   tile: ApplicantTile,
   courses: CourseTile,
