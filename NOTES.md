@@ -24,3 +24,20 @@ place.
 5. I get at most one offer, and only for a course that I chose and qualify for.
 6. If I get no offer, I'm shown every course that I qualify for and that still has a place, and no
    other.
+
+## Other rules
+- Subject names and course codes have to match exactly, capitals included, apart from spaces around
+  them. Ids and grades ignore capitals, so `u1` and `U1` are the same applicant.
+- Every named column of the applicants file, other than the four fixed ones, is a separate subject,
+  and can fill a requirement for `any`. Columns with no name, and rows of empty cells, are ignored.
+- Extra columns in the courses file are ignored.
+- A course may have no places or no requirements, and an applicant may have no choices.
+- A course whose requirements nobody could meet isn't an error. The summary shows that 0 qualify.
+- If several alternatives of one requirement cover a subject, the lowest minimum applies.
+- A choice that the applicant doesn't qualify for is passed over, and doesn't harm their others.
+- Alternatives are in the order of the courses file. They aren't offers, so one vacancy can be shown
+  to many applicants.
+- A run that's refused for a mistake in its input leaves the earlier results as they were.
+- `place` refuses to overwrite one of its inputs, and two runs with one folder take turns.
+- Saved reports begin with a byte-order mark, for Excel. In them and in `scores`, a cell that a
+  spreadsheet would run as a formula gets a `'` in front.
