@@ -35,6 +35,13 @@ test "a subject that a course names has to have a column" {
   }
 }
 
+test "a subject can't have two columns, or it could fill two requirements" {
+  expect parse(
+    "id,name,utme,choices,Art,English,{each("Art", " Art ")}\n",
+    catalog(),
+  ) fails Mistake { line: 1, .. }
+}
+
 test mistake_in {
   ""                       => "none"
   "a1,A,1,,,,\nA1,B,1,,,," => "3: A1 is also on line 2"

@@ -1,6 +1,6 @@
 import random
 import ./course_file
-import ./courses { Applicant }
+import ./courses { Alternative, Applicant }
 import ./plain
 
 // Runs a plan for one applicant. The slots start with rubbish, as they do after another course.
@@ -43,4 +43,11 @@ test step_count {
   "A C6 x3641"              => none
   "2000000000 of any C6 x0" => none
   "any C6; any C6; any C6; any C6; any C6; any C6; any C6; any C6" => none
+}
+
+test "a plan has room for only so many terms" {
+  anything = Requirement { alternatives: [Alternative { subject: none, minimum: 4 }] }
+  course = Course { requirements: [anything] }
+  expect for_course(course, term_count) is some(plan) and plan.terms.size == term_count
+  expect for_course(course, term_count + 1) is none
 }
