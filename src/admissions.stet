@@ -2,7 +2,7 @@
 import parallel
 import ./courses { Applicant, Course }
 import ./placement { Bid, Candidate, Placement }
-import ./tiles { Checker, Eligibility, batch_size }
+import ./tiles { ApplicantTile, Checker, lanes }
 
 // A course's candidates, from the highest ranked down. The waiting list has those who qualify, and
 // would rather have this course than what they were offered.
@@ -14,15 +14,20 @@ pub type Outcome {
   pub readonly lists: List<Lists>,  // One for each course.
   bids: List<List<Bid>>,
   refusals: List<Size>,
-  eligibility: List<Eligibility>,  // One for each batch of applicants.
+  eligibility: List<Eligibility>,  // One for each tile of applicants.
   vacant_courses: List<Size>,
 }
+
+type Eligibility { qualified: List<[u8; lanes]>, counts: List<u32> }
 
 type Batch { bids: List<List<Bid>>, eligibility: Eligibility }
 
 pub fn decide(courses: [Course], applicants: [Applicant], subject_count: Size) -> Outcome {
   checker = Checker.new(courses, subject_count)
-  batches = parallel.map(applicants.chunks(batch_size).list(), batch => check_batch(checker, batch))
+  batches = parallel.map(
+    applicants.chunks(lanes).list(),
+    batch => check_batch(checker, batch, subject_count),
+  )
   var bids = List<List<Bid>>(), eligibility = List<Eligibility>()
   for batch in take batches {
     bids.append(take batch.bids)
@@ -47,13 +52,20 @@ pub fn decide(courses: [Course], applicants: [Applicant], subject_count: Size) -
   }
 }
 
-fn check_batch(checker: Checker, applicants: [Applicant]) -> Batch {
-  scores = checker.check(applicants)
+fn check_batch(checker: Checker, applicants: [Applicant], subject_count: Size) -> Batch {
+  var tile = ApplicantTile(subject_count), scores = checker.blank_scores()
+  for lane, applicant in applicants { tile.set(lane, applicant) }
+  checker.check(tile, edit scores)
   bids = List.filled_by(applicants.size, at => {
-    applicants[at].choices.filter_map(course => Bid { course, score: try scores.get(at, course) })
+    applicants[at].choices
+      .filter(course => scores.qualifies(at, course))
+      .map(course => Bid { course, score: checker.score(scores, at, course) })
   })
 
-  Batch { bids, eligibility: scores.eligibility() }
+  Batch {
+    bids,
+    eligibility: Eligibility { qualified: scores.qualified, counts: scores.qualified_counts },
+  }
 }
 
 fn ranked_lists(bids: [List<Bid>], placed: Placement) -> List<Lists> {
@@ -81,7 +93,10 @@ pub fn Outcome.waiting_for(self, applicant: Size) -> [Bid] {
 
 // Returns the courses that the applicant qualifies for, and that still have a place.
 pub fn Outcome.alternatives(self, applicant: Size) -> List<Size> {
-  @eligibility[applicant / batch_size].among(applicant % batch_size, @vacant_courses)
+  qualified = @eligibility[applicant / lanes].qualified
+  @vacant_courses.filter(
+    course => (qualified[course / 8][applicant % lanes] >> (course % 8)) & 1 == 1
+  )
 }
 
 pub fn Outcome.vacancies(self, course: Size) -> Int {
@@ -90,5 +105,5 @@ pub fn Outcome.vacancies(self, course: Size) -> Int {
 
 // Counts everyone who qualifies for the course, whether or not they chose it.
 pub fn Outcome.qualified_count(self, course: Size) -> Int {
-  @eligibility.sum(batch => batch.count(course))
+  @eligibility.sum(batch => Int(batch.counts[course]))
 }

@@ -59,7 +59,7 @@ test "the rules hold in a small round" (seed: u32, applicant_count: u8) {
 }
 
 test "the rules hold over several batches" {
-  expect_rules_hold(each(1, 2), 2 * batch_size + 70, most_places: 150)
+  expect_rules_hold(each(1, 2), 4 * lanes + 70, most_places: 150)
 }
 
 test "there may be no courses" {

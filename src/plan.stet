@@ -1,78 +1,100 @@
-// Turns a course's requirements into a list of steps that's the same for every applicant, so that
+// Turns courses' requirements into a list of steps that's the same for every applicant, so that
 // vector code can run it for many at once, with no branches.
 //
 // The steps are a dynamic program. A state says how many places of each requirement are filled, and
-// its slot holds the most points that can fill just those. Subjects are taken one at a time, and
-// each can move a state on by one place, so none is used twice.
-import ./courses { Course, Grade, Requirement, Subject }
+// its value is the most points that can fill just those. Subjects that several requirements want
+// are taken one at a time, and each can move a state on by one place, so none is used twice.
+//
+// Courses ask for much the same things, so one plan serves many, and works out each value once.
+import ./courses { Course, Grade, Requirement, Score, Subject, best_grade }
 
-pub const slot_count = 256
-pub const term_count = 256
+// A course with more than this many states in one group, or options in all, gets no plan. Its steps
+// would take longer than checking one applicant at a time.
+const max_states = 256
+const max_options = 2048
 
-// What a slot holds if its state can't be reached. Adding all of a course's points leaves it
-// negative, since a course that can give more than `max_points` gets no plan.
-pub const unmet: i16 = -32_768
-const max_points = 32_767
+// A plan takes no more courses once it has this many values, so that its slots stay in the cache.
+const full_size = 4096
 
-// No step writes to these two.
-pub const unmet_slot: u8 = 0
-pub const zero_slot: u8 = 1
+// A slot holds some points, or a negative number if they can't be had. That's the lowest number of
+// its type, plus at most a course's `spread`, so the type has to have room for the spread.
+pub type Slot = u16
 
-// A term is worth the grade in `subject` times `weight`, or `unmet` below the minimum.
-pub data Term { subject: Subject, minimum: Grade, weight: i16 }
+pub const unmet_slot: Slot = 0
+pub const zero_slot: Slot = 1
+pub const first_term_slot = 2
 
-// slots[to] = max(slots[rival], slots[from] + terms[term]), with a sum that saturates.
-pub data Step { to: u8, rival: u8, from: u8, term: u8 }
+// Using one subject for a requirement. Only the points above `floor` count, which keeps them small.
+pub data Term { subject: Subject, minimum: Grade, floor: Grade, weight: u32 }
 
-// After the steps, the slot `answer` holds the points, or is negative if a requirement isn't met.
-pub data Plan { terms: List<Term> = [], steps: List<Step> = [], answer: u8 = zero_slot }
+pub fn Term.worth(self, grade: Int) -> Int? {
+  if @minimum <= grade <= best_grade { (grade - @floor) * @weight } else { none }
+}
 
-// A requirement, with a term for each subject that can meet it.
+// slots[to] = max(slots[rival], slots[left] + slots[right]), with a sum that saturates.
+pub data Step { to: Slot, rival: Slot, left: Slot, right: Slot }
+
+// The terms go in the slots from `first_term_slot` on. After the steps, each course's slot in
+// `answers` holds its points above `base_points`, or is negative if a requirement isn't met.
+pub data Plan { terms: List<Term>, steps: List<Step>, answers: List<Slot>, slot_count: Size }
+
+fn floor_of(requirement: Requirement) -> Grade {
+  requirement.alternatives.min_by(each => each.minimum)?.minimum else best_grade
+}
+
+// The points that everyone who qualifies has at least.
+pub fn base_points(course: Course) -> Score {
+  course.requirements.sum(each => each.count * each.weight * floor_of(each))
+}
+
+// The most points that anyone can have above `base_points`.
+pub fn spread(course: Course) -> Score { Int(course.top_points()) - base_points(course) }
+
+// A position in a planner's list of sources. Unlike a slot, it's never used for anything else.
+type Value = u32
+
+const unmet: Value = 0
+const zero: Value = 1
+
+data Formula { rival: Value, left: Value, right: Value }
+
+type Source = constant | term(Term) | formula(Formula)
+
+pub type Planner {
+  sources: List<Source> = [:constant, :constant],
+  terms: Map<Term, Value> = Map(),
+  formulas: Map<Formula, Value> = Map(),
+  answers: List<Value> = [],
+}
+
+// A requirement, with a term for each subject that can meet it, in the order of the subjects.
 type Need { count: Size, terms: List<Term> }
 
-// Using one subject to get from one state to another.
-type Move { from: Size, to: Size, term: Term }
+pub fn Planner.new() -> Planner { Planner {} }
 
-// Returns none if the course needs more points, slots or terms than the vector code has room for.
-pub fn for_course(course: Course, subject_count: Size) -> Plan? {
-  if course.top_points() > max_points { return none }
+pub fn Planner.is_full(self) -> Bool { @sources.size >= full_size }
 
+// Returns false, and adds nothing, if the course is too tangled to have a plan.
+pub fn Planner.add(edit self, course: Course, subject_count: Size) -> Bool {
   var needs = course.requirements.map(requirement => need_of(requirement, subject_count))
   reserve_compulsory_subjects(edit needs)
+  if needs.sum(need => need.terms.size) > max_options { return false }
 
-  var plan = Plan {}
-  for group in competing_groups(needs) {
-    // The group starts from the answer so far, and its other states take the slots after that.
-    start = Int(plan.answer)
-    state_count = try count_states(group, slot_count - start)
-    moves = useful_moves(all_moves(group, state_count, subject_count), state_count)
-    if moves.is_empty() { return Plan { answer: unmet_slot } }
+  groups = competing_groups(needs)
+  if groups.any(group => count_states(group) is none) { return false }
 
-    var is_written = List.filled(state_count, false)
-    for move in moves {
-      plan.terms.push_unique(move.term)
-      to = u8(start + move.to)
-      plan.steps.push(Step {
-        to,
-        rival: if is_written[move.to] { to } else { unmet_slot },
-        from: u8(start + move.from),
-        term: try u8.of(plan.terms.find(move.term) else panic("it was just added")),
-      })
-
-      is_written[move.to] = true
-    }
-
-    plan.answer = u8(start + state_count - 1)
-  }
-
-  plan
+  var answer = zero
+  for group in groups { answer = @best_of(unmet, answer, @fill(group)) }
+  @answers.push(answer)
+  true
 }
 
 fn need_of(requirement: Requirement, subject_count: Size) -> Need {
+  floor = floor_of(requirement)
   var terms = List<Term>()
   for subject in 0..subject_count {
     minimum = requirement.minimum_in(subject) else continue
-    terms.push(Term { subject, minimum, weight: i16(requirement.weight) })
+    terms.push(Term { subject, minimum, floor, weight: u32(requirement.weight) })
   }
 
   Need { count: requirement.count, terms }
@@ -82,80 +104,185 @@ fn Need.term_for(self, subject: Subject) -> Term? {
   @terms.first_where(term => term.subject == subject)
 }
 
+fn Need.accepts(self, subject: Subject) -> Bool { @terms.any(term => term.subject == subject) }
+
 // A need with no subject to spare has to get all of its own, so no other need can use them. This
 // keeps "any subject" from competing with every compulsory one, which would multiply the states.
 fn reserve_compulsory_subjects(edit needs: [Need]) {
   for owner in 0..needs.size {
     if needs[owner].terms.size > needs[owner].count { continue }
-    reserved = needs[owner].terms.map(term => term.subject)
     for other in 0..needs.size {
-      if other != owner {
-        needs[other].terms.retain(term => not reserved.has(term.subject))
-      }
+      if other == owner { continue }
+      needs.edit_two(owner, other, (edit compulsory, edit need) => {
+        need.terms.retain(term => not compulsory.accepts(term.subject))
+      })
     }
   }
 }
 
 // Splits the needs into groups that have no subject in common, and so can be filled separately.
-fn competing_groups(needs: [Need]) -> List<List<Need>> {
+fn competing_groups(take needs: List<Need>) -> List<List<Need>> {
   var groups = List<List<Need>>()
-  for need in needs {
-    var merged: List<Need> = [need], apart = List<List<Need>>()
-    for group in take groups {
-      competes =
-        group.any(other => other.terms.any(term => need.term_for(term.subject) is not none))
-      if competes { merged.append(group) } else { apart.push(group) }
+  for need in take needs {
+    var merged = List<Need>()
+    for at in reverse 0..groups.size {
+      if groups[at].any(other => other.terms.any(term => need.accepts(term.subject))) {
+        merged.append(groups.remove(at))
+      }
     }
 
-    groups = apart + [merged]
+    merged.push(need)
+    groups.push(merged)
   }
 
   groups
 }
 
-fn count_states(group: [Need], limit: Int) -> Size? {
+fn count_states(group: [Need]) -> Size? {
   var count: Size = 1
   for need in group {
-    if need.count + 1 > limit / count { return none }
+    if need.count + 1 > max_states / count { return none }
     count *= need.count + 1
   }
 
   count
 }
 
-// A state's number has a digit for each need, which counts its filled places. For each subject, the
-// states are written from the highest down, so no move reads what the same subject wrote.
-fn all_moves(group: [Need], state_count: Size, subject_count: Size) -> List<Move> {
-  var moves = List<Move>(), is_reached = List.filled_by(state_count, state => state == 0)
-  for subject in 0..subject_count {
-    terms = group.map(need => need.term_for(subject))
-    for to in reverse 0..state_count {
-      var digit_value = 1
-      for index, need in group {
-        has_filled_place = to / digit_value % (need.count + 1) > 0
-        if terms[index] is some(term) and has_filled_place and is_reached[to - digit_value] {
-          moves.push(Move { from: to - digit_value, to, term })
-          is_reached[to] = true
-        }
+// Returns the most points that fill every place in the group. A state's number has a digit for each
+// need, which counts its filled places.
+fn Planner.fill(edit self, group: [Need]) -> Value {
+  var states: List<Value> = [zero], contested = List<Subject>()
+  for need in group {
+    var own = List<Term>()
+    for term in need.terms {
+      if group.count(each => each.accepts(term.subject)) == 1 {
+        own.push(term)
+      } else {
+        contested.push_unique(term.subject)
+      }
+    }
 
-        digit_value *= need.count + 1
+    sums = @best_sums(own, need.count)
+    digit_value = states.size
+    for filled in 1..=need.count {
+      for state in 0..digit_value {
+        states.push(@best_of(unmet, states[state], sums.get(filled) else unmet))
       }
     }
   }
 
-  moves
+  for subject in contested { states = @offer_subject(group, states, subject) }
+  states[states.size - 1]
 }
 
-// Keeps the moves that can lead to the last state, in which every place is filled.
-fn useful_moves(moves: [Move], state_count: Size) -> List<Move> {
-  var useful = List<Move>()
-  var is_wanted = List.filled_by(state_count, state => state == state_count - 1)
-  for move in reverse moves {
-    if not is_wanted[move.to] { continue }
-    is_wanted[move.from] = true
-    useful.push(move)
+// Returns the states' values once one more subject can go to any need that accepts it.
+fn Planner.offer_subject(
+  edit self,
+  group: [Need],
+  states: [Value],
+  subject: Subject,
+) -> List<Value> {
+  var after = copy states, digit_value = 1
+  for need in group {
+    period = digit_value * (need.count + 1)
+    if need.term_for(subject) is some(term) {
+      worth = @value_of(term)
+      for to in 0..states.size {
+        if to % period < digit_value { continue }
+        after[to] = @best_of(after[to], states[to - digit_value], worth)
+      }
+    }
+
+    digit_value = period
   }
 
-  useful.reverse()
-  useful
+  after
+}
+
+// Returns the sums of the best 0, 1, 2 and so on of these terms, up to `count` of them. The terms
+// are halved by their subjects' numbers, so courses whose lists differ a little share most halves.
+fn Planner.best_sums(edit self, terms: [Term], count: Size) -> List<Value> {
+  if terms.is_empty() { return [zero] }
+  if terms is [term] { return [zero, @value_of(term)] }
+
+  bit = (terms[0].subject ^ terms[terms.size - 1].subject).bit_width() - 1
+  middle = terms.partition_point(term => (term.subject >> bit) & 1 == 0)
+  lows = @best_sums(terms[..middle], count)
+  highs = @best_sums(terms[middle..], count)
+  var sums = copy lows
+  sums.grow_to(min(count + 1, lows.size + highs.size - 1), unmet)
+  for high in 1..highs.size {
+    for low in 0..min(lows.size, sums.size - high) {
+      sums[low + high] = @best_of(sums[low + high], lows[low], highs[high])
+    }
+  }
+
+  sums
+}
+
+fn Planner.value_of(edit self, term: Term) -> Value {
+  value = copy @terms.get_or_insert(term, Value(@sources.size))
+  if value == @sources.size { @sources.push(:term(term)) }
+  value
+}
+
+// Returns the value of max(rival, left + right).
+fn Planner.best_of(edit self, rival: Value, left: Value, right: Value) -> Value {
+  formula = Formula { rival, left: min(left, right), right: max(left, right) }
+  if formula.left == unmet { return rival }
+  if formula.left == zero and rival == unmet { return formula.right }
+
+  value = copy @formulas.get_or_insert(formula, Value(@sources.size))
+  if value == @sources.size { @sources.push(:formula(formula)) }
+  value
+}
+
+// Returns the last value that each one is needed for, or 0 if it leads to no answer.
+fn Planner.last_uses(self) -> List<Value> {
+  var last_uses = List<Value>.filled(@sources.size, 0)
+  for kept in @answers + [unmet, zero] { last_uses[kept] = Value(@sources.size) }
+  for value, source in reverse @sources {
+    :formula(formula) = source else continue
+    if last_uses[value] == 0 { continue }
+    for input in [formula.rival, formula.left, formula.right] {
+      last_uses[input] = max(last_uses[input], Value(value))
+    }
+  }
+
+  last_uses
+}
+
+// Gives a slot to each value that's needed, and uses the slot again once it no longer is.
+pub fn Planner.finish(self) -> Plan {
+  var last_uses = @last_uses(), slots = List.filled(@sources.size, unmet_slot), terms = List<Term>()
+  slots[zero] = zero_slot
+  for value, source in @sources {
+    if source is :term(term) and last_uses[value] != 0 {
+      slots[value] = Slot(first_term_slot + terms.size)
+      terms.push(term)
+    }
+  }
+
+  var steps = List<Step>(), free = List<Slot>(), slot_count = first_term_slot + terms.size
+  for value, source in @sources {
+    :formula(Formula { rival, left, right }) = source else continue
+    if last_uses[value] == 0 { continue }
+    for input in [rival, left, right] {
+      if last_uses[input] == value {
+        free.push(slots[input])
+        last_uses[input] = 0
+      }
+    }
+
+    slots[value] = free.pop() else Slot(slot_count)
+    slot_count = max(slot_count, slots[value] + 1)
+    steps.push(Step {
+      to: slots[value],
+      rival: slots[rival],
+      left: slots[left],
+      right: slots[right],
+    })
+  }
+
+  Plan { terms, steps, answers: @answers.map(answer => slots[answer]), slot_count }
 }

@@ -1,53 +1,78 @@
 import random
 import ./course_file
-import ./courses { Alternative, Applicant }
+import ./courses { Alternative }
 import ./plain
 
-// Runs a plan for one applicant. The slots start with rubbish, as they do after another course.
-fn points(plan: Plan, grades: [u8]) -> Int? {
-  var slots = [i16(999); slot_count]
-  slots[unmet_slot] = unmet
-  slots[zero_slot] = 0
-  for step in plan.steps {
-    term = plan.terms[step.term]
-    grade = grades[term.subject]
-    worth = if grade >= term.minimum { i16(grade) * term.weight } else { unmet }
-    slots[step.to] = max(slots[step.rival], slots[step.from].saturating_add(worth))
+fn plan_of(courses: [Course], subject_count: Size) -> Plan? {
+  var planner = Planner()
+  for course in courses {
+    if not planner.add(course, subject_count) { return none }
   }
 
-  if slots[plan.answer] >= 0 { slots[plan.answer] } else { none }
+  planner.finish()
+}
+
+// Runs a plan for one applicant. The slots start with rubbish, as they do after another plan.
+fn answers(plan: Plan, grades: [u8]) -> List<Int> {
+  var slots = List.filled(plan.slot_count, i16(999))
+  slots[unmet_slot] = i16.min_value()
+  slots[zero_slot] = 0
+  for at, term in plan.terms {
+    slots[first_term_slot + at] = i16(term.worth(grades[term.subject]) else i16.min_value())
+  }
+
+  for step in plan.steps {
+    slots[step.to] = max(slots[step.rival], slots[step.left].saturating_add(slots[step.right]))
+  }
+
+  plan.answers.map(slot => Int(slots[slot]))
 }
 
 test "a plan gives the plain check's points" (seed: u32) {
   var rng = random.new(seed)
-  course = Course { requirements: plain.random_course(edit rng).requirements }
-  plan = for_course(course, plain.subject_count) else panic("a small course has a plan")
+  courses =
+    List.filled_by(3, _ => Course { requirements: plain.random_course(edit rng).requirements })
+  plan = plan_of(courses, plain.subject_count) else panic("small courses have a plan")
   for _ in 0..20 {
     applicant = plain.random_applicant(edit rng)
-    expect points(plan, applicant.grades) == plain.score(course, applicant)
+    for at, answer in answers(plan, applicant.grades) {
+      points = if answer >= 0 { answer + base_points(courses[at]) } else { none }
+      expect points == plain.score(courses[at], applicant) and answer <= spread(courses[at])
+    }
   }
 }
 
-// Counts the steps for these requirements, when there are 30 subjects.
+// Counts the steps for courses with these requirements, when there are 30 subjects. There's a bar
+// between one course and the next.
 fn step_count(requirements: Str) -> Int? {
-  header = "code,name,places,minimum_utme,utme_weight,requirements"
-  catalog = course_file.parse("{header}\nA,a,1,0,1,{requirements}") catch _ { panic("it's valid") }
-  (try for_course(catalog.courses[0], 30)).steps.size
+  var text = "code,name,places,minimum_utme,utme_weight,requirements"
+  for at, each in requirements.split('|').list() { text.add("\n{at},a,1,0,1,{each}") }
+  catalog = course_file.parse(text) catch _ { panic("it's valid") }
+  (try plan_of(catalog.courses, 30)).steps.size
 }
 
 test step_count {
-  "A C6; B C6; C/D C6"      => 4
-  "A C6; B C6; any C6"      => 30
+  "A C6; B C6; C/D C6"      => 3
+  "A C6; B C6; any C6"      => 29
   "A C6; A C6"              => 0
-  "A C6 x3640"              => 1
-  "A C6 x3641"              => none
+  "A C6 x3640"              => 0
+  "A C6 x3641"              => 0
   "2000000000 of any C6 x0" => none
-  "any C6; any C6; any C6; any C6; any C6; any C6; any C6; any C6" => none
 }
 
-test "a plan has room for only so many terms" {
+test "a plan has room for only so many states" {
+  expect step_count("any C6;".repeat(8)) == 827
+  expect step_count("any C6;".repeat(9)) is none
+}
+
+test "courses share the steps that they have in common" {
+  expect step_count("A C6; B C6; any C6|A C6; B C6; any C6") == 29
+  expect step_count("A C6; B C6; any C6|A C6; C C6; any C6") == 35
+}
+
+test "a plan has room for only so many options" {
   anything = Requirement { alternatives: [Alternative { subject: none, minimum: 4 }] }
   course = Course { requirements: [anything] }
-  expect for_course(course, term_count) is some(plan) and plan.terms.size == term_count
-  expect for_course(course, term_count + 1) is none
+  expect plan_of([course], max_options) is some(plan) and plan.terms.size == max_options
+  expect plan_of([course], max_options + 1) is none
 }

@@ -4,7 +4,7 @@ import parallel
 import ./admissions { Outcome }
 import ./courses { Applicant, Course }
 import ./placement { Candidate }
-import ./tiles { Checker, batch_size }
+import ./tiles { ApplicantTile, Checker, lanes }
 
 // The files that `place` saves, in the order that it saves them.
 pub table Report | file_name: Str     | header: Str {
@@ -20,8 +20,8 @@ fn new_writer() -> csv.Writer { csv.Writer.for_people(',', line_ending: :lf) }
 // Passes `add` a row for each course that each applicant qualifies for.
 pub fn write_scores<E>(checker: Checker, applicants: [Applicant], add: fn([u8]) fails E) {
   add("id,course,score\n")
-  for part in applicants.chunks(32 * batch_size) {
-    for rows in parallel.map(part.chunks(batch_size).list(), batch => score_rows(checker, batch)) {
+  for part in applicants.chunks(64 * lanes) {
+    for rows in parallel.map(part.chunks(lanes).list(), batch => score_rows(checker, batch)) {
       add(rows)
     }
   }
@@ -29,10 +29,13 @@ pub fn write_scores<E>(checker: Checker, applicants: [Applicant], add: fn([u8]) 
 
 fn score_rows(checker: Checker, applicants: [Applicant]) -> Text {
   var writer = new_writer()
-  scores = checker.check(applicants)
+  var tile = ApplicantTile(applicants[0].grades.size), scores = checker.blank_scores()
+  for lane, applicant in applicants { tile.set(lane, applicant) }
+  checker.check(tile, edit scores)
   for at, applicant in applicants {
     for index, course in checker.courses {
-      score = scores.get(at, index) else continue
+      if not scores.qualifies(at, index) { continue }
+      score = checker.score(scores, at, index)
       writer.write_cell(applicant.id)
       writer.write_cell(course.code)
       writer.write_cell("{score}")

@@ -1,179 +1,262 @@
 // Checks tiles of applicants against tiles of courses, with one applicant in each vector lane.
 import masks
 import ./assignment
-import ./courses { Applicant, Course, Score, Utme }
-import ./plan { Plan, Step, Term, slot_count, term_count, unmet, unmet_slot, zero_slot }
+import ./courses { Applicant, Course, Points, Score }
+import ./plan { Plan, Planner, first_term_slot, unmet_slot, zero_slot }
 
-pub const lanes = 64
+pub const lanes = 128
 
-// Enough tiles to reuse a tile of courses while it's in the cache, and few enough that their scores
-// stay in the cache too.
-pub const batch_size = 4 * lanes
+pub type Lane = Int where 0 <= it < lanes
 
-type Row = [i16; lanes]
+// The UTME score of a lane with no applicant, which no course accepts.
+pub const nobody: i16 = -1
 
 // Grades turned sideways, so that one subject's are next to each other.
-type ApplicantTile { utme: Row, grades: List<Row> }
+pub data ApplicantTile { utme: [i16; lanes], grades: List<[u8; lanes]> }
 
-// Courses that share one list of terms. Most ask for English at C6, and that's worked out once.
-type CourseTile { terms: List<Term> = [], courses: List<PlannedCourse> = [] }
-
-type PlannedCourse {
-  index: Size,
-  minimum_utme: i16,
-  utme_weight: i32,
-  steps: List<Step>,
-  answer: u8,
+pub fn ApplicantTile.new(subject_count: Size) -> ApplicantTile {
+  ApplicantTile { utme: [nobody; lanes], grades: List.filled(subject_count, [0; lanes]) }
 }
 
-type Scratch { terms: [Row; term_count], slots: [Row; slot_count] }
+pub fn ApplicantTile.set(edit self, lane: Lane, applicant: Applicant) {
+  @utme[lane] = i16(applicant.utme)
+  for subject, grade in applicant.grades { @grades[subject][lane] = grade }
+}
+
+// What a slot of a plan holds. Nearly every course's points fit in a byte, and 64 of those fit in a
+// vector.
+trait SlotNumber {
+  // Returns the type's lowest number for none.
+  of_points(points: Int?) -> Self
+  plus(self, other: Self) -> Self
+}
+
+i8 is SlotNumber {
+  fn of_points(points: Int?) -> i8 { i8(points else i8.min_value()) }
+  fn plus(self, other: i8) -> i8 { @saturating_add(other) }
+}
+
+i32 is SlotNumber {
+  fn of_points(points: Int?) -> i32 { i32(points else i32.min_value()) }
+  fn plus(self, other: i32) -> i32 { @saturating_add(other) }
+}
+
+// Courses that share one plan. `worths` says what each of its terms is worth at each grade.
+type CourseTile<N> { plan: Plan, worths: List<[N; 16]> }
+
+// Makes the tiles for the courses whose points have one type.
+type Tiler<N> { tiles: List<CourseTile<N>> = [], planner: Planner = Planner(), count: Size = 0 }
+
+// Returns the row that will have the course's points, or none if it can't have a plan.
+fn Tiler.add<N: SlotNumber + Plain>(edit self, course: Course, subject_count: Size) -> Size? {
+  if @planner.is_full() { @end_tile() }
+  if not @planner.add(course, subject_count) { return none }
+  @count += 1
+  @count - 1
+}
+
+fn Tiler.end_tile<N: SlotNumber + Plain>(edit self) {
+  finished = replace(edit @planner, Planner()).finish()
+  worths = finished.terms.map(term => {
+    var worth = [N.of_points(none); 16]
+    for grade in 0..16 { worth[grade] = N.of_points(term.worth(grade)) }
+    worth
+  })
+
+  @tiles.push(CourseTile { plan: finished, worths })
+}
+
+// A course with no plan is checked one applicant at a time.
+type Method = narrow | wide | unplanned
+
+// Where a course's points are, and what turns them into a score.
+type Scoring { method: Method, minimum_utme: i16, row: u32, utme_weight: u32, base_points: u32 }
 
 pub type Checker {
   pub readonly courses: [Course],
-  subject_count: Size,
-  tiles: List<CourseTile>,
-  unplanned: List<Size>,  // The courses that have no plan, and are checked one applicant at a time.
-}
-
-// A tile of applicants' results for one course. A score means nothing unless its bit is set.
-type Results { qualified: u64 = 0, scores: [i32; lanes] = [0; lanes] }
-
-// Each applicant's result for each course.
-pub type Scores { course_count: Size, results: List<Results> }
-
-pub fn Scores.get(self, applicant: Size, course: Size) -> Score? {
-  results = @results[applicant / lanes * @course_count + course]
-  lane = applicant % lanes
-  if (results.qualified >> lane) & 1 == 1 { Score(results.scores[lane]) } else { none }
-}
-
-// Who qualifies for what, with a bit for each pair. That's small enough to keep for everyone.
-pub type Eligibility { course_count: Size, qualified: List<u64> }
-
-pub fn Scores.eligibility(self) -> Eligibility {
-  Eligibility { course_count: @course_count, qualified: @results.map(each => each.qualified) }
-}
-
-// Returns those of these courses that the applicant qualifies for.
-pub fn Eligibility.among(self, applicant: Size, courses: [Size]) -> List<Size> {
-  qualified = @qualified.chunk(applicant / lanes, @course_count)
-  courses.filter(course => (qualified[course] >> (applicant % lanes)) & 1 == 1)
-}
-
-// Counts the applicants who qualify for a course.
-pub fn Eligibility.count(self, course: Size) -> Int {
-  @qualified.chunks(@course_count).map(tile => tile[course].count_ones()).sum()
+  scorings: List<Scoring>,  // One for each course.
+  narrow: List<CourseTile<i8>>,
+  wide: List<CourseTile<i32>>,
+  unplanned: List<Size>,
 }
 
 pub fn Checker.new(courses: [Course], subject_count: Size) -> Checker {
   require courses.all(course => course.scores_fit())
 
-  var tiles = List<CourseTile>(), tile = CourseTile {}, unplanned = List<Size>()
+  var narrow = Tiler<i8> {}, wide = Tiler<i32> {}
+  var unplanned = List<Size>(), scorings = List<Scoring>()
   for index, course in courses {
-    course_plan = plan.for_course(course, subject_count) else {
-      unplanned.push(index)
-      continue
+    is_narrow = plan.spread(course) <= i8.max_value()
+    row = if is_narrow {
+      narrow.add(course, subject_count)
+    } else {
+      wide.add(course, subject_count)
     }
 
-    if tile.terms.size + course_plan.terms.count(term => not tile.terms.has(term)) > term_count {
-      tiles.push(replace(edit tile, CourseTile {}))
-    }
+    scorings.push(Scoring {
+      method: if row is none { :unplanned } else if is_narrow { :narrow } else { :wide },
+      minimum_utme: i16(course.minimum_utme),
+      row: u32(row else unplanned.size),
+      utme_weight: u32(course.utme_weight),
+      base_points: u32(plan.base_points(course)),
+    })
 
-    tile.add(index, course, course_plan)
+    if row is none { unplanned.push(index) }
   }
 
-  tiles.push(tile)
-  Checker { courses, subject_count, tiles, unplanned }
+  narrow.end_tile()
+  wide.end_tile()
+  Checker { courses, scorings, narrow: narrow.tiles, wide: wide.tiles, unplanned }
 }
 
-fn CourseTile.add(edit self, index: Size, course: Course, course_plan: Plan) {
-  for term in course_plan.terms { @terms.push_unique(term) }
-  positions = course_plan.terms.map(term => u8(@terms.find(term) else panic("it was just added")))
-  @courses.push(PlannedCourse {
-    index,
-    minimum_utme: i16(course.minimum_utme),
-    utme_weight: i32(course.utme_weight),
-    steps: course_plan.steps.map(step => Step { ..step, term: positions[step.term] }),
-    answer: course_plan.answer,
-  })
+// Each applicant's result for each course, for the tile that was checked last.
+pub type Scores {
+  // Bit k of `qualified[group][lane]` is set if that applicant qualifies for course 8 * group + k.
+  pub readonly qualified: List<[u8; lanes]>,
+  // How many qualify for each course, in all the tiles so far.
+  pub readonly qualified_counts: List<u32>,
+  utme: [i16; lanes] = [nobody; lanes],
+  narrow: Rows<i8>,
+  wide: Rows<i32>,
+  unplanned: List<[i32; lanes]>,
 }
 
-// Checks each of these applicants against every course. It's fastest for `batch_size` of them.
-pub fn Checker.check(self, applicants: [Applicant]) -> Scores {
-  course_count = @courses.size
-  applicant_tiles = applicants.chunks(lanes).map(each => applicant_tile(each, @subject_count))
-  var results = List.filled(applicant_tiles.size * course_count, Results {})
-  var scratch = Scratch { terms: [[0; lanes]; term_count], slots: [[0; lanes]; slot_count] }
-  scratch.slots[unmet_slot] = [unmet; lanes]
-  scratch.slots[zero_slot] = [0; lanes]
+type Rows<N> { slots: List<[N; lanes]>, points: List<[N; lanes]> }
 
-  for course_tile in @tiles {
-    for at, tile in applicant_tiles {
-      check_tile(tile, course_tile, edit scratch, edit results.chunk(at, course_count))
-    }
+fn rows_for<N: SlotNumber + Plain>(tiles: [CourseTile<N>]) -> Rows<N> {
+  slot_count = tiles.map(tile => tile.plan.slot_count).max() else panic("there's always a tile")
+  var slots = List.filled(slot_count, [N.of_points(0); lanes])
+  slots[unmet_slot] = [N.of_points(none); lanes]
+  slots[zero_slot] = [N.of_points(0); lanes]
+  Rows {
+    slots,
+    points: List.filled(tiles.sum(tile => tile.plan.answers.size), [N.of_points(0); lanes]),
+  }
+}
+
+pub fn Checker.blank_scores(self) -> Scores {
+  Scores {
+    qualified: List.filled(@courses.size.ceil_div(8), [0; lanes]),
+    qualified_counts: List.filled(@courses.size, 0),
+    narrow: rows_for(@narrow),
+    wide: rows_for(@wide),
+    unplanned: List.filled(@unplanned.size, [0; lanes]),
+  }
+}
+
+pub inline fn Scores.qualifies(self, lane: Lane, course: Size) -> Bool {
+  (@qualified[course / 8][lane] >> (course % 8)) & 1 == 1
+}
+
+// The number means nothing unless the applicant qualifies.
+pub inline fn Checker.score(self, scores: Scores, lane: Lane, course: Size) -> Int {
+  scoring = @scorings[course]
+  points: Int = if scoring.method is :narrow {
+    scores.narrow.points[scoring.row][lane]
+  } else if scoring.method is :wide {
+    scores.wide.points[scoring.row][lane]
+  } else {
+    scores.unplanned[scoring.row][lane]
   }
 
-  for course in @unplanned {
-    for at, applicant in applicants {
-      found = assignment.best(@courses[course], applicant) else continue
-      edit result = results[at / lanes * course_count + course]
-      result.qualified |= u64(1) << (at % lanes)
-      result.scores[at % lanes] = i32(found.score)
-    }
-  }
-
-  Scores { course_count, results }
+  Int(scores.utme[lane]) * scoring.utme_weight + scoring.base_points + points
 }
 
-// A lane with no applicant gets a UTME score of -1, which no course accepts.
-fn applicant_tile(applicants: [Applicant], subject_count: Size) -> ApplicantTile {
-  require applicants.size <= lanes
-
-  var tile = ApplicantTile { utme: [-1; lanes], grades: List.filled(subject_count, [0; lanes]) }
-  for lane, applicant in applicants {
-    tile.utme[lane] = i16(applicant.utme)
-    for subject, grade in applicant.grades { tile.grades[subject][lane] = grade }
-  }
-
-  tile
+// Checks each of the tile's applicants against every course.
+pub fn Checker.check(self, tile: ApplicantTile, edit scores: Scores) {
+  scores.utme = tile.utme
+  run_plans(@narrow, tile.grades, edit scores.narrow.slots, edit scores.narrow.points)
+  run_plans(@wide, tile.grades, edit scores.wide.slots, edit scores.wide.points)
+  if not @unplanned.is_empty() { @check_unplanned(tile, edit scores.unplanned) }
+  mark_qualified(@scorings, edit scores)
 }
 
-// Nothing here wraps. A course has a plan only if its points fit in an i16, and `Checker.new`
-// requires its scores to fit in an i32. The wrapping operators spare each lane a test for overflow.
-simd fn check_tile(
-  tile: ApplicantTile,
-  courses: CourseTile,
-  edit scratch: Scratch,
-  edit results: [Results],
+simd fn run_plans<N: SlotNumber + Plain + Ordered>(
+  tiles: [CourseTile<N>],
+  grades: [[u8; lanes]],
+  edit slots: [[N; lanes]],
+  edit points: [[N; lanes]],
 ) {
-  for at, term in courses.terms {
-    grades = tile.grades[term.subject]
-    minimum = i16(term.minimum)
-    var worth: Row = [0; lanes]
-    for k in 0..lanes {
-      worth[k] = if grades[k] >= minimum { grades[k] *% term.weight } else { unmet }
+  var row = 0
+  for tile in tiles {
+    for at, term in tile.plan.terms {
+      worth = tile.worths[at]
+      held = grades[term.subject]
+      var found = [worth[0]; lanes]
+      for k in 0..lanes { found[k] = worth[held[k] & 15] }
+      slots[first_term_slot + at] = found
     }
 
-    scratch.terms[at] = worth
-  }
+    for step in tile.plan.steps {
+      rival = slots[step.rival]
+      left = slots[step.left]
+      right = slots[step.right]
 
-  for course in courses.courses {
-    for step in course.steps {
-      var best: Row = [0; lanes]
-      for k in 0..lanes {
-        sum = scratch.slots[step.from][k].saturating_add(scratch.terms[step.term][k])
-        best[k] = max(scratch.slots[step.rival][k], sum)
+      // The compiler keeps an array in registers only if it has at most 64 lanes.
+      var low = [N.of_points(0); 64], high = [N.of_points(0); 64]
+      for k in 0..64 { low[k] = max(rival[k], left[k].plus(right[k])) }
+      for k in 0..64 {
+        high[k] = max(rival[64 + k], left[64 + k].plus(right[64 + k]))
       }
 
-      scratch.slots[step.to] = best
+      edit to = slots[step.to]
+      for k in 0..64 { to[k] = low[k] }
+      for k in 0..64 { to[64 + k] = high[k] }
     }
 
-    points = scratch.slots[course.answer]
-    edit result = results[course.index]
-    result.qualified =
-      masks.bitmask_x64(k => (points[k] >= 0) & (tile.utme[k] >= course.minimum_utme))
-    for k in 0..lanes {
-      result.scores[k] = i32(tile.utme[k]) *% course.utme_weight +% i32(points[k])
+    for answer in tile.plan.answers {
+      points[row] = slots[answer]
+      row += 1
     }
   }
+}
+
+fn Checker.check_unplanned(self, tile: ApplicantTile, edit points: [[i32; lanes]]) {
+  for lane, utme in tile.utme {
+    if utme == nobody { continue }
+    applicant = Applicant { utme, grades: tile.grades.map(row => Points(row[lane])) }
+    for row, course in @unplanned {
+      points[row][lane] = match assignment.best(@courses[course], applicant) {
+        some(found) => {
+          scoring = @scorings[course]
+          i32(found.score - applicant.utme * scoring.utme_weight - scoring.base_points)
+        }
+        none => -1
+      }
+    }
+  }
+}
+
+simd fn mark_qualified(scorings: [Scoring], edit scores: Scores) {
+  utme = copy scores.utme
+  for group in 0..scores.qualified.size {
+    var flags = [u8(0); lanes]
+    for course in 8 * group..min(8 * group + 8, scorings.size) {
+      scoring = scorings[course]
+      met = match scoring.method {
+        :narrow => at_least(scores.narrow.points[scoring.row], 0)
+        :wide => at_least(scores.wide.points[scoring.row], 0)
+        :unplanned => at_least(scores.unplanned[scoring.row], 0)
+      }
+
+      allowed = at_least(utme, scoring.minimum_utme)
+      (low, high) = (met.0 & allowed.0, met.1 & allowed.1)
+      scores.qualified_counts[course] += u32(low.count_ones() + high.count_ones())
+      flag = u8(1) << (course % 8)
+      for k in 0..64 {
+        flags[k] |= if (low >> k) & 1 == 1 { flag } else { 0 }
+      }
+
+      for k in 0..64 {
+        flags[64 + k] |= if (high >> k) & 1 == 1 { flag } else { 0 }
+      }
+    }
+
+    scores.qualified[group] = flags
+  }
+}
+
+// Returns a bit for each lane.
+inline fn at_least<N: Plain + Ordered>(row: [N; lanes], minimum: N) -> (u64, u64) {
+  (masks.bitmask_x64(k => row[k] >= minimum), masks.bitmask_x64(k => row[64 + k] >= minimum))
 }
