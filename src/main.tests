@@ -1,5 +1,7 @@
 // These tests run the real main on a simulated machine.
+import random
 import server/scenarios { CommandResult, check_concurrent, read_file, run_command, write_file }
+import ./plain_round
 
 const sample_courses: [u8] = embed "../sample/courses.csv"
 const sample_applicants: [u8] = embed "../sample/applicants.csv"
@@ -203,4 +205,27 @@ test "explain says why someone doesn't qualify" with scenarios {
       "No offer, and qualifies for no course with a vacancy.",
     ]
   })
+}
+
+fn expect_plain_results(courses: Str, applicants: Str) {
+  expected = plain_round.results(courses, applicants)
+  with_sample(() => {
+    write_file("c.csv", courses)
+    write_file("a.csv", applicants)
+    expect run_command("scores c.csv a.csv") == CommandResult { stdout: expected.scores }
+    expect run_command("place c.csv a.csv -o out").exit_code == 0
+    for at, report in Report.all {
+      expect read_file("out/{report.file_name}") == expected.reports[at]
+    }
+  })
+}
+
+test "the sample's results are the plain version's" with scenarios {
+  expect_plain_results(sample_courses.utf8_lossy(), sample_applicants.utf8_lossy())
+}
+
+test "random files' results are the plain version's" (seed: u32) with scenarios {
+  var rng = random.new(seed)
+  (courses, applicants) = plain_round.random_files(edit rng, rng.below(11), rng.below(15))
+  expect_plain_results(courses, applicants)
 }
