@@ -14,7 +14,7 @@ pub data Applications {
 // Every other column is a subject.
 const personal_columns: List<Text> = ["id", "name", "utme", "choices"]
 
-type Header {
+pub data Header {
   line: Size,
   size: Size,
   id: Size,
@@ -50,7 +50,7 @@ pub fn parse(text: Str, catalog: Catalog, piece_size: Size = 1 << 17) -> Applica
   Applications { applicants, subjects: header.subjects }
 }
 
-fn parse_header(text: Str, catalog: Catalog) -> Header fails Mistake {
+pub fn parse_header(text: Str, catalog: Catalog) -> Header fails Mistake {
   reader = sheet.open(text)
   var subjects = copy catalog.subjects
   for name in reader.names {
@@ -96,6 +96,13 @@ fn parse_piece(piece: Piece, header: Header, catalog: Catalog) -> List<Row> fail
   }
 
   rows
+}
+
+// Reads some rows that come after the header.
+pub fn parse_rows(text: Str, header: Header, catalog: Catalog) -> List<Applicant> {
+  var reader = csv.reader(text, ','), applicants = List<Applicant>()
+  while sheet.next_row(edit reader) { applicants.push(parse_row(reader.row, header, catalog)) }
+  applicants
 }
 
 fn parse_row(cells: [Text], header: Header, catalog: Catalog) -> Applicant fails BadCell {

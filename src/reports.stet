@@ -4,6 +4,7 @@ import parallel
 import ./admissions { Outcome }
 import ./courses { Applicant, Course }
 import ./placement { Candidate }
+import ./sheet { new_writer }
 import ./tiles { ApplicantTile, Checker, lanes }
 
 // The files that `place` saves, in the order that it saves them.
@@ -13,9 +14,6 @@ pub table Report | file_name: Str     | header: Str {
   alternatives   | "alternatives.csv" | "id,name,waiting_for,open_courses"
   summary        | "summary.csv"      | "course,name,places,qualified,offers,vacancies,waiting,cut_off"
 }
-
-// Names come from applicants, so a spreadsheet mustn't run one as a formula.
-fn new_writer() -> csv.Writer { csv.Writer.for_people(',', line_ending: :lf) }
 
 // Passes `add` a row for each course that each applicant qualifies for.
 pub fn write_scores<E>(checker: Checker, applicants: [Applicant], add: fn([u8]) fails E) {

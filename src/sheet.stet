@@ -1,5 +1,6 @@
-// What the two input files have in common: CSV with a header row, and mistakes that have a line.
+// What the files have in common: CSV with a header row, and mistakes that have a line.
 import csv
+import hint
 
 pub data Mistake { line: Int, message: Text }
 
@@ -26,6 +27,14 @@ pub fn next_row(edit reader: csv.Reader) -> Bool fails Mistake {
   false
 }
 
+// Says whether `next_row` would skip this row, which includes its line ending.
+pub fn is_blank_row(row: [u8]) -> Bool {
+  hint.no_inline()
+  if row.any(byte => byte > ',') { return false }
+  var reader = csv.reader(row.utf8() else panic("it's ASCII"), ',')
+  not (next_row(edit reader) catch _ { true })
+}
+
 pub fn column(header: [Text], name: Str) -> Size fails Mistake {
   header.find_where(each => each == name)
     else fail Mistake { line: 1, message: "there's no column called \"{name}\"" }
@@ -36,4 +45,15 @@ pub fn whole_number(what: Str, cell: Str, highest: Size) -> Size fails BadCell {
   fail BadCell {
     message: "{what} has to be a whole number from 0 to {highest.with_commas()}, not \"{cell}\"",
   }
+}
+
+// Names come from applicants, so a spreadsheet mustn't run one as a formula.
+pub fn new_writer() -> csv.Writer { csv.Writer.for_people(',', line_ending: :lf) }
+
+// Says whether that writer leaves this cell as it is, and the cells after it too.
+pub fn is_plain(cell: Str) -> Bool {
+  var writer = new_writer()
+  writer.write_cell(cell)
+  writer.write_cell("1")
+  writer.take_text().strip_suffix(",1\n") == cell
 }

@@ -1,0 +1,115 @@
+// Applicants' ids and names, packed end to end, and ready to be copied into a row of a report.
+import ./sheet
+
+// Where an applicant's label starts. Labels are in the order of the file.
+pub type Label = u32
+
+// Labels are copied in blocks of this size, so there are always this many bytes after the last.
+pub const block = 32
+
+pub const max_plain_size = 255
+
+// A label is the id's size, the text's size, and then the text, which is "id,name", or just the id
+// if names aren't kept. If that can't go into CSV as it is, the id's size is 0, and the text is a
+// position in `awkward`.
+pub type Labels {
+  pub readonly bytes: List<u8> = [],
+  pub readonly end: Size = 0,
+  keeps_names: Bool,
+  awkward: List<(Text, Text)> = [],
+}
+
+pub fn Labels.new(keeps_names: Bool) -> Labels { Labels { keeps_names } }
+
+// This has to come before that many labels are added.
+pub fn Labels.make_room(edit self, count: Size) {
+  @bytes.grow_to(@end + count * (2 + max_plain_size) + 2 * block, 0)
+}
+
+pub fn Labels.add(edit self, id: Str, name: Str) -> Label {
+  label = Label(@end)
+  text: Text = if @keeps_names { "{id},{name}" } else { id }
+  if 0 < id.size
+      and text.size <= max_plain_size
+      and sheet.is_plain(id)
+      and (not @keeps_names or sheet.is_plain(name)) {
+    @add_text(u8(id.size), text)
+  } else {
+    @add_text(0, u32(@awkward.size).le_bytes())
+    @awkward.push((id, if @keeps_names { name } else { "" }))
+  }
+
+  label
+}
+
+fn Labels.add_text(edit self, id_size: u8, text: [u8]) {
+  @bytes[@end] = id_size
+  @bytes[@end + 1] = u8(text.size)
+  @bytes[@end + 2..@end + 2 + text.size].copy_from(text)
+  @end += 2 + text.size
+}
+
+// A cell of at most two blocks. The text that it's in goes on for two blocks after `start`.
+pub data Span { start: Size = 0, size: Int where 0 <= it <= 2 * block = 0 }
+
+// Adds an id and a name that are known to be plain.
+pub inline fn Labels.add_plain(edit self, text: [u8], id: Span, name: Span) -> Label {
+  label = Label(@end)
+  size = if @keeps_names { id.size + 1 + name.size } else { id.size }
+  edit room = @bytes[label..label + 5 * block]
+  room[0] = u8(id.size)
+  room[1] = u8(size)
+  copy_span(text, id, edit room[2..])
+  if @keeps_names {
+    room[2 + id.size] = ','
+    copy_span(text, name, edit room[3 + id.size..])
+  }
+
+  @end += 2 + size
+  label
+}
+
+inline fn copy_span(text: [u8], span: Span, edit to: [u8]) {
+  from = text[span.start..span.start + 2 * block]
+  to[..block].copy_from(from[..block])
+  if span.size > block { to[block..2 * block].copy_from(from[block..]) }
+}
+
+// Returns a copy with no room to spare.
+pub fn Labels.compact(self) -> Labels {
+  Labels {
+    bytes: @bytes.first_items(@end + block),
+    end: @end,
+    keeps_names: @keeps_names,
+    awkward: @awkward,
+  }
+}
+
+pub inline fn Labels.after(self, label: Size) -> Size { label + 2 + @bytes[label + 1] }
+
+pub inline fn Labels.is_plain(self, label: Size) -> Bool { @bytes[label] != 0 }
+
+pub inline fn Labels.id(self, label: Size) -> [u8] {
+  if not @is_plain(label) { return @awkward[@bytes.load_le32(label + 2)].0 }
+  @bytes[label + 2..label + 2 + @bytes[label]]
+}
+
+pub fn Labels.name(self, label: Size) -> [u8] {
+  if not @is_plain(label) { return @awkward[@bytes.load_le32(label + 2)].1 }
+  if not @keeps_names { return "" }
+  @bytes[label + 3 + @bytes[label]..@after(label)]
+}
+
+test "labels give back what was added" (people: List<(Text, Text)>, keeps_names: Bool) {
+  var labels = Labels(keeps_names)
+  labels.make_room(people.size)
+  added = people.map(((id, name)) => labels.add(id, name))
+  var label = 0
+  for at, (id, name) in people {
+    expect added[at] == label and labels.id(label) == id.bytes
+    expect labels.name(label).utf8() == if keeps_names { name[..] } else { "" }
+    label = labels.after(label)
+  }
+
+  expect label == labels.end
+}

@@ -1,0 +1,428 @@
+// Reads rows of the applicants file straight into tiles, with vector code.
+//
+// It takes a tile's rows one column at a time, so that no row waits for the one before. It only
+// knows tidy cells, with no quotes and no spaces around them. A row with any other is "odd", and is
+// read again by src/applicant_file.stet, which decides what it means.
+import hint
+import masks
+import ./applicant_file { Header }
+import ./code_table { CodeTable }
+import ./course_file { Catalog }
+import ./courses { Applicant, Subject, max_utme }
+import ./labels { Label, Labels, Span }
+import ./sheet
+import ./tiles { ApplicantTile, Lane, lanes, nobody }
+
+// Vectors read past the end of a row, so this many bytes have to follow the last one.
+pub const padding = 128
+
+// The most columns of grades that are read with one vector.
+const max_run = 32
+
+// A longer cell of choices makes its row odd, so that positions in the cell fit in a u32.
+const max_choices_size = 1 << 30
+
+// The text isn't valid rows. It may have been cut in the wrong place, or have a mistake.
+pub data Unreadable {}
+
+type Field = id | name | utme | choices | ignored | grades(List<Subject>)
+
+pub type Layout {
+  pub readonly header: Header,
+  catalog: read Catalog,
+  fields: List<Field>,
+  codes: CodeTable,
+}
+
+pub fn Layout.new(take header: Header, catalog: Catalog) -> Layout {
+  var fields = List<Field>()
+  for column in 0..header.size {
+    subject = header.subject_columns.find(column) else {
+      fields.push(personal_field(header, column))
+      continue
+    }
+
+    if edit fields.last() is some(:grades(run)) and run.size < max_run {
+      run.push(subject)
+    } else {
+      fields.push(:grades([subject]))
+    }
+  }
+
+  Layout { header, catalog, fields, codes: CodeTable(catalog.courses) }
+}
+
+fn personal_field(header: Header, column: Size) -> Field {
+  if column == header.id { return :id }
+  if column == header.name { return :name }
+  if column == header.utme { return :utme }
+  if column == header.choices { :choices } else { :ignored }
+}
+
+// A tile's choices, one applicant's after another's. The lists may have unused items at the end.
+pub data Choices {
+  firsts: [Size; lanes + 1] = [0; lanes + 1],  // Where each lane's start, and the last one's end.
+  courses: List<u32> = [],
+  choosers: List<u8> = [],
+}
+
+inline fn Choices.make_room(edit self, size: Size) {
+  if size <= @courses.size { return }
+  hint.cold_path()
+  @courses.grow_to(size + 4 * lanes, 0)
+  @choosers.grow_to(size + 4 * lanes, 0)
+}
+
+// The lanes have to be set in order.
+fn Choices.set(edit self, lane: Lane, courses: [u32]) {
+  (first, end) = (@firsts[lane], @firsts[lane] + courses.size)
+  @make_room(end)
+  @courses[first..end].copy_from(courses)
+  @choosers[first..end].fill(u8(lane))
+  @firsts[lane + 1] = end
+}
+
+pub fn Choices.of(self, lane: Lane) -> [u32] { @courses[@firsts[lane]..@firsts[lane + 1]] }
+
+// Up to a tile of applicants.
+pub data Batch {
+  size: Int where 0 <= it <= lanes = 0,
+  tile: ApplicantTile,
+  labels: [Label; lanes] = [0; lanes],
+  choices: Choices = Choices {},
+}
+
+pub fn Batch.of(applicants: [Applicant], subject_count: Size, edit labels: Labels) -> Batch {
+  var batch = Batch { size: applicants.size, tile: ApplicantTile(subject_count) }
+  labels.make_room(applicants.size)
+  for lane, applicant in applicants {
+    batch.tile.set(lane, applicant)
+    batch.labels[lane] = labels.add(applicant.id, applicant.name)
+    batch.choices.set(lane, applicant.choices.map(course => u32(course)))
+  }
+
+  batch
+}
+
+// The rows of a tile, as they're being read.
+type Rows {
+  count: Int where 0 <= it <= lanes = 0,
+  starts: [Size; lanes] = [0; lanes],
+  ends: [Size; lanes] = [0; lanes],     // Where each one's LF or CR LF is.
+  cursors: [Size; lanes] = [0; lanes],  // Where each one's next cell starts.
+  is_odd: [Bool; lanes] = [false; lanes],
+  ids: [Span; lanes] = [Span {}; lanes],
+  names: [Span; lanes] = [Span {}; lanes],
+}
+
+// Passes `add` the applicants in `text[start..end]`, which has to end with a line feed.
+pub fn scan(text: [u8], start: Size, end: Size, layout: Layout, edit labels: Labels, add: fn(Batch))
+    fails Unreadable {
+  require end + padding <= text.size, start >= end or text[end - 1] == '\n'
+
+  var rows = Rows {}, batch = Batch { tile: ApplicantTile(layout.header.subjects.size) }, at = start
+  while at < end {
+    at = find_rows(text, at, end, edit rows)
+    batch.size = rows.count
+    for index, field in layout.fields {
+      is_last = index == layout.fields.size - 1
+      match field {
+        :id => read_words(text, is_last, true, edit rows)
+        :name => read_words(text, is_last, false, edit rows)
+        :utme => read_utme(text, is_last, edit rows, edit batch.tile.utme)
+        :choices => read_choices(text, is_last, layout.codes, edit rows, edit batch.choices)
+        :grades(subjects) => read_grades(text, is_last, subjects, edit rows, edit batch.tile.grades)
+        :ignored => for lane in 0..rows.count {
+          rows.end_cell(text, lane, rows.cursors[lane], is_last, true)
+        }
+      }
+    }
+
+    labels.make_room(rows.count)
+    if rows.is_odd.has(true) {
+      finish_odd_rows(text, rows, layout, edit labels, edit batch)
+    } else {
+      add_labels(text, rows, edit labels, edit batch.labels)
+    }
+
+    add(batch)
+  }
+}
+
+// Finds up to a tile of rows that aren't blank, and returns where the next row starts.
+simd fn find_rows(text: [u8], start: Size, end: Size, edit rows: Rows) -> Size fails Unreadable {
+  var line_feeds = [Size(0); lanes + 64], found: Size = 0, at = start, is_quoted = false
+  while found < lanes and at < end {
+    window = text[at..at + 64]
+    var feeds = masks.bitmask_x64(k => window[k] == '\n')
+    quotes = masks.bitmask_x64(k => window[k] == '"')
+    if quotes != 0 or is_quoted {
+      hint.cold_path()
+      var inside = quotes ^ u64(Int(is_quoted))
+      for shift in [1, 2, 4, 8, 16, 32] { inside ^= inside <<% shift }
+      (feeds, is_quoted) = (feeds & ~inside, inside >> 63 == 1)
+    }
+
+    // The first is stored even if there's none, since a branch on that would often be mispredicted.
+    loop {
+      line_feeds[found] = at + masks.first_set_bit(feeds)
+      found += Int(feeds != 0)
+      feeds = masks.clear_first_set_bit(feeds)
+      if feeds == 0 { break }
+    }
+
+    at += 64
+  }
+
+  var next = start, count = 0
+  for line_feed in line_feeds[..min(found, lanes)] {
+    if line_feed >= end { break }
+    if text[next] > ',' or not sheet.is_blank_row(text[next..line_feed + 1]) {
+      rows.starts[count] = next
+      rows.cursors[count] = next
+      rows.ends[count] = line_feed - Int(text[line_feed - 1] == '\r')
+      count += 1
+    }
+
+    next = line_feed + 1
+  }
+
+  if next == start { fail Unreadable {} }  // A quote isn't closed.
+  rows.count = count
+  rows.is_odd = [false; lanes]
+  next
+}
+
+// Moves on from a cell whose tidy bytes stop at `stop`, if that's where the cell ends.
+inline fn Rows.end_cell(
+  edit self,
+  text: [u8],
+  lane: Lane,
+  stop: Size,
+  is_last: Bool,
+  is_tidy: Bool,
+) {
+  if is_tidy and (if is_last { stop == @ends[lane] } else { text[stop] == ',' }) {
+    @cursors[lane] = stop + 1
+  } else {
+    hint.cold_path()
+    @is_odd[lane] = true
+  }
+}
+
+// Returns the bits below the lowest one that's set.
+inline fn below_first(mask: u64) -> u64 { (mask -% 1) & ~mask }
+
+// Reads ids or names.
+simd fn read_words(text: [u8], is_last: Bool, is_id: Bool, edit rows: Rows) {
+  for lane in 0..rows.count {
+    start = copy rows.cursors[lane]
+    window = text[start..start + 64]
+
+    // Letters, digits, spaces, dots and slashes, with no space or sign at the start, and no space
+    // at the end, are always plain. The exception is a cell that starts with ID.
+    usual = masks.bitmask_x32(k => {
+      ((window[k] | 0x20) -% 'a' < 26) | (window[k] -% '.' < 12) | (window[k] == ' ')
+    })
+
+    var size = (~usual).trailing_zeros(), is_tidy = true
+    is_usual = size > 0
+      and window[0] >= '0'
+      and window[size - 1] != ' '
+      and (window[size] == ',' or start + size == rows.ends[lane])
+      and window.load_le16(0) != "ID".bytes.load_le16(0)
+    if not is_usual {
+      hint.cold_path()
+      size = min(window.find_or_end(','), rows.ends[lane] - start)
+      is_tidy = if size == 0 { not is_id } else { is_plain(window[..size]) }
+    }
+
+    if is_id {
+      rows.ids[lane] = Span { start, size }
+    } else {
+      rows.names[lane] = Span { start, size }
+    }
+
+    rows.end_cell(text, lane, start + size, is_last, is_tidy)
+  }
+}
+
+fn is_plain(cell: [u8]) -> Bool {
+  hint.no_inline()
+  cell.utf8() is some(text) and text == text.trim() and sheet.is_plain(text)
+}
+
+simd fn read_utme(text: [u8], is_last: Bool, edit rows: Rows, edit scores: [i16; lanes]) {
+  scores = [nobody; lanes]
+  for lane in 0..rows.count {
+    start = copy rows.cursors[lane]
+    digits = u64(text.load_le32(start) ^ 0x3030_3030)
+
+    // Adding 0x76 sets the top bit of each byte that's more than 9.
+    size = ((((digits + 0x76_7676) | digits) & 0x80_8080) | 0x8000_0000).trailing_zeros() / 8
+    padded = digits << (8 * (3 - size))
+    utme = (padded & 0xff) * 100 + ((padded >> 8) & 0xff) * 10 + ((padded >> 16) & 0xff)
+    scores[lane] = i16(utme)
+    rows.end_cell(text, lane, start + size, is_last, size > 0 and utme <= max_utme)
+  }
+}
+
+// First finds where each code starts, and then looks them all up in one loop. A loop over each
+// row's codes would be mispredicted in nearly every row.
+simd fn read_choices(
+  text: [u8],
+  is_last: Bool,
+  codes: CodeTable,
+  edit rows: Rows,
+  edit choices: Choices,
+) {
+  cells = copy rows.cursors
+  var count: Size = 0
+  for lane in 0..rows.count {
+    var size: Size = 0, carry: u64 = 0
+    loop {
+      window = text[cells[lane] + size..cells[lane] + size + 64]
+      letters = masks.bitmask_x64(k => window[k] > ',')
+      stops = ~(letters | masks.bitmask_x64(k => window[k] == ' '))
+      starts = letters & ~((letters <<% 1) | carry) & below_first(stops)
+      choices.note_starts(count, lane, starts, size)
+      count += starts.count_ones()
+      size += masks.first_set_bit(stops)
+      if stops != 0 or size > max_choices_size { break }
+      carry = letters >> 63
+    }
+
+    choices.firsts[lane + 1] = count
+    rows.end_cell(text, lane, cells[lane] + size, is_last, true)
+  }
+
+  var last_choosers = List.filled(codes.course_count, u8(lanes))
+  for at in 0..count {
+    lane = copy choices.choosers[at]
+    if codes.find(text, cells[lane] + choices.courses[at]) is some(course)
+        and last_choosers[course] != lane {
+      choices.courses[at] = course
+      last_choosers[course] = lane
+    } else {
+      hint.cold_path()
+      rows.is_odd[lane] = true
+    }
+  }
+}
+
+// Puts the codes' positions in their cell where their courses will go. It writes a fixed number at
+// a time, to save a branch, and the next row overwrites any extra ones.
+inline fn Choices.note_starts(edit self, first: Size, lane: Lane, starts: u64, offset: Size) {
+  require offset <= max_choices_size
+
+  var rest = starts, at = first
+  loop {
+    @make_room(at + 8)
+    @choosers.store_le64(at, u64(lane) * 0x0101_0101_0101_0101)
+    edit room = @courses[at..at + 6]
+    for k in 0..6 {
+      room[k] = u32(offset + masks.first_set_bit(rest))
+      rest = masks.clear_first_set_bit(rest)
+    }
+
+    if rest == 0 { break }
+    at += 6
+  }
+}
+
+// The points and the letter that go with each digit of a grade.
+const grade_points: [u8; 16] = [0, 9, 8, 7, 6, 5, 4, 3, 2, 1, 0, 0, 0, 0, 0, 0]
+const grade_letters: [u8; 16] = [0, 'a', 'b', 'b', 'c', 'c', 'c', 'd', 'e', 'f', 0, 0, 0, 0, 0, 0]
+
+// Reads a run of columns, one for each of these subjects.
+simd fn read_grades(
+  text: [u8],
+  is_last: Bool,
+  subjects: [Subject],
+  edit rows: Rows,
+  edit grades: [[u8; lanes]],
+) {
+  require 1 <= subjects.size <= max_run
+
+  var digits = [[u8(0); lanes]; max_run]
+  for lane in 0..rows.count {
+    start = copy rows.cursors[lane]
+    window = text[start..start + 66]
+    var commas = masks.bitmask_x64(k => window[k] == ',')
+    var letters =
+      masks.bitmask_x64(k => (window[k] | 0x20) == grade_letters[min(window[k + 1] -% '0', 15)])
+    letters &= ~(letters <<% 2)  // Two grades in one cell aren't tidy.
+
+    var stops = ~(commas | letters | (letters <<% 1))
+    if not is_last {
+      var later = commas
+      for _ in 1..subjects.size { later = masks.clear_first_set_bit(later) }
+      stops |= later
+    }
+
+    (commas, letters) = (commas & below_first(stops), letters & below_first(stops))
+    is_tidy = commas.count_ones() == subjects.size - 1
+    rows.end_cell(text, lane, start + masks.first_set_bit(stops), is_last, is_tidy)
+    if not is_tidy { continue }
+
+    // Each earlier column took a comma, and each earlier grade took two more bytes.
+    var grade_bytes = 0
+    while letters != 0 {
+      at = masks.first_set_bit(letters)
+      digits[at - grade_bytes][lane] = window[at + 1]
+      grade_bytes += 2
+      letters = masks.clear_first_set_bit(letters)
+    }
+  }
+
+  for column, subject in subjects {
+    edit points = grades[subject]
+    for k in 0..lanes { points[k] = grade_points[digits[column][k] & 15] }
+  }
+}
+
+simd fn add_labels(text: [u8], rows: Rows, edit labels: Labels, edit added: [Label; lanes]) {
+  for lane in 0..rows.count {
+    added[lane] = labels.add_plain(text, rows.ids[lane], rows.names[lane])
+  }
+}
+
+// Adds everyone's labels, and replaces whatever was read from the odd rows.
+fn finish_odd_rows(text: [u8], rows: Rows, layout: Layout, edit labels: Labels, edit batch: Batch)
+    fails Unreadable {
+  var applicants = parse_odd_rows(text, rows, layout), choices = Choices {}
+  applicants.reverse()
+  for lane in 0..rows.count {
+    if not rows.is_odd[lane] {
+      batch.labels[lane] = labels.add_plain(text, rows.ids[lane], rows.names[lane])
+      choices.set(lane, batch.choices.of(lane))
+      continue
+    }
+
+    applicant = applicants.pop() else panic("each odd row is one applicant")
+    batch.tile.set(lane, applicant)
+    batch.labels[lane] = labels.add(applicant.id, applicant.name)
+    choices.set(lane, applicant.choices.map(course => u32(course)))
+  }
+
+  batch.choices = choices
+}
+
+fn parse_odd_rows(text: [u8], rows: Rows, layout: Layout) -> List<Applicant> fails Unreadable {
+  // The blank line stops a byte-order mark in the first cell from being taken for the file's own.
+  var odd: List<u8> = ['\n']
+  for lane in 0..rows.count {
+    end = rows.ends[lane]
+    if rows.is_odd[lane] {
+      odd.extend(text[rows.starts[lane]..end + 1 + Int(text[end] == '\r')])
+    }
+  }
+
+  applicant_file.parse_rows(
+    odd.utf8() else fail Unreadable {},
+    layout.header,
+    layout.catalog,
+  ) catch _ {
+    fail Unreadable {}
+  }
+}
