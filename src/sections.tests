@@ -1,0 +1,68 @@
+import random
+import system { FakeDisk }
+import ./plain_round
+
+with Fs, Disk, FileInfo, FileControl = FakeDisk.new()
+
+// Keeps a line about each applicant.
+type Recorder { lines: List<Text> = [] }
+
+Recorder is Collector {
+  fn keeps_names() -> Bool { true }
+  fn start(_checker: Checker) -> Recorder { Recorder {} }
+  fn finish(take self, _checker: Checker) -> List<Text> { @lines }
+
+  fn add(edit self, _checker: Checker, batch: Batch) {
+    for lane in 0..batch.size {
+      grades = batch.tile.grades.map(row => Int(row[lane]))
+      @lines.push("{batch.tile.utme[lane]} {grades} {batch.choices.of(lane)}")
+    }
+  }
+}
+
+fn lines_of(roster: Roster<List<Text>>) -> List<Text> {
+  var lines = List<Text>()
+  for at, labels in roster.labels {
+    var label: Size = 0
+    for line in roster.sections[at] {
+      lines.push("{labels.id(label).utf8_lossy()} {labels.name(label).utf8_lossy()} {line}")
+      label = labels.after(label)
+    }
+  }
+
+  lines
+}
+
+fn scanned(text: [u8], catalog: Catalog, section_size: Size) -> List<Text>? {
+  io.save("a.csv", text)
+  lines_of(try scan<Recorder>(io.open("a.csv"), catalog, section_size))
+}
+
+test "sections have the plain reader's applicants, wherever the file is cut" (seed: u32) {
+  var rng = random.new(seed)
+  (courses, text) = plain_round.random_files(edit rng, 3, rng.between(1, 8))
+  catalog = course_file.parse(courses)
+  applications = applicant_file.parse(text, catalog)
+  match scanned(text, catalog, rng.between(10, 200)) {
+    some(lines) => expect lines == lines_of(of_applications<Recorder>(applications, catalog))
+    none => expect applications.applicants.any(each => each.name.contains("\n"))
+  }
+}
+
+fn count_of(rows: Str, section_size: Size) -> Int? {
+  scanned("id,name,utme,choices\n{rows}", Catalog {}, section_size)?.size
+}
+
+test "each row is read once, even if a section starts or ends with it" {
+  expect count_of("1,A,1,\r\n\n2,B,1,\n3,C,1,{each("", "\n", "\r\n")}", each(1..25)) == 3
+}
+
+test "a line inside a cell is never taken for a row" {
+  section_size = each(1..25)
+  expect count_of("1,\"A\n2,B,1,\n3,C\",1,\n", section_size)
+    == if section_size > 12 { 1 } else { none }
+}
+
+test "mistakes are left to the plain reader" {
+  expect count_of(each("a,A,1,\nA,B,1,", "1,A,1,\r", "1,A,1,\n2,\"B"), each(1, 8, 100)) is none
+}
