@@ -1,5 +1,6 @@
 // The command line, and the files that it names.
 import cli
+import cores
 import io
 import system
 import ./admissions
@@ -7,9 +8,11 @@ import ./applicant_file { Applications }
 import ./course_file { Catalog }
 import ./explain
 import ./invent
+import ./output
 import ./reports { Report }
+import ./score_list
+import ./sections { Collector, Roster }
 import ./sheet
-import ./tiles { Checker }
 
 // Checks applicants against courses' subject requirements, and fills the places by preference.
 data Options { command: Command }
@@ -56,6 +59,18 @@ fn read_inputs(courses: cli.File, applicants: cli.File) -> (Catalog, Application
   catalog = read_sheet(courses, course_file.parse)
   applications = read_sheet(applicants, text => applicant_file.parse(text, catalog))
   (catalog, applications)
+}
+
+// The plain reader takes over if the file can't be read in sections, and reports any problem.
+fn read_roster<C: Collector>(file: cli.File, catalog: Catalog) -> Roster<C.Section> {
+  from catalog
+
+  if (sections.scan_file<C>(file.path(), catalog) catch _ { none }) is some(roster) {
+    return roster
+  }
+
+  applications = read_sheet(file, text => applicant_file.parse(text, catalog))
+  sections.of_applications<C>(applications, catalog)
 }
 
 fn print(write: fn(fn([u8]) fails io.Error) fails io.Error) fails Failure {
@@ -106,9 +121,17 @@ fn print_explanation(courses: cli.File, applicants: cli.File, id: Str) {
 }
 
 fn print_scores(courses: cli.File, applicants: cli.File) {
-  (catalog, applications) = read_inputs(courses, applicants)
-  checker = Checker.new(catalog.courses, applications.subjects.size)
-  print(add => reports.write_scores(checker, applications.applicants, add))
+  catalog = read_sheet(courses, course_file.parse)
+  roster = read_roster<score_list.Packer>(applicants, catalog)
+  codes = output.codes_of(catalog.courses)
+  print(add => add(score_list.header))
+  _ = cores.fold(
+    score_list.parts_of(roster),
+    :in_order,
+    0,
+    part => part.rows(roster.checker, codes),
+    (edit _unused, take rows) => print(add => add(rows.bytes())),
+  )
 }
 
 fn print_invented_applicants(courses: cli.File, options: InventApplicants) {

@@ -2,10 +2,9 @@
 import csv
 import parallel
 import ./admissions { Outcome }
-import ./courses { Applicant, Course }
+import ./courses { Course }
 import ./placement { Candidate }
 import ./sheet { new_writer }
-import ./tiles { ApplicantTile, Checker, lanes }
 
 // The files that `place` saves, in the order that it saves them.
 pub table Report | file_name: Str     | header: Str {
@@ -13,35 +12,6 @@ pub table Report | file_name: Str     | header: Str {
   waiting        | "waiting.csv"      | "course,rank,id,name,score,choice,offer"
   alternatives   | "alternatives.csv" | "id,name,waiting_for,open_courses"
   summary        | "summary.csv"      | "course,name,places,qualified,offers,vacancies,waiting,cut_off"
-}
-
-// Passes `add` a row for each course that each applicant qualifies for.
-pub fn write_scores<E>(checker: Checker, applicants: [Applicant], add: fn([u8]) fails E) {
-  add("id,course,score\n")
-  for part in applicants.chunks(64 * lanes) {
-    for rows in parallel.map(part.chunks(lanes).list(), batch => score_rows(checker, batch)) {
-      add(rows)
-    }
-  }
-}
-
-fn score_rows(checker: Checker, applicants: [Applicant]) -> Text {
-  var writer = new_writer()
-  var tile = ApplicantTile(applicants[0].grades.size), scores = checker.blank_scores()
-  for lane, applicant in applicants { tile.set(lane, applicant) }
-  checker.check(tile, edit scores)
-  for at, applicant in applicants {
-    for index, course in checker.courses {
-      if not scores.qualifies(at, index) { continue }
-      score = checker.score(scores, at, index)
-      writer.write_cell(applicant.id)
-      writer.write_cell(course.code)
-      writer.write_cell("{score}")
-      writer.end_row()
-    }
-  }
-
-  writer.take_text()
 }
 
 // Returns the whole file. Without the byte-order mark, Excel would garble a name such as Ṣadé.

@@ -25,16 +25,20 @@ pub data Roster<S> { checker: Checker, labels: List<Labels>, sections: List<S> }
 // How far to look for the end of the header, or of a section's last row.
 const max_line_size = 4096
 
-// Sections have to be many to keep the cores busy, and small to stay in the cache.
-pub fn size_for(file_size: Size) -> Size { file_size.ceil_div(24).clamp(1 << 16, 1 << 19) }
-
 // Returns none if the file has to be left to the plain reader. It may have a mistake, which that
 // reader will explain, or a section may have been cut at a line break inside a cell.
-pub fn scan<C: Collector>(
-  file: io.File,
-  catalog: Catalog,
-  section_size: Size,
-) -> Roster<C.Section>? {
+pub fn scan_file<C: Collector>(path: Path, catalog: Catalog) -> Roster<C.Section>? {
+  from catalog
+
+  // A pipe can only be opened and read once.
+  found = try io.stat(path)
+  if found.kind is not :file { return none }
+
+  // Sections have to be many to keep the cores busy, and small to stay in the cache.
+  scan<C>(io.open(path), catalog, found.size.ceil_div(24).clamp(1 << 16, 1 << 19))
+}
+
+fn scan<C: Collector>(file: io.File, catalog: Catalog, section_size: Size) -> Roster<C.Section>? {
   from catalog
   require section_size > 0
 

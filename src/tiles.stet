@@ -74,6 +74,7 @@ type Scoring { method: Method, minimum_utme: i16, row: u32, utme_weight: u32, ba
 
 pub type Checker {
   pub readonly courses: [Course],
+  pub readonly subject_count: Size,
   scorings: List<Scoring>,  // One for each course.
   narrow: List<CourseTile<i8>>,
   wide: List<CourseTile<i32>>,
@@ -106,7 +107,7 @@ pub fn Checker.new(courses: [Course], subject_count: Size) -> Checker {
 
   narrow.end_tile()
   wide.end_tile()
-  Checker { courses, scorings, narrow: narrow.tiles, wide: wide.tiles, unplanned }
+  Checker { courses, subject_count, scorings, narrow: narrow.tiles, wide: wide.tiles, unplanned }
 }
 
 // Each applicant's result for each course, for the tile that was checked last.
@@ -146,6 +147,40 @@ pub fn Checker.blank_scores(self) -> Scores {
 
 pub inline fn Scores.qualifies(self, lane: Lane, course: Size) -> Bool {
   (@qualified[course / 8][lane] >> (course % 8)) & 1 == 1
+}
+
+// The positions of each byte's set bits.
+const set_bits: [[u8; 8]; 256] = list_set_bits()
+
+fn list_set_bits() -> [[u8; 8]; 256] {
+  var table = [[u8(0); 8]; 256]
+  for byte in 0..256 {
+    for bit in 0..8 {
+      if (byte >> bit) & 1 == 1 { table[byte][(byte % (1 << bit)).count_ones()] = u8(bit) }
+    }
+  }
+
+  table
+}
+
+// Lists the courses whose bits are set, with no branches, and returns how many there are. `listed`
+// needs room for eight in each group.
+pub inline fn list_courses(
+  group_count: Size,
+  flags_of: fn(Size) -> u8,
+  edit listed: [u32],
+) -> Size {
+  require group_count <= 1 << 28
+
+  var count: Size = 0
+  for group in 0..group_count {
+    flags = flags_of(group)
+    edit room = listed[count..count + 8]
+    for k in 0..8 { room[k] = u32(8 * group) | u32(set_bits[flags][k]) }
+    count += flags.count_ones()
+  }
+
+  count
 }
 
 // The number means nothing unless the applicant qualifies.

@@ -1,0 +1,134 @@
+// Builds rows of CSV from cells that are known to be plain. Each cell is copied as a block of a
+// fixed size, and the next one overwrites whatever went past its end.
+import hint
+import ./courses { Course }
+import ./labels { block, max_plain_size }
+import ./sheet
+
+pub type Output { buffer: List<u8>, size: Size = 0 }
+
+// Enough for a label, two codes and three numbers, with a block to spare.
+pub const room_size = max_plain_size + 2 * 16 + 3 * 20 + 2 * block
+
+pub fn Output.new(expected_size: Size) -> Output {
+  Output { buffer: List.filled(expected_size + room_size, 0) }
+}
+
+pub fn Output.bytes(self) -> [u8] { @buffer[..@size] }
+
+// `fill` gets `room_size` bytes, and returns how many of them to keep.
+pub inline fn Output.add_with(edit self, fill: fn(edit [u8]) -> Int) {
+  if @size + room_size > @buffer.size {
+    hint.cold_path()
+    @buffer.grow_to(@size + @size / 4 + room_size, 0)
+  }
+
+  @size += fill(edit @buffer[@size..@size + room_size])
+}
+
+// Adds a row whose cells may need quotes or a mark.
+pub fn Output.add_row(edit self, cells: [Text]) {
+  hint.no_inline()
+  var writer = sheet.new_writer()
+  for cell in cells { writer.write_cell(cell) }
+  row = writer.take_text()
+  @buffer.grow_to(@size + row.size, 0)
+  @buffer[@size..@size + row.size].copy_from(row)
+  @size += row.size
+}
+
+// A course's code. Its size is 0 if it isn't plain, or doesn't fit.
+pub type Code { bytes: [u8; 16] = [0; 16] }
+
+pub fn codes_of(courses: [Course]) -> List<Code> {
+  courses.map(course => {
+    var code = Code {}
+    if course.code.size < 16 and sheet.is_plain(course.code) {
+      code.bytes[..course.code.size].copy_from(course.code)
+      code.bytes[15] = u8(course.code.size)
+    }
+
+    code
+  })
+}
+
+pub inline fn Code.is_plain(self) -> Bool { @bytes[15] != 0 }
+
+// Each of these puts a cell at `at`, and then `separator`, and returns the position after that.
+
+pub inline fn put_code(edit room: [u8], at: Int, code: Code, separator: u8) -> Int {
+  room[at..at + 16].copy_from(code.bytes)
+  end_cell(edit room, at + (code.bytes[15] & 15), separator)
+}
+
+// The cell is `size` bytes of a label, from `start`.
+pub inline fn put_text(
+  edit room: [u8],
+  at: Int,
+  labels: [u8],
+  start: Size,
+  size: u8,
+  separator: u8,
+) -> Int {
+  room[at..at + block].copy_from(labels[start..start + block])
+  if size > block {
+    hint.cold_path()
+    room[at..at + size].copy_from(labels[start..start + size])
+  }
+
+  end_cell(edit room, at + size, separator)
+}
+
+pub inline fn put_number(edit room: [u8], at: Int, number: Int, separator: u8) -> Int {
+  if 0 <= number < 1000 {
+    return end_cell(edit room, put_small(edit room, at, number), separator)
+  }
+
+  if 0 <= number < 1_000_000 {
+    middle = put_small(edit room, at, number / 1000)
+    room.store_le32(middle, padded_numbers[number % 1000])
+    return end_cell(edit room, middle + 3, separator)
+  }
+
+  hint.cold_path()
+  size = number.ilog10() + 1
+  var rest = number
+  for k in reverse 0..size { (room[at + k], rest) = (u8('0' + rest % 10), rest / 10) }
+  end_cell(edit room, at + size, separator)
+}
+
+// The digits of each number below 1,000. The top byte of a small number says how many it has.
+const small_numbers: [u32; 1000] = number_table(1)
+const padded_numbers: [u32; 1000] = number_table(3)
+
+fn number_table(width: Int) -> [u32; 1000] {
+  var table = [u32(0); 1000]
+  for number in 0..1000 {
+    digits = number.zero_pad(width)
+    table[number] = u32(digits.bytes.load_le64_padded()) | (u32(digits.size) << 24)
+  }
+
+  table
+}
+
+inline fn put_small(edit room: [u8], at: Int, number: Int) -> Int {
+  room.store_le32(at, small_numbers[number])
+  at + ((small_numbers[number] >> 24) & 3)
+}
+
+pub inline fn end_cell(edit room: [u8], at: Int, separator: u8) -> Int {
+  room[at] = separator
+  at + 1
+}
+
+test "numbers of every length are written as usual" {
+  var output = Output(0), expected = ""
+  for digits in 0..=18 {
+    for number in [10.pow(digits) - 1, 10.pow(digits), 9 * 10.pow(digits) / 7] {
+      output.add_with((edit room) => put_number(edit room, 0, number, ','))
+      expected.add("{number},")
+    }
+  }
+
+  expect output.bytes() == expected.bytes
+}
