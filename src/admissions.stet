@@ -1,109 +1,148 @@
 // A whole round of admissions: checks everyone, fills the places, and says what's left.
-import parallel
-import ./courses { Applicant, Course }
-import ./placement { Bid, Candidate, Placement }
-import ./tiles { ApplicantTile, Checker, lanes }
+import ./bids { Bid, BidList, BidNumber, Bids, Candidate, candidate }
+import ./courses { Course }
+import ./labels { Label, Labels }
+import ./placement
+import ./ranking
+import ./scanner { Batch }
+import ./sections { Collector, Roster }
+import ./tiles { Checker, Scores, lanes }
 
-// A course's candidates, from the highest ranked down. The waiting list has those who qualify, and
-// would rather have this course than what they were offered.
-pub data Lists { admitted: List<Candidate>, waiting: List<Candidate> }
+// Who in one tile qualifies for what, with a bit for each pair, as in `Scores.qualified`.
+pub type Eligibility = List<[u8; lanes]>
+
+// What's kept of a section, whose applicants are checked as they're read.
+pub type Checked { bids: BidList, tiles: List<Eligibility>, qualified_counts: List<u32> }
+
+pub type Bidder { scores: Scores, bids: BidList, tiles: List<Eligibility> = [] }
+
+pub Bidder is Collector {
+  fn keeps_names() -> Bool { true }
+
+  fn start(checker: Checker) -> Bidder {
+    Bidder { scores: checker.blank_scores(), bids: BidList() }
+  }
+
+  fn add(edit self, checker: Checker, batch: Batch) {
+    checker.check(batch.tile, edit @scores)
+    @tiles.push(@scores.qualified)
+    add_bids(checker, @scores, batch, edit @bids)
+  }
+
+  fn finish(take self, _checker: Checker) -> Checked {
+    Checked { bids: copy @bids, tiles: @tiles, qualified_counts: @scores.qualified_counts }
+  }
+}
+
+simd fn add_bids(checker: Checker, scores: Scores, batch: Batch, edit bids: BidList) {
+  choices = batch.choices
+  var qualified = List<Size>.filled(choices.firsts[batch.size], 0), count: Size = 0
+  for at in 0..qualified.size {
+    qualified[count] = at
+    count += Int(scores.qualifies(choices.choosers[at], choices.courses[at]))
+  }
+
+  var last_lane = lanes
+  for at in qualified[..count] {
+    (lane, course) = (Int(choices.choosers[at]), choices.courses[at])
+    bids.push(Bid {
+      applicant: batch.labels[lane],
+      is_first: lane != last_lane,
+      choice: u32(at - choices.firsts[lane]),
+      course,
+      score: checker.score(scores, lane, course),
+    })
+
+    last_lane = lane
+  }
+}
 
 pub type Outcome {
   pub readonly courses: [Course],
-  pub readonly applicants: [Applicant],
-  pub readonly lists: List<Lists>,  // One for each course.
-  bids: List<List<Bid>>,
-  refusals: List<Size>,
-  eligibility: List<Eligibility>,  // One for each tile of applicants.
-  vacant_courses: List<Size>,
+  pub readonly bids: Bids,
+  // These have an item for each section.
+  pub readonly labels: List<Labels>,
+  pub readonly eligibility: List<List<Eligibility>>,
+  // These have one for each course.
+  pub readonly bars: List<Candidate>,
+  // Everyone who qualifies, whether or not they chose it.
+  pub readonly qualified_counts: List<Int>,
+  ranked: List<List<BidNumber>>,
+  offer_counts: List<Size>,
 }
 
-type Eligibility { qualified: List<[u8; lanes]>, counts: List<u32> }
-
-type Batch { bids: List<List<Bid>>, eligibility: Eligibility }
-
-pub fn decide(courses: [Course], applicants: [Applicant], subject_count: Size) -> Outcome {
-  checker = Checker.new(courses, subject_count)
-  batches = parallel.map(
-    applicants.chunks(lanes).list(),
-    batch => check_batch(checker, batch, subject_count),
-  )
-  var bids = List<List<Bid>>(), eligibility = List<Eligibility>()
-  for batch in take batches {
-    bids.append(take batch.bids)
-    eligibility.push(take batch.eligibility)
+pub fn decide(take roster: Roster<Checked>) -> Outcome {
+  courses = roster.checker.courses
+  var lists = List<BidList>(), eligibility = List<List<Eligibility>>()
+  var qualified_counts = List.filled(courses.size, 0)
+  for section in take roster.sections {
+    for course, count in section.qualified_counts { qualified_counts[course] += count }
+    lists.push(take section.bids)
+    eligibility.push(take section.tiles)
   }
 
-  placed = placement.place(courses.map(course => course.places), bids)
-  lists = ranked_lists(bids, placed)
-  var vacant_courses = List<Size>()
-  for index, course in courses {
-    if lists[index].admitted.size < course.places { vacant_courses.push(index) }
-  }
-
+  bids = Bids(lists)
+  var placed = placement.place(courses.map(course => course.places), bids)
+  offer_counts: List<Size> = placed.admitted.take().map(admitted => admitted.size)
+  ranked = ranking.rank(bids, placed.bars)
   Outcome {
     courses,
-    applicants,
-    lists,
     bids,
-    refusals: placed.refusals,
+    labels: take roster.labels,
     eligibility,
-    vacant_courses,
+    bars: placed.bars,
+    qualified_counts,
+    ranked,
+    offer_counts,
   }
 }
 
-fn check_batch(checker: Checker, applicants: [Applicant], subject_count: Size) -> Batch {
-  var tile = ApplicantTile(subject_count), scores = checker.blank_scores()
-  for lane, applicant in applicants { tile.set(lane, applicant) }
-  checker.check(tile, edit scores)
-  bids = List.filled_by(applicants.size, at => {
-    applicants[at].choices
-      .filter(course => scores.qualifies(at, course))
-      .map(course => Bid { course, score: checker.score(scores, at, course) })
-  })
-
-  Batch {
-    bids,
-    eligibility: Eligibility { qualified: scores.qualified, counts: scores.qualified_counts },
-  }
+// Returns a course's offers, from the highest ranked down.
+pub fn Outcome.admitted(self, course: Size) -> [BidNumber] {
+  @ranked[course][..@offer_counts[course]]
 }
 
-fn ranked_lists(bids: [List<Bid>], placed: Placement) -> List<Lists> {
-  var lists = placed.admitted.map(admitted => Lists { admitted, waiting: [] })
-  for applicant, refusals in placed.refusals {
-    for bid in bids[applicant][..refusals] {
-      lists[bid.course].waiting.push(Candidate { applicant, score: bid.score })
-    }
-  }
-
-  lists.parallel_each((_, edit each) => {
-    each.admitted.sort_with((a, b) => placement.ranks_below(b, a))
-    each.waiting.sort_with((a, b) => placement.ranks_below(b, a))
-  })
-
-  lists
-}
-
-pub fn Outcome.offer(self, applicant: Size) -> Bid? { @bids[applicant].get(@refusals[applicant]) }
-
-// Returns the courses that the applicant is waiting for, with the favorite first.
-pub fn Outcome.waiting_for(self, applicant: Size) -> [Bid] {
-  @bids[applicant][..@refusals[applicant]]
-}
-
-// Returns the courses that the applicant qualifies for, and that still have a place.
-pub fn Outcome.alternatives(self, applicant: Size) -> List<Size> {
-  qualified = @eligibility[applicant / lanes].qualified
-  @vacant_courses.filter(
-    course => (qualified[course / 8][applicant % lanes] >> (course % 8)) & 1 == 1
-  )
+// Returns those who qualify, and would rather have this course than what they were offered.
+pub fn Outcome.waiting(self, course: Size) -> [BidNumber] {
+  @ranked[course][@offer_counts[course]..]
 }
 
 pub fn Outcome.vacancies(self, course: Size) -> Int {
-  @courses[course].places - @lists[course].admitted.size
+  @courses[course].places - @offer_counts[course]
 }
 
-// Counts everyone who qualifies for the course, whether or not they chose it.
-pub fn Outcome.qualified_count(self, course: Size) -> Int {
-  @eligibility.sum(batch => Int(batch.counts[course]))
+// What became of one applicant.
+pub data Standing {
+  offer: Bid? = none,
+  waiting_for: List<BidNumber> = [],  // The favorite is first.
+  alternatives: List<Size> = [],      // The courses they qualify for that still have a place.
+}
+
+// `position` counts the applicants in the file.
+pub fn Outcome.standing(self, position: Size) -> Standing {
+  var section = 0, row = position, label: Size = 0, standing = Standing {}
+  while row >= @labels[section].count {
+    (section, row) = (section + 1, row - @labels[section].count)
+  }
+
+  for _ in 0..row { label = @labels[section].after(label) }
+
+  for at in 0..@bids.sections[section].size() {
+    bid = @bids.sections[section].get(at)
+    if bid.applicant != label or standing.offer is not none { continue }
+    number = @bids.first_numbers[section] + u32(at)
+    if candidate(number, bid.score) < @bars[bid.course] {
+      standing.offer = bid
+    } else {
+      standing.waiting_for.push(number)
+    }
+  }
+
+  qualified = @eligibility[section][row / lanes]
+  for course in 0..@courses.size {
+    qualifies = (qualified[course / 8][row % lanes] >> (course % 8)) & 1 == 1
+    if qualifies and @vacancies(course) > 0 { standing.alternatives.push(course) }
+  }
+
+  standing
 }

@@ -1,5 +1,26 @@
 import random
+import ./applicant_file { Applications }
+import ./course_file { Catalog }
+import ./courses { Applicant }
 import ./plain
+
+fn outcome_of(catalog: Catalog, applicants: [Applicant], subject_count: Size) -> Outcome {
+  from catalog
+
+  applications = Applications { applicants, subjects: List.filled(subject_count, "") }
+  decide(sections.of_applications<Bidder>(applications, catalog))
+}
+
+data Entry { applicant: Int, score: Int }
+
+// In these tests, an applicant's id is their position.
+fn entries(outcome: Outcome, numbers: [BidNumber]) -> List<Entry> {
+  numbers.map(number => {
+    bid = outcome.bids.get(number)
+    id = outcome.labels[outcome.bids.locate(number).0].id(bid.applicant)
+    Entry { applicant: id.to_int() else panic("it's a number"), score: bid.score }
+  })
+}
 
 // Checks the rules in NOTES.md, with nothing but the plain check and the offers themselves.
 fn expect_rules_hold(seed: Int, applicant_count: Size, most_places: Size) {
@@ -8,43 +29,47 @@ fn expect_rules_hold(seed: Int, applicant_count: Size, most_places: Size) {
     Course { ..plain.random_course(edit rng), places: rng.between(0, most_places) }
   })
 
-  applicants = List.filled_by(applicant_count, _ => {
+  applicants = List.filled_by(applicant_count, at => {
     Applicant {
       ..plain.random_applicant(edit rng),
+      id: "{at}",
       choices: rng.sample([0, 1, 2, 3, 4], rng.below(5)),
     }
   })
 
-  outcome = decide(courses, applicants, plain.subject_count)
-  offers = List.filled_by(applicants.size, at => outcome.offer(at)?.course)
+  catalog = Catalog { courses }
+  outcome = outcome_of(catalog, applicants, plain.subject_count)
+  standings = List.filled_by(applicants.size, at => outcome.standing(at))
+  offers = standings.map(standing => standing.offer.map(bid => Int(bid.course)))
   for at, offer in offers {
     course = offer else continue
     expect applicants[at].choices.has(course)
-    expect outcome.offer(at)?.score == plain.score(courses[course], applicants[at])
+    expect standings[at].offer?.score == plain.score(courses[course], applicants[at])
   }
 
   for index, course in courses {
     is_vacant = offers.count(offer => offer == index) < course.places
-    var admitted = List<Candidate>(), waiting = List<Candidate>()
+    var admitted = List<Entry>(), waiting = List<Entry>()
     for at, applicant in applicants {
       found = plain.score(course, applicant)
-      expect outcome.alternatives(at).has(index) == (is_vacant and found is not none)
-      candidate = Candidate { applicant: at, score: found else continue }
+      expect standings[at].alternatives.has(index) == (is_vacant and found is not none)
+      candidate = Entry { applicant: at, score: found else continue }
       is_waiting = prefers(applicant, index, offers[at])
-      expect outcome.waiting_for(at).any(bid => bid.course == index) == is_waiting
+      expect standings[at].waiting_for.any(number => outcome.bids.get(number).course == index)
+        == is_waiting
       if is_waiting { waiting.push(candidate) }
       if offers[at] == index { admitted.push(candidate) }
     }
 
-    expect outcome.qualified_count(index)
+    expect outcome.qualified_counts[index]
       == applicants.count(each => plain.score(course, each) is not none)
     expect admitted.size <= course.places
     expect waiting.is_empty() or not is_vacant
 
     // Everyone who is admitted ranks above everyone who waits.
     ranked = (admitted + waiting).sorted_by(each => (-each.score, each.applicant))
-    expect outcome.lists[index]
-      == Lists { admitted: ranked[..admitted.size], waiting: ranked[admitted.size..] }
+    expect entries(outcome, outcome.admitted(index)) == ranked[..admitted.size]
+    expect entries(outcome, outcome.waiting(index)) == ranked[admitted.size..]
     expect ranked[..admitted.size].all(each => admitted.has(each))
   }
 }
@@ -63,6 +88,6 @@ test "the rules hold over several batches" {
 }
 
 test "there may be no courses" {
-  outcome = decide([], [Applicant { grades: [] }], 0)
-  expect outcome.offer(0) is none and outcome.alternatives(0) == []
+  catalog = Catalog {}
+  expect outcome_of(catalog, [Applicant { grades: [] }], 0).standing(0) == Standing {}
 }

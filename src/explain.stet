@@ -1,11 +1,11 @@
 // Tells one applicant what became of each choice, and what remains open to them.
 import printf
-import ./admissions { Outcome }
+import ./admissions { Outcome, Standing }
 import ./assignment { Assignment }
 import ./courses { Applicant, Course }
 
-pub fn explain(outcome: Outcome, subjects: [Text], at: Size) -> Text {
-  applicant = outcome.applicants[at]
+pub fn explain(outcome: Outcome, subjects: [Text], applicant: Applicant, at: Size) -> Text {
+  standing = outcome.standing(at)
   var lines: List<Text> = ["{applicant.id} {applicant.name}, UTME {applicant.utme}"]
   for position, index in applicant.choices {
     course = outcome.courses[index]
@@ -16,17 +16,17 @@ pub fn explain(outcome: Outcome, subjects: [Text], at: Size) -> Text {
       continue
     }
 
-    lines.push("{heading}: {standing(outcome, at, index)}")
+    lines.push("{heading}: {verdict(outcome, standing, index)}")
     lines.push("   score {found.score} = {score_parts(course, applicant, found, subjects)}")
   }
 
-  if outcome.offer(at) is none { lines.append(open_courses(outcome, at)) }
+  if standing.offer is none { lines.append(open_courses(outcome, standing.alternatives)) }
   lines.map(line => "{printf.replace_control_chars(line)}\n").join("")
 }
 
-fn standing(outcome: Outcome, applicant: Size, course: Size) -> Text {
-  if outcome.offer(applicant)?.course == course { return "offered a place" }
-  match outcome.lists[course].waiting.find_where(each => each.applicant == applicant) {
+fn verdict(outcome: Outcome, standing: Standing, course: Size) -> Text {
+  if standing.offer is some(bid) and bid.course == course { return "offered a place" }
+  match outcome.waiting(course).find_where(each => standing.waiting_for.has(each)) {
     some(at) => "number {at + 1} on the waiting list"
     none => "qualified, but offered a higher choice"
   }
@@ -60,8 +60,7 @@ fn obstacle(course: Course, applicant: Applicant) -> Text {
   "meets each requirement alone, but one subject can't fill two"
 }
 
-fn open_courses(outcome: Outcome, applicant: Size) -> List<Text> {
-  alternatives = outcome.alternatives(applicant)
+fn open_courses(outcome: Outcome, alternatives: [Size]) -> List<Text> {
   if alternatives.is_empty() {
     return ["No offer, and qualifies for no course with a vacancy."]
   }

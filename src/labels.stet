@@ -15,6 +15,7 @@ pub const max_plain_size = 255
 pub type Labels {
   pub readonly bytes: List<u8> = [],
   pub readonly end: Size = 0,
+  pub readonly count: Size = 0,
   keeps_names: Bool,
   awkward: List<(Text, Text)> = [],
 }
@@ -47,6 +48,7 @@ fn Labels.add_text(edit self, id_size: u8, text: [u8]) {
   @bytes[@end + 1] = u8(text.size)
   @bytes[@end + 2..@end + 2 + text.size].copy_from(text)
   @end += 2 + text.size
+  @count += 1
 }
 
 // A cell of at most two blocks. The text that it's in goes on for two blocks after `start`.
@@ -66,6 +68,7 @@ pub inline fn Labels.add_plain(edit self, text: [u8], id: Span, name: Span) -> L
   }
 
   @end += 2 + size
+  @count += 1
   label
 }
 
@@ -80,6 +83,7 @@ pub fn Labels.compact(self) -> Labels {
   Labels {
     bytes: @bytes.first_items(@end + block),
     end: @end,
+    count: @count,
     keeps_names: @keeps_names,
     awkward: @awkward,
   }

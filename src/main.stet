@@ -3,8 +3,8 @@ import cli
 import cores
 import io
 import system
-import ./admissions
-import ./applicant_file { Applications }
+import ./admissions { Bidder }
+import ./applicant_file
 import ./course_file { Catalog }
 import ./explain
 import ./invent
@@ -55,12 +55,6 @@ fn read_sheet<T: Owned>(file: cli.File, parse: fn(Str) -> T fails sheet.Mistake)
   }
 }
 
-fn read_inputs(courses: cli.File, applicants: cli.File) -> (Catalog, Applications) {
-  catalog = read_sheet(courses, course_file.parse)
-  applications = read_sheet(applicants, text => applicant_file.parse(text, catalog))
-  (catalog, applications)
-}
-
 // The plain reader takes over if the file can't be read in sections, and reports any problem.
 fn read_roster<C: Collector>(file: cli.File, catalog: Catalog) -> Roster<C.Section> {
   from catalog
@@ -78,10 +72,11 @@ fn print(write: fn(fn([u8]) fails io.Error) fails io.Error) fails Failure {
 }
 
 fn place(courses: cli.File, applicants: cli.File, folder: Path) {
-  (catalog, applications) = read_inputs(courses, applicants)
+  catalog = read_sheet(courses, course_file.parse)
+  roster = read_roster<Bidder>(applicants, catalog)
   refuse_to_overwrite(courses, folder)
   refuse_to_overwrite(applicants, folder)
-  outcome = admissions.decide(catalog.courses, applications.applicants, applications.subjects.size)
+  outcome = admissions.decide(roster)
   save_reports(outcome, folder) catch e {
     fail Failure.write_failed("the results are incomplete: {e}")
   }
@@ -113,11 +108,14 @@ fn save_reports(outcome: admissions.Outcome, folder: Path) {
 }
 
 fn print_explanation(courses: cli.File, applicants: cli.File, id: Str) {
-  (catalog, applications) = read_inputs(courses, applicants)
+  catalog = read_sheet(courses, course_file.parse)
+  applications = read_sheet(applicants, text => applicant_file.parse(text, catalog))
   at = applications.applicants.find_where(each => each.id.equals_no_case_ascii(id))
     else fail Failure.bad_input("{applicants.text()} has no applicant {id}")
-  outcome = admissions.decide(catalog.courses, applications.applicants, applications.subjects.size)
-  print(add => add(explain.explain(outcome, applications.subjects, at)))
+  outcome = admissions.decide(sections.of_applications<Bidder>(applications, catalog))
+  print(
+    add => add(explain.explain(outcome, applications.subjects, applications.applicants[at], at))
+  )
 }
 
 fn print_scores(courses: cli.File, applicants: cli.File) {

@@ -1,158 +1,246 @@
 // Fills the places by deferred acceptance. Applicants try their choices in order, and each course
 // holds the best who have tried it so far.
-import ./courses { Score }
-
-// A choice that the applicant qualifies for.
-pub data Bid { course: Size, score: Score }
-
-pub data Candidate { applicant: Size, score: Score }
+//
+// The result doesn't depend on who tries first. So while many are being turned away, everyone tries
+// at once, in rounds that use all cores. The last few then try one at a time.
+import parallel
+import ./bids { Bid, BidList, BidNumber, Bids, Candidate, candidate, number_of }
+import ./piles { Piles }
 
 pub data Placement {
-  // How many of each applicant's bids were refused. The next one, if there is one, is their offer.
-  refusals: List<Size>,
+  // Each course refuses the candidates from its bar on, which is to say those who rank lowest.
+  bars: List<Candidate>,
   // Each course's candidates who get an offer, in no particular order.
   admitted: List<List<Candidate>>,
 }
 
-// A tie goes to the applicant who comes first in the file.
-pub fn ranks_below(a: Candidate, b: Candidate) -> Bool {
-  a.score < b.score or (a.score == b.score and a.applicant > b.applicant)
+const no_bar: Candidate = u64.max_value()
+
+// Passing over this many bids in a round takes as long as following one refusal by itself.
+const usual_bids_per_refusal = 256
+
+spec fn candidate_at(bids: Bids, section: Int, at: Int) -> Candidate {
+  candidate(BidNumber(bids.first_numbers[section] + at), bids.sections[section].get(at).score)
+}
+
+spec fn is_refused(bids: Bids, bars: [Candidate], section: Int, at: Int) -> Bool {
+  candidate_at(bids, section, at) >= bars[bids.sections[section].get(at).course]
+}
+
+// Each of the applicant's earlier bids was refused.
+spec fn is_tried(bids: Bids, bars: [Candidate], section: Int, at: Int) -> Bool {
+  at <= 0
+    or bids.sections[section].get(at).is_first
+    or (is_refused(bids, bars, section, at - 1) and is_tried(bids, bars, section, at - 1))
 }
 
 // The course is full, and holds nobody with a lower score, or the same score and a later row.
-spec fn can_refuse(held: [Candidate], places: Int, applicant: Int, score: Int) -> Bool {
-  held.size == places and every other in held {
-    other.score > score or (other.score == score and other.applicant <= applicant)
-  }
+spec fn can_refuse(held: [Candidate], places: Int, refused: Candidate) -> Bool {
+  held.size == places and every other in held { other < refused }
 }
 
-// The candidate's first bid that wasn't refused is for this course, with this score.
-spec fn is_offered(bids: [List<Bid>], refusals: [Size], candidate: Candidate, course: Int) -> Bool {
-  at = candidate.applicant
-  at < bids.size
-    and at < refusals.size
-    and refusals[at] < bids[at].size
-    and bids[at][refusals[at]].course == course
-    and bids[at][refusals[at]].score == candidate.score
-}
-
-// `places` has an item for each course, and `bids` has each applicant's, with the favorite first.
-pub fn place(places: [Size], bids: [List<Bid>]) -> Placement {
-  require every each in bids {
-    every bid in each { bid.course < places.size }
-  }
-
-  claim result.admitted.size == places.size and result.refusals.size == bids.size
-  claim every at in 0..bids.size { result.refusals[at] <= bids[at].size }
+// `places` has an item for each course.
+pub fn place(
+  places: [Size],
+  bids: Bids,
+  bids_per_refusal: Size = usual_bids_per_refusal,
+) -> Placement {
+  tested claim result.admitted.size == places.size and result.bars.size == places.size
 
   // No course exceeds its capacity.
-  claim every course in 0..places.size { result.admitted[course].size <= places[course] }
+  tested claim every course in 0..places.size { result.admitted[course].size <= places[course] }
 
   // Nobody is refused a course while it has an empty place, or admits someone it ranks lower.
-  claim every at in 0..bids.size {
-    every k in 0..result.refusals[at] {
-      can_refuse(
-        result.admitted[bids[at][k].course],
-        places[bids[at][k].course],
-        at,
-        bids[at][k].score,
-      )
+  tested claim every section in 0..bids.sections.size {
+    every at in 0..bids.sections[section].size() {
+      if is_refused(bids, result.bars, section, at) {
+        can_refuse(
+          result.admitted[bids.sections[section].get(at).course],
+          places[bids.sections[section].get(at).course],
+          candidate_at(bids, section, at),
+        )
+      }
     }
   }
 
   // Each applicant is admitted once, by their best choice that didn't refuse them, and nowhere
   // else.
-  claim every course in 0..places.size {
-    every candidate: Candidate {
-      result.admitted[course].count_of(candidate)
-        == Int(is_offered(bids, result.refusals, candidate, course))
+  tested claim every section in 0..bids.sections.size {
+    every at in 0..bids.sections[section].size() {
+      result.admitted[bids.sections[section].get(at).course].count_of(
+        candidate_at(bids, section, at)
+      )
+        == Int(
+          is_tried(bids, result.bars, section, at)
+            and not is_refused(bids, result.bars, section, at)
+        )
     }
   }
 
-  var refusals = List<Size>.filled(bids.size, 0)
-  var held = List.filled(places.size, Heap<Candidate>())
-  for newcomer in 0..bids.size {
-    invariant is_fair(places, bids, refusals, held)
-
-    // Whoever is turned away, the newcomer or someone they displace, tries their next choice.
-    var applicant: Size = newcomer
-    while bids[applicant].get(refusals[applicant]) is some(bid) {
-      invariant refusals.size == bids.size and held.size == places.size and applicant <= newcomer
-      invariant is_fair(places, bids, refusals, held)
-      invariant every course in 0..places.size {
-        every x: Candidate {
-          held[course].items().count_of(x) == Int(
-            x.applicant <= newcomer
-              and x.applicant != applicant
-              and is_offered(bids, refusals, x, course)
-          )
-        }
-      }
-
-      candidate = Candidate { applicant, score: bid.score }
-      refused = consider(edit held[bid.course], places[bid.course], candidate) else break
-      applicant = refused.applicant
-      refusals[applicant] += 1
+  tested claim every course in 0..places.size {
+    every held in result.admitted[course] {
+      bids.get(number_of(held)).course == course
+        and held == candidate(number_of(held), bids.get(number_of(held)).score)
     }
   }
 
-  Placement { refusals, admitted: held.map(heap => copy heap.unordered()) }
-}
-
-// No course is over its capacity, and each refusal so far is still justified.
-spec fn is_fair(
-  places: [Size],
-  bids: [List<Bid>],
-  refusals: [Size],
-  held: [Heap<Candidate>],
-) -> Bool {
-  refusals.size == bids.size
-    and held.size == places.size
-    and (every course in 0..places.size {
-      held[course].size <= places[course] and is_heap(held[course].items(), ranks_below)
+  // In each course's list, those whom it has just turned away come after those whom it holds.
+  var lists = List.filled(places.size, List<Candidate>())
+  var bars: List<Candidate> = places.map(count => if count == 0 { 0 } else { no_bar })
+  var tries = first_tries(bids, bars)
+  few = bids.sections.sum(list => list.size()) / bids_per_refusal
+  loop {
+    earlier_bars = copy bars
+    parallel.each_index(places.size, course => {
+      bars[course] =
+        min(bars[course], consider_all(edit lists[course], places[course], tries, course))
     })
-    and every at in 0..bids.size {
-      refusals[at] <= bids[at].size and every k in 0..refusals[at] {
-        bids[at][k].course < places.size
-          and can_refuse(
-            held[bids[at][k].course].items(),
-            places[bids[at][k].course],
-            at,
-            bids[at][k].score,
-          )
-      }
-    }
+
+    tries.clear()
+    var refused = 0
+    for course, list in lists { refused += max(list.size - places[course], 0) }
+    if refused <= few { return follow_refusals(places, bids, bars, lists) }
+    tries = next_tries(bids, earlier_bars, bars)
+  }
 }
 
-// Holds the best `places` candidates, and returns the one who is left out, if any.
-fn consider(edit held: Heap<Candidate>, places: Size, candidate: Candidate) -> Candidate? {
-  proved require held.size <= places and is_heap(held.items(), ranks_below)
-  claim held.size <= places and is_heap(held.items(), ranks_below)
-  claim every x: Candidate {
-    held.items().count_of(x) + Int(result == x)
-      == (old held).items().count_of(x) + Int(candidate == x)
+// Returns each applicant's first bid that isn't barred.
+fn first_tries(bids: Bids, bars: [Candidate]) -> List<Piles> {
+  parallel.filled_by(bids.sections.size, section => {
+    var is_free = true
+    Piles(
+      bids.sections[section],
+      bids.first_numbers[section],
+      bars.size,
+      (is_first, course, tried) => {
+        is_new = is_free | is_first
+        is_free = is_new & (tried >= bars[course])
+        is_new & (not is_free)
+      },
+    )
+  })
+}
+
+// The same, but only for those who had been held by an earlier choice.
+fn next_tries(bids: Bids, earlier_bars: [Candidate], bars: [Candidate]) -> List<Piles> {
+  parallel.filled_by(bids.sections.size, section => {
+    var was_free = true, is_free = true
+    Piles(
+      bids.sections[section],
+      bids.first_numbers[section],
+      bars.size,
+      (is_first, course, tried) => {
+        (was_free, is_free) = (was_free | is_first, is_free | is_first)
+        is_new = is_free & (not was_free)
+        (was_free, is_free) =
+          (was_free & (tried >= earlier_bars[course]), is_free & (tried >= bars[course]))
+        is_new & (not is_free)
+      },
+    )
+  })
+}
+
+// Adds a round's tries to a course's list, puts the best `places` first, and returns its bar.
+fn consider_all(
+  edit list: List<Candidate>,
+  places: Size,
+  tries: [Piles],
+  course: Size,
+) -> Candidate {
+  list.truncate(places)
+  count = tries.sum(piles => piles.of(course).size)
+  list.reserve_exact(count)
+  for piles in tries { list.extend(piles.of(course)) }
+  if list.size <= places { return no_bar }
+
+  select(edit list, places)
+  list[places]
+}
+
+// Moves the item that would be at `at` in sorted order there, with all the lower ones before it.
+fn select(edit items: [Candidate], at: Size) {
+  var start: Size = 0, end: Size = items.size
+
+  // The limit on the passes keeps bad pivots from taking quadratic time.
+  for _ in 0..2 * items.size.bit_width() {
+    if end - start <= 16 { break }
+    pivot = start + partition(edit items[start..end], at - start)
+    if pivot == at { return }
+    if pivot < at { start = pivot + 1 } else { end = pivot }
   }
 
-  claim if result is some(refused) {
-    can_refuse(held.items(), places, refused.applicant, refused.score)
+  items[start..end].sort()
+}
+
+// Splits the items around one that's likely to belong near `goal`, and returns where it ends up.
+fn partition(edit items: [Candidate], goal: Size) -> Size {
+  sample_size = max(items.size.isqrt() / 4, 3)
+  for at in 0..sample_size { items.swap(at, at * (items.size / sample_size)) }
+  items[..sample_size].sort()
+  items.swap(goal * sample_size / items.size, items.size - 1)
+
+  pivot = copy items[items.size - 1]
+  var lower: Size = 0
+  for at in 0..items.size - 1 {
+    item = copy items[at]
+    items[at] = items[lower]
+    items[lower] = item
+    lower += Int(item < pivot)
   }
 
-  claim every applicant: Int {
-    every score: Int {
-      if can_refuse((old held).items(), places, applicant, score) {
-        can_refuse(held.items(), places, applicant, score)
+  items.swap(lower, items.size - 1)
+  lower
+}
+
+fn ranks_below(a: Candidate, b: Candidate) -> Bool { a > b }
+
+// Whoever was turned away tries their next choice, and so does anyone whom they displace.
+fn follow_refusals(
+  places: [Size],
+  bids: Bids,
+  take bars: List<Candidate>,
+  take lists: List<List<Candidate>>,
+) -> Placement {
+  var refused = List<Candidate>(), held = List.filled(places.size, Heap<Candidate>())
+  for course, edit list in lists {
+    refused.append(list.split_off(min(places[course], list.size)))
+  }
+
+  parallel.each_index(places.size, course => {
+    held[course] = Heap.of(lists[course].take(), ranks_below)
+  })
+
+  while not refused.is_empty() {
+    // Looking all of these up first lets their cache misses overlap.
+    for (course, tried) in refused.take()
+        .filter_map(each => next_try(bids, bars, number_of(each))) {
+      if held[course].size < places[course] {
+        held[course].push(tried, ranks_below)
+        continue
       }
+
+      displaces = held[course].peek() is some(lowest) and ranks_below(lowest, tried)
+      loser = if displaces { held[course].replace_first(tried, ranks_below) } else { tried }
+      bars[course] = min(bars[course], loser)
+      refused.push(loser)
     }
   }
 
-  if held.size < places {
-    held.push(candidate, ranks_below)
-    return none
+  var admitted = List<List<Candidate>>()
+  for heap in take held { admitted.push(heap.into_list()) }
+  Placement { bars, admitted }
+}
+
+// Returns the course and the candidate for the same applicant's next bid that isn't barred.
+pub inline fn next_try(bids: Bids, bars: [Candidate], refused: BidNumber) -> (u32, Candidate)? {
+  (section, position) = bids.locate(refused)
+  list = bids.sections[section]
+  for at in position + 1..list.size() {
+    bid = list.get(at)
+    if bid.is_first { break }
+    tried = candidate(bids.first_numbers[section] + u32(at), bid.score)
+    if tried < bars[bid.course] { return (bid.course, tried) }
   }
 
-  if held.peek() is some(lowest) and ranks_below(lowest, candidate) {
-    return held.replace_first(candidate, ranks_below)
-  }
-
-  candidate
+  none
 }

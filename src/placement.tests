@@ -1,14 +1,44 @@
 import random
 
-fn offers(places: [Size], bids: [List<Bid>]) -> List<Int?> {
-  placement = place(places, bids)
-  List.filled_by(bids.size, at => bids[at].get(placement.refusals[at])?.course)
+data Choice { course: Size, score: Int }
+
+// Numbers the applicants from 0, and starts a new section after every seventh.
+fn bids_of(choices: [List<Choice>]) -> Bids {
+  var lists = List.filled(choices.size.ceil_div(7), BidList())
+  for at, own in choices {
+    for choice, each in own {
+      lists[at / 7].push(Bid {
+        applicant: u32(at),
+        is_first: choice == 0,
+        choice: u32(choice),
+        course: u32(each.course),
+        score: each.score,
+      })
+    }
+  }
+
+  Bids(lists)
 }
 
-fn bid(course: Size, score: Score) -> Bid { Bid { course, score } }
+fn offers(places: [Size], choices: [List<Choice>], bids_per_refusal: Size = 1) -> List<Int?> {
+  bids = bids_of(choices)
+  var found = List<Int?>.filled(choices.size, none)
+  for course, admitted in place(places, bids, bids_per_refusal).admitted {
+    expect admitted.size <= places[course]
+    for each in admitted {
+      edit offer = found[bids.get(number_of(each)).applicant]
+      expect offer is none
+      offer = course
+    }
+  }
+
+  found
+}
+
+fn bid(course: Size, score: Int) -> Choice { Choice { course, score } }
 
 test "a displaced applicant displaces another" {
-  bids: List<List<Bid>> = [[bid(1, 5), bid(2, 1)], [bid(0, 5), bid(1, 6)], [bid(0, 9)]]
+  bids: List<List<Choice>> = [[bid(1, 5), bid(2, 1)], [bid(0, 5), bid(1, 6)], [bid(0, 9)]]
   expect offers([1, 1, 1], bids) == [2, 1, 0]
 }
 
@@ -26,7 +56,7 @@ test "when applicants and courses disagree, applicants get their way" {
 
 // The textbook version, in rounds: everyone tries their best remaining choice, and each course
 // strikes out those who aren't among its best.
-fn plain_offers(places: [Size], bids: [List<Bid>]) -> List<Int?> {
+fn plain_offers(places: [Size], bids: [List<Choice>]) -> List<Int?> {
   var remaining = copy bids
   loop {
     tries = remaining.map(each => each.first())
@@ -55,9 +85,20 @@ test "offers are the textbook's, and the courses' lists agree with them" (seed: 
   })
 
   expected = plain_offers(places, bids)
-  expect offers(places, bids) == expected
-  for course, admitted in place(places, bids).admitted {
-    expect admitted.size == expected.count(offer => offer == course) <= places[course]
-    expect admitted.all(each => expected[each.applicant] == course)
+
+  // These change how many rounds there are before the rest try one at a time.
+  for bids_per_refusal in [1, 10, 1000] {
+    expect offers(places, bids, bids_per_refusal) == expected
+  }
+}
+
+test "selecting puts the lowest items first" (seed: u32) {
+  var rng = random.new(seed)
+  sorted = List.filled_by(rng.between(1, 400), at => u64(at))
+  at = rng.below(sorted.size)
+  for order in [sorted, sorted.reversed(), rng.sample(sorted, sorted.size)] {
+    var items = copy order
+    select(edit items, at)
+    expect items[..at].sorted() + [items[at]] + items[at + 1..].sorted() == sorted
   }
 }

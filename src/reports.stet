@@ -3,7 +3,10 @@ import csv
 import parallel
 import ./admissions { Outcome }
 import ./courses { Course }
-import ./placement { Candidate }
+import ./bids { BidNumber, candidate }
+import ./labels { Labels }
+import ./placement
+import ./tiles { lanes }
 import ./sheet { new_writer }
 
 // The files that `place` saves, in the order that it saves them.
@@ -23,7 +26,7 @@ pub fn Report.contents(self, outcome: Outcome) -> Text {
       write_rows(course_count, (edit writer, at) => write_waiting(edit writer, outcome, at))
     :summary =>
       write_rows(course_count, (edit writer, at) => write_summary(edit writer, outcome, at))
-    :alternatives => write_rows(outcome.applicants.size, (edit writer, at) => {
+    :alternatives => write_rows(outcome.labels.size, (edit writer, at) => {
       write_alternatives(edit writer, outcome, at)
     })
   }
@@ -44,45 +47,62 @@ fn write_rows(count: Size, write: pure fn(edit csv.Writer, Size)) -> Text {
 }
 
 fn write_offers(edit writer: csv.Writer, outcome: Outcome, course: Size) {
-  for at, candidate in outcome.lists[course].admitted {
-    write_candidate(edit writer, outcome, course, at + 1, candidate)
+  for at, number in outcome.admitted(course) {
+    write_bid(edit writer, outcome, at + 1, number)
     writer.end_row()
   }
 }
 
 fn write_waiting(edit writer: csv.Writer, outcome: Outcome, course: Size) {
-  for at, candidate in outcome.lists[course].waiting {
-    write_candidate(edit writer, outcome, course, at + 1, candidate)
-    offer = outcome.offer(candidate.applicant)
-    writer.write_cell(if offer is some(bid) { outcome.courses[bid.course].code } else { "" })
+  for at, number in outcome.waiting(course) {
+    write_bid(edit writer, outcome, at + 1, number)
+    offer = placement.next_try(outcome.bids, outcome.bars, number)
+    writer.write_cell(if offer is some((held, _)) { outcome.courses[held].code } else { "" })
     writer.end_row()
   }
 }
 
-fn write_candidate(
-  edit writer: csv.Writer,
-  outcome: Outcome,
-  course: Size,
-  rank: Int,
-  candidate: Candidate,
-) {
-  applicant = outcome.applicants[candidate.applicant]
-  choice = applicant.choices.find(course) else panic("a candidate chose the course")
-  writer.write_cell(outcome.courses[course].code)
+fn write_bid(edit writer: csv.Writer, outcome: Outcome, rank: Int, number: BidNumber) {
+  bid = outcome.bids.get(number)
+  writer.write_cell(outcome.courses[bid.course].code)
   writer.write_cell("{rank}")
-  writer.write_cell(applicant.id)
-  writer.write_cell(applicant.name)
-  writer.write_cell("{candidate.score}")
-  writer.write_cell("{choice + 1}")
+  write_label(edit writer, outcome.labels[outcome.bids.locate(number).0], bid.applicant)
+  writer.write_cell("{bid.score}")
+  writer.write_cell("{bid.choice + 1}")
 }
 
-fn write_alternatives(edit writer: csv.Writer, outcome: Outcome, applicant: Size) {
-  if outcome.offer(applicant) is not none { return }
-  writer.write_cell(outcome.applicants[applicant].id)
-  writer.write_cell(outcome.applicants[applicant].name)
-  writer.write_cell(codes(outcome.courses, outcome.waiting_for(applicant).map(bid => bid.course)))
-  writer.write_cell(codes(outcome.courses, outcome.alternatives(applicant)))
-  writer.end_row()
+fn write_label(edit writer: csv.Writer, labels: Labels, label: Size) {
+  writer.write_cell(labels.id(label).utf8_lossy())
+  writer.write_cell(labels.name(label).utf8_lossy())
+}
+
+fn write_alternatives(edit writer: csv.Writer, outcome: Outcome, section: Size) {
+  labels = outcome.labels[section]
+  list = outcome.bids.sections[section]
+  vacant =
+    List<Size>.filled_by(outcome.courses.size, at => at).filter(at => outcome.vacancies(at) > 0)
+  var label: Size = 0, at: Size = 0
+  for row in 0..labels.count {
+    var wanted = List<Size>(), has_offer = false
+    while at < list.size() and list.get(at).applicant == label {
+      bid = list.get(at)
+      wanted.push(bid.course)
+      has_offer |= candidate(outcome.bids.first_numbers[section] + u32(at), bid.score)
+        < outcome.bars[bid.course]
+      at += 1
+    }
+
+    if not has_offer {
+      qualified = outcome.eligibility[section][row / lanes]
+      open = vacant.filter(course => (qualified[course / 8][row % lanes] >> (course % 8)) & 1 == 1)
+      write_label(edit writer, labels, label)
+      writer.write_cell(codes(outcome.courses, wanted))
+      writer.write_cell(codes(outcome.courses, open))
+      writer.end_row()
+    }
+
+    label = labels.after(label)
+  }
 }
 
 fn codes(courses: [Course], listed: [Size]) -> Text {
@@ -91,22 +111,22 @@ fn codes(courses: [Course], listed: [Size]) -> Text {
 
 fn write_summary(edit writer: csv.Writer, outcome: Outcome, index: Size) {
   course = outcome.courses[index]
-  lists = outcome.lists[index]
+  admitted = outcome.admitted(index)
   writer.write_row([
     course.code,
     course.name,
     "{course.places}",
-    "{outcome.qualified_count(index)}",
-    "{lists.admitted.size}",
+    "{outcome.qualified_counts[index]}",
+    "{admitted.size}",
     "{outcome.vacancies(index)}",
-    "{lists.waiting.size}",
-    if lists.admitted.last() is some(lowest) { "{lowest.score}" } else { "" },
+    "{outcome.waiting(index).size}",
+    if admitted.last() is some(lowest) { "{outcome.bids.get(lowest).score}" } else { "" },
   ])
 }
 
 pub fn totals(outcome: Outcome) -> Text {
-  applicants = outcome.applicants.size
-  offers = outcome.lists.sum(lists => lists.admitted.size)
+  applicants = outcome.labels.sum(labels => labels.count)
+  offers = List.filled_by(outcome.courses.size, at => outcome.admitted(at).size).sum()
   places = outcome.courses.sum(course => course.places)
   """
     applicants: {applicants.with_commas()}

@@ -115,14 +115,16 @@ type Rows {
   names: [Span; lanes] = [Span {}; lanes],
 }
 
-// Passes `add` the applicants in `text[start..end]`, which has to end with a line feed.
+// Passes `add` the applicants in `text[start..end]`, which has to end with a line feed. Every batch
+// but the last is full.
 pub fn scan(text: [u8], start: Size, end: Size, layout: Layout, edit labels: Labels, add: fn(Batch))
     fails Unreadable {
   require end + padding <= text.size, start >= end or text[end - 1] == '\n'
 
   var rows = Rows {}, batch = Batch { tile: ApplicantTile(layout.header.subjects.size) }, at = start
   while at < end {
-    at = find_rows(text, at, end, edit rows)
+    (rows.count, rows.is_odd) = (0, [false; lanes])
+    while at < end and rows.count < lanes { at = find_rows(text, at, end, edit rows) }
     batch.size = rows.count
     for index, field in layout.fields {
       is_last = index == layout.fields.size - 1
@@ -149,10 +151,12 @@ pub fn scan(text: [u8], start: Size, end: Size, layout: Layout, edit labels: Lab
   }
 }
 
-// Finds up to a tile of rows that aren't blank, and returns where the next row starts.
+// Takes as many rows as there's room for, adds those that aren't blank, and returns where the next
+// one starts.
 simd fn find_rows(text: [u8], start: Size, end: Size, edit rows: Rows) -> Size fails Unreadable {
   var line_feeds = [Size(0); lanes + 64], found: Size = 0, at = start, is_quoted = false
-  while found < lanes and at < end {
+  room = lanes - rows.count
+  while found < room and at < end {
     window = text[at..at + 64]
     var feeds = masks.bitmask_x64(k => window[k] == '\n')
     quotes = masks.bitmask_x64(k => window[k] == '"')
@@ -174,8 +178,8 @@ simd fn find_rows(text: [u8], start: Size, end: Size, edit rows: Rows) -> Size f
     at += 64
   }
 
-  var next = start, count = 0
-  for line_feed in line_feeds[..min(found, lanes)] {
+  var next = start, count: Int = rows.count
+  for line_feed in line_feeds[..min(found, room)] {
     if line_feed >= end { break }
     if text[next] > ',' or not sheet.is_blank_row(text[next..line_feed + 1]) {
       rows.starts[count] = next
@@ -189,7 +193,6 @@ simd fn find_rows(text: [u8], start: Size, end: Size, edit rows: Rows) -> Size f
 
   if next == start { fail Unreadable {} }  // A quote isn't closed.
   rows.count = count
-  rows.is_odd = [false; lanes]
   next
 }
 
