@@ -1,5 +1,5 @@
 // A whole round of admissions: checks everyone, fills the places, and says what's left.
-import ./bids { Bid, BidList, BidNumber, Bids, Candidate, candidate }
+import ./bids { Bid, BidList, BidNumber, Bids }
 import ./courses { Course }
 import ./labels { Label, Labels }
 import ./placement
@@ -64,7 +64,6 @@ pub type Outcome {
   pub readonly labels: List<Labels>,
   pub readonly eligibility: List<List<Eligibility>>,
   // These have one for each course.
-  pub readonly bars: List<Candidate>,
   // Everyone who qualifies, whether or not they chose it.
   pub readonly qualified_counts: List<Int>,
   ranked: List<List<BidNumber>>,
@@ -87,10 +86,9 @@ pub fn decide(take roster: Roster<Checked>) -> Outcome {
   ranked = ranking.rank(bids, placed.bars)
   Outcome {
     courses,
-    bids,
+    bids: bids.with_offers(placed.bars),
     labels: take roster.labels,
     eligibility,
-    bars: placed.bars,
     qualified_counts,
     ranked,
     offer_counts,
@@ -120,21 +118,25 @@ pub data Standing {
 
 // `position` counts the applicants in the file.
 pub fn Outcome.standing(self, position: Size) -> Standing {
-  var section = 0, row = position, label: Size = 0, standing = Standing {}
+  var section = 0, row = position, label: Size = 0
   while row >= @labels[section].count {
     (section, row) = (section + 1, row - @labels[section].count)
   }
 
   for _ in 0..row { label = @labels[section].after(label) }
+  @standing_in(section, row, label)
+}
 
-  for at in 0..@bids.sections[section].size() {
-    bid = @bids.sections[section].get(at)
-    if bid.applicant != label or standing.offer is not none { continue }
-    number = @bids.first_numbers[section] + u32(at)
-    if candidate(number, bid.score) < @bars[bid.course] {
+pub fn Outcome.standing_in(self, section: Size, row: Size, label: Size) -> Standing {
+  list = @bids.sections[section]
+  var standing = Standing {}
+  for at in list.first_from(label)..list.size() {
+    bid = list.get(at)
+    if bid.applicant != label or standing.offer is not none { break }
+    if bid.offer == bid.course {
       standing.offer = bid
     } else {
-      standing.waiting_for.push(number)
+      standing.waiting_for.push(@bids.first_numbers[section] + u32(at))
     }
   }
 

@@ -4,61 +4,103 @@ import ./courses { Score, max_score }
 import ./labels { Label }
 
 pub data Bid {
-  applicant: Label,
-  is_first: Bool,  // An applicant's bids are next to each other, with the favorite first.
-  choice: u32,     // Its position among all their choices.
-  course: u32,
-  score: Score,
+  applicant: Label = 0,
+  is_first: Bool = true,  // An applicant's bids are next to each other, with the favorite first.
+  choice: u32 = 0,        // Its position among all their choices.
+  course: u32 = 0,
+  score: Score = 0,
+  // Once the places are filled, the first course from this bid on that holds the applicant. It's
+  // the number of courses if there's none.
+  offer: u32 = 0,
 }
 
-// One section's bids. `lows` has the low bits of each field. `highs` has the rest, as far as the
-// last bid that has any, so in an ordinary round it's empty.
-pub type BidList { lows: List<u64> = [], highs: List<u64> = [] }
+// One section's bids. In an ordinary round each fits in a word. For one that doesn't, the word has
+// its top bit set, and is a position in `large`.
+pub type BidList { words: List<u64> = [], large: List<Bid> = [] }
+
+const large_bit: u64 = 1 << 63
 
 pub fn BidList.new() -> BidList { BidList {} }
 
-pub inline fn BidList.size(self) -> Size { @lows.size }
+pub inline fn BidList.size(self) -> Size { @words.size }
 
-pub inline fn BidList.push(edit self, bid: Bid) {
-  (course, score, choice, applicant) =
-    (u64(bid.course), u64(bid.score), u64(bid.choice), u64(bid.applicant))
-  if (course | score) >> 16 != 0 or choice >> 8 != 0 or applicant >> 23 != 0 {
+pub inline fn BidList.push(edit self, bid: Bid) { @words.push(@word_for(bid)) }
+
+inline fn BidList.word_for(edit self, bid: Bid) -> u64 {
+  if ((bid.course | bid.offer) >> 10)
+        | (u32(bid.score) >> 17)
+        | (bid.choice >> 5)
+        | (bid.applicant >> 20)
+      != 0 {
     hint.cold_path()
-    @highs.grow_to(@lows.size, 0)
-    @highs.push(
-      (course >> 16) | (score >> 16 << 16) | (choice >> 8 << 31) | (applicant >> 23 << 55)
-    )
+    return @add_large(bid)
   }
 
-  @lows.push(
-    (course & 0xffff)
-      | ((score & 0xffff) << 16)
-      | ((choice & 0xff) << 32)
-      | ((applicant & 0x7f_ffff) << 40)
-      | (u64(Int(bid.is_first)) << 63)
-  )
+  u64(bid.course)
+    | (u64(bid.choice) << 10)
+    | (u64(bid.score) << 15)
+    | (u64(bid.offer) << 32)
+    | (u64(bid.applicant) << 42)
+    | (u64(Int(bid.is_first)) << 62)
+}
+
+fn BidList.add_large(edit self, bid: Bid) -> u64 {
+  hint.no_inline()
+  @large.push(bid)
+  large_bit | u64(@large.size - 1)
 }
 
 pub inline fn BidList.get(self, at: Size) -> Bid {
-  low = @lows[at]
-  var bid = Bid {
-    course: u32(low & 0xffff),
-    score: Score((low >> 16) & 0xffff),
-    choice: u32((low >> 32) & 0xff),
-    applicant: u32((low >> 40) & 0x7f_ffff),
-    is_first: low >> 63 == 1,
-  }
-
-  if at < @highs.size {
+  word = @words[at]
+  if word >= large_bit {
     hint.cold_path()
-    high = @highs[at]
-    bid.course |= u32(high & 0xffff) << 16
-    bid.score |= Score(high & 0x7fff_0000)
-    bid.choice |= u32((high >> 31) & 0xff_ffff) << 8
-    bid.applicant |= u32(high >> 55) << 23
+    return @large[Int(word - large_bit)]
   }
 
-  bid
+  Bid {
+    course: u32(word & 0x3ff),
+    choice: u32((word >> 10) & 0x1f),
+    score: u32.wrap(word) >> 15,
+    offer: u32((word >> 32) & 0x3ff),
+    applicant: u32((word >> 42) & 0xf_ffff),
+    is_first: word >> 62 == 1,
+  }
+}
+
+// Returns the position of the first bid of this applicant, or else of a later one.
+pub fn BidList.first_from(self, applicant: Size) -> Size {
+  var low: Size = 0, high = @size()
+  while low < high {
+    middle = (low + high) / 2
+    if @get(middle).applicant < applicant { low = middle + 1 } else { high = middle }
+  }
+
+  low
+}
+
+fn BidList.note_offers(edit self, first_number: BidNumber, bars: [Candidate]) {
+  no_offer = u32(bars.size)
+  var offer = no_offer
+  for at in reverse 0..@size() {
+    bid = @get(at)
+    offer =
+      choose(candidate(first_number + u32(at), bid.score) < bars[bid.course], bid.course, offer)
+    word = copy @words[at]
+    if word >= large_bit {
+      @large[Int(word - large_bit)].offer = offer
+    } else if offer >> 10 != 0 {
+      @words[at] = @add_large(Bid { ..@get(at), offer })
+    } else {
+      @words[at] = word | (u64(offer) << 32)
+    }
+
+    offer = choose(bid.is_first, no_offer, offer)
+  }
+}
+
+// An `if` with no branch to mispredict.
+inline fn choose(condition: Bool, yes: u32, no: u32) -> u32 {
+  no ^ ((yes ^ no) & (0 -% u32(Int(condition))))
 }
 
 // Where a bid comes in the whole round. The numbers ascend through the file, with some gaps.
@@ -88,10 +130,24 @@ fn numbering(sections: [BidList]) -> (List<BidNumber>, List<u32>) {
   (first_numbers, page_sections)
 }
 
+// Sets each bid's `offer`, which has to be 0, given the bar from which each course refuses
+// candidates.
+pub fn Bids.with_offers(take self, bars: [Candidate]) -> Bids {
+  Bids { sections, first_numbers, .. } = take self
+  var lists = sections
+  lists.parallel_each((section, edit list) => list.note_offers(first_numbers[section], bars))
+  Bids(lists)
+}
+
 // Returns the bid's section, and its position there.
 pub inline fn Bids.locate(self, number: BidNumber) -> (Size, Size) {
   section = @page_sections[number / page_size]
   (section, number - @first_numbers[section])
+}
+
+pub inline fn Bids.prefetch(self, number: BidNumber) {
+  (section, at) = @locate(number)
+  @sections[section].words.prefetch(at)
 }
 
 pub fn Bids.get(self, number: BidNumber) -> Bid {
@@ -110,6 +166,33 @@ pub inline fn candidate(number: BidNumber, score: Score) -> Candidate {
 pub inline fn number_of(candidate: Candidate) -> BidNumber { u32.wrap(candidate) }
 
 pub inline fn score_of(candidate: Candidate) -> Int { max_score - Int(candidate >> 32) }
+
+test "a list gives back its bids, with each field at each size" {
+  var list = BidList(), bids = List<Bid>()
+  for bits in 0..31 {
+    for number in [u32(1 << bits), u32((2 << bits) - 1)] {
+      bids.extend([
+        Bid { course: number },
+        Bid { choice: number, is_first: false },
+        Bid { score: number },
+        Bid { offer: number },
+        Bid { applicant: number, is_first: false },
+      ])
+    }
+  }
+
+  for bid in bids { list.push(bid) }
+  expect List.filled_by(list.size(), at => list.get(at)) == bids
+}
+
+test "offers are noted however many courses there are" {
+  count = each(3, 1023, 1024, 1025)
+  var list = BidList(), bars = List<Candidate>.filled(count, 0)
+  bars[count - 1] = u64.max_value()
+  for bid in [Bid {}, Bid {}, Bid { course: u32(count - 1), is_first: false }] { list.push(bid) }
+  bids = Bids([list]).with_offers(bars)
+  expect [0, 1, 2].map(at => Int(bids.get(u32(at)).offer)) == [count, count - 1, count - 1]
+}
 
 test "a list gives back its bids" (bids: List<Bid>) {
   var list = BidList()

@@ -91,6 +91,11 @@ pub fn Labels.compact(self) -> Labels {
 
 pub inline fn Labels.after(self, label: Size) -> Size { label + 2 + @bytes[label + 1] }
 
+pub inline fn Labels.prefetch(self, label: Size) {
+  @bytes.prefetch(label)
+  @bytes.prefetch(label + 1 + block)
+}
+
 pub inline fn Labels.is_plain(self, label: Size) -> Bool { @bytes[label] != 0 }
 
 pub inline fn Labels.id(self, label: Size) -> [u8] {

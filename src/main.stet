@@ -1,6 +1,7 @@
 // The command line, and the files that it names.
 import cli
 import cores
+import file_changes
 import io
 import system
 import ./admissions { Bidder }
@@ -102,8 +103,22 @@ fn save_reports(outcome: admissions.Outcome, folder: Path) {
   io.make_folders(folder)
   _lock = io.lock("{folder}/")
   for report in reverse Report.all { io.remove("{folder}/{report.file_name}") }
+  codes = output.codes_of(outcome.courses)
   for report in Report.all {
-    io.save("{folder}/{report.file_name}", report.contents(outcome))
+    file_changes.save_by_writer("{folder}/{report.file_name}", (edit writer) => {
+      writer.add(report.first_line())
+      writer = cores.fold(
+        List<Size>.filled_by(report.part_count(outcome), at => at),
+        :in_order,
+        writer.take(),
+        part => {
+          var rows = output.Output(1 << 17)
+          report.add_part(outcome, codes, part, edit rows)
+          rows
+        },
+        (edit file, take rows) => file.add(rows.bytes()),
+      )
+    })
   }
 }
 

@@ -8,7 +8,7 @@ import ./sheet
 pub type Output { buffer: List<u8>, size: Size = 0 }
 
 // Enough for a label, two codes and three numbers, with a block to spare.
-pub const room_size = max_plain_size + 2 * 16 + 3 * 20 + 2 * block
+pub const room_size = max_plain_size + 2 * code_size + 3 * 20 + 2 * block
 
 pub fn Output.new(expected_size: Size) -> Output {
   Output { buffer: List.filled(expected_size + room_size, 0) }
@@ -37,28 +37,53 @@ pub fn Output.add_row(edit self, cells: [Text]) {
   @size += row.size
 }
 
-// A course's code. Its size is 0 if it isn't plain, or doesn't fit.
-pub type Code { bytes: [u8; 16] = [0; 16] }
+// A list of codes is copied in blocks of this size, so that many bytes have to follow it.
+pub const list_block = 64
 
-pub fn codes_of(courses: [Course]) -> List<Code> {
-  courses.map(course => {
-    var code = Code {}
-    if course.code.size < 16 and sheet.is_plain(course.code) {
-      code.bytes[..course.code.size].copy_from(course.code)
-      code.bytes[15] = u8(course.code.size)
-    }
+// Adds `text[start..end]`, in which each code has a space after it, as one cell.
+pub inline fn Output.add_list(edit self, text: [u8], start: Size, end: Size, separator: u8) {
+  var at = start
+  while end - at > list_block {
+    @add_with((edit room) => {
+      room[..list_block].copy_from(text[at..at + list_block])
+      list_block
+    })
 
-    code
+    at += list_block
+  }
+
+  @add_with((edit room) => {
+    room[..list_block].copy_from(text[at..at + list_block])
+    end_cell(edit room, end - at - Int(end > at), separator)
   })
 }
 
-pub inline fn Code.is_plain(self) -> Bool { @bytes[15] != 0 }
+pub const code_size = 16
+
+// A course's code. The last byte is its size, or is `code_size` if it isn't plain or doesn't fit.
+pub type Code { bytes: [u8; code_size] = [0; code_size] }
+
+// Returns each course's code, and then an empty one, which stands for no course.
+pub fn codes_of(courses: [Course]) -> List<Code> {
+  var codes = List.filled(courses.size + 1, Code {})
+  for at, Course { code, .. } in courses {
+    fits = code.size < code_size and sheet.is_plain(code)
+    if fits { codes[at].bytes[..code.size].copy_from(code) }
+    codes[at].bytes[code_size - 1] = u8(if fits { code.size } else { code_size })
+  }
+
+  codes
+}
+
+pub inline fn Code.is_plain(self) -> Bool { @bytes[code_size - 1] < code_size }
+
+pub inline fn Code.size(self) -> Int { @bytes[code_size - 1] % code_size }
 
 // Each of these puts a cell at `at`, and then `separator`, and returns the position after that.
 
 pub inline fn put_code(edit room: [u8], at: Int, code: Code, separator: u8) -> Int {
-  room[at..at + 16].copy_from(code.bytes)
-  end_cell(edit room, at + (code.bytes[15] & 15), separator)
+  room[at..at + code_size].copy_from(code.bytes)
+  end_cell(edit room, at + code.size(), separator)
 }
 
 // The cell is `size` bytes of a label, from `start`.

@@ -232,7 +232,7 @@ fn follow_refusals(
 }
 
 // Returns the course and the candidate for the same applicant's next bid that isn't barred.
-pub inline fn next_try(bids: Bids, bars: [Candidate], refused: BidNumber) -> (u32, Candidate)? {
+inline fn next_try(bids: Bids, bars: [Candidate], refused: BidNumber) -> (u32, Candidate)? {
   (section, position) = bids.locate(refused)
   list = bids.sections[section]
   for at in position + 1..list.size() {

@@ -1,15 +1,10 @@
-// Writes results as CSV.
-import csv
-import parallel
+// The files that `place` saves. Each comes in parts, which can be written on different cores.
+import hint
 import ./admissions { Outcome }
-import ./courses { Course }
-import ./bids { BidNumber, candidate }
-import ./labels { Labels }
-import ./placement
-import ./tiles { lanes }
-import ./sheet { new_writer }
+import ./alternatives
+import ./bids { Bid, BidNumber }
+import ./output { Code, Output, put_code, put_number, put_text }
 
-// The files that `place` saves, in the order that it saves them.
 pub table Report | file_name: Str     | header: Str {
   offers         | "offers.csv"       | "course,rank,id,name,score,choice"
   waiting        | "waiting.csv"      | "course,rank,id,name,score,choice,offer"
@@ -17,102 +12,128 @@ pub table Report | file_name: Str     | header: Str {
   summary        | "summary.csv"      | "course,name,places,qualified,offers,vacancies,waiting,cut_off"
 }
 
-// Returns the whole file. Without the byte-order mark, Excel would garble a name such as Ṣadé.
-pub fn Report.contents(self, outcome: Outcome) -> Text {
-  course_count = outcome.courses.size
-  rows = match self {
-    :offers => write_rows(course_count, (edit writer, at) => write_offers(edit writer, outcome, at))
-    :waiting =>
-      write_rows(course_count, (edit writer, at) => write_waiting(edit writer, outcome, at))
-    :summary =>
-      write_rows(course_count, (edit writer, at) => write_summary(edit writer, outcome, at))
-    :alternatives => write_rows(outcome.labels.size, (edit writer, at) => {
-      write_alternatives(edit writer, outcome, at)
+// Without the byte-order mark, Excel would garble a name such as Ṣadé.
+pub fn Report.first_line(self) -> Text { "\u{feff}{@header}\n" }
+
+const rows_per_part = 4096
+
+pub fn Report.part_count(self, outcome: Outcome) -> Size {
+  match self {
+    :offers | :waiting => @row_count(outcome).ceil_div(rows_per_part)
+    :alternatives => outcome.labels.size
+    :summary => 1
+  }
+}
+
+pub fn Report.add_part(self, outcome: Outcome, codes: [Code], part: Size, edit rows: Output) {
+  match self {
+    :offers | :waiting => @add_lists(outcome, codes, part * rows_per_part, edit rows)
+    :alternatives => alternatives.add_rows(outcome, codes, part, edit rows)
+    :summary => for course in 0..outcome.courses.size { rows.add_row(summary_row(outcome, course)) }
+  }
+}
+
+fn Report.list(self, outcome: Outcome, course: Size) -> [BidNumber] {
+  if self is :offers { outcome.admitted(course) } else { outcome.waiting(course) }
+}
+
+fn Report.row_count(self, outcome: Outcome) -> Size {
+  var count = 0
+  for course in 0..outcome.courses.size { count += @list(outcome, course).size }
+  count
+}
+
+// A list jumps all over the applicants, so each step is taken for this many rows at a time, and
+// fetches what the next step will need.
+const stride = 128
+
+// What one row of a list says.
+type Entry { section: Size = 0, bid: Bid = Bid {} }
+
+// Adds a part's worth of the courses' lists, from row `first` of the file.
+fn Report.add_lists(self, outcome: Outcome, codes: [Code], first: Size, edit rows: Output) {
+  var start: Int = first, entries = [Entry {}; stride]
+  for course in 0..outcome.courses.size {
+    list = @list(outcome, course)
+    end = min(start + rows_per_part, list.size)
+    for at in max(start, 0)..end by stride {
+      numbers = list[at..min(at + stride, end)]
+      look_up(outcome, numbers, edit entries)
+      add_entries(outcome, codes, entries[..numbers.size], at + 1, self is :waiting, edit rows)
+    }
+
+    start -= list.size
+  }
+}
+
+simd fn look_up(outcome: Outcome, numbers: [BidNumber], edit entries: [Entry]) {
+  for number in numbers { outcome.bids.prefetch(number) }
+  for at, number in numbers {
+    (section, position) = outcome.bids.locate(number)
+    bid = outcome.bids.sections[section].get(position)
+    outcome.labels[section].prefetch(bid.applicant)
+    entries[at] = Entry { section, bid }
+  }
+}
+
+simd fn add_entries(
+  outcome: Outcome,
+  codes: [Code],
+  entries: [Entry],
+  first_rank: Size,
+  with_offers: Bool,
+  edit rows: Output,
+) {
+  for index, Entry { section, bid } in entries {
+    labels = outcome.labels[section]
+    rank = first_rank + index
+    if not labels.is_plain(bid.applicant)
+        or not codes[bid.course].is_plain()
+        or not codes[bid.offer].is_plain() {
+      hint.cold_path()
+      rows.add_row(entry_row(outcome, entries[index], rank, with_offers))
+      continue
+    }
+
+    rows.add_with((edit room) => {
+      var at = put_code(edit room, 0, codes[bid.course], ',')
+      at = put_number(edit room, at, rank, ',')
+      at = put_text(
+        edit room,
+        at,
+        labels.bytes,
+        bid.applicant + 2,
+        labels.bytes[bid.applicant + 1],
+        ',',
+      )
+      at = put_number(edit room, at, bid.score, ',')
+      at = put_number(edit room, at, Int(bid.choice) + 1, if with_offers { ',' } else { '\n' })
+      if with_offers { put_code(edit room, at, codes[bid.offer], '\n') } else { at }
     })
   }
-
-  "\u{feff}{@header}\n{rows}"
 }
 
-// Calls `write` for each number below `count`, on all cores, and joins the rows in order.
-fn write_rows(count: Size, write: pure fn(edit csv.Writer, Size)) -> Text {
-  part_count = 64
-  parts = parallel.filled_by(part_count, part => {
-    var writer = new_writer()
-    for at in count * part / part_count..count * (part + 1) / part_count { write(edit writer, at) }
-    writer.take_text()
-  })
+fn entry_row(outcome: Outcome, entry: Entry, rank: Int, with_offer: Bool) -> List<Text> {
+  hint.no_inline()
+  bid = entry.bid
+  labels = outcome.labels[entry.section]
+  var cells: List<Text> = [
+    outcome.courses[bid.course].code,
+    "{rank}",
+    labels.id(bid.applicant).utf8_lossy(),
+    labels.name(bid.applicant).utf8_lossy(),
+    "{bid.score}",
+    "{bid.choice + 1}",
+  ]
 
-  parts.join("")
+  if with_offer { cells.push(outcome.courses.get(bid.offer)?.code else "") }
+  cells
 }
 
-fn write_offers(edit writer: csv.Writer, outcome: Outcome, course: Size) {
-  for at, number in outcome.admitted(course) {
-    write_bid(edit writer, outcome, at + 1, number)
-    writer.end_row()
-  }
-}
-
-fn write_waiting(edit writer: csv.Writer, outcome: Outcome, course: Size) {
-  for at, number in outcome.waiting(course) {
-    write_bid(edit writer, outcome, at + 1, number)
-    offer = placement.next_try(outcome.bids, outcome.bars, number)
-    writer.write_cell(if offer is some((held, _)) { outcome.courses[held].code } else { "" })
-    writer.end_row()
-  }
-}
-
-fn write_bid(edit writer: csv.Writer, outcome: Outcome, rank: Int, number: BidNumber) {
-  bid = outcome.bids.get(number)
-  writer.write_cell(outcome.courses[bid.course].code)
-  writer.write_cell("{rank}")
-  write_label(edit writer, outcome.labels[outcome.bids.locate(number).0], bid.applicant)
-  writer.write_cell("{bid.score}")
-  writer.write_cell("{bid.choice + 1}")
-}
-
-fn write_label(edit writer: csv.Writer, labels: Labels, label: Size) {
-  writer.write_cell(labels.id(label).utf8_lossy())
-  writer.write_cell(labels.name(label).utf8_lossy())
-}
-
-fn write_alternatives(edit writer: csv.Writer, outcome: Outcome, section: Size) {
-  labels = outcome.labels[section]
-  list = outcome.bids.sections[section]
-  vacant =
-    List<Size>.filled_by(outcome.courses.size, at => at).filter(at => outcome.vacancies(at) > 0)
-  var label: Size = 0, at: Size = 0
-  for row in 0..labels.count {
-    var wanted = List<Size>(), has_offer = false
-    while at < list.size() and list.get(at).applicant == label {
-      bid = list.get(at)
-      wanted.push(bid.course)
-      has_offer |= candidate(outcome.bids.first_numbers[section] + u32(at), bid.score)
-        < outcome.bars[bid.course]
-      at += 1
-    }
-
-    if not has_offer {
-      qualified = outcome.eligibility[section][row / lanes]
-      open = vacant.filter(course => (qualified[course / 8][row % lanes] >> (course % 8)) & 1 == 1)
-      write_label(edit writer, labels, label)
-      writer.write_cell(codes(outcome.courses, wanted))
-      writer.write_cell(codes(outcome.courses, open))
-      writer.end_row()
-    }
-
-    label = labels.after(label)
-  }
-}
-
-fn codes(courses: [Course], listed: [Size]) -> Text {
-  listed.map(course => courses[course].code[..]).join(" ")
-}
-
-fn write_summary(edit writer: csv.Writer, outcome: Outcome, index: Size) {
+fn summary_row(outcome: Outcome, index: Size) -> List<Text> {
   course = outcome.courses[index]
   admitted = outcome.admitted(index)
-  writer.write_row([
+  [
     course.code,
     course.name,
     "{course.places}",
@@ -121,12 +142,12 @@ fn write_summary(edit writer: csv.Writer, outcome: Outcome, index: Size) {
     "{outcome.vacancies(index)}",
     "{outcome.waiting(index).size}",
     if admitted.last() is some(lowest) { "{outcome.bids.get(lowest).score}" } else { "" },
-  ])
+  ]
 }
 
 pub fn totals(outcome: Outcome) -> Text {
   applicants = outcome.labels.sum(labels => labels.count)
-  offers = List.filled_by(outcome.courses.size, at => outcome.admitted(at).size).sum()
+  offers = Report.offers.row_count(outcome)
   places = outcome.courses.sum(course => course.places)
   """
     applicants: {applicants.with_commas()}
