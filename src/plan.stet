@@ -31,12 +31,22 @@ pub fn Term.worth(self, grade: Int) -> Int? {
   if @minimum <= grade <= best_grade { (grade - @floor) * @weight } else { none }
 }
 
-// slots[to] = max(slots[rival], slots[left] + slots[right]), with a sum that saturates.
-pub data Step { to: Slot, rival: Slot, left: Slot, right: Slot }
+// What a step works out from its inputs, a to d. Sums saturate.
+pub type Shape =
+  | sum         // a + b
+  | better      // max(a, b)
+  | one_or_sum  // max(a, b + c)
+  | two_or_sum  // max(a, b, c + d)
+  | sum_or_sum  // max(a + b, c + d)
+
+// An input that the shape doesn't use is `unmet_slot`.
+pub data Step { to: Slot, inputs: [Slot; 4] }
+
+pub data Run { shape: Shape, steps: List<Step> }
 
 // The terms go in the slots from `first_term_slot` on. After the steps, each course's slot in
 // `answers` holds its points above `base_points`, or is negative if a requirement isn't met.
-pub data Plan { terms: List<Term>, steps: List<Step>, answers: List<Slot>, slot_count: Size }
+pub data Plan { terms: List<Term>, runs: List<Run>, answers: List<Slot>, slot_count: Size }
 
 fn floor_of(requirement: Requirement) -> Grade {
   requirement.alternatives.min_by(each => each.minimum)?.minimum else best_grade
@@ -237,52 +247,86 @@ fn Planner.best_of(edit self, rival: Value, left: Value, right: Value) -> Value 
   value
 }
 
-// Returns the last value that each one is needed for, or 0 if it leads to no answer.
-fn Planner.last_uses(self) -> List<Value> {
-  var last_uses = List<Value>.filled(@sources.size, 0)
-  for kept in @answers + [unmet, zero] { last_uses[kept] = Value(@sources.size) }
+// A step that hasn't been given slots yet. It's one deeper than the deepest step that it needs.
+type Draft { shape: Shape = :sum, inputs: [Value; 4] = [unmet; 4], depth: u32 = 0 }
+
+// Counts how often each value is needed on the way to the answers.
+fn Planner.count_uses(self) -> List<u32> {
+  var users = List<u32>.filled(@sources.size, 0)
+  for answer in @answers { users[answer] += 1 }
   for value, source in reverse @sources {
-    :formula(formula) = source else continue
-    if last_uses[value] == 0 { continue }
-    for input in [formula.rival, formula.left, formula.right] {
-      last_uses[input] = max(last_uses[input], Value(value))
-    }
+    :formula(Formula { rival, left, right }) = source else continue
+    if users[value] == 0 { continue }
+    for input in [rival, left, right] { users[input] += 1 }
   }
 
-  last_uses
+  users
 }
 
-// Gives a slot to each value that's needed, and uses the slot again once it no longer is.
-pub fn Planner.finish(self) -> Plan {
-  var last_uses = @last_uses(), slots = List.filled(@sources.size, unmet_slot), terms = List<Term>()
-  slots[zero] = zero_slot
-  for value, source in @sources {
-    if source is :term(term) and last_uses[value] != 0 {
-      slots[value] = Slot(first_term_slot + terms.size)
-      terms.push(term)
-    }
-  }
-
-  var steps = List<Step>(), free = List<Slot>(), slot_count = first_term_slot + terms.size
+// Returns a draft for each formula that's used. A step's time goes on loads and stores, so where
+// there's a shape for it, a step takes in one that nothing else uses.
+fn Planner.drafts(self, edit users: [u32]) -> List<Draft> {
+  var drafts = List.filled(@sources.size, Draft {})
   for value, source in @sources {
     :formula(Formula { rival, left, right }) = source else continue
-    if last_uses[value] == 0 { continue }
-    for input in [rival, left, right] {
-      if last_uses[input] == value {
-        free.push(slots[input])
-        last_uses[input] = 0
-      }
+    if users[value] == 0 { continue }
+
+    [a, b, _, _] = drafts[rival].inputs
+    is_only_user = users[rival] == 1 and drafts[rival].depth > 0
+    var draft = match drafts[rival].shape {
+      _ if rival == unmet => Draft { shape: :sum, inputs: [left, right, unmet, unmet] }
+      :sum if is_only_user => Draft { shape: :sum_or_sum, inputs: [a, b, left, right] }
+      :better if is_only_user => Draft { shape: :two_or_sum, inputs: [a, b, left, right] }
+      _ if left == zero => Draft { shape: :better, inputs: [rival, right, unmet, unmet] }
+      else => Draft { shape: :one_or_sum, inputs: [rival, left, right, unmet] }
     }
 
-    slots[value] = free.pop() else Slot(slot_count)
-    slot_count = max(slot_count, slots[value] + 1)
-    steps.push(Step {
-      to: slots[value],
-      rival: slots[rival],
-      left: slots[left],
-      right: slots[right],
-    })
+    if not draft.inputs.has(rival) { users[rival] = 0 }
+    for input in draft.inputs { draft.depth = max(draft.depth, drafts[input].depth + 1) }
+    drafts[value] = draft
   }
 
-  Plan { terms, steps, answers: @answers.map(answer => slots[answer]), slot_count }
+  drafts
+}
+
+// Orders the steps by depth, so that few have to wait for the one before, and then by shape. Each
+// value gets a slot, which is used again once the value is no longer needed.
+pub fn Planner.finish(self) -> Plan {
+  var users = @count_uses(), slots = List.filled(@sources.size, unmet_slot)
+  drafts = @drafts(edit users)
+  slots[zero] = zero_slot
+
+  var terms = List<Term>(), order = List<Value>()
+  for value, source in @sources {
+    if users[value] == 0 or source is :constant { continue }
+    if source is :term(term) {
+      slots[value] = Slot(first_term_slot + terms.size)
+      terms.push(term)
+    } else {
+      order.push(Value(value))
+    }
+  }
+
+  order.sort_by_int(value => Int(drafts[value].depth) * Shape.all.size + Int(drafts[value].shape))
+  var runs = List<Run>(), free = List<Slot>(), slot_count = first_term_slot + terms.size
+  for values in order.chunks_by(value => drafts[value].shape) {
+    steps = values.map(value => {
+      var step = Step { to: unmet_slot, inputs: [unmet_slot; 4] }
+      for at, input in drafts[value].inputs {
+        step.inputs[at] = slots[input]
+        if input <= zero { continue }
+        users[input] -= 1
+        if users[input] == 0 { free.push(slots[input]) }
+      }
+
+      step.to = free.pop() else Slot(slot_count)
+      slots[value] = step.to
+      slot_count = max(slot_count, step.to + 1)
+      step
+    })
+
+    runs.push(Run { shape: drafts[values[0]].shape, steps })
+  }
+
+  Plan { terms, runs, answers: @answers.map(answer => slots[answer]), slot_count }
 }

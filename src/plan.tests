@@ -21,8 +21,18 @@ fn answers(plan: Plan, grades: [u8]) -> List<Int> {
     slots[first_term_slot + at] = i16(term.worth(grades[term.subject]) else i16.min_value())
   }
 
-  for step in plan.steps {
-    slots[step.to] = max(slots[step.rival], slots[step.left].saturating_add(slots[step.right]))
+  for run in plan.runs {
+    for step in run.steps {
+      [a, b, c, d] = step.inputs.map(slot => slots[slot]) else panic("there are four")
+      (first, second) = (a.saturating_add(b), c.saturating_add(d))
+      slots[step.to] = match run.shape {
+        :sum => first
+        :better => max(a, b)
+        :one_or_sum => max(a, b.saturating_add(c))
+        :two_or_sum => max(max(a, b), second)
+        :sum_or_sum => max(first, second)
+      }
+    }
   }
 
   plan.answers.map(slot => Int(slots[slot]))
@@ -48,12 +58,12 @@ fn step_count(requirements: Str) -> Int? {
   var text = "code,name,places,minimum_utme,utme_weight,requirements"
   for at, each in requirements.split('|').list() { text.add("\n{at},a,1,0,1,{each}") }
   catalog = course_file.parse(text) catch _ { panic("it's valid") }
-  (try plan_of(catalog.courses, 30)).steps.size
+  (try plan_of(catalog.courses, 30)).runs.sum(run => run.steps.size)
 }
 
 test step_count {
   "A C6; B C6; C/D C6"      => 3
-  "A C6; B C6; any C6"      => 29
+  "A C6; B C6; any C6"      => 20
   "A C6; A C6"              => 0
   "A C6 x3640"              => 0
   "A C6 x3641"              => 0
@@ -61,13 +71,13 @@ test step_count {
 }
 
 test "a plan has room for only so many states" {
-  expect step_count("any C6;".repeat(8)) == 827
+  expect step_count("any C6;".repeat(8)) == 820
   expect step_count("any C6;".repeat(9)) is none
 }
 
 test "courses share the steps that they have in common" {
-  expect step_count("A C6; B C6; any C6|A C6; B C6; any C6") == 29
-  expect step_count("A C6; B C6; any C6|A C6; C C6; any C6") == 35
+  expect step_count("A C6; B C6; any C6|A C6; B C6; any C6") == 20
+  expect step_count("A C6; B C6; any C6|A C6; C C6; any C6") == 24
 }
 
 test "a plan has room for only so many options" {

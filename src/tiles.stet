@@ -2,7 +2,7 @@
 import masks
 import ./assignment
 import ./courses { Applicant, Course, Points, Score }
-import ./plan { Plan, Planner, first_term_slot, unmet_slot, zero_slot }
+import ./plan { Plan, Planner, Run, Step, first_term_slot, unmet_slot, zero_slot }
 
 pub const lanes = 128
 
@@ -222,27 +222,43 @@ simd fn run_plans<N: SlotNumber + Plain + Ordered>(
       slots[first_term_slot + at] = found
     }
 
-    for step in tile.plan.steps {
-      rival = slots[step.rival]
-      left = slots[step.left]
-      right = slots[step.right]
-
-      // The compiler keeps an array in registers only if it has at most 64 lanes.
-      var low = [N.of_points(0); 64], high = [N.of_points(0); 64]
-      for k in 0..64 { low[k] = max(rival[k], left[k].plus(right[k])) }
-      for k in 0..64 {
-        high[k] = max(rival[64 + k], left[64 + k].plus(right[64 + k]))
+    for Run { shape, steps } in tile.plan.runs {
+      match shape {
+        :sum => run(steps, 2, edit slots, (a, b, _, _) => a.plus(b))
+        :better => run(steps, 2, edit slots, (a, b, _, _) => max(a, b))
+        :one_or_sum => run(steps, 3, edit slots, (a, b, c, _) => max(a, b.plus(c)))
+        :two_or_sum => run(steps, 4, edit slots, (a, b, c, d) => max(max(a, b), c.plus(d)))
+        :sum_or_sum => run(steps, 4, edit slots, (a, b, c, d) => max(a.plus(b), c.plus(d)))
       }
-
-      edit to = slots[step.to]
-      for k in 0..64 { to[k] = low[k] }
-      for k in 0..64 { to[64 + k] = high[k] }
     }
 
     for answer in tile.plan.answers {
       points[row] = slots[answer]
       row += 1
     }
+  }
+}
+
+inline fn run<N: SlotNumber + Plain>(
+  steps: [Step],
+  input_count: Int,
+  edit slots: [[N; lanes]],
+  f: fn(N, N, N, N) -> N,
+) {
+  for step in steps {
+    a = slots[step.inputs[0]]
+    b = slots[step.inputs[1]]
+    c = slots[step.inputs[min(2, input_count - 1)]]
+    d = slots[step.inputs[input_count - 1]]
+
+    // The compiler keeps an array in registers only if it has at most 64 lanes.
+    var low = [N.of_points(0); 64], high = [N.of_points(0); 64]
+    for k in 0..64 { low[k] = f(a[k], b[k], c[k], d[k]) }
+    for k in 0..64 { high[k] = f(a[64 + k], b[64 + k], c[64 + k], d[64 + k]) }
+
+    edit to = slots[step.to]
+    for k in 0..64 { to[k] = low[k] }
+    for k in 0..64 { to[64 + k] = high[k] }
   }
 }
 
