@@ -1,7 +1,6 @@
 // The command line, and the files that it names.
 import cli
 import cores
-import file_changes
 import io
 import system
 import ./admissions { Bidder }
@@ -10,7 +9,8 @@ import ./course_file { Catalog }
 import ./explain
 import ./invent
 import ./output
-import ./reports { Report }
+import ./reports
+import ./saving
 import ./score_list
 import ./sections { Collector, Roster }
 import ./sheet
@@ -78,7 +78,7 @@ fn place(courses: cli.File, applicants: cli.File, folder: Path) {
   refuse_to_overwrite(courses, folder)
   refuse_to_overwrite(applicants, folder)
   outcome = admissions.decide(roster)
-  save_reports(outcome, folder) catch e {
+  saving.save(outcome, folder) catch e {
     fail Failure.write_failed("the results are incomplete: {e}")
   }
 
@@ -86,39 +86,8 @@ fn place(courses: cli.File, applicants: cli.File, folder: Path) {
 }
 
 fn refuse_to_overwrite(input: cli.File, folder: Path) {
-  for report in Report.all {
-    is_same = io.is_same_file(input.path(), "{folder}/{report.file_name}") catch e {
-      fail Failure.write_failed("{e}")
-    }
-
-    if is_same {
-      fail Failure.bad_input("the results would overwrite {input.text()}")
-    }
-  }
-}
-
-// The old reports go first, so that a run that's cut short can't leave new offers beside an old
-// waiting list. The summary is the first to go and the last to come, so it marks a whole set.
-fn save_reports(outcome: admissions.Outcome, folder: Path) {
-  io.make_folders(folder)
-  _lock = io.lock("{folder}/")
-  for report in reverse Report.all { io.remove("{folder}/{report.file_name}") }
-  codes = output.codes_of(outcome.courses)
-  for report in Report.all {
-    file_changes.save_by_writer("{folder}/{report.file_name}", (edit writer) => {
-      writer.add(report.first_line())
-      writer = cores.fold(
-        List<Size>.filled_by(report.part_count(outcome), at => at),
-        :in_order,
-        writer.take(),
-        part => {
-          var rows = output.Output(1 << 17)
-          report.add_part(outcome, codes, part, edit rows)
-          rows
-        },
-        (edit file, take rows) => file.add(rows.bytes()),
-      )
-    })
+  if saving.would_overwrite(input.path(), folder) catch e { fail Failure.write_failed("{e}") } {
+    fail Failure.bad_input("the results would overwrite {input.text()}")
   }
 }
 

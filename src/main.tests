@@ -2,6 +2,7 @@
 import random
 import server/scenarios { CommandResult, check_concurrent, read_file, run_command, write_file }
 import ./plain_round
+import ./reports { Report }
 
 const sample_courses: [u8] = embed "../sample/courses.csv"
 const sample_applicants: [u8] = embed "../sample/applicants.csv"
@@ -133,6 +134,16 @@ test "the results never overwrite an input" with scenarios {
     expect run_command("place courses.csv waiting.csv -o .")
       == CommandResult { exit_code: 1, stderr: "admit: the results would overwrite waiting.csv\n" }
     expect read_file("waiting.csv") == sample_applicants.utf8()
+  })
+}
+
+test "a draft that was left behind is removed, unless it's an input" with scenarios {
+  with_sample(() => {
+    write_file(".offers.csv.draft", sample_applicants)
+    expect run_command("place courses.csv .offers.csv.draft -o .").exit_code == 1
+    expect read_file(".offers.csv.draft") == sample_applicants.utf8()
+    expect run_command("place courses.csv applicants.csv -o .").exit_code == 0
+    expect Report.all.all(report => read_file(".{report.file_name}.draft") is none)
   })
 }
 

@@ -16,11 +16,13 @@ pub fn Output.new(expected_size: Size) -> Output {
 
 pub fn Output.bytes(self) -> [u8] { @buffer[..@size] }
 
+pub fn Output.clear(edit self) { @size = 0 }
+
 // `fill` gets `room_size` bytes, and returns how many of them to keep.
 pub inline fn Output.add_with(edit self, fill: fn(edit [u8]) -> Int) {
   if @size + room_size > @buffer.size {
     hint.cold_path()
-    @buffer.grow_to(@size + @size / 4 + room_size, 0)
+    @buffer.grow_to(max(@size + @size / 2, 1 << 16) + room_size, 0)
   }
 
   @size += fill(edit @buffer[@size..@size + room_size])
@@ -31,10 +33,13 @@ pub fn Output.add_row(edit self, cells: [Text]) {
   hint.no_inline()
   var writer = sheet.new_writer()
   for cell in cells { writer.write_cell(cell) }
-  row = writer.take_text()
-  @buffer.grow_to(@size + row.size, 0)
-  @buffer[@size..@size + row.size].copy_from(row)
-  @size += row.size
+  @add(writer.take_text())
+}
+
+pub fn Output.add(edit self, text: [u8]) {
+  @buffer.grow_to(@size + text.size, 0)
+  @buffer[@size..@size + text.size].copy_from(text)
+  @size += text.size
 }
 
 // A list of codes is copied in blocks of this size, so that many bytes have to follow it.

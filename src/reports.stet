@@ -12,23 +12,25 @@ pub table Report | file_name: Str     | header: Str {
   summary        | "summary.csv"      | "course,name,places,qualified,offers,vacancies,waiting,cut_off"
 }
 
-// Without the byte-order mark, Excel would garble a name such as Ṣadé.
-pub fn Report.first_line(self) -> Text { "\u{feff}{@header}\n" }
-
 const rows_per_part = 4096
 
+// There's always a part, for the header.
 pub fn Report.part_count(self, outcome: Outcome) -> Size {
   match self {
-    :offers | :waiting => @row_count(outcome).ceil_div(rows_per_part)
-    :alternatives => outcome.labels.size
+    :offers | :waiting => max(@row_count(outcome).ceil_div(rows_per_part), 1)
+    :alternatives => max(outcome.labels.size, 1)
     :summary => 1
   }
 }
 
 pub fn Report.add_part(self, outcome: Outcome, codes: [Code], part: Size, edit rows: Output) {
+  // Without the byte-order mark, Excel would garble a name such as Ṣadé.
+  if part == 0 { rows.add("\u{feff}{@header}\n") }
   match self {
     :offers | :waiting => @add_lists(outcome, codes, part * rows_per_part, edit rows)
-    :alternatives => alternatives.add_rows(outcome, codes, part, edit rows)
+    :alternatives => if part < outcome.labels.size {
+      alternatives.add_rows(outcome, codes, part, edit rows)
+    }
     :summary => for course in 0..outcome.courses.size { rows.add_row(summary_row(outcome, course)) }
   }
 }
