@@ -2,8 +2,10 @@
 import hint
 import ./courses { Course }
 
+pub const unknown = u32.max_value()
+
 // No code has the key 0, so it marks an empty slot.
-type Slot { key: u64 = 0, course: u32 = 0 }
+type Slot { key: u64 = 0, course: u32 = unknown }
 
 pub type CodeTable {
   pub readonly course_count: Size,
@@ -46,29 +48,43 @@ inline fn CodeTable.position_of(self, key: u64) -> Int {
   at
 }
 
-// Looks up the code that begins at `start`, and ends before a comma or any lower byte, such as a
-// space. So it never finds a code that has such a byte. There have to be eight bytes from `start`.
-pub inline fn CodeTable.find(self, text: [u8], start: Size) -> u32? {
-  word = text.load_le64(start)
-
-  // The lowest bit that's set here is the top one of the first byte that's below 0x2d.
-  stops = (word -% 0x2d2d_2d2d_2d2d_2d2d) & ~word & 0x8080_8080_8080_8080
-  if stops == 0 { return @find_long(text[start..]) }
-
-  slot = @slots[@position_of(word & ((stops ^ (stops - 1)) >> 8))]
-  if slot.key == 0 { none } else { slot.course }
+// Looks up the code at each of `starts`, and gives `unknown` if no course has it. A code ends
+// before a comma or any lower byte, such as a space, so one that has such a byte is never found.
+// There have to be eight bytes from each start.
+pub fn CodeTable.find_all(self, text: [u8], starts: [Size], edit courses: [u32]) {
+  @find_short(text, starts, edit courses)
+  if @long_codes.is_empty() { return }
+  for at, start in starts {
+    if courses[at] != unknown { continue }
+    rest = text[start..]
+    courses[at] =
+      @long_codes.get(rest[..rest.find_where(byte => byte <= ',') else rest.size]) else unknown
+  }
 }
 
-fn CodeTable.find_long(self, text: [u8]) -> u32? {
-  hint.no_inline()
-  @long_codes.get(text[..text.find_where(byte => byte <= ',') else text.size])
+simd fn CodeTable.find_short(self, text: [u8], starts: [Size], edit courses: [u32]) {
+  require courses.size == starts.size
+
+  for at, start in starts {
+    word = text.load_le64(start)
+
+    // The lowest bit that's set here is the top one of the first byte that's below 0x2d.
+    stops = (word -% 0x2d2d_2d2d_2d2d_2d2d) & ~word & 0x8080_8080_8080_8080
+    key = word & (((stops & (0 -% stops)) >> 7) -% 1)
+    courses[at] = @slots[@position_of(key)].course
+  }
 }
 
 test "codes of any length are found, and nothing else is" {
   codes = List.filled_by(300, at => "{"É".repeat(at % 6)}{at}")
   table = CodeTable(codes.map(code => Course { code, requirements: [] }))
   for at, code in codes {
-    expect table.find(",{code}{[" ", ",", "\n"][at % 3]}12345678", 1) == u32(at)
-    expect table.find("{code}x,12345678", 0) is none
+    var found = [u32(0); 2]
+    table.find_all(
+      "{code}{[" ", ",", "\n"][at % 3]}{code}x,12345678",
+      [0, code.size + 1],
+      edit found,
+    )
+    expect found == [u32(at), unknown]
   }
 }

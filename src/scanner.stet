@@ -5,6 +5,7 @@
 // read again by src/applicant_file.stet, which decides what it means.
 import hint
 import masks
+import cpu/simd512
 import ./applicant_file { Header }
 import ./code_table { CodeTable }
 import ./course_file { Catalog }
@@ -18,9 +19,6 @@ pub const padding = 128
 
 // The most columns of grades that are read with one vector.
 const max_run = 32
-
-// A longer cell of choices makes its row odd, so that positions in the cell fit in a u32.
-const max_choices_size = 1 << 30
 
 // The text isn't valid rows. It may have been cut in the wrong place, or have a mistake.
 pub data Unreadable {}
@@ -63,12 +61,13 @@ fn personal_field(header: Header, column: Size) -> Field {
 pub data Choices {
   firsts: [Size; lanes + 1] = [0; lanes + 1],  // Where each lane's start, and the last one's end.
   courses: List<u32> = [],
-  choosers: List<u8> = [],
+  choosers: List<u8> = [],  // The lane that each belongs to.
+  starts: List<Size> = [],  // Where each code is in the text.
 }
 
-inline fn Choices.make_room(edit self, size: Size) {
+fn Choices.make_room(edit self, size: Size) {
   if size <= @courses.size { return }
-  hint.cold_path()
+  @starts.grow_to(size + 4 * lanes, 0)
   @courses.grow_to(size + 4 * lanes, 0)
   @choosers.grow_to(size + 4 * lanes, 0)
 }
@@ -272,7 +271,7 @@ simd fn read_utme(text: [u8], is_last: Bool, edit rows: Rows, edit scores: [i16;
 
 // First finds where each code starts, and then looks them all up in one loop. A loop over each
 // row's codes would be mispredicted in nearly every row.
-simd fn read_choices(
+fn read_choices(
   text: [u8],
   is_last: Bool,
   codes: CodeTable,
@@ -280,56 +279,99 @@ simd fn read_choices(
   edit choices: Choices,
 ) {
   cells = copy rows.cursors
+  while not find_codes(
+    text,
+    is_last,
+    edit rows,
+    edit choices.firsts,
+    edit choices.starts,
+    edit choices.choosers,
+  ) {
+    choices.make_room(2 * choices.courses.size + 1)
+    rows.cursors = cells
+  }
+
+  count = choices.firsts[rows.count]
+  codes.find_all(text, choices.starts[..count], edit choices.courses[..count])
+  mark_bad_choices(
+    choices.courses[..count],
+    choices.choosers[..count],
+    codes.course_count,
+    edit rows.is_odd,
+  )
+}
+
+// Returns false if `starts` and `choosers` are too short.
+simd fn find_codes(
+  text: [u8],
+  is_last: Bool,
+  edit rows: Rows,
+  edit firsts: [Size; lanes + 1],
+  edit starts: [Size],
+  edit choosers: [u8],
+) -> Bool {
+  require choosers.size == starts.size
+
+  simd512.enable()
   var count: Size = 0
   for lane in 0..rows.count {
-    var size: Size = 0, carry: u64 = 0
+    var at = copy rows.cursors[lane], carry: u64 = 0
     loop {
-      window = text[cells[lane] + size..cells[lane] + size + 64]
+      if count + 64 > starts.size { return false }
+      window = text[at..at + 64]
       letters = masks.bitmask_x64(k => window[k] > ',')
       stops = ~(letters | masks.bitmask_x64(k => window[k] == ' '))
-      starts = letters & ~((letters <<% 1) | carry) & below_first(stops)
-      choices.note_starts(count, lane, starts, size)
-      count += starts.count_ones()
-      size += masks.first_set_bit(stops)
-      if stops != 0 or size > max_choices_size { break }
+      found = letters & ~((letters <<% 1) | carry) & below_first(stops)
+      choosers[count..count + 32].copy_from([u8(lane); 32])
+      list_bits(found, at, edit starts[count..count + 64])
+      count += found.count_ones()
+      at += masks.first_set_bit(stops)
+      if stops != 0 { break }
+      hint.cold_path()
       carry = letters >> 63
     }
 
-    choices.firsts[lane + 1] = count
-    rows.end_cell(text, lane, cells[lane] + size, is_last, true)
+    firsts[lane + 1] = count
+    rows.end_cell(text, lane, at, is_last, true)
   }
 
-  var last_choosers = List.filled(codes.course_count, u8(lanes))
-  for at in 0..count {
-    lane = copy choices.choosers[at]
-    if codes.find(text, cells[lane] + choices.courses[at]) is some(course)
-        and last_choosers[course] != lane {
-      choices.courses[at] = course
-      last_choosers[course] = lane
-    } else {
-      hint.cold_path()
-      rows.is_odd[lane] = true
-    }
+  true
+}
+
+// The first few are written whether or not they're there, to save a branch.
+inline fn list_bits(bits: u64, offset: Size, edit positions: [Size]) {
+  var rest = bits
+  for k in 0..6 {
+    positions[k] = offset + masks.first_set_bit(rest)
+    rest = masks.clear_first_set_bit(rest)
+  }
+
+  if rest == 0 { return }
+  hint.cold_path()
+  for k in 6..bits.count_ones() {
+    positions[k] = offset + masks.first_set_bit(rest)
+    rest = masks.clear_first_set_bit(rest)
   }
 }
 
-// Puts the codes' positions in their cell where their courses will go. It writes a fixed number at
-// a time, to save a branch, and the next row overwrites any extra ones.
-inline fn Choices.note_starts(edit self, first: Size, lane: Lane, starts: u64, offset: Size) {
-  require offset <= max_choices_size
+// Marks the rows that choose an unknown course, or one course twice.
+fn mark_bad_choices(
+  courses: [u32],
+  choosers: [u8],
+  course_count: Size,
+  edit is_odd: [Bool; lanes],
+) {
+  require choosers.size == courses.size
 
-  var rest = starts, at = first
-  loop {
-    @make_room(at + 8)
-    @choosers.store_le64(at, u64(lane) * 0x0101_0101_0101_0101)
-    edit room = @courses[at..at + 6]
-    for k in 0..6 {
-      room[k] = u32(offset + masks.first_set_bit(rest))
-      rest = masks.clear_first_set_bit(rest)
+  hint.no_inline()
+  var last_choosers = List.filled(course_count, u8(lanes))
+  for at, course in courses {
+    if course < course_count and last_choosers[course] != choosers[at] {
+      last_choosers[course] = choosers[at]
+    } else {
+      hint.cold_path()
+      is_odd[choosers[at]] = true
     }
-
-    if rest == 0 { break }
-    at += 6
   }
 }
 
@@ -347,6 +389,7 @@ simd fn read_grades(
 ) {
   require 1 <= subjects.size <= max_run
 
+  simd512.enable()
   var digits = [[u8(0); lanes]; max_run]
   for lane in 0..rows.count {
     start = copy rows.cursors[lane]
