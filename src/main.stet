@@ -1,6 +1,5 @@
 // The command line, and the files that it names.
 import cli
-import cores
 import io
 import system
 import ./admissions { Bidder }
@@ -8,7 +7,6 @@ import ./applicant_file
 import ./course_file { Catalog }
 import ./explain
 import ./invent
-import ./output
 import ./reports
 import ./saving
 import ./score_list
@@ -105,15 +103,7 @@ fn print_explanation(courses: cli.File, applicants: cli.File, id: Str) {
 fn print_scores(courses: cli.File, applicants: cli.File) {
   catalog = read_sheet(courses, course_file.parse)
   roster = read_roster<score_list.Packer>(applicants, catalog)
-  codes = output.codes_of(catalog.courses)
-  print(add => add(score_list.header))
-  _ = cores.fold(
-    score_list.parts_of(roster),
-    :in_order,
-    0,
-    part => part.rows(roster.checker, codes),
-    (edit _unused, take rows) => print(add => add(rows.bytes())),
-  )
+  print(_ => score_list.print(roster))
 }
 
 fn print_invented_applicants(courses: cli.File, options: InventApplicants) {

@@ -18,11 +18,24 @@ pub fn Output.bytes(self) -> [u8] { @buffer[..@size] }
 
 pub fn Output.clear(edit self) { @size = 0 }
 
+// Returns this many bytes after the end, for the caller to fill and then `keep`.
+pub inline fn Output.room(edit self, size: Size) -> edit [u8] {
+  if @size + size > @buffer.size { @grow(size) }
+  @buffer[@size..@size + size]
+}
+
+pub inline fn Output.keep(edit self, size: Size) { @size += size }
+
+fn Output.grow(edit self, size: Size) {
+  hint.no_inline()
+  @buffer.grow_to(max(@size + @size / 4, 1 << 16) + size, 0)
+}
+
 // `fill` gets `room_size` bytes, and returns how many of them to keep.
 pub inline fn Output.add_with(edit self, fill: fn(edit [u8]) -> Int) {
   if @size + room_size > @buffer.size {
     hint.cold_path()
-    @buffer.grow_to(max(@size + @size / 2, 1 << 16) + room_size, 0)
+    @grow(room_size)
   }
 
   @size += fill(edit @buffer[@size..@size + room_size])
@@ -128,7 +141,7 @@ pub inline fn put_number(edit room: [u8], at: Int, number: Int, separator: u8) -
 }
 
 // The digits of each number below 1,000. The top byte of a small number says how many it has.
-const small_numbers: [u32; 1000] = number_table(1)
+pub const small_numbers: [u32; 1000] = number_table(1)
 const padded_numbers: [u32; 1000] = number_table(3)
 
 fn number_table(width: Int) -> [u32; 1000] {

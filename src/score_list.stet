@@ -2,14 +2,15 @@
 //
 // Nothing may be printed until the whole file is known to be right, so the grades are kept, two to
 // a byte, and are only checked against the courses as their rows are written.
+import cores
 import hint
-import ./labels { Labels }
-import ./output { Code, Output, put_code, put_number, put_text }
+import io
+import tasks
+import ./labels { Labels, block }
+import ./output { Code, Output, code_size, put_code, put_number, put_text, small_numbers }
 import ./scanner { Batch }
 import ./sections { Collector, Roster }
-import ./tiles { ApplicantTile, Checker, Scores, lanes, list_courses, nobody }
-
-pub const header = "id,course,score\n"
+import ./tiles { ApplicantTile, Checker, CourseLists, Lane, Scores, Scoring, lanes, nobody }
 
 pub type PackedTile { first_label: Size, utme: [i16; lanes], grade_pairs: List<[u8; lanes]> }
 
@@ -46,12 +47,12 @@ simd fn unpack(packed: PackedTile, edit tile: ApplicantTile) {
   }
 }
 
-// The rows come in parts, which can be written on different cores.
-pub data Part { labels: read Labels, tiles: [PackedTile] }
+// The rows come in parts, which are written on different cores.
+type Part { labels: read Labels, tiles: [PackedTile] }
 
-const tiles_per_part = 4
+const tiles_per_part = 8
 
-pub fn parts_of(roster: Roster<List<PackedTile>>) -> List<Part> {
+fn parts_of(roster: Roster<List<PackedTile>>) -> List<Part> {
   var parts = List<Part>()
   for at, section in roster.sections {
     for tiles in section.chunks(tiles_per_part) {
@@ -62,46 +63,186 @@ pub fn parts_of(roster: Roster<List<PackedTile>>) -> List<Part> {
   parts
 }
 
-pub fn Part.rows(self, checker: Checker, codes: [Code]) -> Output {
-  var tile = ApplicantTile(checker.subject_count), scores = checker.blank_scores()
-  var rows = Output(1 << 18)
-  for packed in @tiles {
-    unpack(packed, edit tile)
-    checker.check(tile, edit scores)
-    add_rows(checker, scores, codes, @labels, packed, edit rows)
-  }
+// Each core prints its own parts, while they're still in its cache, so it has to wait for its turn.
+type Counts { taken: Size = 0, printed: Size = 0, changed: tasks.Notify }
 
-  rows
+locked port Turns = Counts { take_part, is_due, end_turn }
+
+fn Counts.take_part(edit self) -> Size { replace(edit @taken, @taken + 1) }
+
+fn Counts.is_due(self, part: Size) -> Bool { @printed == part }
+
+fn Counts.end_turn(edit self) {
+  @printed += 1
+  @changed.wake_all()
+}
+
+pub fn print(roster: Roster<List<PackedTile>>) fails io.Error {
+  io.with_stdout(add => add("id,course,score\n"))
+  parts = parts_of(roster)
+  formats = Formats(roster.checker)
+  changed = tasks.Notify.new()
+  with Turns = Counts { changed } {
+    cores.each(min(cores.count(), parts.size).clamp(1, 256), _ => {
+      var tile = ApplicantTile(roster.checker.subject_count)
+      var scores = roster.checker.blank_scores(), rows = Output(0)
+      var lists = CourseLists(scores)
+      loop {
+        at = Turns.take_part()
+        part = parts.get(at) else break
+        for packed in part.tiles {
+          unpack(packed, edit tile)
+          roster.checker.check(tile, edit scores)
+          add_rows(roster.checker, scores, formats, part.labels, packed, edit lists, edit rows)
+        }
+
+        // The wait only ends early if another core has failed.
+        if not changed.wait_until(() => Turns.is_due(at)) { break }
+        io.with_stdout(add => add(rows.bytes()))
+        Turns.end_turn()
+        rows.clear()
+      }
+    })
+  }
+}
+
+// All that a usual row needs to know about its course. `start` is the code and its comma.
+type Usual {
+  start: [u8; code_size] = [0; code_size],
+  start_size: u32 where it <= code_size = 0,
+  row: u32 = 0,
+  utme_weight: u32 = 0,
+  base_points: u32 = u32.max_value(),  // By default, no score is small enough to be usual.
+}
+
+// These have an item for each course.
+type Formats { codes: List<Code>, usual: List<Usual> }
+
+fn Formats.new(checker: Checker) -> Formats {
+  codes = output.codes_of(checker.courses)
+  usual = List.filled_by(checker.courses.size, course => {
+    Scoring { method, row, utme_weight, base_points, .. } = checker.scorings[course]
+    if method is not :narrow or not codes[course].is_plain() { return Usual {} }
+
+    var start = [u8(0); code_size]
+    start_size = u32(put_code(edit start, 0, codes[course], ','))
+    Usual { start, start_size, row, utme_weight, base_points }
+  })
+
+  Formats { codes, usual }
 }
 
 simd fn add_rows(
   checker: Checker,
   scores: Scores,
-  codes: [Code],
+  formats: Formats,
   labels: Labels,
   packed: PackedTile,
+  edit lists: CourseLists,
   edit rows: Output,
 ) {
-  var label = packed.first_label, listed = List<u32>.filled(8 * scores.qualified.size, 0)
-  for lane in 0..lanes {
-    if packed.utme[lane] == nobody { break }
-    count = list_courses(scores.qualified.size, group => scores.qualified[group][lane], edit listed)
+  applicant_count = packed.utme.find(nobody) else lanes
+  lists.fill(scores, applicant_count)
+  var label = packed.first_label
+  for lane in 0..applicant_count {
+    courses = lists.of(lane)
     id_size = labels.bytes[label]
-    for course in listed[..count] {
-      score = checker.score(scores, lane, course)
-      if id_size == 0 or not codes[course].is_plain() {
-        hint.cold_path()
-        rows.add_row([labels.id(label).utf8_lossy(), checker.courses[course].code, "{score}"])
-        continue
+    var done: Size = 0
+    if 0 < id_size < block {
+      var id = [u8(0); block]
+      id.copy_from(labels.bytes[label + 2..label + 2 + block])
+      for k in 0..block {
+        id[k] = if u8(k) == id_size { ',' } else { id[k] }
       }
 
-      rows.add_with((edit room) => {
-        var at = put_text(edit room, 0, labels.bytes, label + 2, id_size, ',')
-        at = put_code(edit room, at, codes[course], ',')
-        put_number(edit room, at, score, '\n')
-      })
+      (usual_count, size) = put_usual_rows(
+        formats.usual,
+        courses,
+        scores.narrow_points(),
+        lane,
+        u16(packed.utme[lane]),
+        id,
+        id_size + 1,
+        edit rows.room(courses.size * usual_room),
+      )
+      rows.keep(size)
+      done = usual_count
+    }
+
+    if done < courses.size {
+      add_other_rows(
+        checker,
+        scores,
+        lane,
+        formats.codes,
+        labels,
+        label,
+        courses[done..],
+        edit rows,
+      )
     }
 
     label = labels.after(label)
+  }
+}
+
+const usual_room = block + code_size + 4
+
+// Puts one applicant's rows for as long as they have a plain code, points that fit in a byte and a
+// score below 1,000, and returns how many rows and bytes that was. `id` ends with its comma. This
+// is kept small, and has no calls, so that its variables stay in registers.
+simd fn put_usual_rows(
+  formats: [Usual],
+  courses: [u32],
+  points: [[i8; lanes]],
+  lane: Lane,
+  utme: u16,
+  id: [u8; block],
+  id_size: u8,
+  edit text: [u8],
+) -> (Size, Size) {
+  require id_size <= block
+
+  hint.no_inline()
+  var size: Size = 0
+  for done, course in courses {
+    row = points.get(formats[course].row) else return (done, size)
+    score = Int(utme) * formats[course].utme_weight + formats[course].base_points + row[lane]
+    digits = small_numbers.get(score) else return (done, size)
+    edit room = text[size..size + usual_room]
+    room[..block].copy_from(id)
+    room[id_size..id_size + code_size].copy_from(formats[course].start)
+    at = Int(id_size) + formats[course].start_size
+    room.store_le32(at, digits)
+    size += output.end_cell(edit room, at + ((digits >> 24) & 3), '\n')
+  }
+
+  (courses.size, size)
+}
+
+simd fn add_other_rows(
+  checker: Checker,
+  scores: Scores,
+  lane: Lane,
+  codes: [Code],
+  labels: Labels,
+  label: Size,
+  courses: [u32],
+  edit rows: Output,
+) {
+  hint.no_inline()
+  for course in courses {
+    score = checker.score(scores, lane, course)
+    if not labels.is_plain(label) or not codes[course].is_plain() {
+      hint.cold_path()
+      rows.add_row([labels.id(label).utf8_lossy(), checker.courses[course].code, "{score}"])
+      continue
+    }
+
+    rows.add_with((edit room) => {
+      var at = put_text(edit room, 0, labels.bytes, label + 2, labels.bytes[label], ',')
+      at = put_code(edit room, at, codes[course], ',')
+      put_number(edit room, at, score, '\n')
+    })
   }
 }

@@ -1,4 +1,5 @@
 // Checks tiles of applicants against tiles of courses, with one applicant in each vector lane.
+import hint
 import masks
 import ./assignment
 import ./courses { Applicant, Course, Points, Score }
@@ -67,15 +68,15 @@ fn Tiler.end_tile<N: SlotNumber + Plain>(edit self) {
 }
 
 // A course with no plan is checked one applicant at a time.
-type Method = narrow | wide | unplanned
+pub type Method = narrow | wide | unplanned
 
 // Where a course's points are, and what turns them into a score.
-type Scoring { method: Method, minimum_utme: i16, row: u32, utme_weight: u32, base_points: u32 }
+pub data Scoring { method: Method, minimum_utme: i16, row: u32, utme_weight: u32, base_points: u32 }
 
 pub type Checker {
   pub readonly courses: [Course],
   pub readonly subject_count: Size,
-  scorings: List<Scoring>,  // One for each course.
+  pub readonly scorings: List<Scoring>,  // One for each course.
   narrow: List<CourseTile<i8>>,
   wide: List<CourseTile<i32>>,
   unplanned: List<Size>,
@@ -149,6 +150,9 @@ pub inline fn Scores.qualifies(self, lane: Lane, course: Size) -> Bool {
   (@qualified[course / 8][lane] >> (course % 8)) & 1 == 1
 }
 
+// The rows of the courses whose method is `narrow`.
+pub inline fn Scores.narrow_points(self) -> [[i8; lanes]] { @narrow.points }
+
 // The positions of each byte's set bits.
 const set_bits: [[u8; 8]; 256] = list_set_bits()
 
@@ -163,24 +167,34 @@ fn list_set_bits() -> [[u8; 8]; 256] {
   table
 }
 
-// Lists the courses whose bits are set, with no branches, and returns how many there are. `listed`
-// needs room for eight in each group.
-pub inline fn list_courses(
-  group_count: Size,
-  flags_of: fn(Size) -> u8,
-  edit listed: [u32],
-) -> Size {
-  require group_count <= 1 << 28
+// The courses that each of a tile's applicants qualifies for.
+pub type CourseLists { bounds: [Size; lanes + 1] = [0; lanes + 1], courses: List<u32> }
 
-  var count: Size = 0
-  for group in 0..group_count {
-    flags = flags_of(group)
-    edit room = listed[count..count + 8]
-    for k in 0..8 { room[k] = u32(8 * group) | u32(set_bits[flags][k]) }
-    count += flags.count_ones()
+pub fn CourseLists.new(scores: Scores) -> CourseLists {
+  CourseLists { courses: List.filled(lanes * 8 * scores.qualified.size, 0) }
+}
+
+pub inline fn CourseLists.of(self, lane: Lane) -> [u32] {
+  @courses[@bounds[lane]..@bounds[lane + 1]]
+}
+
+// Fills the lists of the first `lane_count` lanes, with no branch that depends on the data.
+pub simd fn CourseLists.fill(edit self, scores: Scores, lane_count: Size) {
+  require scores.qualified.size <= 1 << 28
+
+  hint.no_inline()
+  for lane in 0..lane_count {
+    edit listed = @courses[@bounds[lane]..][..8 * scores.qualified.size]
+    var count: Size = 0
+    for group in 0..scores.qualified.size {
+      flags = scores.qualified[group][lane]
+      edit room = listed[count..count + 8]
+      for k in 0..8 { room[k] = u32(8 * group) | u32(set_bits[flags][k]) }
+      count += flags.count_ones()
+    }
+
+    @bounds[lane + 1] = @bounds[lane] + count
   }
-
-  count
 }
 
 // The number means nothing unless the applicant qualifies.
@@ -188,10 +202,13 @@ pub inline fn Checker.score(self, scores: Scores, lane: Lane, course: Size) -> I
   scoring = @scorings[course]
   points: Int = if scoring.method is :narrow {
     scores.narrow.points[scoring.row][lane]
-  } else if scoring.method is :wide {
-    scores.wide.points[scoring.row][lane]
   } else {
-    scores.unplanned[scoring.row][lane]
+    hint.cold_path()
+    (if scoring.method is :wide {
+      scores.wide.points[..]
+    } else {
+      scores.unplanned[..]
+    })[scoring.row][lane]
   }
 
   Int(scores.utme[lane]) * scoring.utme_weight + scoring.base_points + points
