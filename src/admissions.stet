@@ -83,10 +83,11 @@ pub fn decide(take roster: Roster<Checked>) -> Outcome {
   bids = Bids(lists)
   var placed = placement.place(courses.map(course => course.places), bids)
   offer_counts: List<Size> = placed.admitted.take().map(admitted => admitted.size)
-  ranked = ranking.rank(bids, placed.bars)
+  settled = bids.with_offers(placed.bars)
+  ranked = ranking.rank(settled, courses.size)
   Outcome {
     courses,
-    bids: bids.with_offers(placed.bars),
+    bids: settled,
     labels: take roster.labels,
     eligibility,
     qualified_counts,

@@ -1,5 +1,6 @@
 // The choices that applicants qualify for, with their scores, packed into eight bytes each.
 import hint
+import parallel
 import ./courses { Score, max_score }
 import ./labels { Label }
 
@@ -65,6 +66,19 @@ pub inline fn BidList.get(self, at: Size) -> Bid {
     applicant: u32((word >> 42) & 0xf_ffff),
     is_first: word >> 62 == 1,
   }
+}
+
+// Every position is stored, and overwritten unless it's wanted, since a branch would often be
+// mispredicted.
+pub inline fn BidList.find_all(self, is_wanted: fn(Size, Bid) -> Bool) -> List<u32> {
+  var found = List<u32>.filled(@size(), 0), count: Size = 0
+  for at in 0..@size() {
+    found[count] = u32(at)
+    count += Int(is_wanted(at, @get(at)))
+  }
+
+  found.truncate(count)
+  found
 }
 
 // Returns the position of the first bid of this applicant, or else of a later one.
@@ -137,6 +151,18 @@ pub fn Bids.with_offers(take self, bars: [Candidate]) -> Bids {
   var lists = sections
   lists.parallel_each((section, edit list) => list.note_offers(first_numbers[section], bars))
   Bids(lists)
+}
+
+pub fn Bids.name_courses_below(self, count: Size) -> Bool {
+  not parallel.map(@sections, list => list.names_courses_below(count)).has(false)
+}
+
+fn BidList.names_courses_below(self, count: Size) -> Bool {
+  for at in 0..@size() {
+    if @get(at).course >= count { return false }
+  }
+
+  true
 }
 
 // Returns the bid's section, and its position there.

@@ -3,6 +3,7 @@
 //
 // The result doesn't depend on who tries first. So while many are being turned away, everyone tries
 // at once, in rounds that use all cores. The last few then try one at a time.
+import hint
 import parallel
 import ./bids { Bid, BidList, BidNumber, Bids, Candidate, candidate, number_of }
 import ./piles { Piles }
@@ -45,6 +46,8 @@ pub fn place(
   bids: Bids,
   bids_per_refusal: Size = usual_bids_per_refusal,
 ) -> Placement {
+  require bids.name_courses_below(places.size)
+
   tested claim result.admitted.size == places.size and result.bars.size == places.size
 
   // No course exceeds its capacity.
@@ -87,57 +90,77 @@ pub fn place(
   // In each course's list, those whom it has just turned away come after those whom it holds.
   var lists = List.filled(places.size, List<Candidate>())
   var bars: List<Candidate> = places.map(count => if count == 0 { 0 } else { no_bar })
-  var tries = first_tries(bids, bars)
+  var holding = List.filled(bids.sections.size, List<u32>()), is_first_round = true
   few = bids.sections.sum(list => list.size()) / bids_per_refusal
   loop {
-    earlier_bars = copy bars
+    var tries = List.filled(bids.sections.size, Piles.empty())
+    parallel.each_index(tries.size, section => {
+      tries[section] = next_tries(bids, section, bars, is_first_round, edit holding[section])
+    })
+
     parallel.each_index(places.size, course => {
       bars[course] =
         min(bars[course], consider_all(edit lists[course], places[course], tries, course))
     })
 
-    tries.clear()
     var refused = 0
     for course, list in lists { refused += max(list.size - places[course], 0) }
     if refused <= few { return follow_refusals(places, bids, bars, lists) }
-    tries = next_tries(bids, earlier_bars, bars)
+    is_first_round = false
   }
 }
 
-// Returns each applicant's first bid that isn't barred.
-fn first_tries(bids: Bids, bars: [Candidate]) -> List<Piles> {
-  parallel.filled_by(bids.sections.size, section => {
-    var is_free = true
-    Piles(
-      bids.sections[section],
-      bids.first_numbers[section],
-      bars.size,
-      (is_first, course, tried) => {
-        is_new = is_free | is_first
-        is_free = is_new & (tried >= bars[course])
-        is_new & (not is_free)
-      },
-    )
-  })
+// `holding` has the position of the bid that each applicant last tried. Moves on those who are
+// barred, or in the first round everyone, to their next bid that isn't, and returns those bids.
+fn next_tries(
+  bids: Bids,
+  section: Size,
+  bars: [Candidate],
+  is_first_round: Bool,
+  edit holding: List<u32>,
+) -> Piles {
+  list = bids.sections[section]
+  first_number = bids.first_numbers[section]
+  if is_first_round {
+    holding = copy list.find_all((at, bid) => bid.is_first | (at == 0))[..]
+  }
+
+  var moved = List<u32>.filled(holding.size, 0), held: Size = 0, first_new: Size? = none
+  if is_first_round { first_new = 0 }
+  while held < holding.size {
+    (kept, count) = sift(list, first_number, bars, edit holding[held..], edit moved)
+    held += kept
+    first_new = first_new else held
+    holding.truncate(held)
+    holding.extend(moved[..count])
+  }
+
+  Piles(list, first_number, bars.size, holding[(first_new else 0)..])
 }
 
-// The same, but only for those who had been held by an earlier choice.
-fn next_tries(bids: Bids, earlier_bars: [Candidate], bars: [Candidate]) -> List<Piles> {
-  parallel.filled_by(bids.sections.size, section => {
-    var was_free = true, is_free = true
-    Piles(
-      bids.sections[section],
-      bids.first_numbers[section],
-      bars.size,
-      (is_first, course, tried) => {
-        (was_free, is_free) = (was_free | is_first, is_free | is_first)
-        is_new = is_free & (not was_free)
-        (was_free, is_free) =
-          (was_free & (tried >= earlier_bars[course]), is_free & (tried >= bars[course]))
-        is_new & (not is_free)
-      },
-    )
-  })
+// Keeps the bids that aren't barred at the start of `positions`, and puts the next bids of the
+// other applicants in `moved`. Returns how many there are of each.
+fn sift(
+  list: BidList,
+  first_number: BidNumber,
+  bars: [Candidate],
+  edit positions: [u32],
+  edit moved: [u32],
+) -> (Size, Size) {
+  hint.no_inline()
+  var kept: Size = 0, count: Size = 0
+  for index in 0..positions.size {
+    at = copy positions[index]
+    bid = list.get(at)
+    is_barred = candidate(first_number + at, bid.score) >= bars[bid.course]
+    positions[kept] = at
+    kept += Int(not is_barred)
+    if at + 1 >= list.size() { continue }
+    moved[count] = at + 1
+    count += Int(is_barred & (not list.get(at + 1).is_first))
+  }
+
+  (kept, count)
 }
 
 // Adds a round's tries to a course's list, puts the best `places` first, and returns its bar.

@@ -102,3 +102,9 @@ test "selecting puts the lowest items first" (seed: u32) {
     expect items[..at].sorted() + [items[at]] + items[at + 1..].sorted() == sorted
   }
 }
+
+test "a section's first bid is an applicant's first, whatever it says" {
+  var list = BidList()
+  list.push(Bid { is_first: false })
+  expect place([1], Bids([list])).admitted[0].size == 1
+}

@@ -1,25 +1,26 @@
 // Ranks everyone who tried each course. Those it admits come first, and the rest are waiting.
 import parallel
-import ./bids { BidNumber, Bids, Candidate, number_of, score_of }
+import ./bids { BidList, BidNumber, Bids, Candidate, number_of, score_of }
 import ./piles { Piles }
 
-// Returns each course's bids, from the highest ranked down.
-pub fn rank(bids: Bids, bars: [Candidate]) -> List<List<BidNumber>> {
+// Returns each course's bids, from the highest ranked down. The bids have to have their offers.
+pub fn rank(bids: Bids, course_count: Size) -> List<List<BidNumber>> {
   tries = parallel.filled_by(bids.sections.size, section => {
-    var is_free = true
-    Piles(
-      bids.sections[section],
-      bids.first_numbers[section],
-      bars.size,
-      (is_first, course, tried) => {
-        is_tried = is_free | is_first
-        is_free = is_tried & (tried >= bars[course])
-        is_tried
-      },
-    )
+    list = bids.sections[section]
+    Piles(list, bids.first_numbers[section], course_count, tried_bids(list))
   })
 
-  parallel.filled_by(bars.size, course => rank_course(tries.map(piles => piles.of(course))))
+  parallel.filled_by(course_count, course => rank_course(tries.map(piles => piles.of(course))))
+}
+
+// Each applicant tried their bids as far as their offer.
+fn tried_bids(list: BidList) -> List<u32> {
+  var is_free = true
+  list.find_all((_, bid) => {
+    is_tried = is_free | bid.is_first
+    is_free = is_tried & (bid.offer != bid.course)
+    is_tried
+  })
 }
 
 // The piles are in the order of the file, so counting each score is enough to sort them, unless the
