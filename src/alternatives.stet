@@ -23,22 +23,57 @@ type Lists {
   open: [Listing; lanes] = [Listing {}; lanes],
 }
 
-pub simd fn add_rows(outcome: Outcome, codes: [Code], section: Size, edit rows: Output) {
-  labels = outcome.labels[section]
-  var vacant = List<u8>.filled(outcome.courses.size.ceil_div(8), 0), stride = list_block
+// The codes of the vacant courses among some of four neighbors.
+type Quartet { text: [u8; 4 * code_size] = [0; 4 * code_size], size: u8 = 0, is_plain: Bool = true }
+
+// A group of eight courses, of which those in `flags` are vacant. `halves` has a quartet for each
+// value of the low four bits, and of the high four.
+type Group { number: Size, flags: u8, halves: [[Quartet; 16]; 2] = [[Quartet {}; 16]; 2] }
+
+// `text_size` is enough for anyone's list.
+pub type Vacancies { groups: List<Group> = [], text_size: Size = list_block }
+
+pub fn Vacancies.new(outcome: Outcome, codes: [Code]) -> Vacancies {
+  var found = Vacancies {}
   for course in 0..outcome.courses.size {
     if outcome.vacancies(course) == 0 { continue }
-    vacant[course / 8] |= 1 << (course % 8)
-    stride += codes[course].size() + 1
+    if found.groups.last()?.number != course / 8 {
+      found.groups.push(Group { number: course / 8, flags: 0 })
+    }
+
+    found.text_size += codes[course].size() + 1
+
+    edit group = found.groups[found.groups.size - 1]
+    group.flags |= 1 << (course % 8)
+    for bits, edit quartet in group.halves[course % 8 / 4] {
+      if (bits >> (course % 4)) & 1 == 0 { continue }
+      quartet.size = u8(put_code(edit quartet.text, quartet.size, codes[course], ' '))
+      quartet.is_plain &= codes[course].is_plain()
+    }
   }
 
+  found
+}
+
+pub simd fn add_rows(
+  outcome: Outcome,
+  codes: [Code],
+  vacancies: Vacancies,
+  section: Size,
+  edit rows: Output,
+) {
+  labels = outcome.labels[section]
   bids = outcome.bids.sections[section]
-  var lists = Lists {}, wanted = List<u8>(), open = List<u8>.filled(lanes * stride, 0)
+  var lists = Lists {}, wanted = List<u8>(), open = List<u8>.filled(lanes * vacancies.text_size, 0)
   for tile, eligibility in outcome.eligibility[section] {
+    for group in vacancies.groups {
+      for half in 0..lanes by 64 { eligibility[group.number].prefetch(half) }
+    }
+
     tile_bids = lists.start_tile(labels, bids, min(lanes, labels.count - tile * lanes))
     wanted.grow_to(tile_bids * code_size + list_block, 0)
     lists.list_wanted(bids, tile_bids, codes, edit wanted)
-    lists.list_open(eligibility, vacant, codes, edit open)
+    lists.list_open(eligibility, vacancies, edit open)
     for half in 0..lanes by 64 {
       var unplaced = masks.bitmask_x64(k => lists.is_unplaced[half + k])
       while unplaced != 0 {
@@ -98,40 +133,39 @@ simd fn Lists.list_wanted(edit self, bids: BidList, count: Size, codes: [Code], 
   }
 }
 
-// `vacant` has a bit for each course, and each lane has an equal share of `text`.
 simd fn Lists.list_open(
   edit self,
   eligibility: Eligibility,
-  vacant: [u8],
-  codes: [Code],
+  vacancies: Vacancies,
   edit text: [u8],
 ) {
   hint.no_inline()
-  stride = text.size / lanes
-  for lane in 0..lanes {
-    @open[lane] = Listing { start: lane * stride, end: lane * stride }
+  for lane in 0..text.size / vacancies.text_size {
+    @open[lane] = Listing { start: lane * vacancies.text_size, end: lane * vacancies.text_size }
   }
 
-  for group, qualified in eligibility {
-    flags = vacant[group]
-    if flags == 0 { continue }
+  for group in vacancies.groups {
+    qualified = eligibility[group.number]
     for half in 0..lanes by 64 {
       var found =
-        masks.bitmask_x64(k => (qualified[half + k] & flags != 0) & @is_unplaced[half + k])
+        masks.bitmask_x64(k => (qualified[half + k] & group.flags != 0) & @is_unplaced[half + k])
       while found != 0 {
         lane = half + masks.first_set_bit(found)
         found = masks.clear_first_set_bit(found)
-        edit listing = @open[lane]
-        var courses = u64(qualified[lane] & flags)
-        while courses != 0 {
-          code = codes[8 * group + masks.first_set_bit(courses)]
-          courses = masks.clear_first_set_bit(courses)
-          listing.end = put_code(edit text, listing.end, code, ' ')
-          listing.is_plain &= code.is_plain()
-        }
+        flags = qualified[lane]
+        var listing = copy @open[lane]
+        listing.add(group.halves[0][flags % 16], edit text)
+        listing.add(group.halves[1][flags / 16], edit text)
+        @open[lane] = listing
       }
     }
   }
+}
+
+inline fn Listing.add(edit self, quartet: Quartet, edit text: [u8]) {
+  text[@end..@end + 4 * code_size].copy_from(quartet.text)
+  @end += quartet.size
+  @is_plain &= quartet.is_plain
 }
 
 // Returns false, and adds nothing, if any cell isn't plain.

@@ -23,13 +23,23 @@ pub fn Report.part_count(self, outcome: Outcome) -> Size {
   }
 }
 
-pub fn Report.add_part(self, outcome: Outcome, codes: [Code], part: Size, edit rows: Output) {
+// What every part needs, which is worked out once.
+pub type Tables { codes: List<Code>, vacancies: alternatives.Vacancies }
+
+pub fn Tables.new(outcome: Outcome) -> Tables {
+  codes = output.codes_of(outcome.courses)
+  Tables { vacancies: alternatives.Vacancies(outcome, codes), codes }
+}
+
+pub fn Report.add_part(self, outcome: Outcome, tables: Tables, part: Size, edit rows: Output) {
+  Tables { codes, vacancies } = tables
+
   // Without the byte-order mark, Excel would garble a name such as Ṣadé.
   if part == 0 { rows.add("\u{feff}{@header}\n") }
   match self {
     :offers | :waiting => @add_lists(outcome, codes, part * rows_per_part, edit rows)
     :alternatives => if part < outcome.labels.size {
-      alternatives.add_rows(outcome, codes, part, edit rows)
+      alternatives.add_rows(outcome, codes, vacancies, part, edit rows)
     }
     :summary => for course in 0..outcome.courses.size { rows.add_row(summary_row(outcome, course)) }
   }

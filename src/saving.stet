@@ -13,8 +13,8 @@ import ./reports { Report }
 // do.
 const sync_size = 8 << 20
 
-// There are more workers than cores, since some are waiting for the disk.
-const spare_workers = 2
+// More cores than this would only wait for the files.
+const max_workers = 16
 
 type Job = remove_old(Report) | write(Report, Size)
 
@@ -128,15 +128,15 @@ fn remove_old(folder: Path, report: Report) {
 fn write_drafts(outcome: Outcome, folder: Path) {
   remove_drafts(folder)  // A run that was killed may have left some.
   files = Report.all.map(report => io.create_new(draft_path(folder, report), none))
-  codes = output.codes_of(outcome.courses)
+  tables = reports.Tables(outcome)
   with Work = Board(outcome) {
-    cores.each(min(cores.count(), 16) + spare_workers, _ => {
+    cores.each(min(cores.count(), max_workers), _ => {
       var rows = Output(0)
       while Work.next_job() is some(job) {
         match job {
           :remove_old(report) => remove_old(folder, report)
           :write(report, part) => {
-            report.add_part(outcome, codes, part, edit rows)
+            report.add_part(outcome, tables, part, edit rows)
             rows = write_part(files[Int(report)], report, part, rows)
           }
         }
