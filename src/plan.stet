@@ -10,7 +10,7 @@ import ./courses { Course, Grade, Requirement, Score, Subject, best_grade }
 
 // A course with more than this many states in one group, or options in all, gets no plan. Its steps
 // would take longer than checking one applicant at a time.
-const max_states = 256
+const max_states = 255
 const max_options = 2048
 
 // A plan takes no more courses once it has this many values, so that its slots stay in the cache.

@@ -71,8 +71,8 @@ test step_count {
 }
 
 test "a plan has room for only so many states" {
-  expect step_count("any C6;".repeat(8)) == 820
-  expect step_count("any C6;".repeat(9)) is none
+  expect step_count("any C6;".repeat(7)) == 665
+  expect step_count("any C6;".repeat(each(8, 9))) is none
 }
 
 test "courses share the steps that they have in common" {

@@ -92,6 +92,6 @@ test "the most tangled requirements are exact, with a plan and without" {
 
   applicants =
     List.filled_by(30, _ => Applicant { grades: List.filled_by(9, _ => u8(rng.between(2, 9))) })
-  expect Checker.new(courses, 9).unplanned == [2]
+  expect Checker.new(courses, 9).unplanned == [1, 2]
   expect_plain_scores(courses, applicants, subject_count: 9)
 }
