@@ -91,13 +91,15 @@ pub simd fn add_rows(
 // Moves on to the next `count` applicants, and returns how many bids they have.
 fn Lists.start_tile(edit self, labels: Labels, bids: BidList, count: Size) -> Size {
   var label = copy @labels[lanes]
-  for lane in 0..lanes {
+  for lane in 0..count {
+    labels.bytes.prefetch(label + 2048)
     @labels[lane] = label
-    @is_unplaced[lane] = lane < count
-    if lane < count { label = labels.after(label) }
+    label = labels.after(label)
   }
 
-  @labels[lanes] = label
+  @labels[count..].fill(label)
+  @is_unplaced = [true; lanes]
+  @is_unplaced[count..].fill(false)
   bids.first_from(label) - @next_bid
 }
 
