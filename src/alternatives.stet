@@ -3,7 +3,6 @@
 //
 // A loop over one applicant's courses would often be mispredicted. So the lists of codes are built
 // for many applicants at once, with a space after each code, and then copied into the rows.
-import hint
 import masks
 import ./admissions { Eligibility, Outcome }
 import ./bids { BidList }
@@ -80,7 +79,6 @@ pub simd fn add_rows(
         lane = half + masks.first_set_bit(unplaced)
         unplaced = masks.clear_first_set_bit(unplaced)
         if not lists.add_plain_row(labels, lane, wanted, open, edit rows) {
-          hint.cold_path()
           rows.add_row(row_of(outcome, section, tile * lanes + lane, lists.labels[lane]))
         }
       }
@@ -105,8 +103,6 @@ fn Lists.start_tile(edit self, labels: Labels, bids: BidList, count: Size) -> Si
 
 // Also finds who has an offer.
 simd fn Lists.list_wanted(edit self, bids: BidList, count: Size, codes: [Code], edit text: [u8]) {
-  hint.no_inline()
-
   // These have an item for each applicant who has a bid, from 1 on.
   var bidders = [-1; lanes + 2], ends = [0; lanes + 2], awkward_counts = [0; lanes + 2]
   var offer_counts = [0; lanes + 2], bidder = 0, at = 0, awkward = 0, offers = 0
@@ -141,7 +137,6 @@ simd fn Lists.list_open(
   vacancies: Vacancies,
   edit text: [u8],
 ) {
-  hint.no_inline()
   for lane in 0..text.size / vacancies.text_size {
     @open[lane] = Listing { start: lane * vacancies.text_size, end: lane * vacancies.text_size }
   }
@@ -193,7 +188,6 @@ inline fn Lists.add_plain_row(
 }
 
 fn row_of(outcome: Outcome, section: Size, row: Size, label: Size) -> List<Text> {
-  hint.no_inline()
   standing = outcome.standing_in(section, row, label)
   [
     outcome.labels[section].id(label).utf8_lossy(),

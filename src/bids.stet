@@ -1,5 +1,4 @@
 // The choices that applicants qualify for, with their scores, packed into eight bytes each.
-import hint
 import parallel
 import ./courses { Score, max_score }
 import ./labels { Label }
@@ -33,7 +32,6 @@ inline fn BidList.word_for(edit self, bid: Bid) -> u64 {
         | (bid.choice >> 5)
         | (bid.applicant >> 20)
       != 0 {
-    hint.cold_path()
     return @add_large(bid)
   }
 
@@ -46,17 +44,13 @@ inline fn BidList.word_for(edit self, bid: Bid) -> u64 {
 }
 
 fn BidList.add_large(edit self, bid: Bid) -> u64 {
-  hint.no_inline()
   @large.push(bid)
   large_bit | u64(@large.size - 1)
 }
 
 pub inline fn BidList.get(self, at: Size) -> Bid {
   word = @words[at]
-  if word >= large_bit {
-    hint.cold_path()
-    return @large[Int(word - large_bit)]
-  }
+  if word >= large_bit { return @large[Int(word - large_bit)] }
 
   Bid {
     course: u32(word & 0x3ff),

@@ -1,5 +1,4 @@
 // Finds courses by their codes. One of up to seven bytes is looked up as a single number.
-import hint
 import ./courses { Course }
 
 pub const unknown = u32.max_value()
@@ -40,10 +39,7 @@ pub fn CodeTable.new(courses: [Course]) -> CodeTable {
 // Returns the slot that has the key, or else an empty one.
 inline fn CodeTable.position_of(self, key: u64) -> Int {
   var at = Int((key *% 0x9e37_79b9_7f4a_7c15) >> @shift)
-  while @slots[at].key != key and @slots[at].key != 0 {
-    hint.cold_path()
-    at = (at + 1) & (@slots.size - 1)
-  }
+  while @slots[at].key != key and @slots[at].key != 0 { at = (at + 1) & (@slots.size - 1) }
 
   at
 }

@@ -1,6 +1,5 @@
 // Builds rows of CSV from cells that are known to be plain. Each cell is copied as a block of a
 // fixed size, and the next one overwrites whatever went past its end.
-import hint
 import ./courses { Course }
 import ./labels { block, max_plain_size }
 import ./sheet
@@ -26,24 +25,17 @@ pub inline fn Output.room(edit self, size: Size) -> edit [u8] {
 
 pub inline fn Output.keep(edit self, size: Size) { @size += size }
 
-fn Output.grow(edit self, size: Size) {
-  hint.no_inline()
-  @buffer.grow_to(max(@size + @size / 4, 1 << 16) + size, 0)
-}
+fn Output.grow(edit self, size: Size) { @buffer.grow_to(max(@size + @size / 4, 1 << 16) + size, 0) }
 
 // `fill` gets `room_size` bytes, and returns how many of them to keep.
 pub inline fn Output.add_with(edit self, fill: fn(edit [u8]) -> Int) {
-  if @size + room_size > @buffer.size {
-    hint.cold_path()
-    @grow(room_size)
-  }
+  if @size + room_size > @buffer.size { @grow(room_size) }
 
   @size += fill(edit @buffer[@size..@size + room_size])
 }
 
 // Adds a row whose cells may need quotes or a mark.
 pub fn Output.add_row(edit self, cells: [Text]) {
-  hint.no_inline()
   var writer = sheet.new_writer()
   for cell in cells { writer.write_cell(cell) }
   @add(writer.take_text())
@@ -114,10 +106,7 @@ pub inline fn put_text(
   separator: u8,
 ) -> Int {
   room[at..at + block].copy_from(labels[start..start + block])
-  if size > block {
-    hint.cold_path()
-    room[at..at + size].copy_from(labels[start..start + size])
-  }
+  if size > block { room[at..at + size].copy_from(labels[start..start + size]) }
 
   end_cell(edit room, at + size, separator)
 }
@@ -133,7 +122,6 @@ pub inline fn put_number(edit room: [u8], at: Int, number: Int, separator: u8) -
     return end_cell(edit room, middle + 3, separator)
   }
 
-  hint.cold_path()
   size = number.ilog10() + 1
   var rest = number
   for k in reverse 0..size { (room[at + k], rest) = (u8('0' + rest % 10), rest / 10) }

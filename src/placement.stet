@@ -3,7 +3,6 @@
 //
 // The result doesn't depend on who tries first. So while many are being turned away, everyone tries
 // at once, in rounds that use all cores. The last few then try one at a time.
-import hint
 import parallel
 import ./bids { Bid, BidList, BidNumber, Bids, Candidate, candidate, number_of }
 import ./piles { Piles }
@@ -147,7 +146,6 @@ fn sift(
   edit positions: [u32],
   edit moved: [u32],
 ) -> (Size, Size) {
-  hint.no_inline()
   var kept: Size = 0, count: Size = 0
   for index in 0..positions.size {
     at = copy positions[index]

@@ -1,5 +1,4 @@
 // The files that `place` saves. Each comes in parts, which can be written on different cores.
-import hint
 import ./admissions { Outcome }
 import ./alternatives
 import ./bids { Bid, BidNumber }
@@ -102,7 +101,6 @@ simd fn add_entries(
     if not labels.is_plain(bid.applicant)
         or not codes[bid.course].is_plain()
         or not codes[bid.offer].is_plain() {
-      hint.cold_path()
       rows.add_row(entry_row(outcome, entries[index], rank, with_offers))
       continue
     }
@@ -126,7 +124,6 @@ simd fn add_entries(
 }
 
 fn entry_row(outcome: Outcome, entry: Entry, rank: Int, with_offer: Bool) -> List<Text> {
-  hint.no_inline()
   bid = entry.bid
   labels = outcome.labels[entry.section]
   var cells: List<Text> = [

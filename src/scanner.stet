@@ -3,9 +3,7 @@
 // It takes a tile's rows one column at a time, so that no row waits for the one before. It only
 // knows tidy cells, with no quotes and no spaces around them. A row with any other is "odd", and is
 // read again by src/applicant_file.stet, which decides what it means.
-import hint
 import masks
-import cpu/simd512
 import ./applicant_file { Header }
 import ./code_table { CodeTable }
 import ./course_file { Catalog }
@@ -160,7 +158,6 @@ simd fn find_rows(text: [u8], start: Size, end: Size, edit rows: Rows) -> Size f
     var feeds = masks.bitmask_x64(k => window[k] == '\n')
     quotes = masks.bitmask_x64(k => window[k] == '"')
     if quotes != 0 or is_quoted {
-      hint.cold_path()
       var inside = quotes ^ u64(Int(is_quoted))
       for shift in [1, 2, 4, 8, 16, 32] { inside ^= inside <<% shift }
       (feeds, is_quoted) = (feeds & ~inside, inside >> 63 == 1)
@@ -207,7 +204,6 @@ inline fn Rows.end_cell(
   if is_tidy and (if is_last { stop == @ends[lane] } else { text[stop] == ',' }) {
     @cursors[lane] = stop + 1
   } else {
-    hint.cold_path()
     @is_odd[lane] = true
   }
 }
@@ -234,7 +230,6 @@ simd fn read_words(text: [u8], is_last: Bool, is_id: Bool, edit rows: Rows) {
       and (window[size] == ',' or start + size == rows.ends[lane])
       and window.load_le16(0) != "ID".bytes.load_le16(0)
     if not is_usual {
-      hint.cold_path()
       size = min(window.find_or_end(','), rows.ends[lane] - start)
       is_tidy = if size == 0 { not is_id } else { is_plain(window[..size]) }
     }
@@ -250,7 +245,6 @@ simd fn read_words(text: [u8], is_last: Bool, is_id: Bool, edit rows: Rows) {
 }
 
 fn is_plain(cell: [u8]) -> Bool {
-  hint.no_inline()
   cell.utf8() is some(text) and text == text.trim() and sheet.is_plain(text)
 }
 
@@ -312,7 +306,6 @@ simd fn find_codes(
 ) -> Bool {
   require choosers.size == starts.size
 
-  simd512.enable()
   var count: Size = 0
   for lane in 0..rows.count {
     var at = copy rows.cursors[lane], carry: u64 = 0
@@ -327,7 +320,6 @@ simd fn find_codes(
       count += found.count_ones()
       at += masks.first_set_bit(stops)
       if stops != 0 { break }
-      hint.cold_path()
       carry = letters >> 63
     }
 
@@ -347,7 +339,6 @@ inline fn list_bits(bits: u64, offset: Size, edit positions: [Size]) {
   }
 
   if rest == 0 { return }
-  hint.cold_path()
   for k in 6..bits.count_ones() {
     positions[k] = offset + masks.first_set_bit(rest)
     rest = masks.clear_first_set_bit(rest)
@@ -363,13 +354,11 @@ fn mark_bad_choices(
 ) {
   require choosers.size == courses.size
 
-  hint.no_inline()
   var last_choosers = List.filled(course_count, u8(lanes))
   for at, course in courses {
     if course < course_count and last_choosers[course] != choosers[at] {
       last_choosers[course] = choosers[at]
     } else {
-      hint.cold_path()
       is_odd[choosers[at]] = true
     }
   }
@@ -389,7 +378,6 @@ simd fn read_grades(
 ) {
   require 1 <= subjects.size <= max_run
 
-  simd512.enable()
   var digits = [[u8(0); lanes]; max_run]
   for lane in 0..rows.count {
     start = copy rows.cursors[lane]

@@ -3,7 +3,6 @@
 // Nothing may be printed until the whole file is known to be right, so the grades are kept, two to
 // a byte, and are only checked against the courses as their rows are written.
 import cores
-import hint
 import io
 import tasks
 import ./labels { Labels, block }
@@ -203,7 +202,6 @@ simd fn put_usual_rows(
 ) -> (Size, Size) {
   require id_size <= block
 
-  hint.no_inline()
   var size: Size = 0
   for done, course in courses {
     row = points.get(formats[course].row) else return (done, size)
@@ -230,11 +228,9 @@ simd fn add_other_rows(
   courses: [u32],
   edit rows: Output,
 ) {
-  hint.no_inline()
   for course in courses {
     score = checker.score(scores, lane, course)
     if not labels.is_plain(label) or not codes[course].is_plain() {
-      hint.cold_path()
       rows.add_row([labels.id(label).utf8_lossy(), checker.courses[course].code, "{score}"])
       continue
     }

@@ -1,6 +1,5 @@
 // What the files have in common: CSV with a header row, and mistakes that have a line.
 import csv
-import hint
 
 pub data Mistake { line: Int, message: Text }
 
@@ -29,7 +28,6 @@ pub fn next_row(edit reader: csv.Reader) -> Bool fails Mistake {
 
 // Says whether `next_row` would skip this row, which includes its line ending.
 pub fn is_blank_row(row: [u8]) -> Bool {
-  hint.no_inline()
   if row.any(byte => byte > ',') { return false }
   var reader = csv.reader(row.utf8() else panic("it's ASCII"), ',')
   not (next_row(edit reader) catch _ { true })

@@ -1,5 +1,4 @@
 // Checks tiles of applicants against tiles of courses, with one applicant in each vector lane.
-import hint
 import masks
 import ./assignment
 import ./courses { Applicant, Course, Points, Score }
@@ -182,7 +181,6 @@ pub inline fn CourseLists.of(self, lane: Lane) -> [u32] {
 pub simd fn CourseLists.fill(edit self, scores: Scores, lane_count: Size) {
   require scores.qualified.size <= 1 << 28
 
-  hint.no_inline()
   for lane in 0..lane_count {
     edit listed = @courses[@bounds[lane]..][..8 * scores.qualified.size]
     var count: Size = 0
@@ -203,7 +201,6 @@ pub inline fn Checker.score(self, scores: Scores, lane: Lane, course: Size) -> I
   points: Int = if scoring.method is :narrow {
     scores.narrow.points[scoring.row][lane]
   } else {
-    hint.cold_path()
     (if scoring.method is :wide {
       scores.wide.points[..]
     } else {
