@@ -158,7 +158,10 @@ fn random_applicants(edit rng: random.Rng, codes: [Text], count: Size, oddness: 
   var text = "{pick(edit rng, ["", "\u{feff}"])}{columns.join(",")}"
   numbers = List.filled_by(count, at => at)
   for number in if rng.below(2) == 0 { numbers } else { rng.sample(numbers, count) } {
-    if rng.below(100) < oddness { text.add(ending + pick(edit rng, ["", ",, ,", `"",`])) }
+    if rng.below(100) < oddness {
+      text.add(ending + pick(edit rng, ["", ",, ,", "\u{a0},", `"",`]))
+    }
+
     cells = columns.map(column => {
       cell = random_cell(edit rng, column, number, codes, rng.below(100) < oddness)
       is_quoted = cell.bytes.any(byte => byte is ',' | '"' | '\n') or rng.below(1000) < oddness

@@ -177,7 +177,7 @@ simd fn find_rows(text: [u8], start: Size, end: Size, edit rows: Rows) -> Size f
   var next = start, count: Int = rows.count
   for line_feed in line_feeds[..min(found, room)] {
     if line_feed >= end { break }
-    if text[next] > ',' or not sheet.is_blank_row(text[next..line_feed + 1]) {
+    if sheet.is_surely_text(text[next]) or not sheet.is_blank_row(text[next..line_feed + 1]) {
       rows.starts[count] = next
       rows.cursors[count] = next
       rows.ends[count] = line_feed - Int(text[line_feed - 1] == '\r')

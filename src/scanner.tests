@@ -72,6 +72,11 @@ test "the scanner refuses just the damaged rows that the plain reader does" (see
 
 const two_courses = "code,name,places,minimum_utme,utme_weight,requirements\nA,a,1,0,1,\nB,b,1,0,1,"
 
+test "a row of spaces that aren't ASCII is blank" {
+  row = each("\u{feff}", "\u{a0},,\u{3000},", ",\u{200b}", "\"\u{a0}\"")
+  expect scanned("id,name,utme,choices\n{row}\n1,A,1,\n{row}\n", Catalog {})?.size == 1
+}
+
 test "any byte at any place in a row is read as the plain reader would" {
   catalog = course_file.parse(two_courses)
   header = "id,name,utme,choices,S,T,U\n"

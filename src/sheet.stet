@@ -26,10 +26,14 @@ pub fn next_row(edit reader: csv.Reader) -> Bool fails Mistake {
   false
 }
 
+// No blank row has such a byte. It can have higher ones, as in a no-break space.
+pub inline fn is_surely_text(byte: u8) -> Bool { ',' < byte < 0x7f }
+
 // Says whether `next_row` would skip this row, which includes its line ending.
 pub fn is_blank_row(row: [u8]) -> Bool {
-  if row.any(byte => byte > ',') { return false }
-  var reader = csv.reader(row.utf8() else panic("it's ASCII"), ',')
+  if row.any(is_surely_text) { return false }
+  text = "\n{row.utf8() else return false}"  // It isn't the start of a file.
+  var reader = csv.reader(text, ',')
   not (next_row(edit reader) catch _ { true })
 }
 
