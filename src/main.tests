@@ -240,3 +240,23 @@ test "random files' results are the plain version's" (seed: u32) with scenarios 
   (courses, applicants) = plain_round.random_files(edit rng, rng.below(11), rng.below(15))
   expect_plain_results(courses, applicants)
 }
+
+test "results are the plain version's over several tiles and groups of courses" with scenarios {
+  set_time_limit(120s)
+  var rng = random.new(each(1..=6))
+  (courses, applicants) = plain_round.random_files(edit rng, 20, 300)
+  expect_plain_results(courses, applicants)
+}
+
+test "results are the plain version's when cores print and save several parts" with scenarios {
+  set_time_limit(120s)
+  rows = List.filled_by(4200, at => "{at},Ada Obi,{at % 400},A\n").join("")
+  expect_plain_results(other_courses, "id,name,utme,choices\n{rows}")
+}
+
+test "scores are printed when no course's points fit in a byte" with scenarios {
+  expect_plain_results(
+    other_courses.replace(",1,\n", ",1,S F9 x99\n"),
+    "id,name,utme,choices,S\n1,A,1,A,F9\n",
+  )
+}
