@@ -23,8 +23,9 @@ four files:
 | summary.csv | Each course's places, offers, vacancies and lowest admitted score, and how many qualify |
 
 A run that's cut short never leaves a mix of old and new files, and summary.csv is there only if the
-set is whole. The exit code is 1 for a mistake in the input, 2 for a wrong option or a file that
-can't be read, and 3 if the results can't be written.
+set is whole. It may leave hidden drafts, such as .offers.csv.draft, which the next run removes. The
+exit code is 1 for a mistake in the input, 2 for a wrong option or a file that can't be read, and 3
+if the results can't be written.
 
 To try it on 200 invented courses and 60,000 invented applicants (both take `--count` and `--seed`):
 
@@ -61,32 +62,53 @@ give the highest score. Weights that could take a score past 2,147,483,647 are r
 
 ## Speed
 
-On four cores of an AMD EPYC, `place` takes about 0.05 s and 35 MB for the invented round above,
-reading and saving included. Each course becomes a list of steps with no branches (src/plan.stet),
-which vector code runs for 64 applicants at a time (src/tiles.stet).
+These are whole runs on four cores of an AMD EPYC, with 200 invented courses, reading and saving
+included.
 
-A course with eight or so requirements that compete for the same subjects, or weights that add up to
-more than 3,640, doesn't fit the vectors, and is checked one applicant at a time
-(src/assignment.stet). With 200 courses that each need any nine subjects, all weighted differently,
-the round takes 11 s.
+| Applicants | `place` | `scores`, to a file |
+|-|-|-|
+| 60,000 | 9 ms, 11 MB | 8 ms, 8 MB |
+| 2,000,000 | 0.17 s, 175 MB | 0.17 s, 68 MB |
+
+- Each core reads its own sections of the file (src/sections.stet), straight into tiles of 128
+  applicants (src/scanner.stet).
+- The courses become lists of steps with no branches, which work out what they have in common once
+  (src/plan.stet). Vector code runs those for a tile at a time (src/tiles.stet).
+- Applicants try their choices in rounds, on all cores (src/placement.stet).
+- Rows are built from ready-made cells (src/output.stet), and the files are written side by side
+  (src/saving.stet).
+
+Other input gets the same answers more slowly. The times here are for 60,000 applicants.
+- A row with quotes, or spaces around a cell, goes through the plain CSV reader, and a cell that
+  needs quotes through the plain writer. If every name has a comma, `place` takes 35 ms.
+- The plain reader takes the whole file if it has a mistake or is a pipe, if a section is cut at a
+  line break inside a cell, and for `explain`. That takes up to about 50 ms.
+- A course with eight or so requirements that compete for the same subjects is checked one applicant
+  at a time (src/assignment.stet). With 200 courses that each need any nine subjects, all weighted
+  differently, the round takes 5 s.
 
 ## What's proved, and what's tested
 
-**Proved,** for the step that fills the places (src/placement.stet), given each applicant's list of
-the choices they qualify for, with their scores:
+**Proved:** only that the step that fills the places (src/placement.stet) returns a result for each
+course. Its rules were proved before it was rewritten for speed, and have yet to be proved again.
+
+**Stated as claims on that step, and only tested:**
 - No course exceeds its capacity.
 - Nobody is refused a course that they prefer while it admits someone it ranks lower, or has an
   empty place.
-- Each applicant is admitted by the best of those choices that didn't refuse them, once, and by no
-  other course.
+- Each applicant is admitted by the best of their choices that they qualify for and that didn't
+  refuse them, once, and by no other course.
 
-The proofs don't say that this step finishes, or cover making those lists or writing the results.
-
-**Only tested:**
+**Also only tested:**
 - Eligibility and scores match a plain check, and one subject never fills two requirements. Both
   checkers are compared with a search of every assignment, on random courses and at their limits.
 - The offers are the best that applicants can get under those rules, by comparison with the textbook
   algorithm.
-- Waiting lists, alternatives, reading the files, and saving when the disk fails or two runs overlap.
+- The vector reader accepts and refuses what the plain one does, on tidy, untidy and damaged rows.
+- The four files and `scores` match a plain version of the whole round (src/plain_round.tests), byte
+  for byte, on random files. That version shares the program's plain readers.
+- Saving when the disk fails or two runs overlap.
 - test/full_size.py runs the built program on the invented round. It checks everyone's offer, place
   in line and alternatives, and works out every 40th applicant's scores again by itself.
+- test/largest.sh runs it on 2,000,000 applicants, and compares the checksums of its results with
+  those from before it was tuned.

@@ -1,4 +1,5 @@
-// Reads the applications, in pieces on all cores. README.md describes the format.
+// The plain reader of applications, which says what a file means and explains its mistakes.
+// src/scanner.stet is the fast one. README.md describes the format.
 import csv
 import parallel
 import csv/split

@@ -47,7 +47,7 @@ pub fn place(
 ) -> Placement {
   require bids.name_courses_below(places.size)
 
-  tested claim result.admitted.size == places.size and result.bars.size == places.size
+  claim result.admitted.size == places.size and result.bars.size == places.size
 
   // No course exceeds its capacity.
   tested claim every course in 0..places.size { result.admitted[course].size <= places[course] }
