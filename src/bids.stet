@@ -16,23 +16,56 @@ pub data Bid {
 
 // One section's bids. In an ordinary round each fits in a word. For one that doesn't, the word has
 // its top bit set, and is a position in `large`.
-pub type BidList { words: List<u64> = [], large: List<Bid> = [] }
+pub type BidList {
+  words: List<u64> = [],
+  large: List<Bid> = [],
+  pub readonly items: ProofOnly<List<Bid>> = proof_only([]),  // The bids as they went in.
+}
+  claim @items.size == @words.size
+  claim every at, word in @words { unpacked(word, @large) == @items[at] }
+  // No two words share a large bid, so it can be edited in place.
+  claim every at, word in @words {
+    every earlier in 0..at { word < large_bit or @words[earlier] != word }
+  }
 
 const large_bit: u64 = 1 << 63
 
-pub fn BidList.new() -> BidList { BidList {} }
+spec fn unpacked(word: u64, large: [Bid]) -> Bid? {
+  if word >= large_bit { large.get(Int(word - large_bit)) } else { small_bid(word) }
+}
 
-pub inline fn BidList.size(self) -> Size { @words.size }
+pub fn BidList.new() -> BidList {
+  claim result.items.is_empty()
 
-pub inline fn BidList.push(edit self, bid: Bid) { @words.push(@word_for(bid)) }
+  BidList {}
+}
 
-inline fn BidList.word_for(edit self, bid: Bid) -> u64 {
+pub inline fn BidList.size(self) -> Size {
+  claim result == @items.size
+
+  @words.size
+}
+
+pub inline fn BidList.push(edit self, bid: Bid) {
+  claim @items == old @items + [bid]
+
+  @words.push(word_for(bid, edit @large))
+  @items = proof_only(@items + [bid])
+}
+
+inline fn word_for(bid: Bid, edit large: List<Bid>) -> u64 {
+  claim if result < large_bit {
+    small_bid(result) == bid and large == old large
+  } else {
+    result == large_bit + old large.size and large == old large + [bid]
+  }
+
   if ((bid.course | bid.offer) >> 10)
         | (u32(bid.score) >> 17)
         | (bid.choice >> 5)
         | (bid.applicant >> 20)
       != 0 {
-    return @add_large(bid)
+    return add_large(bid, edit large)
   }
 
   u64(bid.course)
@@ -43,15 +76,21 @@ inline fn BidList.word_for(edit self, bid: Bid) -> u64 {
     | (u64(Int(bid.is_first)) << 62)
 }
 
-fn BidList.add_large(edit self, bid: Bid) -> u64 {
-  @large.push(bid)
-  large_bit | u64(@large.size - 1)
+fn add_large(bid: Bid, edit large: List<Bid>) -> u64 {
+  claim result == large_bit + old large.size and large == old large + [bid]
+
+  large.push(bid)
+  large_bit | u64(large.size - 1)
 }
 
 pub inline fn BidList.get(self, at: Size) -> Bid {
-  word = @words[at]
-  if word >= large_bit { return @large[Int(word - large_bit)] }
+  claim at < @items.size and result == @items[at]
 
+  word = @words[at]
+  if word >= large_bit { @large[Int(word - large_bit)] } else { small_bid(word) }
+}
+
+inline fn small_bid(word: u64) -> Bid {
   Bid {
     course: u32(word & 0x3ff),
     choice: u32((word >> 10) & 0x1f),
@@ -93,17 +132,32 @@ fn BidList.note_offers(edit self, first_number: BidNumber, bars: [Candidate]) {
     bid = @get(at)
     offer =
       choose(candidate(first_number + u32(at), bid.score) < bars[bid.course], bid.course, offer)
-    word = copy @words[at]
-    if word >= large_bit {
-      @large[Int(word - large_bit)].offer = offer
-    } else if offer >> 10 != 0 {
-      @words[at] = @add_large(Bid { ..@get(at), offer })
-    } else {
-      @words[at] = word | (u64(offer) << 32)
-    }
-
+    @set_offer(at, offer)
     offer = choose(bid.is_first, no_offer, offer)
   }
+}
+
+inline fn BidList.set_offer(edit self, at: Size, offer: u32) {
+  claim at < @items.size and @items.size == old @items.size
+  claim @items == (old @items).with_item_at(at, Bid { ..(old @items)[at], offer })
+
+  word = copy @words[at]
+  if word >= large_bit {
+    @large[Int(word - large_bit)].offer = offer
+  } else if offer >> 10 != 0 {
+    @words[at] = add_large(Bid { ..small_bid(word), offer }, edit @large)
+  } else {
+    @words[at] = with_offer(word, offer)
+  }
+
+  @items = proof_only(@items.with_item_at(at, Bid { ..@items[at], offer }))
+}
+
+inline fn with_offer(word: u64, offer: u32) -> u64 {
+  proved require word < large_bit and offer < 1024
+  claim result < large_bit and small_bid(result) == Bid { ..small_bid(word), offer }
+
+  (word & ~(u64(0x3ff) << 32)) | (u64(offer) << 32)
 }
 
 // An `if` with no branch to mispredict.
@@ -138,8 +192,7 @@ fn numbering(sections: [BidList]) -> (List<BidNumber>, List<u32>) {
   (first_numbers, page_sections)
 }
 
-// Sets each bid's `offer`, which has to be 0, given the bar from which each course refuses
-// candidates.
+// Sets each bid's `offer`, given the bar from which each course refuses candidates.
 pub fn Bids.with_offers(take self, bars: [Candidate]) -> Bids {
   Bids { sections, first_numbers, .. } = take self
   var lists = sections
