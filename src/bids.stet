@@ -175,21 +175,79 @@ pub type Bids {
   pub readonly sections: List<BidList>,
   pub readonly first_numbers: List<BidNumber>,
   page_sections: List<u32>,
-} where (first_numbers, page_sections) == numbering(sections)
+}
+  claim @first_numbers.size == @sections.size
+  claim is_numbering(sizes_of(@sections), @first_numbers, @page_sections)
+
+spec fn sizes_of(sections: [BidList]) -> List<Int> { sections.map(list => list.items.size) }
+
+// Each section's numbers fit in 32 bits, come after those of the sections before it, and are on
+// pages that lead back to it.
+spec fn is_numbering(sizes: [Int], first_numbers: [BidNumber], page_sections: [u32]) -> Bool {
+  opaque
+
+  first_numbers.size == sizes.size
+    and (every section, first in first_numbers {
+      first + sizes[section] <= page_sections.size * page_size <= BidNumber.max_value()
+        and (every earlier in 0..section { first_numbers[earlier] + sizes[earlier] <= first })
+        and (every number in Int(first)..first + sizes[section] {
+          page_sections[number / page_size] == section
+        })
+    })
+}
 
 pub fn Bids.new(take sections: List<BidList>) -> Bids {
-  (first_numbers, page_sections) = numbering(sections)
+  claim identical(result.sections, sections)
+
+  spec sizes = sizes_of(sections)
+  var first_numbers = List<BidNumber>(), page_sections = List<u32>(), next: BidNumber = 0
+  for at, section in sections {
+    invariant next == page_sections.size * page_size and first_numbers.size == at
+    invariant is_numbering(sizes[..at], first_numbers, page_sections)
+
+    first_numbers.push(next)
+    page_sections.grow_by(section.size().ceil_div(page_size), u32(at))
+    next = BidNumber(page_sections.size * page_size)
+  }
+
   Bids { sections, first_numbers, page_sections }
 }
 
-fn numbering(sections: [BidList]) -> (List<BidNumber>, List<u32>) {
-  var first_numbers = List<BidNumber>(), page_sections = List<u32>()
-  for at, section in sections {
-    first_numbers.push(BidNumber(page_sections.size * page_size))
-    page_sections.grow_by(section.size().ceil_div(page_size), u32(at))
-  }
+// Claims speak of bids by their numbers. A number in a gap has no bid.
+pub spec fn Bids.has(self, number: Int) -> Bool {
+  0 <= @section_of(number) < @sections.size
+    and 0 <= @position_of(number) < @sections[@section_of(number)].items.size
+}
 
-  (first_numbers, page_sections)
+pub spec fn Bids.bid(self, number: Int) -> Bid {
+  if @has(number) { @sections[@section_of(number)].items[@position_of(number)] } else { Bid {} }
+}
+
+pub spec fn Bids.section_of(self, number: Int) -> Int {
+  opaque
+
+  @page_sections.get(number / page_size) else 0
+}
+
+pub spec fn Bids.position_of(self, number: Int) -> Int {
+  number - (@first_numbers.get(@section_of(number)) else 0)
+}
+
+// Every bid has a number of its own.
+pub proof fn Bids.numbers_in(self, section: Int) {
+  require 0 <= section < @sections.size
+
+  spec first = Int(@first_numbers[section])
+  spec items = @sections[section].items
+  claim first + items.size <= BidNumber.max_value()
+  claim every number in first..first + items.size { @section_of(number) == section }
+  claim every at, bid in items { @has(first + at) and @bid(first + at) == bid }
+}
+
+// So the lower number, which wins a tie, is the one that's earlier in the file.
+pub proof fn Bids.numbers_ascend(self, a: Int, b: Int) {
+  require @has(a), @has(b)
+  claim (a < b) == ((@section_of(a), @position_of(a)) < (@section_of(b), @position_of(b)))
 }
 
 // Sets each bid's `offer`, given the bar from which each course refuses candidates.
@@ -201,10 +259,16 @@ pub fn Bids.with_offers(take self, bars: [Candidate]) -> Bids {
 }
 
 pub fn Bids.name_courses_below(self, count: Size) -> Bool {
+  claim result == every list in @sections {
+    every bid in list.items { bid.course < count }
+  }
+
   not parallel.map(@sections, list => list.names_courses_below(count)).has(false)
 }
 
 fn BidList.names_courses_below(self, count: Size) -> Bool {
+  claim result == every bid in @items { bid.course < count }
+
   for at in 0..@size() {
     if @get(at).course >= count { return false }
   }
@@ -214,6 +278,8 @@ fn BidList.names_courses_below(self, count: Size) -> Bool {
 
 // Returns the bid's section, and its position there.
 pub inline fn Bids.locate(self, number: BidNumber) -> (Size, Size) {
+  claim result.0 == @section_of(number) and result.1 == @position_of(number)
+
   section = @page_sections[number / page_size]
   (section, number - @first_numbers[section])
 }
@@ -224,6 +290,8 @@ pub inline fn Bids.prefetch(self, number: BidNumber) {
 }
 
 pub fn Bids.get(self, number: BidNumber) -> Bid {
+  claim @has(number) and result == @bid(number)
+
   (section, at) = @locate(number)
   @sections[section].get(at)
 }
@@ -233,10 +301,16 @@ pub fn Bids.get(self, number: BidNumber) -> Bid {
 pub type Candidate = u64
 
 pub inline fn candidate(number: BidNumber, score: Score) -> Candidate {
+  claim result == (max_score - score) * (1 << 32) + number
+
   (u64(max_score - score) << 32) | number
 }
 
-pub inline fn number_of(candidate: Candidate) -> BidNumber { u32.wrap(candidate) }
+pub inline fn number_of(candidate: Candidate) -> BidNumber {
+  claim result == candidate % (1 << 32)
+
+  u32.wrap(candidate)
+}
 
 pub inline fn score_of(candidate: Candidate) -> Int { max_score - Int(candidate >> 32) }
 
