@@ -101,17 +101,25 @@ inline fn small_bid(word: u64) -> Bid {
   }
 }
 
-// Every position is stored, and overwritten unless it's wanted, since a branch would often be
-// mispredicted.
-pub inline fn BidList.find_all(self, is_wanted: fn(Size, Bid) -> Bool) -> List<u32> {
-  var found = List<u32>.filled(@size(), 0), count: Size = 0
-  for at in 0..@size() {
-    found[count] = u32(at)
-    count += Int(is_wanted(at, @get(at)))
+// Returns the position of each applicant's first bid. Every position is stored, and overwritten
+// unless it's wanted, since a branch would often be mispredicted.
+pub fn BidList.firsts(self) -> List<u32> {
+  claim every at: u32 {
+    result.count_of(at) == Int(at < @items.size and (at == 0 or @items[at].is_first))
   }
 
-  found.truncate(count)
-  found
+  var found = List<u32>.filled(@size(), 0), count: Size = 0
+  for at in 0..@size() {
+    invariant count <= at
+    invariant every each: u32 {
+      found[..count].count_of(each) == Int(each < at and (each == 0 or @items[each].is_first))
+    }
+
+    found[count] = u32(at)
+    count += Int(@get(at).is_first | (at == 0))
+  }
+
+  found[..count]
 }
 
 // Returns the position of the first bid of this applicant, or else of a later one.
@@ -215,12 +223,46 @@ pub fn Bids.new(take sections: List<BidList>) -> Bids {
 
 // Claims speak of bids by their numbers. A number in a gap has no bid.
 pub spec fn Bids.has(self, number: Int) -> Bool {
+  opaque
+
+  claim if result {
+    0 <= number < BidNumber.max_value() and 0 <= @section_of(number) < @sections.size
+  }
+
   0 <= @section_of(number) < @sections.size
     and 0 <= @position_of(number) < @sections[@section_of(number)].items.size
 }
 
 pub spec fn Bids.bid(self, number: Int) -> Bid {
+  opaque
+
   if @has(number) { @sections[@section_of(number)].items[@position_of(number)] } else { Bid {} }
+}
+
+// The bid before this one is the same applicant's.
+pub spec fn Bids.follows(self, number: Int) -> Bool {
+  opaque
+
+  claim if result {
+    @has(number) and @has(number - 1) and @section_of(number - 1) == @section_of(number)
+  }
+
+  @has(number) and @position_of(number) > 0 and not @bid(number).is_first
+}
+
+pub spec fn Bids.candidate_of(self, number: Int) -> Candidate {
+  opaque
+
+  claim result < Candidate.max_value()
+  claim if @has(number) { number_of(result) == number }
+
+  candidate(BidNumber.of(number) else 0, @bid(number).score)
+}
+
+// This candidate stands for a bid for this course, and has that bid's score.
+pub spec fn Bids.is_for(self, candidate: Candidate, course: Int) -> Bool {
+  number = number_of(candidate)
+  @has(number) and @candidate_of(number) == candidate and @bid(number).course == course
 }
 
 pub spec fn Bids.section_of(self, number: Int) -> Int {
@@ -233,18 +275,36 @@ pub spec fn Bids.position_of(self, number: Int) -> Int {
   number - (@first_numbers.get(@section_of(number)) else 0)
 }
 
-// Every bid has a number of its own.
-pub proof fn Bids.numbers_in(self, section: Int) {
-  require 0 <= section < @sections.size
+// Every bid has a number of its own. This is -1 if there's no such bid.
+pub spec fn Bids.number_at(self, section: Int, at: Int) -> Int {
+  opaque
 
-  spec first = Int(@first_numbers[section])
-  spec items = @sections[section].items
-  claim first + items.size <= BidNumber.max_value()
-  claim every number in first..first + items.size { @section_of(number) == section }
-  claim every at, bid in items { @has(first + at) and @bid(first + at) == bid }
+  claim if @sections.get(section) is some(list) and list.items.get(at) is some(bid) {
+    result == @first_numbers[section] + at
+      and @has(result)
+      and @section_of(result) == section
+      and @bid(result) == bid
+      and @follows(result) == (at > 0 and not bid.is_first)
+      and @candidate_of(result) == candidate(BidNumber(result), bid.score)
+  } else {
+    result == -1
+  }
+
+  if @sections.get(section) is some(list) and 0 <= at < list.items.size {
+    @first_numbers[section] + at
+  } else {
+    -1
+  }
 }
 
-// So the lower number, which wins a tie, is the one that's earlier in the file.
+pub proof fn Bids.finds(self, number: Int) {
+  claim if @has(number) {
+    0 <= @position_of(number) <= number
+      and @number_at(@section_of(number), @position_of(number)) == number
+  }
+}
+
+// The lower number, which wins a tie, is the one that's earlier in the file.
 pub proof fn Bids.numbers_ascend(self, a: Int, b: Int) {
   require @has(a), @has(b)
   claim (a < b) == ((@section_of(a), @position_of(a)) < (@section_of(b), @position_of(b)))

@@ -1,5 +1,5 @@
 // Sorts some of one section's bids into a pile for each course.
-import ./bids { Bid, BidList, BidNumber, Candidate, candidate }
+import ./bids { Bid, BidList, BidNumber, Bids, Candidate, candidate, number_of }
 
 pub type Piles {
   bounds: List<u32>,
@@ -110,4 +110,26 @@ fn pile_ends(list: BidList, course_count: Size, wanted: [u32]) -> List<u32> {
   }
 
   ends
+}
+
+// A pile has a candidate as often as its bid is wanted.
+pub proof fn count_in_pile(bids: Bids, section: Int, wanted: [u32], course: Int, each: Candidate) {
+  require 0 <= section < bids.sections.size
+  decreases wanted.size
+  claim pile_of(bids.sections[section].items, bids.first_numbers[section], wanted, course)
+      .count_of(each)
+    == if bids.is_for(each, course) and bids.section_of(number_of(each)) == section {
+      wanted.count_of(u32(bids.position_of(number_of(each))))
+    } else {
+      0
+    }
+
+  if wanted.first() is some(at) {
+    count_in_pile(bids, section, wanted[1..], course, each)
+    prove wanted == [at] + wanted[1..]
+    prove if bids.sections[section].items.get(at) is some(bid) {
+      bids.candidate_of(bids.number_at(section, at))
+        == candidate(bids.first_numbers[section] +% at, bid.score)
+    }
+  }
 }

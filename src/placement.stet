@@ -5,7 +5,7 @@
 // at once, in rounds that use all cores. The last few then try one at a time.
 import parallel
 import ./bids { Bid, BidList, BidNumber, Bids, Candidate, candidate, number_of }
-import ./piles { Piles }
+import ./rounds { Shortlists }
 
 pub data Placement {
   // Each course refuses the candidates from its bar on, which is to say those who rank lowest.
@@ -13,8 +13,6 @@ pub data Placement {
   // Each course's candidates who get an offer, in no particular order.
   admitted: List<List<Candidate>>,
 }
-
-const no_bar: Candidate = u64.max_value()
 
 // Passing over this many bids in a round takes as long as following one refusal by itself.
 const usual_bids_per_refusal = 256
@@ -86,170 +84,9 @@ pub fn place(
     }
   }
 
-  // In each course's list, those whom it has just turned away come after those whom it holds.
-  var lists = List.filled(places.size, List<Candidate>())
-  var bars: List<Candidate> = places.map(count => if count == 0 { 0 } else { no_bar })
-  var holding = List.filled(bids.sections.size, List<u32>()), is_first_round = true
   few = bids.sections.sum(list => list.size()) / bids_per_refusal
-  loop {
-    var tries = List.filled(bids.sections.size, Piles.empty())
-    parallel.each_index(tries.size, section => {
-      tries[section] = next_tries(bids, section, bars, is_first_round, edit holding[section])
-    })
-
-    parallel.each_index(places.size, course => {
-      bars[course] =
-        min(bars[course], consider_all(edit lists[course], places[course], tries, course))
-    })
-
-    var refused = 0
-    for course, list in lists { refused += max(list.size - places[course], 0) }
-    if refused <= few { return follow_refusals(places, bids, bars, lists) }
-    is_first_round = false
-  }
-}
-
-// `holding` has the position of the bid that each applicant last tried. Moves on those who are
-// barred, or in the first round everyone, to their next bid that isn't, and returns those bids.
-fn next_tries(
-  bids: Bids,
-  section: Size,
-  bars: [Candidate],
-  is_first_round: Bool,
-  edit holding: List<u32>,
-) -> Piles {
-  list = bids.sections[section]
-  first_number = bids.first_numbers[section]
-  if is_first_round {
-    holding = copy list.find_all((at, bid) => bid.is_first | (at == 0))[..]
-  }
-
-  var moved = List<u32>.filled(holding.size, 0), held: Size = 0, first_new: Size? = none
-  if is_first_round { first_new = 0 }
-  while held < holding.size {
-    (kept, count) = sift(list, first_number, bars, edit holding[held..], edit moved)
-    held += kept
-    first_new = first_new else held
-    holding.truncate(held)
-    holding.extend(moved[..count])
-  }
-
-  Piles(list, first_number, bars.size, holding[(first_new else 0)..])
-}
-
-// Keeps the bids that aren't barred at the start of `positions`, and puts the next bids of the
-// other applicants in `moved`. Returns how many there are of each.
-fn sift(
-  list: BidList,
-  first_number: BidNumber,
-  bars: [Candidate],
-  edit positions: [u32],
-  edit moved: [u32],
-) -> (Size, Size) {
-  var kept: Size = 0, count: Size = 0
-  for index in 0..positions.size {
-    at = copy positions[index]
-    bid = list.get(at)
-    is_barred = candidate(first_number + at, bid.score) >= bars[bid.course]
-    positions[kept] = at
-    kept += Int(not is_barred)
-    if at + 1 >= list.size() { continue }
-    moved[count] = at + 1
-    count += Int(is_barred & (not list.get(at + 1).is_first))
-  }
-
-  (kept, count)
-}
-
-// Adds a round's tries to a course's list, puts the best `places` first, and returns its bar.
-fn consider_all(
-  edit list: List<Candidate>,
-  places: Size,
-  tries: [Piles],
-  course: Size,
-) -> Candidate {
-  list.truncate(places)
-  count = tries.sum(piles => piles.of(course).size)
-  list.reserve_exact(count)
-  for piles in tries { list.extend(piles.of(course)) }
-  if list.size <= places { return no_bar }
-
-  select(edit list, places)
-  list[places]
-}
-
-// Moves the item that would be at `at` in sorted order there, with all the lower ones before it.
-fn select(edit items: [Candidate], at: Size) {
-  proved require at < items.size
-  claim is_permutation(items, old items)
-  claim is_split_at(items, at) and is_split_at(items, at + 1)
-
-  var start: Size = 0, end: Size = items.size
-
-  // The limit on the passes keeps bad pivots from taking quadratic time.
-  for _ in 0..2 * items.size.bit_width() {
-    invariant start <= at < end <= items.size and is_permutation(items, old items)
-    invariant is_split_at(items, start) and is_split_at(items, end)
-
-    if end - start <= 16 { break }
-    spec before = items
-    pivot = start + partition(edit items[start..end], at - start)
-    proof reordering_keeps_splits(before, items, start, end)
-    if pivot == at { return }
-    if pivot < at { start = pivot + 1 } else { end = pivot }
-  }
-
-  spec unsorted = items
-  items[start..end].sort()
-  proof reordering_keeps_splits(unsorted, items, start, end)
-}
-
-// No item before `at` is above one from there on.
-spec fn is_split_at(items: [Candidate], at: Int) -> Bool {
-  every low in 0..min(at, items.size) {
-    every high in max(at, 0)..items.size { items[low] <= items[high] }
-  }
-}
-
-proof fn reordering_keeps_splits(before: [Candidate], after: [Candidate], start: Int, end: Int) {
-  require 0 <= start <= end <= before.size, after.size == before.size
-  require after[..start] == before[..start], after[end..] == before[end..]
-  require is_permutation(after[start..end], before[start..end])
-  require is_split_at(before, start), is_split_at(before, end)
-  claim is_permutation(after, before) and is_split_at(after, start) and is_split_at(after, end)
-
-  prove after == after[..start] + after[start..end] + after[end..]
-  prove before == before[..start] + before[start..end] + before[end..]
-  prove every at in start..end { before[start..end].has(after[at]) }
-}
-
-// Splits the items around one that's likely to belong near `goal`, and returns where it ends up.
-fn partition(edit items: [Candidate], goal: Size) -> Size {
-  claim is_permutation(items, old items)
-  claim result < items.size
-  claim every at, item in items {
-    if at < result { item < items[result] } else { item >= items[result] }
-  }
-
-  sample_size = max(items.size.isqrt() / 4, 3)
-  for at in 0..sample_size { items.swap(at, at * (items.size / sample_size)) }
-  items[..sample_size].sort()
-  items.swap(goal * sample_size / items.size, items.size - 1)
-
-  pivot = copy items[items.size - 1]
-  var lower: Size = 0
-  for at in 0..items.size - 1 {
-    invariant lower <= at and items[items.size - 1] == pivot and is_permutation(items, old items)
-    invariant every done in 0..at { (items[done] < pivot) == (done < lower) }
-
-    item = copy items[at]
-    items[at] = items[lower]
-    items[lower] = item
-    lower += Int(item < pivot)
-  }
-
-  items.swap(lower, items.size - 1)
-  lower
+  Shortlists { bars, lists, .. } = rounds.run(places, bids, few)
+  follow_refusals(places, bids, bars, lists)
 }
 
 fn ranks_below(a: Candidate, b: Candidate) -> Bool { a > b }

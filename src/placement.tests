@@ -92,17 +92,6 @@ test "offers are the textbook's, and the courses' lists agree with them" (seed: 
   }
 }
 
-test "selecting puts the lowest items first" (seed: u32) {
-  var rng = random.new(seed)
-  sorted = List.filled_by(rng.between(1, 400), at => u64(at))
-  at = rng.below(sorted.size)
-  for order in [sorted, sorted.reversed(), rng.sample(sorted, sorted.size)] {
-    var items = copy order
-    select(edit items, at)
-    expect items[..at].sorted() + [items[at]] + items[at + 1..].sorted() == sorted
-  }
-}
-
 test "a section's first bid is an applicant's first, whatever it says" {
   var list = BidList()
   list.push(Bid { is_first: false })

@@ -15,12 +15,17 @@ pub fn rank(bids: Bids, course_count: Size) -> List<List<BidNumber>> {
 
 // Each applicant tried their bids as far as their offer.
 fn tried_bids(list: BidList) -> List<u32> {
-  var is_free = true
-  list.find_all((_, bid) => {
+  var found = List<u32>.filled(list.size(), 0), count: Size = 0, is_free = true
+  for at in 0..list.size() {
+    bid = list.get(at)
     is_tried = is_free | bid.is_first
     is_free = is_tried & (bid.offer != bid.course)
-    is_tried
-  })
+    found[count] = u32(at)
+    count += Int(is_tried)
+  }
+
+  found.truncate(count)
+  found
 }
 
 // The piles are in the order of the file, so counting each score is enough to sort them, unless the
