@@ -21,6 +21,15 @@ pub spec fn is_held(bids: Bids, bars: [Candidate], number: Int) -> Bool {
   bids.has(number) and is_tried(bids, bars, number) and not is_refused(bids, bars, number)
 }
 
+// The same applicant's next bid that isn't refused, or -1 if there's none.
+pub spec fn next_open(bids: Bids, bars: [Candidate], number: Int) -> Int {
+  decreases (1 << 32) - number
+  claim result == -1 or (result > number and bids.has(result))
+
+  if not bids.follows(number + 1) { return -1 }
+  if is_refused(bids, bars, number + 1) { next_open(bids, bars, number + 1) } else { number + 1 }
+}
+
 pub spec fn are_stricter(bars: [Candidate], earlier: [Candidate]) -> Bool {
   bars.size == earlier.size and every course, bar in bars { bar <= earlier[course] }
 }
@@ -90,6 +99,48 @@ pub spec fn Progress.step(self, bids: Bids, bars: [Candidate]) -> Progress {
     given_up: range_list(0, 1 << 32).map(number => {
       @has_given_up(number) or (@is_at(bids, number) and is_refused(bids, bars, number))
     }),
+  }
+}
+
+// One applicant gives up this bid, and any refused ones that come straight after it.
+pub spec fn Progress.move_on(self, bids: Bids, bars: [Candidate], number: Int) -> Progress {
+  opaque
+
+  require 0 <= number < 1 << 32
+  decreases (1 << 32) - number
+
+  after = Progress { given_up: @given_up.with_item_at(number, true) }
+  if bids.follows(number + 1) and is_refused(bids, bars, number + 1) {
+    after.move_on(bids, bars, number + 1)
+  } else {
+    after
+  }
+}
+
+// It does no harm to go by bars that have fallen since they were `seen`.
+pub proof fn Progress.moves_one(
+  self,
+  bids: Bids,
+  bars: [Candidate],
+  seen: [Candidate],
+  number: Int,
+) {
+  require @is_forced(bids, bars), are_stricter(bars, seen)
+  require @is_at(bids, number), is_refused(bids, bars, number)
+  decreases (1 << 32) - number
+
+  spec after = @move_on(bids, seen, number)
+  claim after.is_forced(bids, bars)
+  claim every other in 0..1 << 32 {
+    Int(after.is_at(bids, other)) + Int(other == number)
+      == Int(@is_at(bids, other)) + Int(other == next_open(bids, seen, number))
+  }
+
+  step = Progress { given_up: @given_up.with_item_at(number, true) }
+  prove step.is_forced(bids, bars)
+  prove if bids.follows(number + 1) { not @has_given_up(number + 1) }
+  if bids.follows(number + 1) and is_refused(bids, seen, number + 1) {
+    step.moves_one(bids, bars, seen, number + 1)
   }
 }
 

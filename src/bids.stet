@@ -318,7 +318,14 @@ pub fn Bids.with_offers(take self, bars: [Candidate]) -> Bids {
   Bids(lists)
 }
 
+pub spec fn Bids.are_for_courses_below(self, count: Int) -> Bool {
+  every number in 0..1 << 32 {
+    if @has(number) { @bid(number).course < count }
+  }
+}
+
 pub fn Bids.name_courses_below(self, count: Size) -> Bool {
+  claim if result { @are_for_courses_below(count) }
   claim result == every list in @sections {
     every bid in list.items { bid.course < count }
   }

@@ -3,9 +3,12 @@
 //
 // The result doesn't depend on who tries first. So while many are being turned away, everyone tries
 // at once, in rounds that use all cores. The last few then try one at a time.
+part proofs/placement
+
 import parallel
-import ./bids { Bid, BidList, BidNumber, Bids, Candidate, candidate, number_of }
-import ./rounds { Shortlists }
+import ./bars { Progress, are_stricter, is_held, is_refused, next_open, no_bar }
+import ./bids { BidNumber, Bids, Candidate, candidate, number_of }
+import ./rounds { Shortlists, are_shortlists, lists_held }
 
 pub data Placement {
   // Each course refuses the candidates from its bar on, which is to say those who rank lowest.
@@ -16,21 +19,6 @@ pub data Placement {
 
 // Passing over this many bids in a round takes as long as following one refusal by itself.
 const usual_bids_per_refusal = 256
-
-spec fn candidate_at(bids: Bids, section: Int, at: Int) -> Candidate {
-  candidate(BidNumber(bids.first_numbers[section] + at), bids.sections[section].get(at).score)
-}
-
-spec fn is_refused(bids: Bids, bars: [Candidate], section: Int, at: Int) -> Bool {
-  candidate_at(bids, section, at) >= bars[bids.sections[section].get(at).course]
-}
-
-// Each of the applicant's earlier bids was refused.
-spec fn is_tried(bids: Bids, bars: [Candidate], section: Int, at: Int) -> Bool {
-  at <= 0
-    or bids.sections[section].get(at).is_first
-    or (is_refused(bids, bars, section, at - 1) and is_tried(bids, bars, section, at - 1))
-}
 
 // The course is full, and holds nobody with a lower score, or the same score and a later row.
 spec fn can_refuse(held: [Candidate], places: Int, refused: Candidate) -> Bool {
@@ -48,48 +36,96 @@ pub fn place(
   claim result.admitted.size == places.size and result.bars.size == places.size
 
   // No course exceeds its capacity.
-  tested claim every course in 0..places.size { result.admitted[course].size <= places[course] }
+  claim every course, admitted in result.admitted { admitted.size <= places[course] }
 
   // Nobody is refused a course while it has an empty place, or admits someone it ranks lower.
-  tested claim every section in 0..bids.sections.size {
-    every at in 0..bids.sections[section].size() {
-      if is_refused(bids, result.bars, section, at) {
-        can_refuse(
-          result.admitted[bids.sections[section].get(at).course],
-          places[bids.sections[section].get(at).course],
-          candidate_at(bids, section, at),
-        )
-      }
+  claim every number: BidNumber {
+    course = bids.bid(number).course
+    if bids.has(number) and is_refused(bids, result.bars, number) {
+      can_refuse(result.admitted[course], places[course], bids.candidate_of(number))
     }
   }
 
   // Each applicant is admitted once, by their best choice that didn't refuse them, and nowhere
   // else.
-  tested claim every section in 0..bids.sections.size {
-    every at in 0..bids.sections[section].size() {
-      result.admitted[bids.sections[section].get(at).course].count_of(
-        candidate_at(bids, section, at)
-      )
-        == Int(
-          is_tried(bids, result.bars, section, at)
-            and not is_refused(bids, result.bars, section, at)
-        )
+  claim every number: BidNumber {
+    if bids.has(number) {
+      result.admitted[bids.bid(number).course].count_of(bids.candidate_of(number))
+        == Int(is_held(bids, result.bars, number))
     }
   }
 
-  tested claim every course in 0..places.size {
-    every held in result.admitted[course] {
-      bids.get(number_of(held)).course == course
-        and held == candidate(number_of(held), bids.get(number_of(held)).score)
-    }
+  // Everyone whom a course admits made that bid.
+  claim every course, admitted in result.admitted {
+    every each in admitted { bids.is_for(each, course) }
   }
 
   few = bids.sections.sum(list => list.size()) / bids_per_refusal
-  Shortlists { bars, lists, .. } = rounds.run(places, bids, few)
-  follow_refusals(places, bids, bars, lists)
+  Shortlists { bars, lists, earlier } = rounds.run(places, bids, few)
+  follow_refusals(places, bids, bars, lists, earlier)
 }
 
 fn ranks_below(a: Candidate, b: Candidate) -> Bool { a > b }
+
+// A course holds no more than it has places for, and none whom it refuses. It's full if it has a
+// bar.
+spec fn is_in_order(held: [Candidate], places: Int, bar: Candidate) -> Bool {
+  opaque
+
+  held.size <= places
+    and (bar == no_bar or held.size == places)
+    and every each in held { each < bar }
+}
+
+// Each applicant who is at a bid for this course is either held by it or in the queue, once.
+spec fn is_accounted_for(
+  held: [Candidate],
+  queue: [Candidate],
+  bids: Bids,
+  progress: Progress,
+  course: Int,
+) -> Bool {
+  opaque
+
+  every each: Candidate {
+    if bids.is_for(each, course) {
+      held.count_of(each) + queue.count_of(each) == Int(progress.is_at(bids, number_of(each)))
+    } else {
+      held.count_of(each) == 0
+    }
+  }
+}
+
+spec fn is_turned_away(bids: Bids, bars: [Candidate], each: Candidate) -> Bool {
+  course = bids.bid(number_of(each)).course
+  bids.is_for(each, course) and course < bars.size and each >= bars[course]
+}
+
+// What's true between one try and the next. The queue has those who were turned away, and have yet
+// to move on.
+spec fn is_under_way(
+  held: [Heap<Candidate>],
+  queue: [Candidate],
+  places: [Size],
+  bids: Bids,
+  bars: [Candidate],
+  progress: Progress,
+) -> Bool {
+  opaque
+
+  claim if result {
+    held.size == bars.size == places.size and progress.is_forced(bids, bars)
+  }
+
+  held.size == bars.size == places.size
+    and progress.is_forced(bids, bars)
+    and (every each in queue { is_turned_away(bids, bars, each) })
+    and (every heap in held { is_heap(heap.items(), ranks_below) })
+    and (every course, heap in held { is_in_order(heap.items(), places[course], bars[course]) })
+    and (every course, heap in held {
+      is_accounted_for(heap.items(), queue, bids, progress, course)
+    })
+}
 
 // Whoever was turned away tries their next choice, and so does anyone whom they displace.
 fn follow_refusals(
@@ -97,43 +133,179 @@ fn follow_refusals(
   bids: Bids,
   take bars: List<Candidate>,
   take lists: List<List<Candidate>>,
+  earlier: ProofOnly<List<Candidate>>,
 ) -> Placement {
-  var refused = List<Candidate>(), held = List.filled(places.size, Heap<Candidate>())
-  for course, edit list in lists {
-    refused.append(list.split_off(min(places[course], list.size)))
+  proved require are_shortlists(lists, places, bids, bars, earlier)
+  proved require bids.are_for_courses_below(places.size)
+  claim result.admitted.size == result.bars.size == places.size
+  claim every course, admitted in result.admitted {
+    is_in_order(admitted, places[course], result.bars[course])
+      and lists_held(admitted, bids, result.bars, course)
   }
 
-  parallel.each_index(places.size, course => {
-    held[course] = Heap.of(lists[course].take(), ranks_below)
-  })
+  spec shortlists = lists
+  spec var progress = Progress.under(bids, earlier)
+  var refused = split_off_refused(places, edit lists)
+  var held = heaps_of(lists)
+  proof starts_under_way(shortlists, held, refused, places, bids, bars, earlier)
 
   while not refused.is_empty() {
-    // Looking all of these up first lets their cache misses overlap.
-    for (course, tried) in refused.take()
-        .filter_map(each => next_try(bids, bars, number_of(each))) {
-      if held[course].size < places[course] {
-        held[course].push(tried, ranks_below)
-        continue
-      }
+    invariant is_under_way(held, refused, places, bids, bars, progress)
 
-      displaces = held[course].peek() is some(lowest) and ranks_below(lowest, tried)
-      loser = if displaces { held[course].replace_first(tried, ranks_below) } else { tried }
-      bars[course] = min(bars[course], loser)
-      refused.push(loser)
+    // Looking all of these up first lets their cache misses overlap.
+    spec (queue, seen) = (refused, bars)
+    tries = refused.take().map(each => next_try(bids, bars, number_of(each)))
+    for at, found in tries {
+      invariant are_stricter(bars, seen)
+      invariant is_under_way(held, queue[at..] + refused, places, bids, bars, progress)
+
+      spec (rest, before) = (queue[at + 1..] + refused, progress)
+      prove queue[at..] + refused == [queue[at]] + rest
+      proof leaves_queue(held, queue[at], rest, places, bids, bars, before, seen)
+      spec progress = before.move_on(bids, seen, number_of(queue[at]))
+      (course, tried) = found else continue
+
+      spec (old_held, old_bars) = (held, bars)
+      loser = consider(edit held[course], edit bars[course], places[course], tried)
+      if loser is some(each) { refused.push(each) }
+      proof stays_under_way(
+        old_held,
+        held[course],
+        queue[at],
+        rest,
+        loser,
+        places,
+        bids,
+        old_bars,
+        bars[course],
+        before,
+        seen,
+      )
+      prove queue[at + 1..] + refused == rest + list_of(loser)
+      prove identical(held, old_held.with_item_at(course, held[course]))
+      prove bars == old_bars.with_item_at(course, bars[course])
     }
   }
 
+  proof ends_settled(held, places, bids, bars, progress)
+  spec heaps = held
   var admitted = List<List<Candidate>>()
-  for heap in take held { admitted.push(heap.into_list()) }
+  for done, heap in take held {
+    invariant admitted.size == done
+      and every course, list in admitted { list == heaps[course].items() }
+
+    admitted.push(heap.into_list())
+  }
+
   Placement { bars, admitted }
+}
+
+spec fn overflow(lists: [List<Candidate>], places: [Size]) -> List<Candidate> {
+  require lists.size <= places.size
+
+  list = lists.last() else return []
+  overflow(lists[..lists.size - 1], places) + list[min(places[lists.size - 1], list.size)..]
+}
+
+// Takes those for whom there's no place off the end of each list.
+fn split_off_refused(places: [Size], edit lists: List<List<Candidate>>) -> List<Candidate> {
+  proved require lists.size == places.size
+  claim lists.size == places.size and result == overflow(old lists, places)
+  claim every course, list in old lists { lists[course] == list[..min(places[course], list.size)] }
+
+  var refused = List<Candidate>()
+  for course, edit list in lists {
+    invariant refused == overflow((old lists)[..course], places)
+
+    refused.append(list.split_off(min(places[course], list.size)))
+  }
+
+  refused
+}
+
+fn heaps_of(take lists: List<List<Candidate>>) -> List<Heap<Candidate>> {
+  claim result.size == lists.size
+  claim every course, heap in result { is_heap_of(heap, lists[course]) }
+
+  var held = List.filled(lists.size, Heap<Candidate>())
+  parallel.each_index(held.size, course => {
+    invariant every later in course..lists.size { lists[later] == (old lists)[later] }
+    invariant every done in 0..course { is_heap_of(held[done], (old lists)[done]) }
+
+    held[course] = Heap.of(lists[course].take(), ranks_below)
+  })
+
+  held
+}
+
+spec fn is_heap_of(heap: Heap<Candidate>, list: [Candidate]) -> Bool {
+  opaque
+
+  is_heap(heap.items(), ranks_below) and is_permutation(heap.items(), list)
+}
+
+spec fn list_of(loser: Candidate?) -> List<Candidate> {
+  if loser is some(each) { [each] } else { [] }
+}
+
+// Nobody is lost or gained.
+spec fn is_exchange(
+  before: [Candidate],
+  tried: Candidate,
+  after: [Candidate],
+  loser: Candidate?,
+) -> Bool {
+  every each: Candidate {
+    before.count_of(each) + Int(each == tried) == after.count_of(each) + Int(loser == each)
+  }
+}
+
+// Returns whoever the course turns away, if it's full.
+inline fn consider(
+  edit held: Heap<Candidate>,
+  edit bar: Candidate,
+  places: Size,
+  tried: Candidate,
+) -> Candidate? {
+  proved require is_heap(held.items(), ranks_below) and is_in_order(held.items(), places, bar)
+  proved require tried < no_bar
+    and every each: Candidate { held.items().count_of(each) + Int(each == tried) <= 1 }
+  claim is_heap(held.items(), ranks_below) and is_in_order(held.items(), places, bar)
+  claim is_exchange((old held).items(), tried, held.items(), result)
+  claim bar <= old bar and if result is some(loser) { loser >= bar }
+
+  if held.size < places {
+    held.push(tried, ranks_below)
+    return none
+  }
+
+  proof first_ranks_lowest(held.items())
+  displaces = held.peek() is some(lowest) and ranks_below(lowest, tried)
+  loser = if displaces { held.replace_first(tried, ranks_below) } else { tried }
+  prove is_exchange((old held).items(), tried, held.items(), loser)
+  prove held.items().count_of(loser) == 0
+  bar = min(bar, loser)
+  loser
 }
 
 // Returns the course and the candidate for the same applicant's next bid that isn't barred.
 inline fn next_try(bids: Bids, bars: [Candidate], refused: BidNumber) -> (u32, Candidate)? {
+  spec next = next_open(bids, bars, refused)
+  claim if bids.has(refused) {
+    result
+      == if bids.has(next) { some((bids.bid(next).course, bids.candidate_of(next))) } else { none }
+  }
+
   (section, position) = bids.locate(refused)
   list = bids.sections[section]
+  proof bids.finds(refused)
   for at in position + 1..list.size() {
+    invariant if bids.has(refused) {
+      next_open(bids, bars, bids.number_at(section, at - 1)) == next
+    }
+
     bid = list.get(at)
+    prove bids.number_at(section, at) == bids.number_at(section, at - 1) + 1
     if bid.is_first { break }
     tried = candidate(bids.first_numbers[section] + u32(at), bid.score)
     if tried < bars[bid.course] { return (bid.course, tried) }

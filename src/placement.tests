@@ -1,4 +1,5 @@
 import random
+import ./bids { Bid, BidList }
 
 data Choice { course: Size, score: Int }
 

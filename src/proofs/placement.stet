@@ -1,0 +1,207 @@
+// Why following refusals one at a time keeps every applicant accounted for.
+part of placement
+
+proof fn first_ranks_lowest(held: [Candidate]) {
+  require is_heap(held, ranks_below)
+  claim every at in 0..held.size { held[at] <= held[0] } by { ranks_above_first(held, at) }
+}
+
+proof fn ranks_above_first(held: [Candidate], at: Int) {
+  require is_heap(held, ranks_below), 0 <= at < held.size
+  decreases at
+  claim held[at] <= held[0]
+
+  if at > 0 { ranks_above_first(held, (at - 1) / 2) }
+}
+
+// A candidate can only overflow from their own course's list.
+proof fn count_overflow(
+  lists: [List<Candidate>],
+  places: [Size],
+  bids: Bids,
+  earlier: [Candidate],
+  each: Candidate,
+) {
+  require lists.size <= places.size,
+    every course, list in lists { lists_held(list, bids, earlier, course) }
+
+  spec own = bids.bid(number_of(each)).course
+  claim overflow(lists, places).count_of(each)
+    == if lists.get(own) is some(list) {
+      list[min(places[own], list.size)..].count_of(each)
+    } else {
+      0
+    }
+
+  if lists.last() is some(last) {
+    count_overflow(lists[..lists.size - 1], places, bids, earlier, each)
+    cut = min(places[lists.size - 1], last.size)
+    prove last == last[..cut] + last[cut..]
+    prove own == lists.size - 1 or last.count_of(each) == 0
+  }
+}
+
+proof fn starts_under_way(
+  lists: [List<Candidate>],
+  held: [Heap<Candidate>],
+  queue: [Candidate],
+  places: [Size],
+  bids: Bids,
+  bars: [Candidate],
+  earlier: [Candidate],
+) {
+  require are_shortlists(lists, places, bids, bars, earlier), queue == overflow(lists, places)
+  require held.size == lists.size
+  require every course, list in lists {
+    is_heap_of(held[course], list[..min(places[course], list.size)])
+  }
+
+  spec progress = Progress.under(bids, earlier)
+  claim is_under_way(held, queue, places, bids, bars, progress)
+
+  progress.stays_forced(bids, bars, earlier)
+  prove every each in queue { is_turned_away(bids, bars, each) } by {
+    count_overflow(lists, places, bids, earlier, each)
+    own = bids.bid(number_of(each)).course
+    prove own < lists.size and lists[own][min(places[own], lists[own].size)..].has(each)
+    prove lists[own].count_of(each) > 0
+  }
+
+  prove every course, heap in held {
+    is_heap(heap.items(), ranks_below)
+      and is_in_order(heap.items(), places[course], bars[course])
+      and is_accounted_for(heap.items(), queue, bids, progress, course)
+  } by {
+    list = lists[course]
+    cut = min(places[course], list.size)
+    prove list == list[..cut] + list[cut..]
+    prove is_permutation(heap.items(), list[..cut])
+    prove every each: Candidate {
+      heap.items().count_of(each) == list[..cut].count_of(each)
+        and if bids.is_for(each, course) { queue.count_of(each) == list[cut..].count_of(each) }
+    } by {
+      count_overflow(lists, places, bids, earlier, each)
+      permutation_count_of(heap.items(), list[..cut], each)
+    }
+  }
+}
+
+// The first in the queue moves on. If they have another bid, its course doesn't hold it yet.
+proof fn leaves_queue(
+  held: [Heap<Candidate>],
+  first: Candidate,
+  rest: [Candidate],
+  places: [Size],
+  bids: Bids,
+  bars: [Candidate],
+  progress: Progress,
+  seen: [Candidate],
+) {
+  require is_under_way(held, [first] + rest, places, bids, bars, progress), are_stricter(bars, seen)
+
+  spec next = next_open(bids, seen, number_of(first))
+  spec after = progress.move_on(bids, seen, number_of(first))
+  spec queue = if bids.has(next) { [bids.candidate_of(next)] + rest } else { rest }
+  claim after.is_forced(bids, bars) and every each in rest { is_turned_away(bids, bars, each) }
+  claim every course, heap in held { is_accounted_for(heap.items(), queue, bids, after, course) }
+  claim every course, heap in held {
+    is_heap(heap.items(), ranks_below) and is_in_order(heap.items(), places[course], bars[course])
+  }
+
+  claim bids.has(next) or is_under_way(held, rest, places, bids, bars, after)
+  claim if bids.has(next) and held.get(bids.bid(next).course) is some(heap) {
+    every each: Candidate {
+      heap.items().count_of(each) + Int(each == bids.candidate_of(next)) <= 1
+    }
+  }
+
+  prove is_turned_away(bids, bars, ([first] + rest)[0])
+  prove every at, each in rest {
+    each == ([first] + rest)[at + 1] and is_turned_away(bids, bars, each)
+  }
+
+  own = bids.bid(number_of(first)).course
+  prove is_accounted_for(held[own].items(), [first] + rest, bids, progress, own)
+  prove ([first] + rest).count_of(first) > 0
+  progress.moves_one(bids, bars, seen, number_of(first))
+  prove every course, heap in held {
+    is_accounted_for(heap.items(), queue, bids, after, course)
+  } by {
+    prove is_accounted_for(heap.items(), [first] + rest, bids, progress, course)
+  }
+}
+
+proof fn stays_under_way(
+  held: [Heap<Candidate>],
+  heap: Heap<Candidate>,
+  first: Candidate,
+  rest: [Candidate],
+  loser: Candidate?,
+  places: [Size],
+  bids: Bids,
+  bars: [Candidate],
+  bar: Candidate,
+  progress: Progress,
+  seen: [Candidate],
+) {
+  spec next = next_open(bids, seen, number_of(first))
+  spec own = bids.bid(next).course
+  spec after = progress.move_on(bids, seen, number_of(first))
+
+  require is_under_way(held, [first] + rest, places, bids, bars, progress), are_stricter(bars, seen)
+  require bids.has(next), own < held.size
+  require is_heap(heap.items(), ranks_below), is_in_order(heap.items(), places[own], bar)
+  require is_exchange(held[own].items(), bids.candidate_of(next), heap.items(), loser)
+  require bar <= bars[own], if loser is some(each) { each >= bar }
+
+  claim is_under_way(
+    held.with_item_at(own, heap),
+    rest + list_of(loser),
+    places,
+    bids,
+    bars.with_item_at(own, bar),
+    after,
+  )
+
+  leaves_queue(held, first, rest, places, bids, bars, progress, seen)
+  prove is_accounted_for(held[own].items(), [bids.candidate_of(next)] + rest, bids, after, own)
+  prove if loser is some(each) { bids.is_for(each, own) }
+  prove is_accounted_for(heap.items(), rest + list_of(loser), bids, after, own)
+  prove every course, other in held {
+    course == own or is_accounted_for(other.items(), rest + list_of(loser), bids, after, course)
+  }
+
+  prove every each in rest + list_of(loser) {
+    is_turned_away(bids, bars.with_item_at(own, bar), each)
+  }
+}
+
+proof fn ends_settled(
+  held: [Heap<Candidate>],
+  places: [Size],
+  bids: Bids,
+  bars: [Candidate],
+  progress: Progress,
+) {
+  require is_under_way(held, [], places, bids, bars, progress)
+  require bids.are_for_courses_below(places.size)
+  claim every course, heap in held {
+    is_in_order(heap.items(), places[course], bars[course])
+      and lists_held(heap.items(), bids, bars, course)
+  }
+
+  prove every number in 0..1 << 32 {
+    if progress.is_at(bids, number) { not is_refused(bids, bars, number) }
+  } by {
+    own = bids.bid(number).course
+    prove is_accounted_for(held[own].items(), [], bids, progress, own)
+    prove held[own].items().count_of(bids.candidate_of(number)) == 1
+    prove is_in_order(held[own].items(), places[own], bars[own])
+  }
+
+  prove every number in 0..1 << 32 {
+    progress.is_at(bids, number) == is_held(bids, bars, number)
+  } by {
+    progress.settles(bids, bars, number)
+  }
+}
