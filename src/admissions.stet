@@ -1,5 +1,6 @@
 // A whole round of admissions: checks everyone, fills the places, and says what's left.
-import ./bids { Bid, BidList, BidNumber, Bids }
+import ./bidding { add_bids }
+import ./bids { Bid, BidList, BidNumber, Bids, are_grouped }
 import ./courses { Course }
 import ./labels { Label, Labels }
 import ./placement
@@ -13,8 +14,10 @@ pub type Eligibility = List<[u8; lanes]>
 
 // What's kept of a section, whose applicants are checked as they're read.
 pub type Checked { bids: BidList, tiles: List<Eligibility>, qualified_counts: List<u32> }
+  claim are_grouped(@bids.items)
 
 pub type Bidder { scores: Scores, bids: BidList, tiles: List<Eligibility> = [] }
+  claim are_grouped(@bids.items)
 
 pub Bidder is Collector {
   fn keeps_names() -> Bool { true }
@@ -31,29 +34,6 @@ pub Bidder is Collector {
 
   fn finish(take self, _checker: Checker) -> Checked {
     Checked { bids: copy @bids, tiles: @tiles, qualified_counts: @scores.qualified_counts }
-  }
-}
-
-simd fn add_bids(checker: Checker, scores: Scores, batch: Batch, edit bids: BidList) {
-  choices = batch.choices
-  var qualified = List<Size>.filled(choices.firsts[batch.size], 0), count: Size = 0
-  for at in 0..qualified.size {
-    qualified[count] = at
-    count += Int(scores.qualifies(choices.choosers[at], choices.courses[at]))
-  }
-
-  var last_lane = lanes
-  for at in qualified[..count] {
-    (lane, course) = (Int(choices.choosers[at]), choices.courses[at])
-    bids.push(Bid {
-      applicant: batch.labels[lane],
-      is_first: lane != last_lane,
-      choice: u32(at - choices.firsts[lane]),
-      course,
-      score: checker.score(scores, lane, course),
-    })
-
-    last_lane = lane
   }
 }
 

@@ -14,6 +14,25 @@ pub data Bid {
   offer: u32 = 0,
 }
 
+// Each applicant's bids are together, in the order of their labels, and they have just one score
+// for a course.
+pub spec fn are_grouped(bids: [Bid]) -> Bool {
+  opaque
+
+  (every at, bid in bids {
+    bid.is_first == (at == 0 or bids[at - 1].applicant != bid.applicant)
+  })
+    and every at, bid in bids {
+      every earlier in 0..at {
+        other = bids[earlier]
+        other.applicant <= bid.applicant
+          and if other.applicant == bid.applicant and other.course == bid.course {
+            other.score == bid.score
+          }
+      }
+    }
+}
+
 // One section's bids. In an ordinary round each fits in a word. For one that doesn't, the word has
 // its top bit set, and is a position in `large`.
 pub type BidList {

@@ -56,27 +56,49 @@ fn personal_field(header: Header, column: Size) -> Field {
 }
 
 // A tile's choices, one applicant's after another's. The lists may have unused items at the end.
-pub data Choices {
-  firsts: [Size; lanes + 1] = [0; lanes + 1],  // Where each lane's start, and the last one's end.
-  courses: List<u32> = [],
-  choosers: List<u8> = [],  // The lane that each belongs to.
-  starts: List<Size> = [],  // Where each code is in the text.
+pub type Choices {
+  pub readonly lane_count: Int where 0 <= it <= lanes = 0,
+  // Where each lane's start, and the last one's end.
+  pub readonly firsts: [Size; lanes + 1] = [0; lanes + 1],
+  pub readonly courses: List<u32> = [],
+  pub readonly choosers: List<u8> = [],  // The lane that each belongs to.
+  starts: List<Size> = [],               // Where each code is in the text.
+}
+  claim @courses.size == @choosers.size and are_laid_out(@firsts, @choosers, @lane_count)
+
+spec fn are_laid_out(firsts: [Size; lanes + 1], choosers: [u8], lane_count: Int) -> Bool {
+  require 0 <= lane_count <= lanes
+
+  firsts[0] == 0 and firsts[lane_count] <= choosers.size and every lane in 0..lane_count {
+    firsts[lane] <= firsts[lane + 1] <= firsts[lane_count]
+      and every at in firsts[lane]..firsts[lane + 1] { choosers[at] == lane }
+  }
 }
 
 fn Choices.make_room(edit self, size: Size) {
+  claim @courses.size >= size and (old @courses).is_prefix_of(@courses)
+
   if size <= @courses.size { return }
   @starts.grow_to(size + 4 * lanes, 0)
   @courses.grow_to(size + 4 * lanes, 0)
   @choosers.grow_to(size + 4 * lanes, 0)
 }
 
-// The lanes have to be set in order.
-fn Choices.set(edit self, lane: Lane, courses: [u32]) {
+// Adds the next lane's choices.
+fn Choices.push(edit self, courses: [u32]) {
+  lane = Lane(@lane_count)
   (first, end) = (@firsts[lane], @firsts[lane] + courses.size)
   @make_room(end)
   @courses[first..end].copy_from(courses)
   @choosers[first..end].fill(u8(lane))
   @firsts[lane + 1] = end
+  @lane_count += 1
+}
+
+pub spec fn Choices.by(self, lane: Lane) -> [u32] {
+  require lane < @lane_count
+
+  @courses[@firsts[lane]..@firsts[lane + 1]]
 }
 
 pub fn Choices.of(self, lane: Lane) -> [u32] { @courses[@firsts[lane]..@firsts[lane + 1]] }
@@ -95,7 +117,7 @@ pub fn Batch.of(applicants: [Applicant], subject_count: Size, edit labels: Label
   for lane, applicant in applicants {
     batch.tile.set(lane, applicant)
     batch.labels[lane] = labels.add(applicant.id, applicant.name)
-    batch.choices.set(lane, applicant.choices.map(course => u32(course)))
+    batch.choices.push(applicant.choices.map(course => u32(course)))
   }
 
   batch
@@ -273,14 +295,7 @@ fn read_choices(
   edit choices: Choices,
 ) {
   cells = copy rows.cursors
-  while not find_codes(
-    text,
-    is_last,
-    edit rows,
-    edit choices.firsts,
-    edit choices.starts,
-    edit choices.choosers,
-  ) {
+  while not find_codes(text, is_last, edit rows, edit choices) {
     choices.make_room(2 * choices.courses.size + 1)
     rows.cursors = cells
   }
@@ -295,26 +310,31 @@ fn read_choices(
   )
 }
 
-// Returns false if `starts` and `choosers` are too short.
-simd fn find_codes(
-  text: [u8],
-  is_last: Bool,
-  edit rows: Rows,
-  edit firsts: [Size; lanes + 1],
-  edit starts: [Size],
-  edit choosers: [u8],
-) -> Bool {
-  require choosers.size == starts.size
+// Returns false if `choices` has too little room.
+simd fn find_codes(text: [u8], is_last: Bool, edit rows: Rows, edit choices: Choices) -> Bool {
+  claim if result { choices.lane_count == rows.count }
 
+  choices.lane_count = 0
+  edit firsts = choices.firsts
+  edit starts = choices.starts[..]
+  edit choosers = choices.choosers[..starts.size]
   var count: Size = 0
   for lane in 0..rows.count {
+    invariant count == firsts[lane] and are_laid_out(firsts, choosers, lane)
+
     var at = copy rows.cursors[lane], carry: u64 = 0
     loop {
+      invariant firsts[lane] <= count <= choosers.size and are_laid_out(firsts, choosers, lane)
+      invariant every own in firsts[lane]..count { choosers[own] == lane }
+
       if count + 64 > starts.size { return false }
       window = text[at..at + 64]
       letters = masks.bitmask_x64(k => window[k] > ',')
       stops = ~(letters | masks.bitmask_x64(k => window[k] == ' '))
       found = letters & ~((letters <<% 1) | carry) & below_first(stops)
+
+      // No two codes start side by side.
+      prove found.count_ones() <= 32 by bits
       choosers[count..count + 32].copy_from([u8(lane); 32])
       list_bits(found, at, edit starts[count..count + 64])
       count += found.count_ones()
@@ -327,6 +347,7 @@ simd fn find_codes(
     rows.end_cell(text, lane, at, is_last, true)
   }
 
+  choices.lane_count = rows.count
   true
 }
 
@@ -429,14 +450,14 @@ fn finish_odd_rows(text: [u8], rows: Rows, layout: Layout, edit labels: Labels, 
   for lane in 0..rows.count {
     if not rows.is_odd[lane] {
       batch.labels[lane] = labels.add_plain(text, rows.ids[lane], rows.names[lane])
-      choices.set(lane, batch.choices.of(lane))
+      choices.push(batch.choices.of(lane))
       continue
     }
 
     applicant = applicants.pop() else panic("each odd row is one applicant")
     batch.tile.set(lane, applicant)
     batch.labels[lane] = labels.add(applicant.id, applicant.name)
-    choices.set(lane, applicant.choices.map(course => u32(course)))
+    choices.push(applicant.choices.map(course => u32(course)))
   }
 
   batch.choices = choices

@@ -21,6 +21,7 @@ fn scanned(text: [u8], catalog: Catalog) -> List<Applicant>? {
   }
 
   batches.flat_map(batch => {
+    expect batch.choices.lane_count == batch.size
     expect batch.tile.utme[batch.size..].all(utme => utme == nobody)
     List.filled_by(batch.size, lane => Applicant {
       id: labels.id(batch.labels[lane]).utf8_lossy(),

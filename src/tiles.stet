@@ -145,7 +145,21 @@ pub fn Checker.blank_scores(self) -> Scores {
   }
 }
 
+pub spec fn has_mark(qualified: [[u8; lanes]], lane: Lane, course: Int) -> Bool {
+  opaque
+
+  course >= 0
+    and qualified.get(course / 8) is some(flags)
+    and (flags[lane] >> (course % 8)) & 1 == 1
+}
+
+pub spec fn Scores.is_marked(self, lane: Lane, course: Int) -> Bool {
+  has_mark(@qualified, lane, course)
+}
+
 pub inline fn Scores.qualifies(self, lane: Lane, course: Size) -> Bool {
+  claim result == @is_marked(lane, course)
+
   (@qualified[course / 8][lane] >> (course % 8)) & 1 == 1
 }
 
@@ -195,8 +209,25 @@ pub simd fn CourseLists.fill(edit self, scores: Scores, lane_count: Size) {
   }
 }
 
+spec fn Scores.points(self, scoring: Scoring, lane: Lane) -> Int {
+  match scoring.method {
+    :narrow => if @narrow.points.get(scoring.row) is some(row) { row[lane] } else { -1 }
+    :wide => if @wide.points.get(scoring.row) is some(row) { row[lane] } else { -1 }
+    :unplanned => if @unplanned.get(scoring.row) is some(row) { row[lane] } else { -1 }
+  }
+}
+
+pub spec fn Checker.score_in(self, scores: Scores, lane: Lane, course: Int) -> Int {
+  opaque
+
+  scoring = @scorings.get(course) else return 0
+  Int(scores.utme[lane]) * scoring.utme_weight + scoring.base_points + scores.points(scoring, lane)
+}
+
 // The number means nothing unless the applicant qualifies.
 pub inline fn Checker.score(self, scores: Scores, lane: Lane, course: Size) -> Int {
+  claim result == @score_in(scores, lane, course)
+
   scoring = @scorings[course]
   points: Int = if scoring.method is :narrow {
     scores.narrow.points[scoring.row][lane]
