@@ -3,6 +3,7 @@ import ./bidding { add_bids }
 import ./bids { Bid, BidList, BidNumber, Bids, are_grouped }
 import ./courses { Course }
 import ./labels { Label, Labels }
+import ./offers
 import ./placement
 import ./ranking
 import ./scanner { Batch }
@@ -55,6 +56,8 @@ pub fn decide(take roster: Roster<Checked>) -> Outcome {
   var lists = List<BidList>(), eligibility = List<List<Eligibility>>()
   var qualified_counts = List.filled(courses.size, 0)
   for section in take roster.sections {
+    invariant every list in lists { are_grouped(list.items) }
+
     for course, count in section.qualified_counts { qualified_counts[course] += count }
     lists.push(take section.bids)
     eligibility.push(take section.tiles)
@@ -63,7 +66,7 @@ pub fn decide(take roster: Roster<Checked>) -> Outcome {
   bids = Bids(lists)
   var placed = placement.place(courses.map(course => course.places), bids)
   offer_counts: List<Size> = placed.admitted.take().map(admitted => admitted.size)
-  settled = bids.with_offers(placed.bars)
+  settled = offers.note(bids, placed.bars)
   ranked = ranking.rank(settled, courses.size)
   Outcome {
     courses,
@@ -114,7 +117,7 @@ pub fn Outcome.standing_in(self, section: Size, row: Size, label: Size) -> Stand
   for at in list.first_from(label)..list.size() {
     bid = list.get(at)
     if bid.applicant != label or standing.offer is not none { break }
-    if bid.offer == bid.course {
+    if bid.is_offer() {
       standing.offer = bid
     } else {
       standing.waiting_for.push(@bids.first_numbers[section] + u32(at))

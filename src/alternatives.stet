@@ -111,7 +111,7 @@ simd fn Lists.list_wanted(edit self, bids: BidList, count: Size, codes: [Code], 
     bidder += Int(bid.is_first)
     at = put_code(edit text, at, codes[bid.course], ' ')
     awkward += Int(not codes[bid.course].is_plain())
-    offers += Int(bid.offer == bid.course)
+    offers += Int(bid.is_offer())
     (bidders[bidder], ends[bidder]) = (bid.applicant, at)
     (awkward_counts[bidder], offer_counts[bidder]) = (awkward, offers)
   }

@@ -14,6 +14,8 @@ pub data Bid {
   offer: u32 = 0,
 }
 
+pub inline fn Bid.is_offer(self) -> Bool { @offer == @course }
+
 // Each applicant's bids are together, in the order of their labels, and they have just one score
 // for a course.
 pub spec fn are_grouped(bids: [Bid]) -> Bool {
@@ -152,10 +154,54 @@ pub fn BidList.first_from(self, applicant: Size) -> Size {
   low
 }
 
+// The first course from this bid on that doesn't refuse the applicant, or else the number of
+// courses.
+pub spec fn first_offer(bids: [Bid], first_number: BidNumber, bars: [Candidate], at: Int) -> Int {
+  require 0 <= at < bids.size
+  decreases bids.size - at
+
+  bid = bids[at]
+  if candidate(BidNumber.of(first_number + at) else 0, bid.score) < (bars.get(bid.course) else 0) {
+    return bid.course
+  }
+
+  if at + 1 < bids.size and not bids[at + 1].is_first {
+    first_offer(bids, first_number, bars, at + 1)
+  } else {
+    bars.size
+  }
+}
+
+pub spec fn differ_only_in_offers(bids: [Bid], others: [Bid]) -> Bool {
+  bids.size == others.size
+    and every at, bid in bids { bid == Bid { ..others[at], offer: bid.offer } }
+}
+
+spec fn have_offers(
+  bids: [Bid],
+  before: [Bid],
+  first_number: BidNumber,
+  bars: [Candidate],
+) -> Bool {
+  differ_only_in_offers(bids, before)
+    and every at, bid in bids { bid.offer == first_offer(before, first_number, bars, at) }
+}
+
 fn BidList.note_offers(edit self, first_number: BidNumber, bars: [Candidate]) {
+  claim have_offers(@items, old @items, first_number, bars)
+
   no_offer = u32(bars.size)
   var offer = no_offer
+  spec before = @items
   for at in reverse 0..@size() {
+    invariant differ_only_in_offers(@items, before)
+    invariant every done in at..before.size {
+      @items[done].offer == first_offer(before, first_number, bars, done)
+    }
+
+    invariant offer
+      == if at < before.size and not before[at].is_first { @items[at].offer } else { no_offer }
+
     bid = @get(at)
     offer =
       choose(candidate(first_number + u32(at), bid.score) < bars[bid.course], bid.course, offer)
@@ -189,6 +235,8 @@ inline fn with_offer(word: u64, offer: u32) -> u64 {
 
 // An `if` with no branch to mispredict.
 inline fn choose(condition: Bool, yes: u32, no: u32) -> u32 {
+  claim result == if condition { yes } else { no }
+
   no ^ ((yes ^ no) & (0 -% u32(Int(condition))))
 }
 
@@ -331,10 +379,44 @@ pub proof fn Bids.numbers_ascend(self, a: Int, b: Int) {
 
 // Sets each bid's `offer`, given the bar from which each course refuses candidates.
 pub fn Bids.with_offers(take self, bars: [Candidate]) -> Bids {
-  Bids { sections, first_numbers, .. } = take self
+  claim result.differ_only_in_offers(self)
+  claim every section, list in @sections {
+    have_offers(result.sections[section].items, list.items, @first_numbers[section], bars)
+  }
+
+  spec before = @sections
+  Bids { sections, first_numbers, page_sections } = take self
   var lists = sections
-  lists.parallel_each((section, edit list) => list.note_offers(first_numbers[section], bars))
-  Bids(lists)
+  lists.parallel_each((section, edit list) => {
+    invariant every later in section..lists.size { identical(lists[later], before[later]) }
+    invariant every done in 0..section {
+      have_offers(lists[done].items, before[done].items, first_numbers[done], bars)
+    }
+
+    list.note_offers(first_numbers[section], bars)
+  })
+
+  prove sizes_of(lists) == sizes_of(before)
+  Bids { sections: lists, first_numbers, page_sections }
+}
+
+pub spec fn Bids.differ_only_in_offers(self, other: Bids) -> Bool {
+  opaque
+
+  claim if result { @sections.size == other.sections.size }
+
+  @first_numbers == other.first_numbers
+    and @page_sections == other.page_sections
+    and every section, list in @sections {
+      differ_only_in_offers(list.items, other.sections[section].items)
+    }
+}
+
+pub proof fn Bids.match_apart_from_offers(self, other: Bids, number: Int) {
+  require @differ_only_in_offers(other)
+  claim @has(number) == other.has(number) and @follows(number) == other.follows(number)
+  claim @bid(number).course == other.bid(number).course
+    and @candidate_of(number) == other.candidate_of(number)
 }
 
 pub spec fn Bids.are_for_courses_below(self, count: Int) -> Bool {

@@ -19,7 +19,7 @@ fn tried_bids(list: BidList) -> List<u32> {
   for at in 0..list.size() {
     bid = list.get(at)
     is_tried = is_free | bid.is_first
-    is_free = is_tried & (bid.offer != bid.course)
+    is_free = is_tried & (not bid.is_offer())
     found[count] = u32(at)
     count += Int(is_tried)
   }
