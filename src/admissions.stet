@@ -1,11 +1,16 @@
 // A whole round of admissions: checks everyone, fills the places, and says what's left.
+part promises, proofs/admissions
+
+import ./bars { is_held, is_refused }
 import ./bidding { add_bids }
-import ./bids { Bid, BidList, BidNumber, Bids, are_grouped }
+import ./bids {
+  Bid, BidList, BidNumber, Bids, Candidate, are_grouped, differ_only_in_offers, number_of,
+}
 import ./courses { Course }
 import ./labels { Label, Labels }
-import ./offers
-import ./placement
-import ./ranking
+import ./offers { are_passed_back, is_reached }
+import ./placement { can_refuse }
+import ./ranking { is_in_line, is_ranking }
 import ./scanner { Batch }
 import ./sections { Collector, Roster }
 import ./tiles { Checker, Scores, lanes }
@@ -50,12 +55,49 @@ pub type Outcome {
   ranked: List<List<BidNumber>>,
   offer_counts: List<Size>,
 }
+  // src/promises.stet says what these mean for applicants.
+  claim @ranked.size == @offer_counts.size == @courses.size
+  claim every course, line in @ranked {
+    @offer_counts[course] == min(@courses[course].places, line.size)
+  }
+  claim every course, line in @ranked {
+    is_ranking(line, @bids, course) and offers_go_first(line, @bids, @offer_counts[course])
+  }
+  claim are_marked(@bids, @courses.size)
+
+spec fn offers_go_first(line: [BidNumber], bids: Bids, count: Int) -> Bool {
+  opaque
+
+  every at, number in line { bids.bid(number).is_offer() == (at < count) }
+}
+
+spec fn are_marked(bids: Bids, course_count: Int) -> Bool {
+  opaque
+
+  bids.are_for_courses_below(course_count)
+    and are_passed_back(bids, course_count)
+    and every list in bids.sections { are_grouped(list.items) }
+}
 
 pub fn decide(take roster: Roster<Checked>) -> Outcome {
+  // The outcome is about the courses, applicants and bids that it was given, and all of them.
+  claim result.courses == roster.checker.courses and identical(result.labels, roster.labels)
+  claim result.bids.sections.size == result.eligibility.size == roster.sections.size
+  claim every at, section in roster.sections {
+    differ_only_in_offers(result.bids.sections[at].items, section.bids.items)
+      and result.eligibility[at] == section.tiles
+  }
+
+  spec given = roster.sections
   courses = roster.checker.courses
   var lists = List<BidList>(), eligibility = List<List<Eligibility>>()
   var qualified_counts = List.filled(courses.size, 0)
-  for section in take roster.sections {
+  for done, section in take roster.sections {
+    invariant lists.size == eligibility.size == done
+    invariant every at in 0..done {
+      lists[at].items == given[at].bids.items and eligibility[at] == given[at].tiles
+    }
+
     invariant every list in lists { are_grouped(list.items) }
 
     for course, count in section.qualified_counts { qualified_counts[course] += count }
@@ -63,11 +105,7 @@ pub fn decide(take roster: Roster<Checked>) -> Outcome {
     eligibility.push(take section.tiles)
   }
 
-  bids = Bids(lists)
-  var placed = placement.place(courses.map(course => course.places), bids)
-  offer_counts: List<Size> = placed.admitted.take().map(admitted => admitted.size)
-  settled = offers.note(bids, placed.bars)
-  ranked = ranking.rank(settled, courses.size)
+  (settled, ranked, offer_counts) = settle(courses.map(course => course.places), Bids(lists))
   Outcome {
     courses,
     bids: settled,
@@ -77,6 +115,33 @@ pub fn decide(take roster: Roster<Checked>) -> Outcome {
     ranked,
     offer_counts,
   }
+}
+
+// Returns the bids with their offers, each course's ranking, and how many offers it makes.
+fn settle(places: [Size], take bids: Bids) -> (Bids, List<List<BidNumber>>, List<Size>) {
+  proved require every list in bids.sections { are_grouped(list.items) }
+  claim result.0.differ_only_in_offers(bids) and are_marked(result.0, places.size)
+  claim result.1.size == result.2.size == places.size
+  claim every course, line in result.1 {
+    result.2[course] == min(places[course], line.size)
+      and is_ranking(line, result.0, course)
+      and offers_go_first(line, result.0, result.2[course])
+  }
+
+  var placed = placement.place(places, bids)
+  spec (given, admitted) = (bids, placed.admitted)
+  offer_counts: List<Size> = placed.admitted.take().map(each => each.size)
+  settled = offers.note(bids, placed.bars)
+  ranked = ranking.rank(settled, places.size)
+  prove every course, line in ranked {
+    offer_counts[course] == min(places[course], line.size)
+      and offers_go_first(line, settled, offer_counts[course])
+  } by {
+    admitted_come_first(line, admitted[course], places[course], course, given, settled, placed.bars)
+  }
+
+  proof stay_marked(given, settled, places.size)
+  (settled, ranked, offer_counts)
 }
 
 // Returns a course's offers, from the highest ranked down.

@@ -306,6 +306,13 @@ pub spec fn Bids.bid(self, number: Int) -> Bid {
   if @has(number) { @sections[@section_of(number)].items[@position_of(number)] } else { Bid {} }
 }
 
+pub spec fn Bids.have_one_applicant(self, a: Int, b: Int) -> Bool {
+  @has(a)
+    and @has(b)
+    and @section_of(a) == @section_of(b)
+    and @bid(a).applicant == @bid(b).applicant
+}
+
 // The bid before this one is the same applicant's.
 pub spec fn Bids.follows(self, number: Int) -> Bool {
   opaque

@@ -21,16 +21,20 @@ pub spec fn are_passed_back(bids: Bids, course_count: Int) -> Bool {
   }
 }
 
+// The bids are as they were, and those that the bars don't refuse are marked as offers.
+pub spec fn are_noted(noted: Bids, bids: Bids, bars: [Candidate]) -> Bool {
+  noted.differ_only_in_offers(bids) and every number in 0..1 << 32 {
+    if bids.has(number) {
+      noted.bid(number).is_offer() == not is_refused(bids, bars, number)
+        and is_reached(noted, number) == is_tried(bids, bars, number)
+    }
+  }
+}
+
 pub fn note(take bids: Bids, bars: [Candidate]) -> Bids {
   proved require bids.are_for_courses_below(bars.size)
   proved require every list in bids.sections { are_grouped(list.items) }
-  claim result.differ_only_in_offers(bids) and are_passed_back(result, bars.size)
-  claim every number in 0..1 << 32 {
-    if bids.has(number) {
-      result.bid(number).is_offer() == not is_refused(bids, bars, number)
-        and is_reached(result, number) == is_tried(bids, bars, number)
-    }
-  }
+  claim are_noted(result, bids, bars) and are_passed_back(result, bars.size)
 
   spec before = bids
   noted = bids.with_offers(bars)

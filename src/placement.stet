@@ -21,7 +21,7 @@ pub data Placement {
 const usual_bids_per_refusal = 256
 
 // The course is full, and holds nobody with a lower score, or the same score and a later row.
-spec fn can_refuse(held: [Candidate], places: Int, refused: Candidate) -> Bool {
+pub spec fn can_refuse(held: [Candidate], places: Int, refused: Candidate) -> Bool {
   held.size == places and every other in held { other < refused }
 }
 

@@ -1,0 +1,189 @@
+// Why the placement's rules carry over to the lists that are worked out again from its bars.
+part of admissions
+
+// Those whom the placement admitted are the start of the course's ranking.
+proof fn admitted_come_first(
+  line: [BidNumber],
+  admitted: [Candidate],
+  places: Int,
+  course: Int,
+  given: Bids,
+  noted: Bids,
+  bars: [Candidate],
+) {
+  require 0 <= course < bars.size,
+    offers.are_noted(noted, given, bars),
+    is_ranking(line, noted, course)
+  require admitted.size <= places, every each in admitted { given.is_for(each, course) }
+  require every number: BidNumber {
+    if given.has(number) and given.bid(number).course == course {
+      admitted.count_of(given.candidate_of(number)) == Int(is_held(given, bars, number))
+        and if is_refused(given, bars, number) {
+          can_refuse(admitted, places, given.candidate_of(number))
+        }
+    }
+  }
+
+  claim admitted.size == min(places, line.size) and offers_go_first(line, noted, admitted.size)
+
+  prove every number: BidNumber {
+    noted.has(number) == given.has(number)
+      and noted.bid(number).course == given.bid(number).course
+      and noted.candidate_of(number) == given.candidate_of(number)
+  } by {
+    noted.match_apart_from_offers(given, number)
+  }
+
+  prove every number in line { is_in_line(noted, course, number) } by { prove line.has(number) }
+
+  sorted = line.map(number => noted.candidate_of(number))
+  prove every each in admitted {
+    admitted.count_of(each) == 1 and each < bars[course] and sorted.has(each)
+  } by {
+    prove admitted.count_of(each) > 0
+    prove is_held(given, bars, number_of(each)) and line.has(number_of(each))
+  }
+
+  prove every at, each in sorted {
+    if each < bars[course] { admitted.count_of(each) == 1 }
+  } by {
+    prove is_held(given, bars, line[at])
+  }
+
+  lowest_come_first(sorted, admitted, bars[course])
+  prove every at, number in line { (sorted[at] < bars[course]) == noted.bid(number).is_offer() }
+  if admitted.size < line.size { prove is_refused(given, bars, line[admitted.size]) }
+}
+
+// If `lowest` has just the items of a sorted list that are below the bar, its size says where they
+// end.
+proof fn lowest_come_first(sorted: [Candidate], lowest: [Candidate], bar: Candidate) {
+  require every at, each in sorted {
+    every earlier in 0..at { sorted[earlier] < each }
+  }
+
+  require every each in lowest {
+    lowest.count_of(each) == 1 and each < bar and sorted.has(each)
+  }
+
+  require every each in sorted {
+    if each < bar { lowest.count_of(each) == 1 }
+  }
+
+  claim lowest.size <= sorted.size
+    and every at, each in sorted { (each < bar) == (at < lowest.size) }
+
+  below = sorted[..sorted.find_where(each => each >= bar) else sorted.size]
+  prove every at, each in below { below.count_of(each) == 1 } by {
+    prove below == below[..at] + [each] + below[at + 1..]
+    prove below[..at].count_of(each) == 0 and below[at + 1..].count_of(each) == 0
+  }
+
+  prove every each in lowest { below.has(each) }
+  prove is_permutation(below, lowest)
+}
+
+proof fn stay_marked(given: Bids, noted: Bids, course_count: Int) {
+  require noted.differ_only_in_offers(given), are_passed_back(noted, course_count)
+  require given.are_for_courses_below(course_count),
+    every list in given.sections { are_grouped(list.items) }
+  claim are_marked(noted, course_count)
+
+  prove every number in 0..1 << 32 {
+    if noted.has(number) { noted.bid(number).course < course_count }
+  } by {
+    noted.match_apart_from_offers(given, number)
+  }
+
+  prove every at, list in noted.sections { are_grouped(list.items) } by {
+    prove differ_only_in_offers(list.items, given.sections[at].items)
+      and are_grouped(given.sections[at].items)
+  }
+}
+
+// An applicant's bids have consecutive numbers.
+proof fn bids_are_together(all: Bids, course_count: Int, first: Int, last: Int) {
+  require are_marked(all, course_count)
+  claim if all.follows(last) { all.have_one_applicant(last - 1, last) }
+  claim if first < last and all.have_one_applicant(first, last) { all.follows(last) }
+
+  all.finds(first)
+  all.finds(last - 1)
+  all.finds(last)
+  if all.has(last) { prove are_grouped(all.sections[all.section_of(last)].items) }
+}
+
+proof fn offer_stops_applicant(all: Bids, course_count: Int, first: Int, last: Int) {
+  require are_marked(all, course_count)
+  decreases last - first
+  claim if first < last and all.have_one_applicant(first, last) {
+    all.follows(first + 1) and not (all.bid(first).is_offer() and is_reached(all, last))
+  }
+
+  bids_are_together(all, course_count, first, last)
+  if first < last { offer_stops_applicant(all, course_count, first, last - 1) }
+}
+
+spec fn last_reached(all: Bids, number: BidNumber) -> BidNumber {
+  decreases (1 << 32) - number
+
+  if not all.bid(number).is_offer() and all.follows(number + 1) {
+    last_reached(all, number + 1)
+  } else {
+    number
+  }
+}
+
+proof fn offer_is_last_reached(all: Bids, course_count: Int, number: BidNumber) {
+  require are_marked(all, course_count), all.has(number), is_reached(all, number)
+  decreases (1 << 32) - number
+
+  spec last = last_reached(all, number)
+  claim all.have_one_applicant(last, number) and is_reached(all, last)
+  claim all.bid(number).offer == all.bid(last).offer
+  claim all.bid(last).is_offer()
+    or (all.bid(last).offer == course_count and not all.follows(last + 1))
+
+  bids_are_together(all, course_count, number, number + 1)
+  if not all.bid(number).is_offer() and all.follows(number + 1) {
+    offer_is_last_reached(all, course_count, number + 1)
+  }
+}
+
+proof fn Outcome.lists_go_by_marks(self, course: Size, number: BidNumber) {
+  require course < @courses.size
+
+  spec is_offer = @bids.bid(number).is_offer()
+  claim @admitted(course).has(number) == (is_in_line(@bids, course, number) and is_offer)
+  claim @waiting(course).has(number) == (is_in_line(@bids, course, number) and not is_offer)
+
+  prove @ranked[course] == @admitted(course) + @waiting(course)
+  prove @ranked[course].has(number) == is_in_line(@bids, course, number)
+}
+
+proof fn Outcome.admitted_goes_by_marks(self, number: BidNumber) {
+  claim @is_admitted(number)
+    == (@bids.has(number) and is_reached(@bids, number) and @bids.bid(number).is_offer())
+
+  if @bids.bid(number).course < @courses.size {
+    @lists_go_by_marks(@bids.bid(number).course, number)
+  }
+}
+
+proof fn Outcome.unmet_goes_by_marks(self, number: BidNumber) {
+  decreases number
+  claim @is_unmet(number)
+    == (@bids.has(number) and is_reached(@bids, number) and not @bids.bid(number).is_offer())
+
+  @admitted_goes_by_marks(number)
+  if @bids.follows(number) {
+    bids_are_together(@bids, @courses.size, number - 1, number)
+    @unmet_goes_by_marks(number - 1)
+  } else {
+    prove every better: BidNumber {
+      better >= number or not @bids.have_one_applicant(better, number)
+    } by {
+      bids_are_together(@bids, @courses.size, better, number)
+    }
+  }
+}
