@@ -1,4 +1,5 @@
 // What a course asks for, and what an applicant has.
+import ./plain_check { meets }
 
 // A subject's position in the list of all subjects.
 pub type Subject = Size
@@ -66,8 +67,18 @@ pub fn Course.scores_fit(self) -> Bool { @top_points() + @utme_weight * max_utme
 
 // Returns the lowest grade that's accepted in this subject, or none if the subject doesn't count.
 pub fn Requirement.minimum_in(self, subject: Subject) -> Grade? {
+  claim every grade: u8 {
+    meets(self, subject, grade) == (result is some(minimum) and grade >= minimum)
+  }
+
   var lowest: Grade? = none
-  for alternative in @alternatives {
+  for done, alternative in @alternatives {
+    invariant every grade: u8 {
+      (lowest is some(minimum) and grade >= minimum) == any each in @alternatives[..done] {
+        (each.subject else subject) == subject and grade >= each.minimum
+      }
+    }
+
     if alternative.subject is some(named) and named != subject { continue }
     lowest = min(alternative.minimum, lowest else best_grade)
   }
@@ -77,6 +88,11 @@ pub fn Requirement.minimum_in(self, subject: Subject) -> Grade? {
 
 // Returns what this grade adds to a score here, or none if it doesn't meet the requirement.
 pub fn Requirement.gain(self, subject: Subject, grade: Points) -> Int? {
+  claim match result {
+    some(gain) => meets(self, subject, grade) and gain == Int(grade) * @weight
+    none => not meets(self, subject, grade)
+  }
+
   if grade >= try @minimum_in(subject) { Int(grade) * @weight } else { none }
 }
 
