@@ -7,6 +7,7 @@
 //
 // Courses ask for much the same things, so one plan serves many, and works out each value once.
 import ./courses { Course, Grade, Requirement, Score, Subject, best_grade }
+import ./formulas { Formula, Formulas, Term, Value, unmet, zero }
 
 // A course with more than this many states in one group, or options in all, gets no plan. Its steps
 // would take longer than checking one applicant at a time.
@@ -23,13 +24,6 @@ pub type Slot = u16
 pub const unmet_slot: Slot = 0
 pub const zero_slot: Slot = 1
 pub const first_term_slot = 2
-
-// Using one subject for a requirement. Only the points above `floor` count, which keeps them small.
-pub data Term { subject: Subject, minimum: Grade, floor: Grade, weight: u32 }
-
-pub fn Term.worth(self, grade: Int) -> Int? {
-  if @minimum <= grade <= best_grade { (grade - @floor) * @weight } else { none }
-}
 
 // What a step works out from its inputs, a to d. Sums saturate.
 pub type Shape =
@@ -60,29 +54,14 @@ pub fn base_points(course: Course) -> Score {
 // The most points that anyone can have above `base_points`.
 pub fn spread(course: Course) -> Score { Int(course.top_points()) - base_points(course) }
 
-// A position in a planner's list of sources. Unlike a slot, it's never used for anything else.
-type Value = u32
-
-const unmet: Value = 0
-const zero: Value = 1
-
-data Formula { rival: Value, left: Value, right: Value }
-
-type Source = constant | term(Term) | formula(Formula)
-
-pub type Planner {
-  sources: List<Source> = [:constant, :constant],
-  terms: Map<Term, Value> = Map(),
-  formulas: Map<Formula, Value> = Map(),
-  answers: List<Value> = [],
-}
+pub type Planner { formulas: Formulas = Formulas(), answers: List<Value> = [] }
 
 // A requirement, with a term for each subject that can meet it, in the order of the subjects.
 type Need { count: Size, terms: List<Term> }
 
 pub fn Planner.new() -> Planner { Planner {} }
 
-pub fn Planner.is_full(self) -> Bool { @sources.size >= full_size }
+pub fn Planner.is_full(self) -> Bool { @formulas.sources.size >= full_size }
 
 // Returns false, and adds nothing, if the course is too tangled to have a plan.
 pub fn Planner.add(edit self, course: Course, subject_count: Size) -> Bool {
@@ -94,7 +73,7 @@ pub fn Planner.add(edit self, course: Course, subject_count: Size) -> Bool {
   if groups.any(group => count_states(group) is none) { return false }
 
   var answer = zero
-  for group in groups { answer = @best_of(unmet, answer, @fill(group)) }
+  for group in groups { answer = @formulas.best_of(unmet, answer, @fill(group)) }
   @answers.push(answer)
   true
 }
@@ -176,7 +155,7 @@ fn Planner.fill(edit self, group: [Need]) -> Value {
     digit_value = states.size
     for filled in 1..=need.count {
       for state in 0..digit_value {
-        states.push(@best_of(unmet, states[state], sums.get(filled) else unmet))
+        states.push(@formulas.best_of(unmet, states[state], sums.get(filled) else unmet))
       }
     }
   }
@@ -196,10 +175,10 @@ fn Planner.offer_subject(
   for need in group {
     period = digit_value * (need.count + 1)
     if need.term_for(subject) is some(term) {
-      worth = @value_of(term)
+      worth = @formulas.value_of(term)
       for to in 0..states.size {
         if to % period < digit_value { continue }
-        after[to] = @best_of(after[to], states[to - digit_value], worth)
+        after[to] = @formulas.best_of(after[to], states[to - digit_value], worth)
       }
     }
 
@@ -213,7 +192,7 @@ fn Planner.offer_subject(
 // are halved by their subjects' numbers, so courses whose lists differ a little share most halves.
 fn Planner.best_sums(edit self, terms: [Term], count: Size) -> List<Value> {
   if terms.is_empty() { return [zero] }
-  if terms is [term] { return [zero, @value_of(term)] }
+  if terms is [term] { return [zero, @formulas.value_of(term)] }
 
   bit = (terms[0].subject ^ terms[terms.size - 1].subject).bit_width() - 1
   middle = terms.partition_point(term => (term.subject >> bit) & 1 == 0)
@@ -223,28 +202,11 @@ fn Planner.best_sums(edit self, terms: [Term], count: Size) -> List<Value> {
   sums.grow_to(min(count + 1, lows.size + highs.size - 1), unmet)
   for high in 1..highs.size {
     for low in 0..min(lows.size, sums.size - high) {
-      sums[low + high] = @best_of(sums[low + high], lows[low], highs[high])
+      sums[low + high] = @formulas.best_of(sums[low + high], lows[low], highs[high])
     }
   }
 
   sums
-}
-
-fn Planner.value_of(edit self, term: Term) -> Value {
-  value = copy @terms.get_or_insert(term, Value(@sources.size))
-  if value == @sources.size { @sources.push(:term(term)) }
-  value
-}
-
-// Returns the value of max(rival, left + right).
-fn Planner.best_of(edit self, rival: Value, left: Value, right: Value) -> Value {
-  formula = Formula { rival, left: min(left, right), right: max(left, right) }
-  if formula.left == unmet { return rival }
-  if formula.left == zero and rival == unmet { return formula.right }
-
-  value = copy @formulas.get_or_insert(formula, Value(@sources.size))
-  if value == @sources.size { @sources.push(:formula(formula)) }
-  value
 }
 
 // A step that hasn't been given slots yet. It's one deeper than the deepest step that it needs.
@@ -252,9 +214,9 @@ type Draft { shape: Shape = :sum, inputs: [Value; 4] = [unmet; 4], depth: u32 = 
 
 // Counts how often each value is needed on the way to the answers.
 fn Planner.count_uses(self) -> List<u32> {
-  var users = List<u32>.filled(@sources.size, 0)
+  var users = List<u32>.filled(@formulas.sources.size, 0)
   for answer in @answers { users[answer] += 1 }
-  for value, source in reverse @sources {
+  for value, source in reverse @formulas.sources {
     :formula(Formula { rival, left, right }) = source else continue
     if users[value] == 0 { continue }
     for input in [rival, left, right] { users[input] += 1 }
@@ -266,8 +228,8 @@ fn Planner.count_uses(self) -> List<u32> {
 // Returns a draft for each formula that's used. A step's time goes on loads and stores, so where
 // there's a shape for it, a step takes in one that nothing else uses.
 fn Planner.drafts(self, edit users: [u32]) -> List<Draft> {
-  var drafts = List.filled(@sources.size, Draft {})
-  for value, source in @sources {
+  var drafts = List.filled(@formulas.sources.size, Draft {})
+  for value, source in @formulas.sources {
     :formula(Formula { rival, left, right }) = source else continue
     if users[value] == 0 { continue }
 
@@ -292,12 +254,12 @@ fn Planner.drafts(self, edit users: [u32]) -> List<Draft> {
 // Orders the steps by depth, so that few have to wait for the one before, and then by shape. Each
 // value gets a slot, which is used again once the value is no longer needed.
 pub fn Planner.finish(self) -> Plan {
-  var users = @count_uses(), slots = List.filled(@sources.size, unmet_slot)
+  var users = @count_uses(), slots = List.filled(@formulas.sources.size, unmet_slot)
   drafts = @drafts(edit users)
   slots[zero] = zero_slot
 
   var terms = List<Term>(), order = List<Value>()
-  for value, source in @sources {
+  for value, source in @formulas.sources {
     if users[value] == 0 or source is :constant { continue }
     if source is :term(term) {
       slots[value] = Slot(first_term_slot + terms.size)
