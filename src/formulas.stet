@@ -131,6 +131,14 @@ pub spec fn stands_for(source: Source, value: Int, trees: [Tree]) -> Bool {
 
 pub fn Formulas.new() -> Formulas { Formulas {} }
 
+pub spec fn Formulas.has_all(self, values: [Value]) -> Bool {
+  every value in values { value < @trees.size }
+}
+
+pub spec fn Formulas.trees_of(self, values: [Value]) -> List<Tree> {
+  values.map(value => @trees.get(value) else :unmet)
+}
+
 pub fn Formulas.value_of(edit self, term: Term) -> Value {
   claim (old @trees).is_prefix_of(@trees)
   claim result < @trees.size and @trees[result] == :term(term)

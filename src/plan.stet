@@ -6,6 +6,7 @@
 // are taken one at a time, and each can move a state on by one place, so none is used twice.
 //
 // Courses ask for much the same things, so one plan serves many, and works out each value once.
+import ./best_sums { best_sums }
 import ./courses { Course, Grade, Requirement, Score, Subject, best_grade }
 import ./formulas { Formula, Formulas, Term, Value, unmet, zero }
 
@@ -57,7 +58,8 @@ pub fn spread(course: Course) -> Score { Int(course.top_points()) - base_points(
 pub type Planner { formulas: Formulas = Formulas(), answers: List<Value> = [] }
 
 // A requirement, with a term for each subject that can meet it, in the order of the subjects.
-type Need { count: Size, terms: List<Term> }
+type Need { requirement: Size, count: Size, terms: List<Term> }
+  claim @terms.all_distinct(term => term.subject)
 
 pub fn Planner.new() -> Planner { Planner {} }
 
@@ -65,7 +67,10 @@ pub fn Planner.is_full(self) -> Bool { @formulas.sources.size >= full_size }
 
 // Returns false, and adds nothing, if the course is too tangled to have a plan.
 pub fn Planner.add(edit self, course: Course, subject_count: Size) -> Bool {
-  var needs = course.requirements.map(requirement => need_of(requirement, subject_count))
+  var needs = List.filled_by(
+    course.requirements.size,
+    at => need_of(course.requirements[at], at, subject_count),
+  )
   reserve_compulsory_subjects(edit needs)
   if needs.sum(need => need.terms.size) > max_options { return false }
 
@@ -78,7 +83,7 @@ pub fn Planner.add(edit self, course: Course, subject_count: Size) -> Bool {
   true
 }
 
-fn need_of(requirement: Requirement, subject_count: Size) -> Need {
+fn need_of(requirement: Requirement, position: Size, subject_count: Size) -> Need {
   floor = floor_of(requirement)
   var terms = List<Term>()
   for subject in 0..subject_count {
@@ -86,7 +91,7 @@ fn need_of(requirement: Requirement, subject_count: Size) -> Need {
     terms.push(Term { subject, minimum, floor, weight: u32(requirement.weight) })
   }
 
-  Need { count: requirement.count, terms }
+  Need { requirement: position, count: requirement.count, terms }
 }
 
 fn Need.term_for(self, subject: Subject) -> Term? {
@@ -151,7 +156,7 @@ fn Planner.fill(edit self, group: [Need]) -> Value {
       }
     }
 
-    sums = @best_sums(own, need.count)
+    sums = best_sums(edit @formulas, need.requirement, own, need.count)
     digit_value = states.size
     for filled in 1..=need.count {
       for state in 0..digit_value {
@@ -186,27 +191,6 @@ fn Planner.offer_subject(
   }
 
   after
-}
-
-// Returns the sums of the best 0, 1, 2 and so on of these terms, up to `count` of them. The terms
-// are halved by their subjects' numbers, so courses whose lists differ a little share most halves.
-fn Planner.best_sums(edit self, terms: [Term], count: Size) -> List<Value> {
-  if terms.is_empty() { return [zero] }
-  if terms is [term] { return [zero, @formulas.value_of(term)] }
-
-  bit = (terms[0].subject ^ terms[terms.size - 1].subject).bit_width() - 1
-  middle = terms.partition_point(term => (term.subject >> bit) & 1 == 0)
-  lows = @best_sums(terms[..middle], count)
-  highs = @best_sums(terms[middle..], count)
-  var sums = copy lows
-  sums.grow_to(min(count + 1, lows.size + highs.size - 1), unmet)
-  for high in 1..highs.size {
-    for low in 0..min(lows.size, sums.size - high) {
-      sums[low + high] = @formulas.best_of(sums[low + high], lows[low], highs[high])
-    }
-  }
-
-  sums
 }
 
 // A step that hasn't been given slots yet. It's one deeper than the deepest step that it needs.
