@@ -7,8 +7,9 @@
 //
 // Courses ask for much the same things, so one plan serves many, and works out each value once.
 import ./best_sums { best_sums }
-import ./courses { Course, Grade, Requirement, Score, Subject, best_grade }
+import ./courses { Course, Score, Subject }
 import ./formulas { Formula, Formulas, Term, Value, unmet, zero }
+import ./needs { Need, competing_groups, floor_of, needs_of }
 
 // A course with more than this many states in one group, or options in all, gets no plan. Its steps
 // would take longer than checking one applicant at a time.
@@ -43,10 +44,6 @@ pub data Run { shape: Shape, steps: List<Step> }
 // `answers` holds its points above `base_points`, or is negative if a requirement isn't met.
 pub data Plan { terms: List<Term>, runs: List<Run>, answers: List<Slot>, slot_count: Size }
 
-fn floor_of(requirement: Requirement) -> Grade {
-  requirement.alternatives.min_by(each => each.minimum)?.minimum else best_grade
-}
-
 // The points that everyone who qualifies has at least.
 pub fn base_points(course: Course) -> Score {
   course.requirements.sum(each => each.count * each.weight * floor_of(each))
@@ -57,21 +54,13 @@ pub fn spread(course: Course) -> Score { Int(course.top_points()) - base_points(
 
 pub type Planner { formulas: Formulas = Formulas(), answers: List<Value> = [] }
 
-// A requirement, with a term for each subject that can meet it, in the order of the subjects.
-type Need { requirement: Size, count: Size, terms: List<Term> }
-  claim @terms.all_distinct(term => term.subject)
-
 pub fn Planner.new() -> Planner { Planner {} }
 
 pub fn Planner.is_full(self) -> Bool { @formulas.sources.size >= full_size }
 
 // Returns false, and adds nothing, if the course is too tangled to have a plan.
 pub fn Planner.add(edit self, course: Course, subject_count: Size) -> Bool {
-  var needs = List.filled_by(
-    course.requirements.size,
-    at => need_of(course.requirements[at], at, subject_count),
-  )
-  reserve_compulsory_subjects(edit needs)
+  needs = needs_of(course.requirements, subject_count)
   if needs.sum(need => need.terms.size) > max_options { return false }
 
   groups = competing_groups(needs)
@@ -81,55 +70,6 @@ pub fn Planner.add(edit self, course: Course, subject_count: Size) -> Bool {
   for group in groups { answer = @formulas.best_of(unmet, answer, @fill(group)) }
   @answers.push(answer)
   true
-}
-
-fn need_of(requirement: Requirement, position: Size, subject_count: Size) -> Need {
-  floor = floor_of(requirement)
-  var terms = List<Term>()
-  for subject in 0..subject_count {
-    minimum = requirement.minimum_in(subject) else continue
-    terms.push(Term { subject, minimum, floor, weight: u32(requirement.weight) })
-  }
-
-  Need { requirement: position, count: requirement.count, terms }
-}
-
-fn Need.term_for(self, subject: Subject) -> Term? {
-  @terms.first_where(term => term.subject == subject)
-}
-
-fn Need.accepts(self, subject: Subject) -> Bool { @terms.any(term => term.subject == subject) }
-
-// A need with no subject to spare has to get all of its own, so no other need can use them. This
-// keeps "any subject" from competing with every compulsory one, which would multiply the states.
-fn reserve_compulsory_subjects(edit needs: [Need]) {
-  for owner in 0..needs.size {
-    if needs[owner].terms.size > needs[owner].count { continue }
-    for other in 0..needs.size {
-      if other == owner { continue }
-      needs.edit_two(owner, other, (edit compulsory, edit need) => {
-        need.terms.retain(term => not compulsory.accepts(term.subject))
-      })
-    }
-  }
-}
-
-// Splits the needs into groups that have no subject in common, and so can be filled separately.
-fn competing_groups(take needs: List<Need>) -> List<List<Need>> {
-  var groups = List<List<Need>>()
-  for need in take needs {
-    var merged = List<Need>()
-    for at in reverse 0..groups.size {
-      if groups[at].any(other => other.terms.any(term => need.accepts(term.subject))) {
-        merged.append(groups.remove(at))
-      }
-    }
-
-    merged.push(need)
-    groups.push(merged)
-  }
-
-  groups
 }
 
 fn count_states(group: [Need]) -> Size? {

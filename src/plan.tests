@@ -1,6 +1,6 @@
 import random
 import ./course_file
-import ./courses { Alternative }
+import ./courses { Alternative, Requirement }
 import ./plain
 
 fn plan_of(courses: [Course], subject_count: Size) -> Plan? {
