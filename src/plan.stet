@@ -1,15 +1,11 @@
 // Turns courses' requirements into a list of steps that's the same for every applicant, so that
 // vector code can run it for many at once, with no branches.
 //
-// The steps are a dynamic program. A state says how many places of each requirement are filled, and
-// its value is the most points that can fill just those. Subjects that several requirements want
-// are taken one at a time, and each can move a state on by one place, so none is used twice.
-//
 // Courses ask for much the same things, so one plan serves many, and works out each value once.
-import ./best_sums { best_sums }
-import ./courses { Course, Score, Subject }
+import ./courses { Course, Score }
 import ./formulas { Formula, Formulas, Term, Value, unmet, zero }
-import ./needs { Need, competing_groups, floor_of, needs_of }
+import ./needs { Need, competing_groups, distinct_groups, floor_of, needs_of }
+import ./states
 
 // A course with more than this many states in one group, or options in all, gets no plan. Its steps
 // would take longer than checking one applicant at a time.
@@ -63,11 +59,17 @@ pub fn Planner.add(edit self, course: Course, subject_count: Size) -> Bool {
   needs = needs_of(course.requirements, subject_count)
   if needs.sum(need => need.terms.size) > max_options { return false }
 
+  spec all = needs
   groups = competing_groups(needs)
   if groups.any(group => count_states(group) is none) { return false }
 
   var answer = zero
-  for group in groups { answer = @formulas.best_of(unmet, answer, @fill(group)) }
+  for done, group in groups {
+    proof distinct_groups(groups, all, done)
+    points = states.fill(edit @formulas, group)
+    answer = @formulas.best_of(unmet, answer, points)
+  }
+
   @answers.push(answer)
   true
 }
@@ -80,57 +82,6 @@ fn count_states(group: [Need]) -> Size? {
   }
 
   count
-}
-
-// Returns the most points that fill every place in the group. A state's number has a digit for each
-// need, which counts its filled places.
-fn Planner.fill(edit self, group: [Need]) -> Value {
-  var states: List<Value> = [zero], contested = List<Subject>()
-  for need in group {
-    var own = List<Term>()
-    for term in need.terms {
-      if group.count(each => each.accepts(term.subject)) == 1 {
-        own.push(term)
-      } else {
-        contested.push_unique(term.subject)
-      }
-    }
-
-    sums = best_sums(edit @formulas, need.requirement, own, need.count)
-    digit_value = states.size
-    for filled in 1..=need.count {
-      for state in 0..digit_value {
-        states.push(@formulas.best_of(unmet, states[state], sums.get(filled) else unmet))
-      }
-    }
-  }
-
-  for subject in contested { states = @offer_subject(group, states, subject) }
-  states[states.size - 1]
-}
-
-// Returns the states' values once one more subject can go to any need that accepts it.
-fn Planner.offer_subject(
-  edit self,
-  group: [Need],
-  states: [Value],
-  subject: Subject,
-) -> List<Value> {
-  var after = copy states, digit_value = 1
-  for need in group {
-    period = digit_value * (need.count + 1)
-    if need.term_for(subject) is some(term) {
-      worth = @formulas.value_of(term)
-      for to in 0..states.size {
-        if to % period < digit_value { continue }
-        after[to] = @formulas.best_of(after[to], states[to - digit_value], worth)
-      }
-    }
-
-    digit_value = period
-  }
-
-  after
 }
 
 // A step that hasn't been given slots yet. It's one deeper than the deepest step that it needs.

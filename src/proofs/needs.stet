@@ -282,3 +282,17 @@ proof fn earns(requirements: [Requirement], grades: [u8], own: Arrangement, poin
       and points_of(requirements, grades, each.picks) == points
   }
 }
+
+pub proof fn distinct_groups(groups: [List<Need>], needs: [Need], at: Int) {
+  require 0 <= at < groups.size,
+    is_permutation(joined(groups), needs),
+    needs.all_distinct(need => need.requirement)
+  claim groups[at].all_distinct(need => need.requirement)
+  claim every need in joined(groups[..at]) {
+    every other in groups[at] { need.requirement != other.requirement }
+  }
+
+  permutation_distinct(joined(groups), needs, need => need.requirement)
+  prove groups == groups[..at] + [groups[at]] + groups[at + 1..]
+  prove joined(groups) == joined(groups[..at]) + groups[at] + joined(groups[at + 1..])
+}
