@@ -57,6 +57,8 @@ pub spec fn Tree.is_best_of(self, rival: Tree, left: Tree, right: Tree) -> Bool 
 // What a vector lane works out, if its numbers go from `-limit - 1` to `limit`. Its sums saturate,
 // and its lowest number stands for points that can't be had.
 pub spec fn Tree.in_lane(self, grades: [u8], limit: Int) -> Int {
+  claim if limit >= 0 { -limit - 1 <= result <= limit }
+
   match self {
     :unmet => -limit - 1
     :zero => 0

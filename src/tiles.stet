@@ -2,7 +2,8 @@
 import masks
 import ./assignment
 import ./courses { Applicant, Course, Points, Score }
-import ./plan { Plan, Planner, Run, Step, first_term_slot, unmet_slot, zero_slot }
+import ./plan { Plan, Run, Step, first_term_slot, unmet_slot, zero_slot }
+import ./planner { Planner }
 
 pub const lanes = 128
 
@@ -87,7 +88,7 @@ pub fn Checker.new(courses: [Course], subject_count: Size) -> Checker {
   var narrow = Tiler<i8> {}, wide = Tiler<i32> {}
   var unplanned = List<Size>(), scorings = List<Scoring>()
   for index, course in courses {
-    is_narrow = plan.spread(course) <= i8.max_value()
+    is_narrow = planner.spread(course) <= i8.max_value()
     row = if is_narrow {
       narrow.add(course, subject_count)
     } else {
@@ -99,7 +100,7 @@ pub fn Checker.new(courses: [Course], subject_count: Size) -> Checker {
       minimum_utme: i16(course.minimum_utme),
       row: u32(row else unplanned.size),
       utme_weight: u32(course.utme_weight),
-      base_points: u32(plan.base_points(course)),
+      base_points: u32(planner.base_points(course)),
     })
 
     if row is none { unplanned.push(index) }

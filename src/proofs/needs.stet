@@ -283,16 +283,68 @@ proof fn earns(requirements: [Requirement], grades: [u8], own: Arrangement, poin
   }
 }
 
-pub proof fn distinct_groups(groups: [List<Need>], needs: [Need], at: Int) {
-  require 0 <= at < groups.size,
-    is_permutation(joined(groups), needs),
-    needs.all_distinct(need => need.requirement)
+pub proof fn distinct_groups(groups: [List<Need>], at: Int) {
+  require 0 <= at < groups.size, joined(groups).all_distinct(need => need.requirement)
   claim groups[at].all_distinct(need => need.requirement)
   claim every need in joined(groups[..at]) {
     every other in groups[at] { need.requirement != other.requirement }
   }
 
-  permutation_distinct(joined(groups), needs, need => need.requirement)
   prove groups == groups[..at] + [groups[at]] + groups[at + 1..]
   prove joined(groups) == joined(groups[..at]) + groups[at] + joined(groups[at + 1..])
+}
+
+pub proof fn groups_add_up(groups: [List<Need>], at: Int, tree: Tree, left: Tree, right: Tree) {
+  require 0 <= at < groups.size,
+    are_all_apart(groups),
+    joined(groups).all_distinct(need => need.requirement)
+
+  spec earlier = joined(groups[..at])
+
+  require tree.is_best_of(:unmet, left, right),
+    solves(left, goal_of(earlier)),
+    solves(right, goal_of(groups[at]))
+
+  claim solves(tree, goal_of(joined(groups[..at + 1])))
+
+  distinct_groups(groups, at)
+  prove are_apart(earlier, groups[at])
+  prove every each in goal_of(earlier).options { goal_of(earlier).options.has(each) }
+  prove every each in goal_of(groups[at]).options { goal_of(groups[at]).options.has(each) }
+  prove every place: Size {
+    not (goal_of(earlier).mentions(place) and goal_of(groups[at]).mentions(place))
+  } by {
+    mentions_only_its_own(earlier, place)
+    mentions_only_its_own(groups[at], place)
+  }
+
+  goals.sum_solves_both(tree, left, goal_of(earlier), right, goal_of(groups[at]))
+  prove joined(groups[..at + 1]) == earlier + groups[at]
+  goals_join(earlier, groups[at])
+}
+
+proof fn goals_join(left: [Need], right: [Need]) {
+  decreases right.size
+  claim goal_of(left + right) == goal_of(left).and_also(goal_of(right))
+
+  if right.size > 0 {
+    goals_join(left, right[..right.size - 1])
+    prove (left + right)[..left.size + right.size - 1] == left + right[..right.size - 1]
+  }
+}
+
+proof fn mentions_only_its_own(group: [Need], place: Size) {
+  claim if goal_of(group).mentions(place) {
+    any need in group { need.requirement == place }
+  }
+
+  if group.size > 0 { mentions_only_its_own(group[..group.size - 1], place) }
+}
+
+pub proof fn order_is_ignored(tree: Tree, shuffled: [Need], whole: [Need]) {
+  require solves(tree, goal_of(shuffled)), is_permutation(shuffled, whole)
+  claim solves(tree, goal_of(whole))
+
+  goals.order_is_ignored(goal_of(shuffled), goal_of(whole))
+  goals.same_ways_same_solution(tree, goal_of(shuffled), goal_of(whole))
 }

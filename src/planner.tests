@@ -2,6 +2,7 @@ import random
 import ./course_file
 import ./courses { Alternative, Requirement }
 import ./plain
+import ./plan { first_term_slot, unmet_slot, zero_slot }
 
 fn plan_of(courses: [Course], subject_count: Size) -> Plan? {
   var planner = Planner()
