@@ -20,6 +20,14 @@ pub type Shape =
   | two_or_sum  // max(a, b, c + d)
   | sum_or_sum  // max(a + b, c + d)
 
+pub inline fn Shape.input_count(self) -> Int {
+  match self {
+    :sum | :better => 2
+    :one_or_sum => 3
+    :two_or_sum | :sum_or_sum => 4
+  }
+}
+
 // An input that the shape doesn't use is `unmet_slot`.
 pub data Step { to: Slot, inputs: [Slot; 4] }
 

@@ -1,9 +1,9 @@
 // Checks tiles of applicants against tiles of courses, with one applicant in each vector lane.
 import masks
 import ./assignment
+import ./course_tiles { CourseTile, Rows, Tiler }
 import ./courses { Applicant, Course, Points, Score }
-import ./plan { Plan, Run, Step, first_term_slot, unmet_slot, zero_slot }
-import ./planner { Planner }
+import ./planner
 
 pub const lanes = 128
 
@@ -24,49 +24,6 @@ pub fn ApplicantTile.set(edit self, lane: Lane, applicant: Applicant) {
   for subject, grade in applicant.grades { @grades[subject][lane] = grade }
 }
 
-// What a slot of a plan holds. Nearly every course's points fit in a byte, and 64 of those fit in a
-// vector.
-trait SlotNumber {
-  // Returns the type's lowest number for none.
-  of_points(points: Int?) -> Self
-  plus(self, other: Self) -> Self
-}
-
-i8 is SlotNumber {
-  fn of_points(points: Int?) -> i8 { i8(points else i8.min_value()) }
-  fn plus(self, other: i8) -> i8 { @saturating_add(other) }
-}
-
-i32 is SlotNumber {
-  fn of_points(points: Int?) -> i32 { i32(points else i32.min_value()) }
-  fn plus(self, other: i32) -> i32 { @saturating_add(other) }
-}
-
-// Courses that share one plan. `worths` says what each of its terms is worth at each grade.
-type CourseTile<N> { plan: Plan, worths: List<[N; 16]> }
-
-// Makes the tiles for the courses whose points have one type.
-type Tiler<N> { tiles: List<CourseTile<N>> = [], planner: Planner = Planner(), count: Size = 0 }
-
-// Returns the row that will have the course's points, or none if it can't have a plan.
-fn Tiler.add<N: SlotNumber + Plain>(edit self, course: Course, subject_count: Size) -> Size? {
-  if @planner.is_full() { @end_tile() }
-  if not @planner.add(course, subject_count) { return none }
-  @count += 1
-  @count - 1
-}
-
-fn Tiler.end_tile<N: SlotNumber + Plain>(edit self) {
-  finished = replace(edit @planner, Planner()).finish()
-  worths = finished.terms.map(term => {
-    var worth = [N.of_points(none); 16]
-    for grade in 0..16 { worth[grade] = N.of_points(term.worth(grade)) }
-    worth
-  })
-
-  @tiles.push(CourseTile { plan: finished, worths })
-}
-
 // A course with no plan is checked one applicant at a time.
 pub type Method = narrow | wide | unplanned
 
@@ -85,7 +42,7 @@ pub type Checker {
 pub fn Checker.new(courses: [Course], subject_count: Size) -> Checker {
   require courses.all(course => course.scores_fit())
 
-  var narrow = Tiler<i8> {}, wide = Tiler<i32> {}
+  var narrow = Tiler<i8>.new(), wide = Tiler<i32>.new()
   var unplanned = List<Size>(), scorings = List<Scoring>()
   for index, course in courses {
     is_narrow = planner.spread(course) <= i8.max_value()
@@ -106,9 +63,14 @@ pub fn Checker.new(courses: [Course], subject_count: Size) -> Checker {
     if row is none { unplanned.push(index) }
   }
 
-  narrow.end_tile()
-  wide.end_tile()
-  Checker { courses, subject_count, scorings, narrow: narrow.tiles, wide: wide.tiles, unplanned }
+  Checker {
+    courses,
+    subject_count,
+    scorings,
+    narrow: narrow.finish(),
+    wide: wide.finish(),
+    unplanned,
+  }
 }
 
 // Each applicant's result for each course, for the tile that was checked last.
@@ -123,25 +85,12 @@ pub type Scores {
   unplanned: List<[i32; lanes]>,
 }
 
-type Rows<N> { slots: List<[N; lanes]>, points: List<[N; lanes]> }
-
-fn rows_for<N: SlotNumber + Plain>(tiles: [CourseTile<N>]) -> Rows<N> {
-  slot_count = tiles.map(tile => tile.plan.slot_count).max() else panic("there's always a tile")
-  var slots = List.filled(slot_count, [N.of_points(0); lanes])
-  slots[unmet_slot] = [N.of_points(none); lanes]
-  slots[zero_slot] = [N.of_points(0); lanes]
-  Rows {
-    slots,
-    points: List.filled(tiles.sum(tile => tile.plan.answers.size), [N.of_points(0); lanes]),
-  }
-}
-
 pub fn Checker.blank_scores(self) -> Scores {
   Scores {
     qualified: List.filled(@courses.size.ceil_div(8), [0; lanes]),
     qualified_counts: List.filled(@courses.size, 0),
-    narrow: rows_for(@narrow),
-    wide: rows_for(@wide),
+    narrow: Rows.new(@narrow),
+    wide: Rows.new(@wide),
     unplanned: List.filled(@unplanned.size, [0; lanes]),
   }
 }
@@ -246,66 +195,10 @@ pub inline fn Checker.score(self, scores: Scores, lane: Lane, course: Size) -> I
 // Checks each of the tile's applicants against every course.
 pub fn Checker.check(self, tile: ApplicantTile, edit scores: Scores) {
   scores.utme = tile.utme
-  run_plans(@narrow, tile.grades, edit scores.narrow.slots, edit scores.narrow.points)
-  run_plans(@wide, tile.grades, edit scores.wide.slots, edit scores.wide.points)
+  scores.narrow.run_plans(@narrow, tile.grades)
+  scores.wide.run_plans(@wide, tile.grades)
   if not @unplanned.is_empty() { @check_unplanned(tile, edit scores.unplanned) }
   mark_qualified(@scorings, edit scores)
-}
-
-simd fn run_plans<N: SlotNumber + Plain + Ordered>(
-  tiles: [CourseTile<N>],
-  grades: [[u8; lanes]],
-  edit slots: [[N; lanes]],
-  edit points: [[N; lanes]],
-) {
-  var row = 0
-  for tile in tiles {
-    for at, term in tile.plan.terms {
-      worth = tile.worths[at]
-      held = grades[term.subject]
-      var found = [worth[0]; lanes]
-      for k in 0..lanes { found[k] = worth[held[k] & 15] }
-      slots[first_term_slot + at] = found
-    }
-
-    for Run { shape, steps } in tile.plan.runs {
-      match shape {
-        :sum => run(steps, 2, edit slots, (a, b, _, _) => a.plus(b))
-        :better => run(steps, 2, edit slots, (a, b, _, _) => max(a, b))
-        :one_or_sum => run(steps, 3, edit slots, (a, b, c, _) => max(a, b.plus(c)))
-        :two_or_sum => run(steps, 4, edit slots, (a, b, c, d) => max(max(a, b), c.plus(d)))
-        :sum_or_sum => run(steps, 4, edit slots, (a, b, c, d) => max(a.plus(b), c.plus(d)))
-      }
-    }
-
-    for answer in tile.plan.answers {
-      points[row] = slots[answer]
-      row += 1
-    }
-  }
-}
-
-inline fn run<N: SlotNumber + Plain>(
-  steps: [Step],
-  input_count: Int,
-  edit slots: [[N; lanes]],
-  f: fn(N, N, N, N) -> N,
-) {
-  for step in steps {
-    a = slots[step.inputs[0]]
-    b = slots[step.inputs[1]]
-    c = slots[step.inputs[min(2, input_count - 1)]]
-    d = slots[step.inputs[input_count - 1]]
-
-    // The compiler keeps an array in registers only if it has at most 64 lanes.
-    var low = [N.of_points(0); 64], high = [N.of_points(0); 64]
-    for k in 0..64 { low[k] = f(a[k], b[k], c[k], d[k]) }
-    for k in 0..64 { high[k] = f(a[64 + k], b[64 + k], c[64 + k], d[64 + k]) }
-
-    edit to = slots[step.to]
-    for k in 0..64 { to[k] = low[k] }
-    for k in 0..64 { to[64 + k] = high[k] }
-  }
 }
 
 fn Checker.check_unplanned(self, tile: ApplicantTile, edit points: [[i32; lanes]]) {
