@@ -1,4 +1,5 @@
 // What a course asks for, and what an applicant has.
+import ./needs { top_of }
 import ./plain_check { meets }
 
 // A subject's position in the list of all subjects.
@@ -60,6 +61,8 @@ pub fn parse_grade(text: Str) -> Grade? {
 
 // The most that grades can add to a score.
 pub fn Course.top_points(self) -> i128 {
+  claim result == top_of(@requirements)
+
   @requirements.sum(requirement => i128(requirement.count) * requirement.weight * best_grade)
 }
 

@@ -1,8 +1,13 @@
 // Checks tiles of applicants against tiles of courses, with one applicant in each vector lane.
+part proofs/tiles
+
 import masks
 import ./assignment
-import ./course_tiles { CourseTile, Rows, Tiler }
-import ./courses { Applicant, Course, Points, Score }
+import ./course_tiles { CourseTile, Rows, Tiler, are_rows_of, low_bits_in, trees_in }
+import ./courses { Applicant, Course, Points, max_score, max_utme }
+import ./formulas { Tree }
+import ./needs { are_grades, base_of, gives_points, top_of }
+import ./plain_check { is_plain_score }
 import ./planner
 
 pub const lanes = 128
@@ -17,6 +22,13 @@ pub data ApplicantTile { utme: [i16; lanes], grades: List<[u8; lanes]> }
 
 pub fn ApplicantTile.new(subject_count: Size) -> ApplicantTile {
   ApplicantTile { utme: [nobody; lanes], grades: List.filled(subject_count, [0; lanes]) }
+}
+
+pub spec fn ApplicantTile.grades_in(self, lane: Lane) -> List<u8> { @grades.map(row => row[lane]) }
+
+// The lane has a grade or a blank for each subject, and a UTME score that isn't too high.
+pub spec fn ApplicantTile.is_valid(self, lane: Lane, subject_count: Int) -> Bool {
+  are_grades(@grades_in(lane), subject_count) and @utme[lane] <= max_utme
 }
 
 pub fn ApplicantTile.set(edit self, lane: Lane, applicant: Applicant) {
@@ -38,13 +50,30 @@ pub type Checker {
   wide: List<CourseTile<i32>>,
   unplanned: List<Size>,
 }
+  claim @scorings.size == @courses.size
+  claim every index, course in @courses {
+    @scorings[index].suits(
+      course,
+      index,
+      @subject_count,
+      trees_in(@narrow),
+      trees_in(@wide),
+      @unplanned,
+    )
+  }
 
 pub fn Checker.new(courses: [Course], subject_count: Size) -> Checker {
   require courses.all(course => course.scores_fit())
+  claim result.courses == courses and result.subject_count == subject_count
 
   var narrow = Tiler<i8>.new(), wide = Tiler<i32>.new()
   var unplanned = List<Size>(), scorings = List<Scoring>()
   for index, course in courses {
+    invariant scorings.size == index
+    invariant every done, scoring in scorings {
+      scoring.suits(courses[done], done, subject_count, narrow.trees(), wide.trees(), unplanned)
+    }
+
     is_narrow = planner.spread(course) <= i8.max_value()
     row = if is_narrow {
       narrow.add(course, subject_count)
@@ -95,12 +124,16 @@ pub fn Checker.blank_scores(self) -> Scores {
   }
 }
 
+pub spec fn has_bit(flags: u8, bit: Int) -> Bool {
+  opaque
+
+  0 <= bit < 8 and (flags >> bit) & 1 == 1
+}
+
 pub spec fn has_mark(qualified: [[u8; lanes]], lane: Lane, course: Int) -> Bool {
   opaque
 
-  course >= 0
-    and qualified.get(course / 8) is some(flags)
-    and (flags[lane] >> (course % 8)) & 1 == 1
+  course >= 0 and qualified.get(course / 8) is some(flags) and has_bit(flags[lane], course % 8)
 }
 
 pub spec fn Scores.is_marked(self, lane: Lane, course: Int) -> Bool {
@@ -192,36 +225,102 @@ pub inline fn Checker.score(self, scores: Scores, lane: Lane, course: Size) -> I
   Int(scores.utme[lane]) * scoring.utme_weight + scoring.base_points + points
 }
 
+// The applicant's score, or none if they aren't marked as qualifying.
+pub spec fn Checker.result_in(self, scores: Scores, lane: Lane, course: Int) -> Int? {
+  if scores.is_marked(lane, course) { @score_in(scores, lane, course) } else { none }
+}
+
+// Each valid lane has the plain check's result for each course.
+pub spec fn Checker.has_checked(self, tile: ApplicantTile, scores: Scores) -> Bool {
+  opaque
+
+  every lane: Lane {
+    every index in 0..@courses.size { @is_right(tile, scores, lane, index) }
+  }
+}
+
+pub spec fn Checker.is_right(
+  self,
+  tile: ApplicantTile,
+  scores: Scores,
+  lane: Lane,
+  index: Int,
+) -> Bool {
+  require 0 <= index < @courses.size
+
+  found = @result_in(scores, lane, index)
+  if tile.is_valid(lane, @subject_count) {
+    is_plain_score(@courses[index], tile.utme[lane], tile.grades_in(lane), found)
+      and 0 <= (found else 0) <= max_score
+  }
+}
+
 // Checks each of the tile's applicants against every course.
 pub fn Checker.check(self, tile: ApplicantTile, edit scores: Scores) {
+  claim @has_checked(tile, scores)
+
   scores.utme = tile.utme
   scores.narrow.run_plans(@narrow, tile.grades)
   scores.wide.run_plans(@wide, tile.grades)
   if not @unplanned.is_empty() { @check_unplanned(tile, edit scores.unplanned) }
   mark_qualified(@scorings, edit scores)
+  prove every lane: Lane {
+    every index in 0..@courses.size { @is_right(tile, scores, lane, index) }
+  } by {
+    @marks_are_right(tile, scores, lane, index)
+  }
 }
 
 fn Checker.check_unplanned(self, tile: ApplicantTile, edit points: [[i32; lanes]]) {
+  claim every lane: Lane { @has_assigned(tile, points, lane, @unplanned.size) }
+
   for lane, utme in tile.utme {
+    invariant every done in 0..lane { @has_assigned(tile, points, done, @unplanned.size) }
+
     if utme == nobody { continue }
     applicant = Applicant { utme, grades: tile.grades.map(row => Points(row[lane])) }
+    prove applicant.grades == tile.grades_in(lane)
     for row, course in @unplanned {
-      points[row][lane] = match assignment.best(@courses[course], applicant) {
-        some(found) => {
-          scoring = @scorings[course]
-          i32(found.score - applicant.utme * scoring.utme_weight - scoring.base_points)
-        }
-        none => -1
-      }
+      invariant every done in 0..lane { @has_assigned(tile, points, done, @unplanned.size) }
+      invariant @has_assigned(tile, points, lane, row)
+
+      points[row][lane] = @points_of(applicant, course)
     }
   }
 }
 
+fn Checker.points_of(self, applicant: Applicant, course: Size) -> i32 {
+  claim @are_points(result, course, applicant.utme, applicant.grades)
+
+  found = assignment.best(@courses[course], applicant) else return -1
+  scoring = @scorings[course]
+  i32(u32(found.score - applicant.utme * scoring.utme_weight - scoring.base_points))
+}
+
 simd fn mark_qualified(scorings: [Scoring], edit scores: Scores) {
+  require scorings.size <= 8 * scores.qualified.size
+  claim every lane: Lane {
+    every course, scoring in scorings {
+      scores.is_marked(lane, course) == scores.passes(scoring, lane)
+    }
+  }
+
   utme = copy scores.utme
   for group in 0..scores.qualified.size {
+    invariant every course in 0..min(8 * group, scorings.size) {
+      (old scores).are_flagged(scorings[course], scores.qualified[course / 8], course % 8)
+    }
+
     var flags = [u8(0); lanes]
     for course in 8 * group..min(8 * group + 8, scorings.size) {
+      invariant every done in 8 * group..course {
+        (old scores).are_flagged(scorings[done], flags, done % 8)
+      }
+
+      invariant every lane: Lane {
+        every bit in course - 8 * group..8 { not has_bit(flags[lane], bit) }
+      }
+
       scoring = scorings[course]
       met = match scoring.method {
         :narrow => at_least(scores.narrow.points[scoring.row], 0)
@@ -229,24 +328,69 @@ simd fn mark_qualified(scorings: [Scoring], edit scores: Scores) {
         :unplanned => at_least(scores.unplanned[scoring.row], 0)
       }
 
-      allowed = at_least(utme, scoring.minimum_utme)
-      (low, high) = (met.0 & allowed.0, met.1 & allowed.1)
-      scores.qualified_counts[course] += u32(low.count_ones() + high.count_ones())
-      flag = u8(1) << (course % 8)
-      for k in 0..64 {
-        flags[k] |= if (low >> k) & 1 == 1 { flag } else { 0 }
-      }
-
-      for k in 0..64 {
-        flags[64 + k] |= if (high >> k) & 1 == 1 { flag } else { 0 }
-      }
+      passed = met.and_also(at_least(utme, scoring.minimum_utme))
+      prove every lane: Lane { passed.has(lane) == (old scores).passes(scoring, lane) }
+      scores.qualified_counts[course] += u32(passed.low.count_ones() + passed.high.count_ones())
+      set_flags(edit flags, course % 8, passed)
     }
 
     scores.qualified[group] = flags
   }
 }
 
-// Returns a bit for each lane.
-inline fn at_least<N: Plain + Ordered>(row: [N; lanes], minimum: N) -> (u64, u64) {
-  (masks.bitmask_x64(k => row[k] >= minimum), masks.bitmask_x64(k => row[64 + k] >= minimum))
+// A bit for each lane.
+type LaneSet { low: u64, high: u64 }
+
+spec fn LaneSet.has(self, lane: Lane) -> Bool {
+  opaque
+
+  if lane < 64 { (@low >> lane) & 1 == 1 } else { (@high >> (lane - 64)) & 1 == 1 }
+}
+
+inline fn LaneSet.and_also(self, other: LaneSet) -> LaneSet {
+  claim every lane: Lane { result.has(lane) == (@has(lane) and other.has(lane)) }
+
+  LaneSet { low: @low & other.low, high: @high & other.high }
+}
+
+inline fn at_least<N: Plain + Ordered>(row: [N; lanes], minimum: N) -> LaneSet {
+  claim every lane: Lane { result.has(lane) == (row[lane] >= minimum) }
+
+  LaneSet {
+    low: masks.bitmask_x64(k => row[k] >= minimum),
+    high: masks.bitmask_x64(k => row[64 + k] >= minimum),
+  }
+}
+
+inline fn set_flags(edit flags: [u8; lanes], bit: Int, chosen: LaneSet) {
+  require 0 <= bit < 8
+  claim every lane: Lane {
+    every other in 0..8 {
+      has_bit(flags[lane], other)
+        == (has_bit((old flags)[lane], other) or (other == bit and chosen.has(lane)))
+    }
+  }
+
+  flag = u8(1) << bit
+  for k in 0..64 {
+    invariant every lane: Lane {
+      flags[lane]
+        == if lane < k and chosen.has(lane) { (old flags)[lane] | flag } else { (old flags)[lane] }
+    }
+
+    flags[k] |= if (chosen.low >> k) & 1 == 1 { flag } else { 0 }
+  }
+
+  for k in 0..64 {
+    invariant every lane: Lane {
+      flags[lane]
+        == if lane < 64 + k and chosen.has(lane) {
+          (old flags)[lane] | flag
+        } else {
+          (old flags)[lane]
+        }
+    }
+
+    flags[64 + k] |= if (chosen.high >> k) & 1 == 1 { flag } else { 0 }
+  }
 }

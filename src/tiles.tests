@@ -1,5 +1,5 @@
 import random
-import ./courses { Alternative, Requirement }
+import ./courses { Alternative, Requirement, Score }
 import ./plain
 
 fn expect_plain_scores(
