@@ -2,7 +2,7 @@
 part promises, proofs/admissions
 
 import ./bars { is_held, is_refused }
-import ./bidding { add_bids }
+import ./bidding { add_bids, bids_in }
 import ./bids {
   Bid, BidList, BidNumber, Bids, Candidate, are_grouped, differ_only_in_offers, number_of,
 }
@@ -29,16 +29,24 @@ pub Bidder is Collector {
   fn keeps_names() -> Bool { true }
 
   fn start(checker: Checker) -> Bidder {
+    claim result.bids.items.is_empty() and result.tiles.is_empty()
+
     Bidder { scores: checker.blank_scores(), bids: BidList() }
   }
 
   fn add(edit self, checker: Checker, batch: Batch) {
+    claim checker.has_checked(batch.tile, @scores) and @tiles == old @tiles + [@scores.qualified]
+    claim @bids.items
+      == old @bids.items + bids_in(checker, @scores, batch, batch.choices.lane_count)
+
     checker.check(batch.tile, edit @scores)
     @tiles.push(@scores.qualified)
     add_bids(checker, @scores, batch, edit @bids)
   }
 
   fn finish(take self, _checker: Checker) -> Checked {
+    claim result.bids.items == @bids.items and result.tiles == @tiles
+
     Checked { bids: copy @bids, tiles: @tiles, qualified_counts: @scores.qualified_counts }
   }
 }

@@ -4,8 +4,9 @@ part proofs/bidding
 import ./bids { Bid, BidList, are_grouped }
 import ./courses { Score }
 import ./labels { Label }
+import ./plain_check { is_plain_score }
 import ./scanner { Batch, Choices }
-import ./tiles { Checker, Lane, Scores, lanes }
+import ./tiles { ApplicantTile, Checker, Lane, Scores, lanes }
 
 // One applicant's bids: the choices that they qualify for, in order, each with its score.
 pub spec fn bids_of(
@@ -23,6 +24,41 @@ pub spec fn bids_of(
   earlier + [
     Bid { applicant, is_first: earlier.is_empty(), choice: u32.of(choice) else 0, course, score },
   ]
+}
+
+// Once the tile is checked, that's qualifying as the plain check has it, and the plain check's
+// score.
+pub proof fn bids_are_the_plain_checks(
+  checker: Checker,
+  tile: ApplicantTile,
+  scores: Scores,
+  lane: Lane,
+  applicant: Label,
+  chosen: [u32],
+) {
+  require checker.has_checked(tile, scores), tile.is_valid(lane, checker.subject_count)
+  require chosen.size <= u32.max_value(), every course in chosen { course < checker.courses.size }
+
+  spec own = bids_of(checker, scores, lane, applicant, chosen)
+  spec utme = tile.utme[lane]
+  spec grades = tile.grades_in(lane)
+  claim every bid in own {
+    bid.applicant == applicant
+      and chosen.get(bid.choice) == bid.course
+      and is_plain_score(checker.courses[bid.course], utme, grades, bid.score)
+  }
+
+  claim every choice, course in chosen {
+    is_plain_score(checker.courses[course], utme, grades, none)
+      or any bid in own { bid.choice == choice }
+  }
+
+  claim every at in 1..own.size { own[at - 1].choice < own[at].choice }
+
+  if chosen.last() is some(course) {
+    bids_are_the_plain_checks(checker, tile, scores, lane, applicant, chosen[..chosen.size - 1])
+    prove checker.is_right(tile, scores, lane, course)
+  }
 }
 
 // The bids of the batch's first `count` applicants.
