@@ -13,7 +13,7 @@ import ./placement { can_refuse }
 import ./ranking { is_in_line, is_ranking }
 import ./scanner { Batch }
 import ./sections { Collector, Roster }
-import ./tiles { Checker, Scores, lanes }
+import ./tiles { Checker, Lane, Scores, has_mark, lanes }
 
 // Who in one tile qualifies for what, with a bit for each pair, as in `Scores.qualified`.
 pub type Eligibility = List<[u8; lanes]>
@@ -163,7 +163,27 @@ pub fn Outcome.waiting(self, course: Size) -> [BidNumber] {
 }
 
 pub fn Outcome.vacancies(self, course: Size) -> Int {
+  claim result >= 0 and (result > 0) == @is_vacant(course)
+
   @courses[course].places - @offer_counts[course]
+}
+
+// The courses in `start..end` that the applicant in this lane qualifies for, and that still have a
+// place.
+pub spec fn Outcome.open_to(
+  self,
+  tile: [[u8; lanes]],
+  lane: Lane,
+  start: Int,
+  end: Int,
+) -> List<Int> {
+  range_list(start, end).filter(course => has_mark(tile, lane, course) and @is_vacant(course))
+}
+
+pub spec fn Outcome.is_vacant(self, course: Int) -> Bool {
+  opaque
+
+  0 <= course < @courses.size and @admitted(course).size < @courses[course].places
 }
 
 // What became of one applicant.
@@ -185,23 +205,67 @@ pub fn Outcome.standing(self, position: Size) -> Standing {
 }
 
 pub fn Outcome.standing_in(self, section: Size, row: Size, label: Size) -> Standing {
+  claim @is_standing_of(section, label, result.offer, result.waiting_for)
+  claim @eligibility.get(section) is some(all)
+    and all.get(row / lanes) is some(tile)
+    and result.alternatives == @open_to(tile, row % lanes, 0, @courses.size)
+
+  (offer, waiting_for) = @offer_and_waits(section, label)
+  Standing {
+    offer,
+    waiting_for,
+    alternatives: @alternatives(@eligibility[section][row / lanes], row % lanes),
+  }
+}
+
+// These agree with the courses' lists.
+spec fn Outcome.is_standing_of(
+  self,
+  section: Int,
+  label: Int,
+  offer: Bid?,
+  waiting_for: [BidNumber],
+) -> Bool {
+  opaque
+
+  (every number: BidNumber {
+    is_own = @bids.is_by(number, section, label)
+    waiting_for.has(number) == (is_own and @is_unmet(number))
+      and if is_own and @is_admitted(number) { offer == @bids.bid(number) }
+  })
+    and (offer is none
+      or any number: BidNumber { @bids.is_by(number, section, label) and @is_admitted(number) })
+}
+
+fn Outcome.offer_and_waits(self, section: Size, label: Size) -> (Bid?, List<BidNumber>) {
+  claim @is_standing_of(section, label, result.0, result.1)
+
   list = @bids.sections[section]
-  var standing = Standing {}
-  for at in list.first_from(label)..list.size() {
-    bid = list.get(at)
-    if bid.applicant != label or standing.offer is not none { break }
-    if bid.is_offer() {
-      standing.offer = bid
-    } else {
-      standing.waiting_for.push(@bids.first_numbers[section] + u32(at))
-    }
+  first = list.first_from(label)
+  var waiting_for = List<BidNumber>(), at = first
+  while at < list.size() and list.get(at).applicant == label and not list.get(at).is_offer() {
+    invariant are_passed_over(@bids, section, label, first, at, waiting_for)
+
+    waiting_for.push(@bids.first_numbers[section] + u32(at))
+    at += 1
   }
 
-  qualified = @eligibility[section][row / lanes]
+  offer = if at < list.size() and list.get(at).applicant == label { list.get(at) } else { none }
+  proof @standing_goes_by_marks(section, label, first, at, offer, waiting_for)
+  (offer, waiting_for)
+}
+
+fn Outcome.alternatives(self, tile: Eligibility, lane: Lane) -> List<Size> {
+  claim result == @open_to(tile, lane, 0, @courses.size)
+
+  var open = List<Size>()
   for course in 0..@courses.size {
-    qualifies = (qualified[course / 8][row % lanes] >> (course % 8)) & 1 == 1
-    if qualifies and @vacancies(course) > 0 { standing.alternatives.push(course) }
+    invariant open == @open_to(tile, lane, 0, course)
+
+    qualifies = (tile[course / 8][lane] >> (course % 8)) & 1 == 1
+    prove qualifies == has_mark(tile, lane, course)
+    if qualifies and @vacancies(course) > 0 { open.push(course) }
   }
 
-  standing
+  open
 }

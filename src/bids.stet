@@ -145,8 +145,17 @@ pub fn BidList.firsts(self) -> List<u32> {
 
 // Returns the position of the first bid of this applicant, or else of a later one.
 pub fn BidList.first_from(self, applicant: Size) -> Size {
+  claim result <= @items.size
+  claim if are_grouped(@items) {
+    every at, bid in @items { (at < result) == (bid.applicant < applicant) }
+  }
+
   var low: Size = 0, high = @size()
   while low < high {
+    invariant low <= high <= @items.size
+    invariant low == 0 or @items[low - 1].applicant < applicant
+    invariant high == @items.size or @items[high].applicant >= applicant
+
     middle = (low + high) / 2
     if @get(middle).applicant < applicant { low = middle + 1 } else { high = middle }
   }
@@ -304,6 +313,10 @@ pub spec fn Bids.bid(self, number: Int) -> Bid {
   opaque
 
   if @has(number) { @sections[@section_of(number)].items[@position_of(number)] } else { Bid {} }
+}
+
+pub spec fn Bids.is_by(self, number: Int, section: Int, applicant: Int) -> Bool {
+  @has(number) and @section_of(number) == section and @bid(number).applicant == applicant
 }
 
 pub spec fn Bids.have_one_applicant(self, a: Int, b: Int) -> Bool {

@@ -187,3 +187,90 @@ proof fn Outcome.unmet_goes_by_marks(self, number: BidNumber) {
     }
   }
 }
+
+// The bids in `first..end` are this applicant's, and aren't offers, and these are their numbers.
+spec fn are_passed_over(
+  all: Bids,
+  section: Int,
+  label: Int,
+  first: Int,
+  end: Int,
+  numbers: [BidNumber],
+) -> Bool {
+  all.sections.get(section) is some(list)
+    and 0 <= first <= end <= list.items.size
+    and (every at in first..end {
+      list.items[at].applicant == label and not list.items[at].is_offer()
+    })
+    and every number: BidNumber {
+      numbers.has(number) == (first <= Int(number) - all.first_numbers[section] < end)
+    }
+}
+
+proof fn reaches_first_offer(all: Bids, section: Int, label: Int, first: Int, end: Int, at: Int) {
+  require 0 <= section < all.sections.size
+
+  spec items = all.sections[section].items
+
+  require are_grouped(items), every each, bid in items { (each < first) == (bid.applicant < label) }
+  require 0 <= first <= end <= items.size, every each in first..end { not items[each].is_offer() }
+  require end == items.size or items[end].applicant != label or items[end].is_offer()
+  require 0 <= at < items.size, items[at].applicant == label
+  decreases at
+
+  claim is_reached(all, all.number_at(section, at)) == (at <= end)
+
+  if at > first {
+    reaches_first_offer(all, section, label, first, end, at - 1)
+    prove all.number_at(section, at) == all.number_at(section, at - 1) + 1
+  }
+}
+
+proof fn Outcome.standing_goes_by_marks(
+  self,
+  section: Int,
+  label: Int,
+  first: Int,
+  end: Int,
+  offer: Bid?,
+  waiting_for: [BidNumber],
+) {
+  require are_passed_over(@bids, section, label, first, end, waiting_for)
+
+  spec items = @bids.sections[section].items
+
+  require every at, bid in items { (at < first) == (bid.applicant < label) }
+  require if end < items.size and items[end].applicant == label {
+    offer == items[end] and items[end].is_offer()
+  } else {
+    offer is none
+  }
+
+  claim @is_standing_of(section, label, offer, waiting_for)
+
+  prove every number: BidNumber {
+    if @bids.is_by(number, section, label) {
+      at = @bids.position_of(number)
+      @is_unmet(number) == (at < end)
+        and @is_admitted(number) == (at == end)
+        and waiting_for.has(number) == (at < end)
+        and items.get(at) == @bids.bid(number)
+    }
+  } by {
+    @bids.finds(number)
+    reaches_first_offer(@bids, section, label, first, end, @bids.position_of(number))
+    @unmet_goes_by_marks(number)
+    @admitted_goes_by_marks(number)
+  }
+
+  prove every number: BidNumber {
+    if waiting_for.has(number) { @bids.is_by(number, section, label) }
+  } by {
+    prove @bids.number_at(section, Int(number) - @bids.first_numbers[section]) == number
+  }
+
+  if offer is not none {
+    own = BidNumber(@bids.number_at(section, end))
+    prove @bids.is_by(own, section, label) and @is_admitted(own)
+  }
+}
