@@ -18,7 +18,15 @@ pub type Labels {
   pub readonly count: Size = 0,
   keeps_names: Bool,
   awkward: List<(Text, Text)> = [],
+  // Each label that has been added, and then `end`.
+  pub readonly starts: ProofOnly<List<Size>> = proof_only([0]),
 }
+  claim @starts.size == @count + 1 and @starts[0] == 0 and @starts[@count] == @end <= @bytes.size
+  claim every at in 0..@count {
+    @starts[at] + 2 <= @starts[at + 1] <= @end
+      and @bytes.get(@starts[at] + 1) is some(size)
+      and @starts[at + 1] == @starts[at] + 2 + size
+  }
 
 pub fn Labels.new(keeps_names: Bool) -> Labels { Labels { keeps_names } }
 
@@ -28,6 +36,8 @@ pub fn Labels.make_room(edit self, count: Size) {
 }
 
 pub fn Labels.add(edit self, id: Str, name: Str) -> Label {
+  claim result == old @end and @starts == old @starts + [@end]
+
   label = Label(@end)
   text: Text = if @keeps_names { "{id},{name}" } else { id }
   if 0 < id.size
@@ -49,6 +59,7 @@ fn Labels.add_text(edit self, id_size: u8, text: [u8]) {
   @bytes[@end + 2..@end + 2 + text.size].copy_from(text)
   @end += 2 + text.size
   @count += 1
+  @starts = proof_only(@starts + [@end])
 }
 
 // A cell of at most two blocks. The text that it's in goes on for two blocks after `start`.
@@ -56,6 +67,8 @@ pub data Span { start: Size = 0, size: Int where 0 <= it <= 2 * block = 0 }
 
 // Adds an id and a name that are known to be plain.
 pub inline fn Labels.add_plain(edit self, text: [u8], id: Span, name: Span) -> Label {
+  claim result == old @end and @starts == old @starts + [@end]
+
   label = Label(@end)
   size = if @keeps_names { id.size + 1 + name.size } else { id.size }
   edit room = @bytes[label..label + 5 * block]
@@ -69,6 +82,7 @@ pub inline fn Labels.add_plain(edit self, text: [u8], id: Span, name: Span) -> L
 
   @end += 2 + size
   @count += 1
+  @starts = proof_only(@starts + [@end])
   label
 }
 
@@ -86,6 +100,7 @@ pub fn Labels.compact(self) -> Labels {
     count: @count,
     keeps_names: @keeps_names,
     awkward: @awkward,
+    starts: @starts,
   }
 }
 
@@ -98,7 +113,33 @@ pub inline fn Labels.prefetch(self, label: Size) {
 
 pub inline fn Labels.is_plain(self, label: Size) -> Bool { @bytes[label] != 0 }
 
+// The id that's read back from each label.
+pub spec fn Labels.ids(self) -> List<List<u8>> {
+  opaque
+
+  claim result.size == @count and every at, id in result { id == @id_at(@starts[at]) }
+
+  range_list(0, @count).map(at => @id_at(@starts[at]))
+}
+
+spec fn Labels.id_at(self, label: Size) -> List<u8> {
+  opaque
+
+  size = @bytes.get(label) else return []
+  if size > 0 {
+    return @bytes[min(label + 2, @bytes.size)..min(label + 2 + size, @bytes.size)]
+  }
+
+  if label + 6 <= @bytes.size and @awkward.get(@bytes.load_le32(label + 2)) is some((id, _)) {
+    id.bytes
+  } else {
+    []
+  }
+}
+
 pub inline fn Labels.id(self, label: Size) -> [u8] {
+  claim result == @id_at(label)
+
   if not @is_plain(label) { return @awkward[@bytes.load_le32(label + 2)].0 }
   @bytes[label + 2..label + 2 + @bytes[label]]
 }

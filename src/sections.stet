@@ -41,6 +41,7 @@ pub fn scan_file<C: Collector>(path: Path, catalog: Catalog) -> Roster<C.Section
 fn scan<C: Collector>(file: io.File, catalog: Catalog, section_size: Size) -> Roster<C.Section>? {
   from catalog
   require section_size > 0
+  claim if succeeds and result is some(roster) { ids.all_differ(roster.labels) }
 
   before = file.stat()
   head = try file.read_exact(0, min(before.size, max_line_size))
