@@ -4,14 +4,12 @@
 // A loop over one applicant's courses would often be mispredicted. So the lists of codes are built
 // for many applicants at once, with a space after each code, and then copied into the rows.
 import masks
-import ./admissions { Eligibility, Outcome }
+import ./admissions { Outcome }
 import ./bids { BidList }
 import ./labels { Labels }
 import ./output { Code, Output, code_size, list_block, put_code, put_text }
 import ./tiles { lanes }
-
-// Where a list of codes is. It's no use unless they're all plain.
-type Listing { start: Size = 0, end: Size = 0, is_plain: Bool = true }
+import ./vacancies { Listing, Vacancies }
 
 // The lists for one tile of applicants.
 type Lists {
@@ -22,38 +20,6 @@ type Lists {
   open: [Listing; lanes] = [Listing {}; lanes],
 }
 
-// The codes of the vacant courses among some of four neighbors.
-type Quartet { text: [u8; 4 * code_size] = [0; 4 * code_size], size: u8 = 0, is_plain: Bool = true }
-
-// A group of eight courses, of which those in `flags` are vacant. `halves` has a quartet for each
-// value of the low four bits, and of the high four.
-type Group { number: Size, flags: u8, halves: [[Quartet; 16]; 2] = [[Quartet {}; 16]; 2] }
-
-// `text_size` is enough for anyone's list.
-pub type Vacancies { groups: List<Group> = [], text_size: Size = list_block }
-
-pub fn Vacancies.new(outcome: Outcome, codes: [Code]) -> Vacancies {
-  var found = Vacancies {}
-  for course in 0..outcome.courses.size {
-    if outcome.vacancies(course) == 0 { continue }
-    if found.groups.last()?.number != course / 8 {
-      found.groups.push(Group { number: course / 8, flags: 0 })
-    }
-
-    found.text_size += codes[course].size() + 1
-
-    edit group = found.groups[found.groups.size - 1]
-    group.flags |= 1 << (course % 8)
-    for bits, edit quartet in group.halves[course % 8 / 4] {
-      if (bits >> (course % 4)) & 1 == 0 { continue }
-      quartet.size = u8(put_code(edit quartet.text, quartet.size, codes[course], ' '))
-      quartet.is_plain &= codes[course].is_plain()
-    }
-  }
-
-  found
-}
-
 pub simd fn add_rows(
   outcome: Outcome,
   codes: [Code],
@@ -61,18 +27,17 @@ pub simd fn add_rows(
   section: Size,
   edit rows: Output,
 ) {
+  proved require vacancies.are_for(outcome, codes)
+
   labels = outcome.labels[section]
   bids = outcome.bids.sections[section]
-  var lists = Lists {}, wanted = List<u8>(), open = List<u8>.filled(lanes * vacancies.text_size, 0)
+  var lists = Lists {}, wanted = List<u8>(), open = vacancies.blank_text()
   for tile, eligibility in outcome.eligibility[section] {
-    for group in vacancies.groups {
-      for half in 0..lanes by 64 { eligibility[group.number].prefetch(half) }
-    }
-
+    vacancies.prefetch(eligibility)
     tile_bids = lists.start_tile(labels, bids, min(lanes, labels.count - tile * lanes))
     wanted.grow_to(tile_bids * code_size + list_block, 0)
     lists.list_wanted(bids, tile_bids, codes, edit wanted)
-    lists.list_open(eligibility, vacancies, edit open)
+    vacancies.list_open(outcome, codes, eligibility, lists.is_unplaced, edit lists.open, edit open)
     for half in 0..lanes by 64 {
       var unplaced = masks.bitmask_x64(k => lists.is_unplaced[half + k])
       while unplaced != 0 {
@@ -129,40 +94,6 @@ simd fn Lists.list_wanted(edit self, bids: BidList, count: Size, codes: [Code], 
 
     before = after
   }
-}
-
-simd fn Lists.list_open(
-  edit self,
-  eligibility: Eligibility,
-  vacancies: Vacancies,
-  edit text: [u8],
-) {
-  for lane in 0..text.size / vacancies.text_size {
-    @open[lane] = Listing { start: lane * vacancies.text_size, end: lane * vacancies.text_size }
-  }
-
-  for group in vacancies.groups {
-    qualified = eligibility[group.number]
-    for half in 0..lanes by 64 {
-      var found =
-        masks.bitmask_x64(k => (qualified[half + k] & group.flags != 0) & @is_unplaced[half + k])
-      while found != 0 {
-        lane = half + masks.first_set_bit(found)
-        found = masks.clear_first_set_bit(found)
-        flags = qualified[lane]
-        var listing = copy @open[lane]
-        listing.add(group.halves[0][flags % 16], edit text)
-        listing.add(group.halves[1][flags / 16], edit text)
-        @open[lane] = listing
-      }
-    }
-  }
-}
-
-inline fn Listing.add(edit self, quartet: Quartet, edit text: [u8]) {
-  text[@end..@end + 4 * code_size].copy_from(quartet.text)
-  @end += quartet.size
-  @is_plain &= quartet.is_plain
 }
 
 // Returns false, and adds nothing, if any cell isn't plain.

@@ -75,6 +75,11 @@ pub type Code { bytes: [u8; code_size] = [0; code_size] }
 
 // Returns each course's code, and then an empty one, which stands for no course.
 pub fn codes_of(courses: [Course]) -> List<Code> {
+  claim result.size == courses.size + 1
+  claim every at, course in courses {
+    if result[at].is_plain() { result[at].text() == course.code.bytes }
+  }
+
   var codes = List.filled(courses.size + 1, Code {})
   for at, Course { code, .. } in courses {
     fits = code.size < code_size and sheet.is_plain(code)
@@ -89,9 +94,15 @@ pub inline fn Code.is_plain(self) -> Bool { @bytes[code_size - 1] < code_size }
 
 pub inline fn Code.size(self) -> Int { @bytes[code_size - 1] % code_size }
 
+// It's empty unless the code is plain.
+pub spec fn Code.text(self) -> List<u8> { @bytes[..@size()] }
+
 // Each of these puts a cell at `at`, and then `separator`, and returns the position after that.
 
 pub inline fn put_code(edit room: [u8], at: Int, code: Code, separator: u8) -> Int {
+  claim 0 <= at < result <= room.size
+    and room[..result] == (old room)[..at] + code.text() + [separator]
+
   room[at..at + code_size].copy_from(code.bytes)
   end_cell(edit room, at + code.size(), separator)
 }

@@ -3,6 +3,7 @@ import ./admissions { Outcome }
 import ./alternatives
 import ./bids { Bid, BidNumber }
 import ./output { Code, Output, put_code, put_number, put_text }
+import ./vacancies { Vacancies }
 
 pub table Report | file_name: Str     | header: Str {
   offers         | "offers.csv"       | "course,rank,id,name,score,choice"
@@ -23,14 +24,20 @@ pub fn Report.part_count(self, outcome: Outcome) -> Size {
 }
 
 // What every part needs, which is worked out once.
-pub type Tables { codes: List<Code>, vacancies: alternatives.Vacancies }
+pub type Tables { codes: List<Code>, vacancies: Vacancies }
+
+pub spec fn Tables.are_for(self, outcome: Outcome) -> Bool { @vacancies.are_for(outcome, @codes) }
 
 pub fn Tables.new(outcome: Outcome) -> Tables {
+  claim result.are_for(outcome)
+
   codes = output.codes_of(outcome.courses)
-  Tables { vacancies: alternatives.Vacancies(outcome, codes), codes }
+  Tables { vacancies: Vacancies(outcome, codes), codes }
 }
 
 pub fn Report.add_part(self, outcome: Outcome, tables: Tables, part: Size, edit rows: Output) {
+  proved require tables.are_for(outcome)
+
   Tables { codes, vacancies } = tables
 
   // Without the byte-order mark, Excel would garble a name such as Ṣadé.
