@@ -154,15 +154,23 @@ fn settle(places: [Size], take bids: Bids) -> (Bids, List<List<BidNumber>>, List
 
 // Returns a course's offers, from the highest ranked down.
 pub fn Outcome.admitted(self, course: Size) -> [BidNumber] {
+  require course < @courses.size
+  claim never panics
+
   @ranked[course][..@offer_counts[course]]
 }
 
 // Returns those who qualify, and would rather have this course than what they were offered.
 pub fn Outcome.waiting(self, course: Size) -> [BidNumber] {
+  require course < @courses.size
+  claim never panics
+
   @ranked[course][@offer_counts[course]..]
 }
 
 pub fn Outcome.vacancies(self, course: Size) -> Int {
+  require course < @courses.size
+  claim never panics
   claim result >= 0 and (result > 0) == @is_vacant(course)
 
   @courses[course].places - @offer_counts[course]

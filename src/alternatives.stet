@@ -3,12 +3,14 @@
 //
 // A loop over one applicant's courses would often be mispredicted. So the lists of codes are built
 // for many applicants at once, with a space after each code, and then copied into the rows.
+part proofs/alternatives
+
 import masks
 import ./admissions { Outcome }
-import ./bids { BidList }
+import ./bids { Bid, BidList, are_grouped }
 import ./labels { Labels }
 import ./output { Code, Output, code_size, list_block, put_code, put_text }
-import ./tiles { lanes }
+import ./tiles { Lane, lanes }
 import ./vacancies { Listing, Vacancies }
 
 // The lists for one tile of applicants.
@@ -33,10 +35,10 @@ pub simd fn add_rows(
   bids = outcome.bids.sections[section]
   var lists = Lists {}, wanted = List<u8>(), open = vacancies.blank_text()
   for tile, eligibility in outcome.eligibility[section] {
+    invariant lists.are_up_to(tile * lanes, labels, bids.items)
+
     vacancies.prefetch(eligibility)
-    tile_bids = lists.start_tile(labels, bids, min(lanes, labels.count - tile * lanes))
-    wanted.grow_to(tile_bids * code_size + list_block, 0)
-    lists.list_wanted(bids, tile_bids, codes, edit wanted)
+    lists.next_tile(tile * lanes, labels, bids, codes, edit wanted)
     vacancies.list_open(outcome, codes, eligibility, lists.is_unplaced, edit lists.open, edit open)
     for half in 0..lanes by 64 {
       var unplaced = masks.bitmask_x64(k => lists.is_unplaced[half + k])
@@ -51,10 +53,54 @@ pub simd fn add_rows(
   }
 }
 
-// Moves on to the next `count` applicants, and returns how many bids they have.
-fn Lists.start_tile(edit self, labels: Labels, bids: BidList, count: Size) -> Size {
+// Outcome.a_marked_bid_means_an_offer ties this to the courses' lists.
+spec fn has_offer(bids: [Bid], applicant: Int) -> Bool {
+  any bid in bids { bid.applicant == applicant and bid.is_offer() }
+}
+
+// Moves on to the tile that starts at this row of the section.
+inline fn Lists.next_tile(
+  edit self,
+  first_row: Size,
+  labels: Labels,
+  bids: BidList,
+  codes: [Code],
+  edit wanted: List<u8>,
+) {
+  proved require are_grouped(bids.items) and @are_up_to(first_row, labels, bids.items)
+  claim @are_up_to(first_row + lanes, labels, bids.items)
+
+  // The lanes that get a row are just those of the applicants who have no offer.
+  claim every lane: Lane {
+    row = first_row + lane
+    if row < labels.count {
+      @labels[lane] == labels.starts[row]
+        and @is_unplaced[lane] == not has_offer(bids.items, @labels[lane])
+    } else {
+      not @is_unplaced[lane]
+    }
+  }
+
+  @start_tile(labels, first_row)
+  end = bids.first_from(@labels[lanes])
+  proof labels_ascend(labels)
+  wanted.grow_to((end - @next_bid) * code_size + list_block, 0)
+  @list_wanted(bids, end, codes, edit wanted)
+  @next_bid = end
+}
+
+fn Lists.start_tile(edit self, labels: Labels, first_row: Size) {
+  require first_row <= labels.count
+  proved require @labels[lanes] == labels.starts[min(first_row, labels.count)]
+  claim every lane, label in @labels { label == labels.starts[min(first_row + lane, labels.count)] }
+  claim every lane: Lane { @is_unplaced[lane] == (first_row + lane < labels.count) }
+
+  count = min(lanes, labels.count - first_row)
   var label = copy @labels[lanes]
   for lane in 0..count {
+    invariant label == labels.starts[first_row + lane]
+    invariant every done in 0..lane { @labels[done] == labels.starts[first_row + done] }
+
     labels.bytes.prefetch(label + 2048)
     @labels[lane] = label
     label = labels.after(label)
@@ -63,15 +109,30 @@ fn Lists.start_tile(edit self, labels: Labels, bids: BidList, count: Size) -> Si
   @labels[count..].fill(label)
   @is_unplaced = [true; lanes]
   @is_unplaced[count..].fill(false)
-  bids.first_from(label) - @next_bid
 }
 
-// Also finds who has an offer.
-simd fn Lists.list_wanted(edit self, bids: BidList, count: Size, codes: [Code], edit text: [u8]) {
+// Goes through the bids from `next_bid` up to `end`. Also finds who has an offer.
+simd fn Lists.list_wanted(edit self, bids: BidList, end: Size, codes: [Code], edit text: [u8]) {
+  proved require are_grouped(bids.items) and @next_bid <= end <= bids.items.size
+  proved require @next_bid == end or bids.items[@next_bid].is_first
+  proved require every lane: Lane {
+    every other: Lane {
+      if @is_unplaced[lane] and other != lane { @labels[other] != @labels[lane] }
+    }
+  }
+
+  claim every lane: Lane {
+    @is_unplaced[lane]
+      == ((old @is_unplaced)[lane] and not has_offer_in(bids.items, @next_bid, end, @labels[lane]))
+  }
+
   // These have an item for each applicant who has a bid, from 1 on.
   var bidders = [-1; lanes + 2], ends = [0; lanes + 2], awkward_counts = [0; lanes + 2]
   var offer_counts = [0; lanes + 2], bidder = 0, at = 0, awkward = 0, offers = 0
-  for position in @next_bid..@next_bid + count {
+  for position in @next_bid..end {
+    invariant are_counted(bidders, offer_counts, bidder, bids.items, @next_bid, position)
+    invariant offers == offer_counts[bidder]
+
     bid = bids.get(position)
     bidder += Int(bid.is_first)
     at = put_code(edit text, at, codes[bid.course], ' ')
@@ -81,10 +142,28 @@ simd fn Lists.list_wanted(edit self, bids: BidList, count: Size, codes: [Code], 
     (awkward_counts[bidder], offer_counts[bidder]) = (awkward, offers)
   }
 
-  @next_bid += count
   var before = 0
   for lane in 0..lanes {
+    invariant 0 <= before <= bidder
+      and every later in lane..lanes { @is_unplaced[later] == (old @is_unplaced)[later] }
+    invariant every later in lane..lanes {
+      if (old @is_unplaced)[later] and has_offer_in(bids.items, @next_bid, end, @labels[later]) {
+        bidders[before + 1..bidder + 1].has(@labels[later])
+      }
+    }
+
+    // A lane can only be wrong if its bidder hasn't been matched.
+    invariant every done in 0..lane {
+      is_right = @is_unplaced[done]
+        == ((old @is_unplaced)[done]
+          and not has_offer_in(bids.items, @next_bid, end, @labels[done]))
+      is_right or ((old @is_unplaced)[done] and bidders[before + 1..bidder + 1].has(@labels[done]))
+    }
+
     after = before + Int(bidders[before + 1] == @labels[lane])
+    prove after <= bidder
+    prove after == before
+      or bidders[before + 1..bidder + 1] == [bidders[after]] + bidders[after + 1..bidder + 1]
     @is_unplaced[lane] &= offer_counts[after] == offer_counts[before]
     @wanted[lane] = Listing {
       start: ends[before],
@@ -94,6 +173,8 @@ simd fn Lists.list_wanted(edit self, bids: BidList, count: Size, codes: [Code], 
 
     before = after
   }
+
+  if before != bidder { panic("a bid has no applicant") }
 }
 
 // Returns false, and adds nothing, if any cell isn't plain.

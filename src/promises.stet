@@ -120,3 +120,16 @@ pub proof fn Outcome.waiting_lists_show_the_offer(self, number: BidNumber) {
     offer_stops_applicant(@bids, @courses.size, min(own, last), max(own, last))
   }
 }
+
+// An applicant has an offer just if one of their bids is marked as one, which is how
+// alternatives.csv tells.
+pub proof fn Outcome.a_marked_bid_means_an_offer(self, number: BidNumber) {
+  require @bids.has(number)
+  claim if @is_admitted(number) { @bids.bid(number).is_offer() }
+  claim if @bids.bid(number).is_offer() {
+    any own: BidNumber { @bids.have_one_applicant(own, number) and @is_admitted(own) }
+  }
+
+  @admitted_goes_by_marks(number)
+  @unmet_goes_by_marks(number)
+}
