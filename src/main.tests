@@ -260,3 +260,98 @@ test "scores are printed when no course's points fit in a byte" with scenarios {
     "id,name,utme,choices,S\n1,A,1,A,F9\n",
   )
 }
+
+const course_header = "code,name,places,minimum_utme,utme_weight,requirements\n"
+
+fn rows_by(count: Size, row: fn(Int) -> Text) -> Text {
+  List.filled_by(count, at => "{row(at)}\n").join("")
+}
+
+// Only the last course has a place. It's everyone's 32nd, 33rd or 34th choice, and their scores are
+// 130,560, 131,072 and 131,584. Those whom it refuses have long lists of courses to wait for.
+test "results are the plain version's where bids stop fitting in a word" with scenarios {
+  set_time_limit(120s)
+  count = each(1023, 1024, 1025)
+  courses = rows_by(count, at => "C{at},A course,{Int(at == count - 1)},0,512,")
+  applicants = rows_by(3, at => {
+    choices = List.filled_by(32 + at, choice => "C{count - 32 - at + choice}")
+    "{at},Ada Obi,{255 + at},{choices.join(" ")}"
+  })
+
+  expect_plain_results(course_header + courses, "id,name,utme,choices\n{applicants}")
+}
+
+// A code of 15 bytes is the longest that's copied as a block.
+test "neighbors' alternatives don't run together when every course is open" with scenarios {
+  size = each(1, 7, 15, 16)
+  courses = rows_by(each(4, 8, 9, 33), at => "{at.zero_pad(size)},A course,1,{at % 2},1,")
+  applicants = rows_by(3, at => "{at},Ada Obi,{at},")
+  expect_plain_results(course_header + courses, "id,name,utme,choices\n{applicants}")
+}
+
+test "blank rows may follow a full tile" with scenarios {
+  applicants = rows_by(each(0, 127, 128), at => "{at},Ada Obi,{at},A")
+  expect_plain_results(other_courses, "id,name,utme,choices\n{applicants}\n,,,\n")
+}
+
+test "results are the plain version's for a course that has no plan" with scenarios {
+  rules = List.filled_by(9, at => "S{at}/S{(at + 1) % 9}/S{(at + 3) % 9} C6 x{at}").join("; ")
+  subjects = List.filled_by(9, at => "S{at}").join(",")
+  applicants = rows_by(12, at => {
+    grades = List.filled_by(9, subject => {
+      if subject == 2 * at { "D7" } else { ["A1", "B3", "C6"][(at + subject * subject) % 3] }
+    })
+
+    "{at},Ada Obi,{200 + at % 3},T A,{grades.join(",")}"
+  })
+
+  expect_plain_results(
+    "{other_courses}T,Tangled,2,0,1,{rules}\n",
+    "id,name,utme,choices,{subjects}\n{applicants}",
+  )
+}
+
+// The file is cut into three sections, and some names need quotes.
+test "ties and unusual names are handled alike in every section" with scenarios {
+  set_time_limit(120s)
+  applicants = rows_by(2400, at => {
+    name = if at % 50 == 0 { `"Obi, Ada"` } else { "Ada".repeat(16) }
+    "{2400 - at},{name},{at % 4},{["A B", "B A", "B"][at % 3]}"
+  })
+
+  expect_plain_results(
+    "{course_header}A,Art,400,0,1,\nB,Botany,500,0,0,\nC,Chemistry,1,1,1,\n",
+    "id,name,utme,choices\n{applicants}",
+  )
+}
+
+test "explain finds an applicant on either side of a section's end" with scenarios {
+  set_time_limit(120s)
+  with_sample(() => {
+    write_file("courses.csv", "{other_courses}B,Botany,1,1,1,\n")
+    applicants = rows_by(2049, at => "{at},Ada,{Int(at == 2048)},A")
+    write_file("applicants.csv", "id,name,utme,choices\n{applicants}2049,Ada,1,A\n")
+    expect explained("2047")[1] == "1. A Art: number 2049 on the waiting list"
+    expect explained("2048")[1] == "1. A Art: offered a place"
+    expect explained("2049")[1..] == [
+      "1. A Art: number 1 on the waiting list",
+      "   score 1 = UTME 1",
+      "No offer. Still open:",
+      "   B Botany, 1 vacancy",
+    ]
+  })
+}
+
+test "an id that's repeated in another section is refused, and the results stay" with scenarios {
+  set_time_limit(120s)
+  with_sample(() => {
+    _ = run_command("place courses.csv applicants.csv -o out")
+    before = Report.all.map(report => rows_of(report.file_name))
+    applicants = rows_by(1200, at => "U{at},{"Ada".repeat(20)},1,A")
+    write_file("c.csv", other_courses)
+    write_file("a.csv", "id,name,utme,choices\n{applicants}u7,Ada,1,A\n")
+    expect run_command("place c.csv a.csv -o out")
+      == CommandResult { exit_code: 1, stderr: "admit: a.csv, line 1202: u7 is also on line 9\n" }
+    expect Report.all.map(report => rows_of(report.file_name)) == before
+  })
+}
