@@ -33,14 +33,21 @@ type Row { line: Int, applicant: Applicant }
 
 pub fn parse(text: Str, catalog: Catalog, piece_size: Size = 1 << 17) -> Applications
     fails Mistake {
+  claim if succeeds {
+    result.applicants.all_distinct(each => each.id.upper_ascii())
+  }
+
   header = parse_header(text, catalog)
   pieces = parallel.map(cut(text, piece_size), piece => parse_piece(piece, header, catalog))
 
   var applicants = List<Applicant>(), lines = Map<Text, Int>()
   for rows in take pieces {
+    invariant are_noted_once(applicants, lines)
+
     for row in take rows {
-      first_line = lines.get_or_insert(row.applicant.id.upper_ascii(), row.line)
-      if first_line != row.line {
+      invariant are_noted_once(applicants, lines)
+
+      if lines.put(row.applicant.id.upper_ascii(), row.line) is some(first_line) {
         fail Mistake { line: row.line, message: "{row.applicant.id} is also on line {first_line}" }
       }
 
@@ -49,6 +56,11 @@ pub fn parse(text: Str, catalog: Catalog, piece_size: Size = 1 << 17) -> Applica
   }
 
   Applications { applicants, subjects: header.subjects }
+}
+
+spec fn are_noted_once(applicants: [Applicant], lines: Map<Text, Int>) -> Bool {
+  applicants.all_distinct(each => each.id.upper_ascii())
+    and every each in applicants { lines.has(each.id.upper_ascii()) }
 }
 
 pub fn parse_header(text: Str, catalog: Catalog) -> Header fails Mistake {
