@@ -3,11 +3,9 @@ part promises, proofs/admissions
 
 import ./bars { is_held, is_refused }
 import ./bidding { add_bids, bids_in }
-import ./bids {
-  Bid, BidList, BidNumber, Bids, Candidate, are_grouped, differ_only_in_offers, number_of,
-}
+import ./bids { Bid, BidList, BidNumber, Bids, Candidate, are_grouped, differ_only_in_offers }
 import ./courses { Course }
-import ./labels { Label, Labels }
+import ./labels { Labels }
 import ./offers { are_passed_back, is_reached }
 import ./placement { can_refuse }
 import ./ranking { is_in_line, is_ranking }
@@ -105,8 +103,6 @@ pub fn decide(take roster: Roster<Checked>) -> Outcome {
     invariant every at in 0..done {
       lists[at].items == given[at].bids.items and eligibility[at] == given[at].tiles
     }
-
-    invariant every list in lists { are_grouped(list.items) }
 
     for course, count in section.qualified_counts { qualified_counts[course] += count }
     lists.push(take section.bids)
@@ -252,8 +248,6 @@ fn Outcome.offer_and_waits(self, section: Size, label: Size) -> (Bid?, List<BidN
   first = list.first_from(label)
   var waiting_for = List<BidNumber>(), at = first
   while at < list.size() and list.get(at).applicant == label and not list.get(at).is_offer() {
-    invariant are_passed_over(@bids, section, label, first, at, waiting_for)
-
     waiting_for.push(@bids.first_numbers[section] + u32(at))
     at += 1
   }
@@ -268,8 +262,6 @@ fn Outcome.alternatives(self, tile: Eligibility, lane: Lane) -> List<Size> {
 
   var open = List<Size>()
   for course in 0..@courses.size {
-    invariant open == @open_to(tile, lane, 0, course)
-
     qualifies = (tile[course / 8][lane] >> (course % 8)) & 1 == 1
     prove qualifies == has_mark(tile, lane, course)
     if qualifies and @vacancies(course) > 0 { open.push(course) }

@@ -35,8 +35,6 @@ pub simd fn add_rows(
   bids = outcome.bids.sections[section]
   var lists = Lists {}, wanted = List<u8>(), open = vacancies.blank_text()
   for tile, eligibility in outcome.eligibility[section] {
-    invariant lists.are_up_to(tile * lanes, labels, bids.items)
-
     vacancies.prefetch(eligibility)
     lists.next_tile(tile * lanes, labels, bids, codes, edit wanted)
     vacancies.list_open(outcome, codes, eligibility, lists.is_unplaced, edit lists.open, edit open)
@@ -144,8 +142,6 @@ simd fn Lists.list_wanted(edit self, bids: BidList, end: Size, codes: [Code], ed
 
   var before = 0
   for lane in 0..lanes {
-    invariant 0 <= before <= bidder
-      and every later in lane..lanes { @is_unplaced[later] == (old @is_unplaced)[later] }
     invariant every later in lane..lanes {
       if (old @is_unplaced)[later] and has_offer_in(bids.items, @next_bid, end, @labels[later]) {
         bidders[before + 1..bidder + 1].has(@labels[later])
@@ -161,9 +157,6 @@ simd fn Lists.list_wanted(edit self, bids: BidList, end: Size, codes: [Code], ed
     }
 
     after = before + Int(bidders[before + 1] == @labels[lane])
-    prove after <= bidder
-    prove after == before
-      or bidders[before + 1..bidder + 1] == [bidders[after]] + bidders[after + 1..bidder + 1]
     @is_unplaced[lane] &= offer_counts[after] == offer_counts[before]
     @wanted[lane] = Listing {
       start: ends[before],

@@ -45,8 +45,6 @@ pub fn parse(text: Str, catalog: Catalog, piece_size: Size = 1 << 17) -> Applica
     invariant are_noted_once(applicants, lines)
 
     for row in take rows {
-      invariant are_noted_once(applicants, lines)
-
       if lines.put(row.applicant.id.upper_ascii(), row.line) is some(first_line) {
         fail Mistake { line: row.line, message: "{row.applicant.id} is also on line {first_line}" }
       }

@@ -55,17 +55,14 @@ pub fn best(course: Course, applicant: Applicant) -> Assignment? {
     if grade != not_taken { subjects.push(Use { subject, grade }) }
   }
 
-  spec unused = subjects
   var prices: ProofOnly<Prices> = proof_only(Prices { of: subjects.map(_ => 0) })
   var score = applicant.utme * course.utme_weight
   for index, requirement in course.requirements {
-    invariant are_same_subjects(subjects, unused) and task.is_priced(subjects, prices.of)
+    // The prices show that no other way to fill the places so far has more points.
+    invariant task.is_priced(subjects, prices.of)
     invariant score == applicant.utme * course.utme_weight + task.points(subjects)
-    invariant task.is_filled_to(subjects, index, 0)
 
     for place in 0..requirement.count {
-      invariant are_same_subjects(subjects, unused) and task.is_priced(subjects, prices.of)
-      invariant score == applicant.utme * course.utme_weight + task.points(subjects)
       invariant task.is_filled_to(subjects, index, place)
 
       score += try fill_one_place(course.requirements, index, edit subjects, task, edit prices)
@@ -162,16 +159,6 @@ fn best_end(subjects: [Use], paths: [Path?]) -> (Size, Int)? {
 
   var end: Size? = none, gain = 0
   for at, found in paths {
-    invariant if end is some(known) {
-      known < at and subjects[known].requirement is none and paths[known]?.gain == gain
-    }
-
-    invariant every done in 0..at {
-      if subjects[done].requirement is none and paths[done] is some(path) {
-        end is not none and path.gain <= gain
-      }
-    }
-
     path = found else continue
     if subjects[at].requirement is none and (end is none or path.gain > gain) {
       (end, gain) = (at, path.gain)
@@ -200,13 +187,9 @@ fn best_paths(
   var has_improved = true
   while has_improved {
     invariant task.are_real(index, subjects, paths)
-    invariant has_improved or every done in 0..subjects.size {
-      task.has_no_shortcut(subjects, paths, done, subjects.size)
-    }
 
     has_improved = false
     for from, leaving in subjects {
-      invariant task.are_real(index, subjects, paths)
       invariant has_improved
         or every done in 0..from { task.has_no_shortcut(subjects, paths, done, subjects.size) }
 

@@ -137,16 +137,9 @@ pub proof fn Progress.moves_one(
   }
 
   step = Progress { given_up: @given_up.with_item_at(number, true) }
-  prove step.is_forced(bids, bars)
-  prove if bids.follows(number + 1) { not @has_given_up(number + 1) }
   if bids.follows(number + 1) and is_refused(bids, seen, number + 1) {
     step.moves_one(bids, bars, seen, number + 1)
   }
-}
-
-pub proof fn Progress.stays_forced(self, bids: Bids, bars: [Candidate], earlier: [Candidate]) {
-  require @is_forced(bids, earlier), are_stricter(bars, earlier)
-  claim @is_forced(bids, bars)
 }
 
 // Once nobody in a section is at a refused bid, the bars alone say where they all are.

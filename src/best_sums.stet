@@ -2,7 +2,7 @@
 part proofs/best_sums
 
 import ./formulas { Formulas, Term, Tree, Value, unmet, zero }
-import ./goals { Use, Way, covers, goal_for, is_earned, is_unbeaten, share_no_subject, uses_of }
+import ./goals { Use, Way, covers, goal_for, is_earned, is_unbeaten, uses_of }
 
 // A sum that isn't in the list can't be had.
 pub spec fn are_best_sums(sums: [Tree], requirement: Size, terms: [Term], count: Int) -> Bool {
@@ -33,14 +33,12 @@ pub fn best_sums(
 
   if terms.is_empty() {
     proof few_are_best(requirement, terms, count)
-    prove known.trees_of([zero]) == [Tree.zero]
     return [zero]
   }
 
   if terms is [term] {
     value = known.value_of(term)
     proof few_are_best(requirement, terms, count)
-    prove known.trees_of([zero, value]) == [Tree.zero, Tree.term(term)]
     return [zero, value]
   }
 
@@ -57,7 +55,6 @@ pub fn best_sums(
   sums.grow_to(min(count + 1, lows.size + highs.size - 1), unmet)
   proof halves.start(known.trees_of(sums))
   for high in 1..highs.size {
-    invariant before.is_prefix_of(known.trees) and known.has_all(sums)
     invariant halves.are_merged(known.trees_of(sums), high, 0)
 
     for low in 0..min(lows.size, sums.size - high) {
@@ -67,7 +64,6 @@ pub fn best_sums(
       spec trees = known.trees_of(sums)
       sums[low + high] = known.best_of(sums[low + high], lows[low], highs[high])
       proof halves.merge_one(trees, high, low, known.trees[sums[low + high]])
-      prove known.trees_of(sums) == trees.with_item_at(low + high, known.trees[sums[low + high]])
     }
   }
 

@@ -57,7 +57,6 @@ pub proof fn bids_are_the_plain_checks(
 
   if chosen.last() is some(course) {
     bids_are_the_plain_checks(checker, tile, scores, lane, applicant, chosen[..chosen.size - 1])
-    prove checker.is_right(tile, scores, lane, course)
   }
 }
 
@@ -113,10 +112,7 @@ inline fn come_after(labels: [Label], list: BidList) -> Bool {
   claim if result { are_after(labels, list.items) }
 
   var last = if list.size() == 0 { -1 } else { Int(list.get(list.size() - 1).applicant) }
-  for at, label in labels {
-    invariant are_after(labels[..at], list.items)
-    invariant last == if at > 0 { Int(labels[at - 1]) } else { last_applicant(list.items) }
-
+  for label in labels {
     if label <= last { return false }
     last = label
   }

@@ -131,7 +131,6 @@ pub fn BidList.firsts(self) -> List<u32> {
 
   var found = List<u32>.filled(@size(), 0), count: Size = 0
   for at in 0..@size() {
-    invariant count <= at
     invariant every each: u32 {
       found[..count].count_of(each) == Int(each < at and (each == 0 or @items[each].is_first))
     }
@@ -152,8 +151,6 @@ pub fn BidList.first_from(self, applicant: Size) -> Size {
 
   var low: Size = 0, high = @size()
   while low < high {
-    invariant low <= high <= @items.size
-    invariant low == 0 or @items[low - 1].applicant < applicant
     invariant high == @items.size or @items[high].applicant >= applicant
 
     middle = (low + high) / 2
@@ -283,11 +280,9 @@ spec fn is_numbering(sizes: [Int], first_numbers: [BidNumber], page_sections: [u
 pub fn Bids.new(take sections: List<BidList>) -> Bids {
   claim identical(result.sections, sections)
 
-  spec sizes = sizes_of(sections)
   var first_numbers = List<BidNumber>(), page_sections = List<u32>(), next: BidNumber = 0
   for at, section in sections {
     invariant next == page_sections.size * page_size and first_numbers.size == at
-    invariant is_numbering(sizes[..at], first_numbers, page_sections)
 
     first_numbers.push(next)
     page_sections.grow_by(section.size().ceil_div(page_size), u32(at))
@@ -404,19 +399,9 @@ pub fn Bids.with_offers(take self, bars: [Candidate]) -> Bids {
     have_offers(result.sections[section].items, list.items, @first_numbers[section], bars)
   }
 
-  spec before = @sections
   Bids { sections, first_numbers, page_sections } = take self
   var lists = sections
-  lists.parallel_each((section, edit list) => {
-    invariant every later in section..lists.size { identical(lists[later], before[later]) }
-    invariant every done in 0..section {
-      have_offers(lists[done].items, before[done].items, first_numbers[done], bars)
-    }
-
-    list.note_offers(first_numbers[section], bars)
-  })
-
-  prove sizes_of(lists) == sizes_of(before)
+  lists.parallel_each((section, edit list) => list.note_offers(first_numbers[section], bars))
   Bids { sections: lists, first_numbers, page_sections }
 }
 

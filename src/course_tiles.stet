@@ -1,7 +1,7 @@
 // Groups courses into tiles that share a plan, and runs the plans with one applicant in each vector
 // lane.
 import ./courses { Course }
-import ./formulas { Term, Tree, saturated }
+import ./formulas { Term, Tree }
 import ./needs { gives_points }
 import ./plan { Machine, Plan, Run, Shape, Step, first_term_slot, unmet_slot, zero_slot }
 import ./planner { Planner }
@@ -213,7 +213,6 @@ inline fn run_plan<N: SlotNumber + Plain + Ordered>(
   }
 
   for at, term in tile.plan.terms {
-    invariant have_constants(slots) and first_term_slot + at <= slots.size
     invariant every done in 0..at {
       is_row_of(slots[first_term_slot + done], :term(tile.plan.terms[done]), grades)
     }
@@ -264,18 +263,7 @@ inline fn run<N: SlotNumber + Plain + Ordered>(
     machine_in(slots, grades, lane) == machine_in(old slots, grades, lane).after_steps(shape, steps)
   }
 
-  for done, step in steps {
-    invariant every lane: Lane {
-      machine_in(slots, grades, lane)
-        == machine_in(old slots, grades, lane).after_steps(shape, steps[..done])
-    }
-
-    spec before = slots
-    run_step(shape, step, edit slots)
-    prove every lane: Lane {
-      machine_in(slots, grades, lane) == machine_in(before, grades, lane).after_step(shape, step)
-    }
-  }
+  for step in steps { run_step(shape, step, edit slots) }
 }
 
 inline fn run_step<N: SlotNumber + Plain + Ordered>(
@@ -331,17 +319,9 @@ inline fn apply_to_rows<N: SlotNumber + Plain + Ordered>(
   }
 
   var low = [N.of_points(0); 64], high = [N.of_points(0); 64]
-  for k in 0..64 {
-    invariant every j in 0..k { identical(low[j], apply(shape, a[j], b[j], c[j], d[j])) }
-
-    low[k] = apply(shape, a[k], b[k], c[k], d[k])
-  }
+  for k in 0..64 { low[k] = apply(shape, a[k], b[k], c[k], d[k]) }
 
   for k in 0..64 {
-    invariant every j in 64..64 + k {
-      identical(high[j - 64], apply(shape, a[j], b[j], c[j], d[j]))
-    }
-
     high[k] = apply(shape, a[64 + k], b[64 + k], c[64 + k], d[64 + k])
   }
 

@@ -75,13 +75,7 @@ pub fn Requirement.minimum_in(self, subject: Subject) -> Grade? {
   }
 
   var lowest: Grade? = none
-  for done, alternative in @alternatives {
-    invariant every grade: u8 {
-      (lowest is some(minimum) and grade >= minimum) == any each in @alternatives[..done] {
-        (each.subject else subject) == subject and grade >= each.minimum
-      }
-    }
-
+  for alternative in @alternatives {
     if alternative.subject is some(named) and named != subject { continue }
     lowest = min(alternative.minimum, lowest else best_grade)
   }

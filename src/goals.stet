@@ -167,8 +167,6 @@ pub proof fn way_splits(way: Way, left: [Use], right: [Use], grades: [u8]) {
     earlier = Way { taken: way.taken[..way.taken.size - 1] }
     way_splits(earlier, left, right, grades)
     prove way.taken == earlier.taken + [last] and left.has(last) != right.has(last)
-    unfold way.among(left)
-    unfold way.among(right)
   }
 }
 
@@ -236,10 +234,6 @@ pub proof fn order_is_ignored(goal: Goal, other: Goal) {
 pub proof fn same_ways_same_solution(tree: Tree, goal: Goal, other: Goal) {
   require solves(tree, goal), goal.has_the_ways_of(other)
   claim solves(tree, other)
-
-  prove every grades: List<u8> {
-    if goal.can_give(grades, tree.points(grades)) { other.can_give(grades, tree.points(grades)) }
-  }
 }
 
 // The tree gives at least the sum of these two.
@@ -248,16 +242,6 @@ pub spec fn covers(tree: Tree, left: Tree, right: Tree) -> Bool {
 
   every grades: List<u8> {
     tree.points(grades) >= both(left.points(grades), right.points(grades))
-  }
-}
-
-pub proof fn best_covers_more(tree: Tree, rival: Tree, left: Tree, right: Tree) {
-  require tree.is_best_of(rival, left, right)
-  claim covers(tree, left, right)
-  claim every a: Tree {
-    every b: Tree {
-      if covers(rival, a, b) { covers(tree, a, b) }
-    }
   }
 }
 

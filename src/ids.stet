@@ -156,7 +156,6 @@ fn has_repeat(hashes: [List<List<u64>>], part: Int) -> Bool {
       invariant can_be_probed(table)
         and holds_once(table, in_part(hashes[..done], part) + parts[part][..at])
 
-      prove parts[part][..at + 1] == parts[part][..at] + [hash]
       if not add_if_new(edit table, hash) { return true }
     }
   }

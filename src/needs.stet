@@ -152,9 +152,6 @@ fn reserve_compulsory_subjects(edit needs: [Need]) {
 
     if needs[owner].terms.size > needs[owner].count { continue }
     for other in 0..needs.size {
-      invariant are_numbered(needs) and goal_of(needs).has_the_ways_of(goal_of(old needs))
-      invariant needs[owner].terms.size <= needs[owner].count
-
       if other == owner { continue }
       spec before = needs
       needs.edit_two(owner, other, (edit compulsory, edit need) => need.give_way_to(compulsory))

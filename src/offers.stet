@@ -44,7 +44,6 @@ pub fn note(take bids: Bids, bars: [Candidate]) -> Bids {
         and noted.bid(number).is_offer() == not is_refused(before, bars, number)
     }
   } by {
-    before.finds(number)
     noted.match_apart_from_offers(before, number)
     notes_offer_from(before, bars, before.section_of(number), before.position_of(number))
     refusal_stands(
@@ -54,12 +53,6 @@ pub fn note(take bids: Bids, bars: [Candidate]) -> Bids {
       before.position_of(number),
       before.position_of(number),
     )
-  }
-
-  prove every number in 0..1 << 32 {
-    is_reached(noted, number) == is_tried(before, bars, number)
-  } by {
-    reached_is_tried(before, noted, bars, number)
   }
 
   prove every number in 0..=1 << 32 {
@@ -89,12 +82,7 @@ proof fn notes_offer_from(bids: Bids, bars: [Candidate], section: Int, at: Int) 
   claim first_offer(items, bids.first_numbers[section], bars, at)
     == offer_from(bids, bars, bids.number_at(section, at))
 
-  next = bids.number_at(section, at) + 1
-  bids.finds(next)
-  if at + 1 < items.size {
-    notes_offer_from(bids, bars, section, at + 1)
-    prove bids.number_at(section, at + 1) == next
-  }
+  if at + 1 < items.size { notes_offer_from(bids, bars, section, at + 1) }
 }
 
 // A course that refuses an applicant's bid would refuse any later one of theirs too.
@@ -113,24 +101,5 @@ proof fn refusal_stands(bids: Bids, bars: [Candidate], section: Int, at: Int, la
   }
 
   next = bids.number_at(section, later) + 1
-  bids.finds(next)
-  if bids.follows(next) {
-    prove bids.number_at(section, later + 1) == next
-    refusal_stands(bids, bars, section, at, later + 1)
-  }
-}
-
-proof fn reached_is_tried(bids: Bids, noted: Bids, bars: [Candidate], number: Int) {
-  require noted.differ_only_in_offers(bids)
-  require every each in 0..1 << 32 {
-    if bids.has(each) {
-      noted.bid(each).is_offer() == not is_refused(bids, bars, each)
-    }
-  }
-
-  decreases number
-  claim is_reached(noted, number) == is_tried(bids, bars, number)
-
-  noted.match_apart_from_offers(bids, number)
-  if bids.follows(number) { reached_is_tried(bids, noted, bars, number - 1) }
+  if bids.follows(next) { refusal_stands(bids, bars, section, at, later + 1) }
 }

@@ -126,7 +126,6 @@ pub proof fn count_in_pile(bids: Bids, section: Int, wanted: [u32], course: Int,
 
   if wanted.first() is some(at) {
     count_in_pile(bids, section, wanted[1..], course, each)
-    prove wanted == [at] + wanted[1..]
     prove if bids.sections[section].items.get(at) is some(bid) {
       bids.candidate_of(bids.number_at(section, at))
         == candidate(bids.first_numbers[section] +% at, bid.score)

@@ -156,11 +156,9 @@ fn follow_refusals(
     spec (queue, seen) = (refused, bars)
     tries = refused.take().map(each => next_try(bids, bars, number_of(each)))
     for at, found in tries {
-      invariant are_stricter(bars, seen)
       invariant is_under_way(held, queue[at..] + refused, places, bids, bars, progress)
 
       spec (rest, before) = (queue[at + 1..] + refused, progress)
-      prove queue[at..] + refused == [queue[at]] + rest
       proof leaves_queue(held, queue[at], rest, places, bids, bars, before, seen)
       spec progress = before.move_on(bids, seen, number_of(queue[at]))
       (course, tried) = found else continue
@@ -181,21 +179,12 @@ fn follow_refusals(
         before,
         seen,
       )
-      prove queue[at + 1..] + refused == rest + list_of(loser)
-      prove identical(held, old_held.with_item_at(course, held[course]))
-      prove bars == old_bars.with_item_at(course, bars[course])
     }
   }
 
   proof ends_settled(held, places, bids, bars, progress)
-  spec heaps = held
   var admitted = List<List<Candidate>>()
-  for done, heap in take held {
-    invariant admitted.size == done
-      and every course, list in admitted { list == heaps[course].items() }
-
-    admitted.push(heap.into_list())
-  }
+  for heap in take held { admitted.push(heap.into_list()) }
 
   Placement { bars, admitted }
 }
@@ -215,8 +204,6 @@ fn split_off_refused(places: [Size], edit lists: List<List<Candidate>>) -> List<
 
   var refused = List<Candidate>()
   for course, edit list in lists {
-    invariant refused == overflow((old lists)[..course], places)
-
     refused.append(list.split_off(min(places[course], list.size)))
   }
 
@@ -230,7 +217,6 @@ fn heaps_of(take lists: List<List<Candidate>>) -> List<Heap<Candidate>> {
   var held = List.filled(lists.size, Heap<Candidate>())
   parallel.each_index(held.size, course => {
     invariant every later in course..lists.size { lists[later] == (old lists)[later] }
-    invariant every done in 0..course { is_heap_of(held[done], (old lists)[done]) }
 
     held[course] = Heap.of(lists[course].take(), ranks_below)
   })
@@ -279,10 +265,8 @@ inline fn consider(
     return none
   }
 
-  proof first_ranks_lowest(held.items())
   displaces = held.peek() is some(lowest) and ranks_below(lowest, tried)
   loser = if displaces { held.replace_first(tried, ranks_below) } else { tried }
-  prove is_exchange((old held).items(), tried, held.items(), loser)
   prove held.items().count_of(loser) == 0
   bar = min(bar, loser)
   loser

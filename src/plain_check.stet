@@ -96,8 +96,5 @@ pub proof fn total_goes_by_counts(picks: [Pick], amounts: [Int]) {
   claim total_of(picks, amounts)
     == total_of(picks, amounts[..last]) + count_for(picks, last) * amounts[last]
 
-  if picks.last() is some(pick) {
-    total_goes_by_counts(picks[..picks.size - 1], amounts)
-    prove picks == picks[..picks.size - 1] + [pick]
-  }
+  if picks.last() is some(pick) { total_goes_by_counts(picks[..picks.size - 1], amounts) }
 }

@@ -130,9 +130,6 @@ fn drafts_for(known: Formulas, edit users: [u32]) -> List<Draft> {
   for value, source in known.sources {
     invariant are_drafts(drafts, known)
       and every later in value..drafts.size { drafts[later].depth == 0 }
-    invariant every done in 0..value {
-      if known.sources[done] is :formula(_) and users[done] > 0 { drafts[done].depth > 0 }
-    }
 
     :formula(formula) = source else continue
     if users[value] == 0 { continue }
@@ -175,8 +172,6 @@ fn load_terms(known: Formulas, take users: List<u32>) -> (Slots, List<Term>) {
   var slots = List.filled(known.sources.size, unmet_slot), terms = List<Term>()
   slots[zero] = zero_slot
   for value, source in known.sources {
-    invariant are_loaded(slots, users, known, terms, value)
-
     if users[value] > 0 and source is :term(term) {
       slots[value] = Slot(first_term_slot + terms.size)
       terms.push(term)
@@ -249,21 +244,17 @@ pub fn Plan.new(known: Formulas, answers: [Value]) -> Plan {
   var users = count_uses(known, answers)
   drafts = drafts_for(known, edit users)
   order = order_of(drafts, users)
-  spec first_users = users
   (loaded, terms) = load_terms(known, users)
   var slots = loaded, runs = List<Run>()
-  proof starts_in_place(slots, known, terms, drafts, order)
   for done, value in order {
     invariant slots.are_apart(order[done..])
       and slots.hold_their_values(known, terms, runs, order[done..])
 
     spec (before, earlier) = (slots, runs)
     draft = drafts[value]
-    proof inputs_are_ready(known, drafts, first_users, order, done)
     step = slots.step_for(value, draft.inputs, proof_only(order[done..]))
     add_step(edit runs, draft.shape, step)
     proof step_works(before, slots, known, terms, earlier, runs, draft, step, order[done..])
-    prove order[done..][1..] == order[done + 1..]
   }
 
   if not answers.all(answer => answer <= zero or slots.users[answer] > 0) {
@@ -285,8 +276,5 @@ fn add_step(edit runs: List<Run>, shape: Shape, step: Step) {
   claim go_one_further(runs, old runs, shape, step)
 
   if runs.last()?.shape != shape { runs.push(Run { shape, steps: [] }) }
-  spec before = runs
-  prove every start: Machine { start.after(before) == start.after(old runs) }
   runs[runs.size - 1].steps.push(step)
-  prove runs[..runs.size - 1] == before[..runs.size - 1]
 }

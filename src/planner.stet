@@ -63,7 +63,6 @@ pub fn Planner.add(edit self, course: Course, subject_count: Size) -> Bool {
   groups = competing_groups(all)
   if groups.any(group => count_states(group) is none) { return false }
 
-  proof permutation_distinct(joined(groups), whole, need => need.requirement)
   answer = fill_all(edit @known, groups)
   proof needs.order_is_ignored(@known.trees[answer], joined(groups), whole)
   @answers.push(answer)
@@ -79,10 +78,6 @@ fn fill_all(edit known: Formulas, groups: [List<Need>]) -> Value {
   var total = zero
   proof goals.zero_solves_no_places(goal_of([]))
   for done, group in groups {
-    invariant (old known.trees).is_prefix_of(known.trees)
-    invariant total < known.trees.size
-      and solves(known.trees[total], goal_of(joined(groups[..done])))
-
     spec before = known.trees[total]
     proof needs.distinct_groups(groups, done)
     points = states.fill(edit known, group)

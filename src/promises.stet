@@ -31,8 +31,6 @@ pub proof fn Outcome.no_course_exceeds_its_capacity(self, course: Size) {
 pub proof fn Outcome.everyone_admitted_made_that_bid(self, course: Size, number: BidNumber) {
   require course < @courses.size, @admitted(course).has(number)
   claim @bids.has(number) and @bids.bid(number).course == course
-
-  @lists_go_by_marks(course, number)
 }
 
 // Two rows of offers are never the same applicant's.
@@ -65,11 +63,6 @@ pub proof fn Outcome.nobody_is_refused_unfairly(self, number: BidNumber) {
   claim every other in @admitted(course) { @ranks_above(other, number) }
 
   @waiting_lists_are_exact(course, number)
-  if @waiting(course).find(number) is some(place) {
-    prove every at, other in @admitted(course) { @ranks_above(other, number) } by {
-      @lists_are_in_order(course, at, @admitted(course).size + place)
-    }
-  }
 }
 
 // A waiting list has everyone who bid for the course and has no offer as good, and nobody else.
@@ -77,7 +70,6 @@ pub proof fn Outcome.waiting_lists_are_exact(self, course: Size, number: BidNumb
   require course < @courses.size
   claim @waiting(course).has(number) == (@bids.bid(number).course == course and @is_unmet(number))
 
-  @lists_go_by_marks(course, number)
   @unmet_goes_by_marks(number)
 }
 
@@ -90,9 +82,6 @@ pub proof fn Outcome.lists_are_in_order(self, course: Size, earlier: Int, later:
   require 0 <= earlier < later < line.size
 
   claim @ranks_above(line[earlier], line[later])
-
-  prove line == @ranked[course] and is_ranking(line, @bids, course)
-  prove line.has(line[earlier]) and line.has(line[later])
 }
 
 // The offer that's shown beside someone who's waiting is the one that they hold, if they hold one.
@@ -112,11 +101,9 @@ pub proof fn Outcome.waiting_lists_show_the_offer(self, number: BidNumber) {
   @unmet_goes_by_marks(number)
   last = last_reached(@bids, number)
   offer_is_last_reached(@bids, @courses.size, number)
-  @admitted_goes_by_marks(last)
   prove every own: BidNumber {
     if @bids.have_one_applicant(own, number) and @is_admitted(own) { own == last }
   } by {
-    @admitted_goes_by_marks(own)
     offer_stops_applicant(@bids, @courses.size, min(own, last), max(own, last))
   }
 }
@@ -130,6 +117,5 @@ pub proof fn Outcome.a_marked_bid_means_an_offer(self, number: BidNumber) {
     any own: BidNumber { @bids.have_one_applicant(own, number) and @is_admitted(own) }
   }
 
-  @admitted_goes_by_marks(number)
   @unmet_goes_by_marks(number)
 }

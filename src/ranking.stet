@@ -120,7 +120,6 @@ fn sorted_numbers(piles: [[Candidate]]) -> List<BidNumber> {
     for at, each in pile {
       invariant seen == joined(piles[..done]).size + at and is_dealt(all, seen, top, starts, ranked)
 
-      prove each == all[seen]
       proof deals_one(all, seen, top, starts, ranked)
       edit start = starts[top - score_of(each)]
       ranked[start] = number_of(each)

@@ -54,15 +54,10 @@ pub fn run(places: [Size], bids: Bids, few: Size) -> Shortlists {
   var holding = List.filled(bids.sections.size, List<u32>()), is_first_round = true
   spec var earlier = bars
   loop {
-    invariant holding.size == bids.sections.size and lists.size == bars.size == places.size
-    invariant are_stricter(bars, earlier)
     invariant every course, list in lists {
       is_cut_at(list, places[course], bars[course])
         and if is_first_round { list.is_empty() } else { lists_held(list, bids, earlier, course) }
     }
-
-    invariant is_first_round
-      or every section, held in holding { are_held(held, bids, section, earlier) }
 
     tries = all_tries(bids, bars, is_first_round, edit holding, proof_only(earlier))
     spec (old_lists, old_bars) = (lists, bars)
@@ -114,7 +109,6 @@ fn all_tries(
 
   var tries = List.filled(bids.sections.size, Piles.empty())
   parallel.each_index(tries.size, section => {
-    invariant every later in section..holding.size { holding[later] == (old holding)[later] }
     invariant every done in 0..section { are_held(holding[done], bids, done, bars) }
     invariant every done in 0..section {
       are_new_tries(tries[done], bids, done, bars, is_first_round, earlier)
@@ -177,20 +171,6 @@ fn consider_all(
   }
 
   parallel.each_index(places.size, course => {
-    invariant every later in course..places.size {
-      lists[later] == (old lists)[later] and bars[later] == (old bars)[later]
-    }
-
-    invariant every done in 0..course {
-      is_considered(
-        lists[done],
-        bars[done],
-        gather((old lists)[done], places[done], tries, done),
-        (old bars)[done],
-        places[done],
-      )
-    }
-
     consider(edit lists[course], edit bars[course], places[course], tries, course)
   })
 }
@@ -239,7 +219,6 @@ proof fn gathers_held(
 
   claim lists_held(gather(list, places, tries, course), bids, bars, course)
 
-  kept = list[..min(list.size, places)]
   prove every each: Candidate {
     gather(list, places, tries, course).count_of(each)
       == Int(bids.is_for(each, course) and is_held(bids, bars, number_of(each)))
@@ -254,8 +233,6 @@ proof fn gathers_held(
       each,
       if is_tried { bids.section_of(number) } else { -1 },
     )
-    prove list == kept + list[kept.size..]
-    prove kept.count_of(each) == if each < bars[course] { list.count_of(each) } else { 0 }
     stays_tried(bids, bars, earlier, number)
   }
 }
@@ -295,15 +272,5 @@ proof fn cut_is_clean(
   require bars[course] == no_bar or gathered.size >= places
   claim lists_held(list, bids, bars, course) and is_cut_at(list, places, bar)
 
-  prove every each: Candidate { list.count_of(each) == gathered.count_of(each) } by {
-    permutation_count_of(list, gathered, each)
-  }
-
-  prove every each in list { list.count_of(each) == 1 and each < bars[course] }
-
-  if list.size > places {
-    prove list == list[..places] + list[places..]
-    prove list[places..].count_of(list[places]) > 0
-    prove list[..places].count_of(list[places]) == 0
-  }
+  if list.size > places { prove list[places..].count_of(list[places]) > 0 }
 }

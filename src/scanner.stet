@@ -325,7 +325,6 @@ simd fn find_codes(text: [u8], is_last: Bool, edit rows: Rows, edit choices: Cho
     var at = copy rows.cursors[lane], carry: u64 = 0
     loop {
       invariant firsts[lane] <= count <= choosers.size and are_laid_out(firsts, choosers, lane)
-      invariant every own in firsts[lane]..count { choosers[own] == lane }
 
       if count + 64 > starts.size { return false }
       window = text[at..at + 64]

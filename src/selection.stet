@@ -12,6 +12,8 @@ pub fn select(edit items: [Candidate], at: Size) {
   // The limit on the passes keeps bad pivots from taking quadratic time.
   for _ in 0..2 * items.size.bit_width() {
     invariant start <= at < end <= items.size and is_permutation(items, old items)
+
+    // Only the items from `start` to `end` can still be on the wrong side.
     invariant is_split_at(items, start) and is_split_at(items, end)
 
     if end - start <= 16 { break }
@@ -40,10 +42,6 @@ proof fn reordering_keeps_splits(before: [Candidate], after: [Candidate], start:
   require is_permutation(after[start..end], before[start..end])
   require is_split_at(before, start), is_split_at(before, end)
   claim is_permutation(after, before) and is_split_at(after, start) and is_split_at(after, end)
-
-  prove after == after[..start] + after[start..end] + after[end..]
-  prove before == before[..start] + before[start..end] + before[end..]
-  prove every at in start..end { before[start..end].has(after[at]) }
 }
 
 // Splits the items around one that's likely to belong near `goal`, and returns where it ends up.

@@ -7,9 +7,7 @@ part proofs/states
 import ./best_sums { are_best_sums, best_sums }
 import ./courses { Subject }
 import ./formulas { Formulas, Term, Tree, Value, unmet, zero }
-import ./goals {
-  Goal, Use, Way, covers, goal_for, is_earned, is_unbeaten, places_for, solves, uses_of,
-}
+import ./goals { Goal, Use, Way, goal_for, is_unbeaten, places_for, solves, uses_of }
 import ./needs { Need, goal_of }
 
 spec fn state_count(group: [Need]) -> Int {
@@ -50,6 +48,8 @@ pub fn fill(edit known: Formulas, group: [Need]) -> Value {
   proof nothing_is_filled(known.trees_of(states))
   for done, need in group {
     invariant (old known.trees).is_prefix_of(known.trees) and known.has_all(states)
+
+    // Each state has the most points that the uncontested subjects can give it.
     invariant solve_states(known.trees_of(states), group[..done], options)
     invariant are_sorted_out(group, done, options, contested)
 
@@ -72,8 +72,9 @@ pub fn fill(edit known: Formulas, group: [Need]) -> Value {
   }
 
   for done, subject in contested {
-    invariant (old known.trees).is_prefix_of(known.trees) and known.has_all(states)
     invariant solve_states(known.trees_of(states), group, options)
+
+    // The subjects that are still to come fill no place yet, so each is used at most once.
     invariant are_all_but(options, group, contested[done..])
 
     spec before = known.trees_of(states)
@@ -95,7 +96,6 @@ fn own_terms(group: [Need], need: Need, edit contested: List<Subject>) -> List<T
   for done, term in need.terms {
     invariant is_split(group, need.terms[..done], own, old contested, contested)
 
-    prove need.terms[..done + 1] == need.terms[..done] + [term]
     if is_uncontested(group, term.subject) {
       own.push(term)
     } else {
@@ -127,7 +127,6 @@ fn add_digit(edit known: Formulas, edit states: List<Value>, sums: [Value], coun
   spec (before, sum_trees) = (known.trees_of(states), known.trees_of(sums))
   digit_value = states.size
   for filled in 1..count + 1 {
-    invariant (old known.trees).is_prefix_of(known.trees) and known.has_all(states)
     invariant states.size == digit_value * filled
       and are_products(known.trees_of(states), before, sum_trees)
 
@@ -159,9 +158,7 @@ fn offer_subject(
   spec before = known.trees_of(states)
   var after = copy states, digit_value = 1
   for done, need in group {
-    invariant (old known.trees).is_prefix_of(known.trees) and known.has_all(after)
     invariant digit_value == state_count(group[..done])
-    invariant are_offered(known.trees_of(after), before, group[..done], subject)
 
     spec earlier = known.trees_of(after)
     period = digit_value * (need.count + 1)

@@ -280,12 +280,7 @@ fn Checker.check_unplanned(self, tile: ApplicantTile, edit points: [[i32; lanes]
     if utme == nobody { continue }
     applicant = Applicant { utme, grades: tile.grades.map(row => Points(row[lane])) }
     prove applicant.grades == tile.grades_in(lane)
-    for row, course in @unplanned {
-      invariant every done in 0..lane { @has_assigned(tile, points, done, @unplanned.size) }
-      invariant @has_assigned(tile, points, lane, row)
-
-      points[row][lane] = @points_of(applicant, course)
-    }
+    for row, course in @unplanned { points[row][lane] = @points_of(applicant, course) }
   }
 }
 
@@ -329,7 +324,6 @@ simd fn mark_qualified(scorings: [Scoring], edit scores: Scores) {
       }
 
       passed = met.and_also(at_least(utme, scoring.minimum_utme))
-      prove every lane: Lane { passed.has(lane) == (old scores).passes(scoring, lane) }
       scores.qualified_counts[course] += u32(passed.low.count_ones() + passed.high.count_ones())
       set_flags(edit flags, course % 8, passed)
     }
@@ -373,24 +367,10 @@ inline fn set_flags(edit flags: [u8; lanes], bit: Int, chosen: LaneSet) {
 
   flag = u8(1) << bit
   for k in 0..64 {
-    invariant every lane: Lane {
-      flags[lane]
-        == if lane < k and chosen.has(lane) { (old flags)[lane] | flag } else { (old flags)[lane] }
-    }
-
     flags[k] |= if (chosen.low >> k) & 1 == 1 { flag } else { 0 }
   }
 
   for k in 0..64 {
-    invariant every lane: Lane {
-      flags[lane]
-        == if lane < 64 + k and chosen.has(lane) {
-          (old flags)[lane] | flag
-        } else {
-          (old flags)[lane]
-        }
-    }
-
     flags[64 + k] |= if (chosen.high >> k) & 1 == 1 { flag } else { 0 }
   }
 }

@@ -1,7 +1,7 @@
 // One section's part in a round of the placement: its applicants move on to bids that aren't
 // barred.
-import ./bars { Progress, are_stricter, is_held, is_refused, stays_tried }
-import ./bids { BidNumber, Bids, Candidate, candidate, number_of }
+import ./bars { Progress, are_stricter, is_held, is_refused }
+import ./bids { Bids, Candidate, candidate, number_of }
 import ./piles { Piles, count_in_pile, pile_of }
 
 // These are the positions of the section's held bids, once each.
@@ -71,18 +71,9 @@ pub fn next_tries(
     Progress.under(bids, earlier)
   }
 
-  proof Progress.under(bids, earlier).stays_forced(bids, bars, earlier)
   spec before = holding
   stayed = move_on(bids, section, bars, edit holding, proof_only(progress))
   new = holding[if is_first_round { 0 } else { stayed }..]
-
-  prove holding == holding[..stayed] + holding[stayed..]
-  prove every at: u32 {
-    new.count_of(at)
-      == Int(is_new(bids, bars, is_first_round, earlier, bids.number_at(section, at)))
-  } by {
-    stays_tried(bids, bars, earlier, bids.number_at(section, at))
-  }
 
   tries = Piles(list, bids.first_numbers[section], bars.size, new)
   proof piles_of_new_tries(tries, new, bids, section, bars, is_first_round, earlier)
@@ -120,7 +111,6 @@ proof fn piles_of_new_tries(
     }
   } by {
     count_in_pile(bids, section, new, course, each)
-    bids.finds(number_of(each))
   }
 }
 
@@ -149,15 +139,6 @@ fn move_on(
   var moved = List<u32>.filled(holding.size, 0), held: Size = 0, stayed: Size? = none
   spec var progress: Progress = start
   while held < holding.size {
-    invariant held <= holding.size and progress.is_forced(bids, bars)
-    invariant every at: u32 {
-      holding.count_of(at) == Int(progress.is_at(bids, bids.number_at(section, at)))
-    }
-
-    invariant every at: u32 {
-      if is_refused(bids, bars, bids.number_at(section, at)) { holding[..held].count_of(at) == 0 }
-    }
-
     invariant if stayed is some(size) {
       size <= held and every at: u32 {
         number = bids.number_at(section, at)
@@ -169,7 +150,6 @@ fn move_on(
     }
 
     spec (before, done) = (holding, held)
-    prove before == before[..held] + before[held..]
     (kept, count) = sift(bids, section, bars, edit holding[held..], edit moved)
     spec stay = holding[held..][..kept]
     held += kept
@@ -249,8 +229,6 @@ fn sift(
       count += Int(is_barred & (not list.get(at + 1).is_first))
     }
 
-    prove (old positions)[..index + 1] == (old positions)[..index] + [at]
-    prove positions[..kept] == if is_barred { were_kept } else { were_kept + [at] }
     prove moved[..count]
       == if is_barred and bids.follows(bids.number_at(section, at + 1)) {
         were_moved + [at + 1]

@@ -95,13 +95,7 @@ fn quartets_from(outcome: Outcome, codes: [Code], first: Size) -> [Quartet; 16] 
   claim are_quartets(result, outcome, codes, first)
 
   var quartets = [Quartet {}; 16]
-  for bits in 0..16 {
-    invariant every done in 0..bits {
-      quartets[done].shows(spelling_of(codes, picked(outcome, first, u8(done), 4)))
-    }
-
-    quartets[bits] = quartet_of(outcome, codes, first, u8(bits))
-  }
+  for bits in 0..16 { quartets[bits] = quartet_of(outcome, codes, first, u8(bits)) }
 
   quartets
 }
@@ -154,16 +148,10 @@ pub simd fn Vacancies.list_open(
   }
 
   for lane in 0..lanes {
-    invariant every done in 0..lane {
-      open[done] == Listing { start: done * @text_size, end: done * @text_size }
-    }
-
     open[lane] = Listing { start: lane * @text_size, end: lane * @text_size }
   }
 
   for done, group in @groups {
-    invariant are_listed(open, text, @text_size, is_unplaced, @groups[..done], tile)
-
     proof @have_room(_outcome, _codes, tile, done + 1)
     group.add_to_lists(
       tile,
@@ -173,7 +161,6 @@ pub simd fn Vacancies.list_open(
       @text_size,
       proof_only(@groups[..done]),
     )
-    prove @groups[..done] + [group] == @groups[..done + 1]
   }
 
   prove every lane: Lane {
@@ -242,12 +229,10 @@ inline fn Group.add_to_lists(
 
       own = first + take_first(edit found)
       flags = qualified[own]
-      spec before = text
       var listing = copy open[own]
       listing.add(@halves[0][flags % 16], edit text)
       listing.add(@halves[1][flags / 16], edit text)
       prove is_listed(listing, text, _text_size, own, true, spelled_by(later, tile, own))
-      proof others_are_untouched(before, text, _text_size, own)
       open[own] = listing
     }
   }

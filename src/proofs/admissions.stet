@@ -30,29 +30,13 @@ proof fn admitted_come_first(
     noted.has(number) == given.has(number)
       and noted.bid(number).course == given.bid(number).course
       and noted.candidate_of(number) == given.candidate_of(number)
-  } by {
-    noted.match_apart_from_offers(given, number)
   }
 
   prove every number in line { is_in_line(noted, course, number) } by { prove line.has(number) }
 
   sorted = line.map(number => noted.candidate_of(number))
-  prove every each in admitted {
-    admitted.count_of(each) == 1 and each < bars[course] and sorted.has(each)
-  } by {
-    prove admitted.count_of(each) > 0
-    prove is_held(given, bars, number_of(each)) and line.has(number_of(each))
-  }
-
-  prove every at, each in sorted {
-    if each < bars[course] { admitted.count_of(each) == 1 }
-  } by {
-    prove is_held(given, bars, line[at])
-  }
 
   lowest_come_first(sorted, admitted, bars[course])
-  prove every at, number in line { (sorted[at] < bars[course]) == noted.bid(number).is_offer() }
-  if admitted.size < line.size { prove is_refused(given, bars, line[admitted.size]) }
 }
 
 // If `lowest` has just the items of a sorted list that are below the bar, its size says where they
@@ -74,12 +58,7 @@ proof fn lowest_come_first(sorted: [Candidate], lowest: [Candidate], bar: Candid
     and every at, each in sorted { (each < bar) == (at < lowest.size) }
 
   below = sorted[..sorted.find_where(each => each >= bar) else sorted.size]
-  prove every at, each in below { below.count_of(each) == 1 } by {
-    prove below == below[..at] + [each] + below[at + 1..]
-    prove below[..at].count_of(each) == 0 and below[at + 1..].count_of(each) == 0
-  }
 
-  prove every each in lowest { below.has(each) }
   prove is_permutation(below, lowest)
 }
 
@@ -88,29 +67,6 @@ proof fn stay_marked(given: Bids, noted: Bids, course_count: Int) {
   require given.are_for_courses_below(course_count),
     every list in given.sections { are_grouped(list.items) }
   claim are_marked(noted, course_count)
-
-  prove every number in 0..1 << 32 {
-    if noted.has(number) { noted.bid(number).course < course_count }
-  } by {
-    noted.match_apart_from_offers(given, number)
-  }
-
-  prove every at, list in noted.sections { are_grouped(list.items) } by {
-    prove differ_only_in_offers(list.items, given.sections[at].items)
-      and are_grouped(given.sections[at].items)
-  }
-}
-
-// An applicant's bids have consecutive numbers.
-proof fn bids_are_together(all: Bids, course_count: Int, first: Int, last: Int) {
-  require are_marked(all, course_count)
-  claim if all.follows(last) { all.have_one_applicant(last - 1, last) }
-  claim if first < last and all.have_one_applicant(first, last) { all.follows(last) }
-
-  all.finds(first)
-  all.finds(last - 1)
-  all.finds(last)
-  if all.has(last) { prove are_grouped(all.sections[all.section_of(last)].items) }
 }
 
 proof fn offer_stops_applicant(all: Bids, course_count: Int, first: Int, last: Int) {
@@ -120,7 +76,6 @@ proof fn offer_stops_applicant(all: Bids, course_count: Int, first: Int, last: I
     all.follows(first + 1) and not (all.bid(first).is_offer() and is_reached(all, last))
   }
 
-  bids_are_together(all, course_count, first, last)
   if first < last { offer_stops_applicant(all, course_count, first, last - 1) }
 }
 
@@ -144,7 +99,6 @@ proof fn offer_is_last_reached(all: Bids, course_count: Int, number: BidNumber) 
   claim all.bid(last).is_offer()
     or (all.bid(last).offer == course_count and not all.follows(last + 1))
 
-  bids_are_together(all, course_count, number, number + 1)
   if not all.bid(number).is_offer() and all.follows(number + 1) {
     offer_is_last_reached(all, course_count, number + 1)
   }
@@ -156,18 +110,11 @@ proof fn Outcome.lists_go_by_marks(self, course: Size, number: BidNumber) {
   spec is_offer = @bids.bid(number).is_offer()
   claim @admitted(course).has(number) == (is_in_line(@bids, course, number) and is_offer)
   claim @waiting(course).has(number) == (is_in_line(@bids, course, number) and not is_offer)
-
-  prove @ranked[course] == @admitted(course) + @waiting(course)
-  prove @ranked[course].has(number) == is_in_line(@bids, course, number)
 }
 
 proof fn Outcome.admitted_goes_by_marks(self, number: BidNumber) {
   claim @is_admitted(number)
     == (@bids.has(number) and is_reached(@bids, number) and @bids.bid(number).is_offer())
-
-  if @bids.bid(number).course < @courses.size {
-    @lists_go_by_marks(@bids.bid(number).course, number)
-  }
 }
 
 proof fn Outcome.unmet_goes_by_marks(self, number: BidNumber) {
@@ -175,17 +122,7 @@ proof fn Outcome.unmet_goes_by_marks(self, number: BidNumber) {
   claim @is_unmet(number)
     == (@bids.has(number) and is_reached(@bids, number) and not @bids.bid(number).is_offer())
 
-  @admitted_goes_by_marks(number)
-  if @bids.follows(number) {
-    bids_are_together(@bids, @courses.size, number - 1, number)
-    @unmet_goes_by_marks(number - 1)
-  } else {
-    prove every better: BidNumber {
-      better >= number or not @bids.have_one_applicant(better, number)
-    } by {
-      bids_are_together(@bids, @courses.size, better, number)
-    }
-  }
+  if @bids.follows(number) { @unmet_goes_by_marks(number - 1) }
 }
 
 // The bids in `first..end` are this applicant's, and aren't offers, and these are their numbers.
@@ -220,10 +157,7 @@ proof fn reaches_first_offer(all: Bids, section: Int, label: Int, first: Int, en
 
   claim is_reached(all, all.number_at(section, at)) == (at <= end)
 
-  if at > first {
-    reaches_first_offer(all, section, label, first, end, at - 1)
-    prove all.number_at(section, at) == all.number_at(section, at - 1) + 1
-  }
+  if at > first { reaches_first_offer(all, section, label, first, end, at - 1) }
 }
 
 proof fn Outcome.standing_goes_by_marks(

@@ -11,18 +11,7 @@ spec fn Lists.are_up_to(self, row: Int, labels: Labels, bids: [Bid]) -> Bool {
 proof fn labels_ascend(labels: Labels) {
   claim every at, label in labels.starts {
     every earlier in 0..at { labels.starts[earlier] < label }
-  } by {
-    earlier_label_is_lower(labels, earlier, at)
   }
-}
-
-proof fn earlier_label_is_lower(labels: Labels, earlier: Int, later: Int) {
-  require 0 <= earlier < later <= labels.count
-  decreases later
-  claim labels.starts[earlier] < labels.starts[later]
-
-  if earlier + 1 < later { earlier_label_is_lower(labels, earlier, later - 1) }
-  prove labels.starts[later - 1] < labels.starts[later]
 }
 
 spec fn has_offer_in(bids: [Bid], start: Int, end: Int, applicant: Int) -> Bool {

@@ -138,14 +138,6 @@ proof fn raising_keeps_bargains(
   }
 
   claim task.is_priced(subjects, raised(prices, paths, gain))
-
-  prove every at, each in subjects {
-    if each.requirement is some(requirement) {
-      task.is_best_bargain(names(subjects), raised(prices, paths, gain), requirement, at)
-    }
-  } by {
-    prove task.has_no_shortcut(subjects, paths, at, subjects.size)
-  }
 }
 
 // At the raised prices, each subject on the chosen path is as good a bargain as the one that it
@@ -174,15 +166,6 @@ proof fn move_is_a_bargain(
       none => task.is_best_bargain(names(subjects), after, index, at)
     }
   }
-
-  prove task.are_real(index, subjects, paths)
-  if paths[at] is some(path)
-      and path.replaces is some(from)
-      and subjects[from].requirement is some(vacated) {
-    prove task.gain_through(subjects, paths, from, at) == path.gain
-    prove task.is_best_bargain(names(subjects), prices, vacated, from)
-    prove task.is_best_bargain(names(subjects), after, vacated, from)
-  }
 }
 
 proof fn picks_are_uses(subjects: [Use], requirement: Int) {
@@ -196,10 +179,7 @@ proof fn picks_are_uses(subjects: [Use], requirement: Int) {
 
   claim picks_of(subjects).all_distinct(pick => pick.subject)
 
-  if subjects.last() is some(last) {
-    picks_are_uses(subjects[..subjects.size - 1], requirement)
-    prove subjects == subjects[..subjects.size - 1] + [last]
-  }
+  if subjects.last() is some(last) { picks_are_uses(subjects[..subjects.size - 1], requirement) }
 }
 
 // Different subjects cost no more than all of them do.
@@ -216,7 +196,6 @@ proof fn cost_at_most_all(picks: [Pick], subjects: [Int], prices: [Int], cost: f
 
   if picks.last() is some(last) and subjects.find(last.subject) is some(at) {
     cost_at_most_all(picks[..picks.size - 1], subjects, prices.with_item_at(at, 0), cost)
-    prove picks == picks[..picks.size - 1] + [last]
   }
 }
 
@@ -235,7 +214,6 @@ proof fn uses_cost_all(subjects: [Use], prices: [Int], cost: fn(Pick) -> Int) {
 
   if prices.last() is some(last) {
     uses_cost_all(subjects[..subjects.size - 1], prices[..prices.size - 1], cost)
-    prove prices == prices[..prices.size - 1] + [last]
   }
 }
 
@@ -246,7 +224,6 @@ proof fn same_counts_same_total(a: [Pick], b: [Pick], amounts: [Int]) {
   if amounts.size > 0 {
     same_counts_same_total(a, b, amounts[..amounts.size - 1])
     total_goes_by_counts(a, amounts)
-    total_goes_by_counts(b, amounts)
   }
 }
 
@@ -267,22 +244,11 @@ proof fn nothing_beats_bargains(task: Task, subjects: [Use], prices: [Int], othe
   } by {
     prove task.gain(pick.requirement, pick.subject) >= 0 and names(subjects).has(pick.subject)
     picks_are_uses(subjects, pick.requirement)
-    prove count_for(other, pick.requirement) > 0
-    bargain_is_best(task, subjects, prices, pick.requirement)
-  }
-
-  prove every at, each in subjects {
-    if each.requirement is some(requirement) {
-      prices[at] == task.cost(bargains, Pick { subject: each.subject, requirement })
-    }
-  } by {
-    bargain_is_best(task, subjects, prices, each.requirement else 0)
   }
 
   cost_at_most_all(other, names(subjects), prices, pick => task.cost(bargains, pick))
   uses_cost_all(subjects, prices, pick => task.cost(bargains, pick))
   same_counts_same_total(own, other, bargains)
-  points_are_costs_and_bargains(task, bargains, own)
   points_are_costs_and_bargains(task, bargains, other)
 }
 
@@ -300,19 +266,6 @@ spec fn Task.cost(self, bargains: [Int], pick: Pick) -> Int {
 proof fn points_are_costs_and_bargains(task: Task, bargains: [Int], picks: [Pick]) {
   claim points_of(task.requirements, task.grades, picks)
     == picks.sum(pick => task.cost(bargains, pick)) + total_of(picks, bargains)
-}
-
-proof fn bargain_is_best(task: Task, subjects: [Use], prices: [Int], index: Int) {
-  require task.is_priced(subjects, prices), used_for(subjects, index) > 0
-
-  spec bargain = task.bargain(subjects, prices, index)
-  claim every at, each in subjects {
-    gain = task.gain(index, each.subject)
-    (gain < 0 or gain - prices[at] <= bargain)
-      and if each.requirement is some(own) and own == index {
-        gain >= 0 and gain - prices[at] == bargain
-      }
-  }
 }
 
 proof fn filled_is_best(task: Task, subjects: [Use], prices: [Int]) {
@@ -333,7 +286,6 @@ proof fn filled_is_best(task: Task, subjects: [Use], prices: [Int]) {
     picks_are_uses(subjects, index)
   }
 
-  prove fills(task.requirements, task.grades, own.picks)
   uses_cost_all(
     subjects,
     subjects.map(each => task.points_from(each)),
@@ -369,18 +321,6 @@ proof fn dead_end_is_final(task: Task, index: Int, subjects: [Use], paths: [Path
     .map(each => Int(each == index or is_on_a_path(subjects, paths, each)))
   prices =
     subjects.map(each => if each.requirement is some(used) { crowded.get(used) else 0 } else { 0 })
-  prove every pick in other {
-    names(subjects).find(pick.subject) is some(at)
-      and (crowded.get(pick.requirement) else 0) <= prices[at]
-  } by {
-    prove task.gain(pick.requirement, pick.subject) >= 0 and names(subjects).has(pick.subject)
-    if names(subjects).find(pick.subject) is some(to) and crowded[pick.requirement] == 1 {
-      has_a_path(task, index, subjects, paths, pick.requirement, to)
-      prove subjects[to].requirement is some(used)
-        and used < crowded.size
-        and is_on_a_path(subjects, paths, used)
-    }
-  }
 
   cost_at_most_all(other, names(subjects), prices, pick => crowded.get(pick.requirement) else 0)
   uses_cost_all(subjects, prices, pick => crowded.get(pick.requirement) else 0)
@@ -409,24 +349,6 @@ spec fn is_on_a_path(subjects: [Use], paths: [Path?], requirement: Int) -> Bool 
   }
 }
 
-proof fn has_a_path(
-  task: Task,
-  index: Int,
-  subjects: [Use],
-  paths: [Path?],
-  requirement: Int,
-  to: Int,
-) {
-  require task.are_best(index, subjects, paths), 0 <= to < subjects.size
-  require requirement == index or is_on_a_path(subjects, paths, requirement)
-  require task.gain(requirement, subjects[to].subject) >= 0
-  claim paths[to] is not none
-
-  prove every from in 0..subjects.size {
-    task.gain_through(subjects, paths, from, to) is none or paths[to] is not none
-  }
-}
-
 proof fn fewer_picks_lower_total(fewer: [Pick], more: [Pick], amounts: [Int], short: Int) {
   require every index, amount in amounts {
     0 <= amount <= 1 and count_for(fewer, index) + Int(index == short) <= count_for(more, index)
@@ -437,6 +359,5 @@ proof fn fewer_picks_lower_total(fewer: [Pick], more: [Pick], amounts: [Int], sh
   if amounts.size > 0 {
     fewer_picks_lower_total(fewer, more, amounts[..amounts.size - 1], short)
     total_goes_by_counts(fewer, amounts)
-    total_goes_by_counts(more, amounts)
   }
 }

@@ -25,7 +25,6 @@ proof fn few_are_best(requirement: Size, terms: [Term], count: Int) {
       prove way.count(requirement) == filled
         and terms.has(way.taken[0].term)
         and terms.has(way.taken[way.taken.size - 1].term)
-      prove way.taken == [way.taken[0]]
     }
   }
 }
@@ -55,18 +54,6 @@ spec fn Halves.are_merged(self, sums: [Tree], next_high: Int, next_low: Int) -> 
   }
 }
 
-proof fn Halves.are_apart(self) {
-  claim share_no_subject(
-    uses_of(@requirement, @terms[..@middle]),
-    uses_of(@requirement, @terms[@middle..]),
-  )
-  claim every term: Term {
-    @terms.has(term) == (@terms[..@middle].has(term) or @terms[@middle..].has(term))
-  }
-
-  prove @terms == @terms[..@middle] + @terms[@middle..]
-}
-
 proof fn Halves.earn(self, tree: Tree, rival: Tree, high: Int, low: Int) {
   require 0 <= high < @highs.size, 0 <= low < @lows.size
 
@@ -76,7 +63,6 @@ proof fn Halves.earn(self, tree: Tree, rival: Tree, high: Int, low: Int) {
 
   claim is_earned(tree, goal)
 
-  @are_apart()
   low_goal = goal_for(@requirement, @terms[..@middle], low)
   high_goal = goal_for(@requirement, @terms[@middle..], high)
   goals.best_is_earned(tree, rival, goal, @lows[low], low_goal, @highs[high], high_goal)
@@ -87,7 +73,6 @@ proof fn Halves.start(self, sums: [Tree]) {
     every filled, sum in sums { sum == (@lows.get(filled) else :unmet) }
   claim @are_merged(sums, 1, 0)
 
-  prove @highs[0] == :zero and @lows[0] == :zero
   prove every low, left in @lows {
     covers(left, left, :zero) and is_earned(left, goal_for(@requirement, @terms, low))
   } by {
@@ -101,7 +86,6 @@ proof fn Halves.merge_one(self, sums: [Tree], high: Int, low: Int, tree: Tree) {
   claim @are_merged(sums.with_item_at(low + high, tree), high, low + 1)
 
   @earn(tree, sums[low + high], high, low)
-  goals.best_covers_more(tree, sums[low + high], @lows[low], @highs[high])
 }
 
 // Any way takes some terms from each half, and that pair of sums has been taken in.
@@ -110,7 +94,6 @@ proof fn Halves.finish(self, sums: [Tree]) {
     sums.size >= min(@count + 1, @lows.size + @highs.size - 1)
   claim are_best_sums(sums, @requirement, @terms, @count)
 
-  @are_apart()
   prove every filled in 0..=@count {
     is_unbeaten(sums.get(filled) else :unmet, goal_for(@requirement, @terms, filled))
   } by {

@@ -61,11 +61,7 @@ proof fn choices_agree(checker: Checker, scores: Scores, batch: Batch, lane: Lan
     last_chooser(batch.choices, positions) == lane
   }
 
-  if count > 0 {
-    choices_agree(checker, scores, batch, lane, count - 1)
-    prove chooser_at(batch.choices, first + count - 1) == lane
-    prove batch.choices.by(lane)[..count][..count - 1] == batch.choices.by(lane)[..count - 1]
-  }
+  if count > 0 { choices_agree(checker, scores, batch, lane, count - 1) }
 }
 
 proof fn batch_stays_grouped(
@@ -85,10 +81,7 @@ proof fn batch_stays_grouped(
     lane = count - 1
     batch_stays_grouped(items, checker, scores, batch, lane)
     earlier = items + bids_in(checker, scores, batch, lane)
-    prove batch.labels[..batch.choices.lane_count][lane] > last_applicant(earlier)
     stays_grouped(earlier, checker, scores, lane, batch.labels[lane], batch.choices.by(lane))
-    prove all
-      == earlier + bids_of(checker, scores, lane, batch.labels[lane], batch.choices.by(lane))
   }
 }
 

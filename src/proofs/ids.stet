@@ -86,14 +86,10 @@ proof fn repeats_are_noticed(all: [List<u8>]) {
     }
   } by {
     words_ignore_capitals(id, all[earlier], 0)
-    words_ignore_capitals(id, all[earlier], 8)
-    prove key_in(id) == key_in(all[earlier])
     if keys_ascend(all) { earlier_key_is_lower(all, earlier, at) }
 
     hashes_ignore_capitals(id, all[earlier], id.size.ceil_div(8))
     prove all == all[..at] + all[at..] and hash_in(all[..at][earlier]) == hash_in(all[at..][0])
-    prove count_with_hash(all[..at], hash_in(id)) > 0
-      and count_with_hash(all[at..], hash_in(id)) > 0
   }
 }
 

@@ -6,8 +6,6 @@ proof fn removing_a_group(groups: [List<Need>], at: Int) {
   claim is_permutation(joined(groups.without(at)) + groups[at], joined(groups))
 
   prove groups == groups[..at] + [groups[at]] + groups[at + 1..]
-  prove joined(groups) == joined(groups[..at]) + groups[at] + joined(groups[at + 1..])
-  prove joined(groups.without(at)) == joined(groups[..at]) + joined(groups[at + 1..])
 }
 
 proof fn numbered_goal(needs: [Need]) {
@@ -21,10 +19,7 @@ proof fn numbered_goal(needs: [Need]) {
       == (needs.get(each.requirement) is some(need) and need.terms.has(each.term))
   }
 
-  if needs.size > 0 {
-    numbered_goal(needs[..needs.size - 1])
-    unfold goal_of(needs)
-  }
+  if needs.size > 0 { numbered_goal(needs[..needs.size - 1]) }
 }
 
 proof fn reserving_loses_no_way(before: [Need], after: [Need], owner: Size, other: Size) {
@@ -61,9 +56,6 @@ proof fn takes_all_its_subjects(way: Way, need: Need) {
   own = way.taken.filter(each => each.requirement == need.requirement)
   subjects = need.terms.map(term => term.subject)
   pigeonhole(own, each => each.term.subject, subjects)
-  prove every at, term in need.terms {
-    subjects[at] == term.subject and any each in own { each.term.subject == term.subject }
-  }
 }
 
 spec data Translation { needs: List<Need>, requirements: List<Requirement>, subject_count: Size }
@@ -112,12 +104,6 @@ proof fn Translation.keeps_gain(self, each: Use, grades: [u8]) {
     gain(@requirements, grades, Pick { subject: each.term.subject, requirement: each.requirement })
       == if points < 0 { -1 } else { points + @floors()[each.requirement] }
   }
-
-  prove are_terms_of(
-    @needs[each.requirement].terms,
-    @requirements[each.requirement],
-    @subject_count,
-  )
 }
 
 proof fn Translation.keeps_sums(self, way: Way, grades: [u8]) {
@@ -136,9 +122,6 @@ proof fn Translation.keeps_sums(self, way: Way, grades: [u8]) {
     earlier = Way { taken: way.taken[..way.taken.size - 1] }
     @keeps_sums(earlier, grades)
     @keeps_gain(last, grades)
-    prove way.taken == earlier.taken + [last]
-    prove picks_of(way)
-      == picks_of(earlier) + [Pick { subject: last.term.subject, requirement: last.requirement }]
   }
 }
 
@@ -155,8 +138,6 @@ proof fn total_of_filled(
     earlier = requirements[..requirements.size - 1]
     total_of_filled(picks, earlier, amount)
     plain_check.total_goes_by_counts(picks, requirements.map(amount))
-    prove requirements == earlier + [last]
-      and requirements.map(amount)[..earlier.size] == earlier.map(amount)
   }
 }
 
@@ -199,14 +180,7 @@ proof fn Translation.arrangement_is_way(self, picks: [Pick], grades: [u8]) {
       and each.term.points(grades) >= 0
       and pick == Pick { subject: each.term.subject, requirement: each.requirement }
   } by {
-    prove gain(@requirements, grades, pick) >= 0
     prove meets(@requirements[pick.requirement], pick.subject, best_grade)
-    prove are_terms_of(
-      @needs[pick.requirement].terms,
-      @requirements[pick.requirement],
-      @subject_count,
-    )
-    @keeps_gain(@use_of(pick), grades)
   }
 
   prove picks_of(way) == picks
@@ -218,7 +192,6 @@ proof fn Translation.keeps_points(self, tree: Tree) {
   require solves(tree, goal_of(@needs))
   claim gives_points(tree, @requirements, @subject_count)
 
-  @keeps_points_for(tree, [])
   prove every grades: List<u8> {
     if are_grades(grades, @subject_count) {
       are_most_points(
@@ -257,9 +230,6 @@ proof fn Translation.keeps_points_for(self, tree: Tree, grades: [u8]) {
     }
   } by {
     @way_is_arrangement(way, grades)
-    if are_grades(grades, @subject_count) {
-      earns(@requirements, grades, Arrangement { picks: picks_of(way) }, points)
-    }
   }
 
   if are_grades(grades, @subject_count) {
@@ -274,24 +244,12 @@ proof fn Translation.keeps_points_for(self, tree: Tree, grades: [u8]) {
   }
 }
 
-proof fn earns(requirements: [Requirement], grades: [u8], own: Arrangement, points: Int) {
-  require fills(requirements, grades, own.picks),
-    points_of(requirements, grades, own.picks) == points
-  claim any each: Arrangement {
-    fills(requirements, grades, each.picks)
-      and points_of(requirements, grades, each.picks) == points
-  }
-}
-
 pub proof fn distinct_groups(groups: [List<Need>], at: Int) {
   require 0 <= at < groups.size, joined(groups).all_distinct(need => need.requirement)
   claim groups[at].all_distinct(need => need.requirement)
   claim every need in joined(groups[..at]) {
     every other in groups[at] { need.requirement != other.requirement }
   }
-
-  prove groups == groups[..at] + [groups[at]] + groups[at + 1..]
-  prove joined(groups) == joined(groups[..at]) + groups[at] + joined(groups[at + 1..])
 }
 
 pub proof fn groups_add_up(groups: [List<Need>], at: Int, tree: Tree, left: Tree, right: Tree) {
@@ -311,15 +269,8 @@ pub proof fn groups_add_up(groups: [List<Need>], at: Int, tree: Tree, left: Tree
   prove are_apart(earlier, groups[at])
   prove every each in goal_of(earlier).options { goal_of(earlier).options.has(each) }
   prove every each in goal_of(groups[at]).options { goal_of(groups[at]).options.has(each) }
-  prove every place: Size {
-    not (goal_of(earlier).mentions(place) and goal_of(groups[at]).mentions(place))
-  } by {
-    mentions_only_its_own(earlier, place)
-    mentions_only_its_own(groups[at], place)
-  }
 
   goals.sum_solves_both(tree, left, goal_of(earlier), right, goal_of(groups[at]))
-  prove joined(groups[..at + 1]) == earlier + groups[at]
   goals_join(earlier, groups[at])
 }
 
@@ -327,18 +278,7 @@ proof fn goals_join(left: [Need], right: [Need]) {
   decreases right.size
   claim goal_of(left + right) == goal_of(left).and_also(goal_of(right))
 
-  if right.size > 0 {
-    goals_join(left, right[..right.size - 1])
-    prove (left + right)[..left.size + right.size - 1] == left + right[..right.size - 1]
-  }
-}
-
-proof fn mentions_only_its_own(group: [Need], place: Size) {
-  claim if goal_of(group).mentions(place) {
-    any need in group { need.requirement == place }
-  }
-
-  if group.size > 0 { mentions_only_its_own(group[..group.size - 1], place) }
+  if right.size > 0 { goals_join(left, right[..right.size - 1]) }
 }
 
 pub proof fn order_is_ignored(tree: Tree, shuffled: [Need], whole: [Need]) {

@@ -1,19 +1,6 @@
 // Why following refusals one at a time keeps every applicant accounted for.
 part of placement
 
-proof fn first_ranks_lowest(held: [Candidate]) {
-  require is_heap(held, ranks_below)
-  claim every at in 0..held.size { held[at] <= held[0] } by { ranks_above_first(held, at) }
-}
-
-proof fn ranks_above_first(held: [Candidate], at: Int) {
-  require is_heap(held, ranks_below), 0 <= at < held.size
-  decreases at
-  claim held[at] <= held[0]
-
-  if at > 0 { ranks_above_first(held, (at - 1) / 2) }
-}
-
 // A candidate can only overflow from their own course's list.
 proof fn count_overflow(
   lists: [List<Candidate>],
@@ -35,9 +22,6 @@ proof fn count_overflow(
 
   if lists.last() is some(last) {
     count_overflow(lists[..lists.size - 1], places, bids, earlier, each)
-    cut = min(places[lists.size - 1], last.size)
-    prove last == last[..cut] + last[cut..]
-    prove own == lists.size - 1 or last.count_of(each) == 0
   }
 }
 
@@ -59,7 +43,6 @@ proof fn starts_under_way(
   spec progress = Progress.under(bids, earlier)
   claim is_under_way(held, queue, places, bids, bars, progress)
 
-  progress.stays_forced(bids, bars, earlier)
   prove every each in queue { is_turned_away(bids, bars, each) } by {
     count_overflow(lists, places, bids, earlier, each)
     own = bids.bid(number_of(each)).course
@@ -74,14 +57,11 @@ proof fn starts_under_way(
   } by {
     list = lists[course]
     cut = min(places[course], list.size)
-    prove list == list[..cut] + list[cut..]
-    prove is_permutation(heap.items(), list[..cut])
     prove every each: Candidate {
       heap.items().count_of(each) == list[..cut].count_of(each)
         and if bids.is_for(each, course) { queue.count_of(each) == list[cut..].count_of(each) }
     } by {
       count_overflow(lists, places, bids, earlier, each)
-      permutation_count_of(heap.items(), list[..cut], each)
     }
   }
 }
@@ -115,13 +95,6 @@ proof fn leaves_queue(
     }
   }
 
-  prove is_turned_away(bids, bars, ([first] + rest)[0])
-  prove every at, each in rest {
-    each == ([first] + rest)[at + 1] and is_turned_away(bids, bars, each)
-  }
-
-  own = bids.bid(number_of(first)).course
-  prove is_accounted_for(held[own].items(), [first] + rest, bids, progress, own)
   prove ([first] + rest).count_of(first) > 0
   progress.moves_one(bids, bars, seen, number_of(first))
   prove every course, heap in held {
@@ -188,15 +161,6 @@ proof fn ends_settled(
   claim every course, heap in held {
     is_in_order(heap.items(), places[course], bars[course])
       and lists_held(heap.items(), bids, bars, course)
-  }
-
-  prove every number in 0..1 << 32 {
-    if progress.is_at(bids, number) { not is_refused(bids, bars, number) }
-  } by {
-    own = bids.bid(number).course
-    prove is_accounted_for(held[own].items(), [], bids, progress, own)
-    prove held[own].items().count_of(bids.candidate_of(number)) == 1
-    prove is_in_order(held[own].items(), places[own], bars[own])
   }
 
   prove every number in 0..1 << 32 {

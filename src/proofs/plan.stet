@@ -66,15 +66,6 @@ spec fn is_order(order: [Value], drafts: [Draft], users: [u32]) -> Bool {
     }
 }
 
-proof fn inputs_are_ready(known: Formulas, drafts: [Draft], users: [u32], order: [Value], at: Int) {
-  require are_drafts(drafts, known), is_order(order, drafts, users), 0 <= at < order.size
-  claim drafts.get(order[at]) is some(draft)
-    and gives(draft.shape, draft.inputs, order[at], known.trees)
-    and every input in draft.inputs { not order[at..].has(input) }
-
-  prove order.has(order[at])
-}
-
 // The value has been worked out, and is still needed.
 spec fn Slots.is_live(self, value: Int, pending: [Value]) -> Bool {
   0 <= value < @of.size == @users.size
@@ -144,29 +135,6 @@ spec fn Slots.has_just_loaded(self, known: Formulas, terms: [Term]) -> Bool {
     and are_loaded(@of, @users, known, terms, @of.size)
 }
 
-proof fn starts_in_place(
-  slots: Slots,
-  known: Formulas,
-  terms: [Term],
-  drafts: [Draft],
-  order: [Value],
-) {
-  require slots.has_just_loaded(known, terms),
-    is_order(order, drafts, slots.users),
-    drafts.size == slots.users.size == known.sources.size
-  require every value, source in known.sources {
-    if source is :formula(_) and slots.users[value] > 0 { drafts[value].depth > 0 }
-  }
-
-  claim slots.are_apart(order) and slots.hold_their_values(known, terms, [], order)
-
-  prove every value, source in known.sources {
-    if value > zero and slots.is_live(value, order) {
-      source is :term(term) and known.trees[value] == :term(term)
-    }
-  }
-}
-
 // The step reads the inputs' slots, and overwrites no value that's still needed.
 spec fn Slots.follows(
   self,
@@ -217,14 +185,6 @@ proof fn step_works(
   require slots.follows(before, step, draft.inputs, pending),
     go_one_further(runs, earlier, draft.shape, step)
   claim slots.hold_their_values(known, terms, runs, pending[1..])
-
-  prove every start: Machine {
-    if start.is_loaded(terms) { start.after(runs).holds(step.to, known.trees[pending[0]]) }
-  } by {
-    prove every at, input in draft.inputs {
-      start.after(earlier).holds(step.inputs[at], known.trees[input])
-    }
-  }
 }
 
 proof fn ends_with_answers(plan: Plan, slots: Slots, known: Formulas, answers: [Value]) {

@@ -63,10 +63,7 @@ proof fn pile_is_in_file_order(bids: Bids, section: Int, tried: [u32], course: I
   claim every each in pile { tried.size > 0 and number_of(each) >= first + tried[0] }
   claim are_in_file_order(pile)
 
-  if tried.first() is some(at) {
-    pile_is_in_file_order(bids, section, tried[1..], course)
-    prove bids.number_at(section, at) < 1 << 32
-  }
+  if tried.first() is some(at) { pile_is_in_file_order(bids, section, tried[1..], course) }
 }
 
 spec fn joined(piles: [[Candidate]]) -> List<Candidate> {
@@ -88,11 +85,9 @@ proof fn lines_join(piles: [[Candidate]], bids: Bids, course: Int) {
   if piles.last() is some(last) {
     earlier = piles[..piles.size - 1]
     lines_join(earlier, bids, course)
-    prove is_line(last, bids, course, earlier.size, piles.size)
     prove every a in joined(earlier) {
       every b in last { number_of(a) < number_of(b) }
     } by {
-      prove joined(earlier).has(a) and last.has(b)
       bids.numbers_ascend(number_of(a), number_of(b))
     }
   }
@@ -112,8 +107,6 @@ proof fn order_is_strict(line: [Candidate]) {
   claim every at, each in in_order(line) {
     every earlier in 0..at { in_order(line)[earlier] < each }
   }
-
-  permutation_distinct(in_order(line), line, each => each)
 }
 
 proof fn sorted_line_is_ranking(line: [Candidate], bids: Bids, course: Int) {
@@ -122,16 +115,10 @@ proof fn sorted_line_is_ranking(line: [Candidate], bids: Bids, course: Int) {
   spec numbers = in_order(line).map(each => number_of(each))
   claim is_ranking(numbers, bids, course)
 
-  order_is_strict(line)
-  prove every each in in_order(line) {
-    line.has(each) and bids.is_for(each, course) and is_reached(bids, number_of(each))
-  }
-
   prove every number: BidNumber {
     if is_in_line(bids, course, number) { numbers.has(number) }
   } by {
     prove line.has(bids.candidate_of(number))
-    prove in_order(line).has(bids.candidate_of(number))
   }
 }
 
@@ -187,13 +174,11 @@ proof fn deals_one(line: [Candidate], seen: Int, top: Int, starts: [u32], ranked
 
   own = line[seen]
   counts_better(line, seen, line.size)
-  prove line[..seen + 1] == line[..seen] + [own]
   order_is_strict(line)
   prove in_order(line).has(own)
   if in_order(line).find(own) is some(place) {
     counts_earlier(in_order(line), place)
     prove place == line.count(each => each < own)
-    prove every at, each in in_order(line) { (each == own) == (at == place) }
   }
 }
 
@@ -205,26 +190,16 @@ proof fn counts_better(line: [Candidate], at: Int, end: Int) {
   claim line[..end].count(each => each < line[at])
     == count_above(line[..end], score) + count_at(line[..min(at, end)], score)
 
-  if end > 0 {
-    counts_better(line, at, end - 1)
-    prove line[..end] == line[..end - 1] + [line[end - 1]]
-  }
+  if end > 0 { counts_better(line, at, end - 1) }
 }
 
 proof fn counts_earlier(sorted: [Candidate], place: Int) {
   require 0 <= place < sorted.size,
     every at, each in sorted { (each < sorted[place]) == (at < place) }
   claim sorted.count(each => each < sorted[place]) == place
-
-  prove sorted == sorted[..place] + sorted[place..]
-
-  filter_all(sorted[..place], each => each < sorted[place])
-  count_range(sorted[place..], each => each < sorted[place])
 }
 
 proof fn all_are_dealt(line: [Candidate], top: Int, starts: [u32], ranked: [BidNumber]) {
   require are_in_file_order(line), is_dealt(line, line.size, top, starts, ranked)
   claim ranked == in_order(line).map(each => number_of(each))
-
-  order_is_strict(line)
 }

@@ -46,17 +46,6 @@ spec fn are_all_but(options: [Use], group: [Need], pending: [Subject]) -> Bool {
   }
 }
 
-proof fn only_taker(group: [Need], subject: Subject, earlier: Int, later: Int) {
-  require 0 <= earlier < later < group.size, has_one_taker(group, subject)
-  claim not (group[earlier].accepts(subject) and group[later].accepts(subject))
-
-  prove group == group[..later] + group[later..]
-
-  count_range(group[..later], each => each.accepts(subject))
-  count_range(group[later..], each => each.accepts(subject))
-  prove group[..later][earlier] == group[earlier] and group[later..][0] == group[later]
-}
-
 proof fn sorts_out_one(
   group: [Need],
   at: Int,
@@ -78,12 +67,6 @@ proof fn sorts_out_one(
     == goal_of(group[..at]).options + uses_of(group[at].requirement, group[at].terms)
   prove every each in options { options.has(each) and goal_of(group[..at]).options.has(each) }
   prove are_all_but(options + added, group[..at + 1], contested)
-  prove every term in own {
-    every earlier in 0..at { not group[earlier].accepts(term.subject) }
-  } by {
-    prove own.has(term)
-    only_taker(group, term.subject, earlier, at)
-  }
 }
 
 proof fn nothing_is_filled(trees: [Tree]) {
@@ -126,8 +109,6 @@ proof fn one_more_product(
     trees.size == before.size * filled + state
   require tree.is_best_of(:unmet, trees[state], sums.get(filled) else :unmet)
   claim are_products(trees + [tree], before, sums)
-
-  has_digits(before.size, filled, state)
 }
 
 proof fn has_no_other_places(group: [Need], state: Int, place: Size) {
@@ -170,8 +151,6 @@ proof fn digit_is_solved(
   } by {
     (low, filled) = (state % before.size, state / before.size)
     sum = sums.get(filled) else Tree.unmet
-    prove 0 <= filled <= need.count and solves(sum, goal_for(need.requirement, own, filled))
-    prove tree.is_best_of(:unmet, before[low], sum)
     has_no_other_places(earlier, low, need.requirement)
     goals.sum_solves_both(
       tree,
@@ -197,8 +176,6 @@ proof fn adds_one_subject(options: [Use], group: [Need], pending: [Subject]) {
   require pending.size > 0, are_all_but(options, group, pending)
   claim are_all_but(options + uses_for(group, pending[0]), group, pending[1..])
   claim every each in options { each.term.subject != pending[0] }
-
-  prove pending == [pending[0]] + pending[1..] and not pending[1..].has(pending[0])
 }
 
 spec fn takes_term(
@@ -274,18 +251,12 @@ proof fn counts_multiply(group: [Need], at: Int) {
   decreases group.size
   claim state_count(group) == state_count(group[..at]) * state_count(group[at..])
 
-  if at < group.size {
-    counts_multiply(group[..group.size - 1], at)
-    prove group[..group.size - 1][at..] == group[at..][..group.size - at - 1]
-  }
+  if at < group.size { counts_multiply(group[..group.size - 1], at) }
 }
 
 proof fn remainder_of_multiple(number: Int, period: Int, times: Int) {
   require number >= 0, period >= 1, times >= 1
   claim number % (period * times) % period == number % period
-
-  rest = number % (period * times)
-  has_digits(period, times * (number / (period * times)) + rest / period, rest % period)
 }
 
 // Taking one from a need's digit empties one of its places.
@@ -383,7 +354,6 @@ proof fn Stage.earns(self, to: Int, count: Int, grades: [u8]) {
   }
 
   @earns(to, count - 1, grades)
-  prove @group[..count][..count - 1] == @group[..count - 1]
   digit_value = state_count(@group[..count - 1])
   if @group[count - 1].term_for(@subject) is some(term)
       and to % state_count(@group[..count]) >= digit_value {
@@ -403,7 +373,6 @@ proof fn Stage.earns(self, to: Int, count: Int, grades: [u8]) {
       :term(term),
       one,
     )
-    prove sum.points(grades) < 0 or @goal(to).can_give(grades, sum.points(grades))
   }
 }
 
@@ -455,7 +424,6 @@ proof fn last_state_has_all_places(group: [Need]) {
   if group.last() is some(last) {
     earlier = group[..group.size - 1]
     last_state_has_all_places(earlier)
-    has_digits(state_count(earlier), last.count, state_count(earlier) - 1)
   }
 }
 
@@ -465,6 +433,5 @@ proof fn last_state_is_full(group: [Need], options: [Use], trees: [Tree]) {
 
   goal = Goal { options, places: places_in(group, trees.size - 1) }
   last_state_has_all_places(group)
-  goals.order_is_ignored(goal, goal_of(group))
   goals.same_ways_same_solution(trees[trees.size - 1], goal, goal_of(group))
 }

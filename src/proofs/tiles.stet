@@ -86,18 +86,9 @@ proof fn Checker.marks_are_right(
   (scoring, grades) = (@scorings[index], tile.grades_in(lane))
   if not tile.is_valid(lane, @subject_count) { return }
   prove low_bits_in(tile.grades, lane) == grades
-  prove scoring.suits(
-    @courses[index],
-    index,
-    @subject_count,
-    trees_in(@narrow),
-    trees_in(@wide),
-    @unplanned,
-  )
   if scoring.method is :unplanned { return }
   tree = (if scoring.method is :narrow { trees_in(@narrow) } else { trees_in(@wide) })[scoring.row]
   limit = if scoring.method is :narrow { Int(i8.max_value()) } else { Int(i32.max_value()) }
   prove fits_lanes(tree, @courses[index], @subject_count, limit)
-  prove scores.points(scoring, lane) == tree.in_lane(grades, limit)
   tree.lanes_are_exact(grades, limit)
 }

@@ -122,36 +122,11 @@ spec fn fit(groups: [Group], tile: [[u8; lanes]], text_size: Int) -> Bool {
   }
 }
 
-proof fn others_are_untouched(before: [u8], text: [u8], text_size: Size, own: Lane) {
-  require before.size == text.size
-  require every at, byte in before {
-    own * text_size <= at < own * text_size + text_size or text[at] == byte
-  }
-
-  claim every lane: Lane {
-    every listing: Listing {
-      every is_unplaced: Bool {
-        every expected: Spelling {
-          if lane != own and is_listed(listing, before, text_size, lane, is_unplaced, expected) {
-            is_listed(listing, text, text_size, lane, is_unplaced, expected)
-          }
-        }
-      }
-    }
-  } by {
-    prove lane * text_size + text_size <= own * text_size
-      or own * text_size + text_size <= lane * text_size
-  }
-}
-
 proof fn spellings_join(codes: [Code], left: [Int], right: [Int]) {
   decreases right.size
   claim spelling_of(codes, left + right) == spelling_of(codes, left).then(spelling_of(codes, right))
 
-  if right.size > 0 {
-    spellings_join(codes, left, right[..right.size - 1])
-    prove (left + right)[..left.size + right.size - 1] == left + right[..right.size - 1]
-  }
+  if right.size > 0 { spellings_join(codes, left, right[..right.size - 1]) }
 }
 
 proof fn all_bits_spell_most(outcome: Outcome, codes: [Code], first: Int, bits: u8, count: Int) {
@@ -183,7 +158,6 @@ proof fn groups_fit(
     all_bits_spell_most(outcome, codes, 8 * group.number + 4, flags / 16, 4)
     prove group.spelling(flags).text.size
       <= Int(group.halves[0][15].size) + group.halves[1][15].size
-    prove groups == earlier + [group]
   }
 }
 
@@ -204,20 +178,6 @@ proof fn Vacancies.have_room(
   }
 }
 
-proof fn open_courses_join(
-  outcome: Outcome,
-  tile: [[u8; lanes]],
-  lane: Lane,
-  middle: Int,
-  end: Int,
-) {
-  require 0 <= middle <= end
-  claim outcome.open_to(tile, lane, 0, end)
-    == outcome.open_to(tile, lane, 0, middle) + outcome.open_to(tile, lane, middle, end)
-
-  range_list_join(0, middle, end)
-}
-
 proof fn full_courses_add_nothing(
   outcome: Outcome,
   tile: [[u8; lanes]],
@@ -231,8 +191,6 @@ proof fn full_courses_add_nothing(
     }
 
   claim outcome.open_to(tile, lane, 0, end) == outcome.open_to(tile, lane, 0, middle)
-
-  open_courses_join(outcome, tile, lane, middle, end)
 }
 
 proof fn picked_are_open(
@@ -279,11 +237,6 @@ proof fn groups_spell_open_courses(
       prove every bit in 0..8 { not (has_bit(flags, bit) and has_bit(group.flags, bit)) }
       full_courses_add_nothing(outcome, tile, lane, first, first + 8)
     } else {
-      prove every bit in 0..4 {
-        has_bit(flags % 16, bit) == has_bit(flags, bit)
-          and has_bit(flags / 16, bit) == has_bit(flags, bit + 4)
-      }
-
       picked_are_open(outcome, tile, lane, first, flags % 16, 4)
       picked_are_open(outcome, tile, lane, first + 4, flags / 16, 4)
       (low, high) =
