@@ -77,56 +77,6 @@ spec fn is_in_order(held: [Candidate], places: Int, bar: Candidate) -> Bool {
     and every each in held { each < bar }
 }
 
-// Each applicant who is at a bid for this course is either held by it or in the queue, once.
-spec fn is_accounted_for(
-  held: [Candidate],
-  queue: [Candidate],
-  bids: Bids,
-  progress: Progress,
-  course: Int,
-) -> Bool {
-  opaque
-
-  every each: Candidate {
-    if bids.is_for(each, course) {
-      held.count_of(each) + queue.count_of(each) == Int(progress.is_at(bids, number_of(each)))
-    } else {
-      held.count_of(each) == 0
-    }
-  }
-}
-
-spec fn is_turned_away(bids: Bids, bars: [Candidate], each: Candidate) -> Bool {
-  course = bids.bid(number_of(each)).course
-  bids.is_for(each, course) and course < bars.size and each >= bars[course]
-}
-
-// What's true between one try and the next. The queue has those who were turned away, and have yet
-// to move on.
-spec fn is_under_way(
-  held: [Heap<Candidate>],
-  queue: [Candidate],
-  places: [Size],
-  bids: Bids,
-  bars: [Candidate],
-  progress: Progress,
-) -> Bool {
-  opaque
-
-  claim if result {
-    held.size == bars.size == places.size and progress.is_forced(bids, bars)
-  }
-
-  held.size == bars.size == places.size
-    and progress.is_forced(bids, bars)
-    and (every each in queue { is_turned_away(bids, bars, each) })
-    and (every heap in held { is_heap(heap.items(), ranks_below) })
-    and (every course, heap in held { is_in_order(heap.items(), places[course], bars[course]) })
-    and (every course, heap in held {
-      is_accounted_for(heap.items(), queue, bids, progress, course)
-    })
-}
-
 // Whoever was turned away tries their next choice, and so does anyone whom they displace.
 fn follow_refusals(
   places: [Size],
@@ -189,13 +139,6 @@ fn follow_refusals(
   Placement { bars, admitted }
 }
 
-spec fn overflow(lists: [List<Candidate>], places: [Size]) -> List<Candidate> {
-  require lists.size <= places.size
-
-  list = lists.last() else return []
-  overflow(lists[..lists.size - 1], places) + list[min(places[lists.size - 1], list.size)..]
-}
-
 // Takes those for whom there's no place off the end of each list.
 fn split_off_refused(places: [Size], edit lists: List<List<Candidate>>) -> List<Candidate> {
   proved require lists.size == places.size
@@ -222,28 +165,6 @@ fn heaps_of(take lists: List<List<Candidate>>) -> List<Heap<Candidate>> {
   })
 
   held
-}
-
-spec fn is_heap_of(heap: Heap<Candidate>, list: [Candidate]) -> Bool {
-  opaque
-
-  is_heap(heap.items(), ranks_below) and is_permutation(heap.items(), list)
-}
-
-spec fn list_of(loser: Candidate?) -> List<Candidate> {
-  if loser is some(each) { [each] } else { [] }
-}
-
-// Nobody is lost or gained.
-spec fn is_exchange(
-  before: [Candidate],
-  tried: Candidate,
-  after: [Candidate],
-  loser: Candidate?,
-) -> Bool {
-  every each: Candidate {
-    before.count_of(each) + Int(each == tried) == after.count_of(each) + Int(loser == each)
-  }
 }
 
 // Returns whoever the course turns away, if it's full.
