@@ -73,7 +73,7 @@ included.
 - Each core reads its own sections of the file (src/sections.stet), straight into tiles of 128
   applicants (src/scanner.stet).
 - The courses become lists of steps with no branches, which work out what they have in common once
-  (src/plan.stet). Vector code runs those for a tile at a time (src/tiles.stet).
+  (src/planner.stet). Vector code runs those for a tile at a time (src/course_tiles.stet).
 - Applicants try their choices in rounds, on all cores (src/placement.stet).
 - Rows are built from ready-made cells (src/output.stet), and the files are written side by side
   (src/saving.stet).
@@ -89,26 +89,51 @@ Other input gets the same answers more slowly. The times here are for 60,000 app
 
 ## What's proved, and what's tested
 
-**Proved:** only that the step that fills the places (src/placement.stet) returns a result for each
-course. Its rules were proved before it was rewritten for speed, and have yet to be proved again.
+**Proved,** for every input, of the tuned code itself:
+- **Eligibility and scores match the plain check, and one subject never fills two requirements.** The
+  plain check (src/plain_check.stet) is the best of all the arrangements that use no subject twice.
+  Both checkers give its answer: the vector one (`Checker.check`), whose bytes and saturating sums
+  never change a result, and the one that takes an applicant at a time (`assignment.best`). The
+  vector one has to be given a grade or a blank for each subject, and a UTME score of at most 400.
+- **An applicant's bids are just the choices that they qualify for,** in order and with those scores
+  (src/bidding.stet), and a bid of any size comes out of its packed word as it went in.
+- These hold for the lists that the reports are written from (src/promises.stet):
+  - **No course exceeds its capacity.**
+  - **Nobody is refused a course that they prefer** while it admits someone it ranks lower, or has an
+    empty place.
+  - **Nobody has two offers,** and everyone who is admitted made that bid.
+  - **A waiting list has just those who bid for the course and have no offer as good,** each with the
+    offer that they do hold. Both lists go by score, and then by the order of the file.
+- **An applicant's alternatives are just the courses that they qualify for and that have a place**
+  (`Vacancies.list_open` and `Outcome.standing_in`). Those who are picked for alternatives.csv are
+  just those with no offer (`Lists.next_tile`).
+- **Neither reader passes two applicants with the same id,** ignoring capitals.
 
-**Stated as claims on that step, and only tested:**
-- No course exceeds its capacity.
-- Nobody is refused a course that they prefer while it admits someone it ranks lower, or has an
-  empty place.
-- Each applicant is admitted by the best of their choices that they qualify for and that didn't
-  refuse them, once, and by no other course.
+**Where the proofs stop.** They start from the courses, ids, grades and choices as they were read,
+and end at the lists above. So these are only tested:
+- Reading the files, and handing each applicant to the checker once, with their own id and name.
+- Looking up an applicant's own row of results, for alternatives.csv and `explain`.
+- Turning the lists into rows of text, and saving them.
+- What `scores` does around the checker: it packs the grades, and adds up a usual row's score itself.
+- The summary's count of how many qualify.
+- That the offers are the best that applicants can get under the rules.
+- That a run finishes. The proofs say that a result is right, and not that there's no panic.
 
-**Also only tested:**
-- Eligibility and scores match a plain check, and one subject never fills two requirements. Both
-  checkers are compared with a search of every assignment, on random courses and at their limits.
-- The offers are the best that applicants can get under those rules, by comparison with the textbook
-  algorithm.
+**Checked at run time.** The proofs rely on a few cheap checks, which stop the program if they fail.
+The main ones are that applicants reach the checker in the order that they were read, that each bid
+has a known course and applicant, and that a plan never gives up a slot that holds an answer.
+
+**The tests:**
+- Both checkers are compared with a search of every assignment, on random courses and at their
+  limits, and the offers with the textbook algorithm.
 - The vector reader accepts and refuses what the plain one does, on tidy, untidy and damaged rows.
 - The four files and `scores` match a plain version of the whole round (src/plain_round.tests), byte
-  for byte, on random files. That version shares the program's plain readers.
+  for byte, on random files and at the edges of a packed bid, a tile and a section. That version
+  shares the program's plain readers.
 - Saving when the disk fails or two runs overlap.
 - test/full_size.py runs the built program on the invented round. It checks everyone's offer, place
   in line and alternatives, and works out every 40th applicant's scores again by itself.
 - test/largest.sh runs it on 2,000,000 applicants, and compares the checksums of its results with
   those from before it was tuned.
+
+The longer lemmas are in src/proofs/. `stet doc FILE --code` prints a module without its proofs.
