@@ -107,7 +107,8 @@ Other input gets the same answers more slowly. The times here are for 60,000 app
 - **An applicant's alternatives are just the courses that they qualify for and that have a place**
   (`Vacancies.list_open` and `Outcome.standing_in`). Those who are picked for alternatives.csv are
   just those with no offer (`Lists.next_tile`).
-- **Neither reader passes two applicants with the same id,** ignoring capitals.
+- **Neither reader passes two applicants with the same id,** ignoring capitals. That they accept
+  different ids is only tested.
 
 **Where the proofs stop.** They start from the courses, ids, grades and choices as they were read,
 and end at the lists above. So these are only tested:
