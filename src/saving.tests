@@ -1,0 +1,33 @@
+import system { FakeDisk }
+import ./admissions { Bidder }
+import ./applicant_file
+import ./course_file
+import ./sections
+
+with Fs, Disk, FileInfo, FileControl = FakeDisk.new()
+
+// Every report has the course's code in it.
+fn save_round(code: Str, folder: Path) fails io.Error {
+  courses = "code,name,places,minimum_utme,utme_weight,requirements\n{code},Art,1,0,1,\n"
+  applicants = "id,name,utme,choices\n1,Ada,9,{code}\n2,Musa,8,{code}\n"
+  catalog = course_file.parse(courses) catch e { panic("{e.message}") }
+  applications = applicant_file.parse(applicants, catalog) catch e { panic("{e.message}") }
+  save(admissions.decide(sections.of_applications<Bidder>(applications, catalog)), folder)
+}
+
+fn contents(path: Path) -> Text? {
+  if io.exists(path) { io.read(path).utf8_lossy() } else { none }
+}
+
+fn reports_in(folder: Path) -> List<Text?> {
+  Report.all.map(report => contents(final_path(folder, report)))
+}
+
+test "a disk that fills up leaves the earlier results as they were" {
+  save_round("OLD", "out")
+  before = reports_in("out")
+  Fs.free_bytes = each(0, 1500, 3500)
+  expect save_round("NEW".repeat(300), "out") fails io.Error { reason: :full, .. }
+  expect reports_in("out") == before
+  expect io.list_names("out").size == Report.all.size
+}
