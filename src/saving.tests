@@ -31,3 +31,23 @@ test "a disk that fills up leaves the earlier results as they were" {
   expect reports_in("out") == before
   expect io.list_names("out").size == Report.all.size
 }
+
+test "wherever a save stops, one set of results is whole" {
+  save_round("OLD", "out")
+  start = copy Fs.changes_tried
+  save_round("OLD", "out")
+  step = each(0..Fs.changes_tried - start)
+  save_round("NEW", "new")
+  before = reports_in("out")
+
+  loses_power = each(false, true)
+  if loses_power { Disk.power_loss_after = step } else { Fs.failing_changes = [step] }
+  save_round("NEW", "out") catch _ {}
+  if loses_power { Disk.restart(each(0..4)) }
+
+  latest = Report.all.map(report => {
+    contents(draft_path("out", report)) else contents(final_path("out", report))
+  })
+
+  expect reports_in("out") == before or latest == reports_in("new")
+}
