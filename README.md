@@ -22,10 +22,13 @@ four files:
 | alternatives.csv | Each unplaced applicant, with the courses they qualify for that have vacancies |
 | summary.csv | Each course's places, offers, vacancies and lowest admitted score, and how many qualify |
 
-A run that's cut short never leaves a mix of old and new files, and summary.csv is there only if the
-set is whole. It may leave hidden drafts, such as .offers.csv.draft, which the next run removes. The
-exit code is 1 for a mistake in the input, 2 for a wrong option or a file that can't be read, and 3
-if the results can't be written.
+Earlier results stay until all four new files are safely written, so the disk needs room for both
+sets. A run that's cut short never leaves a mix of old and new files, and summary.csv is there only
+if the set is whole. It may leave hidden drafts, such as .offers.csv.draft, which the next run
+removes.
+
+The exit code is 1 for a mistake in the input, 2 for a wrong option or a file that can't be read, and
+3 if the results can't be written.
 
 To try it on 200 invented courses and 60,000 invented applicants (both take `--count` and `--seed`):
 
@@ -131,7 +134,7 @@ has a known course and applicant, and that a plan never gives up a slot that hol
 - The four files and `scores` match a plain version of the whole round (src/plain_round.tests), byte
   for byte, on random files and at the edges of a packed bid, a tile and a section. That version
   shares the program's plain readers.
-- Saving when the disk fails or two runs overlap.
+- Saving when the disk fills up or fails, the power is cut, or two runs overlap.
 - test/full_size.py runs the built program on the invented round. It checks everyone's offer, place
   in line and alternatives, and works out every 40th applicant's scores again by itself.
 - test/largest.sh runs it on 2,000,000 applicants, and compares the checksums of its results with

@@ -1,6 +1,6 @@
 // Saves the reports on all cores.
 //
-// Each is written to a hidden draft, and is synced before it gets its name. The old reports go
+// Each is written to a hidden draft, and the old reports stay until every draft is synced. They go
 // before any new one is named, so a run that's cut short can't leave new offers beside an old
 // waiting list. The summary is the first to go and the last to come, so it marks a whole set.
 import cores
@@ -16,7 +16,7 @@ const sync_size = 8 << 20
 // More cores than this would only wait for the files.
 const max_workers = 16
 
-type Job = remove_old(Report) | write(Report, Size)
+type Job { report: Report, part: Size }
 
 // One draft's parts. They may be finished in any order, but a part's place is only known once those
 // before it are.
@@ -29,20 +29,20 @@ type Progress {
 
 type Board { jobs: List<Job>, drafts: List<Progress> }
 
-locked port Work = Board { next_job, remove_the_rest, finish_part, count_written }
+locked port Work = Board { next_job, finish_part, count_written }
 
 fn Board.new(outcome: Outcome) -> Board {
-  var jobs: List<Job> = [:remove_old(:summary), :write(:summary, 0)]
+  var jobs: List<Job> = [Job { report: :summary, part: 0 }]
 
   // Writes to one file have to take turns, so the two largest files are written side by side.
   counts = [Report.waiting, :alternatives].map(report => (report, report.part_count(outcome)))
   for part in 0..max(counts[0].1, counts[1].1) {
     for (report, count) in counts {
-      if part < count { jobs.push(:write(report, part)) }
+      if part < count { jobs.push(Job { report, part }) }
     }
   }
 
-  for part in 0..Report.offers.part_count(outcome) { jobs.push(:write(:offers, part)) }
+  for part in 0..Report.offers.part_count(outcome) { jobs.push(Job { report: :offers, part }) }
   jobs.reverse()
   Board {
     jobs,
@@ -51,13 +51,6 @@ fn Board.new(outcome: Outcome) -> Board {
 }
 
 fn Board.next_job(edit self) -> Job? { @jobs.pop() }
-
-// Call this once the old summary is gone for good.
-fn Board.remove_the_rest(edit self) {
-  for report in Report.all {
-    if report is not :summary { @jobs.push(:remove_old(report)) }
-  }
-}
 
 // Returns the parts that can now be written, with their offsets.
 fn Board.finish_part(
@@ -98,7 +91,7 @@ pub fn save(outcome: Outcome, folder: Path) {
     fail e
   }
 
-  io.sync(folder)
+  remove_old_reports(folder)
   for report in Report.all {
     if report is :summary { io.sync(folder) }
     io.rename(draft_path(folder, report), final_path(folder, report), durable: false)
@@ -119,12 +112,15 @@ fn remove_drafts(folder: Path) {
   for report in Report.all { io.remove(draft_path(folder, report), durable: false) }
 }
 
-fn remove_old(folder: Path, report: Report) {
-  io.remove(final_path(folder, report), durable: report is :summary)
-  if report is :summary { Work.remove_the_rest() }
+fn remove_old_reports(folder: Path) {
+  io.remove(final_path(folder, :summary))
+
+  // Freeing a large file takes a while, so each gets a core.
+  rest = Report.all.filter(report => report is not :summary)
+  _ = cores.map(rest, report => io.remove(final_path(folder, report), durable: false))
+  io.sync(folder)
 }
 
-// Also removes the old reports.
 fn write_drafts(outcome: Outcome, folder: Path) {
   remove_drafts(folder)  // A run that was killed may have left some.
   files = Report.all.map(report => io.create_new(draft_path(folder, report), none))
@@ -132,17 +128,14 @@ fn write_drafts(outcome: Outcome, folder: Path) {
   with Work = Board(outcome) {
     cores.each(min(cores.count(), max_workers), _ => {
       var rows = Output(0)
-      while Work.next_job() is some(job) {
-        match job {
-          :remove_old(report) => remove_old(folder, report)
-          :write(report, part) => {
-            report.add_part(outcome, tables, part, edit rows)
-            rows = write_part(files[Int(report)], report, part, rows)
-          }
-        }
+      while Work.next_job() is some(Job { report, part }) {
+        report.add_part(outcome, tables, part, edit rows)
+        rows = write_part(files[Int(report)], report, part, rows)
       }
     })
   }
+
+  io.sync(folder)
 }
 
 // If the part is early, it's left for whoever finishes the one before. Returns an empty buffer.
