@@ -1,3 +1,4 @@
+import file_details
 import system { FakeDisk }
 import ./admissions { Bidder }
 import ./applicant_file
@@ -50,4 +51,14 @@ test "wherever a save stops, one set of results is whole" {
   })
 
   expect reports_in("out") == before or latest == reports_in("new")
+}
+
+test "a new report has the permissions of the one that it replaces" {
+  path = final_path("out", each(Report.all))
+  mode = each(0o600, 0o640, 0o400, 0o664)
+  save_round("OLD", "out")
+  file_details.chmod(path, mode)
+  save_round("NEW", "out")
+  expect io.read(path).contains("NEW")
+  expect file_details.metadata(path, false)?.mode == mode
 }
