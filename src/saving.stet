@@ -123,7 +123,10 @@ fn remove_old_reports(folder: Path) {
 
 fn write_drafts(outcome: Outcome, folder: Path) {
   remove_drafts(folder)  // A run that was killed may have left some.
-  files = Report.all.map(report => io.create_new(draft_path(folder, report), none))
+  files = Report.all.map(report => {
+    io.create_new(draft_path(folder, report), replacing: final_path(folder, report))
+  })
+
   tables = reports.Tables(outcome)
   with Work = Board(outcome) {
     cores.each(min(cores.count(), max_workers), _ => {
