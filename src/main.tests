@@ -355,3 +355,12 @@ test "an id that's repeated in another section is refused, and the results stay"
     expect Report.all.map(report => rows_of(report.file_name)) == before
   })
 }
+
+test "a no-break space doesn't get an applicant a second offer" with scenarios {
+  with_sample(() => {
+    write_file("c.csv", "{other_courses}B,Botany,1,0,1,\n")
+    write_file("a.csv", "id,name,utme,choices\n1001,Ada,9,A\n1001\u{a0},Ada,9,B\n")
+    expect run_command("place c.csv a.csv -o out")
+      == CommandResult { exit_code: 1, stderr: "admit: a.csv, line 3: 1001 is also on line 2\n" }
+  })
+}
