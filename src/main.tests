@@ -219,7 +219,10 @@ test "explain says why someone doesn't qualify" with scenarios {
 }
 
 fn expect_plain_results(courses: Str, applicants: Str) {
-  expected = plain_round.results(courses, applicants)
+  expect_results(courses, applicants, plain_round.results(courses, applicants))
+}
+
+fn expect_results(courses: Str, applicants: Str, expected: plain_round.Results) {
   with_sample(() => {
     write_file("c.csv", courses)
     write_file("a.csv", applicants)
@@ -363,4 +366,28 @@ test "a no-break space doesn't get an applicant a second offer" with scenarios {
     expect run_command("place c.csv a.csv -o out")
       == CommandResult { exit_code: 1, stderr: "admit: a.csv, line 3: 1001 is also on line 2\n" }
   })
+}
+
+// Each ~ in these files is a place where it can go.
+test "nothing invisible around a cell, a code or a subject changes the results" with scenarios {
+  set_time_limit(120s)
+  files = """
+    ~code~,name,places,minimum_utme,utme_weight,requirements~
+    ~A~,~Art~,~1~,~5~,~1~,~S~/~T~ C6~ x2~;~2~ of ~any C6~;~
+    B,Botany,1,0,1,~
+    ~,,,,,
+    |~id~,name,utme,choices,~S~,T,U,V,~
+    ~1~,~Ada~,~9~,~A~ ~B~,~A1~,~,B2,B3,
+    2,Musa,8,~,A1,A1,A1,,
+    ~,,,,,,,,
+    """
+  (courses, some(applicants)) = files.replace("~", "").cut('|') else panic("there are two files")
+  expected = plain_round.results(courses, applicants)
+
+  unseen = each(" ", "\u{a0}", "\u{3000}\t", "\u{200b}", "\u{200e}", "\u{feff}")
+  var pieces = files.split('~').map(piece => "{piece}")
+  pieces[each(0..pieces.size - 1)].add(unseen)
+  padded = pieces.join("")
+  (padded_courses, some(padded_applicants)) = padded.cut('|') else panic("there are two files")
+  expect_results(padded_courses, padded_applicants, expected)
 }
