@@ -26,8 +26,9 @@ place.
    other.
 
 ## Other rules
-- Subject names and course codes have to match exactly, capitals included, apart from spaces around
-  them. Ids and grades ignore capitals, so `u1` and `U1` are the same applicant.
+- Spaces and invisible characters around a cell, a subject or a course code are ignored.
+- Subject names and course codes have to match exactly, capitals included. Ids and grades ignore the
+  capitals A to Z, so `u1` and `U1` are the same applicant.
 - Every named column of the applicants file, other than the four fixed ones, is a separate subject,
   and can fill a requirement for `any`. Columns with no name, and rows of empty cells, are ignored.
 - Extra columns in the courses file are ignored.

@@ -121,12 +121,12 @@ fn parse_row(cells: [Text], header: Header, catalog: Catalog) -> Applicant fails
     fail BadCell { message: "the row has {cells.size} cells, and the header has {header.size}" }
   }
 
-  id = cells[header.id].trim()
+  id = sheet.trim(cells[header.id])
   if id.is_empty() { fail BadCell { message: "the id is blank" } }
 
   var grades = List<Points>.filled(header.subjects.size, not_taken)
   for subject, column in header.subject_columns {
-    cell = cells[column].trim()
+    cell = sheet.trim(cells[column])
     if cell.is_empty() { continue }
     grades[subject] = parse_grade(cell) else fail BadCell {
       message: "\"{cell}\" in {header.subjects[subject]} isn't a grade from A1 to F9",
@@ -135,7 +135,7 @@ fn parse_row(cells: [Text], header: Header, catalog: Catalog) -> Applicant fails
 
   Applicant {
     id,
-    name: cells[header.name].trim(),
+    name: sheet.trim(cells[header.name]),
     utme: sheet.whole_number("utme", cells[header.utme], max_utme),
     grades,
     choices: parse_choices(cells[header.choices], catalog),
@@ -144,7 +144,7 @@ fn parse_row(cells: [Text], header: Header, catalog: Catalog) -> Applicant fails
 
 fn parse_choices(cell: Str, catalog: Catalog) -> List<Size> fails BadCell {
   var choices = List<Size>()
-  for code in cell.words() {
+  for code in sheet.words(cell) {
     course = catalog.by_code.get(code) else fail BadCell { message: "there's no course {code}" }
     if choices.has(course) { fail BadCell { message: "{code} is chosen twice" } }
     choices.push(course)

@@ -43,21 +43,22 @@ pub fn parse(text: Str) -> Catalog fails Mistake {
 }
 
 fn Catalog.add(edit self, row: [Text], columns: Columns) {
-  code = row[columns.code].trim()
-  if code.words().count() != 1 {
+  code = sheet.trim(row[columns.code])
+  if sheet.words(code).size != 1 {
     fail BadCell { message: "a course's code has to be one word, not \"{code}\"" }
   }
 
   if @by_code.has(code) { fail BadCell { message: "two courses have the code {code}" } }
 
   var requirements = List<Requirement>()
-  for text in row[columns.requirements].split(';') {
-    if not text.is_blank() { requirements.push(@parse_requirement(text.trim())) }
+  for part in row[columns.requirements].split(';') {
+    text = sheet.trim(part)
+    if not text.is_empty() { requirements.push(@parse_requirement(text)) }
   }
 
   course = Course {
     code,
-    name: row[columns.name].trim(),
+    name: sheet.trim(row[columns.name]),
     places: sheet.whole_number("places", row[columns.places], max_number),
     minimum_utme: sheet.whole_number("minimum_utme", row[columns.minimum_utme], max_utme),
     utme_weight: sheet.whole_number("utme_weight", row[columns.utme_weight], max_number),
@@ -77,11 +78,11 @@ fn Catalog.parse_requirement(edit self, text: Str) -> Requirement {
   var rest = text, count: Size = 1, weight: Score = 1
   if rest.cut_last(' ') is (before, some(last)) and last.strip_prefix("x") is some(number) {
     weight = sheet.whole_number("a weight", number, max_number)
-    rest = before.trim()
+    rest = sheet.trim(before)
   }
 
   without_weight = rest
-  if rest.cut_text(" of ") is (before, some(after)) and is_digits(before.trim()) {
+  if rest.cut_text(" of ") is (before, some(after)) and is_digits(sheet.trim(before)) {
     count = sheet.whole_number("a number of subjects", before, max_number)
     if count == 0 { fail BadCell { message: "\"{text}\" asks for no subjects" } }
     rest = after
@@ -89,7 +90,7 @@ fn Catalog.parse_requirement(edit self, text: Str) -> Requirement {
 
   var alternatives = List<Alternative>(), awaiting_grade = List<Subject?>()
   for part in rest.split('/') {
-    (name, grade) = split_off_grade(part.trim())
+    (name, grade) = split_off_grade(sheet.trim(part))
     if name.is_empty() {
       fail BadCell { message: "a subject is missing in \"{text}\"" }
     }
@@ -114,7 +115,7 @@ fn is_digits(text: Str) -> Bool {
 fn split_off_grade(text: Str) -> (Str, Grade?) {
   if parse_grade(text) is some(grade) { return ("", grade) }
   if text.cut_last(' ') is (name, some(last)) and parse_grade(last) is some(grade) {
-    return (name.trim(), grade)
+    return (sheet.trim(name), grade)
   }
 
   (text, none)

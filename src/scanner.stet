@@ -267,7 +267,7 @@ simd fn read_words(text: [u8], is_last: Bool, is_id: Bool, edit rows: Rows) {
 }
 
 fn is_plain(cell: [u8]) -> Bool {
-  cell.utf8() is some(text) and text == text.trim() and sheet.is_plain(text)
+  cell.utf8() is some(text) and text == sheet.trim(text) and sheet.is_plain(text)
 }
 
 simd fn read_utme(text: [u8], is_last: Bool, edit rows: Rows, edit scores: [i16; lanes]) {

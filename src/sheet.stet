@@ -1,5 +1,6 @@
 // What the files have in common: CSV with a header row, and mistakes that have a line.
 import csv
+import unicode
 
 pub data Mistake { line: Int, message: Text }
 
@@ -10,17 +11,27 @@ pub fn mistake_in_csv(error: csv.ParseError) -> Mistake {
   Mistake { line: error.line, message: "{error.kind.message()}" }
 }
 
+// Takes off whatever can't be seen at either end. Pasted text often has a no-break space there, or
+// a character with no width.
+pub fn trim(text: Str) -> Str {
+  unicode.trim_where(text, char => char.is_space() or unicode.is_default_ignorable(char))
+}
+
+pub fn words(text: Str) -> List<Str> {
+  unicode.words(text).map(word => trim(word)).filter(word => not word.is_empty())
+}
+
 // Returns a reader that has read the header.
 pub fn open(text: Str) -> csv.Reader fails Mistake {
   var reader = csv.named_reader(text, ',') catch e { fail mistake_in_csv(e) }
-  reader.rename_columns(name => name.trim()) catch e { fail mistake_in_csv(e) }
+  reader.rename_columns(name => trim(name)) catch e { fail mistake_in_csv(e) }
   reader
 }
 
 // Moves to the next row. A spreadsheet often saves rows of empty cells, so those are skipped.
 pub fn next_row(edit reader: csv.Reader) -> Bool fails Mistake {
   while reader.next() catch e { fail mistake_in_csv(e) } {
-    if not reader.row.all(cell => cell.is_blank()) { return true }
+    if not reader.row.all(cell => trim(cell).is_empty()) { return true }
   }
 
   false
@@ -43,7 +54,7 @@ pub fn column(header: [Text], name: Str) -> Size fails Mistake {
 }
 
 pub fn whole_number(what: Str, cell: Str, highest: Size) -> Size fails BadCell {
-  if cell.trim().parse_digits(10) is some(number) and number <= highest { return Size(number) }
+  if trim(cell).parse_digits(10) is some(number) and number <= highest { return Size(number) }
   fail BadCell {
     message: "{what} has to be a whole number from 0 to {highest.with_commas()}, not \"{cell}\"",
   }
