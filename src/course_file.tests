@@ -60,3 +60,11 @@ test mistake_in {
   "A,a,1,0,5368709,Art C6 x6" => "2: these weights could give a score above 2,147,483,647"
   "A,a,1,0,1,\"Art"           => "2: a quote isn't closed"
 }
+
+test "extra columns are ignored even if they have the same name" {
+  expect parse("note,note,{header}a,b,A,a,1,0,1,").courses.size == 1
+}
+
+test "a missing column is reported on the header's line" {
+  expect parse("\n\ncode,name") fails Mistake { line: 3, .. }
+}

@@ -391,3 +391,8 @@ test "nothing invisible around a cell, a code or a subject changes the results" 
   (padded_courses, some(padded_applicants)) = padded.cut('|') else panic("there are two files")
   expect_results(padded_courses, padded_applicants, expected)
 }
+
+test "a sheet may start with a row of empty cells" with scenarios {
+  expected = plain_round.results(other_courses, other_applicants)
+  expect_results(other_courses, ",,,\n{other_applicants}", expected)
+}
