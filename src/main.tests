@@ -396,3 +396,27 @@ test "a sheet may start with a row of empty cells" with scenarios {
   expected = plain_round.results(other_courses, other_applicants)
   expect_results(other_courses, ",,,\n{other_applicants}", expected)
 }
+
+// Adds blank rows of any width, and columns with no name. No cell of the file may have a comma.
+fn with_blanks(edit rng: random.Rng, file: Str) -> Text {
+  blanks: List<Text> = ["", " ", "\u{a0}", `""`]
+  var rows = file.lines().map(line => line.split(',').map(cell => "{cell}"))
+  for _ in 0..rng.below(4) {
+    at = rng.between(0, rows[0].size)
+    for edit row in rows { row.insert(at, blanks[rng.below(blanks.size)]) }
+  }
+
+  for _ in 0..rng.below(4) {
+    row = List.filled_by(rng.between(1, 20), _ => blanks[rng.below(blanks.size)])
+    rows.insert(rng.between(0, rows.size), row)
+  }
+
+  rows_by(rows.size, at => rows[at].join(","))
+}
+
+test "blank rows and columns change nothing, wherever they are" (seed: u32) with scenarios {
+  var rng = random.new(seed)
+  (courses, applicants) = (sample_courses.utf8_lossy(), sample_applicants.utf8_lossy())
+  expected = plain_round.results(courses, applicants)
+  expect_results(with_blanks(edit rng, courses), with_blanks(edit rng, applicants), expected)
+}
