@@ -62,21 +62,22 @@ spec fn are_noted_once(applicants: [Applicant], lines: Map<Text, Int>) -> Bool {
 }
 
 pub fn parse_header(text: Str, catalog: Catalog) -> Header fails Mistake {
-  reader = sheet.open(text)
+  var reader = csv.reader(text, ',')
+  headings = sheet.read_headings(edit reader)
   var subjects = copy catalog.subjects
-  for name in reader.names {
+  for name in headings.names {
     if not name.is_empty() and not personal_columns.has(name) { subjects.push_unique(name) }
   }
 
   Header {
-    line: reader.line,
-    size: reader.names.size,
-    id: sheet.column(reader.names, "id"),
-    name: sheet.column(reader.names, "name"),
-    utme: sheet.column(reader.names, "utme"),
-    choices: sheet.column(reader.names, "choices"),
+    line: headings.line,
+    size: headings.names.size,
+    id: headings.column("id"),
+    name: headings.column("name"),
+    utme: headings.column("utme"),
+    choices: headings.column("choices"),
     // A subject that's misspelled in either file is caught here, before it costs anyone a place.
-    subject_columns: subjects.map(subject => sheet.column(reader.names, subject)),
+    subject_columns: subjects.map(subject => headings.column(subject)),
     subjects,
   }
 }
@@ -117,10 +118,7 @@ pub fn parse_rows(text: Str, header: Header, catalog: Catalog) -> List<Applicant
 }
 
 fn parse_row(cells: [Text], header: Header, catalog: Catalog) -> Applicant fails BadCell {
-  if cells.size != header.size {
-    fail BadCell { message: "the row has {cells.size} cells, and the header has {header.size}" }
-  }
-
+  sheet.check_width(cells, header.size)
   id = sheet.trim(cells[header.id])
   if id.is_empty() { fail BadCell { message: "the id is blank" } }
 

@@ -1,4 +1,5 @@
 // Reads the office's courses. README.md describes the format.
+import csv
 import ./courses {
   Alternative, Course, Grade, Requirement, Score, Subject, max_score, max_utme, parse_grade,
 }
@@ -14,6 +15,7 @@ pub data Catalog {
 }
 
 type Columns {
+  count: Size,
   code: Size,
   name: Size,
   places: Size,
@@ -23,14 +25,16 @@ type Columns {
 }
 
 pub fn parse(text: Str) -> Catalog fails Mistake {
-  var reader = sheet.open(text), catalog = Catalog {}
+  var reader = csv.reader(text, ','), catalog = Catalog {}
+  headings = sheet.read_headings(edit reader)
   columns = Columns {
-    code: sheet.column(reader.names, "code"),
-    name: sheet.column(reader.names, "name"),
-    places: sheet.column(reader.names, "places"),
-    minimum_utme: sheet.column(reader.names, "minimum_utme"),
-    utme_weight: sheet.column(reader.names, "utme_weight"),
-    requirements: sheet.column(reader.names, "requirements"),
+    count: headings.names.size,
+    code: headings.column("code"),
+    name: headings.column("name"),
+    places: headings.column("places"),
+    minimum_utme: headings.column("minimum_utme"),
+    utme_weight: headings.column("utme_weight"),
+    requirements: headings.column("requirements"),
   }
 
   while sheet.next_row(edit reader) {
@@ -43,6 +47,7 @@ pub fn parse(text: Str) -> Catalog fails Mistake {
 }
 
 fn Catalog.add(edit self, row: [Text], columns: Columns) {
+  sheet.check_width(row, columns.count)
   code = sheet.trim(row[columns.code])
   if sheet.words(code).size != 1 {
     fail BadCell { message: "a course's code has to be one word, not \"{code}\"" }

@@ -58,11 +58,20 @@ test mistake_in {
   "A,a,1,0,1,Art C6 x1.5"     => `2: a weight has to be a whole number from 0 to 2,147,483,647, not "1.5"`
   "A,a,1,0,5368709,"          => "none"
   "A,a,1,0,5368709,Art C6 x6" => "2: these weights could give a score above 2,147,483,647"
+  "A,a,1,0,1,Art C6, Law C6"  => "2: the row has 7 cells, and the header has 6"
+  "A,a,1,0,1"                 => "2: the row has 5 cells, and the header has 6"
   "A,a,1,0,1,\"Art"           => "2: a quote isn't closed"
 }
 
 test "extra columns are ignored even if they have the same name" {
   expect parse("note,note,{header}a,b,A,a,1,0,1,").courses.size == 1
+}
+
+test "a column that's used can't come twice" {
+  expect parse("places ,{header}") fails Mistake {
+    line: 1,
+    message: `two columns are called "places"`,
+  }
 }
 
 test "a missing column is reported on the header's line" {

@@ -7,7 +7,7 @@ pub data Mistake { line: Int, message: Text }
 // What's wrong with a cell. Whoever reads the row adds the line.
 pub data BadCell { message: Text }
 
-pub fn mistake_in_csv(error: csv.ParseError) -> Mistake {
+fn mistake_in_csv(error: csv.ParseError) -> Mistake {
   Mistake { line: error.line, message: "{error.kind.message()}" }
 }
 
@@ -19,13 +19,6 @@ pub fn trim(text: Str) -> Str {
 
 pub fn words(text: Str) -> List<Str> {
   unicode.words(text).map(word => trim(word)).filter(word => not word.is_empty())
-}
-
-// Returns a reader that has read the header.
-pub fn open(text: Str) -> csv.Reader fails Mistake {
-  var reader = csv.named_reader(text, ',') catch e { fail mistake_in_csv(e) }
-  reader.rename_columns(name => trim(name)) catch e { fail mistake_in_csv(e) }
-  reader
 }
 
 // Moves to the next row. A spreadsheet often saves rows of empty cells, so those are skipped.
@@ -48,9 +41,28 @@ pub fn is_blank_row(row: [u8]) -> Bool {
   not (next_row(edit reader) catch _ { true })
 }
 
-pub fn column(header: [Text], name: Str) -> Size fails Mistake {
-  header.find_where(each => each == name)
-    else fail Mistake { line: 1, message: "there's no column called \"{name}\"" }
+// The names of the columns, from the first row that isn't blank.
+pub data Headings { line: Size, names: List<Text> }
+
+pub fn read_headings(edit reader: csv.Reader) -> Headings fails Mistake {
+  if not next_row(edit reader) { return Headings { line: 1, names: [] } }
+  Headings { line: reader.line, names: reader.row.map(name => "{trim(name)}") }
+}
+
+pub fn Headings.column(self, name: Str) -> Size fails Mistake {
+  at = @names.find_where(each => each == name)
+    else fail Mistake { line: @line, message: "there's no column called \"{name}\"" }
+  if @names[at + 1..].any(each => each == name) {
+    fail Mistake { line: @line, message: "two columns are called \"{name}\"" }
+  }
+
+  at
+}
+
+pub fn check_width(row: [Text], header_size: Size) fails BadCell {
+  if row.size != header_size {
+    fail BadCell { message: "the row has {row.size} cells, and the header has {header_size}" }
+  }
 }
 
 pub fn whole_number(what: Str, cell: Str, highest: Size) -> Size fails BadCell {
