@@ -420,3 +420,14 @@ test "blank rows and columns change nothing, wherever they are" (seed: u32) with
   expected = plain_round.results(courses, applicants)
   expect_results(with_blanks(edit rng, courses), with_blanks(edit rng, applicants), expected)
 }
+
+test "a subject with two headings doesn't fill two requirements" with scenarios {
+  with_sample(() => {
+    write_file("c.csv", "{course_header}A,Art,1,0,1,English C6; any C6\n")
+    write_file("a.csv", "id,name,utme,choices,English,ENGLISH\n1,Ada,9,A,A1,A1\n")
+    expect run_command("scores c.csv a.csv") == CommandResult {
+      exit_code: 1,
+      stderr: "admit: a.csv, line 1: \"English\" and \"ENGLISH\" are the same subject\n",
+    }
+  })
+}
