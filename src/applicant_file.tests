@@ -61,3 +61,20 @@ test "a mistake has the same line wherever the file is cut" {
   expect mistake_in("{rows}3,\"C,1,,,,", piece_size) == "6: a quote isn't closed"
   expect mistake_in("{rows}2,C,1,,,,", piece_size) == "6: 2 is also on line 5"
 }
+
+// Each list has one subject, as different people might type it.
+const spellings: List<List<Text>> = [
+  ["Further Maths", "FURTHER MATHS", "Further  maths", "Further\u{a0}Maths", "Further\nMaths"],
+  ["Maths", "maths", " Maths\u{200b}"],
+  ["Yorùbá", "YORÙBÁ", "Yoru\u{300}ba\u{301}"],
+]
+
+test "two headings are accepted just if they're different subjects" {
+  (first, second) = (each(0..spellings.size), each(0..spellings.size))
+  text = "id,name,utme,choices,\"{each(spellings[first])}\",\"{each(spellings[second])}\"\n"
+  if first == second {
+    expect parse(text, Catalog {}) fails Mistake { line: 1, .. }
+  } else {
+    expect parse(text, Catalog {}).subjects.size == 2
+  }
+}
