@@ -2,6 +2,7 @@
 // src/scanner.stet is the fast one. README.md describes the format.
 import csv
 import parallel
+import unicode
 import csv/split
 import ./course_file { Catalog }
 import ./courses { Applicant, Points, Subject, max_utme, not_taken, parse_grade }
@@ -69,7 +70,7 @@ pub fn parse_header(text: Str, catalog: Catalog) -> Header fails Mistake {
     if not name.is_empty() and not personal_columns.has(name) { subjects.push_unique(name) }
   }
 
-  Header {
+  header = Header {
     line: headings.line,
     size: headings.names.size,
     id: headings.column("id"),
@@ -79,6 +80,22 @@ pub fn parse_header(text: Str, catalog: Catalog) -> Header fails Mistake {
     // A subject that's misspelled in either file is caught here, before it costs anyone a place.
     subject_columns: subjects.map(subject => headings.column(subject)),
     subjects,
+  }
+
+  refuse_repeated_subjects(header)
+  header
+}
+
+// A subject with two columns could fill two requirements.
+fn refuse_repeated_subjects(header: Header) fails Mistake {
+  var seen = Map<Text, Text>()
+  for subject in header.subjects {
+    key = unicode.name_key(sheet.words(subject).join(" "))
+    earlier = seen.put(key, subject) else continue
+    fail Mistake {
+      line: header.line,
+      message: "\"{earlier}\" and \"{subject}\" are the same subject",
+    }
   }
 }
 
