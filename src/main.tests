@@ -431,3 +431,14 @@ test "a subject with two headings doesn't fill two requirements" with scenarios 
     }
   })
 }
+
+test "an id isn't taken for a grade" with scenarios {
+  with_sample(() => {
+    write_file("c.csv", "{course_header}A,Art,1,0,1,English/id C6\n")
+    write_file("a.csv", "id,name,utme,choices,English\nA1,Ada,9,A,\n")
+    expect run_command("scores c.csv a.csv") == CommandResult {
+      exit_code: 1,
+      stderr: "admit: c.csv, line 2: a subject can't be called \"id\"\n",
+    }
+  })
+}
