@@ -16,6 +16,7 @@ pub data Applications {
 // Every other column is a subject.
 const personal_columns: List<Text> = ["id", "name", "utme", "choices"]
 
+// No column has two meanings, since the fast reader takes each just once.
 pub data Header {
   line: Size,
   size: Size,
@@ -25,7 +26,7 @@ pub data Header {
   choices: Size,
   subjects: List<Text>,
   subject_columns: List<Size>,
-}
+} where Set.of(subject_columns + [id, name, utme, choices]).size == subject_columns.size + 4
 
 // Some whole rows of the file.
 type Piece { text: Str, first_line: Int }
