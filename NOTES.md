@@ -31,7 +31,7 @@ place.
   capitals A to Z, so `u1` and `U1` are the same applicant.
 - Every named column of the applicants file, other than the four fixed ones, is a separate subject,
   and can fill a requirement for `any`. Two whose names differ only in capitals, spacing or how an
-  accent was typed are refused.
+  accent was typed are refused, and so is a requirement that names a fixed column.
 - Columns with no name, rows of empty cells, and extra columns in the courses file are ignored.
 - A course may have no places or no requirements, and an applicant may have no choices.
 - A course whose requirements nobody could meet isn't an error. The summary shows that 0 qualify.

@@ -4,7 +4,7 @@ import csv
 import parallel
 import unicode
 import csv/split
-import ./course_file { Catalog }
+import ./course_file { Catalog, personal_columns }
 import ./courses { Applicant, Points, Subject, max_utme, not_taken, parse_grade }
 import ./sheet { BadCell, Mistake }
 
@@ -12,9 +12,6 @@ pub data Applications {
   applicants: List<Applicant>,
   subjects: List<Text>,  // The catalog's subjects, and then those that no course names.
 }
-
-// Every other column is a subject.
-const personal_columns: List<Text> = ["id", "name", "utme", "choices"]
 
 // No column has two meanings, since the fast reader takes each just once.
 pub data Header {
@@ -71,6 +68,7 @@ pub fn parse_header(text: Str, catalog: Catalog) -> Header fails Mistake {
     if not name.is_empty() and not personal_columns.has(name) { subjects.push_unique(name) }
   }
 
+  // allow(slow-guard): a file has one header.
   header = Header {
     line: headings.line,
     size: headings.names.size,

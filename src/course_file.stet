@@ -8,6 +8,9 @@ import ./sheet { BadCell, Mistake }
 // The most that a weight, a count or a number of places can be.
 const max_number = max_score
 
+// Every other column of the applicants file is a subject.
+pub const personal_columns: List<Text> = ["id", "name", "utme", "choices"]
+
 pub data Catalog {
   courses: List<Course> = [],
   by_code: Map<Text, Size> = Map(),
@@ -127,6 +130,10 @@ fn split_off_grade(text: Str) -> (Str, Grade?) {
 }
 
 fn Catalog.subject_called(edit self, name: Str) -> Subject {
+  if personal_columns.has(name) {
+    fail BadCell { message: "a subject can't be called \"{name}\"" }
+  }
+
   if @subjects.find_where(each => each == name) is some(subject) { return subject }
   @subjects.push(name)
   @subjects.size - 1

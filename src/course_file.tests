@@ -54,6 +54,7 @@ test mistake_in {
   "A,a,1,0,1,Art C7"          => `2: "Art C7" needs a minimum grade, such as C6, after its last subject`
   "A,a,1,0,1,Art//Music C6"   => `2: a subject is missing in "Art//Music C6"`
   "A,a,1,0,1,C6"              => `2: a subject is missing in "C6"`
+  "A,a,1,0,1,utme C6"         => `2: a subject can't be called "utme"`
   "A,a,1,0,1,0 of Art C6"     => `2: "0 of Art C6" asks for no subjects`
   "A,a,1,0,1,Art C6 x1.5"     => `2: a weight has to be a whole number from 0 to 2,147,483,647, not "1.5"`
   "A,a,1,0,5368709,"          => "none"
