@@ -1,5 +1,6 @@
 import random
 import system { FakeDisk }
+import tasks
 import ./plain_round
 
 with Fs, Disk, FileInfo, FileControl = FakeDisk.new()
@@ -65,4 +66,28 @@ test "a line inside a cell is never taken for a row" {
 
 test "mistakes are left to the plain reader" {
   expect count_of(each("a,A,1,\nA,B,1,", "1,A,1,\r", "1,A,1,\n2,\"B"), each(1, 8, 100)) is none
+}
+
+test "a file that's edited during the scan is never read as part old and part new" {
+  versions = [1, 2].map(utme => {
+    "id,name,utme,choices\n" + List.filled_by(12, at => "{at},A,{utme},\n").join("")
+  })
+
+  whole = versions.map(text => scanned(text, Catalog {}, 8))
+  file = io.open("a.csv")
+  editor = io.open_to_write("a.csv")
+  delay = 500us * each(0..8)
+  _ = tasks.sleep(1s)  // So that the edit changes the time of the file.
+  (found, _) = simulate(
+    only: [],
+    () => tasks.all(
+      () => scan<Recorder>(file, Catalog {}, 8).map(roster => lines_of(roster)),
+      () => {
+        _ = tasks.sleep(delay)
+        editor.write_at(0, versions[0])
+      },
+    ),
+  )
+
+  expect found is none or whole.has(found)
 }
