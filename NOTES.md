@@ -14,6 +14,14 @@ place.
   score alone, and not by how high the applicant put it.
 - **Can two sittings be combined?** The file has one grade for each subject, so the office decides
   that before the program runs.
+- **Which subjects count as one?** Columns with different names are different subjects, so `Maths`
+  and `Mathematics` could fill two requirements through `any`, and so could a column such as
+  `English (NECO)`. A list of approved subjects would stop that.
+- **What does an id look like?** Any text will do, so `007` and `7`, or `É1` and `é1`, are different
+  applicants, and each can get an offer. A fixed format would catch those.
+- **How would we know that the applicants file is whole?** One that's cut off after a row, or is
+  still being copied, is taken as it is, so check the count that `place` prints. The program could
+  ask for the expected count instead.
 
 ## Rules that must always hold
 1. I qualify for a course, and get my score for it, exactly as a plain check of my grades says.

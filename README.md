@@ -88,7 +88,8 @@ Other input gets the same answers more slowly. The times here are for 60,000 app
   line break inside a cell, and for `explain`. That takes up to about 50 ms.
 - A course with eight or so requirements that compete for the same subjects is checked one applicant
   at a time (src/assignment.stet). With 200 courses that each need any nine subjects, all weighted
-  differently, the round takes 5 s.
+  differently, the round takes 5 s. Seven such requirements stay in vector code, but can be as slow,
+  and get slower with every subject column.
 
 ## What's proved, and what's tested
 
@@ -110,13 +111,16 @@ Other input gets the same answers more slowly. The times here are for 60,000 app
 - **An applicant's alternatives are just the courses that they qualify for and that have a place**
   (`Vacancies.list_open` and `Outcome.standing_in`). Those who are picked for alternatives.csv are
   just those with no offer (`Lists.next_tile`).
-- **Neither reader passes two applicants with the same id,** ignoring capitals. That they accept
-  different ids is only tested.
+- **Neither reader passes two applicants with the same id,** ignoring the capitals A to Z. That they
+  accept different ids is only tested.
 
 **Where the proofs stop.** They start from the courses, ids, grades and choices as they were read,
 and end at the lists above. So these are only tested:
 - Reading the files, and handing each applicant to the checker once, with their own id and name.
+- Taking the spaces off an id, and refusing a subject that has two columns. To the proofs, each id is
+  a different person and each column is a different subject.
 - Looking up an applicant's own row of results, for alternatives.csv and `explain`.
+- The `waiting_for` column of alternatives.csv, and the reasons that `explain` gives.
 - Turning the lists into rows of text, and saving them.
 - What `scores` does around the checker: it packs the grades, and adds up a usual row's score itself.
 - The summary's count of how many qualify.
@@ -130,7 +134,8 @@ has a known course and applicant, and that a plan never gives up a slot that hol
 **The tests:**
 - Both checkers are compared with a search of every assignment, on random courses and at their
   limits, and the offers with the textbook algorithm.
-- The vector reader accepts and refuses what the plain one does, on tidy, untidy and damaged rows.
+- The vector reader accepts and refuses what the plain one does, on tidy, untidy and damaged rows. It
+  gives up on a file that's edited while it reads.
 - The four files and `scores` match a plain version of the whole round (src/plain_round.tests), byte
   for byte, on random files and at the edges of a packed bid, a tile and a section. That version
   shares the program's plain readers.
