@@ -49,7 +49,8 @@ place.
   to many applicants.
 - A run that's refused for a mistake in its input leaves the earlier results as they were.
 - `place` refuses to overwrite one of its inputs, and two runs with one folder take turns.
-- A saved report keeps the permissions of the one that it replaces.
+- A saved report keeps the permissions of the one that it replaces. If a link or a folder has its
+  name, nothing is saved.
 - A round has room for about four billion choices that applicants qualify for. They would take over
   30 GB, and with more the program stops before it changes any results.
 - Saved reports begin with a byte-order mark, for Excel. In them and in `scores`, a cell that a
