@@ -22,7 +22,14 @@ pub spec fn bids_of(
   if not scores.is_marked(lane, course) { return earlier }
   score = Score.of(checker.score_in(scores, lane, course)) else 0
   earlier + [
-    Bid { applicant, is_first: earlier.is_empty(), choice: u32.of(choice) else 0, course, score },
+    Bid {
+      applicant,
+      is_first: earlier.is_empty(),
+      choice: u32.of(choice) else 0,
+      course,
+      score,
+      merit: score,
+    },
   ]
 }
 
@@ -46,6 +53,7 @@ pub proof fn bids_are_the_plain_checks(
     bid.applicant == applicant
       and chosen.get(bid.choice) == bid.course
       and is_plain_score(checker.courses[bid.course], utme, grades, bid.score)
+      and bid.merit == bid.score
   }
 
   claim every choice, course in chosen {
@@ -90,12 +98,14 @@ pub simd fn add_bids(checker: Checker, scores: Scores, batch: Batch, edit list: 
     invariant list.items == old list.items + bids_at(checker, scores, batch, qualified[..done])
 
     (lane, course) = (Int(choices.choosers[at]), choices.courses[at])
+    score = checker.score(scores, lane, course)
     list.push(Bid {
       applicant: batch.labels[lane],
       is_first: lane != last_lane,
       choice: u32(at - choices.firsts[lane]),
       course,
-      score: checker.score(scores, lane, course),
+      score,
+      merit: score,
     })
 
     last_lane = lane

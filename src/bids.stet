@@ -3,12 +3,17 @@ import parallel
 import ./courses { Score, max_score }
 import ./labels { Label }
 
+// What a course ranks a bid by. An original choice's merit is its score, and a request's is
+// negative, since it ranks below them all.
+pub type Merit = Int where -max_score <= it <= max_score
+
 pub data Bid {
   applicant: Label = 0,
   is_first: Bool = true,  // An applicant's bids are next to each other, with the favorite first.
   choice: u32 = 0,        // Its position among all their choices.
   course: u32 = 0,
   score: Score = 0,
+  merit: Merit = 0,
   // Once the places are filled, the first course from this bid on that holds the applicant. It's
   // the number of courses if there's none.
   offer: u32 = 0,
@@ -16,7 +21,7 @@ pub data Bid {
 
 pub inline fn Bid.is_offer(self) -> Bool { @offer == @course }
 
-// Each applicant's bids are together, in the order of their labels, and they have just one score
+// Each applicant's bids are together, in the order of their labels, and they have just one merit
 // for a course.
 pub spec fn are_grouped(bids: [Bid]) -> Bool {
   opaque
@@ -29,7 +34,7 @@ pub spec fn are_grouped(bids: [Bid]) -> Bool {
         other = bids[earlier]
         other.applicant <= bid.applicant
           and if other.applicant == bid.applicant and other.course == bid.course {
-            other.score == bid.score
+            other.merit == bid.merit
           }
       }
     }
@@ -82,10 +87,11 @@ inline fn word_for(bid: Bid, edit large: List<Bid>) -> u64 {
   }
 
   if ((bid.course | bid.offer) >> 10)
-        | (u32(bid.score) >> 17)
-        | (bid.choice >> 5)
-        | (bid.applicant >> 20)
-      != 0 {
+          | (u32(bid.score) >> 17)
+          | (bid.choice >> 5)
+          | (bid.applicant >> 20)
+        != 0
+      or bid.merit != bid.score {
     return add_large(bid, edit large)
   }
 
@@ -116,6 +122,7 @@ inline fn small_bid(word: u64) -> Bid {
     course: u32(word & 0x3ff),
     choice: u32((word >> 10) & 0x1f),
     score: u32.wrap(word) >> 15,
+    merit: u32.wrap(word) >> 15,
     offer: u32((word >> 32) & 0x3ff),
     applicant: u32((word >> 42) & 0xf_ffff),
     is_first: word >> 62 == 1,
@@ -167,7 +174,7 @@ pub spec fn first_offer(bids: [Bid], first_number: BidNumber, bars: [Candidate],
   decreases bids.size - at
 
   bid = bids[at]
-  if candidate(BidNumber.of(first_number + at) else 0, bid.score) < (bars.get(bid.course) else 0) {
+  if candidate(BidNumber.of(first_number + at) else 0, bid.merit) < (bars.get(bid.course) else 0) {
     return bid.course
   }
 
@@ -210,7 +217,7 @@ fn BidList.note_offers(edit self, first_number: BidNumber, bars: [Candidate]) {
 
     bid = @get(at)
     offer =
-      choose(candidate(first_number + u32(at), bid.score) < bars[bid.course], bid.course, offer)
+      choose(candidate(first_number + u32(at), bid.merit) < bars[bid.course], bid.course, offer)
     @set_offer(at, offer)
     offer = choose(bid.is_first, no_offer, offer)
   }
@@ -338,10 +345,10 @@ pub spec fn Bids.candidate_of(self, number: Int) -> Candidate {
   claim result < Candidate.max_value()
   claim if @has(number) { number_of(result) == number }
 
-  candidate(BidNumber.of(number) else 0, @bid(number).score)
+  candidate(BidNumber.of(number) else 0, @bid(number).merit)
 }
 
-// This candidate stands for a bid for this course, and has that bid's score.
+// This candidate stands for a bid for this course, and has that bid's merit.
 pub spec fn Bids.is_for(self, candidate: Candidate, course: Int) -> Bool {
   number = number_of(candidate)
   @has(number) and @candidate_of(number) == candidate and @bid(number).course == course
@@ -367,7 +374,7 @@ pub spec fn Bids.number_at(self, section: Int, at: Int) -> Int {
       and @section_of(result) == section
       and @bid(result) == bid
       and @follows(result) == (at > 0 and not bid.is_first)
-      and @candidate_of(result) == candidate(BidNumber(result), bid.score)
+      and @candidate_of(result) == candidate(BidNumber(result), bid.merit)
   } else {
     result == -1
   }
@@ -473,10 +480,10 @@ pub fn Bids.get(self, number: BidNumber) -> Bid {
 // applicant who comes first in the file.
 pub type Candidate = u64
 
-pub inline fn candidate(number: BidNumber, score: Score) -> Candidate {
-  claim result == (max_score - score) * (1 << 32) + number
+pub inline fn candidate(number: BidNumber, merit: Merit) -> Candidate {
+  claim result == (max_score - merit) * (1 << 32) + number
 
-  (u64(max_score - score) << 32) | number
+  (u64(max_score - merit) << 32) | number
 }
 
 pub inline fn number_of(candidate: Candidate) -> BidNumber {
@@ -485,7 +492,7 @@ pub inline fn number_of(candidate: Candidate) -> BidNumber {
   u32.wrap(candidate)
 }
 
-pub inline fn score_of(candidate: Candidate) -> Int { max_score - Int(candidate >> 32) }
+pub inline fn merit_of(candidate: Candidate) -> Int { max_score - Int(candidate >> 32) }
 
 test "a list gives back its bids, with each field at each size" {
   var list = BidList(), bids = List<Bid>()
@@ -494,7 +501,8 @@ test "a list gives back its bids, with each field at each size" {
       bids.extend([
         Bid { course: number },
         Bid { choice: number, is_first: false },
-        Bid { score: number },
+        Bid { score: number, merit: number },
+        Bid { score: 1, merit: -Int(number) },
         Bid { offer: number },
         Bid { applicant: number, is_first: false },
       ])

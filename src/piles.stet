@@ -37,7 +37,7 @@ pub spec fn pile_of(
   at = wanted.first() else return []
   later = pile_of(bids, first_number, wanted[1..], course)
   if bids.get(at) is some(bid) and bid.course == course {
-    [candidate(first_number +% at, bid.score)] + later
+    [candidate(first_number +% at, bid.merit)] + later
   } else {
     later
   }
@@ -74,7 +74,7 @@ pub fn Piles.new(
 
     bid = list.get(at)
     bounds[bid.course] -= 1
-    candidates[bounds[bid.course]] = candidate(first_number + at, bid.score)
+    candidates[bounds[bid.course]] = candidate(first_number + at, bid.merit)
     spec piles =
       piles.with_item_at(bid.course, [candidates[bounds[bid.course]]] + piles[bid.course])
     prove every course in 0..bid.course { ends[course] <= bounds[bid.course] }
@@ -128,7 +128,7 @@ pub proof fn count_in_pile(bids: Bids, section: Int, wanted: [u32], course: Int,
     count_in_pile(bids, section, wanted[1..], course, each)
     prove if bids.sections[section].items.get(at) is some(bid) {
       bids.candidate_of(bids.number_at(section, at))
-        == candidate(bids.first_numbers[section] +% at, bid.score)
+        == candidate(bids.first_numbers[section] +% at, bid.merit)
     }
   }
 }

@@ -20,7 +20,7 @@ pub data Placement {
 // Passing over this many bids in a round takes as long as following one refusal by itself.
 const usual_bids_per_refusal = 256
 
-// The course is full, and holds nobody with a lower score, or the same score and a later row.
+// The course is full, and holds nobody with a lower merit, or the same merit and a later row.
 pub spec fn can_refuse(held: [Candidate], places: Int, refused: Candidate) -> Bool {
   held.size == places and every other in held { other < refused }
 }
@@ -212,7 +212,7 @@ inline fn next_try(bids: Bids, bars: [Candidate], refused: BidNumber) -> (u32, C
     bid = list.get(at)
     prove bids.number_at(section, at) == bids.number_at(section, at - 1) + 1
     if bid.is_first { break }
-    tried = candidate(bids.first_numbers[section] + u32(at), bid.score)
+    tried = candidate(bids.first_numbers[section] + u32(at), bid.merit)
     if tried < bars[bid.course] { return (bid.course, tried) }
   }
 

@@ -1,7 +1,8 @@
 import random
 import ./bids { Bid, BidList }
+import ./courses { max_score }
 
-data Choice { course: Size, score: Int }
+data Choice { course: Size, merit: Int }
 
 // Numbers the applicants from 0, and starts a new section after every seventh.
 fn bids_of(choices: [List<Choice>]) -> Bids {
@@ -13,7 +14,7 @@ fn bids_of(choices: [List<Choice>]) -> Bids {
         is_first: choice == 0,
         choice: u32(choice),
         course: u32(each.course),
-        score: each.score,
+        merit: each.merit,
       })
     }
   }
@@ -36,7 +37,7 @@ fn offers(places: [Size], choices: [List<Choice>], bids_per_refusal: Size = 1) -
   found
 }
 
-fn bid(course: Size, score: Int) -> Choice { Choice { course, score } }
+fn bid(course: Size, merit: Int) -> Choice { Choice { course, merit } }
 
 test "a displaced applicant displaces another" {
   bids: List<List<Choice>> = [[bid(1, 5), bid(2, 1)], [bid(0, 5), bid(1, 6)], [bid(0, 9)]]
@@ -45,6 +46,12 @@ test "a displaced applicant displaces another" {
 
 test "a tie goes to the earlier applicant, even one who arrives later" {
   expect offers([1, 1], [[bid(0, 1), bid(1, 7)], [bid(1, 7)], [bid(0, 2)]]) == [1, none, 0]
+}
+
+test "merits are in order from one end of their range to the other" {
+  merits = [-max_score, -1, 0, max_score]
+  bids = merits.map(merit => [0, 1, 2, 3].map(course => bid(course, merit)))
+  expect offers([1, 1, 1, 1], bids) == [3, 2, 1, 0]
 }
 
 test "a course with no places admits nobody" {
@@ -65,7 +72,7 @@ fn plain_offers(places: [Size], bids: [List<Choice>]) -> List<Int?> {
     for course, room in places {
       var queue = List<(Int, Int)>()
       for at, tried in tries {
-        if tried is some(each) and each.course == course { queue.push((-each.score, at)) }
+        if tried is some(each) and each.course == course { queue.push((-each.merit, at)) }
       }
 
       for (_, at) in queue.sorted()[min(room, queue.size)..] {
@@ -82,7 +89,7 @@ test "offers are the textbook's, and the courses' lists agree with them" (seed: 
   var rng = random.new(seed)
   places = List<Size>.filled_by(4, _ => rng.below(6))
   bids = List.filled_by(rng.below(25), _ => {
-    rng.sample([0, 1, 2, 3], rng.below(5)).map(course => bid(course, rng.below(4)))
+    rng.sample([0, 1, 2, 3], rng.below(5)).map(course => bid(course, rng.between(-2, 3)))
   })
 
   expected = plain_offers(places, bids)

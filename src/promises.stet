@@ -5,9 +5,9 @@
 // of their bids, they prefer the one with the lower number.
 part of admissions
 
-// A higher score wins, and then the earlier row of the file.
+// A higher merit wins, and then the earlier row of the file.
 spec fn Outcome.ranks_above(self, a: Int, b: Int) -> Bool {
-  @bids.bid(a).score > @bids.bid(b).score or (@bids.bid(a).score == @bids.bid(b).score and a < b)
+  @bids.bid(a).merit > @bids.bid(b).merit or (@bids.bid(a).merit == @bids.bid(b).merit and a < b)
 }
 
 spec fn Outcome.is_admitted(self, number: BidNumber) -> Bool {

@@ -2,7 +2,7 @@
 part proofs/ranking
 
 import parallel
-import ./bids { BidNumber, Bids, Candidate, number_of, score_of }
+import ./bids { BidNumber, Bids, Candidate, number_of, merit_of }
 import ./offers { is_reached }
 import ./piles { Piles, count_in_pile, pile_of }
 
@@ -90,8 +90,8 @@ fn rank_course(tries: [Piles], course: Size, bids: ProofOnly<Bids>) -> List<BidN
   numbers
 }
 
-// The piles are in the order of the file, so counting each score is enough to sort them, unless the
-// scores are spread too widely.
+// The piles are in the order of the file, so counting each merit is enough to sort them, unless the
+// merits are spread too widely.
 fn sorted_numbers(piles: [[Candidate]]) -> List<BidNumber> {
   proved require are_in_file_order(joined(piles))
   claim result == in_order(joined(piles)).map(each => number_of(each))
@@ -104,13 +104,13 @@ fn sorted_numbers(piles: [[Candidate]]) -> List<BidNumber> {
     for each in pile { (best, worst) = (min(best, each), max(worst, each)) }
   }
 
-  top = score_of(best)
-  if count == 0 or top - score_of(worst) > 16 * count {
+  top = merit_of(best)
+  if count == 0 or top - merit_of(worst) > 16 * count {
     return piles.flat_map(pile => pile.list()).sorted().map(number_of)
   }
 
   spec all = joined(piles)
-  var starts = starts_by_score(piles, top, top - score_of(worst) + 2)
+  var starts = starts_by_merit(piles, top, top - merit_of(worst) + 2)
   var ranked = List<BidNumber>.filled(count, 0)
   spec var seen = 0
   for done, pile in piles {
@@ -121,7 +121,7 @@ fn sorted_numbers(piles: [[Candidate]]) -> List<BidNumber> {
       invariant seen == joined(piles[..done]).size + at and is_dealt(all, seen, top, starts, ranked)
 
       proof deals_one(all, seen, top, starts, ranked)
-      edit start = starts[top - score_of(each)]
+      edit start = starts[top - merit_of(each)]
       ranked[start] = number_of(each)
       start += 1
       spec seen += 1
@@ -132,8 +132,8 @@ fn sorted_numbers(piles: [[Candidate]]) -> List<BidNumber> {
   ranked
 }
 
-// Returns how many candidates are above each score, from `top` down.
-fn starts_by_score(piles: [[Candidate]], top: Int, size: Size) -> List<u32> {
+// Returns how many candidates are above each merit, from `top` down.
+fn starts_by_merit(piles: [[Candidate]], top: Int, size: Size) -> List<u32> {
   claim every gap, start in result { start == count_above(joined(piles), top - gap) }
 
   var starts = List<u32>.filled(size, 0)
@@ -143,7 +143,7 @@ fn starts_by_score(piles: [[Candidate]], top: Int, size: Size) -> List<u32> {
     for at, each in pile {
       invariant is_tally(starts, joined(piles[..done]) + pile[..at], top)
 
-      starts[top - score_of(each) + 1] += 1
+      starts[top - merit_of(each) + 1] += 1
     }
   }
 

@@ -188,7 +188,7 @@ fn sift(
     spec (were_kept, were_moved) = (positions[..kept], moved[..count])
     at = copy positions[index]
     bid = list.get(at)
-    is_barred = candidate(first_number + at, bid.score) >= bars[bid.course]
+    is_barred = candidate(first_number + at, bid.merit) >= bars[bid.course]
     prove is_barred == is_refused(bids, bars, bids.number_at(section, at))
     positions[kept] = at
     kept += Int(not is_barred)

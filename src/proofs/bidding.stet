@@ -20,12 +20,14 @@ spec fn bids_at(checker: Checker, scores: Scores, batch: Batch, positions: [Int]
   at = positions.last() else return []
   earlier = positions[..positions.size - 1]
   (lane, course) = (chooser_at(batch.choices, at), batch.choices.courses.get(at) else 0)
+  score = Score.of(checker.score_in(scores, lane, course)) else 0
   bid = Bid {
     applicant: batch.labels[lane],
     is_first: lane != last_chooser(batch.choices, earlier),
     choice: u32.of(at - batch.choices.firsts[lane]) else 0,
     course,
-    score: Score.of(checker.score_in(scores, lane, course)) else 0,
+    score,
+    merit: score,
   }
 
   bids_at(checker, scores, batch, earlier) + [bid]
@@ -98,7 +100,7 @@ proof fn stays_grouped(
   spec own = bids_of(checker, scores, lane, applicant, chosen)
   claim every bid in own {
     bid.applicant == applicant
-      and bid.score == (Score.of(checker.score_in(scores, lane, bid.course)) else 0)
+      and bid.merit == (Score.of(checker.score_in(scores, lane, bid.course)) else 0)
   }
 
   claim every at, bid in own { bid.is_first == (at == 0) }

@@ -122,22 +122,22 @@ proof fn sorted_line_is_ranking(line: [Candidate], bids: Bids, course: Int) {
   }
 }
 
-spec fn count_above(line: [Candidate], score: Int) -> Int {
-  line.count(each => score_of(each) > score)
+spec fn count_above(line: [Candidate], merit: Int) -> Int {
+  line.count(each => merit_of(each) > merit)
 }
 
-spec fn count_at(line: [Candidate], score: Int) -> Int {
-  count_above(line, score - 1) - count_above(line, score)
+spec fn count_at(line: [Candidate], merit: Int) -> Int {
+  count_above(line, merit - 1) - count_above(line, merit)
 }
 
-// These are the counts of each score, from one above `top` down, and there's none higher.
+// These are the counts of each merit, from one above `top` down, and there's none higher.
 spec fn is_tally(counts: [u32], line: [Candidate], top: Int) -> Bool {
   count_above(line, top + 1) == 0
     and every gap, count in counts { count == count_at(line, top + 1 - gap) }
 }
 
 // The first `seen` candidates are where they belong, and `starts` says where the next with each
-// score does.
+// merit does.
 spec fn is_dealt(
   line: [Candidate],
   seen: Int,
@@ -159,7 +159,7 @@ spec fn is_dealt(
 proof fn deals_one(line: [Candidate], seen: Int, top: Int, starts: [u32], ranked: [BidNumber]) {
   require 0 <= seen < line.size, are_in_file_order(line), is_dealt(line, seen, top, starts, ranked)
 
-  spec gap = top - score_of(line[seen])
+  spec gap = top - merit_of(line[seen])
   claim if starts.get(gap) is some(start)
       and start < ranked.size
       and u32.of(start + 1) is some(next) {
@@ -182,13 +182,13 @@ proof fn deals_one(line: [Candidate], seen: Int, top: Int, starts: [u32], ranked
   }
 }
 
-// Those who rank above a candidate have a higher score, or the same score and come earlier.
+// Those who rank above a candidate have a higher merit, or the same merit and come earlier.
 proof fn counts_better(line: [Candidate], at: Int, end: Int) {
   require 0 <= at < line.size, 0 <= end <= line.size, are_in_file_order(line)
 
-  spec score = score_of(line[at])
+  spec merit = merit_of(line[at])
   claim line[..end].count(each => each < line[at])
-    == count_above(line[..end], score) + count_at(line[..min(at, end)], score)
+    == count_above(line[..end], merit) + count_at(line[..min(at, end)], merit)
 
   if end > 0 { counts_better(line, at, end - 1) }
 }
