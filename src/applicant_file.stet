@@ -156,7 +156,7 @@ fn parse_row(cells: [Text], header: Header, catalog: Catalog) -> Applicant fails
   }
 }
 
-fn parse_choices(cell: Str, catalog: Catalog) -> List<Size> fails BadCell {
+pub fn parse_choices(cell: Str, catalog: Catalog) -> List<Size> fails BadCell {
   var choices = List<Size>()
   for code in sheet.words(cell) {
     course = catalog.by_code.get(code) else fail BadCell { message: "there's no course {code}" }

@@ -1,0 +1,86 @@
+// Reads the applicants' replies. README.md describes the format.
+import csv
+import ./applicant_file
+import ./course_file { Catalog }
+import ./courses { Applicant }
+import ./history { Round, last_round }
+import ./sheet { BadCell, Mistake }
+
+// Each course is a position in the list of courses.
+pub type Answer = accept(Size) | decline(Size) | withdraw | request(List<Size>)
+
+// `applicant` is a position in the applicants file.
+pub data Reply { line: Int, round: Round, applicant: Size, answer: Answer }
+
+type Columns { count: Size, round: Size, id: Size, reply: Size, courses: Size }
+
+// Returns the replies by round, and then in the order of the file.
+pub fn parse(text: Str, catalog: Catalog, applicants: [Applicant]) -> List<Reply> fails Mistake {
+  var reader = csv.reader(text, ',')
+  headings = sheet.read_headings(edit reader)
+  columns = Columns {
+    count: headings.names.size,
+    round: headings.column("round"),
+    id: headings.column("id"),
+    reply: headings.column("reply"),
+    courses: headings.column("courses"),
+  }
+
+  var by_id = Map<Text, Size>()
+  for at, applicant in applicants { by_id[applicant.id.upper_ascii()] = at }
+
+  var replies = List<Reply>(), lines = Map<(Round, Size), Int>()
+  while sheet.next_row(edit reader) {
+    line = reader.line
+    reply = parse_row(reader.row, line, columns, catalog, by_id) catch e {
+      fail Mistake { line, message: e.message }
+    }
+
+    if lines.put((reply.round, reply.applicant), line) is some(first) {
+      id = applicants[reply.applicant].id
+      fail Mistake { line, message: "{id} already replied in round {reply.round}, on line {first}" }
+    }
+
+    replies.push(reply)
+  }
+
+  replies.sort_by_int(reply => reply.round)
+  replies
+}
+
+fn parse_row(
+  row: [Text],
+  line: Int,
+  columns: Columns,
+  catalog: Catalog,
+  by_id: Map<Text, Size>,
+) -> Reply fails BadCell {
+  sheet.check_width(row, columns.count)
+  round = parse_round(row[columns.round])
+  id = sheet.trim(row[columns.id])
+  applicant = by_id.get(id.upper_ascii())
+    else fail BadCell { message: "there's no applicant \"{id}\"" }
+  named = applicant_file.parse_choices(row[columns.courses], catalog)
+  Reply { line, round, applicant, answer: parse_answer(sheet.trim(row[columns.reply]), named) }
+}
+
+fn parse_round(cell: Str) -> Round fails BadCell {
+  if sheet.trim(cell).parse_digits(10) is some(round) and 1 <= round <= last_round {
+    return Round(round)
+  }
+
+  fail BadCell { message: "round has to be a whole number from 1 to {last_round}, not \"{cell}\"" }
+}
+
+fn parse_answer(word: Str, named: [Size]) -> Answer fails BadCell {
+  match word.lower_ascii() {
+    "accept" if named is [course] => :accept(course)
+    "decline" if named is [course] => :decline(course)
+    "withdraw" if named.is_empty() => :withdraw
+    "request" if not named.is_empty() => :request(named)
+    "accept" | "decline" => fail BadCell { message: "{word} has to name just the offered course" }
+    "withdraw" => fail BadCell { message: "{word} can't name a course" }
+    "request" => fail BadCell { message: "{word} has to name a course" }
+    else => fail BadCell { message: "\"{word}\" isn't accept, decline, withdraw or request" }
+  }
+}

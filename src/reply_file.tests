@@ -1,0 +1,58 @@
+fn read(text: Str) -> List<Reply> {
+  catalog = course_file.parse(
+    "code,name,places,minimum_utme,utme_weight,requirements\nA,Art,1,0,1,\nB,Botany,1,0,1,\n"
+  )
+  parse(text, catalog, [Applicant { id: "U1", grades: [] }, Applicant { id: "u2", grades: [] }])
+}
+
+const header = "round,id,reply,courses\n"
+
+test "replies are put in order of round, and ids and words ignore capitals" {
+  expect read("{header}99,u1,WITHDRAW,\n10,U2,Decline,B\n9,u2,accept,B\n9,U1,request,B A\n") == [
+    Reply { line: 4, round: 9, applicant: 1, answer: :accept(1) },
+    Reply { line: 5, round: 9, applicant: 0, answer: :request([1, 0]) },
+    Reply { line: 3, round: 10, applicant: 1, answer: :decline(1) },
+    Reply { line: 2, round: 99, applicant: 0, answer: :withdraw },
+  ]
+  expect read(header).is_empty()
+}
+
+test "the file may be as untidy as the courses file" {
+  untidy =
+    "\u{feff},,\r\ncourses,note, reply ,,id,round\r\n\r\n\" A\u{a0} B \",x, request,,U1\u{200b}, 01"
+  expect read(untidy) == [Reply { line: 4, round: 1, applicant: 0, answer: :request([0, 1]) }]
+}
+
+test "every column is needed" {
+  column = each("round", "id", "reply", "courses")
+  mistake = Mistake { line: 1, message: "there's no column called \"{column}\"" }
+  expect mistake_in(header.replace(column, "other")) == mistake
+}
+
+fn mistake_in(text: Str) -> Mistake? {
+  _ = read(text) catch e { return e }
+  none
+}
+
+fn problem_with(row: Str) -> Text {
+  mistake = mistake_in("{header}1,u2,accept,A\n{row}\n") else return "nothing"
+  expect mistake.line == 3
+  mistake.message
+}
+
+test problem_with {
+  "0,U1,withdraw,"     => `round has to be a whole number from 1 to 99, not "0"`
+  "100,U1,withdraw,"   => `round has to be a whole number from 1 to 99, not "100"`
+  ",U1,withdraw,"      => `round has to be a whole number from 1 to 99, not ""`
+  "1,U3,withdraw,"     => `there's no applicant "U3"`
+  "1,U1,leave,"        => `"leave" isn't accept, decline, withdraw or request`
+  "1,U1,accept,"       => "accept has to name just the offered course"
+  "1,U1,decline,A B"   => "decline has to name just the offered course"
+  "1,U1,withdraw,A"    => "withdraw can't name a course"
+  "1,U1,request,"      => "request has to name a course"
+  "1,U1,request,A B A" => "A is chosen twice"
+  "1,U1,accept,a"      => "there's no course a"
+  "1,U1,withdraw"      => "the row has 3 cells, and the header has 4"
+  "1,U2,accept,A"      => "u2 already replied in round 1, on line 2"
+  "2,U2,accept,A"      => "nothing"
+}
