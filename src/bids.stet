@@ -10,7 +10,8 @@ pub type Merit = Int where -max_score <= it <= max_score
 pub data Bid {
   applicant: Label = 0,
   is_first: Bool = true,  // An applicant's bids are next to each other, with the favorite first.
-  choice: u32 = 0,        // Its position among all their choices.
+  is_accepted: Bool = false,
+  choice: u32 = 0,  // Its position among all their choices.
   course: u32 = 0,
   score: Score = 0,
   merit: Merit = 0,
@@ -91,7 +92,8 @@ inline fn word_for(bid: Bid, edit large: List<Bid>) -> u64 {
           | (bid.choice >> 5)
           | (bid.applicant >> 20)
         != 0
-      or bid.merit != bid.score {
+      or bid.merit != bid.score
+      or bid.is_accepted {
     return add_large(bid, edit large)
   }
 
@@ -504,6 +506,7 @@ test "a list gives back its bids, with each field at each size" {
         Bid { score: number, merit: number },
         Bid { score: 1, merit: -Int(number) },
         Bid { offer: number },
+        Bid { offer: number, is_accepted: true },
         Bid { applicant: number, is_first: false },
       ])
     }

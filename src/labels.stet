@@ -150,6 +150,23 @@ pub fn Labels.name(self, label: Size) -> [u8] {
   @bytes[label + 3 + @bytes[label]..@after(label)]
 }
 
+// Where an applicant is. `row` counts the applicants in their section.
+pub data Location { section: Size, row: Size, label: Label }
+
+// Returns everyone's, in the order of the file.
+pub fn locations_of(sections: [Labels]) -> List<Location> {
+  var locations = List<Location>()
+  for section, labels in sections {
+    var label: Size = 0
+    for row in 0..labels.count {
+      locations.push(Location { section, row, label: Label(label) })
+      label = labels.after(label)
+    }
+  }
+
+  locations
+}
+
 test "labels give back what was added" (people: List<(Text, Text)>, keeps_names: Bool) {
   var labels = Labels(keeps_names)
   labels.make_room(people.size)
