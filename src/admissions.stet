@@ -121,6 +121,12 @@ pub fn decide(take roster: Roster<Checked>) -> Outcome {
   }
 }
 
+// Fills the places afresh, from other bids by the same applicants.
+pub fn Outcome.refilled(take self, take lists: List<BidList>) -> Outcome {
+  (settled, ranked, offer_counts) = settle(@courses.map(course => course.places), Bids(lists))
+  Outcome { ..self, bids: settled, ranked, offer_counts }
+}
+
 // Returns the bids with their offers, each course's ranking, and how many offers it makes.
 fn settle(places: [Size], take bids: Bids) -> (Bids, List<List<BidNumber>>, List<Size>) {
   proved require every list in bids.sections { are_grouped(list.items) }

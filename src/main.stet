@@ -2,14 +2,17 @@
 import cli
 import io
 import system
-import ./admissions { Bidder }
-import ./applicant_file
+import ./admissions { Bidder, Outcome }
+import ./applicant_file { Applications }
+import ./changes
 import ./course_file { Catalog }
 import ./explain
 import ./invent
+import ./reply_file { Reply }
 import ./reports
 import ./saving
 import ./score_list
+import ./season { Season }
 import ./sections { Collector, Roster }
 import ./sheet
 
@@ -21,11 +24,17 @@ type Command =
   | place(courses: cli.File, applicants: cli.File, Place)
   | explain(courses: cli.File, applicants: cli.File, id: Text)  // print one applicant's results
   | scores(courses: cli.File, applicants: cli.File)             // print who qualifies for what
-  | invent_courses(InventCourses)                               // print made-up courses
-  | invent_applicants(courses: cli.File, InventApplicants)      // print made-up applicants
+  // print whose offer changed in the last round of replies
+  | changes(courses: cli.File, applicants: cli.File, Changes)
+  | invent_courses(InventCourses)                           // print made-up courses
+  | invent_applicants(courses: cli.File, InventApplicants)  // print made-up applicants
 
 data Place {
   out: cli.File,  // the folder for the results
+}
+
+data Changes {
+  replies: cli.File,  // the applicants' replies
 }
 
 data InventCourses {
@@ -40,6 +49,7 @@ data InventApplicants {
 
 Options is cli.Cli { command as "COMMAND" }
 Place is cli.Cli { out as "-o --out FOLDER" }
+Changes is cli.Cli { replies as "--replies FILE" }
 InventCourses is cli.Cli
 InventApplicants is cli.Cli
 
@@ -49,9 +59,15 @@ type Failure = bad_input(Text) | read_failed(Text) | write_failed(Text)
 fn read_sheet<T: Owned>(file: cli.File, parse: fn(Str) -> T fails sheet.Mistake) -> T
     fails Failure {
   text = io.read_text(file.path()) catch e { fail Failure.read_failed("{e}") }
-  parse(text) catch e {
-    fail Failure.bad_input("{file.text()}, line {e.line}: {e.message}")
-  }
+  parse(text) catch e { fail mistake_in(file, e) }
+}
+
+fn mistake_in(file: cli.File, mistake: sheet.Mistake) -> Failure {
+  :bad_input("{file.text()}, line {mistake.line}: {mistake.message}")
+}
+
+fn read_applications(file: cli.File, catalog: Catalog) -> Applications {
+  read_sheet(file, text => applicant_file.parse(text, catalog))
 }
 
 // The plain reader takes over if the file can't be read in sections, and reports any problem.
@@ -62,8 +78,18 @@ fn read_roster<C: Collector>(file: cli.File, catalog: Catalog) -> Roster<C.Secti
     return roster
   }
 
-  applications = read_sheet(file, text => applicant_file.parse(text, catalog))
-  sections.of_applications<C>(applications, catalog)
+  sections.of_applications<C>(read_applications(file, catalog), catalog)
+}
+
+fn read_replies(file: cli.File, catalog: Catalog, applications: Applications) -> List<Reply> {
+  read_sheet(file, text => reply_file.parse(text, catalog, applications.applicants))
+}
+
+// Returns the results before any replies.
+fn first_outcome(catalog: Catalog, applications: Applications) -> Outcome {
+  from catalog
+
+  admissions.decide(sections.of_applications<Bidder>(applications, catalog))
 }
 
 fn print(write: fn(fn([u8]) fails io.Error) fails io.Error) fails Failure {
@@ -91,10 +117,10 @@ fn refuse_to_overwrite(input: cli.File, folder: Path) {
 
 fn print_explanation(courses: cli.File, applicants: cli.File, id: Str) {
   catalog = read_sheet(courses, course_file.parse)
-  applications = read_sheet(applicants, text => applicant_file.parse(text, catalog))
+  applications = read_applications(applicants, catalog)
   at = applications.applicants.find_where(each => each.id.equals_no_case_ascii(id))
     else fail Failure.bad_input("{applicants.text()} has no applicant {id}")
-  outcome = admissions.decide(sections.of_applications<Bidder>(applications, catalog))
+  outcome = first_outcome(catalog, applications)
   print(
     add => add(explain.explain(outcome, applications.subjects, applications.applicants[at], at))
   )
@@ -104,6 +130,15 @@ fn print_scores(courses: cli.File, applicants: cli.File) {
   catalog = read_sheet(courses, course_file.parse)
   roster = read_roster<score_list.Packer>(applicants, catalog)
   print(_ => score_list.print(roster))
+}
+
+fn print_changes(courses: cli.File, applicants: cli.File, replies_file: cli.File) {
+  catalog = read_sheet(courses, course_file.parse)
+  applications = read_applications(applicants, catalog)
+  replies = read_replies(replies_file, catalog, applications)
+  start = Season(first_outcome(catalog, applications), applications.applicants)
+  rows = changes.report(start, replies) catch e { fail mistake_in(replies_file, e) }
+  print(add => add(rows.bytes()))
 }
 
 fn print_invented_applicants(courses: cli.File, options: InventApplicants) {
@@ -120,6 +155,7 @@ fn run(command: Command) {
     :place(courses, applicants, options) => place(courses, applicants, options.out.path())
     :explain(courses, applicants, id) => print_explanation(courses, applicants, id)
     :scores(courses, applicants) => print_scores(courses, applicants)
+    :changes(courses, applicants, options) => print_changes(courses, applicants, options.replies)
     :invent_courses(options) => print(add => invent.write_courses(options.count, options.seed, add))
     :invent_applicants(courses, options) => print_invented_applicants(courses, options)
   }

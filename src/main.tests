@@ -442,3 +442,110 @@ test "an id isn't taken for a grade" with scenarios {
     }
   })
 }
+
+const reply_header = "round,id,reply,courses\n"
+
+// Before any reply, Ada has MED, Musa has CSC and Udo has one of AGR's two places.
+fn with_five_applicants(scene: fn()) {
+  with_sample(() => {
+    write_file(
+      "c.csv",
+      course_header + """
+        MED,Medicine,1,250,1,Biology B3
+        CSC,Computing,1,200,1,English C6
+        AGR,Agriculture,2,160,1,Biology C6
+        """,
+    )
+    write_file(
+      "a.csv",
+      """
+        id,name,utme,choices,English,Biology
+        U1,Ada,300,MED CSC,A1,A1
+        U2,Musa,280,MED CSC,B2,B2
+        U3,Femi,260,MED CSC,B3,B3
+        U4,Ngozi,240,CSC,C4,C4
+        U5,Udo,170,AGR,C6,C6
+        """,
+    )
+    scene()
+  })
+}
+
+fn run_with_replies(command: Str, rows: Str) -> CommandResult {
+  write_file("r.csv", reply_header + rows)
+  run_command("{command} --replies r.csv")
+}
+
+fn expect_changes(replies: Str, rows: Str) {
+  expect run_with_replies("changes c.csv a.csv", replies)
+    == CommandResult { stdout: "id,name,was,now\n{rows}" }
+}
+
+test "a declined place is passed down the line" with scenarios {
+  with_five_applicants(() => {
+    expect_changes("1,U1,decline,MED\n", "U1,Ada,MED,\nU2,Musa,CSC,MED\nU3,Femi,,CSC\n")
+  })
+}
+
+test "someone who accepts doesn't move up, and someone who declines still can" with scenarios {
+  with_five_applicants(() => {
+    expect_changes("1,U1,withdraw,\n1,U2,accept,CSC\n", "U1,Ada,MED,\nU3,Femi,,MED\n")
+    expect_changes("2,U1,withdraw,\n1,U2,decline,CSC\n", "U1,Ada,MED,\nU2,Musa,,MED\n")
+  })
+}
+
+test "changes are those of the highest round alone" with scenarios {
+  with_five_applicants(() => {
+    expect_changes(
+      "2,u1,Withdraw,\n1,U4,request,AGR\n1,U3,request,AGR\n",
+      "U1,Ada,MED,\nU2,Musa,CSC,MED\nU3,Femi,AGR,CSC\nU4,Ngozi,,AGR\n",
+    )
+    expect_changes("1,U1,decline,MED\n2,U2,accept,MED\n99,U2,accept,MED\n", "")
+    expect_changes("", "")
+  })
+}
+
+test "places are filled afresh, so two can swap when someone with no offer leaves" with scenarios {
+  with_sample(() => {
+    write_file(
+      "c.csv",
+      "{course_header}ENG,English,1,0,0,English C6\nBIO,Biology,1,0,0,Biology C6\n",
+    )
+    write_file(
+      "a.csv",
+      """
+        id,name,utme,choices,English,Biology
+        U1,Ada,200,ENG BIO,C6,A1
+        U2,Musa,200,BIO ENG,A1,C6
+        U3,Femi,200,ENG,B3,B3
+        """,
+    )
+    expect_changes("1,U3,withdraw,\n", "U1,Ada,BIO,ENG\nU2,Musa,ENG,BIO\n")
+  })
+}
+
+test "a reply is judged against the results before its round" with scenarios {
+  (replies, message) = each(
+    ("1,U1,decline,MED\n1,U2,accept,MED", "1, U2 had an offer for another course, CSC"),
+    ("1,U1,decline,MED\n2,U2,decline,CSC", "2, U2 had an offer for another course, MED"),
+    ("1,U1,decline,MED\n2,U1,accept,MED", "2, U1 had no offer"),
+    ("2,U3,accept,MED\n1,U4,decline,CSC", "1, U4 had no offer"),
+    ("1,U1,withdraw,\n2,U1,withdraw,", "2, U1 had withdrawn"),
+    ("1,U1,withdraw,\n7,U1,request,AGR", "7, U1 had withdrawn"),
+    ("1,U1,accept,MED\n2,U1,request,AGR", "2, U1 had an offer, and so can't make a request"),
+    ("1,U4,request,AGR\n2,U3,request,AGR", "2, U3 didn't have AGR as an open course"),
+    ("1,U1,withdraw,\n1,U4,request,AGR CSC", "1, U4 didn't have CSC as an open course"),
+  )
+  with_five_applicants(() => {
+    expect run_with_replies("changes c.csv a.csv", replies)
+      == CommandResult { exit_code: 1, stderr: "admit: r.csv, line 3: before round {message}\n" }
+  })
+}
+
+test "changes needs a replies file that can be read" with scenarios {
+  with_five_applicants(() => {
+    expect run_command("changes c.csv a.csv").exit_code == 2
+    expect run_command("changes c.csv a.csv --replies x")
+      == CommandResult { exit_code: 2, stderr: "admit: \"x\": no such file or folder\n" }
+  })
+}

@@ -1,0 +1,110 @@
+// Takes the applicants' replies a round at a time, and fills the places afresh after each.
+import parallel
+import ./admissions { Outcome, Standing }
+import ./courses { Applicant, Course }
+import ./history { History, Round, Status }
+import ./labels { Location, locations_of }
+import ./rebidding
+import ./reply_file { Answer, Reply }
+import ./sheet { Mistake }
+
+// How things stand after a round.
+pub type Season {
+  round: Round,
+  pub readonly outcome: Outcome,
+  // These have an item for each applicant.
+  pub readonly applicants: [Applicant],
+  pub readonly histories: List<History>,
+  locations: List<Location>,
+}
+
+// Starts from these applicants' results, before any of them has replied.
+pub fn Season.new(take outcome: Outcome, applicants: [Applicant]) -> Season {
+  histories = parallel.map(applicants, applicant => History(applicant, outcome.courses))
+  locations = locations_of(outcome.labels)
+  filled(0, outcome, applicants, histories, locations)
+}
+
+fn filled(
+  round: Round,
+  take earlier: Outcome,
+  applicants: [Applicant],
+  take histories: List<History>,
+  take locations: List<Location>,
+) -> Season {
+  lists = rebidding.bid_lists(histories, locations, earlier.labels.size)
+  Season { round, outcome: earlier.refilled(lists), applicants, histories, locations }
+}
+
+pub fn Season.standing(self, applicant: Size) -> Standing {
+  Location { section, row, label } = @locations[applicant]
+  @outcome.standing_in(section, row, label)
+}
+
+// The replies have to be in order of round.
+pub fn Season.after(take self, replies: [Reply]) -> Season fails Mistake {
+  var season = self
+  for some_replies in replies.chunks_by(reply => reply.round) {
+    season = season.after_round(some_replies[0].round, some_replies)
+  }
+
+  season
+}
+
+fn Season.after_round(take self, round: Round, replies: [Reply]) -> Season fails Mistake {
+  require round > @round
+
+  revised = replies.map(reply => @history_after(reply, round))
+  Season { outcome, applicants, histories: earlier, locations, .. } = take self
+  var histories = earlier
+  for at, history in take revised { histories[replies[at].applicant] = history }
+  filled(round, outcome, applicants, histories, locations)
+}
+
+fn Season.history_after(self, reply: Reply, round: Round) -> History fails Mistake {
+  applicant = @applicants[reply.applicant]
+  standing = @standing(reply.applicant)
+  var history = @histories[reply.applicant]
+  if refusal(reply.answer, history.status, standing) is some(reason) {
+    fail Mistake {
+      line: reply.line,
+      message: "before round {round}, {applicant.id} {reason.text(@outcome.courses)}",
+    }
+  }
+
+  match (reply.answer, standing.offer) {
+    (:accept(_), some(offer)) => history.accept(offer.choice)
+    (:decline(_), some(offer)) => history.decline(offer.choice)
+    (:withdraw, _) => history.withdraw()
+    (:request(wanted), none) => history.choose(wanted, round, applicant, @outcome.courses)
+    else => panic("any other reply is refused")
+  }
+
+  history
+}
+
+type Refusal = withdrawn | no_offer | other_offer(Size) | has_offer | not_open(Size)
+
+fn refusal(answer: Answer, status: Status, standing: Standing) -> Refusal? {
+  if status is :withdrawn { return :withdrawn }
+  match answer {
+    :accept(course) | :decline(course) => {
+      offer = standing.offer else return :no_offer
+      if offer.course == course { none } else { :other_offer(offer.course) }
+    }
+    :withdraw => none
+    :request(_) if standing.offer is not none => :has_offer
+    :request(wanted) =>
+      :not_open(try wanted.first_where(each => not standing.alternatives.has(each)))
+  }
+}
+
+fn Refusal.text(self, courses: [Course]) -> Text {
+  match self {
+    :withdrawn => "had withdrawn"
+    :no_offer => "had no offer"
+    :other_offer(course) => "had an offer for another course, {courses[course].code}"
+    :has_offer => "had an offer, and so can't make a request"
+    :not_open(course) => "didn't have {courses[course].code} as an open course"
+  }
+}
