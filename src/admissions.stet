@@ -52,9 +52,11 @@ pub Bidder is Collector {
 pub type Outcome {
   pub readonly courses: [Course],
   pub readonly bids: Bids,
+  pub readonly is_after_replies: Bool = false,
   // These have an item for each section.
   pub readonly labels: List<Labels>,
   pub readonly eligibility: List<List<Eligibility>>,
+  pub readonly withdrawn_rows: List<List<Size>>,
   // These have one for each course.
   // Everyone who qualifies, whether or not they chose it.
   pub readonly qualified_counts: List<Int>,
@@ -114,6 +116,7 @@ pub fn decide(take roster: Roster<Checked>) -> Outcome {
     courses,
     bids: settled,
     labels: take roster.labels,
+    withdrawn_rows: List.filled(eligibility.size, List<Size>()),
     eligibility,
     qualified_counts,
     ranked,
@@ -122,9 +125,13 @@ pub fn decide(take roster: Roster<Checked>) -> Outcome {
 }
 
 // Fills the places afresh, from other bids by the same applicants.
-pub fn Outcome.refilled(take self, take lists: List<BidList>) -> Outcome {
+pub fn Outcome.refilled(
+  take self,
+  take lists: List<BidList>,
+  take withdrawn_rows: List<List<Size>>,
+) -> Outcome {
   (settled, ranked, offer_counts) = settle(@courses.map(course => course.places), Bids(lists))
-  Outcome { ..self, bids: settled, ranked, offer_counts }
+  Outcome { ..self, bids: settled, is_after_replies: true, withdrawn_rows, ranked, offer_counts }
 }
 
 // Returns the bids with their offers, each course's ranking, and how many offers it makes.

@@ -1,5 +1,5 @@
-// The rows of alternatives.csv: each applicant who has no offer, the courses that they're waiting
-// for, and those that they qualify for and that still have a place.
+// The rows of alternatives.csv: each applicant who has no offer and hasn't withdrawn, the courses
+// that they're waiting for, and those that they qualify for and that still have a place.
 //
 // A loop over one applicant's courses would often be mispredicted. So the lists of codes are built
 // for many applicants at once, with a space after each code, and then copied into the rows.
@@ -33,10 +33,11 @@ pub simd fn add_rows(
 
   labels = outcome.labels[section]
   bids = outcome.bids.sections[section]
+  withdrawn_rows = outcome.withdrawn_rows[section]
   var lists = Lists {}, wanted = List<u8>(), open = vacancies.blank_text()
   for tile, eligibility in outcome.eligibility[section] {
     vacancies.prefetch(eligibility)
-    lists.next_tile(tile * lanes, labels, bids, codes, edit wanted)
+    lists.next_tile(tile * lanes, labels, bids, withdrawn_rows, codes, edit wanted)
     vacancies.list_open(outcome, codes, eligibility, lists.is_unplaced, edit lists.open, edit open)
     for half in 0..lanes by 64 {
       var unplaced = masks.bitmask_x64(k => lists.is_unplaced[half + k])
@@ -62,18 +63,21 @@ inline fn Lists.next_tile(
   first_row: Size,
   labels: Labels,
   bids: BidList,
+  withdrawn_rows: [Size],
   codes: [Code],
   edit wanted: List<u8>,
 ) {
   proved require are_grouped(bids.items) and @are_up_to(first_row, labels, bids.items)
   claim @are_up_to(first_row + lanes, labels, bids.items)
 
-  // The lanes that get a row are just those of the applicants who have no offer.
+  // The lanes that get a row are just those of the applicants who have no offer and haven't
+  // withdrawn.
   claim every lane: Lane {
     row = first_row + lane
     if row < labels.count {
       @labels[lane] == labels.starts[row]
-        and @is_unplaced[lane] == not has_offer(bids.items, @labels[lane])
+        and @is_unplaced[lane]
+          == not (has_offer(bids.items, @labels[lane]) or withdrawn_rows.has(row))
     } else {
       not @is_unplaced[lane]
     }
@@ -85,6 +89,17 @@ inline fn Lists.next_tile(
   wanted.grow_to((end - @next_bid) * code_size + list_block, 0)
   @list_wanted(bids, end, codes, edit wanted)
   @next_bid = end
+  @leave_out(withdrawn_rows, first_row)
+}
+
+fn Lists.leave_out(edit self, rows: [Size], first_row: Size) {
+  claim every lane: Lane {
+    @is_unplaced[lane] == ((old @is_unplaced)[lane] and not rows.has(first_row + lane))
+  }
+
+  for row in rows {
+    if Lane.of(row - first_row) is some(lane) { @is_unplaced[lane] = false }
+  }
 }
 
 fn Lists.start_tile(edit self, labels: Labels, first_row: Size) {

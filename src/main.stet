@@ -30,7 +30,8 @@ type Command =
   | invent_applicants(courses: cli.File, InventApplicants)  // print made-up applicants
 
 data Place {
-  out: cli.File,  // the folder for the results
+  out: cli.File,       // the folder for the results
+  replies: cli.File?,  // the applicants' replies
 }
 
 data Changes {
@@ -48,7 +49,7 @@ data InventApplicants {
 }
 
 Options is cli.Cli { command as "COMMAND" }
-Place is cli.Cli { out as "-o --out FOLDER" }
+Place is cli.Cli { out as "-o --out FOLDER", replies as "--replies FILE" }
 Changes is cli.Cli { replies as "--replies FILE" }
 InventCourses is cli.Cli
 InventApplicants is cli.Cli
@@ -92,16 +93,32 @@ fn first_outcome(catalog: Catalog, applications: Applications) -> Outcome {
   admissions.decide(sections.of_applications<Bidder>(applications, catalog))
 }
 
+fn after_replies(file: cli.File, catalog: Catalog, applications: Applications) -> Season {
+  from catalog, applications
+
+  replies = read_replies(file, catalog, applications)
+  start = Season(first_outcome(catalog, applications), applications.applicants)
+  start.after(replies) catch e { fail mistake_in(file, e) }
+}
+
 fn print(write: fn(fn([u8]) fails io.Error) fails io.Error) fails Failure {
   io.with_stdout(write) catch e { fail Failure.write_failed("the output is incomplete: {e}") }
 }
 
-fn place(courses: cli.File, applicants: cli.File, folder: Path) {
+fn place(courses: cli.File, applicants: cli.File, options: Place) {
   catalog = read_sheet(courses, course_file.parse)
-  roster = read_roster<Bidder>(applicants, catalog)
-  refuse_to_overwrite(courses, folder)
-  refuse_to_overwrite(applicants, folder)
-  outcome = admissions.decide(roster)
+  if options.replies is some(replies) {
+    applications = read_applications(applicants, catalog)
+    last = after_replies(replies, catalog, applications)
+    save(last.outcome, [courses, applicants, replies], options.out.path())
+  } else {
+    outcome = admissions.decide(read_roster<Bidder>(applicants, catalog))
+    save(outcome, [courses, applicants], options.out.path())
+  }
+}
+
+fn save(outcome: Outcome, inputs: [cli.File], folder: Path) {
+  for input in inputs { refuse_to_overwrite(input, folder) }
   saving.save(outcome, folder) catch e {
     fail Failure.write_failed("the results are incomplete: {e}")
   }
@@ -152,7 +169,7 @@ fn print_invented_applicants(courses: cli.File, options: InventApplicants) {
 
 fn run(command: Command) {
   match command {
-    :place(courses, applicants, options) => place(courses, applicants, options.out.path())
+    :place(courses, applicants, options) => place(courses, applicants, options)
     :explain(courses, applicants, id) => print_explanation(courses, applicants, id)
     :scores(courses, applicants) => print_scores(courses, applicants)
     :changes(courses, applicants, options) => print_changes(courses, applicants, options.replies)

@@ -549,3 +549,61 @@ test "changes needs a replies file that can be read" with scenarios {
       == CommandResult { exit_code: 2, stderr: "admit: \"x\": no such file or folder\n" }
   })
 }
+
+const place_five = "place c.csv a.csv --out out"
+
+test "the withdrawn are counted by themselves, and are in no list" with scenarios {
+  with_five_applicants(() => {
+    expect run_with_replies(place_five, "1,U1,decline,MED\n1,U5,withdraw,\n1,U4,request,AGR\n")
+      == CommandResult {
+        stdout: "applicants: 5\noffers: 3\nunplaced: 1\nvacancies: 1\nwithdrawn: 1\n",
+      }
+
+    expect rows_of("alternatives.csv")[1..] == ["U1,Ada,,AGR"]
+    expect Report.all.all(report => not rows_of(report.file_name).join("").contains("U5"))
+  })
+}
+
+test "a request ranks below lower scores that came earlier, and keeps its number" with scenarios {
+  with_five_applicants(() => {
+    replies = "1,U1,decline,MED\n1,U2,accept,CSC\n3,U4,request,AGR\n3,U1,request,AGR\n"
+    expect run_with_replies(place_five, replies).exit_code == 0
+    expect rows_of("offers.csv") == [
+      "course,rank,id,name,score,choice,accepted",
+      "MED,1,U3,Femi,267,1,",
+      "CSC,1,U2,Musa,288,2,yes",
+      "AGR,1,U5,Udo,174,1,",
+      "AGR,2,U1,Ada,309,3,",
+    ]
+    expect rows_of("waiting.csv")[1..] == ["CSC,1,U4,Ngozi,246,1,", "AGR,1,U4,Ngozi,246,2,"]
+    expect rows_of("alternatives.csv")[1..] == ["U4,Ngozi,CSC AGR,"]
+    expect rows_of("summary.csv")[3] == "AGR,Agriculture,2,5,2,0,1,174"
+  })
+}
+
+test "a file with no replies still adds the column and the line" with scenarios {
+  with_five_applicants(() => {
+    expect run_with_replies(place_five, "").stdout.ends_with("vacancies: 1\nwithdrawn: 0\n")
+    expect rows_of("offers.csv")[..2]
+      == ["course,rank,id,name,score,choice,accepted", "MED,1,U1,Ada,309,1,"]
+  })
+}
+
+test "a refused reply leaves the earlier results as they were" with scenarios {
+  with_five_applicants(() => {
+    _ = run_command(place_five)
+    before = Report.all.map(report => rows_of(report.file_name))
+    result = run_with_replies(place_five, "1,U1,withdraw,\n2,{each("U1", "U9")},withdraw,\n")
+    expect result.exit_code == 1 and result.stderr.starts_with("admit: r.csv, line 3: ")
+    expect Report.all.map(report => rows_of(report.file_name)) == before
+  })
+}
+
+test "the results never overwrite the replies" with scenarios {
+  with_five_applicants(() => {
+    write_file("offers.csv", reply_header)
+    expect run_command("place c.csv a.csv -o . --replies offers.csv")
+      == CommandResult { exit_code: 1, stderr: "admit: the results would overwrite offers.csv\n" }
+    expect read_file("offers.csv") == reply_header
+  })
+}

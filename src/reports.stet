@@ -1,7 +1,8 @@
 // The files that `place` saves. Each comes in parts, which can be written on different cores.
 import ./admissions { Outcome }
 import ./alternatives
-import ./bids { Bid, BidNumber }
+import ./bids { Bid, BidNumber, Bids }
+import ./courses { Score }
 import ./output { Code, Output, put_code, put_number, put_text }
 import ./vacancies { Vacancies }
 
@@ -10,6 +11,10 @@ pub table Report | file_name: Str     | header: Str {
   waiting        | "waiting.csv"      | "course,rank,id,name,score,choice,offer"
   alternatives   | "alternatives.csv" | "id,name,waiting_for,open_courses"
   summary        | "summary.csv"      | "course,name,places,qualified,offers,vacancies,waiting,cut_off"
+}
+
+fn Report.shows_accepted(self, outcome: Outcome) -> Bool {
+  self is :offers and outcome.is_after_replies
 }
 
 const rows_per_part = 4096
@@ -41,7 +46,10 @@ pub fn Report.add_part(self, outcome: Outcome, tables: Tables, part: Size, edit 
   Tables { codes, vacancies } = tables
 
   // Without the byte-order mark, Excel would garble a name such as Ṣadé.
-  if part == 0 { rows.add("\u{feff}{@header}\n") }
+  if part == 0 {
+    rows.add("\u{feff}{@header}{if @shows_accepted(outcome) { ",accepted" } else { "" }}\n")
+  }
+
   match self {
     :offers | :waiting => @add_lists(outcome, codes, part * rows_per_part, edit rows)
     :alternatives => if part < outcome.labels.size {
@@ -77,7 +85,7 @@ fn Report.add_lists(self, outcome: Outcome, codes: [Code], first: Size, edit row
     for at in max(start, 0)..end by stride {
       numbers = list[at..min(at + stride, end)]
       look_up(outcome, numbers, edit entries)
-      add_entries(outcome, codes, entries[..numbers.size], at + 1, self is :waiting, edit rows)
+      @add_entries(outcome, codes, entries[..numbers.size], at + 1, edit rows)
     }
 
     start -= list.size
@@ -94,21 +102,23 @@ simd fn look_up(outcome: Outcome, numbers: [BidNumber], edit entries: [Entry]) {
   }
 }
 
-simd fn add_entries(
+simd fn Report.add_entries(
+  self,
   outcome: Outcome,
   codes: [Code],
   entries: [Entry],
   first_rank: Size,
-  with_offers: Bool,
   edit rows: Output,
 ) {
+  (with_offers, with_accepted) = (self is :waiting, @shows_accepted(outcome))
   for index, Entry { section, bid } in entries {
     labels = outcome.labels[section]
     rank = first_rank + index
-    if not labels.is_plain(bid.applicant)
+    if with_accepted
+        or not labels.is_plain(bid.applicant)
         or not codes[bid.course].is_plain()
         or not codes[bid.offer].is_plain() {
-      rows.add_row(entry_row(outcome, entries[index], rank, with_offers))
+      rows.add_row(@entry_row(outcome, entries[index], rank))
       continue
     }
 
@@ -130,7 +140,7 @@ simd fn add_entries(
   }
 }
 
-fn entry_row(outcome: Outcome, entry: Entry, rank: Int, with_offer: Bool) -> List<Text> {
+fn Report.entry_row(self, outcome: Outcome, entry: Entry, rank: Int) -> List<Text> {
   bid = entry.bid
   labels = outcome.labels[entry.section]
   var cells: List<Text> = [
@@ -142,7 +152,11 @@ fn entry_row(outcome: Outcome, entry: Entry, rank: Int, with_offer: Bool) -> Lis
     "{bid.choice + 1}",
   ]
 
-  if with_offer { cells.push(outcome.courses.get(bid.offer)?.code else "") }
+  if self is :waiting { cells.push(outcome.courses.get(bid.offer)?.code else "") }
+  if @shows_accepted(outcome) {
+    cells.push(if bid.is_accepted { "yes" } else { "" })
+  }
+
   cells
 }
 
@@ -157,19 +171,27 @@ fn summary_row(outcome: Outcome, index: Size) -> List<Text> {
     "{admitted.size}",
     "{outcome.vacancies(index)}",
     "{outcome.waiting(index).size}",
-    if admitted.last() is some(lowest) { "{outcome.bids.get(lowest).score}" } else { "" },
+    if cut_off(outcome.bids, admitted) is some(score) { "{score}" } else { "" },
   ]
+}
+
+// The last offer has the lowest score, unless it's a request.
+fn cut_off(bids: Bids, admitted: [BidNumber]) -> Score? {
+  last = bids.get(try admitted.last())
+  if last.merit >= 0 { last.score } else { admitted.map(number => bids.get(number).score).min() }
 }
 
 pub fn totals(outcome: Outcome) -> Text {
   applicants = outcome.labels.sum(labels => labels.count)
   offers = Report.offers.row_count(outcome)
   places = outcome.courses.sum(course => course.places)
-  """
+  withdrawn = outcome.withdrawn_rows.sum(rows => rows.size)
+  text = """
     applicants: {applicants.with_commas()}
     offers: {offers.with_commas()}
-    unplaced: {(applicants - offers).with_commas()}
+    unplaced: {(applicants - offers - withdrawn).with_commas()}
     vacancies: {(places - offers).with_commas()}
 
     """
+  if outcome.is_after_replies { "{text}withdrawn: {withdrawn.with_commas()}\n" } else { text }
 }

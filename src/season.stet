@@ -33,7 +33,21 @@ fn filled(
   take locations: List<Location>,
 ) -> Season {
   lists = rebidding.bid_lists(histories, locations, earlier.labels.size)
-  Season { round, outcome: earlier.refilled(lists), applicants, histories, locations }
+  withdrawn = withdrawn_rows(histories, locations, earlier.labels.size)
+  Season { round, outcome: earlier.refilled(lists, withdrawn), applicants, histories, locations }
+}
+
+fn withdrawn_rows(
+  histories: [History],
+  locations: [Location],
+  section_count: Size,
+) -> List<List<Size>> {
+  var rows = List.filled(section_count, List<Size>())
+  for at, location in locations {
+    if histories[at].status is :withdrawn { rows[location.section].push(location.row) }
+  }
+
+  rows
 }
 
 pub fn Season.standing(self, applicant: Size) -> Standing {
@@ -43,6 +57,8 @@ pub fn Season.standing(self, applicant: Size) -> Standing {
 
 // The replies have to be in order of round.
 pub fn Season.after(take self, replies: [Reply]) -> Season fails Mistake {
+  from self
+
   var season = self
   for some_replies in replies.chunks_by(reply => reply.round) {
     season = season.after_round(some_replies[0].round, some_replies)
@@ -52,6 +68,7 @@ pub fn Season.after(take self, replies: [Reply]) -> Season fails Mistake {
 }
 
 fn Season.after_round(take self, round: Round, replies: [Reply]) -> Season fails Mistake {
+  from self
   require round > @round
 
   revised = replies.map(reply => @history_after(reply, round))
