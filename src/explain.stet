@@ -3,29 +3,50 @@ import printf
 import ./admissions { Outcome, Standing }
 import ./assignment { Assignment }
 import ./courses { Applicant, Course }
+import ./history { History }
 
-pub fn explain(outcome: Outcome, subjects: [Text], applicant: Applicant, at: Size) -> Text {
+pub fn explain(
+  outcome: Outcome,
+  subjects: [Text],
+  applicant: Applicant,
+  history: History,
+  at: Size,
+) -> Text {
   standing = outcome.standing(at)
   var lines: List<Text> = ["{applicant.id} {applicant.name}, UTME {applicant.utme}"]
-  for position, index in applicant.choices {
-    course = outcome.courses[index]
-    heading = "{position + 1}. {course.code} {course.name}"
+  for position, choice in history.choices {
+    course = outcome.courses[choice.course]
+    var heading = "{position + 1}. {course.code} {course.name}"
+    if choice.round > 0 { heading.add(" (requested in round {choice.round})") }
+    if choice.is_given_up {
+      lines.push("{heading}: given up")
+      continue
+    }
+
     found = assignment.best(course, applicant) else {
       lines.push("{heading}: not qualified")
       lines.push("   {obstacle(course, applicant)}")
       continue
     }
 
-    lines.push("{heading}: {verdict(outcome, standing, index)}")
+    lines.push("{heading}: {verdict(outcome, standing, choice.course)}")
     lines.push("   score {found.score} = {score_parts(course, applicant, found, subjects)}")
   }
 
-  if standing.offer is none { lines.append(open_courses(outcome, standing.alternatives)) }
+  if history.status is :withdrawn {
+    lines.push("Withdrew.")
+  } else if standing.offer is none {
+    lines.append(open_courses(outcome, standing.alternatives))
+  }
+
   lines.map(line => "{printf.replace_control_chars(line)}\n").join("")
 }
 
 fn verdict(outcome: Outcome, standing: Standing, course: Size) -> Text {
-  if standing.offer is some(bid) and bid.course == course { return "offered a place" }
+  if standing.offer is some(bid) and bid.course == course {
+    return if bid.is_accepted { "accepted a place" } else { "offered a place" }
+  }
+
   match outcome.waiting(course).find_where(each => standing.waiting_for.has(each)) {
     some(at) => "number {at + 1} on the waiting list"
     none => "qualified, but offered a higher choice"

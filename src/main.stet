@@ -7,6 +7,7 @@ import ./applicant_file { Applications }
 import ./changes
 import ./course_file { Catalog }
 import ./explain
+import ./history { History }
 import ./invent
 import ./reply_file { Reply }
 import ./reports
@@ -22,8 +23,9 @@ data Options { command: Command }
 type Command =
   // save offers, waiting lists and alternatives
   | place(courses: cli.File, applicants: cli.File, Place)
-  | explain(courses: cli.File, applicants: cli.File, id: Text)  // print one applicant's results
-  | scores(courses: cli.File, applicants: cli.File)             // print who qualifies for what
+  // print one applicant's results
+  | explain(courses: cli.File, applicants: cli.File, id: Text, Explain)
+  | scores(courses: cli.File, applicants: cli.File)  // print who qualifies for what
   // print whose offer changed in the last round of replies
   | changes(courses: cli.File, applicants: cli.File, Changes)
   | invent_courses(InventCourses)                           // print made-up courses
@@ -31,6 +33,10 @@ type Command =
 
 data Place {
   out: cli.File,       // the folder for the results
+  replies: cli.File?,  // the applicants' replies
+}
+
+data Explain {
   replies: cli.File?,  // the applicants' replies
 }
 
@@ -50,6 +56,7 @@ data InventApplicants {
 
 Options is cli.Cli { command as "COMMAND" }
 Place is cli.Cli { out as "-o --out FOLDER", replies as "--replies FILE" }
+Explain is cli.Cli { replies as "--replies FILE" }
 Changes is cli.Cli { replies as "--replies FILE" }
 InventCourses is cli.Cli
 InventApplicants is cli.Cli
@@ -132,15 +139,21 @@ fn refuse_to_overwrite(input: cli.File, folder: Path) {
   }
 }
 
-fn print_explanation(courses: cli.File, applicants: cli.File, id: Str) {
+fn print_explanation(courses: cli.File, applicants: cli.File, id: Str, options: Explain) {
   catalog = read_sheet(courses, course_file.parse)
   applications = read_applications(applicants, catalog)
   at = applications.applicants.find_where(each => each.id.equals_no_case_ascii(id))
     else fail Failure.bad_input("{applicants.text()} has no applicant {id}")
-  outcome = first_outcome(catalog, applications)
-  print(
-    add => add(explain.explain(outcome, applications.subjects, applications.applicants[at], at))
-  )
+  (applicant, subjects) = (applications.applicants[at], applications.subjects)
+  text = if options.replies is some(replies) {
+    last = after_replies(replies, catalog, applications)
+    explain.explain(last.outcome, subjects, applicant, last.histories[at], at)
+  } else {
+    outcome = first_outcome(catalog, applications)
+    explain.explain(outcome, subjects, applicant, History(applicant, catalog.courses), at)
+  }
+
+  print(add => add(text))
 }
 
 fn print_scores(courses: cli.File, applicants: cli.File) {
@@ -170,7 +183,8 @@ fn print_invented_applicants(courses: cli.File, options: InventApplicants) {
 fn run(command: Command) {
   match command {
     :place(courses, applicants, options) => place(courses, applicants, options)
-    :explain(courses, applicants, id) => print_explanation(courses, applicants, id)
+    :explain(courses, applicants, id, options) =>
+      print_explanation(courses, applicants, id, options)
     :scores(courses, applicants) => print_scores(courses, applicants)
     :changes(courses, applicants, options) => print_changes(courses, applicants, options.replies)
     :invent_courses(options) => print(add => invent.write_courses(options.count, options.seed, add))

@@ -607,3 +607,54 @@ test "the results never overwrite the replies" with scenarios {
     expect read_file("offers.csv") == reply_header
   })
 }
+
+fn expect_explained(id: Str, replies: Str, lines: [Str]) {
+  expect run_with_replies("explain c.csv a.csv {id}", replies)
+    == CommandResult { stdout: "{lines.join("\n")}\n" }
+}
+
+test "explain shows a request after the original choices" with scenarios {
+  with_five_applicants(() => {
+    expect_explained("U4", "1,U4,request,AGR\n1,U3,request,AGR\n", [
+      "U4 Ngozi, UTME 240",
+      "1. CSC Computing: number 2 on the waiting list",
+      "   score 246 = UTME 240 + English 6",
+      "2. AGR Agriculture (requested in round 1): number 1 on the waiting list",
+      "   score 246 = UTME 240 + Biology 6",
+      "No offer, and qualifies for no course with a vacancy.",
+    ])
+  })
+}
+
+test "explain shows what was given up and what was accepted" with scenarios {
+  with_five_applicants(() => {
+    expect_explained("U1", "1,U1,decline,MED\n2,U1,request,AGR\n5,U1,accept,AGR\n", [
+      "U1 Ada, UTME 300",
+      "1. MED Medicine: given up",
+      "2. CSC Computing: given up",
+      "3. AGR Agriculture (requested in round 2): accepted a place",
+      "   score 309 = UTME 300 + Biology 9",
+    ])
+  })
+}
+
+test "a course that was accepted and then declined can be requested again" with scenarios {
+  with_five_applicants(() => {
+    expect_explained("u5", "1,U5,accept,AGR\n2,U5,decline,AGR\n3,U5,request,AGR\n", [
+      "U5 Udo, UTME 170",
+      "1. AGR Agriculture: given up",
+      "2. AGR Agriculture (requested in round 3): offered a place",
+      "   score 174 = UTME 170 + Biology 4",
+    ])
+  })
+}
+
+test "explain shows the withdrawn no alternatives" with scenarios {
+  with_five_applicants(() => {
+    expect_explained("U4", "1,U4,withdraw,\n", [
+      "U4 Ngozi, UTME 240",
+      "1. CSC Computing: given up",
+      "Withdrew.",
+    ])
+  })
+}
