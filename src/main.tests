@@ -1,6 +1,7 @@
 // These tests run the real main on a simulated machine.
 import random
 import server/scenarios { CommandResult, check_concurrent, read_file, run_command, write_file }
+import ./plain_replies
 import ./plain_round
 import ./reports { Report }
 
@@ -657,4 +658,40 @@ test "explain shows the withdrawn no alternatives" with scenarios {
       "Withdrew.",
     ])
   })
+}
+
+fn expect_plain_story(edit rng: random.Rng, courses: Str, applicants: Str, round_count: Size) {
+  story = plain_replies.random_story(edit rng, courses, applicants, round_count)
+  replies = plain_replies.text_of(story.rows)
+  misfits = rng.sample(story.misfits, min(story.misfits.size, 2))
+  with_sample(() => {
+    write_file("c.csv", courses)
+    write_file("a.csv", applicants)
+    expect run_with_replies("changes c.csv a.csv", replies)
+      == CommandResult { stdout: story.changes }
+    expect run_with_replies("place c.csv a.csv -o out", replies)
+      == CommandResult { stdout: story.totals }
+    for at, report in Report.all {
+      expect read_file("out/{report.file_name}") == story.reports[at]
+    }
+
+    for misfit in misfits {
+      result = run_with_replies("changes c.csv a.csv", plain_replies.text_of([misfit]) + replies)
+      expect result.exit_code == 1 and result.stderr.starts_with("admit: r.csv, line 2: ")
+    }
+  })
+}
+
+test "random replies' results are the plain version's" (seed: u32) with scenarios {
+  var rng = random.new(seed)
+  (courses, applicants) = plain_round.random_files(edit rng, rng.below(8), rng.below(25))
+  expect_plain_story(edit rng, courses, applicants, rng.below(7))
+}
+
+test "replies' results are the plain version's over several tiles and sections" with scenarios {
+  set_time_limit(120s)
+  var rng = random.new(1)
+  courses = "{course_header}A,Art,400,0,1,\nB,Botany,900,0,0,\nC,Chemistry,300,1,1,\n"
+  applicants = rows_by(2300, at => "U{at},Ada,{at % 9},{["A B", "B A", "A", ""][at % 4]}")
+  expect_plain_story(edit rng, courses, "id,name,utme,choices\n{applicants}", 3)
 }

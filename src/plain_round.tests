@@ -7,11 +7,32 @@ import ./courses { Applicant, Course, grade_name }
 import ./plain
 
 // What `scores` prints, and the four files that `place` saves.
-pub data Results { scores: Text, reports: List<Text> }
+pub data Results { scores: Text, reports: List<Text>, positions: List<Position> }
 
-data Try { course: Size, score: Int, choice: Int }
+// One applicant's offer, and the courses that they qualify for and that have a place.
+pub data Position { offer: Size?, open: List<Int> }
 
-fn csv_text(rows: [List<Text>]) -> Text {
+// A choice that stands.
+pub data Wish { course: Size, choice: Int, round: Int = 0 }
+
+pub data Person {
+  wishes: List<Wish>,
+  choice_count: Int,
+  has_accepted: Bool = false,
+  has_withdrawn: Bool = false,
+}
+
+pub fn Person.new(applicant: Applicant) -> Person {
+  choices = applicant.choices
+  Person {
+    wishes: List.filled_by(choices.size, choice => Wish { course: choices[choice], choice }),
+    choice_count: choices.size,
+  }
+}
+
+data Try { course: Size, round: Int, score: Int, choice: Int }
+
+pub fn csv_text(rows: [List<Text>]) -> Text {
   var writer = csv.Writer.for_people(',', line_ending: :lf)
   for row in rows {
     for cell in row { writer.write_cell(cell) }
@@ -27,14 +48,14 @@ fn refusals_of(courses: [Course], tries: [List<Try>]) -> List<Int> {
   loop {
     before = copy refusals
     for index, course in courses {
-      var queue = List<(Int, Int)>()
+      var queue = List<(Int, Int, Int)>()
       for at, own in tries {
         if own.get(before[at]) is some(each) and each.course == index {
-          queue.push((-each.score, at))
+          queue.push((each.round, -each.score, at))
         }
       }
 
-      for (_, at) in queue.sorted()[min(course.places, queue.size)..] { refusals[at] += 1 }
+      for (_, _, at) in queue.sorted()[min(course.places, queue.size)..] { refusals[at] += 1 }
     }
 
     if refusals == before { return refusals }
@@ -43,10 +64,16 @@ fn refusals_of(courses: [Course], tries: [List<Try>]) -> List<Int> {
 
 pub fn results(courses_text: Str, applicants_text: Str) -> Results {
   catalog = course_file.parse(courses_text)
-  results_of(catalog.courses, applicant_file.parse(applicants_text, catalog).applicants)
+  applicants = applicant_file.parse(applicants_text, catalog).applicants
+  results_of(catalog.courses, applicants, applicants.map(Person.new), has_replies: false)
 }
 
-fn results_of(courses: [Course], applicants: [Applicant]) -> Results {
+pub fn results_of(
+  courses: [Course],
+  applicants: [Applicant],
+  people: [Person],
+  has_replies: Bool,
+) -> Results {
   scores = applicants.map(applicant => courses.map(course => plain.score(course, applicant)))
   var score_rows = List<List<Text>>(), tries = List.filled(applicants.size, List<Try>())
   for at, applicant in applicants {
@@ -56,8 +83,8 @@ fn results_of(courses: [Course], applicants: [Applicant]) -> Results {
       }
     }
 
-    for choice, course in applicant.choices {
-      if scores[at][course] is some(score) { tries[at].push(Try { course, score, choice }) }
+    for Wish { course, choice, round } in people[at].wishes {
+      if scores[at][course] is some(score) { tries[at].push(Try { course, round, score, choice }) }
     }
   }
 
@@ -65,35 +92,42 @@ fn results_of(courses: [Course], applicants: [Applicant]) -> Results {
   var offers = List<List<Text>>(), waiting = List<List<Text>>(), summary = List<List<Text>>()
   var vacant = List<Int>()
   for index, course in courses {
-    var queue = List<(Int, Int, Int)>(), admitted = 0, cut_off = ""
+    var queue = List<(Int, Int, Int, Int)>(), admitted = 0, lowest: Int? = none
     for at, own in tries {
       for each in own.first_items(refusals[at] + 1) {
-        if each.course == index { queue.push((-each.score, at, each.choice)) }
+        if each.course == index { queue.push((each.round, -each.score, at, each.choice)) }
       }
     }
 
-    for rank, (score, at, choice) in queue.sorted() {
+    for rank, (_, score, at, choice) in queue.sorted() {
       offer = tries[at].get(refusals[at])?.course
       who: List<Text> = [applicants[at].id, applicants[at].name, "{-score}", "{choice + 1}"]
       if offer == index {
-        offers.push([course.code, "{rank + 1}"] + who)
-        (admitted, cut_off) = (admitted + 1, "{-score}")
+        var row = [course.code, "{rank + 1}"] + who
+        if has_replies {
+          row.push(if people[at].has_accepted { "yes" } else { "" })
+        }
+
+        offers.push(row)
+        (admitted, lowest) = (admitted + 1, min(-score, lowest else -score))
       } else {
         held: Text = if offer is some(other) { courses[other].code } else { "" }
         waiting.push([course.code, "{rank + 1 - admitted}"] + who + [held])
       }
     }
 
+    cut_off: Text = if lowest is some(score) { "{score}" } else { "" }
     qualified = scores.count(own => own[index] is not none)
     counts = [course.places, qualified, admitted, course.places - admitted, queue.size - admitted]
     summary.push([course.code, course.name] + counts.map(count => "{count}") + [cut_off])
     if admitted < course.places { vacant.push(index) }
   }
 
-  var alternatives = List<List<Text>>()
+  var alternatives = List<List<Text>>(), positions = List<Position>()
   for at, applicant in applicants {
-    if refusals[at] < tries[at].size { continue }
     open = vacant.filter(course => scores[at][course] is not none)
+    positions.push(Position { offer: tries[at].get(refusals[at])?.course, open })
+    if refusals[at] < tries[at].size or people[at].has_withdrawn { continue }
     alternatives.push([
       applicant.id,
       applicant.name,
@@ -102,10 +136,12 @@ fn results_of(courses: [Course], applicants: [Applicant]) -> Results {
     ])
   }
 
+  accepted = if has_replies { ",accepted" } else { "" }
   Results {
+    positions,
     scores: "id,course,score\n{csv_text(score_rows)}",
     reports: [
-      "\u{feff}course,rank,id,name,score,choice\n{csv_text(offers)}",
+      "\u{feff}course,rank,id,name,score,choice{accepted}\n{csv_text(offers)}",
       "\u{feff}course,rank,id,name,score,choice,offer\n{csv_text(waiting)}",
       "\u{feff}id,name,waiting_for,open_courses\n{csv_text(alternatives)}",
       "\u{feff}course,name,places,qualified,offers,vacancies,waiting,cut_off\n{csv_text(summary)}",
