@@ -695,3 +695,13 @@ test "replies' results are the plain version's over several tiles and sections" 
   applicants = rows_by(2300, at => "U{at},Ada,{at % 9},{["A B", "B A", "A", ""][at % 4]}")
   expect_plain_story(edit rng, courses, "id,name,utme,choices\n{applicants}", 3)
 }
+
+test "the first reply that doesn't fit is the one reported, whichever core judges it"
+    with scenarios {
+  with_sample(() => {
+    write_file("c.csv", other_courses)
+    write_file("a.csv", "id,name,utme,choices\n{rows_by(500, at => "{at},Ada,1,A")}")
+    expect run_with_replies("changes c.csv a.csv", rows_by(500, at => "1,{at},accept,A")).stderr
+      == "admit: r.csv, line 3: before round 1, 1 had no offer\n"
+  })
+}

@@ -71,7 +71,7 @@ fn Season.after_round(take self, round: Round, replies: [Reply]) -> Season fails
   from self
   require round > @round
 
-  revised = replies.map(reply => @history_after(reply, round))
+  revised = parallel.map(replies, reply => @history_after(reply, round))
   Season { outcome, applicants, histories: earlier, locations, .. } = take self
   var histories = earlier
   for at, history in take revised { histories[replies[at].applicant] = history }
