@@ -130,6 +130,14 @@ pub fn Outcome.refilled(
   take lists: List<BidList>,
   take withdrawn_rows: List<List<Size>>,
 ) -> Outcome {
+  proved require every list in lists { are_grouped(list.items) }
+  claim result.courses == @courses and identical(result.labels, @labels)
+  claim result.eligibility == @eligibility and result.withdrawn_rows == withdrawn_rows
+  claim result.bids.sections.size == lists.size
+  claim every at, list in lists {
+    differ_only_in_offers(result.bids.sections[at].items, list.items)
+  }
+
   (settled, ranked, offer_counts) = settle(@courses.map(course => course.places), Bids(lists))
   Outcome { ..self, bids: settled, is_after_replies: true, withdrawn_rows, ranked, offer_counts }
 }

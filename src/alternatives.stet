@@ -94,7 +94,8 @@ inline fn Lists.next_tile(
 
 fn Lists.leave_out(edit self, rows: [Size], first_row: Size) {
   claim every lane: Lane {
-    @is_unplaced[lane] == ((old @is_unplaced)[lane] and not rows.has(first_row + lane))
+    @is_unplaced[lane]
+      == ((old @is_unplaced)[lane] and not rows.any(row => row - first_row == lane))
   }
 
   for row in rows {

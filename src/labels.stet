@@ -153,12 +153,31 @@ pub fn Labels.name(self, label: Size) -> [u8] {
 // Where an applicant is. `row` counts the applicants in their section.
 pub data Location { section: Size, row: Size, label: Label }
 
+pub spec fn are_ascending(locations: [Location]) -> Bool {
+  opaque
+
+  every at, location in locations {
+    every earlier in 0..at {
+      (locations[earlier].section, locations[earlier].label) < (location.section, location.label)
+    }
+  }
+}
+
 // Returns everyone's, in the order of the file.
 pub fn locations_of(sections: [Labels]) -> List<Location> {
+  claim are_ascending(result)
+
   var locations = List<Location>()
   for section, labels in sections {
+    invariant are_ascending(locations) and every each in locations { each.section < section }
+
     var label: Size = 0
     for row in 0..labels.count {
+      invariant are_ascending(locations)
+      invariant every each in locations {
+        each.section < section or (each.section == section and each.label < label)
+      }
+
       locations.push(Location { section, row, label: Label(label) })
       label = labels.after(label)
     }

@@ -20,7 +20,7 @@ test "only the qualified choices that stand are bids, and they keep their number
     List.filled(3, History(Applicant { grades: [], choices: [0, 1, 2] }, three_courses))
   histories[0].withdraw()
   histories[2].accept(2)
-  lists = bid_lists(histories, locations_in([2, 0, 1]), 3)
+  lists = bid_lists(histories, locations_in([2, 0, 1]), 3, Merits(histories))
   expect lists.map(list => List.filled_by(list.size(), at => list.get(at))) == [
     [Bid { applicant: 3 }, Bid { applicant: 3, is_first: false, choice: 2, course: 2 }],
     [],
@@ -35,6 +35,6 @@ test "merits go by round and then by score, however high the scores are" {
     history
   })
 
-  list = bid_lists(histories, locations_in([6]), 1)[0]
+  list = bid_lists(histories, locations_in([6]), 1, Merits(histories))[0]
   expect List.filled_by(6, at => list.get(at).merit) == [-4, -2, 0, -1, -3, -2]
 }

@@ -3,8 +3,9 @@ import parallel
 import ./admissions { Outcome, Standing }
 import ./courses { Applicant, Course }
 import ./history { History, Round, Status }
-import ./labels { Location, locations_of }
-import ./rebidding
+import ./labels { Location, are_ascending, locations_of }
+import ./merits { Merits }
+import ./rebidding { are_bids_of, are_in_order }
 import ./reply_file { Answer, Reply }
 import ./sheet { Mistake }
 
@@ -17,6 +18,9 @@ pub type Season {
   pub readonly histories: List<History>,
   locations: List<Location>,
 }
+  claim @histories.size == @locations.size and are_ascending(@locations)
+  claim are_bids_of(@outcome.bids, @histories, @locations)
+  claim are_in_order(@outcome.bids, @histories, @locations)
 
 // Starts from these applicants' results, before any of them has replied.
 pub fn Season.new(take outcome: Outcome, applicants: [Applicant]) -> Season {
@@ -32,9 +36,15 @@ fn filled(
   take histories: List<History>,
   take locations: List<Location>,
 ) -> Season {
-  lists = rebidding.bid_lists(histories, locations, earlier.labels.size)
+  proved require are_ascending(locations)
+
+  merits = Merits(histories)
+  lists = rebidding.bid_lists(histories, locations, earlier.labels.size, merits)
   withdrawn = withdrawn_rows(histories, locations, earlier.labels.size)
-  Season { round, outcome: earlier.refilled(lists, withdrawn), applicants, histories, locations }
+  spec given = lists
+  outcome = earlier.refilled(lists, withdrawn)
+  proof rebidding.lists_are_right(outcome.bids, given, histories, locations, merits)
+  Season { round, outcome, applicants, histories, locations }
 }
 
 fn withdrawn_rows(
