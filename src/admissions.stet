@@ -1,6 +1,7 @@
 // A whole round of admissions: checks everyone, fills the places, and says what's left.
 part promises, proofs/admissions
 
+import ./allotments { Allotment, are_needed, outranks }
 import ./bars { is_held, is_refused }
 import ./bidding { add_bids, bids_in }
 import ./bids { Bid, BidList, BidNumber, Bids, Candidate, are_grouped, differ_only_in_offers }
@@ -72,6 +73,7 @@ pub type Outcome {
     is_ranking(line, @bids, course) and offers_go_first(line, @bids, @offer_counts[course])
   }
   claim are_marked(@bids, @courses.size)
+  claim are_best(@bids, @courses.map(course => course.places))
 
 spec fn offers_go_first(line: [BidNumber], bids: Bids, count: Int) -> Bool {
   opaque
@@ -85,6 +87,22 @@ spec fn are_marked(bids: Bids, course_count: Int) -> Bool {
   bids.are_for_courses_below(course_count)
     and are_passed_back(bids, course_count)
     and every list in bids.sections { are_grouped(list.items) }
+}
+
+// No fair allotment meets a bid that's left waiting.
+spec fn are_best(bids: Bids, places: [Size]) -> Bool {
+  opaque
+
+  every other: Allotment {
+    every number: BidNumber {
+      if other.is_fair(bids, places)
+          and bids.has(number)
+          and is_reached(bids, number)
+          and other.meets(bids, number) {
+        bids.bid(number).is_offer()
+      }
+    }
+  }
 }
 
 pub fn decide(take roster: Roster<Checked>) -> Outcome {
@@ -146,6 +164,7 @@ pub fn Outcome.refilled(
 fn settle(places: [Size], take bids: Bids) -> (Bids, List<List<BidNumber>>, List<Size>) {
   proved require every list in bids.sections { are_grouped(list.items) }
   claim result.0.differ_only_in_offers(bids) and are_marked(result.0, places.size)
+  claim are_best(result.0, places)
   claim result.1.size == result.2.size == places.size
   claim every course, line in result.1 {
     result.2[course] == min(places[course], line.size)
@@ -166,6 +185,7 @@ fn settle(places: [Size], take bids: Bids) -> (Bids, List<List<BidNumber>>, List
   }
 
   proof stay_marked(given, settled, places.size)
+  proof needed_bars_are_best(given, settled, places, placed.bars)
   (settled, ranked, offer_counts)
 }
 

@@ -165,3 +165,11 @@ pub proof fn stays_tried(bids: Bids, bars: [Candidate], earlier: [Candidate], nu
 
   if bids.follows(number) { stays_tried(bids, bars, earlier, number - 1) }
 }
+
+pub proof fn Progress.has_tried(self, bids: Bids, bars: [Candidate], number: Int) {
+  require @is_forced(bids, bars), not bids.follows(number) or @has_given_up(number - 1)
+  decreases number
+  claim is_tried(bids, bars, number)
+
+  if bids.follows(number) { @has_tried(bids, bars, number - 1) }
+}

@@ -6,7 +6,8 @@
 part proofs/placement
 
 import parallel
-import ./bars { Progress, are_stricter, is_held, is_refused, next_open, no_bar }
+import ./allotments { are_needed, full_course_needs_bar }
+import ./bars { Progress, are_stricter, is_held, is_refused, is_tried, next_open, no_bar }
 import ./bids { BidNumber, Bids, Candidate, candidate, number_of }
 import ./rounds { Shortlists, are_shortlists, lists_held }
 
@@ -60,6 +61,9 @@ pub fn place(
     every each in admitted { bids.is_for(each, course) }
   }
 
+  // Nobody is refused a course that any fair allotment gives them.
+  claim are_needed(result.bars, bids, places)
+
   few = bids.sections.sum(list => list.size()) / bids_per_refusal
   Shortlists { bars, lists, earlier } = rounds.run(places, bids, few)
   follow_refusals(places, bids, bars, lists, earlier)
@@ -86,7 +90,8 @@ fn follow_refusals(
   earlier: ProofOnly<List<Candidate>>,
 ) -> Placement {
   proved require are_shortlists(lists, places, bids, bars, earlier)
-  proved require bids.are_for_courses_below(places.size)
+  proved require bids.are_for_courses_below(places.size) and are_needed(bars, bids, places)
+  claim are_needed(result.bars, bids, places)
   claim result.admitted.size == result.bars.size == places.size
   claim every course, admitted in result.admitted {
     is_in_order(admitted, places[course], result.bars[course])
@@ -101,12 +106,14 @@ fn follow_refusals(
 
   while not refused.is_empty() {
     invariant is_under_way(held, refused, places, bids, bars, progress)
+    invariant are_needed(bars, bids, places)
 
     // Looking all of these up first lets their cache misses overlap.
     spec (queue, seen) = (refused, bars)
     tries = refused.take().map(each => next_try(bids, bars, number_of(each)))
     for at, found in tries {
       invariant is_under_way(held, queue[at..] + refused, places, bids, bars, progress)
+      invariant are_needed(bars, bids, places)
 
       spec (rest, before) = (queue[at + 1..] + refused, progress)
       proof leaves_queue(held, queue[at], rest, places, bids, bars, before, seen)
@@ -128,6 +135,16 @@ fn follow_refusals(
         bars[course],
         before,
         seen,
+      )
+      proof bar_stays_needed(
+        held,
+        rest + list_of(loser),
+        course,
+        places,
+        bids,
+        bars,
+        progress,
+        old_bars,
       )
     }
   }

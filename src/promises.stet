@@ -65,6 +65,14 @@ pub proof fn Outcome.nobody_is_refused_unfairly(self, number: BidNumber) {
   @waiting_lists_are_exact(course, number)
 }
 
+// No fair way to give out the places gives anyone a choice that they prefer.
+pub proof fn Outcome.offers_are_the_best_possible(self, other: Allotment, number: BidNumber) {
+  require other.is_fair(@bids, @courses.map(course => course.places)), other.admits(@bids, number)
+  claim not @is_unmet(number)
+
+  @unmet_goes_by_marks(number)
+}
+
 // A waiting list has everyone who bid for the course and has no offer as good, and nobody else.
 pub proof fn Outcome.waiting_lists_are_exact(self, course: Size, number: BidNumber) {
   require course < @courses.size

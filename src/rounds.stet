@@ -2,6 +2,7 @@
 part proofs/rounds
 
 import parallel
+import ./allotments { are_needed, full_course_needs_bar, is_needed }
 import ./bars { are_stricter, is_held, no_bar, stays_tried }
 import ./bids { Bids, Candidate, number_of }
 import ./piles { Piles }
@@ -50,12 +51,15 @@ pub spec fn is_cut_at(list: [Candidate], places: Int, bar: Candidate) -> Bool {
 // Goes on until a round turns away no more than `few`.
 pub fn run(places: [Size], bids: Bids, few: Size) -> Shortlists {
   claim are_shortlists(result.lists, places, bids, result.bars, result.earlier)
+  claim are_needed(result.bars, bids, places)
 
   var lists = List.filled(places.size, List<Candidate>())
   var bars: List<Candidate> = places.map(count => if count == 0 { 0 } else { no_bar })
   var holding = List.filled(bids.sections.size, List<u32>()), is_first_round = true
   spec var earlier = bars
+  proof first_bars_are_needed(bars, bids, places)
   loop {
+    invariant are_needed(bars, bids, places)
     invariant every course, list in lists {
       is_cut_at(list, places[course], bars[course])
         and if is_first_round { list.is_empty() } else { lists_held(list, bids, earlier, course) }
@@ -81,6 +85,7 @@ pub fn run(places: [Size], bids: Bids, few: Size) -> Shortlists {
       cut_is_clean(list, gathered, places[course], bars[course], bids, old_bars, course)
     }
 
+    proof cuts_are_needed(lists, bars, bids, places, old_bars)
     spec earlier = old_bars
 
     var refused = 0

@@ -69,6 +69,54 @@ proof fn stay_marked(given: Bids, noted: Bids, course_count: Int) {
   claim are_marked(noted, course_count)
 }
 
+proof fn needed_bars_are_best(given: Bids, noted: Bids, places: [Size], bars: [Candidate]) {
+  require offers.are_noted(noted, given, bars), are_needed(bars, given, places)
+  claim are_best(noted, places)
+
+  prove every other: Allotment {
+    every number: BidNumber {
+      if other.is_fair(noted, places)
+          and noted.has(number)
+          and is_reached(noted, number)
+          and other.meets(noted, number) {
+        noted.bid(number).is_offer()
+      }
+    }
+  } by {
+    noted.match_apart_from_offers(given, number)
+    stays_fair(other, given, noted, places)
+    stays_met(other, given, noted, number)
+    other.admits_nothing_better(given, places, bars, number)
+  }
+}
+
+proof fn stays_fair(other: Allotment, given: Bids, noted: Bids, places: [Size]) {
+  require noted.differ_only_in_offers(given), other.is_fair(noted, places)
+  claim other.is_fair(given, places)
+
+  prove every number: BidNumber {
+    every rival: BidNumber {
+      if other.admits(given, number) and outranks(given, rival, number) {
+        other.meets(given, rival)
+      }
+    }
+  } by {
+    noted.match_apart_from_offers(given, number)
+    noted.match_apart_from_offers(given, rival)
+    prove other.admits(noted, number) and outranks(noted, rival, number)
+    stays_met(other, given, noted, rival)
+  }
+}
+
+proof fn stays_met(other: Allotment, given: Bids, noted: Bids, number: Int) {
+  require noted.differ_only_in_offers(given)
+  decreases number
+  claim other.meets(given, number) == other.meets(noted, number)
+
+  noted.match_apart_from_offers(given, number)
+  if given.follows(number) { stays_met(other, given, noted, number - 1) }
+}
+
 proof fn offer_stops_applicant(all: Bids, course_count: Int, first: Int, last: Int) {
   require are_marked(all, course_count)
   decreases last - first

@@ -228,6 +228,37 @@ proof fn stays_under_way(
   }
 }
 
+proof fn bar_stays_needed(
+  held: [Heap<Candidate>],
+  queue: [Candidate],
+  course: Int,
+  places: [Size],
+  bids: Bids,
+  bars: [Candidate],
+  progress: Progress,
+  earlier: [Candidate],
+) {
+  require is_under_way(held, queue, places, bids, bars, progress)
+  require progress.is_forced(bids, earlier), are_needed(earlier, bids, places)
+  require 0 <= course < places.size, bars == earlier.with_item_at(course, bars[course])
+  claim are_needed(bars, bids, places)
+
+  if bars[course] != no_bar {
+    own = held[course].items()
+    prove is_accounted_for(own, queue, bids, progress, course)
+    prove every each in own {
+      own.count_of(each) == 1
+        and bids.is_for(each, course)
+        and is_tried(bids, earlier, number_of(each))
+    } by {
+      prove own.count_of(each) > 0
+      progress.has_tried(bids, earlier, number_of(each))
+    }
+
+    full_course_needs_bar(own, bars[course], course, bids, places, earlier)
+  }
+}
+
 proof fn ends_settled(
   held: [Heap<Candidate>],
   places: [Size],
