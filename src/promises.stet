@@ -6,17 +6,17 @@
 part of admissions
 
 // A higher merit wins, and then the earlier row of the file.
-spec fn Outcome.ranks_above(self, a: Int, b: Int) -> Bool {
+pub spec fn Outcome.ranks_above(self, a: Int, b: Int) -> Bool {
   @bids.bid(a).merit > @bids.bid(b).merit or (@bids.bid(a).merit == @bids.bid(b).merit and a < b)
 }
 
-spec fn Outcome.is_admitted(self, number: BidNumber) -> Bool {
+pub spec fn Outcome.is_admitted(self, number: BidNumber) -> Bool {
   course = @bids.bid(number).course
   course < @courses.size and @admitted(course).has(number)
 }
 
 // The applicant has no offer for this bid, or for one that they prefer.
-spec fn Outcome.is_unmet(self, number: BidNumber) -> Bool {
+pub spec fn Outcome.is_unmet(self, number: BidNumber) -> Bool {
   @bids.has(number) and every better: BidNumber {
     if better <= number and @bids.have_one_applicant(better, number) { not @is_admitted(better) }
   }

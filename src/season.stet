@@ -1,6 +1,10 @@
 // Takes the applicants' replies a round at a time, and fills the places afresh after each.
+part reply_promises, proofs/season
+
 import parallel
 import ./admissions { Outcome, Standing }
+import ./allotments { Allotment, outranks }
+import ./bids { BidNumber }
 import ./courses { Applicant, Course }
 import ./history { History, Round, Status }
 import ./labels { Location, are_ascending, locations_of }
@@ -19,6 +23,7 @@ pub type Season {
   locations: List<Location>,
 }
   claim @histories.size == @locations.size and are_ascending(@locations)
+  claim are_made_by(@histories, @round)
   claim are_bids_of(@outcome.bids, @histories, @locations)
   claim are_in_order(@outcome.bids, @histories, @locations)
 
@@ -36,7 +41,9 @@ fn filled(
   take histories: List<History>,
   take locations: List<Location>,
 ) -> Season {
-  proved require are_ascending(locations)
+  proved require are_ascending(locations) and are_made_by(histories, round)
+  claim result.round == round and result.histories == histories
+  claim result.outcome.courses == earlier.courses
 
   merits = Merits(histories)
   lists = rebidding.bid_lists(histories, locations, earlier.labels.size, merits)
@@ -61,6 +68,10 @@ fn withdrawn_rows(
 }
 
 pub fn Season.standing(self, applicant: Size) -> Standing {
+  claim every choice: Size {
+    if @is_offered(applicant, choice) { result.offer is some(bid) and bid.choice == choice }
+  }
+
   Location { section, row, label } = @locations[applicant]
   @outcome.standing_in(section, row, label)
 }
@@ -80,15 +91,34 @@ pub fn Season.after(take self, replies: [Reply]) -> Season fails Mistake {
 fn Season.after_round(take self, round: Round, replies: [Reply]) -> Season fails Mistake {
   from self
   require round > @round
+  claim if succeeds { result.honors(self, replies) }
+  claim if succeeds {
+    every at, own in @histories {
+      result.histories.get(at) is some(later) and later.follows(own)
+    }
+  }
 
+  spec before = self
   revised = parallel.map(replies, reply => @history_after(reply, round))
   Season { outcome, applicants, histories: earlier, locations, .. } = take self
   var histories = earlier
-  for at, history in take revised { histories[replies[at].applicant] = history }
-  filled(round, outcome, applicants, histories, locations)
+  for at, history in take revised {
+    invariant before.are_revised(histories, replies[..at], round)
+
+    histories[replies[at].applicant] = history
+  }
+
+  next = filled(round, outcome, applicants, histories, locations)
+  proof before.round_honors_offers(next, replies)
+  next
 }
 
 fn Season.history_after(self, reply: Reply, round: Round) -> History fails Mistake {
+  claim if succeeds { @is_revision(reply.applicant, result, round) }
+  claim if succeeds and reply.answer is :accept(_) | :request(_) {
+    @accepts_any_offer(reply.applicant, result)
+  }
+
   applicant = @applicants[reply.applicant]
   standing = @standing(reply.applicant)
   var history = @histories[reply.applicant]

@@ -256,3 +256,12 @@ proof fn Outcome.standing_goes_by_marks(
     prove @bids.is_by(own, section, label) and @is_admitted(own)
   }
 }
+
+pub proof fn Outcome.later_bids_are_met(self, other: Allotment, first: Int, last: Int) {
+  require first <= last, @bids.have_one_applicant(first, last), other.meets(@bids, first)
+  decreases last - first
+  claim other.meets(@bids, last)
+
+  offer_stops_applicant(@bids, @courses.size, first, last)
+  if first < last { @later_bids_are_met(other, first + 1, last) }
+}

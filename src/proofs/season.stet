@@ -1,0 +1,249 @@
+// Why nobody loses an offer. The last round's offers that still stand are a fair allotment of this
+// round's bids, since every new bid ranks below them, and the placement does at least as well.
+part of season
+
+// What any reply in this round, or silence, can make of an applicant's history.
+spec fn Season.is_revision(self, applicant: Int, revised: History, round: Int) -> Bool {
+  opaque
+
+  earlier = @histories.get(applicant) else return false
+  revised.follows(earlier)
+    and (every at in earlier.choices.size..revised.choices.size {
+      revised.choices[at].round == round
+    })
+    and every lower in 0..earlier.choices.size {
+      every offered in 0..lower {
+        if @is_offered(applicant, offered) and revised.stands(lower) { revised.stands(offered) }
+      }
+    }
+}
+
+spec fn Season.accepts_any_offer(self, applicant: Int, revised: History) -> Bool {
+  opaque
+
+  every choice: Size {
+    if @is_offered(applicant, choice) { revised.stands(choice) and revised.status is :accepted }
+  }
+}
+
+spec fn Season.are_revised(self, histories: [History], replies: [Reply], round: Int) -> Bool {
+  histories.size == @histories.size and every at, revised in histories {
+    @is_revision(at, revised, round)
+      and (gives_up_offer(replies, at)
+        or @accepts_any_offer(at, revised)
+        or (revised == @histories[at] and not accepts(replies, at)))
+  }
+}
+
+spec fn are_made_by(histories: [History], round: Int) -> Bool {
+  every each in histories {
+    every choice in each.choices { choice.round <= round }
+  }
+}
+
+spec fn Season.leads_to(self, next: Season) -> Bool {
+  @round < next.round
+    and next.outcome.courses == @outcome.courses
+    and next.histories.size == @histories.size
+    and every at, revised in next.histories { @is_revision(at, revised, next.round) }
+}
+
+// The number that the same applicant's bid for the same choice has in another round, or -1.
+spec fn Season.number_in(self, other: Season, number: Int) -> Int {
+  other.number_for(@owner(number), @outcome.bids.bid(number).choice)
+}
+
+spec fn Season.offers_in(self, next: Season) -> Allotment {
+  opaque
+
+  claim result.admitted.size == @outcome.courses.size
+  claim every course, numbers in result.admitted {
+    numbers.size == @outcome.admitted(course).size
+      and every at, number in numbers { number == @number_in(next, @outcome.admitted(course)[at]) }
+  }
+
+  Allotment {
+    admitted: range_list(0, @outcome.courses.size)
+      .map(course => @outcome.admitted(course).map(number => @number_in(next, number))),
+  }
+}
+
+proof fn Season.compare(self, a: BidNumber, b: BidNumber) {
+  require @outcome.bids.has(a), @outcome.bids.has(b)
+  claim rebidding.is_in_order(@outcome.bids, @histories, @locations, a, b)
+  claim rebidding.is_in_order(@outcome.bids, @histories, @locations, b, a)
+  claim @outcome.bids.have_one_applicant(a, b) == (@owner(a) == @owner(b))
+}
+
+proof fn Season.bid_has_choice(self, number: BidNumber) {
+  require @outcome.bids.has(number)
+  claim 0 <= @owner(number) < @histories.size
+  claim rebidding.is_bid_of(@outcome.bids.bid(number), @histories[@owner(number)])
+  claim @number_in(self, number) == number
+
+  @choice_has_bid(@owner(number), @outcome.bids.bid(number).choice)
+  @compare(number, BidNumber(@number_in(self, number)))
+}
+
+proof fn Season.choice_has_bid(self, applicant: Int, choice: Int) {
+  spec number = @number_for(applicant, choice)
+  claim (number >= 0)
+    == (@histories.get(applicant) is some(own) and rebidding.needs_bid(own, choice))
+  claim if number >= 0 {
+    @outcome.bids.has(number)
+      and @owner(number) == applicant
+      and @outcome.bids.bid(number).choice == choice
+  }
+}
+
+// These are one bid's numbers in the two rounds.
+spec fn Season.is_carried(self, next: Season, was: Int, now: Int) -> Bool {
+  @outcome.bids.has(was)
+    and next.outcome.bids.has(now)
+    and @number_in(next, was) == now
+    and @rank_of(was) == next.rank_of(now)
+    and @rank_of(was).0 <= @round
+    and @outcome.bids.bid(was).course == next.outcome.bids.bid(now).course
+    and @outcome.bids.bid(was).choice == next.outcome.bids.bid(now).choice
+}
+
+proof fn Season.carries_forward(self, next: Season, was: BidNumber) {
+  require @leads_to(next), @outcome.bids.has(was)
+
+  spec now = @number_in(next, was)
+  claim if now >= 0 { @is_carried(next, was, now) }
+  claim next.histories.get(@owner(was)) is some(own)
+    and (now >= 0) == own.stands(@outcome.bids.bid(was).choice)
+
+  @bid_has_choice(was)
+  prove @is_revision(@owner(was), next.histories[@owner(was)], next.round)
+  next.choice_has_bid(@owner(was), @outcome.bids.bid(was).choice)
+  if now >= 0 { next.bid_has_choice(BidNumber(now)) }
+}
+
+proof fn Season.carries_back(self, next: Season, now: BidNumber) {
+  require @leads_to(next), next.outcome.bids.has(now), next.rank_of(now).0 <= @round
+  claim @is_carried(next, next.number_in(self, now), now)
+
+  next.bid_has_choice(now)
+  prove @is_revision(next.owner(now), next.histories[next.owner(now)], next.round)
+  @choice_has_bid(next.owner(now), next.outcome.bids.bid(now).choice)
+  @carries_forward(next, BidNumber(next.number_in(self, now)))
+}
+
+// A bid that was met, and still stands, is met by the offers that still stand.
+proof fn Season.stays_met(self, next: Season, offer: BidNumber, was: BidNumber, now: BidNumber) {
+  require @leads_to(next), @is_carried(next, was, now)
+  require offer <= was, @outcome.bids.have_one_applicant(offer, was), @outcome.is_admitted(offer)
+  claim @offers_in(next).meets(next.outcome.bids, now)
+
+  @compare(offer, was)
+  @bid_has_choice(offer)
+  @bid_has_choice(was)
+  next.bid_has_choice(now)
+  prove @is_revision(@owner(was), next.histories[@owner(was)], next.round)
+  prove @is_offered(@owner(was), @outcome.bids.bid(offer).choice)
+  @carries_forward(next, offer)
+  kept = BidNumber(@number_in(next, offer))
+  prove @offers_in(next).admits(next.outcome.bids, kept)
+  next.compare(kept, now)
+  next.outcome.later_bids_are_met(@offers_in(next), kept, now)
+}
+
+proof fn Season.rival_is_met(self, next: Season, offer: BidNumber, rival: BidNumber) {
+  require @leads_to(next),
+    @outcome.is_admitted(offer),
+    @is_carried(next, offer, @number_in(next, offer))
+  require outranks(next.outcome.bids, rival, @number_in(next, offer))
+  claim @offers_in(next).meets(next.outcome.bids, rival)
+
+  next.courses_rank_by_round_then_score_then_row(rival, BidNumber(@number_in(next, offer)))
+  prove next.outcome.ranks_above(rival, @number_in(next, offer))
+  @carries_back(next, rival)
+  was = BidNumber(next.number_in(self, rival))
+  @courses_rank_by_round_then_score_then_row(was, offer)
+  if @outcome.is_unmet(was) { @outcome.nobody_is_refused_unfairly(was) }
+  prove not @outcome.is_unmet(was)
+  prove every better: BidNumber {
+    if better <= was
+        and @outcome.bids.have_one_applicant(better, was)
+        and @outcome.is_admitted(better) {
+      @offers_in(next).meets(next.outcome.bids, rival)
+    }
+  } by {
+    @stays_met(next, better, was, rival)
+  }
+}
+
+proof fn Season.offers_stay_fair(self, next: Season) {
+  require @leads_to(next)
+
+  spec kept = @offers_in(next)
+  claim kept.is_fair(next.outcome.bids, next.outcome.courses.map(course => course.places))
+
+  prove every course, numbers in kept.admitted {
+    numbers.size <= @outcome.courses[course].places
+  } by {
+    @outcome.no_course_exceeds_its_capacity(course)
+  }
+
+  prove every number: BidNumber {
+    every rival: BidNumber {
+      if kept.admits(next.outcome.bids, number) and outranks(next.outcome.bids, rival, number) {
+        kept.meets(next.outcome.bids, rival)
+      }
+    }
+  } by {
+    course = next.outcome.bids.bid(number).course
+    if kept.admitted[course].find(number) is some(at) {
+      offer = @outcome.admitted(course)[at]
+      @outcome.everyone_admitted_made_that_bid(course, offer)
+      @carries_forward(next, offer)
+      @rival_is_met(next, offer, rival)
+    }
+  }
+}
+
+proof fn Season.standing_offer_is_kept(self, next: Season, applicant: Int, choice: Int) {
+  require @leads_to(next), @is_offered(applicant, choice)
+  require next.histories.get(applicant) is some(own) and own.stands(choice)
+  claim next.has_as_good(applicant, choice)
+  claim if next.has_accepted(applicant) { next.is_offered(applicant, choice) }
+
+  @choice_has_bid(applicant, choice)
+  @carries_forward(next, BidNumber(@number_for(applicant, choice)))
+  @offers_stay_fair(next)
+  now = BidNumber(next.number_for(applicant, choice))
+  prove @offers_in(next).admits(next.outcome.bids, now)
+  next.outcome.offers_are_the_best_possible(@offers_in(next), now)
+  prove every better: BidNumber {
+    if better <= now
+        and next.outcome.bids.have_one_applicant(better, now)
+        and next.outcome.is_admitted(better) {
+      next.has_as_good(applicant, choice) and if next.has_accepted(applicant) { better == now }
+    }
+  } by {
+    next.compare(better, now)
+    next.bid_has_choice(better)
+    prove next.is_offered(applicant, next.outcome.bids.bid(better).choice)
+  }
+}
+
+proof fn Season.round_honors_offers(self, next: Season, replies: [Reply]) {
+  require @leads_to(next), @are_revised(next.histories, replies, next.round)
+  claim next.honors(self, replies)
+
+  prove every applicant: Size {
+    every choice: Size {
+      if @is_offered(applicant, choice) and not gives_up_offer(replies, applicant) {
+        next.has_as_good(applicant, choice)
+          and if @has_accepted(applicant) or accepts(replies, applicant) {
+            next.is_offered(applicant, choice) and next.has_accepted(applicant)
+          }
+      }
+    }
+  } by {
+    @choice_has_bid(applicant, choice)
+    @standing_offer_is_kept(next, applicant, choice)
+  }
+}
