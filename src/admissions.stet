@@ -114,6 +114,8 @@ pub fn decide(take roster: Roster<Checked>) -> Outcome {
       and result.eligibility[at] == section.tiles
   }
 
+  claim every rows in result.withdrawn_rows { rows.is_empty() }
+
   spec given = roster.sections
   courses = roster.checker.courses
   var lists = List<BidList>(), eligibility = List<List<Eligibility>>()
