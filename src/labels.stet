@@ -174,9 +174,6 @@ pub fn locations_of(sections: [Labels]) -> List<Location> {
     var label: Size = 0
     for row in 0..labels.count {
       invariant are_ascending(locations)
-      invariant every each in locations {
-        each.section < section or (each.section == section and each.label < label)
-      }
 
       locations.push(Location { section, row, label: Label(label) })
       label = labels.after(label)

@@ -106,14 +106,12 @@ fn follow_refusals(
 
   while not refused.is_empty() {
     invariant is_under_way(held, refused, places, bids, bars, progress)
-    invariant are_needed(bars, bids, places)
 
     // Looking all of these up first lets their cache misses overlap.
     spec (queue, seen) = (refused, bars)
     tries = refused.take().map(each => next_try(bids, bars, number_of(each)))
     for at, found in tries {
       invariant is_under_way(held, queue[at..] + refused, places, bids, bars, progress)
-      invariant are_needed(bars, bids, places)
 
       spec (rest, before) = (queue[at + 1..] + refused, progress)
       proof leaves_queue(held, queue[at], rest, places, bids, bars, before, seen)
@@ -176,8 +174,6 @@ fn heaps_of(take lists: List<List<Candidate>>) -> List<Heap<Candidate>> {
 
   var held = List.filled(lists.size, Heap<Candidate>())
   parallel.each_index(held.size, course => {
-    invariant every later in course..lists.size { lists[later] == (old lists)[later] }
-
     held[course] = Heap.of(lists[course].take(), ranks_below)
   })
 

@@ -49,8 +49,6 @@ pub proof fn Outcome.nobody_has_two_offers(
   spec other = @admitted(other_course)[other_at]
   claim not @bids.have_one_applicant(number, other)
 
-  @lists_go_by_marks(course, number)
-  @lists_go_by_marks(other_course, other)
   offer_stops_applicant(@bids, @courses.size, min(number, other), max(number, other))
 }
 

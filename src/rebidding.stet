@@ -91,8 +91,6 @@ pub fn bid_lists(
 
   var lists = List.filled(section_count, BidList())
   for at, location in locations {
-    invariant lists.size == section_count
-      and every done in 0..at { locations[done].section < section_count }
     invariant every section, list in lists {
       is_list_of(list.items, section, histories, locations, merits, at)
     }
@@ -115,8 +113,6 @@ fn add_bids(history: History, applicant: Label, merits: Merits, edit list: BidLi
 
   first = list.size()
   for at, choice in history.choices {
-    invariant are_added(list.items, old list.items, history, applicant, merits, at)
-
     if choice.is_given_up { continue }
     score = choice.score else continue
     list.push(Bid {

@@ -20,8 +20,6 @@ pub proof fn Season.courses_rank_by_round_then_score_then_row(self, a: BidNumber
   require @outcome.bids.has(a), @outcome.bids.has(b)
   require @outcome.bids.bid(a).course == @outcome.bids.bid(b).course
   claim @outcome.ranks_above(a, b) == (@rank_of(a) < @rank_of(b))
-
-  @compare(a, b)
 }
 
 pub proof fn Season.nobody_is_listed_for_what_they_gave_up(self, course: Size, number: BidNumber) {
@@ -32,13 +30,6 @@ pub proof fn Season.nobody_is_listed_for_what_they_gave_up(self, course: Size, n
     and own.choices.get(@outcome.bids.bid(number).choice) is some(choice)
     and choice.course == course
     and not choice.is_given_up
-
-  @outcome.waiting_lists_are_exact(course, number)
-  if @outcome.admitted(course).has(number) {
-    @outcome.everyone_admitted_made_that_bid(course, number)
-  }
-
-  @bid_has_choice(number)
 }
 
 spec fn Season.is_offered(self, applicant: Int, choice: Int) -> Bool {

@@ -57,8 +57,8 @@ pub fn run(places: [Size], bids: Bids, few: Size) -> Shortlists {
   var bars: List<Candidate> = places.map(count => if count == 0 { 0 } else { no_bar })
   var holding = List.filled(bids.sections.size, List<u32>()), is_first_round = true
   spec var earlier = bars
-  proof first_bars_are_needed(bars, bids, places)
   loop {
+    // A bar only falls as far as every fair allotment allows.
     invariant are_needed(bars, bids, places)
     invariant every course, list in lists {
       is_cut_at(list, places[course], bars[course])

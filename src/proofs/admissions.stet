@@ -32,8 +32,6 @@ proof fn admitted_come_first(
       and noted.candidate_of(number) == given.candidate_of(number)
   }
 
-  prove every number in line { is_in_line(noted, course, number) } by { prove line.has(number) }
-
   sorted = line.map(number => noted.candidate_of(number))
 
   lowest_come_first(sorted, admitted, bars[course])
@@ -83,7 +81,6 @@ proof fn needed_bars_are_best(given: Bids, noted: Bids, places: [Size], bars: [C
       }
     }
   } by {
-    noted.match_apart_from_offers(given, number)
     stays_fair(other, given, noted, places)
     stays_met(other, given, noted, number)
     other.admits_nothing_better(given, places, bars, number)
@@ -101,9 +98,7 @@ proof fn stays_fair(other: Allotment, given: Bids, noted: Bids, places: [Size]) 
       }
     }
   } by {
-    noted.match_apart_from_offers(given, number)
     noted.match_apart_from_offers(given, rival)
-    prove other.admits(noted, number) and outranks(noted, rival, number)
     stays_met(other, given, noted, rival)
   }
 }
@@ -113,7 +108,6 @@ proof fn stays_met(other: Allotment, given: Bids, noted: Bids, number: Int) {
   decreases number
   claim other.meets(given, number) == other.meets(noted, number)
 
-  noted.match_apart_from_offers(given, number)
   if given.follows(number) { stays_met(other, given, noted, number - 1) }
 }
 
@@ -150,14 +144,6 @@ proof fn offer_is_last_reached(all: Bids, course_count: Int, number: BidNumber) 
   if not all.bid(number).is_offer() and all.follows(number + 1) {
     offer_is_last_reached(all, course_count, number + 1)
   }
-}
-
-proof fn Outcome.lists_go_by_marks(self, course: Size, number: BidNumber) {
-  require course < @courses.size
-
-  spec is_offer = @bids.bid(number).is_offer()
-  claim @admitted(course).has(number) == (is_in_line(@bids, course, number) and is_offer)
-  claim @waiting(course).has(number) == (is_in_line(@bids, course, number) and not is_offer)
 }
 
 proof fn Outcome.admitted_goes_by_marks(self, number: BidNumber) {
@@ -262,6 +248,5 @@ pub proof fn Outcome.later_bids_are_met(self, other: Allotment, first: Int, last
   decreases last - first
   claim other.meets(@bids, last)
 
-  offer_stops_applicant(@bids, @courses.size, first, last)
   if first < last { @later_bids_are_met(other, first + 1, last) }
 }

@@ -124,9 +124,6 @@ proof fn starts_under_way(
 
   prove every each in queue { is_turned_away(bids, bars, each) } by {
     count_overflow(lists, places, bids, earlier, each)
-    own = bids.bid(number_of(each)).course
-    prove own < lists.size and lists[own][min(places[own], lists[own].size)..].has(each)
-    prove lists[own].count_of(each) > 0
   }
 
   prove every course, heap in held {
@@ -174,7 +171,6 @@ proof fn leaves_queue(
     }
   }
 
-  prove ([first] + rest).count_of(first) > 0
   progress.moves_one(bids, bars, seen, number_of(first))
   prove every course, heap in held {
     is_accounted_for(heap.items(), queue, bids, after, course)
@@ -245,13 +241,11 @@ proof fn bar_stays_needed(
 
   if bars[course] != no_bar {
     own = held[course].items()
-    prove is_accounted_for(own, queue, bids, progress, course)
     prove every each in own {
       own.count_of(each) == 1
         and bids.is_for(each, course)
         and is_tried(bids, earlier, number_of(each))
     } by {
-      prove own.count_of(each) > 0
       progress.has_tried(bids, earlier, number_of(each))
     }
 

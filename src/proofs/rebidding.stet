@@ -138,11 +138,6 @@ proof fn list_grows(
   }
 
   claim is_list_of(items, section, histories, locations, merits, at + 1)
-
-  if section == locations[at].section {
-    prove every bid in earlier { bid.applicant < locations[at].label }
-    prove are_grouped(items)
-  }
 }
 
 pub proof fn lists_are_right(

@@ -74,14 +74,6 @@ proof fn cut_is_clean(
   require is_considered(list, bar, gathered, bars[course], places)
   require bars[course] == no_bar or gathered.size >= places
   claim lists_held(list, bids, bars, course) and is_cut_at(list, places, bar)
-
-  if list.size > places { prove list[places..].count_of(list[places]) > 0 }
-}
-
-proof fn first_bars_are_needed(bars: [Candidate], bids: Bids, places: [Size]) {
-  require bars.size == places.size,
-    every course, bar in bars { bar == no_bar or places[course] == 0 }
-  claim are_needed(bars, bids, places)
 }
 
 proof fn cuts_are_needed(
@@ -97,9 +89,6 @@ proof fn cuts_are_needed(
   prove every course, bar in bars { is_needed(bar, course, bids, places) } by {
     if bar != no_bar {
       held = lists[course][..places[course]]
-      prove every each in held {
-        held.count_of(each) == 1 and lists[course].count_of(each) == 1
-      }
 
       full_course_needs_bar(held, bar, course, bids, places, earlier)
     }

@@ -80,9 +80,6 @@ proof fn Season.bid_has_choice(self, number: BidNumber) {
   claim 0 <= @owner(number) < @histories.size
   claim rebidding.is_bid_of(@outcome.bids.bid(number), @histories[@owner(number)])
   claim @number_in(self, number) == number
-
-  @choice_has_bid(@owner(number), @outcome.bids.bid(number).choice)
-  @compare(number, BidNumber(@number_in(self, number)))
 }
 
 proof fn Season.choice_has_bid(self, applicant: Int, choice: Int) {
@@ -114,21 +111,13 @@ proof fn Season.carries_forward(self, next: Season, was: BidNumber) {
   claim if now >= 0 { @is_carried(next, was, now) }
   claim next.histories.get(@owner(was)) is some(own)
     and (now >= 0) == own.stands(@outcome.bids.bid(was).choice)
-
-  @bid_has_choice(was)
-  prove @is_revision(@owner(was), next.histories[@owner(was)], next.round)
-  next.choice_has_bid(@owner(was), @outcome.bids.bid(was).choice)
-  if now >= 0 { next.bid_has_choice(BidNumber(now)) }
 }
 
 proof fn Season.carries_back(self, next: Season, now: BidNumber) {
   require @leads_to(next), next.outcome.bids.has(now), next.rank_of(now).0 <= @round
   claim @is_carried(next, next.number_in(self, now), now)
 
-  next.bid_has_choice(now)
   prove @is_revision(next.owner(now), next.histories[next.owner(now)], next.round)
-  @choice_has_bid(next.owner(now), next.outcome.bids.bid(now).choice)
-  @carries_forward(next, BidNumber(next.number_in(self, now)))
 }
 
 // A bid that was met, and still stands, is met by the offers that still stand.
@@ -159,6 +148,8 @@ proof fn Season.rival_is_met(self, next: Season, offer: BidNumber, rival: BidNum
 
   next.courses_rank_by_round_then_score_then_row(rival, BidNumber(@number_in(next, offer)))
   prove next.outcome.ranks_above(rival, @number_in(next, offer))
+
+  // So the rival isn't a new request, and ranked above this offer in the last round too.
   @carries_back(next, rival)
   was = BidNumber(next.number_in(self, rival))
   @courses_rank_by_round_then_score_then_row(was, offer)
@@ -181,12 +172,6 @@ proof fn Season.offers_stay_fair(self, next: Season) {
   spec kept = @offers_in(next)
   claim kept.is_fair(next.outcome.bids, next.outcome.courses.map(course => course.places))
 
-  prove every course, numbers in kept.admitted {
-    numbers.size <= @outcome.courses[course].places
-  } by {
-    @outcome.no_course_exceeds_its_capacity(course)
-  }
-
   prove every number: BidNumber {
     every rival: BidNumber {
       if kept.admits(next.outcome.bids, number) and outranks(next.outcome.bids, rival, number) {
@@ -197,7 +182,6 @@ proof fn Season.offers_stay_fair(self, next: Season) {
     course = next.outcome.bids.bid(number).course
     if kept.admitted[course].find(number) is some(at) {
       offer = @outcome.admitted(course)[at]
-      @outcome.everyone_admitted_made_that_bid(course, offer)
       @carries_forward(next, offer)
       @rival_is_met(next, offer, rival)
     }
@@ -214,7 +198,6 @@ proof fn Season.standing_offer_is_kept(self, next: Season, applicant: Int, choic
   @carries_forward(next, BidNumber(@number_for(applicant, choice)))
   @offers_stay_fair(next)
   now = BidNumber(next.number_for(applicant, choice))
-  prove @offers_in(next).admits(next.outcome.bids, now)
   next.outcome.offers_are_the_best_possible(@offers_in(next), now)
   prove every better: BidNumber {
     if better <= now
@@ -225,7 +208,6 @@ proof fn Season.standing_offer_is_kept(self, next: Season, applicant: Int, choic
   } by {
     next.compare(better, now)
     next.bid_has_choice(better)
-    prove next.is_offered(applicant, next.outcome.bids.bid(better).choice)
   }
 }
 
@@ -243,7 +225,6 @@ proof fn Season.round_honors_offers(self, next: Season, replies: [Reply]) {
       }
     }
   } by {
-    @choice_has_bid(applicant, choice)
     @standing_offer_is_kept(next, applicant, choice)
   }
 }
