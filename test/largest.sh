@@ -19,3 +19,14 @@ expect_sum offers.csv "2875454452 25582923" < out/offers.csv
 expect_sum waiting.csv "2007099686 69739320" < out/waiting.csv
 expect_sum alternatives.csv "306862222 59655256" < out/alternatives.csv
 expect_sum summary.csv "2857286434 9722" < out/summary.csv
+
+# Everyone with an offer accepts it, and then everyone else withdraws.
+{
+  echo round,id,reply,courses
+  awk -F, 'NR > 1 { print "1," $3 ",accept," $1 }' out/offers.csv
+  awk -F, 'NR > 1 { print "99," $1 ",withdraw," }' out/alternatives.csv
+} > replies.csv
+"$PROGRAM" place courses.csv applicants.csv --out replied --replies replies.csv
+sed '1s/$/,accepted/; 2,$s/$/,yes/' out/offers.csv | cmp - replied/offers.csv
+head -n 1 out/waiting.csv | cmp - replied/waiting.csv
+head -n 1 out/alternatives.csv | cmp - replied/alternatives.csv
