@@ -63,6 +63,43 @@ A score is the UTME score times `utme_weight`, plus the weighted points of the s
 requirements, from 9 for A1 down to 1 for F9. Each subject fills at most one, and they're arranged to
 give the highest score. Weights that could take a score past 2,147,483,647 are refused.
 
+## Replies
+
+Once offers have gone out, keep every reply in one file, and give it to `place` or `explain` as
+`--replies FILE`. Each run starts from the first results and goes through the rounds in order.
+
+**The courses and applicants files must stay the same throughout,** and so must the rows of a round
+whose results have gone out. Put a late reply in a new round. The program can't tell if these
+change, and an edit can take away an offer that was sent.
+
+The file is CSV like the others, and its rows can be in any order. A round is from 1 to 99, gaps are
+allowed, and an applicant can reply once in each. Ids and reply words ignore capitals.
+
+    round,id,reply,courses
+    1,1005,accept,LAW
+    1,1004,request,AGR ECO
+
+| Reply | `courses` | What it does |
+|-|-|-|
+| `accept` | The offered course | Keeps it, and gives up every other choice |
+| `decline` | The offered course, accepted or not | Gives up it and every lower choice |
+| `withdraw` | Nothing | Gives up everything, for good |
+| `request` | Open courses, from someone with no offer | Adds them as further choices, even one that was given up |
+
+Silence keeps an applicant's choices as they stand. Each reply is judged against the results before
+its round, and one that doesn't fit gets the run refused. After each round, the places are filled
+afresh from the choices that stand. A course ranks original choices first, and then each round's
+requests, earliest round first. Within each group it goes by score, and then by the applicants file.
+
+The reports and `explain` then show the position after the last round, and choices keep their
+numbers. offers.csv gains an `accepted` column. The withdrawn are in no list, and `place` counts them
+apart from the unplaced, but the summary's `qualified` still counts everyone.
+
+`changes` says whom to write to. It prints `id,name,was,now` for everyone whose offered course
+changed in the file's highest round, with a blank for no offer.
+
+    tmp/admit changes sample/courses.csv sample/applicants.csv --replies sample/replies.csv
+
 ## Speed
 
 These are whole runs on four cores of an AMD EPYC, with 200 invented courses, reading and saving
@@ -91,6 +128,10 @@ Other input gets the same answers more slowly. The times here are for 60,000 app
   differently, the round takes 5 s. Seven such requirements stay in vector code, but can be as slow,
   and get slower with every subject column.
 
+With `--replies`, the plain reader is used, and each choice is scored by itself. Five rounds of
+20,000 replies among 60,000 applicants take 0.3 s and 54 MB. For 2,000,000 applicants it takes 1 GB,
+and about 4 s plus 0.2 s a round.
+
 ## What's proved, and what's tested
 
 **Proved,** for every input, of the tuned code itself:
@@ -107,10 +148,21 @@ Other input gets the same answers more slowly. The times here are for 60,000 app
     empty place.
   - **Nobody has two offers,** and everyone who is admitted made that bid.
   - **A waiting list has just those who bid for the course and have no offer as good,** each with the
-    offer that they do hold. Both lists go by score, and then by the order of the file.
+    offer that they do hold. Before any replies, both lists go by score, and then by the order of
+    the file.
+  - **The offers are the best that applicants can get.** No other way to give out the places, within
+    capacity and with nobody passed over for someone ranked lower, gives anyone a higher choice.
+- Those hold after every round of replies too, and so do these (src/reply_promises.stet):
+  - **Whoever doesn't decline or withdraw in a round keeps their offer or moves to a higher choice,**
+    and doesn't move if they've accepted (`Season.after_round`).
+  - **Nobody is offered, or kept waiting for, a choice that's marked as given up,** and the mark is
+    never taken off. Nobody who's marked as withdrawn is in a course's lists.
+  - **The bids are just the choices that stand and that the applicant qualifies for,** with their
+    numbers. A choice gets the plain check's score when it's made (`History.choose`).
+  - **A course ranks by round, then by score, and then by the order of the file.**
 - **An applicant's alternatives are just the courses that they qualify for and that have a place**
   (`Vacancies.list_open` and `Outcome.standing_in`). Those who are picked for alternatives.csv are
-  just those with no offer (`Lists.next_tile`).
+  just those who have no offer and aren't listed as withdrawn (`Lists.next_tile`).
 - **Neither reader passes two applicants with the same id,** ignoring the capitals A to Z. That they
   accept different ids is only tested.
 
@@ -119,17 +171,20 @@ and end at the lists above. So these are only tested:
 - Reading the files, and handing each applicant to the checker once, with their own id and name.
 - Taking the spaces off an id, and refusing a subject that has two columns. To the proofs, each id is
   a different person and each column is a different subject.
-- Looking up an applicant's own row of results, for alternatives.csv and `explain`.
+- Looking up an applicant's own row of results, for alternatives.csv, `explain` and a reply.
+- Sorting the replies into rounds, refusing just those that don't fit, and having each give up or add
+  the right choices. What a History's methods do is proved, but not that each reply reaches its own.
+- Listing the withdrawn for the reports, and what `changes` prints.
 - The `waiting_for` column of alternatives.csv, and the reasons that `explain` gives.
 - Turning the lists into rows of text, and saving them.
 - What `scores` does around the checker: it packs the grades, and adds up a usual row's score itself.
-- The summary's count of how many qualify.
-- That the offers are the best that applicants can get under the rules.
+- The summary's count of how many qualify, its cut-off, and the totals that `place` prints.
 - That a run finishes. The proofs say that a result is right, and not that there's no panic.
 
 **Checked at run time.** The proofs rely on a few cheap checks, which stop the program if they fail.
 The main ones are that applicants reach the checker in the order that they were read, that each bid
-has a known course and applicant, and that a plan never gives up a slot that holds an answer.
+has a known course and applicant, that a plan never gives up a slot that holds an answer, that rounds
+of replies ascend, and that nobody has two standing choices for one course.
 
 **The tests:**
 - Both checkers are compared with a search of every assignment, on random courses and at their
@@ -139,10 +194,14 @@ has a known course and applicant, and that a plan never gives up a slot that hol
 - The four files and `scores` match a plain version of the whole round (src/plain_round.tests), byte
   for byte, on random files and at the edges of a packed bid, a tile and a section. That version
   shares the program's plain readers.
+- With random rounds of replies, the four files, the totals and `changes` match a plain version
+  (src/plain_replies.tests), and a reply that doesn't fit is refused. `explain` has examples.
 - Saving when the disk fills up or fails, the power is cut, or two runs overlap.
 - test/full_size.py runs the built program on the invented round. It checks everyone's offer, place
   in line and alternatives, and works out every 40th applicant's scores again by itself.
+- test/replies.py takes it through five rounds of 20,000 replies, and compares each round's offers,
+  waiting lists and changes with the textbook algorithm's.
 - test/largest.sh runs it on 2,000,000 applicants, and compares the checksums of its results with
-  those from before it was tuned.
+  those from before it was tuned. Then it has each of them accept or withdraw.
 
 The longer lemmas are in src/proofs/. `stet doc FILE --code` prints a module without its proofs.

@@ -25,6 +25,10 @@ expect_text out 1001,MED,383
 # A pipe can't be read in sections.
 cat "$sample/applicants.csv" | "$PROGRAM" scores "$sample/courses.csv" /dev/stdin | cmp - out
 
+expect_exit 0 "$PROGRAM" changes "$sample/courses.csv" "$sample/applicants.csv" \
+  --replies "$sample/replies.csv"
+expect_text out '1004,Emeka Nwosu,AGR,CSC'
+
 expect_exit 1 "$PROGRAM" scores "$sample/applicants.csv" "$sample/courses.csv"
 expect_text err 'no column called "code"'
 
