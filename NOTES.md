@@ -1,10 +1,11 @@
 # Notes
 
 ## Open questions about the spec
-- **Should a run notice that an earlier round has changed?** Nothing is remembered between runs. So
-  editing the courses or the applicants, or adding a late request to a round whose letters have gone
-  out, can take away an offer that was sent. README.md warns of both. To refuse them, the program
-  would have to keep a record of each run.
+- **Should the office be able to take back an offer by cutting a course's places?** A revision may
+  give any number, but a cut can leave too few places for those who hold the course's offers. Rules
+  3 and 7 can't both hold then, so the run is refused. To allow it, rule 7 would need an exception,
+  which says whether it covers those who have accepted, and those whom the displaced push out of
+  other courses.
 
 ## Rules that must always hold
 These hold before any replies and after every round of them, for the choices that stand. A course
@@ -13,7 +14,7 @@ group it goes by score, and then by the order of the applicants file.
 
 1. I qualify for a course, and get my score for it, exactly as a plain check of my grades says.
 2. None of my subjects fills two requirements of one course.
-3. No course offers more places than it has.
+3. No course offers more places than the number then in force.
 4. I'm never refused a course that I qualify for and prefer, while it admits someone it ranks lower
    or leaves a place empty.
 5. I get at most one offer, and only for a course that I chose and qualify for.
@@ -22,6 +23,7 @@ group it goes by score, and then by the order of the applicants file.
 7. Until I decline or withdraw, I keep my offer or move to a higher choice, and I never move once
    I've accepted.
 8. I'm never offered, or kept waiting for, a choice that I gave up.
+9. A revision of a course's places never alters the results of the rounds before its own.
 
 ## Other rules
 - A score is the UTME score times the course's UTME weight, plus the weighted points of the subjects
@@ -50,8 +52,16 @@ group it goes by score, and then by the order of the applicants file.
   `explain` then shows them as `given up`.
 - Declining after accepting doesn't bring back the choices that accepting gave up.
 - A course that was given up is among the applicant's alternatives whenever it has a vacancy.
+- A cut in places is refused just if filling the places after its round would break rule 7. So a
+  course can go below the offers that it has made, if enough of their holders decline, withdraw or
+  move to a higher choice in that round.
+- A refused cut is reported at the round's first revision that leaves its course fewer places than
+  it has holders who neither leave nor move up. It names the first of them in the applicants file
+  who would lose their offer.
+- A revision may repeat the number in force, and still makes a round.
 - Of several mistakes in the replies file, the one reported is the first that can be seen without
-  any results, or else the first in the earliest round that has one.
+  any results, or else the first in the earliest round that has one. There, a reply that doesn't fit
+  comes before a refused cut.
 - `changes` needs `--replies`. A file with no replies still needs its header, and with it `place`
   still adds the `accepted` column and the `withdrawn` line.
 - `changes` includes those who lost their offer by declining or withdrawing.
