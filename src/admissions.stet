@@ -59,21 +59,20 @@ pub type Outcome {
   pub readonly eligibility: List<List<Eligibility>>,
   pub readonly withdrawn_rows: List<List<Size>>,
   // These have one for each course.
+  pub readonly places: List<Size>,  // The number in force.
   // Everyone who qualifies, whether or not they chose it.
   pub readonly qualified_counts: List<Int>,
   ranked: List<List<BidNumber>>,
   offer_counts: List<Size>,
 }
   // src/promises.stet says what these mean for applicants.
-  claim @ranked.size == @offer_counts.size == @courses.size
-  claim every course, line in @ranked {
-    @offer_counts[course] == min(@courses[course].places, line.size)
-  }
+  claim @places.size == @ranked.size == @offer_counts.size == @courses.size
+  claim every course, line in @ranked { @offer_counts[course] == min(@places[course], line.size) }
   claim every course, line in @ranked {
     is_ranking(line, @bids, course) and offers_go_first(line, @bids, @offer_counts[course])
   }
   claim are_marked(@bids, @courses.size)
-  claim are_best(@bids, @courses.map(course => course.places))
+  claim are_best(@bids, @places)
 
 spec fn offers_go_first(line: [BidNumber], bids: Bids, count: Int) -> Bool {
   opaque
@@ -108,6 +107,7 @@ spec fn are_best(bids: Bids, places: [Size]) -> Bool {
 pub fn decide(take roster: Roster<Checked>) -> Outcome {
   // The outcome is about the courses, applicants and bids that it was given, and all of them.
   claim result.courses == roster.checker.courses and identical(result.labels, roster.labels)
+  claim result.places == result.courses.map(course => course.places)
   claim result.bids.sections.size == result.eligibility.size == roster.sections.size
   claim every at, section in roster.sections {
     differ_only_in_offers(result.bids.sections[at].items, section.bids.items)
@@ -131,13 +131,15 @@ pub fn decide(take roster: Roster<Checked>) -> Outcome {
     eligibility.push(take section.tiles)
   }
 
-  (settled, ranked, offer_counts) = settle(courses.map(course => course.places), Bids(lists))
+  places: List<Size> = courses.map(course => course.places)
+  (settled, ranked, offer_counts) = settle(places, Bids(lists))
   Outcome {
     courses,
     bids: settled,
     labels: take roster.labels,
     withdrawn_rows: List.filled(eligibility.size, List<Size>()),
     eligibility,
+    places,
     qualified_counts,
     ranked,
     offer_counts,
@@ -152,13 +154,14 @@ pub fn Outcome.refilled(
 ) -> Outcome {
   proved require every list in lists { are_grouped(list.items) }
   claim result.courses == @courses and identical(result.labels, @labels)
+  claim result.places == @places
   claim result.eligibility == @eligibility and result.withdrawn_rows == withdrawn_rows
   claim result.bids.sections.size == lists.size
   claim every at, list in lists {
     differ_only_in_offers(result.bids.sections[at].items, list.items)
   }
 
-  (settled, ranked, offer_counts) = settle(@courses.map(course => course.places), Bids(lists))
+  (settled, ranked, offer_counts) = settle(@places, Bids(lists))
   Outcome { ..self, bids: settled, is_after_replies: true, withdrawn_rows, ranked, offer_counts }
 }
 
@@ -212,7 +215,7 @@ pub fn Outcome.vacancies(self, course: Size) -> Int {
   claim never panics
   claim result >= 0 and (result > 0) == @is_vacant(course)
 
-  @courses[course].places - @offer_counts[course]
+  @places[course] - @offer_counts[course]
 }
 
 // The courses in `start..end` that the applicant in this lane qualifies for, and that still have a
@@ -230,7 +233,7 @@ pub spec fn Outcome.open_to(
 pub spec fn Outcome.is_vacant(self, course: Int) -> Bool {
   opaque
 
-  0 <= course < @courses.size and @admitted(course).size < @courses[course].places
+  0 <= course < @courses.size and @admitted(course).size < @places[course]
 }
 
 // What became of one applicant.

@@ -33,7 +33,7 @@ pub data Requirement {
 pub data Course {
   code: Text = "",
   name: Text = "",
-  places: Size = 0,
+  places: Size = 0,  // Before any revision. An Outcome has the number in force.
   minimum_utme: Utme = 0,
   utme_weight: Score = 0,
   requirements: List<Requirement>,

@@ -24,8 +24,8 @@ pub spec fn Outcome.is_unmet(self, number: BidNumber) -> Bool {
 
 pub proof fn Outcome.no_course_exceeds_its_capacity(self, course: Size) {
   require course < @courses.size
-  claim @admitted(course).size <= @courses[course].places
-  claim @vacancies(course) == @courses[course].places - @admitted(course).size
+  claim @admitted(course).size <= @places[course]
+  claim @vacancies(course) == @places[course] - @admitted(course).size
 }
 
 pub proof fn Outcome.everyone_admitted_made_that_bid(self, course: Size, number: BidNumber) {
@@ -57,7 +57,7 @@ pub proof fn Outcome.nobody_is_refused_unfairly(self, number: BidNumber) {
   require @is_unmet(number)
 
   spec course = @bids.bid(number).course
-  claim course < @courses.size and @admitted(course).size == @courses[course].places
+  claim course < @courses.size and @admitted(course).size == @places[course]
   claim every other in @admitted(course) { @ranks_above(other, number) }
 
   @waiting_lists_are_exact(course, number)
@@ -65,7 +65,7 @@ pub proof fn Outcome.nobody_is_refused_unfairly(self, number: BidNumber) {
 
 // No fair way to give out the places gives anyone a choice that they prefer.
 pub proof fn Outcome.offers_are_the_best_possible(self, other: Allotment, number: BidNumber) {
-  require other.is_fair(@bids, @courses.map(course => course.places)), other.admits(@bids, number)
+  require other.is_fair(@bids, @places), other.admits(@bids, number)
   claim not @is_unmet(number)
 
   @unmet_goes_by_marks(number)

@@ -166,7 +166,7 @@ fn summary_row(outcome: Outcome, index: Size) -> List<Text> {
   [
     course.code,
     course.name,
-    "{course.places}",
+    "{outcome.places[index]}",
     "{outcome.qualified_counts[index]}",
     "{admitted.size}",
     "{outcome.vacancies(index)}",
@@ -184,7 +184,7 @@ fn cut_off(bids: Bids, admitted: [BidNumber]) -> Score? {
 pub fn totals(outcome: Outcome) -> Text {
   applicants = outcome.labels.sum(labels => labels.count)
   offers = Report.offers.row_count(outcome)
-  places = outcome.courses.sum(course => course.places)
+  places = outcome.places.sum()
   withdrawn = outcome.withdrawn_rows.sum(rows => rows.size)
   text = """
     applicants: {applicants.with_commas()}

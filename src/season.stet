@@ -43,7 +43,7 @@ fn filled(
 ) -> Season {
   proved require are_ascending(locations) and are_made_by(histories, round)
   claim result.round == round and result.histories == histories
-  claim result.outcome.courses == earlier.courses
+  claim result.outcome.courses == earlier.courses and result.outcome.places == earlier.places
 
   merits = Merits(histories)
   lists = rebidding.bid_lists(histories, locations, earlier.labels.size, merits)

@@ -44,6 +44,7 @@ spec fn are_made_by(histories: [History], round: Int) -> Bool {
 spec fn Season.leads_to(self, next: Season) -> Bool {
   @round < next.round
     and next.outcome.courses == @outcome.courses
+    and next.outcome.places == @outcome.places
     and next.histories.size == @histories.size
     and every at, revised in next.histories { @is_revision(at, revised, next.round) }
 }
@@ -170,7 +171,7 @@ proof fn Season.offers_stay_fair(self, next: Season) {
   require @leads_to(next)
 
   spec kept = @offers_in(next)
-  claim kept.is_fair(next.outcome.bids, next.outcome.courses.map(course => course.places))
+  claim kept.is_fair(next.outcome.bids, next.outcome.places)
 
   prove every number: BidNumber {
     every rival: BidNumber {
