@@ -1,17 +1,16 @@
 // What `changes` prints: a row for each applicant whose offered course changed in the last round.
 import parallel
 import ./output { Output }
-import ./reply_file { Reply }
+import ./reply_file { RoundRows }
 import ./season { Season }
 import ./sheet { Mistake }
 
-// The replies have to be in order of round.
-pub fn report(take start: Season, replies: [Reply]) -> Output fails Mistake {
-  last_round = replies.last()?.round
-  earlier_count = replies.count(reply => reply.round != last_round)
-  before = start.after(replies[..earlier_count])
+// The rounds have to be in order.
+pub fn report(take start: Season, rounds: [RoundRows]) -> Output fails Mistake {
+  earlier_count = max(rounds.size - 1, 0)
+  before = start.after(rounds[..earlier_count])
   was = offered_courses(before)
-  after = before.after(replies[earlier_count..])
+  after = before.after(rounds[earlier_count..])
   now = offered_courses(after)
 
   var rows = Output(0)

@@ -9,7 +9,7 @@ import ./course_file { Catalog }
 import ./explain
 import ./history { History }
 import ./invent
-import ./reply_file { Reply }
+import ./reply_file { RoundRows }
 import ./reports
 import ./saving
 import ./score_list
@@ -89,7 +89,7 @@ fn read_roster<C: Collector>(file: cli.File, catalog: Catalog) -> Roster<C.Secti
   sections.of_applications<C>(read_applications(file, catalog), catalog)
 }
 
-fn read_replies(file: cli.File, catalog: Catalog, applications: Applications) -> List<Reply> {
+fn read_replies(file: cli.File, catalog: Catalog, applications: Applications) -> List<RoundRows> {
   read_sheet(file, text => reply_file.parse(text, catalog, applications.applicants))
 }
 
@@ -103,9 +103,9 @@ fn first_outcome(catalog: Catalog, applications: Applications) -> Outcome {
 fn after_replies(file: cli.File, catalog: Catalog, applications: Applications) -> Season {
   from catalog, applications
 
-  replies = read_replies(file, catalog, applications)
+  rounds = read_replies(file, catalog, applications)
   start = Season(first_outcome(catalog, applications), applications.applicants)
-  start.after(replies) catch e { fail mistake_in(file, e) }
+  start.after(rounds) catch e { fail mistake_in(file, e) }
 }
 
 fn print(write: fn(fn([u8]) fails io.Error) fails io.Error) fails Failure {
@@ -165,9 +165,9 @@ fn print_scores(courses: cli.File, applicants: cli.File) {
 fn print_changes(courses: cli.File, applicants: cli.File, replies_file: cli.File) {
   catalog = read_sheet(courses, course_file.parse)
   applications = read_applications(applicants, catalog)
-  replies = read_replies(replies_file, catalog, applications)
+  rounds = read_replies(replies_file, catalog, applications)
   start = Season(first_outcome(catalog, applications), applications.applicants)
-  rows = changes.report(start, replies) catch e { fail mistake_in(replies_file, e) }
+  rows = changes.report(start, rounds) catch e { fail mistake_in(replies_file, e) }
   print(add => add(rows.bytes()))
 }
 

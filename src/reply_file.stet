@@ -10,12 +10,16 @@ import ./sheet { BadCell, Mistake }
 pub type Answer = accept(Size) | decline(Size) | withdraw | request(List<Size>)
 
 // `applicant` is a position in the applicants file.
-pub data Reply { line: Int, round: Round, applicant: Size, answer: Answer }
+pub data Reply { line: Int, applicant: Size, answer: Answer }
+
+// One round's rows, in the order of the file.
+pub data RoundRows { round: Round, replies: List<Reply> = [] }
 
 type Columns { count: Size, round: Size, id: Size, reply: Size, courses: Size }
 
-// Returns the replies by round, and then in the order of the file.
-pub fn parse(text: Str, catalog: Catalog, applicants: [Applicant]) -> List<Reply> fails Mistake {
+// Returns the rounds that have any rows, from the earliest on.
+pub fn parse(text: Str, catalog: Catalog, applicants: [Applicant]) -> List<RoundRows>
+    fails Mistake {
   var reader = csv.reader(text, ',')
   headings = sheet.read_headings(edit reader)
   columns = Columns {
@@ -29,23 +33,24 @@ pub fn parse(text: Str, catalog: Catalog, applicants: [Applicant]) -> List<Reply
   var by_id = Map<Text, Size>()
   for at, applicant in applicants { by_id[applicant.id.upper_ascii()] = at }
 
-  var replies = List<Reply>(), lines = Map<(Round, Size), Int>()
+  var rounds = List.filled_by(last_round + 1, round => RoundRows { round: Round(round) })
+  var lines = Map<(Round, Size), Int>()
   while sheet.next_row(edit reader) {
     line = reader.line
-    reply = parse_row(reader.row, line, columns, catalog, by_id) catch e {
+    (round, reply) = parse_row(reader.row, line, columns, catalog, by_id) catch e {
       fail Mistake { line, message: e.message }
     }
 
-    if lines.put((reply.round, reply.applicant), line) is some(first) {
+    if lines.put((round, reply.applicant), line) is some(first) {
       id = applicants[reply.applicant].id
-      fail Mistake { line, message: "{id} already replied in round {reply.round}, on line {first}" }
+      fail Mistake { line, message: "{id} already replied in round {round}, on line {first}" }
     }
 
-    replies.push(reply)
+    rounds[round].replies.push(reply)
   }
 
-  replies.sort_by_int(reply => reply.round)
-  replies
+  rounds.retain(rows => not rows.replies.is_empty())
+  rounds
 }
 
 fn parse_row(
@@ -54,14 +59,14 @@ fn parse_row(
   columns: Columns,
   catalog: Catalog,
   by_id: Map<Text, Size>,
-) -> Reply fails BadCell {
+) -> (Round, Reply) fails BadCell {
   sheet.check_width(row, columns.count)
   round = parse_round(row[columns.round])
   id = sheet.trim(row[columns.id])
   applicant = by_id.get(id.upper_ascii())
     else fail BadCell { message: "there's no applicant \"{id}\"" }
   named = applicant_file.parse_choices(row[columns.courses], catalog)
-  Reply { line, round, applicant, answer: parse_answer(sheet.trim(row[columns.reply]), named) }
+  (round, Reply { line, applicant, answer: parse_answer(sheet.trim(row[columns.reply]), named) })
 }
 
 fn parse_round(cell: Str) -> Round fails BadCell {

@@ -1,4 +1,4 @@
-fn read(text: Str) -> List<Reply> {
+fn read(text: Str) -> List<RoundRows> {
   catalog = course_file.parse(
     "code,name,places,minimum_utme,utme_weight,requirements\nA,Art,1,0,1,\nB,Botany,1,0,1,\n"
   )
@@ -9,10 +9,15 @@ const header = "round,id,reply,courses\n"
 
 test "replies are put in order of round, and ids and words ignore capitals" {
   expect read("{header}99,u1,WITHDRAW,\n10,U2,Decline,B\n9,u2,accept,B\n9,U1,request,B A\n") == [
-    Reply { line: 4, round: 9, applicant: 1, answer: :accept(1) },
-    Reply { line: 5, round: 9, applicant: 0, answer: :request([1, 0]) },
-    Reply { line: 3, round: 10, applicant: 1, answer: :decline(1) },
-    Reply { line: 2, round: 99, applicant: 0, answer: :withdraw },
+    RoundRows {
+      round: 9,
+      replies: [
+        Reply { line: 4, applicant: 1, answer: :accept(1) },
+        Reply { line: 5, applicant: 0, answer: :request([1, 0]) },
+      ],
+    },
+    RoundRows { round: 10, replies: [Reply { line: 3, applicant: 1, answer: :decline(1) }] },
+    RoundRows { round: 99, replies: [Reply { line: 2, applicant: 0, answer: :withdraw }] },
   ]
   expect read(header).is_empty()
 }
@@ -20,7 +25,8 @@ test "replies are put in order of round, and ids and words ignore capitals" {
 test "the file may be as untidy as the courses file" {
   untidy =
     "\u{feff},,\r\ncourses,note, reply ,,id,round\r\n\r\n\" A\u{a0} B \",x, request,,U1\u{200b}, 01"
-  expect read(untidy) == [Reply { line: 4, round: 1, applicant: 0, answer: :request([0, 1]) }]
+  reply = Reply { line: 4, applicant: 0, answer: :request([0, 1]) }
+  expect read(untidy) == [RoundRows { round: 1, replies: [reply] }]
 }
 
 test "every column is needed" {

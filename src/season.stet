@@ -10,7 +10,7 @@ import ./history { History, Round, Status }
 import ./labels { Location, are_ascending, locations_of }
 import ./merits { Merits }
 import ./rebidding { are_bids_of, are_in_order }
-import ./reply_file { Answer, Reply }
+import ./reply_file { Answer, Reply, RoundRows }
 import ./sheet { Mistake }
 
 // How things stand after a round.
@@ -76,22 +76,19 @@ pub fn Season.standing(self, applicant: Size) -> Standing {
   @outcome.standing_in(section, row, label)
 }
 
-// The replies have to be in order of round.
-pub fn Season.after(take self, replies: [Reply]) -> Season fails Mistake {
+// The rounds have to be in order.
+pub fn Season.after(take self, rounds: [RoundRows]) -> Season fails Mistake {
   from self
 
   var season = self
-  for some_replies in replies.chunks_by(reply => reply.round) {
-    season = season.after_round(some_replies[0].round, some_replies)
-  }
-
+  for rows in rounds { season = season.after_round(rows) }
   season
 }
 
-fn Season.after_round(take self, round: Round, replies: [Reply]) -> Season fails Mistake {
+fn Season.after_round(take self, rows: RoundRows) -> Season fails Mistake {
   from self
-  require round > @round
-  claim if succeeds { result.honors(self, replies) }
+  require rows.round > @round
+  claim if succeeds { result.honors(self, rows.replies) }
   claim if succeeds {
     every at, own in @histories {
       result.histories.get(at) is some(later) and later.follows(own)
@@ -99,6 +96,7 @@ fn Season.after_round(take self, round: Round, replies: [Reply]) -> Season fails
   }
 
   spec before = self
+  RoundRows { round, replies } = rows
   revised = parallel.map(replies, reply => @history_after(reply, round))
   Season { outcome, applicants, histories: earlier, locations, .. } = take self
   var histories = earlier
