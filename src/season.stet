@@ -97,11 +97,11 @@ fn Season.after_round(take self, rows: RoundRows) -> Season fails Mistake {
 
   spec before = self
   RoundRows { round, replies } = rows
-  revised = parallel.map(replies, reply => @history_after(reply, round))
+  updated = parallel.map(replies, reply => @history_after(reply, round))
   Season { outcome, applicants, histories: earlier, locations, .. } = take self
   var histories = earlier
-  for at, history in take revised {
-    invariant before.are_revised(histories, replies[..at], round)
+  for at, history in take updated {
+    invariant before.are_updated(histories, replies[..at], round)
 
     histories[replies[at].applicant] = history
   }
@@ -112,7 +112,7 @@ fn Season.after_round(take self, rows: RoundRows) -> Season fails Mistake {
 }
 
 fn Season.history_after(self, reply: Reply, round: Round) -> History fails Mistake {
-  claim if succeeds { @is_revision(reply.applicant, result, round) }
+  claim if succeeds { @is_update(reply.applicant, result, round) }
   claim if succeeds and reply.answer is :accept(_) | :request(_) {
     @accepts_any_offer(reply.applicant, result)
   }

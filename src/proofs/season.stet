@@ -3,35 +3,35 @@
 part of season
 
 // What any reply in this round, or silence, can make of an applicant's history.
-spec fn Season.is_revision(self, applicant: Int, revised: History, round: Int) -> Bool {
+spec fn Season.is_update(self, applicant: Int, updated: History, round: Int) -> Bool {
   opaque
 
   earlier = @histories.get(applicant) else return false
-  revised.follows(earlier)
-    and (every at in earlier.choices.size..revised.choices.size {
-      revised.choices[at].round == round
+  updated.follows(earlier)
+    and (every at in earlier.choices.size..updated.choices.size {
+      updated.choices[at].round == round
     })
     and every lower in 0..earlier.choices.size {
       every offered in 0..lower {
-        if @is_offered(applicant, offered) and revised.stands(lower) { revised.stands(offered) }
+        if @is_offered(applicant, offered) and updated.stands(lower) { updated.stands(offered) }
       }
     }
 }
 
-spec fn Season.accepts_any_offer(self, applicant: Int, revised: History) -> Bool {
+spec fn Season.accepts_any_offer(self, applicant: Int, updated: History) -> Bool {
   opaque
 
   every choice: Size {
-    if @is_offered(applicant, choice) { revised.stands(choice) and revised.status is :accepted }
+    if @is_offered(applicant, choice) { updated.stands(choice) and updated.status is :accepted }
   }
 }
 
-spec fn Season.are_revised(self, histories: [History], replies: [Reply], round: Int) -> Bool {
-  histories.size == @histories.size and every at, revised in histories {
-    @is_revision(at, revised, round)
+spec fn Season.are_updated(self, histories: [History], replies: [Reply], round: Int) -> Bool {
+  histories.size == @histories.size and every at, updated in histories {
+    @is_update(at, updated, round)
       and (gives_up_offer(replies, at)
-        or @accepts_any_offer(at, revised)
-        or (revised == @histories[at] and not accepts(replies, at)))
+        or @accepts_any_offer(at, updated)
+        or (updated == @histories[at] and not accepts(replies, at)))
   }
 }
 
@@ -46,7 +46,7 @@ spec fn Season.leads_to(self, next: Season) -> Bool {
     and next.outcome.courses == @outcome.courses
     and next.outcome.places == @outcome.places
     and next.histories.size == @histories.size
-    and every at, revised in next.histories { @is_revision(at, revised, next.round) }
+    and every at, updated in next.histories { @is_update(at, updated, next.round) }
 }
 
 // The number that the same applicant's bid for the same choice has in another round, or -1.
@@ -118,7 +118,7 @@ proof fn Season.carries_back(self, next: Season, now: BidNumber) {
   require @leads_to(next), next.outcome.bids.has(now), next.rank_of(now).0 <= @round
   claim @is_carried(next, next.number_in(self, now), now)
 
-  prove @is_revision(next.owner(now), next.histories[next.owner(now)], next.round)
+  prove @is_update(next.owner(now), next.histories[next.owner(now)], next.round)
 }
 
 // A bid that was met, and still stands, is met by the offers that still stand.
@@ -131,7 +131,7 @@ proof fn Season.stays_met(self, next: Season, offer: BidNumber, was: BidNumber, 
   @bid_has_choice(offer)
   @bid_has_choice(was)
   next.bid_has_choice(now)
-  prove @is_revision(@owner(was), next.histories[@owner(was)], next.round)
+  prove @is_update(@owner(was), next.histories[@owner(was)], next.round)
   prove @is_offered(@owner(was), @outcome.bids.bid(offer).choice)
   @carries_forward(next, offer)
   kept = BidNumber(@number_in(next, offer))
@@ -213,7 +213,7 @@ proof fn Season.standing_offer_is_kept(self, next: Season, applicant: Int, choic
 }
 
 proof fn Season.round_honors_offers(self, next: Season, replies: [Reply]) {
-  require @leads_to(next), @are_revised(next.histories, replies, next.round)
+  require @leads_to(next), @are_updated(next.histories, replies, next.round)
   claim next.honors(self, replies)
 
   prove every applicant: Size {
