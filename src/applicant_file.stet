@@ -159,7 +159,7 @@ fn parse_row(cells: [Text], header: Header, catalog: Catalog) -> Applicant fails
 pub fn parse_choices(cell: Str, catalog: Catalog) -> List<Size> fails BadCell {
   var choices = List<Size>()
   for code in sheet.words(cell) {
-    course = catalog.by_code.get(code) else fail BadCell { message: "there's no course {code}" }
+    course = catalog.course_called(code)
     if choices.has(course) { fail BadCell { message: "{code} is chosen twice" } }
     choices.push(course)
   }

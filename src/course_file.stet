@@ -67,7 +67,7 @@ fn Catalog.add(edit self, row: [Text], columns: Columns) {
   course = Course {
     code,
     name: sheet.trim(row[columns.name]),
-    places: sheet.whole_number("places", row[columns.places], max_number),
+    places: parse_places(row[columns.places]),
     minimum_utme: sheet.whole_number("minimum_utme", row[columns.minimum_utme], max_utme),
     utme_weight: sheet.whole_number("utme_weight", row[columns.utme_weight], max_number),
     requirements,
@@ -79,6 +79,14 @@ fn Catalog.add(edit self, row: [Text], columns: Columns) {
 
   @by_code[code] = @courses.size
   @courses.push(course)
+}
+
+pub fn Catalog.course_called(self, code: Str) -> Size fails BadCell {
+  @by_code.get(code) else fail BadCell { message: "there's no course {code}" }
+}
+
+pub fn parse_places(text: Str) -> Size fails BadCell {
+  sheet.whole_number("places", text, max_number)
 }
 
 // Reads a requirement such as "2 of Physics/Chemistry C6/Geography B3 x2".

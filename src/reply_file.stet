@@ -1,4 +1,4 @@
-// Reads the applicants' replies. README.md describes the format.
+// Reads the applicants' replies, and the revisions of places. README.md describes the format.
 import csv
 import ./applicant_file
 import ./course_file { Catalog }
@@ -12,8 +12,13 @@ pub type Answer = accept(Size) | decline(Size) | withdraw | request(List<Size>)
 // `applicant` is a position in the applicants file.
 pub data Reply { line: Int, applicant: Size, answer: Answer }
 
+// A course's new number of places.
+pub data Revision { line: Int, course: Size, places: Size }
+
 // One round's rows, in the order of the file.
-pub data RoundRows { round: Round, replies: List<Reply> = [] }
+pub data RoundRows { round: Round, replies: List<Reply> = [], revisions: List<Revision> = [] }
+
+type Row = reply(Reply) | revision(Revision)
 
 type Columns { count: Size, round: Size, id: Size, reply: Size, courses: Size }
 
@@ -34,22 +39,37 @@ pub fn parse(text: Str, catalog: Catalog, applicants: [Applicant]) -> List<Round
   for at, applicant in applicants { by_id[applicant.id.upper_ascii()] = at }
 
   var rounds = List.filled_by(last_round + 1, round => RoundRows { round: Round(round) })
-  var lines = Map<(Round, Size), Int>()
+  var reply_lines = Map<(Round, Size), Int>(), revision_lines = Map<(Round, Size), Int>()
   while sheet.next_row(edit reader) {
     line = reader.line
-    (round, reply) = parse_row(reader.row, line, columns, catalog, by_id) catch e {
+    (round, row) = parse_row(reader.row, line, columns, catalog, by_id) catch e {
       fail Mistake { line, message: e.message }
     }
 
-    if lines.put((round, reply.applicant), line) is some(first) {
-      id = applicants[reply.applicant].id
-      fail Mistake { line, message: "{id} already replied in round {round}, on line {first}" }
-    }
+    match take row {
+      :reply(reply) => {
+        if reply_lines.put((round, reply.applicant), line) is some(first) {
+          id = applicants[reply.applicant].id
+          fail Mistake { line, message: "{id} already replied in round {round}, on line {first}" }
+        }
 
-    rounds[round].replies.push(reply)
+        rounds[round].replies.push(reply)
+      }
+      :revision(revision) => {
+        if revision_lines.put((round, revision.course), line) is some(first) {
+          code = catalog.courses[revision.course].code
+          fail Mistake {
+            line,
+            message: "{code}'s places were already revised in round {round}, on line {first}",
+          }
+        }
+
+        rounds[round].revisions.push(revision)
+      }
+    }
   }
 
-  rounds.retain(rows => not rows.replies.is_empty())
+  rounds.retain(rows => not rows.replies.is_empty() or not rows.revisions.is_empty())
   rounds
 }
 
@@ -59,14 +79,26 @@ fn parse_row(
   columns: Columns,
   catalog: Catalog,
   by_id: Map<Text, Size>,
-) -> (Round, Reply) fails BadCell {
+) -> (Round, Row) fails BadCell {
   sheet.check_width(row, columns.count)
   round = parse_round(row[columns.round])
-  id = sheet.trim(row[columns.id])
+  (id, word) = (sheet.trim(row[columns.id]), sheet.trim(row[columns.reply]))
+  if word.equals_no_case_ascii("places") {
+    if not id.is_empty() { fail BadCell { message: "{word} can't have an id" } }
+    return (round, :revision(parse_revision(row[columns.courses], line, catalog)))
+  }
+
   applicant = by_id.get(id.upper_ascii())
     else fail BadCell { message: "there's no applicant \"{id}\"" }
   named = applicant_file.parse_choices(row[columns.courses], catalog)
-  (round, Reply { line, applicant, answer: parse_answer(sheet.trim(row[columns.reply]), named) })
+  (round, :reply(Reply { line, applicant, answer: parse_answer(word, named) }))
+}
+
+fn parse_revision(cell: Str, line: Int, catalog: Catalog) -> Revision fails BadCell {
+  [code, number] = sheet.words(cell)
+    else fail BadCell { message: "places needs just a course and a number, not \"{cell}\"" }
+
+  Revision { line, course: catalog.course_called(code), places: course_file.parse_places(number) }
 }
 
 fn parse_round(cell: Str) -> Round fails BadCell {

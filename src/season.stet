@@ -96,7 +96,7 @@ fn Season.after_round(take self, rows: RoundRows) -> Season fails Mistake {
   }
 
   spec before = self
-  RoundRows { round, replies } = rows
+  RoundRows { round, replies, .. } = rows
   updated = parallel.map(replies, reply => @history_after(reply, round))
   Season { outcome, applicants, histories: earlier, locations, .. } = take self
   var histories = earlier
