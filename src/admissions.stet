@@ -146,23 +146,33 @@ pub fn decide(take roster: Roster<Checked>) -> Outcome {
   }
 }
 
-// Fills the places afresh, from other bids by the same applicants.
+// Fills the places afresh, from other bids by the same applicants and with other capacities.
 pub fn Outcome.refilled(
   take self,
+  take places: List<Size>,
   take lists: List<BidList>,
   take withdrawn_rows: List<List<Size>>,
 ) -> Outcome {
+  proved require places.size == @courses.size
   proved require every list in lists { are_grouped(list.items) }
   claim result.courses == @courses and identical(result.labels, @labels)
-  claim result.places == @places
+  claim result.places == places
   claim result.eligibility == @eligibility and result.withdrawn_rows == withdrawn_rows
   claim result.bids.sections.size == lists.size
   claim every at, list in lists {
     differ_only_in_offers(result.bids.sections[at].items, list.items)
   }
 
-  (settled, ranked, offer_counts) = settle(@places, Bids(lists))
-  Outcome { ..self, bids: settled, is_after_replies: true, withdrawn_rows, ranked, offer_counts }
+  (settled, ranked, offer_counts) = settle(places, Bids(lists))
+  Outcome {
+    ..self,
+    bids: settled,
+    is_after_replies: true,
+    withdrawn_rows,
+    places,
+    ranked,
+    offer_counts,
+  }
 }
 
 // Returns the bids with their offers, each course's ranking, and how many offers it makes.

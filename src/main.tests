@@ -660,6 +660,118 @@ test "explain shows the withdrawn no alternatives" with scenarios {
   })
 }
 
+test "a new place is passed down the line, but not to someone who accepts" with scenarios {
+  with_five_applicants(() => {
+    expect_changes("1,,places,MED 2\n", "U2,Musa,CSC,MED\nU3,Femi,,CSC\n")
+    expect_changes("1,,Places,MED 2\n1,U2,accept,CSC\n", "U3,Femi,,MED\n")
+  })
+}
+
+test "a round of revisions alone has its own changes" with scenarios {
+  with_five_applicants(() => {
+    expect_changes(
+      "4,,places,CSC 2\n1,U3,request,AGR\n1,U4,request,AGR\n2,U5,accept,AGR\n",
+      "U3,Femi,AGR,CSC\nU4,Ngozi,,AGR\n",
+    )
+    expect_changes("1,U1,decline,MED\n2,,places,MED 1\n", "")
+  })
+}
+
+test "a course that's cut to its offers is no longer open" with scenarios {
+  with_five_applicants(() => {
+    expect run_with_replies(place_five, "1,,places,AGR 1\n") == CommandResult {
+      stdout: "applicants: 5\noffers: 3\nunplaced: 2\nvacancies: 0\nwithdrawn: 0\n",
+    }
+
+    expect rows_of("alternatives.csv")[1..] == ["U3,Femi,MED CSC,", "U4,Ngozi,CSC,"]
+  })
+}
+
+test "a number of places lasts until a later round revises it" with scenarios {
+  with_five_applicants(() => {
+    expect run_with_replies(place_five, "3,,places,MED 4\n1,,places,MED 9\n1,,places,CSC 3\n")
+      == CommandResult {
+        stdout: "applicants: 5\noffers: 5\nunplaced: 0\nvacancies: 4\nwithdrawn: 0\n",
+      }
+
+    expect rows_of("summary.csv")[1..] == [
+      "MED,Medicine,4,3,3,1,0,267",
+      "CSC,Computing,3,4,1,2,0,246",
+      "AGR,Agriculture,2,5,1,1,0,174",
+    ]
+  })
+}
+
+test "explain counts vacancies by the number in force" with scenarios {
+  with_five_applicants(() => {
+    expect_explained("U4", "1,,places,AGR 7\n2,U5,accept,AGR\n", [
+      "U4 Ngozi, UTME 240",
+      "1. CSC Computing: number 2 on the waiting list",
+      "   score 246 = UTME 240 + English 6",
+      "No offer. Still open:",
+      "   AGR Agriculture, 6 vacancies",
+    ])
+  })
+}
+
+fn expect_refused(rows: Str, line: Int, message: Str) {
+  _ = run_command(place_five)
+  before = Report.all.map(report => rows_of(report.file_name))
+  for command in [place_five, "changes c.csv a.csv", "explain c.csv a.csv U5"] {
+    expect run_with_replies(command, rows)
+      == CommandResult { exit_code: 1, stderr: "admit: r.csv, line {line}: {message}\n" }
+  }
+
+  expect Report.all.map(report => rows_of(report.file_name)) == before
+}
+
+test "a course is revised once in a round" with scenarios {
+  with_five_applicants(() => {
+    message = "MED's places were already revised in round 2, on line 2"
+    expect_refused("2,,places,MED 2\n2,,places,MED 3\n", 3, message)
+  })
+}
+
+test "a revision doesn't change which replies fit, in its own round or before" with scenarios {
+  with_five_applicants(() => {
+    for round in [1, 2] {
+      message = "before round 1, U2 had an offer for another course, CSC"
+      expect_refused("{round},,places,MED 2\n1,U2,accept,MED\n", 3, message)
+      message_for_u4 = "before round 1, U4 didn't have CSC as an open course"
+      expect_refused("{round},,places,CSC 9\n1,U4,request,CSC\n", 3, message_for_u4)
+    }
+
+    expect_changes("1,,places,AGR 1\n1,U4,request,AGR\n", "")
+  })
+}
+
+test "a cut that would take away an offer is refused" with scenarios {
+  (rows, round, cut, loser) = each(
+    ("1,U5,accept,AGR\n1,,places,AGR 0", 1, "AGR to 0 places", "U5"),
+    ("1,U5,accept,AGR\n2,,places,AGR 0", 2, "AGR to 0 places", "U5"),
+    ("1,U3,request,AGR\n2,,places,AGR 1", 2, "AGR to 1 place", "U3"),
+    ("1,,places,MED 3\n2,,places,MED 1", 2, "MED to 1 place", "U2"),
+    // A later round can't make up for it.
+    ("2,,places,CSC 1\n1,,places,CSC 0", 1, "CSC to 0 places", "U2"),
+    // Ada would only move down.
+    ("1,,places,CSC 9\n1,,places,MED 0", 1, "MED to 0 places", "U1"),
+    // She would push Musa out of CSC, whose own revision is harmless.
+    ("1,,places,CSC 1\n1,,places,MED 0", 1, "MED to 0 places", "U1"),
+  )
+  with_five_applicants(() => {
+    expect_refused(rows, 3, "in round {round}, cutting {cut} would take away {loser}'s offer")
+  })
+}
+
+test "a course can be cut below its offers if their holders leave or move up" with scenarios {
+  with_five_applicants(() => {
+    expect_changes("1,,places,MED 0\n1,U1,decline,MED\n", "U1,Ada,MED,\n")
+    expect_changes("1,,places,AGR 0\n1,U5,withdraw,\n", "U5,Udo,AGR,\n")
+    expect_changes("1,,places,CSC 0\n1,,places,MED 2\n", "U2,Musa,CSC,MED\n")
+    expect_changes("1,,places,CSC 0\n1,U1,withdraw,\n", "U1,Ada,MED,\nU2,Musa,CSC,MED\n")
+  })
+}
+
 fn expect_plain_story(edit rng: random.Rng, courses: Str, applicants: Str, round_count: Size) {
   story = plain_replies.random_story(edit rng, courses, applicants, round_count)
   replies = plain_replies.text_of(story.rows)

@@ -1,16 +1,16 @@
 // Takes the applicants' replies a round at a time, and fills the places afresh after each.
-part reply_promises, proofs/season
+part reply_promises, revisions, proofs/season
 
 import parallel
 import ./admissions { Outcome, Standing }
 import ./allotments { Allotment, outranks }
-import ./bids { BidNumber }
+import ./bids { Bid, BidNumber }
 import ./courses { Applicant, Course }
 import ./history { History, Round, Status }
 import ./labels { Location, are_ascending, locations_of }
 import ./merits { Merits }
 import ./rebidding { are_bids_of, are_in_order }
-import ./reply_file { Answer, Reply, RoundRows }
+import ./reply_file { Answer, Reply, Revision, RoundRows }
 import ./sheet { Mistake }
 
 // How things stand after a round.
@@ -31,25 +31,27 @@ pub type Season {
 pub fn Season.new(take outcome: Outcome, applicants: [Applicant]) -> Season {
   histories = parallel.map(applicants, applicant => History(applicant, outcome.courses))
   locations = locations_of(outcome.labels)
-  filled(0, outcome, applicants, histories, locations)
+  filled(0, outcome.places, outcome, applicants, histories, locations)
 }
 
 fn filled(
   round: Round,
+  take places: List<Size>,
   take earlier: Outcome,
   applicants: [Applicant],
   take histories: List<History>,
   take locations: List<Location>,
 ) -> Season {
   proved require are_ascending(locations) and are_made_by(histories, round)
+  proved require places.size == earlier.courses.size
   claim result.round == round and result.histories == histories
-  claim result.outcome.courses == earlier.courses and result.outcome.places == earlier.places
+  claim result.outcome.courses == earlier.courses and result.outcome.places == places
 
   merits = Merits(histories)
   lists = rebidding.bid_lists(histories, locations, earlier.labels.size, merits)
   withdrawn = withdrawn_rows(histories, locations, earlier.labels.size)
   spec given = lists
-  outcome = earlier.refilled(lists, withdrawn)
+  outcome = earlier.refilled(places, lists, withdrawn)
   proof rebidding.lists_are_right(outcome.bids, given, histories, locations, merits)
   Season { round, outcome, applicants, histories, locations }
 }
@@ -76,6 +78,10 @@ pub fn Season.standing(self, applicant: Size) -> Standing {
   @outcome.standing_in(section, row, label)
 }
 
+pub fn Season.offers(self) -> List<Bid?> {
+  parallel.filled_by(@histories.size, applicant => @standing(applicant).offer)
+}
+
 // The rounds have to be in order.
 pub fn Season.after(take self, rounds: [RoundRows]) -> Season fails Mistake {
   from self
@@ -96,8 +102,10 @@ fn Season.after_round(take self, rows: RoundRows) -> Season fails Mistake {
   }
 
   spec before = self
-  RoundRows { round, replies, .. } = rows
+  RoundRows { round, replies, revisions } = rows
   updated = parallel.map(replies, reply => @history_after(reply, round))
+  places = revised(@outcome.places, revisions)
+  at_risk = if @offers_fit(places) { none } else { @offers() }
   Season { outcome, applicants, histories: earlier, locations, .. } = take self
   var histories = earlier
   for at, history in take updated {
@@ -106,7 +114,8 @@ fn Season.after_round(take self, rows: RoundRows) -> Season fails Mistake {
     histories[replies[at].applicant] = history
   }
 
-  next = filled(round, outcome, applicants, histories, locations)
+  next = filled(round, places, outcome, applicants, histories, locations)
+  if at_risk is some(offers) { next.refuse_lost_offers(offers, revisions) }
   proof before.round_honors_offers(next, replies)
   next
 }
