@@ -776,6 +776,7 @@ fn expect_plain_story(edit rng: random.Rng, courses: Str, applicants: Str, round
   story = plain_replies.random_story(edit rng, courses, applicants, round_count)
   replies = plain_replies.text_of(story.rows)
   misfits = rng.sample(story.misfits, min(story.misfits.size, 2))
+  bad_cuts = rng.sample(story.bad_cuts, min(story.bad_cuts.size, 2))
   with_sample(() => {
     write_file("c.csv", courses)
     write_file("a.csv", applicants)
@@ -791,6 +792,12 @@ fn expect_plain_story(edit rng: random.Rng, courses: Str, applicants: Str, round
       result = run_with_replies("changes c.csv a.csv", plain_replies.text_of([misfit]) + replies)
       expect result.exit_code == 1 and result.stderr.starts_with("admit: r.csv, line 2: ")
     }
+
+    for cut in bad_cuts {
+      result = run_with_replies("changes c.csv a.csv", plain_replies.text_of(cut.rows))
+      expect result.exit_code == 1
+      expect cut.errors.any(error => result.stderr == "admit: r.csv, {error}\n")
+    }
   })
 }
 
@@ -798,6 +805,20 @@ test "random replies' results are the plain version's" (seed: u32) with scenario
   var rng = random.new(seed)
   (courses, applicants) = plain_round.random_files(edit rng, rng.below(8), rng.below(25))
   expect_plain_story(edit rng, courses, applicants, rng.below(7))
+}
+
+// Everyone qualifies and each course ranks them differently, so a revision moves many of them.
+test "crowded courses' revisions give the plain version's results" (seed: u32) with scenarios {
+  var rng = random.new(seed)
+  courses = rows_by(4, at => "C{at},A course,{rng.below(4)},0,0,S{at} F9")
+  applicants = rows_by(rng.below(14), at => {
+    choices = rng.sample([0, 1, 2, 3], rng.between(2, 4)).map(course => "C{course}")
+    grades = List.filled_by(4, _ => ["A1", "B3", "C6", "F9"][rng.below(4)])
+    "U{at},Ada,1,{choices.join(" ")},{grades.join(",")}"
+  })
+
+  header = "id,name,utme,choices,S0,S1,S2,S3\n"
+  expect_plain_story(edit rng, course_header + courses, header + applicants, rng.below(5))
 }
 
 test "replies' results are the plain version's over several tiles and sections" with scenarios {

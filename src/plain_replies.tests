@@ -1,4 +1,4 @@
-// A plain version of the rounds of replies, which makes up the replies as it goes.
+// A plain version of the rounds of replies, which makes up replies and revisions as it goes.
 import random
 import ./applicant_file
 import ./course_file
@@ -9,10 +9,15 @@ import ./plain_round { Person, Position, Wish, csv_text, results_of }
 pub data Story {
   rows: List<List<Text>>,
   misfits: List<List<Text>>,  // Any one of these, if it's added, should get the file refused.
+  bad_cuts: List<BadCut>,
   reports: List<Text>,
   totals: Text,
   changes: Text,
 }
+
+// A file whose last round would break rule 7. It starts with that round's revisions, and any of
+// these errors would be true of it.
+pub data BadCut { rows: List<List<Text>>, errors: List<Text> }
 
 type Word = accept | decline | withdraw | request
 
@@ -53,10 +58,24 @@ fn random_reply(edit rng: random.Rng, position: Position, course_count: Size) ->
 }
 
 // This is rule 7 of NOTES.md. Nothing in the plain version sets out to keep it.
-fn expect_no_worse(before: Person, after: Person, was: Size?, now: Size?) {
-  held = before.wishes.find_where(wish => wish.course == was) else return
-  expect before.wishes[..held + 1].any(wish => wish.course == now)
-  expect now == was or not after.has_accepted
+fn is_no_worse(before: Person, after: Person, was: Size?, now: Size?) -> Bool {
+  held = before.wishes.find_where(wish => wish.course == was) else return true
+  before.wishes[..held + 1].any(wish => wish.course == now)
+    and (now == was or not after.has_accepted)
+}
+
+// Returns some courses, each with a number of places. Most of those are near its count of offers.
+fn random_revisions(
+  edit rng: random.Rng,
+  positions: [Position],
+  course_count: Size,
+) -> List<(Int, Int)> {
+  all = List.filled_by(course_count, at => at)
+  rng.sample(all, min(rng.below(4), course_count)).map(course => {
+    offers = positions.count(position => position.offer == course)
+    numbers = [0, max(offers - 1, 0), offers, offers + 1, rng.below(2 * offers + 3), 0x7fff_ffff]
+    (course, numbers[rng.below(numbers.size)])
+  })
 }
 
 pub fn random_story(
@@ -66,7 +85,7 @@ pub fn random_story(
   round_count: Size,
 ) -> Story {
   catalog = course_file.parse(courses_text)
-  courses = catalog.courses
+  var courses = copy catalog.courses, bad_cuts = List<BadCut>()
   applicants = applicant_file.parse(applicants_text, catalog).applicants
   var people = applicants.map(Person.new), rows = List<List<Text>>(), misfits = List<List<Text>>()
   var results = results_of(courses, applicants, people, has_replies: true)
@@ -89,19 +108,48 @@ pub fn random_story(
       if word is :decline | :withdraw { leavers.add(at) }
     }
 
-    if rows.size > row_count { earlier = positions }  // A round with no rows isn't in the file.
-    results = results_of(courses, applicants, people, has_replies: true)
-    for at, position in results.positions {
-      if not leavers.has(at) {
-        expect_no_worse(before[at], people[at], positions[at].offer, position.offer)
+    // While the revisions leave someone worse off, they make a bad cut, and one is dropped.
+    var revisions = random_revisions(edit rng, positions, courses.size)
+    loop {
+      var revised = copy courses
+      for (course, places) in revisions { revised[course].places = places }
+      results = results_of(revised, applicants, people, has_replies: true)
+      losers = List.filled_by(people.size, at => at).filter(at => {
+        (was, now) = (positions[at].offer, results.positions[at].offer)
+        not leavers.has(at) and not is_no_worse(before[at], people[at], was, now)
+      })
+
+      cells = revisions.map(((course, places)) => "{courses[course].code} {places}")
+      revision_rows: List<List<Text>> = cells.map(cell => ["{round}", "", "places", cell])
+      if losers.is_empty() {
+        rows.append(revision_rows)
+        courses = revised
+        break
       }
+
+      var errors = List<Text>()
+      for at, (course, places) in revisions {
+        loser = losers.first_where(each => positions[each].offer == course) else continue
+        if places >= positions.count(position => position.offer == course) { continue }
+        cut = "cutting {courses[course].code} to {places.with_noun("place", "places")}"
+        errors.push(
+          "line {at + 2}: in round {round}, {cut} would take away {applicants[loser].id}'s offer"
+        )
+      }
+
+      expect not errors.is_empty()  // Nothing but a cut ever leaves anyone worse off.
+      bad_cuts.push(BadCut { rows: revision_rows + rows, errors })
+      _ = revisions.pop()
     }
+
+    if rows.size > row_count { earlier = positions }  // A round with no rows isn't in the file.
   }
 
   rng.shuffle(edit rows)
   Story {
     rows,
     misfits,
+    bad_cuts,
     totals: totals_of(courses, people, results.positions),
     changes: changes_of(courses, applicants, earlier, results.positions),
     reports: results.reports,
