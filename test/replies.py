@@ -1,8 +1,9 @@
 #!/usr/bin/env python3
 """Takes the built program through five rounds of 20,000 replies among 60,000 applicants.
 
-After each round, the offers, waiting lists and changes are compared with the textbook algorithm's,
-and nobody may be worse off unless they declined or withdrew. test/full_size.py checks the scores.
+Each round but the first also revises 50 courses' places. After each, the offers, waiting lists and
+changes are compared with the textbook algorithm's, and nobody may be worse off unless they declined
+or withdrew. test/full_size.py checks the scores.
 """
 import csv
 import heapq
@@ -82,6 +83,12 @@ class Season:
             self.wishes[who].append(Wish(self.counts[who], code, number))
         return "request", wanted
 
+    def revise(self, code, rng):
+        """Makes up a number of places, which leaves room for the holders who are staying."""
+        staying = sum(wish in self.wishes[who] for _, who, wish in self.held[code])
+        self.places[code] = rng.choice([staying, staying + 1, self.places[code] + 30])
+        return self.places[code]
+
     def listed(self, lists, last_cell):
         return [
             [code, who, str(self.scores[who][code]), str(wish.number), last_cell(who)]
@@ -102,6 +109,11 @@ def check_round(season, before, words):
     assert rows("out/offers.csv", "course id score choice accepted") == offers
     waiting = season.listed(season.refused, lambda who: code_of(season.offers, who))
     assert rows("out/waiting.csv", "course id score choice offer") == waiting
+    summary = [
+        [code, str(places), str(places - len(season.held[code]))]
+        for code, places in season.places.items()
+    ]
+    assert rows("out/summary.csv", "course places vacancies") == summary
     moves = [[who, code_of(before, who), code_of(season.offers, who)] for who in season.wishes]
     assert rows("changes.csv", "id was now") == [move for move in moves if move[1] != move[2]]
 
@@ -123,6 +135,8 @@ def main():
             for who in rng.sample(present, 20_000):
                 words[who], codes = season.reply(who, number, rng)
                 file.write(f"{number},{who},{words[who]},{' '.join(codes)}\n")
+            for code in rng.sample(list(season.places), 50) if number > 1 else []:
+                file.write(f"{number},,places,{code} {season.revise(code, rng)}\n")
             file.flush()
             season.last_word.update(words)
             season.fill()
