@@ -1,4 +1,5 @@
 // What `changes` prints: a row for each applicant whose offered course changed in the last round.
+import parallel
 import ./output { Output }
 import ./reply_file { RoundRows }
 import ./season { Season }
@@ -22,7 +23,9 @@ pub fn report(take start: Season, rounds: [RoundRows]) -> Output fails Mistake {
   rows
 }
 
-fn offered_courses(season: Season) -> List<u32?> { season.offers().map(offer => offer?.course) }
+fn offered_courses(season: Season) -> List<u32?> {
+  parallel.filled_by(season.applicants.size, at => season.standing(at).offer?.course)
+}
 
 fn code_of(course: u32?, season: Season) -> Text {
   season.outcome.courses[course else return ""].code

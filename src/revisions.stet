@@ -15,6 +15,10 @@ fn Season.offers_fit(self, places: [Size]) -> Bool {
   true
 }
 
+fn Season.offers(self) -> List<Bid?> {
+  parallel.filled_by(@histories.size, applicant => @standing(applicant).offer)
+}
+
 // `earlier` has each applicant's offer before the round. A course may be cut below the offers that
 // it had made, since their holders may have left or moved up.
 fn Season.refuse_lost_offers(self, earlier: [Bid?], revisions: [Revision]) fails Mistake {

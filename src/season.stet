@@ -78,10 +78,6 @@ pub fn Season.standing(self, applicant: Size) -> Standing {
   @outcome.standing_in(section, row, label)
 }
 
-pub fn Season.offers(self) -> List<Bid?> {
-  parallel.filled_by(@histories.size, applicant => @standing(applicant).offer)
-}
-
 // The rounds have to be in order.
 pub fn Season.after(take self, rounds: [RoundRows]) -> Season fails Mistake {
   from self
