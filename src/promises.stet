@@ -63,6 +63,11 @@ pub proof fn Outcome.nobody_is_refused_unfairly(self, number: BidNumber) {
   @waiting_lists_are_exact(course, number)
 }
 
+pub proof fn Outcome.nobody_waits_for_an_empty_place(self, course: Size) {
+  require course < @courses.size
+  claim @waiting(course).is_empty() or @admitted(course).size == @places[course]
+}
+
 // No fair way to give out the places gives anyone a choice that they prefer.
 pub proof fn Outcome.offers_are_the_best_possible(self, other: Allotment, number: BidNumber) {
   require other.is_fair(@bids, @places), other.admits(@bids, number)

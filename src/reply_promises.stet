@@ -1,5 +1,5 @@
 // What holds after every round of replies, besides all that src/promises.stet says of its Outcome.
-// These are the ranking and rules 7 and 8 of NOTES.md.
+// These are the ranking, the numbers of places in force, and rules 7 and 8 of NOTES.md.
 part of season
 
 spec fn Season.owner(self, number: Int) -> Int {
@@ -30,6 +30,13 @@ pub proof fn Season.nobody_is_listed_for_what_they_gave_up(self, course: Size, n
     and own.choices.get(@outcome.bids.bid(number).choice) is some(choice)
     and choice.course == course
     and not choice.is_given_up
+}
+
+// Each course has the number that its revision gives, or else the number that it had.
+spec fn are_revised(places: [Size], earlier: [Size], revisions: [Revision]) -> Bool {
+  places.size == earlier.size and every course, count in places {
+    count == (revisions.last_where(each => each.course == course)?.places else earlier[course])
+  }
 }
 
 spec fn Season.is_offered(self, applicant: Int, choice: Int) -> Bool {

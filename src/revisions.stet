@@ -2,12 +2,21 @@
 part of season
 
 fn revised(take places: List<Size>, revisions: [Revision]) -> List<Size> {
-  for revision in revisions { places[revision.course] = revision.places }
+  claim are_revised(result, old places, revisions)
+
+  for done, revision in revisions {
+    invariant are_revised(places, old places, revisions[..done])
+
+    places[revision.course] = revision.places
+  }
+
   places
 }
 
 // If they do, the round can't cost anyone an offer (src/proofs/season.stet).
 fn Season.offers_fit(self, places: [Size]) -> Bool {
+  claim if result { @has_room_in(places) }
+
   for course, count in places {
     if @outcome.admitted(course).size > count { return false }
   }
@@ -16,12 +25,17 @@ fn Season.offers_fit(self, places: [Size]) -> Bool {
 }
 
 fn Season.offers(self) -> List<Bid?> {
+  claim @are_offers(result)
+
   parallel.filled_by(@histories.size, applicant => @standing(applicant).offer)
 }
 
 // `earlier` has each applicant's offer before the round. A course may be cut below the offers that
 // it had made, since their holders may have left or moved up.
 fn Season.refuse_lost_offers(self, earlier: [Bid?], revisions: [Revision]) fails Mistake {
+  proved require earlier.size == @histories.size
+  claim succeeds == @keeps(earlier)
+
   offers = @offers()
   for at, history in @histories {
     if is_lost(earlier[at], offers[at], history) { fail @mistaken_cut(earlier, offers, revisions) }

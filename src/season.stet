@@ -29,6 +29,8 @@ pub type Season {
 
 // Starts from these applicants' results, before any of them has replied.
 pub fn Season.new(take outcome: Outcome, applicants: [Applicant]) -> Season {
+  claim result.outcome.places == outcome.places
+
   histories = parallel.map(applicants, applicant => History(applicant, outcome.courses))
   locations = locations_of(outcome.labels)
   filled(0, outcome.places, outcome, applicants, histories, locations)
@@ -74,6 +76,8 @@ pub fn Season.standing(self, applicant: Size) -> Standing {
     if @is_offered(applicant, choice) { result.offer is some(bid) and bid.choice == choice }
   }
 
+  claim if result.offer is some(bid) { @is_offered(applicant, bid.choice) }
+
   Location { section, row, label } = @locations[applicant]
   @outcome.standing_in(section, row, label)
 }
@@ -90,6 +94,10 @@ pub fn Season.after(take self, rounds: [RoundRows]) -> Season fails Mistake {
 fn Season.after_round(take self, rows: RoundRows) -> Season fails Mistake {
   from self
   require rows.round > @round
+  claim if succeeds {
+    are_revised(result.outcome.places, @outcome.places, rows.revisions)
+  }
+
   claim if succeeds { result.honors(self, rows.replies) }
   claim if succeeds {
     every at, own in @histories {
@@ -112,7 +120,7 @@ fn Season.after_round(take self, rows: RoundRows) -> Season fails Mistake {
 
   next = filled(round, places, outcome, applicants, histories, locations)
   if at_risk is some(offers) { next.refuse_lost_offers(offers, revisions) }
-  proof before.round_honors_offers(next, replies)
+  proof before.round_honors_offers(next, replies, at_risk)
   next
 }
 

@@ -1,5 +1,6 @@
 // Why nobody loses an offer. The last round's offers that still stand are a fair allotment of this
 // round's bids, since every new bid ranks below them, and the placement does at least as well.
+// That needs each course to have room for them, and a round is checked instead if one hasn't.
 part of season
 
 // What any reply in this round, or silence, can make of an applicant's history.
@@ -44,9 +45,34 @@ spec fn are_made_by(histories: [History], round: Int) -> Bool {
 spec fn Season.leads_to(self, next: Season) -> Bool {
   @round < next.round
     and next.outcome.courses == @outcome.courses
-    and next.outcome.places == @outcome.places
     and next.histories.size == @histories.size
     and every at, updated in next.histories { @is_update(at, updated, next.round) }
+}
+
+spec fn Season.has_room_in(self, places: [Size]) -> Bool {
+  every course, count in places {
+    course < @outcome.courses.size and @outcome.admitted(course).size <= count
+  }
+}
+
+// Each item is the offer that its applicant holds.
+spec fn Season.are_offers(self, offers: [Bid?]) -> Bool {
+  offers.size == @histories.size and every at, offer in offers { @is_offer(at, offer) }
+}
+
+spec fn Season.is_offer(self, applicant: Int, offer: Bid?) -> Bool {
+  every choice: Size {
+    @is_offered(applicant, choice) == (offer is some(bid) and bid.choice == choice)
+  }
+}
+
+// Whoever hasn't given up their earlier offer has it still, or a higher choice.
+spec fn Season.keeps(self, earlier: [Bid?]) -> Bool {
+  every at, offer in earlier {
+    if offer is some(bid) and @histories.get(at) is some(own) and own.stands(bid.choice) {
+      @has_as_good(at, bid.choice)
+    }
+  }
 }
 
 // The number that the same applicant's bid for the same choice has in another round, or -1.
@@ -168,7 +194,7 @@ proof fn Season.rival_is_met(self, next: Season, offer: BidNumber, rival: BidNum
 }
 
 proof fn Season.offers_stay_fair(self, next: Season) {
-  require @leads_to(next)
+  require @leads_to(next), @has_room_in(next.outcome.places)
 
   spec kept = @offers_in(next)
   claim kept.is_fair(next.outcome.bids, next.outcome.places)
@@ -190,10 +216,9 @@ proof fn Season.offers_stay_fair(self, next: Season) {
 }
 
 proof fn Season.standing_offer_is_kept(self, next: Season, applicant: Int, choice: Int) {
-  require @leads_to(next), @is_offered(applicant, choice)
+  require @leads_to(next), @has_room_in(next.outcome.places), @is_offered(applicant, choice)
   require next.histories.get(applicant) is some(own) and own.stands(choice)
   claim next.has_as_good(applicant, choice)
-  claim if next.has_accepted(applicant) { next.is_offered(applicant, choice) }
 
   @choice_has_bid(applicant, choice)
   @carries_forward(next, BidNumber(@number_for(applicant, choice)))
@@ -204,7 +229,7 @@ proof fn Season.standing_offer_is_kept(self, next: Season, applicant: Int, choic
     if better <= now
         and next.outcome.bids.have_one_applicant(better, now)
         and next.outcome.is_admitted(better) {
-      next.has_as_good(applicant, choice) and if next.has_accepted(applicant) { better == now }
+      next.has_as_good(applicant, choice)
     }
   } by {
     next.compare(better, now)
@@ -212,8 +237,28 @@ proof fn Season.standing_offer_is_kept(self, next: Season, applicant: Int, choic
   }
 }
 
-proof fn Season.round_honors_offers(self, next: Season, replies: [Reply]) {
+// Someone who has accepted has only one choice that stands.
+proof fn Season.accepted_offer_stays(self, applicant: Int, choice: Int) {
+  require @has_accepted(applicant),
+    @histories[applicant].stands(choice),
+    @has_as_good(applicant, choice)
+  claim @is_offered(applicant, choice)
+
+  prove every better in 0..=choice {
+    if @is_offered(applicant, better) { better == choice }
+  } by {
+    @choice_has_bid(applicant, better)
+  }
+}
+
+proof fn Season.round_honors_offers(self, next: Season, replies: [Reply], checked: List<Bid?>?) {
   require @leads_to(next), @are_updated(next.histories, replies, next.round)
+  require if checked is some(offers) {
+    @are_offers(offers) and next.keeps(offers)
+  } else {
+    @has_room_in(next.outcome.places)
+  }
+
   claim next.honors(self, replies)
 
   prove every applicant: Size {
@@ -226,6 +271,8 @@ proof fn Season.round_honors_offers(self, next: Season, replies: [Reply]) {
       }
     }
   } by {
-    @standing_offer_is_kept(next, applicant, choice)
+    @choice_has_bid(applicant, choice)
+    if checked is none { @standing_offer_is_kept(next, applicant, choice) }
+    if next.has_accepted(applicant) { next.accepted_offer_stays(applicant, choice) }
   }
 }
