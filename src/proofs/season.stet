@@ -181,7 +181,6 @@ proof fn Season.rival_is_met(self, next: Season, offer: BidNumber, rival: BidNum
   was = BidNumber(next.number_in(self, rival))
   @courses_rank_by_round_then_score_then_row(was, offer)
   if @outcome.is_unmet(was) { @outcome.nobody_is_refused_unfairly(was) }
-  prove not @outcome.is_unmet(was)
   prove every better: BidNumber {
     if better <= was
         and @outcome.bids.have_one_applicant(better, was)
@@ -220,7 +219,6 @@ proof fn Season.standing_offer_is_kept(self, next: Season, applicant: Int, choic
   require next.histories.get(applicant) is some(own) and own.stands(choice)
   claim next.has_as_good(applicant, choice)
 
-  @choice_has_bid(applicant, choice)
   @carries_forward(next, BidNumber(@number_for(applicant, choice)))
   @offers_stay_fair(next)
   now = BidNumber(next.number_for(applicant, choice))
@@ -243,12 +241,6 @@ proof fn Season.accepted_offer_stays(self, applicant: Int, choice: Int) {
     @histories[applicant].stands(choice),
     @has_as_good(applicant, choice)
   claim @is_offered(applicant, choice)
-
-  prove every better in 0..=choice {
-    if @is_offered(applicant, better) { better == choice }
-  } by {
-    @choice_has_bid(applicant, better)
-  }
 }
 
 proof fn Season.round_honors_offers(self, next: Season, replies: [Reply], checked: List<Bid?>?) {
