@@ -69,8 +69,8 @@ Once offers have gone out, keep every reply in one file, and give it to `place` 
 `--replies FILE`. Each run starts from the first results and goes through the rounds in order.
 
 **The courses and applicants files must stay the same throughout,** and so must the rows of a round
-whose results have gone out. Put a late reply in a new round. The program can't tell if these
-change, and an edit can take away an offer that was sent.
+whose results have gone out. Put a late reply, or a change in a course's places, in a new round. The
+program can't tell if these change, and an edit can take away an offer that was sent.
 
 The file is CSV like the others, and its rows can be in any order. A round is from 1 to 99, gaps are
 allowed, and an applicant can reply once in each. Ids and reply words ignore capitals.
@@ -99,6 +99,26 @@ apart from the unplaced, but the summary's `qualified` still counts everyone.
 changed in the file's highest round, with a blank for no offer.
 
     tmp/admit changes sample/courses.csv sample/applicants.csv --replies sample/replies.csv
+
+### Revising a course's places
+
+To change a course's places, add a row with a blank id, the word `places`, and the course's code and
+new number. That can be any number that the courses file allows.
+
+    round,id,reply,courses
+    2,,places,MED 130
+
+The number applies when the places are filled after that round's replies, and lasts until a later
+round revises it. The summary's `places`, and all vacancies and open courses, go by the number in
+force after the last round. A round may revise several courses, each once, and needn't have any
+replies. Replies are still judged against the results before their round, so a course that a
+revision opens can be requested from the next round on.
+
+**A cut never takes away an offer.** If it would leave anyone who hasn't declined or withdrawn with
+a lower choice or with none, the run is refused, as for a bad reply. So a course can only go below
+the offers that it has made if enough of their holders decline, withdraw or move up in that round.
+
+    admit: replies.csv, line 2: in round 2, cutting MED to 0 places would take away 1001's offer
 
 ## Speed
 
@@ -130,7 +150,8 @@ Other input gets the same answers more slowly. The times here are for 60,000 app
 
 With `--replies`, the plain reader is used, and each choice is scored by itself. Five rounds of
 20,000 replies among 60,000 applicants take 0.3 s and 54 MB. For 2,000,000 applicants it takes 1 GB,
-and about 4 s plus 0.2 s a round.
+and about 4 s plus 0.2 s a round. A round that cuts a course below the offers that it had made
+takes 0.5 s, and raises the memory to 1.3 GB.
 
 ## What's proved, and what's tested
 
@@ -143,7 +164,7 @@ and about 4 s plus 0.2 s a round.
 - **An applicant's bids are just the choices that they qualify for,** in order and with those scores
   (src/bidding.stet), and a bid of any size comes out of its packed word as it went in.
 - These hold for the lists that the reports are written from (src/promises.stet):
-  - **No course exceeds its capacity.**
+  - **No course exceeds its capacity,** which is the number of places in force.
   - **Nobody is refused a course that they prefer** while it admits someone it ranks lower, or has an
     empty place.
   - **Nobody has two offers,** and everyone who is admitted made that bid.
@@ -154,7 +175,10 @@ and about 4 s plus 0.2 s a round.
     capacity and with nobody passed over for someone ranked lower, gives anyone a higher choice.
 - Those hold after every round of replies too, and so do these (src/reply_promises.stet):
   - **Whoever doesn't decline or withdraw in a round keeps their offer or moves to a higher choice,**
-    and doesn't move if they've accepted (`Season.after_round`).
+    and doesn't move if they've accepted (`Season.after_round`). In a round that cuts a course below
+    the offers that it had made, that's checked on every run. The check is proved to refuse the run
+    just if someone would lose an offer that they haven't given up (src/revisions.stet).
+  - **A round's revisions set their courses' places, and every other course keeps its number.**
   - **Nobody is offered, or kept waiting for, a choice that's marked as given up,** and the mark is
     never taken off. Nobody who's marked as withdrawn is in a course's lists.
   - **The bids are just the choices that stand and that the applicant qualifies for,** with their
@@ -174,11 +198,13 @@ and end at the lists above. So these are only tested:
 - Looking up an applicant's own row of results, for alternatives.csv, `explain` and a reply.
 - Sorting the replies into rounds, refusing just those that don't fit, and having each give up or add
   the right choices. What a History's methods do is proved, but not that each reply reaches its own.
+- Applying each revision in its own round and no earlier, and which line and applicant a refused cut
+  names.
 - Listing the withdrawn for the reports, and what `changes` prints.
 - The `waiting_for` column of alternatives.csv, and the reasons that `explain` gives.
 - Turning the lists into rows of text, and saving them.
 - What `scores` does around the checker: it packs the grades, and adds up a usual row's score itself.
-- The summary's count of how many qualify, its cut-off, and the totals that `place` prints.
+- The summary's places, its count of how many qualify, its cut-off, and the totals that `place` prints.
 - That a run finishes. The proofs say that a result is right, and not that there's no panic.
 
 **Checked at run time.** The proofs rely on a few cheap checks, which stop the program if they fail.
@@ -194,14 +220,16 @@ of replies ascend, and that nobody has two standing choices for one course.
 - The four files and `scores` match a plain version of the whole round (src/plain_round.tests), byte
   for byte, on random files and at the edges of a packed bid, a tile and a section. That version
   shares the program's plain readers.
-- With random rounds of replies, the four files, the totals and `changes` match a plain version
-  (src/plain_replies.tests), and a reply that doesn't fit is refused. `explain` has examples.
+- With random rounds of replies and revisions, the four files, the totals and `changes` match a plain
+  version (src/plain_replies.tests). A reply that doesn't fit is refused, and so is a cut that would
+  leave someone worse off. `explain` has examples.
 - Saving when the disk fills up or fails, the power is cut, or two runs overlap.
 - test/full_size.py runs the built program on the invented round. It checks everyone's offer, place
   in line and alternatives, and works out every 40th applicant's scores again by itself.
-- test/replies.py takes it through five rounds of 20,000 replies, and compares each round's offers,
-  waiting lists and changes with the textbook algorithm's.
+- test/replies.py takes it through five rounds of 20,000 replies, with revisions, and compares each
+  round's offers, waiting lists and changes with the textbook algorithm's.
 - test/largest.sh runs it on 2,000,000 applicants, and compares the checksums of its results with
   those from before it was tuned. Then it has each of them accept or withdraw.
+  test/largest_revised.sh cuts one of their courses to nothing, and gives the rest the most places.
 
 The longer lemmas are in src/proofs/. `stet doc FILE --code` prints a module without its proofs.
