@@ -155,62 +155,63 @@ takes 0.5 s, and raises the memory to 1.3 GB.
 
 ## What's proved, and what's tested
 
-**Proved,** for every input, of the tuned code itself:
-- **Eligibility and scores match the plain check, and one subject never fills two requirements.** The
-  plain check (src/plain_check.stet) is the best of all the arrangements that use no subject twice.
-  Both checkers give its answer: the vector one (`Checker.check`), whose bytes and saturating sums
-  never change a result, and the one that takes an applicant at a time (`assignment.best`). The
-  vector one has to be given a grade or a blank for each subject, and a UTME score of at most 400.
-- **An applicant's bids are just the choices that they qualify for,** in order and with those scores
-  (src/bidding.stet), and a bid of any size comes out of its packed word as it went in.
-- These hold for the lists that the reports are written from (src/promises.stet):
-  - **No course exceeds its capacity,** which is the number of places in force.
-  - **Nobody is refused a course that they prefer** while it admits someone it ranks lower, or has an
-    empty place.
-  - **Nobody has two offers,** and everyone who is admitted made that bid.
-  - **A waiting list has just those who bid for the course and have no offer as good,** each with the
-    offer that they do hold. Before any replies, both lists go by score, and then by the order of
-    the file.
-  - **The offers are the best that applicants can get.** No other way to give out the places, within
-    capacity and with nobody passed over for someone ranked lower, gives anyone a higher choice.
-- Those hold after every round of replies too, and so do these (src/reply_promises.stet):
-  - **Whoever doesn't decline or withdraw in a round keeps their offer or moves to a higher choice,**
-    and doesn't move if they've accepted (`Season.after_round`). In a round that cuts a course below
-    the offers that it had made, that's checked on every run. The check is proved to refuse the run
-    just if someone would lose an offer that they haven't given up (src/revisions.stet).
-  - **A round's revisions set their courses' places, and every other course keeps its number.**
-  - **Nobody is offered, or kept waiting for, a choice that's marked as given up,** and the mark is
-    never taken off. Nobody who's marked as withdrawn is in a course's lists.
-  - **The bids are just the choices that stand and that the applicant qualifies for,** with their
-    numbers. A choice gets the plain check's score when it's made (`History.choose`).
-  - **A course ranks by round, then by score, and then by the order of the file.**
-- **An applicant's alternatives are just the courses that they qualify for and that have a place**
-  (`Vacancies.list_open` and `Outcome.standing_in`). Those who are picked for alternatives.csv are
-  just those who have no offer and aren't listed as withdrawn (`Lists.next_tile`).
-- **Neither reader passes two applicants with the same id,** ignoring the capitals A to Z. That they
-  accept different ids is only tested.
+**Proved,** for every input, of the tuned code itself. The proofs start from the courses, ids, grades
+and choices as they were read, and end at the lists that the reports are written from. They say that
+a result is right, and not that a run finishes without a panic.
 
-**Where the proofs stop.** They start from the courses, ids, grades and choices as they were read,
-and end at the lists above. So these are only tested:
-- Reading the files, and handing each applicant to the checker once, with their own id and name.
-- Taking the spaces off an id, and refusing a subject that has two columns. To the proofs, each id is
-  a different person and each column is a different subject.
-- Looking up an applicant's own row of results, for alternatives.csv, `explain` and a reply.
-- Sorting the replies into rounds, refusing just those that don't fit, and having each give up or add
-  the right choices. What a History's methods do is proved, but not that each reply reaches its own.
-- Applying each revision in its own round and no earlier, and which line and applicant a refused cut
-  names.
-- Listing the withdrawn for the reports, and what `changes` prints.
-- The `waiting_for` column of alternatives.csv, and the reasons that `explain` gives.
+Checking and placing (src/plain_check.stet and src/promises.stet):
+- **Eligibility and scores match a plain check, and one subject never fills two requirements.** The
+  plain check takes the best of all the arrangements that use no subject twice. Both the vector code
+  and the code that takes one applicant at a time give its answer.
+- **An applicant competes for just the choices that they qualify for,** in order, with those scores.
+- **No course offers more places than the number in force.**
+- **Nobody is refused a course that they qualify for and prefer** while it admits someone it ranks
+  lower, or has an empty place.
+- **Nobody has two offers,** or one for a course that they didn't choose or don't qualify for.
+- **A waiting list has just those who chose the course, qualify, and have no offer as good,** each
+  with the offer that they do hold.
+- **A course's offers and waiting list are in order:** original choices, and then each round's
+  requests. Each group goes by score, and then by the applicants file.
+- **The offers are the best that applicants can get.** No other way to give out the places, within
+  capacity and with nobody passed over for someone ranked lower, gives anyone a higher choice.
+- **Alternatives are listed for just those who have no offer and haven't withdrawn,** and are just
+  the courses that they qualify for and that have a vacancy.
+- **A file with the same id twice is never accepted,** ignoring the capitals A to Z.
+
+After each round of replies, those rules hold for the choices that stand. So do these
+(src/reply_promises.stet):
+- **Whoever doesn't decline or withdraw keeps their offer or moves to a higher choice,** and doesn't
+  move if they've accepted. When a round cuts a course below the offers that it had made, this is
+  checked on every run. That check is proved to refuse the run just if someone would lose an offer
+  that they haven't given up.
+- **A round's revisions set their courses' places, and every other course keeps its number.**
+- **Nobody is offered, or kept waiting for, a choice that's recorded as given up,** and it stays
+  given up. Nobody who's recorded as withdrawn has an offer or is on a waiting list.
+
+**Where the proofs stop.** These are only tested:
+- Reading the files, and accepting every file that's valid.
+- Telling when two ids are one person, or two columns are one subject. To the proofs, each id is a
+  different person and each column is a different subject. REVIEWS.md has cases that get through.
+- Keeping each applicant's id, name, grades, choices and results together: when they're checked, when
+  the rounds of replies start, and when they're looked up for a reply, `explain` or alternatives.csv.
+- Keeping track of which choices stand and who has withdrawn: refusing just the replies that don't
+  fit, and having each reply give up or add the right choices.
+- Leaving alone the choices of someone who doesn't reply. It's proved that they don't lose an offer,
+  but only tested that they stay on their waiting lists.
+- Going through every round, with each reply and revision in its own. So it's only tested that a
+  revision never alters the rounds before it.
+- What `changes` prints, the reasons that `explain` gives, and the line and applicant that a refused
+  cut names.
+- The `waiting_for` column of alternatives.csv, the summary's places, count of those who qualify and
+  cut-off, and the totals that `place` prints.
+- What `scores` prints. It uses the proved check, but stores the grades and adds up most scores
+  itself.
 - Turning the lists into rows of text, and saving them.
-- What `scores` does around the checker: it packs the grades, and adds up a usual row's score itself.
-- The summary's places, its count of how many qualify, its cut-off, and the totals that `place` prints.
-- That a run finishes. The proofs say that a result is right, and not that there's no panic.
 
 **Checked at run time.** The proofs rely on a few cheap checks, which stop the program if they fail.
-The main ones are that applicants reach the checker in the order that they were read, that each bid
-has a known course and applicant, that a plan never gives up a slot that holds an answer, that rounds
-of replies ascend, and that nobody has two standing choices for one course.
+The main ones are that applicants are checked in the order that they were read, that each choice has
+a known course and applicant, that the vector code never overwrites a result that it still needs,
+that the rounds are taken in order, and that nobody has two standing choices for one course.
 
 **The tests:**
 - Both checkers are compared with a search of every assignment, on random courses and at their
