@@ -66,3 +66,85 @@ last ticket settled that.
   60,000, README.md's slow case of seven competing requirements in each of 200 courses takes 4 s with
   30 subjects, 12 s with 76 and 39 s with 200. If everyone chooses all 200 courses, 99 rounds take
   67 s and 2 GB.
+
+## 2027-01-08, at 882e35f
+
+A second review of the same code, which looked where the first didn't. Two small bugs, both in saving.
+Neither changes anyone's score or offer. The first review's bug and cases still stand.
+
+### Bug: private reports become readable by everyone after an interrupted run
+
+With a umask of 022, and README.md's invented round:
+
+1. Run `place` with `--out results`, and then `chmod 600 results/*.csv`.
+2. Run it again, and interrupt it with SIGINT, as Ctrl-C does, near its end.
+3. Run it once more, to the end.
+
+**The right answer** is four reports with mode 600. NOTES.md says that a saved report keeps the
+permissions of the one that it replaces, and these hold applicants' names and scores.
+
+**What it did.** Step 2 left just the four hidden drafts, with mode 600. Step 3 exited with 0, gave no
+warning, and saved all four reports with mode 644. Of 500 tries with the signal at a random moment,
+57 opened up at least one report, and 42 all four. A failed rename does the same, so this gives it
+without any timing, in place of step 2:
+
+    strace -f -o /dev/null -e inject=renameat:error=EIO tmp/main place COURSES APPLICANTS --out results
+
+### Bug: a folder whose path ends in `/.` is refused
+
+    tmp/main place sample/courses.csv sample/applicants.csv --out results/.
+
+**The right answer** is to save the reports in `results`, as it does for `results/./`. `--out .` works
+too, and a script that joins that to the current folder gives such a path.
+
+**What it did.** It exits with 3, whether or not the folder is there, and doesn't name the folder:
+`the results are incomplete: "(an invalid path, such as one with a name that's empty, . or .., or
+contains a slash)": the path or the operation is invalid`.
+
+### For the owner to decide
+
+None of these is counted as a bug. The first two can cost someone a place with no warning. The
+applicants are those in sample/, except in the second.
+
+1. **Two stray quotes in one column swallow the rows between them,** since that's valid CSV. With
+   `"Musa Bello` and `Hauwa Garba"` as names, `place` exits with 0 and counts 4 applicants, not 7.
+   1002 is offered LAW on 1005's grades and choices. Ditto marks in a replies file that's typed by
+   hand do the same. Here the decline is lost, and 1001 keeps MED:
+
+       round,id,reply,courses,note
+       1,1005,accept,LAW,by phone
+       1,1003,accept,CSC,"
+       1,1001,decline,MED,"
+
+2. **A column with no name is ignored even when it has something in it.** NOTES.md says so, but a
+   heading that's merged over two columns gives one. With `English C6` under `requirements` and
+   `Biology B3` in the next column, someone with F9 in Biology was offered the course. A second choice
+   in the column after `choices` was dropped, leaving its applicant unplaced and the place empty.
+3. **`changes` prints a name's control characters as they are,** though `explain` replaces them. A
+   name with `ESC [2J` in it, which clears a terminal, could hide others who should be written to.
+4. **Ids that are all digits aren't marked as text** in the reports, which are meant for Excel. `007`
+   and `202710123456` are saved bare, and `stet doc csv.Writer.for_people` warns that a spreadsheet
+   changes such ids. There was no spreadsheet here to try.
+5. **One byte that isn't UTF-8 gets a file refused with no line,** and with exit 2. A curly apostrophe
+   in Windows-1252 is enough, and the office has to find it among 60,000 rows.
+6. **`invent-applicants` can mislead about a set of rules.** It only invents the subjects that the
+   courses name. For one course with `English C6; Mathematics C6; 3 of any C6`, none of 60,000 gets an
+   offer. For the mistyped `English C6, Mathematics C6` it invents a subject called
+   `English C6, Mathematics`, and the course fills.
+
+### What was tried
+
+- `explain`'s reasons, sums and open courses, for 20,000 random applicants, against a search of every
+  arrangement. The requirements had odd spacing, weights of 0, and subjects such as `of`, `Any` and
+  `French B2`. All agreed.
+- 4,000 files of 2,000 to 9,000 rows, with blank rows, long ids, and whole rows quoted inside names.
+  About 3,100 had one mistake near the edge of a section, and each was refused at the right line. The
+  rest gave the same scores as their tidy versions.
+- From 1 to 256 threads, and Valgrind's emulated processor. The results were the same, byte for byte.
+- SIGINT, SIGTERM and SIGHUP in 250 runs of `place` and `scores`; a stalled, non-blocking or closed
+  output; and limits on open files and on a file's size. No incomplete run exited with 0.
+- About 35 ways to write `--out`, names that aren't UTF-8, files in UTF-16 or with semicolons, no
+  courses, no applicants, and the limits of `--count` and `--seed`.
+- Awkward sizes: a million blank rows, 16,000 blank columns, 2,048 subjects, courses at the limits of
+  the vector code, a chain of displacements through 20,000 courses, 60,000 applicants who all tie, and
+  60,000 who each request all 200 courses. Nothing panicked or took more than 4 s.
