@@ -1,11 +1,7 @@
 # Notes
 
 ## Open questions about the spec
-- **Should the office be able to take back an offer by cutting a course's places?** A revision may
-  give any number, but a cut can leave too few places for those who hold the course's offers. Rules
-  3 and 7 can't both hold then, so the run is refused. To allow it, rule 7 would need an exception,
-  which says whether it covers those who have accepted, and those whom the displaced push out of
-  other courses.
+None.
 
 ## Rules that must always hold
 These hold before any replies and after every round of them, for the choices that stand. A course
@@ -21,7 +17,7 @@ group it goes by score, and then by the order of the applicants file.
 6. If I get no offer, I'm shown every course that I qualify for and that still has a place, and no
    other. If I've withdrawn, I'm shown none.
 7. Until I decline or withdraw, I keep my offer or move to a higher choice, and I never move once
-   I've accepted.
+   I've accepted. A cut in places is no exception.
 8. I'm never offered, or kept waiting for, a choice that I gave up.
 9. A revision of a course's places never alters the results of the rounds before its own.
 
