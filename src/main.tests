@@ -838,3 +838,50 @@ test "the first reply that doesn't fit is the one reported, whichever core judge
       == "admit: r.csv, line 3: before round 1, 1 had no offer\n"
   })
 }
+
+// Replaces one of `with_five_applicants`' files, and expects the commands to refuse it. `scores`
+// and a `place` with no replies use the fast reader, and the others the plain one.
+fn expect_file_refused(file: Str, text: Str, line: Int, message: Str) {
+  with_five_applicants(() => {
+    expect run_with_replies(place_five, "").exit_code == 0
+    before = Report.all.map(report => rows_of(report.file_name))
+    write_file(file, text)
+
+    var commands = [place_five, "changes c.csv a.csv", "explain c.csv a.csv U5"].map(
+      command => "{command} --replies r.csv"
+    )
+    if file != "r.csv" { commands.append([place_five, "scores c.csv a.csv"]) }
+    for command in commands {
+      expect run_command(command)
+        == CommandResult { exit_code: 1, stderr: "admit: {file}, line {line}: {message}\n" }
+    }
+
+    expect Report.all.map(report => rows_of(report.file_name)) == before
+  })
+}
+
+const line_break = "a cell that opens here has a line break in it, so look for a stray quote"
+
+test "two stray quotes don't swallow the applicants between them" with scenarios {
+  applicants = """
+    id,name,utme,choices,English,Biology
+    U1,Ada,300,MED CSC,A1,A1
+    U2,"Musa,280,MED CSC,B2,B2
+    U3,Femi,260,MED CSC,B3,B3
+    U4,Ngozi",240,CSC,C4,C4
+    U5,Udo,170,AGR,C6,C6
+
+    """
+  expect_file_refused("a.csv", applicants, 3, line_break)
+}
+
+test "ditto marks don't swallow a reply" with scenarios {
+  replies = """
+    round,id,reply,courses,note
+    1,U5,accept,AGR,by phone
+    1,U2,accept,CSC,"
+    1,U1,decline,MED,"
+
+    """
+  expect_file_refused("r.csv", replies, 3, line_break)
+}
