@@ -885,3 +885,66 @@ test "ditto marks don't swallow a reply" with scenarios {
     """
   expect_file_refused("r.csv", replies, 3, line_break)
 }
+
+// Valid files, each with a named column that the results don't depend on.
+const valid_files: List<(Text, Text)> = [
+  (
+    "c.csv",
+    """
+      code,name,places,minimum_utme,utme_weight,requirements,faculty
+      MED,Medicine,1,250,1,Biology B3,Health
+      CSC,Computing,1,200,1,English C6,
+      AGR,Agriculture,2,160,1,,Science
+      """,
+  ),
+  (
+    "a.csv",
+    """
+      id,name,utme,choices,English,Biology,Music
+      U1,Ada,300,MED CSC,A1,A1,
+      U2,Musa,280,,B2,B2,C4
+      U5,Udo,170,AGR,C6,C6,
+      """,
+  ),
+  (
+    "r.csv",
+    """
+      round,id,reply,courses,note
+      1,U5,accept,AGR,by phone
+      1,U1,decline,MED,
+      2,,places,CSC 2,
+      """,
+  ),
+]
+
+// Returns a file's name and the cells on each of its lines, with some blank rows and columns.
+fn random_sheet(edit rng: random.Rng) -> (Text, List<List<Text>>) {
+  (file, text) = valid_files[rng.below(valid_files.size)]
+  (file, with_blanks(edit rng, text).lines().map(line => line.split(',').map(cell => "{cell}")))
+}
+
+fn sheet_text(edit rng: random.Rng, rows: [List<Text>]) -> Text {
+  ending = ["\n", "\r\n"][rng.below(2)]
+  rows.map(row => row.join(",")).join(ending) + ["", ending][rng.below(2)]
+}
+
+test "no cell of any file may hold a line break, wherever it stands" (seed: u32) with scenarios {
+  var rng = random.new(seed), (file, rows) = random_sheet(edit rng)
+  row = rng.below(rows.size)
+  edit cell = rows[row][rng.below(rows[row].size)]
+  var chars = cell.trim_chars("\"").char_list().map(char => "{char}")
+  chars.insert(rng.between(0, chars.size), ["\n", "\r", "\r\n"][rng.below(3)])
+  cell = "\"{chars.join("")}\""
+  expect_file_refused(file, sheet_text(edit rng, rows), row + 1, line_break)
+}
+
+// The next quote may be another stray one, or open a cell that's rightly quoted.
+test "a stray quote is refused at its line, whichever later line has the next" (seed: u32)
+    with scenarios {
+  var rng = random.new(seed), (file, rows) = random_sheet(edit rng)
+  first = rng.below(rows.size - 1)
+  last = rng.between(first + 1, rows.size - 1)
+  rows[first][rng.below(rows[first].size)].insert(0, "\"")
+  rows[last][rng.below(rows[last].size)] = ["\"", "Garba\"", `"Obi, Ada"`][rng.below(3)]
+  expect_file_refused(file, sheet_text(edit rng, rows), first + 1, line_break)
+}

@@ -23,11 +23,19 @@ pub fn words(text: Str) -> List<Str> {
 
 // Moves to the next row. A spreadsheet often saves rows of empty cells, so those are skipped.
 pub fn next_row(edit reader: csv.Reader) -> Bool fails Mistake {
+  claim if succeeds and result { is_one_line(reader.row) }
+
   while reader.next() catch e { fail mistake_in_csv(e) } {
     if not reader.row.all(cell => trim(cell).is_empty()) { return true }
   }
 
   false
+}
+
+spec fn is_one_line(row: [Text]) -> Bool {
+  every cell in row {
+    every byte in cell.bytes { byte != '\n' and byte != '\r' }
+  }
 }
 
 // No blank row has such a byte. It can have higher ones, as in a no-break space.
