@@ -63,6 +63,11 @@ A score is the UTME score times `utme_weight`, plus the weighted points of the s
 requirements, from 9 for A1 down to 1 for F9. Each subject fills at most one, and they're arranged to
 give the highest score. Weights that could take a score past 2,147,483,647 are refused.
 
+These limits keep a slip from changing the results unnoticed. A file that breaks one is refused.
+- **No cell may hold a line break,** in these files or the replies, even in a heading or a column
+  that's ignored. Otherwise two stray quotes, such as ditto marks, would swallow the rows between
+  them. A quoted cell may still have commas and doubled quotes.
+
 ## Replies
 
 Once offers have gone out, keep every reply in one file, and give it to `place` or `explain` as
@@ -141,8 +146,8 @@ included.
 Other input gets the same answers more slowly. The times here are for 60,000 applicants.
 - A row with quotes, or spaces around a cell, goes through the plain CSV reader, and a cell that
   needs quotes through the plain writer. If every name has a comma, `place` takes 35 ms.
-- The plain reader takes the whole file if it has a mistake or is a pipe, if a section is cut at a
-  line break inside a cell, and for `explain`. That takes up to about 50 ms.
+- The plain reader takes the whole file if it has a mistake or is a pipe, and for `explain`. That
+  takes up to about 50 ms.
 - A course with eight or so requirements that compete for the same subjects is checked one applicant
   at a time (src/assignment.stet). With 200 courses that each need any nine subjects, all weighted
   differently, the round takes 5 s. Seven such requirements stay in vector code, but can be as slow,

@@ -18,12 +18,12 @@ fn mistake_in(rows: Str, piece_size: Size = 1000) -> Text {
 }
 
 test "reads the same applicants wherever the file is cut" {
-  rows = "1,\"Obi,\nAda\",400, ART  LAW ,a1,, F9\r\n\n,,,,,,\n2,Ṣadé,0,,,C4,"
+  rows = "1,\"Obi, \"\"Ada\"\"\",400, ART  LAW ,a1,, F9\r\n\n,,,,,,\n2,Ṣadé,0,,,C4,"
   applications =
     parse("{each("", "\u{feff}", "\n\n\n")}{header}{rows}", catalog(), each(1, 7, 1000))
   expect applications.subjects == ["English", "Art", "Music"]
   expect applications.applicants == [
-    Applicant { id: "1", name: "Obi,\nAda", utme: 400, grades: [1, 0, 9], choices: [1, 0] },
+    Applicant { id: "1", name: `Obi, "Ada"`, utme: 400, grades: [1, 0, 9], choices: [1, 0] },
     Applicant { id: "2", name: "Ṣadé", utme: 0, grades: [0, 6, 0], choices: [] },
   ]
 }
@@ -56,15 +56,17 @@ test mistake_in {
 
 test "a mistake has the same line wherever the file is cut" {
   piece_size = each(1, 20, 1000)
-  rows = "1,\"A\nB\",1,,,,\n\n2,B,1,,,,\n"
+  rows = "1,\"A,B\",1,,,,\n\n\n2,B,1,,,,\n"
   expect mistake_in("{rows}3,C,1,MED,,,\n4,D,1,VET,,,", piece_size) == "6: there's no course MED"
   expect mistake_in("{rows}3,\"C,1,,,,", piece_size) == "6: a quote isn't closed"
   expect mistake_in("{rows}2,C,1,,,,", piece_size) == "6: 2 is also on line 5"
+  expect mistake_in("{rows}3,\"C,1,,,,\n4,D\",1,,,,\n5,E,1,MED,,,", piece_size)
+    == "6: a cell that opens here has a line break in it, so look for a stray quote"
 }
 
 // Each list has one subject, as different people might type it.
 const spellings: List<List<Text>> = [
-  ["Further Maths", "FURTHER MATHS", "Further  maths", "Further\u{a0}Maths", "Further\nMaths"],
+  ["Further Maths", "FURTHER MATHS", "Further  maths", "Further\u{a0}Maths", "Further\tMaths"],
   ["Maths", "maths", " Maths\u{200b}"],
   ["Yorùbá", "YORÙBÁ", "Yoru\u{300}ba\u{301}"],
 ]

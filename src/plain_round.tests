@@ -200,7 +200,7 @@ fn random_applicants(edit rng: random.Rng, codes: [Text], count: Size, oddness: 
 
     cells = columns.map(column => {
       cell = random_cell(edit rng, column, number, codes, rng.below(100) < oddness)
-      is_quoted = cell.bytes.any(byte => byte is ',' | '"' | '\n') or rng.below(1000) < oddness
+      is_quoted = cell.bytes.any(byte => byte is ',' | '"') or rng.below(1000) < oddness
       if is_quoted { "\"{cell.replace("\"", "\"\"")}\"" } else { cell }
     })
 
@@ -222,7 +222,7 @@ fn random_cell(
     "id" if is_odd => "{pick(edit rng, ["ID", "-", "é", "a,", "u/", "U-", long])}{number}"
     "id" => "U{number}"
     "name" if is_odd =>
-      pick(edit rng, ["", "=1+1", "Obi, Ada", "Ṣadé", "A\nB", "N'ko", "A -B", `"Ada"`, "IDA", long])
+      pick(edit rng, ["", "=1+1", "Obi, Ada", "Ṣadé", "A\tB", "N'ko", "A -B", `"Ada"`, "IDA", long])
     "name" => pick(edit rng, ["Ada Obi", "Babatunde O. Ogunleye"])
     "utme" if is_odd => pick(edit rng, ["0", "7", "007", "0400"])
     "utme" => "{50 * rng.below(9)}"

@@ -26,7 +26,7 @@ pub data Roster<S> { checker: Checker, labels: List<Labels>, sections: List<S> }
 const max_line_size = 4096
 
 // Returns none if the file has to be left to the plain reader. It may have a mistake, which that
-// reader will explain, or a section may have been cut at a line break inside a cell.
+// reader will explain.
 pub fn scan_file<C: Collector>(path: Path, catalog: Catalog) -> Roster<C.Section>? {
   from catalog
 
@@ -70,8 +70,7 @@ fn scan<C: Collector>(file: io.File, catalog: Catalog, section_size: Size) -> Ro
   if ids.surely_differ(roster.labels) { roster } else { none }
 }
 
-// Reads the rows that begin in `start..end`. If the first isn't really the start of a row, the
-// section before this one ends inside quotes, and so fails.
+// Reads the rows that begin in `start..end`.
 fn scan_section<C: Collector>(
   file: io.File,
   file_size: Size,

@@ -44,10 +44,8 @@ test "sections have the plain reader's applicants, wherever the file is cut" (se
   (courses, text) = plain_round.random_files(edit rng, 3, rng.between(1, 8))
   catalog = course_file.parse(courses)
   applications = applicant_file.parse(text, catalog)
-  match scanned(text, catalog, rng.between(10, 200)) {
-    some(lines) => expect lines == lines_of(of_applications<Recorder>(applications, catalog))
-    none => expect applications.applicants.any(each => each.name.contains("\n"))
-  }
+  expect scanned(text, catalog, rng.between(10, 200))
+    == lines_of(of_applications<Recorder>(applications, catalog))
 }
 
 fn count_of(rows: Str, section_size: Size) -> Int? {
@@ -59,9 +57,7 @@ test "each row is read once, even if a section starts or ends with it" {
 }
 
 test "a line inside a cell is never taken for a row" {
-  section_size = each(1..25)
-  expect count_of("1,\"A\n2,B,1,\n3,C\",1,\n", section_size)
-    == if section_size > 12 { 1 } else { none }
+  expect count_of("1,\"A\n2,B,1,\n3,C\",1,\n", each(1..25)) is none
 }
 
 test "mistakes are left to the plain reader" {

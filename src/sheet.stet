@@ -25,11 +25,31 @@ pub fn words(text: Str) -> List<Str> {
 pub fn next_row(edit reader: csv.Reader) -> Bool fails Mistake {
   claim if succeeds and result { is_one_line(reader.row) }
 
-  while reader.next() catch e { fail mistake_in_csv(e) } {
+  loop {
+    has_row = reader.next() catch e {
+      refuse_line_breaks(reader)  // A stray quote often ends at a cell that's rightly quoted.
+      fail mistake_in_csv(e)
+    }
+
+    if not has_row { return false }
+    refuse_line_breaks(reader)
     if not reader.row.all(cell => trim(cell).is_empty()) { return true }
   }
+}
 
-  false
+const line_breaks = ascii_set("\n\r")
+
+// CSV allows them between quotes, but then two stray quotes would swallow the rows between them.
+// The first such cell opens on the row's first line.
+fn refuse_line_breaks(reader: csv.Reader) fails Mistake {
+  claim if succeeds { is_one_line(reader.row) }
+
+  if reader.row.any(cell => cell.bytes.find_in(line_breaks) is not none) {
+    fail Mistake {
+      line: reader.line,
+      message: "a cell that opens here has a line break in it, so look for a stray quote",
+    }
+  }
 }
 
 spec fn is_one_line(row: [Text]) -> Bool {
