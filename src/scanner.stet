@@ -18,7 +18,7 @@ pub const padding = 128
 // The most columns of grades that are read with one vector.
 const max_run = 32
 
-// The text isn't valid rows. It may have been cut in the wrong place, or have a mistake.
+// The text isn't valid rows. It may have a mistake, or have been cut short.
 pub data Unreadable {}
 
 type Field = id | name | utme | choices | ignored | grades(List<Subject>)
@@ -171,19 +171,13 @@ pub fn scan(text: [u8], start: Size, end: Size, layout: Layout, edit labels: Lab
 }
 
 // Takes as many rows as there's room for, adds those that aren't blank, and returns where the next
-// one starts.
-simd fn find_rows(text: [u8], start: Size, end: Size, edit rows: Rows) -> Size fails Unreadable {
-  var line_feeds = [Size(0); lanes + 64], found: Size = 0, at = start, is_quoted = false
+// one starts. No cell may hold a line break, so each line is a row.
+simd fn find_rows(text: [u8], start: Size, end: Size, edit rows: Rows) -> Size {
+  var line_feeds = [Size(0); lanes + 64], found: Size = 0, at = start
   room = lanes - rows.count
   while found < room and at < end {
     window = text[at..at + 64]
     var feeds = masks.bitmask_x64(k => window[k] == '\n')
-    quotes = masks.bitmask_x64(k => window[k] == '"')
-    if quotes != 0 or is_quoted {
-      var inside = quotes ^ u64(Int(is_quoted))
-      for shift in [1, 2, 4, 8, 16, 32] { inside ^= inside <<% shift }
-      (feeds, is_quoted) = (feeds & ~inside, inside >> 63 == 1)
-    }
 
     // The first is stored even if there's none, since a branch on that would often be mispredicted.
     loop {
@@ -209,7 +203,6 @@ simd fn find_rows(text: [u8], start: Size, end: Size, edit rows: Rows) -> Size f
     next = line_feed + 1
   }
 
-  if next == start { fail Unreadable {} }  // A quote isn't closed.
   rows.count = count
   next
 }
