@@ -948,3 +948,28 @@ test "a stray quote is refused at its line, whichever later line has the next" (
   rows[last][rng.below(rows[last].size)] = ["\"", "Garba\"", `"Obi, Ada"`][rng.below(3)]
   expect_file_refused(file, sheet_text(edit rng, rows), first + 1, line_break)
 }
+
+fn unheaded(column: Int, cell: Str) -> Text {
+  "column {column} has no heading, but holds \"{cell}\""
+}
+
+test "a requirement under a blank heading isn't dropped" with scenarios {
+  courses = """
+    code,name,places,minimum_utme,utme_weight,requirements,
+    CSC,Computing,1,200,1,English C6,
+    MED,Medicine,1,0,1,English C6,Biology B3
+    AGR,Agriculture,2,160,1,Biology C6,
+
+    """
+  expect_file_refused("c.csv", courses, 3, unheaded(7, "Biology B3"))
+}
+
+test "a choice under a blank heading isn't dropped" with scenarios {
+  applicants = """
+    id,name,utme,choices,,English,Biology
+    U1,Ada,300,MED,,A1,A1
+    U2,Musa,280,MED,AGR,B2,B2
+
+    """
+  expect_file_refused("a.csv", applicants, 3, unheaded(5, "AGR"))
+}
