@@ -973,3 +973,52 @@ test "a choice under a blank heading isn't dropped" with scenarios {
     """
   expect_file_refused("a.csv", applicants, 3, unheaded(5, "AGR"))
 }
+
+test "a column with no heading is refused as soon as anything can be seen in it" (seed: u32)
+    with scenarios {
+  var rng = random.new(seed), (file, rows) = random_sheet(edit rng)
+  header = rows.find_where(row => row.any(cell => cell is "code" | "id")) else panic("it has one")
+  width = copy rows[header].size
+  column = rng.between(0, width)
+  unseen: List<Text> = ["", " ", "\t", "\u{3000}", "\u{200b}\u{ad}"]
+  for edit row in rows {
+    if row.size == width { row.insert(column, unseen[rng.below(unseen.size)]) }
+  }
+
+  // It may be the only thing in its row.
+  row = rng.between(header + 1, rows.size)
+  if row == rows.size or rows[row].size != width + 1 {
+    rows.insert(row, List.filled(width + 1, ""))
+  }
+
+  seen = ["CSC", "A1", "Biology B3", "0", "-", "!", "é"][rng.below(7)]
+  rows[row][column].add(seen)
+  if rng.below(4) == 0 { rows[row][column] = "\"{rows[row][column]}\"" }
+  expect_file_refused(file, sheet_text(edit rng, rows), row + 1, unheaded(column + 1, seen))
+}
+
+test "quoted commas, doubled quotes, and extra columns that are named or empty are accepted"
+    with scenarios {
+  with_sample(() => {
+    write_file(
+      "c.csv",
+      "code,name,places,minimum_utme,utme_weight,requirements,faculty,\r\n"
+        + "MED,\"Medicine, Surgery\",1,250,1,Biology B3,Health,\r\n"
+        + "CSC,Computing,1,200,1,English C6,Science, \r\n",
+    )
+    write_file(
+      "a.csv",
+      "id,name,utme,choices,,English,Biology\r\n"
+        + "U1,Ada,300,MED CSC,,A1,A1\r\n"
+        + "U2,Musa,280,MED CSC,\u{200b},B2,B2\r\n"
+        + "U3,Femi,260,MED CSC,\"\",B3,B3\r\n"
+        + "U4,\"Obi, Ngozi \"\"Ngo\"\"\",240,CSC, ,C4,C4\r\n",
+    )
+    write_file(
+      "r.csv",
+      "round,id,reply,courses,note,\r\n1,U1,decline,MED,\"said \"\"no\"\", by phone\",\r\n",
+    )
+    expect run_command("changes c.csv a.csv --replies r.csv")
+      == CommandResult { stdout: "id,name,was,now\nU1,Ada,MED,\nU2,Musa,CSC,MED\nU3,Femi,,CSC\n" }
+  })
+}
