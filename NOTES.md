@@ -20,7 +20,8 @@ group it goes by score, and then by the order of the applicants file.
    I've accepted. A cut in places is no exception.
 8. I'm never offered, or kept waiting for, a choice that I gave up.
 9. A revision of a course's places never alters the results of the rounds before its own.
-10. No row, choice, requirement or reply is lost to a stray quote: the run is refused.
+10. No row, choice, requirement or reply is lost to a stray quote or a blank heading: the run is
+    refused.
 
 ## Other rules
 - A score is the UTME score times the course's UTME weight, plus the weighted points of the subjects
@@ -37,8 +38,8 @@ group it goes by score, and then by the order of the applicants file.
 - Every named column of the applicants file, other than the four fixed ones, is a separate subject,
   and can fill a requirement for `any`. Two whose names differ only in capitals, spacing or how an
   accent was typed are refused, and so is a requirement that names a fixed column.
-- Columns with no name, rows of empty cells, and extra columns in the courses and replies files are
-  ignored.
+- Empty columns with no name, rows of empty cells, and named extra columns in the courses and replies
+  files are ignored.
 - A course may have no places or no requirements, and an applicant may have no choices.
 - A course whose requirements nobody could meet isn't an error. The summary shows that 0 qualify.
 - If several alternatives of one requirement cover a subject, the lowest minimum applies.

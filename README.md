@@ -67,6 +67,8 @@ These limits keep a slip from changing the results unnoticed. A file that breaks
 - **No cell may hold a line break,** in these files or the replies, even in a heading or a column
   that's ignored. Otherwise two stray quotes, such as ditto marks, would swallow the rows between
   them. A quoted cell may still have commas and doubled quotes.
+- **A column with a blank heading has to be empty,** in all three files. Spaces and invisible
+  characters count as empty. To keep notes in the courses or replies file, give their column a name.
 
 ## Replies
 

@@ -6,7 +6,7 @@ import unicode
 import csv/split
 import ./course_file { Catalog, personal_columns }
 import ./courses { Applicant, Points, Subject, max_utme, not_taken, parse_grade }
-import ./sheet { BadCell, Mistake }
+import ./sheet { BadCell, Headings, Mistake }
 
 pub data Applications {
   applicants: List<Applicant>,
@@ -15,8 +15,7 @@ pub data Applications {
 
 // No column has two meanings, since the fast reader takes each just once.
 pub data Header {
-  line: Size,
-  size: Size,
+  headings: Headings,
   id: Size,
   name: Size,
   utme: Size,
@@ -70,8 +69,7 @@ pub fn parse_header(text: Str, catalog: Catalog) -> Header fails Mistake {
 
   // allow(slow-guard): a file has one header.
   header = Header {
-    line: headings.line,
-    size: headings.names.size,
+    headings,
     id: headings.column("id"),
     name: headings.column("name"),
     utme: headings.column("utme"),
@@ -92,7 +90,7 @@ fn refuse_repeated_subjects(header: Header) fails Mistake {
     key = unicode.name_key(sheet.words(subject).join(" "))
     earlier = seen.put(key, subject) else continue
     fail Mistake {
-      line: header.line,
+      line: header.headings.line,
       message: "\"{earlier}\" and \"{subject}\" are the same subject",
     }
   }
@@ -115,7 +113,7 @@ fn parse_piece(piece: Piece, header: Header, catalog: Catalog) -> List<Row> fail
   var reader = csv.reader(piece.text, ','), rows = List<Row>()
   while sheet.next_row(edit reader) catch e { fail Mistake { ..e, line: lines_before + e.line } } {
     line = lines_before + reader.line
-    if line <= header.line { continue }
+    if line <= header.headings.line { continue }
     applicant = parse_row(reader.row, header, catalog) catch e {
       fail Mistake { line, message: e.message }
     }
@@ -134,7 +132,7 @@ pub fn parse_rows(text: Str, header: Header, catalog: Catalog) -> List<Applicant
 }
 
 fn parse_row(cells: [Text], header: Header, catalog: Catalog) -> Applicant fails BadCell {
-  sheet.check_width(cells, header.size)
+  header.headings.check_row(cells)
   id = sheet.trim(cells[header.id])
   if id.is_empty() { fail BadCell { message: "the id is blank" } }
 

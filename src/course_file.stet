@@ -3,7 +3,7 @@ import csv
 import ./courses {
   Alternative, Course, Grade, Requirement, Score, Subject, max_score, max_utme, parse_grade,
 }
-import ./sheet { BadCell, Mistake }
+import ./sheet { BadCell, Headings, Mistake }
 
 // The most that a weight, a count or a number of places can be.
 const max_number = max_score
@@ -18,7 +18,7 @@ pub data Catalog {
 }
 
 type Columns {
-  count: Size,
+  headings: Headings,
   code: Size,
   name: Size,
   places: Size,
@@ -31,7 +31,7 @@ pub fn parse(text: Str) -> Catalog fails Mistake {
   var reader = csv.reader(text, ','), catalog = Catalog {}
   headings = sheet.read_headings(edit reader)
   columns = Columns {
-    count: headings.names.size,
+    headings,
     code: headings.column("code"),
     name: headings.column("name"),
     places: headings.column("places"),
@@ -50,7 +50,7 @@ pub fn parse(text: Str) -> Catalog fails Mistake {
 }
 
 fn Catalog.add(edit self, row: [Text], columns: Columns) {
-  sheet.check_width(row, columns.count)
+  columns.headings.check_row(row)
   code = sheet.trim(row[columns.code])
   if sheet.words(code).size != 1 {
     fail BadCell { message: "a course's code has to be one word, not \"{code}\"" }

@@ -231,7 +231,7 @@ fn random_cell(
       rng.sample(codes, rng.between(0, most))
         .join(if is_odd { pick(edit rng, [" ", "   ", "\t"]) } else { " " })
     }
-    "" => if is_odd { "a note" } else { "" }
+    "" => if is_odd { "\u{200b}" } else { "" }
     else => if rng.below(5) < 2 { "" } else { grade_name(u8(rng.between(1, 9))) }
   }
 

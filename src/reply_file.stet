@@ -4,7 +4,7 @@ import ./applicant_file
 import ./course_file { Catalog }
 import ./courses { Applicant }
 import ./history { Round, last_round }
-import ./sheet { BadCell, Mistake }
+import ./sheet { BadCell, Headings, Mistake }
 
 // Each course is a position in the list of courses.
 pub type Answer = accept(Size) | decline(Size) | withdraw | request(List<Size>)
@@ -20,7 +20,7 @@ pub data RoundRows { round: Round, replies: List<Reply> = [], revisions: List<Re
 
 type Row = reply(Reply) | revision(Revision)
 
-type Columns { count: Size, round: Size, id: Size, reply: Size, courses: Size }
+type Columns { headings: Headings, round: Size, id: Size, reply: Size, courses: Size }
 
 // Returns the rounds that have any rows, from the earliest on.
 pub fn parse(text: Str, catalog: Catalog, applicants: [Applicant]) -> List<RoundRows>
@@ -28,7 +28,7 @@ pub fn parse(text: Str, catalog: Catalog, applicants: [Applicant]) -> List<Round
   var reader = csv.reader(text, ',')
   headings = sheet.read_headings(edit reader)
   columns = Columns {
-    count: headings.names.size,
+    headings,
     round: headings.column("round"),
     id: headings.column("id"),
     reply: headings.column("reply"),
@@ -80,7 +80,7 @@ fn parse_row(
   catalog: Catalog,
   by_id: Map<Text, Size>,
 ) -> (Round, Row) fails BadCell {
-  sheet.check_width(row, columns.count)
+  columns.headings.check_row(row)
   round = parse_round(row[columns.round])
   (id, word) = (sheet.trim(row[columns.id]), sheet.trim(row[columns.reply]))
   if word.equals_no_case_ascii("places") {

@@ -21,7 +21,7 @@ const max_run = 32
 // The text isn't valid rows. It may have a mistake, or have been cut short.
 pub data Unreadable {}
 
-type Field = id | name | utme | choices | ignored | grades(List<Subject>)
+type Field = id | name | utme | choices | unnamed | grades(List<Subject>)
 
 pub type Layout {
   pub readonly header: Header,
@@ -32,7 +32,7 @@ pub type Layout {
 
 pub fn Layout.new(take header: Header, catalog: Catalog) -> Layout {
   var fields = List<Field>()
-  for column in 0..header.size {
+  for column in 0..header.headings.names.size {
     subject = header.subject_columns.find(column) else {
       fields.push(personal_field(header, column))
       continue
@@ -52,7 +52,7 @@ fn personal_field(header: Header, column: Size) -> Field {
   if column == header.id { return :id }
   if column == header.name { return :name }
   if column == header.utme { return :utme }
-  if column == header.choices { :choices } else { :ignored }
+  if column == header.choices { :choices } else { :unnamed }
 }
 
 // A tile's choices, one applicant's after another's. The lists may have unused items at the end.
@@ -153,7 +153,7 @@ pub fn scan(text: [u8], start: Size, end: Size, layout: Layout, edit labels: Lab
         :utme => read_utme(text, is_last, edit rows, edit batch.tile.utme)
         :choices => read_choices(text, is_last, layout.codes, edit rows, edit batch.choices)
         :grades(subjects) => read_grades(text, is_last, subjects, edit rows, edit batch.tile.grades)
-        :ignored => for lane in 0..rows.count {
+        :unnamed => for lane in 0..rows.count {
           rows.end_cell(text, lane, rows.cursors[lane], is_last, true)
         }
       }

@@ -87,9 +87,16 @@ pub fn Headings.column(self, name: Str) -> Size fails Mistake {
   at
 }
 
-pub fn check_width(row: [Text], header_size: Size) fails BadCell {
-  if row.size != header_size {
-    fail BadCell { message: "the row has {row.size} cells, and the header has {header_size}" }
+// A row has to have a cell for each column, and nothing under a blank heading, where it'd be lost.
+pub fn Headings.check_row(self, row: [Text]) fails BadCell {
+  if row.size != @names.size {
+    fail BadCell { message: "the row has {row.size} cells, and the header has {@names.size}" }
+  }
+
+  for at, name in @names {
+    if name.is_empty() and not trim(row[at]).is_empty() {
+      fail BadCell { message: "column {at + 1} has no heading, but holds \"{trim(row[at])}\"" }
+    }
   }
 }
 
