@@ -1022,3 +1022,36 @@ test "quoted commas, doubled quotes, and extra columns that are named or empty a
       == CommandResult { stdout: "id,name,was,now\nU1,Ada,MED,\nU2,Musa,CSC,MED\nU3,Femi,,CSC\n" }
   })
 }
+
+test "a second replies file doesn't replace the first" with scenarios {
+  with_five_applicants(() => {
+    write_file("first.csv", "{reply_header}1,U1,decline,MED\n")
+    write_file("second.csv", "{reply_header}2,U5,accept,AGR\n")
+    result = run_command("{place_five} --replies first.csv --replies second.csv")
+    expect result.exit_code == 2 and result.stdout == ""
+    expect result.stderr.contains("--replies was given twice")
+    expect Report.all.all(report => read_file("out/{report.file_name}") is none)
+  })
+}
+
+test "no command takes an option twice, however it's written" with scenarios {
+  (command, option) = each(
+    ("place c.csv a.csv --out other --out out", "--out"),
+    ("place -o out c.csv a.csv --out=out", "--out"),
+    ("place c.csv a.csv --out out -oout", "-o"),
+    ("place --replies r.csv c.csv a.csv -o out --replies=r.csv", "--replies"),
+    ("explain c.csv a.csv U1 --replies r.csv --replies r.csv", "--replies"),
+    ("changes c.csv a.csv --replies r.csv --replies r.csv", "--replies"),
+    ("invent-courses --count 1 --count 2", "--count"),
+    ("invent-courses --seed 1 --count 1 --seed 1", "--seed"),
+    ("invent-applicants c.csv --count 1 --count 2", "--count"),
+    ("invent-applicants c.csv --seed 1 --count 1 --seed 2", "--seed"),
+  )
+  with_five_applicants(() => {
+    write_file("r.csv", reply_header)
+    result = run_command(command)
+    expect result.exit_code == 2 and result.stdout == ""
+    expect result.stderr.contains("{option} was given twice")
+    expect Report.all.all(report => read_file("out/{report.file_name}") is none)
+  })
+}
