@@ -20,8 +20,8 @@ group it goes by score, and then by the order of the applicants file.
    I've accepted. A cut in places is no exception.
 8. I'm never offered, or kept waiting for, a choice that I gave up.
 9. A revision of a course's places never alters the results of the rounds before its own.
-10. No row, choice, requirement or reply is lost to a stray quote or a blank heading: the run is
-    refused.
+10. No row, choice, requirement or reply is lost to a stray quote, a blank heading or a repeated
+    option: the run is refused.
 
 ## Other rules
 - A score is the UTME score times the course's UTME weight, plus the weighted points of the subjects

@@ -27,8 +27,8 @@ sets. A run that's cut short never leaves a mix of old and new files, and summar
 if the set is whole. It may leave hidden drafts, such as .offers.csv.draft, which the next run
 removes.
 
-The exit code is 1 for a mistake in the input, 2 for a wrong option or a file that can't be read, and
-3 if the results can't be written.
+The exit code is 1 for a mistake in the input, 2 for a wrong or repeated option or a file that can't
+be read, and 3 if the results can't be written.
 
 To try it on 200 invented courses and 60,000 invented applicants (both take `--count` and `--seed`):
 

@@ -1038,7 +1038,7 @@ test "no command takes an option twice, however it's written" with scenarios {
   (command, option) = each(
     ("place c.csv a.csv --out other --out out", "--out"),
     ("place -o out c.csv a.csv --out=out", "--out"),
-    ("place c.csv a.csv --out out -oout", "-o"),
+    ("place c.csv a.csv --out out -oout", "--out"),
     ("place --replies r.csv c.csv a.csv -o out --replies=r.csv", "--replies"),
     ("explain c.csv a.csv U1 --replies r.csv --replies r.csv", "--replies"),
     ("changes c.csv a.csv --replies r.csv --replies r.csv", "--replies"),
