@@ -1055,3 +1055,24 @@ test "no command takes an option twice, however it's written" with scenarios {
     expect Report.all.all(report => read_file("out/{report.file_name}") is none)
   })
 }
+
+test "a heading that's spaced differently isn't a second subject" with scenarios {
+  second = each("FurtherMaths", "fur\u{ad}ther\u{200b}maths")
+  with_sample(() => {
+    write_file("c.csv", "{course_header}ENG,Engineering,1,0,1,Further Maths C6; any C6\n")
+    write_file(
+      "a.csv",
+      """
+        id,name,utme,choices,Further Maths,{second},English
+        1,Ada,200,ENG,A1,A1,F9
+        2,Musa,300,ENG,,A1,A1
+        """,
+    )
+    for command in ["place c.csv a.csv --out out", "scores c.csv a.csv"] {
+      expect run_command(command) == CommandResult {
+        exit_code: 1,
+        stderr: "admit: a.csv, line 1: \"Further Maths\" and \"{second}\" are the same subject\n",
+      }
+    }
+  })
+}
