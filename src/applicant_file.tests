@@ -1,3 +1,4 @@
+import random
 import ./course_file
 
 fn catalog() -> Catalog {
@@ -78,5 +79,47 @@ test "two headings are accepted just if they're different subjects" {
     expect parse(text, Catalog {}) fails Mistake { line: 1, .. }
   } else {
     expect parse(text, Catalog {}).subjects.size == 2
+  }
+}
+
+fn is_one_subject(first: Str, second: Str) -> Bool {
+  _ = parse_header("id,name,utme,choices,{first},{second}\n", Catalog {}) catch e {
+    expect e.line == 1 and [first, second].all(name => e.message.contains(sheet.trim(name)))
+    return true
+  }
+
+  false
+}
+
+test "every character that's ignored around a heading is ignored inside it" {
+  for code in 0..=0x10ffff {
+    char = Char.of(u32(code)) else continue
+    if char is '\n' | '\r' or not sheet.trim("{char}").is_empty() { continue }
+    expect is_one_subject("Further Maths", "Fur{char}therMaths")
+  }
+}
+
+test "a mark that can be seen makes another subject" {
+  expect not is_one_subject("Further Maths", "Further{each("-", ".", "_", "\u{301}")}Maths")
+}
+
+// Drops some spaces, and puts unseen characters anywhere, even between a letter and its accent.
+fn respaced(edit rng: random.Rng, heading: Str) -> Text {
+  unseen = " \t\u{a0}\u{ad}\u{34f}\u{200b}\u{3000}\u{feff}\u{e0020}".char_list()
+  var chars = heading.char_list().filter(char => char != ' ' or rng.below(2) == 0)
+  for _ in 0..rng.below(4) {
+    chars.insert(rng.between(0, chars.size), unseen[rng.below(unseen.size)])
+  }
+
+  chars.map(char => "{char}").join("")
+}
+
+test "spacing never changes whether two headings are one subject" (seed: u32) {
+  var rng = random.new(seed)
+  for first, first_names in spellings {
+    for second, second_names in spellings {
+      names = [first_names, second_names].map(all => respaced(edit rng, all[rng.below(all.size)]))
+      expect is_one_subject(names[0], names[1]) == (first == second)
+    }
   }
 }
