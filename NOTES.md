@@ -9,7 +9,7 @@ ranks original choices first, and then each round's requests, earliest round fir
 group it goes by score, and then by the order of the applicants file.
 
 1. I qualify for a course, and get my score for it, exactly as a plain check of my grades says.
-2. None of my subjects fills two requirements of one course.
+2. None of my subjects fills two requirements of one course, however its heading is spaced.
 3. No course offers more places than the number then in force.
 4. I'm never refused a course that I qualify for and prefer, while it admits someone it ranks lower
    or leaves a place empty.
@@ -36,8 +36,7 @@ group it goes by score, and then by the order of the applicants file.
 - Subject names and course codes have to match exactly, capitals included. Ids and grades ignore the
   capitals A to Z, so `u1` and `U1` are the same applicant.
 - Every named column of the applicants file, other than the four fixed ones, is a separate subject,
-  and can fill a requirement for `any`. Two whose names differ only in capitals, spacing or how an
-  accent was typed are refused, and so is a requirement that names a fixed column.
+  and can fill a requirement for `any`. A requirement that names a fixed column is refused.
 - Empty columns with no name, rows of empty cells, and named extra columns in the courses and replies
   files are ignored.
 - A course may have no places or no requirements, and an applicant may have no choices.

@@ -69,6 +69,10 @@ These limits keep a slip from changing the results unnoticed. A file that breaks
   them. A quoted cell may still have commas and doubled quotes.
 - **A column with a blank heading has to be empty,** in all three files. Spaces and invisible
   characters count as empty. To keep notes in the courses or replies file, give their column a name.
+- **A subject has just one column.** Two headings are the same subject if they differ only in
+  capitals, how an accent was typed, or spaces and invisible characters, wherever those stand. So
+  `Further Maths` and `furthermaths` can't both be there, but `Further-Maths` is another subject. A
+  requirement still has to match its heading exactly.
 
 ## Replies
 

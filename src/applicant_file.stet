@@ -87,7 +87,7 @@ pub fn parse_header(text: Str, catalog: Catalog) -> Header fails Mistake {
 fn refuse_repeated_subjects(header: Header) fails Mistake {
   var seen = Map<Text, Text>()
   for subject in header.subjects {
-    key = unicode.name_key(sheet.words(subject).join(" "))
+    key = unicode.name_key(sheet.without_unseen(subject))
     earlier = seen.put(key, subject) else continue
     fail Mistake {
       line: header.headings.line,

@@ -11,10 +11,20 @@ fn mistake_in_csv(error: csv.ParseError) -> Mistake {
   Mistake { line: error.line, message: "{error.kind.message()}" }
 }
 
-// Takes off whatever can't be seen at either end. Pasted text often has a no-break space there, or
-// a character with no width.
-pub fn trim(text: Str) -> Str {
-  unicode.trim_where(text, char => char.is_space() or unicode.is_default_ignorable(char))
+// Pasted text often has a no-break space, or a character with no width.
+fn is_unseen(char: Char) -> Bool { char.is_space() or unicode.is_default_ignorable(char) }
+
+// Takes off whatever can't be seen at either end.
+pub fn trim(text: Str) -> Str { unicode.trim_where(text, char => is_unseen(char)) }
+
+// Leaves out whatever can't be seen, wherever it stands.
+pub fn without_unseen(text: Str) -> Text {
+  var seen = ""
+  for char in text.chars {
+    if not is_unseen(char) { seen.push_char(char) }
+  }
+
+  seen
 }
 
 pub fn words(text: Str) -> List<Str> {
