@@ -62,3 +62,35 @@ test "a new report has the permissions of the one that it replaces" {
   expect io.read(path).contains("NEW")
   expect file_details.metadata(path, false)?.mode == mode
 }
+
+fn mode_of(path: Path) -> Int? { file_details.metadata(path, false)?.mode }
+
+fn modes_in(folder: Path) -> List<Int?> {
+  Report.all.map(report => mode_of(final_path(folder, report)))
+}
+
+test "private reports stay private after a run that couldn't name its drafts" {
+  save_round("OLD", "out")
+  for report in Report.all { file_details.chmod(final_path("out", report), 0o600) }
+
+  // The last change is a sync, and the one before it names the summary.
+  start = copy Fs.changes_tried
+  save_round("OLD", "out")
+  Fs.failing_changes = [Fs.changes_tried - start - 2]
+  expect save_round("NEW", "out") fails io.Error { .. }
+  expect not io.exists(final_path("out", :summary))
+
+  save_round("NEW", "out")
+  expect modes_in("out").all(mode => mode == 0o600)
+}
+
+test "drafts that were about to be named pass their permissions on" {
+  save_round("OLD", "out")
+  for report in Report.all {
+    file_details.chmod(final_path("out", report), 0o600)
+    io.rename(final_path("out", report), draft_path("out", report))
+  }
+
+  save_round("NEW", "out")
+  expect modes_in("out").all(mode => mode == 0o600)
+}
