@@ -1,4 +1,5 @@
 import file_details
+import random
 import system { FakeDisk }
 import ./admissions { Bidder }
 import ./applicant_file
@@ -93,4 +94,81 @@ test "drafts that were about to be named pass their permissions on" {
 
   save_round("NEW", "out")
   expect modes_in("out").all(mode => mode == 0o600)
+}
+
+type Stop = failure | kill | power_cut
+
+// Stops the run after `step` changes to the disk, unless it has fewer.
+fn save_until(stop: Stop, step: Size, code: Str, power_seed: Int) {
+  match stop {
+    :failure => Fs.failing_changes = [step]
+    :kill => Fs.failing_changes = [step] + List.filled(100, 0)  // So it can't clean up.
+    :power_cut => Disk.power_loss_after = step
+  }
+
+  save_round(code, "out") catch _ {}
+  Fs.failing_changes = []
+  if stop is :power_cut { Disk.restart(power_seed) }
+}
+
+// Returns how many changes it takes to replace the reports in "out".
+fn save_and_count(code: Str) -> Size {
+  start = copy Fs.changes_tried
+  save_round(code, "out")
+  Fs.changes_tried - start
+}
+
+test "however many runs stop, each report keeps the permissions that it last had" (seed: u32) {
+  var rng = random.new(seed), modes = List.filled(Report.all.size, 0o644)
+  save_round("FIRST", "out")
+  step_count = save_and_count("FIRST")
+  for run in 0..rng.between(1, 8) {
+    for at, report in Report.all {
+      path = final_path("out", report)
+      if not io.exists(path) or rng.below(2) == 0 { continue }
+      modes[at] = [0o600, 0o640, 0o400, 0o664][rng.below(4)]
+      file_details.chmod(path, modes[at])
+      io.sync(path)
+    }
+
+    save_until(Stop.all[rng.below(3)], rng.below(step_count + 1), "RUN{run}", rng.below(9))
+    for at, mode in modes_in("out") { expect mode is none or mode == modes[at] }
+
+    found = reports_in("out").filter_map(text => text)
+    codes = ["FIRST"] + List.filled_by(run + 1, each => "RUN{each}")
+    expect codes.any(code => found.all(text => text.contains(code)))
+    expect found.size == Report.all.size or not io.exists(final_path("out", :summary))
+  }
+
+  save_round("LAST", "out")
+  for at, mode in modes_in("out") { expect mode == modes[at] }
+  expect io.list_names("out").size == Report.all.size
+}
+
+test "wherever two runs in a row stop, nothing in a private set's folder is open to others" {
+  set_time_limit(120s)
+  save_round("OLD", "out")
+  for report in Report.all { file_details.chmod(final_path("out", report), 0o600) }
+  step_count = save_and_count("OLD")
+  stop = each(Stop.all)
+  for code in ["ONE", "TWO"] {
+    save_until(stop, each(0..step_count), code, 1)
+    expect io.list_names("out").all(name => mode_of("out/{name}") == 0o600)
+  }
+
+  save_round("NEW", "out")
+  expect modes_in("out").all(mode => mode == 0o600)
+}
+
+test "a report that has never been saved gets the usual permissions, whatever a run left" {
+  (earlier_umask, umask) = each((0o022, 0o077), (0o077, 0o022))
+  Fs.default_umask = earlier_umask
+  step_count = save_and_count("OLD")
+  io.remove_tree("out")
+  save_until(each(Stop.all), each(0..step_count), "OLD", 1)
+  before = modes_in("out")
+
+  Fs.default_umask = umask
+  save_round("NEW", "out")
+  for at, mode in modes_in("out") { expect mode == (before[at] else (0o666 & ~umask)) }
 }
