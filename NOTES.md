@@ -22,6 +22,7 @@ group it goes by score, and then by the order of the applicants file.
 9. A revision of a course's places never alters the results of the rounds before its own.
 10. No row, choice, requirement or reply is lost to a stray quote, a blank heading or a repeated
     option: the run is refused.
+11. A report that I made private stays private, wherever a run stops.
 
 ## Other rules
 - A score is the UTME score times the course's UTME weight, plus the weighted points of the subjects
@@ -64,8 +65,10 @@ group it goes by score, and then by the order of the applicants file.
 - `changes` includes those who lost their offer by declining or withdrawing.
 - A run that's refused for a mistake in its input leaves the earlier results as they were.
 - `place` refuses to overwrite one of its inputs, and two runs with one folder take turns.
-- A saved report keeps the permissions of the one that it replaces. If a link or a folder has its
-  name, nothing is saved.
+- A report's permissions are last read when all four drafts have been written, so a change in the
+  moment between that and its replacement is lost. One that's deleted by hand starts afresh, unless a
+  run that stopped left its finished draft.
+- If a link or a folder has a report's name, nothing is saved.
 - A round has room for about four billion choices that applicants qualify for. They would take over
   30 GB, and with more the program stops before it changes any results.
 - Saved reports begin with a byte-order mark, for Excel. In them and in `scores`, a cell that a

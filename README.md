@@ -24,8 +24,11 @@ four files:
 
 Earlier results stay until all four new files are safely written, so the disk needs room for both
 sets. A run that's cut short never leaves a mix of old and new files, and summary.csv is there only
-if the set is whole. It may leave hidden drafts, such as .offers.csv.draft, which the next run
-removes.
+if the set is whole. It may leave hidden drafts, such as .offers.csv.new and .offers.csv.draft. Leave
+those for the next run to remove, since a report that's missing gets its permissions from them.
+
+Each report keeps the permissions that it last had, however many runs were cut short in between. One
+that has never been saved gets the usual ones.
 
 The exit code is 1 for a mistake in the input, 2 for a wrong or repeated option or a file that can't
 be read, and 3 if the results can't be written.

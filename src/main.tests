@@ -139,12 +139,13 @@ test "the results never overwrite an input" with scenarios {
 }
 
 test "a draft that was left behind is removed, unless it's an input" with scenarios {
+  ending = each("new", "draft")
   with_sample(() => {
-    write_file(".offers.csv.draft", sample_applicants)
-    expect run_command("place courses.csv .offers.csv.draft -o .").exit_code == 1
-    expect read_file(".offers.csv.draft") == sample_applicants.utf8()
+    write_file(".offers.csv.{ending}", sample_applicants)
+    expect run_command("place courses.csv .offers.csv.{ending} -o .").exit_code == 1
+    expect read_file(".offers.csv.{ending}") == sample_applicants.utf8()
     expect run_command("place courses.csv applicants.csv -o .").exit_code == 0
-    expect Report.all.all(report => read_file(".{report.file_name}.draft") is none)
+    expect Report.all.all(report => read_file(".{report.file_name}.{ending}") is none)
   })
 }
 

@@ -1,6 +1,7 @@
 import file_details
 import random
 import system { FakeDisk }
+import tasks
 import ./admissions { Bidder }
 import ./applicant_file
 import ./course_file
@@ -48,7 +49,7 @@ test "wherever a save stops, one set of results is whole" {
   if loses_power { Disk.restart(each(0..4)) }
 
   latest = Report.all.map(report => {
-    contents(draft_path("out", report)) else contents(final_path("out", report))
+    contents(stand_in_path("out", report)) else contents(final_path("out", report))
   })
 
   expect reports_in("out") == before or latest == reports_in("new")
@@ -89,7 +90,7 @@ test "drafts that were about to be named pass their permissions on" {
   save_round("OLD", "out")
   for report in Report.all {
     file_details.chmod(final_path("out", report), 0o600)
-    io.rename(final_path("out", report), draft_path("out", report))
+    io.rename(final_path("out", report), stand_in_path("out", report))
   }
 
   save_round("NEW", "out")
@@ -121,7 +122,7 @@ fn save_and_count(code: Str) -> Size {
 test "however many runs stop, each report keeps the permissions that it last had" (seed: u32) {
   var rng = random.new(seed), modes = List.filled(Report.all.size, 0o644)
   save_round("FIRST", "out")
-  step_count = save_and_count("FIRST")
+  step_count = save_and_count("FIRST") + 2 * Report.all.size  // Leftovers take a few more.
   for run in 0..rng.between(1, 8) {
     for at, report in Report.all {
       path = final_path("out", report)
@@ -171,4 +172,24 @@ test "a report that has never been saved gets the usual permissions, whatever a 
   Fs.default_umask = umask
   save_round("NEW", "out")
   for at, mode in modes_in("out") { expect mode == (before[at] else (0o666 & ~umask)) }
+}
+
+test "a change that the disk refuses doesn't take permissions away" {
+  save_round("OLD", "out")
+  save_until(:failure, each(0..save_and_count("OLD")), "NEW", 0)
+  save_round("NEW", "out")
+  expect modes_in("out").all(mode => mode == 0o644)
+}
+
+test "a report that's made private while its draft is being written stays private" {
+  save_round("OLD", "out")
+  _ = tasks.all(
+    () => save_round("NEW", "out"),
+    () => {
+      while not io.exists(new_draft_path("out", :summary)) { _ = tasks.sleep(100us) }
+      file_details.chmod(final_path("out", :offers), 0o600)
+    },
+  )
+
+  expect mode_of(final_path("out", :offers)) == 0o600
 }
