@@ -15,7 +15,14 @@ fn mistake_in_csv(error: csv.ParseError) -> Mistake {
 fn is_unseen(char: Char) -> Bool { char.is_space() or unicode.is_default_ignorable(char) }
 
 // Takes off whatever can't be seen at either end.
-pub fn trim(text: Str) -> Str { unicode.trim_where(text, char => is_unseen(char)) }
+pub inline fn trim(text: Str) -> Str {
+  // Nearly every cell is tidy, and this saves decoding it.
+  if text.is_empty() or (is_surely_text(text[0]) and is_surely_text(text[text.size - 1])) {
+    return text
+  }
+
+  unicode.trim_where(text, char => is_unseen(char))
+}
 
 // Leaves out whatever can't be seen, wherever it stands.
 pub fn without_unseen(text: Str) -> Text {
