@@ -169,9 +169,10 @@ takes 0.5 s, and raises the memory to 1.3 GB.
 
 ## What's proved, and what's tested
 
-**Proved,** for every input, of the tuned code itself. The proofs start from the courses, ids, grades
-and choices as they were read, and end at the lists that the reports are written from. They say that
-a result is right, and not that a run finishes without a panic.
+**Proved,** for every input, of the tuned code itself. Apart from one about reading, the proofs
+start from the courses, ids, grades and choices as they were read, and end at the lists that the
+reports are written from. They say that a result is right, and not that a run finishes without a
+panic.
 
 Checking and placing (src/plain_check.stet and src/promises.stet):
 - **Eligibility and scores match a plain check, and one subject never fills two requirements.** The
@@ -192,8 +193,12 @@ Checking and placing (src/plain_check.stet and src/promises.stet):
   the courses that they qualify for and that have a vacancy.
 - **A file with the same id twice is never accepted,** ignoring the capitals A to Z.
 
-After each round of replies, those rules hold for the choices that stand. So do these
-(src/reply_promises.stet):
+In reading (src/sheet.stet):
+- **No row that the plain reader passes on has a line break in a cell.** It's only tested that each
+  command then refuses the file and names the right line, and that the vector reader does the same.
+
+After each round of replies, the rules of checking and placing hold for the choices that stand. So
+do these (src/reply_promises.stet):
 - **Whoever doesn't decline or withdraw keeps their offer or moves to a higher choice,** and doesn't
   move if they've accepted. When a round cuts a course below the offers that it had made, this is
   checked on every run. That check is proved to refuse the run just if someone would lose an offer
@@ -203,7 +208,8 @@ After each round of replies, those rules hold for the choices that stand. So do 
   given up. Nobody who's recorded as withdrawn has an offer or is on a waiting list.
 
 **Where the proofs stop.** These are only tested:
-- Reading the files, and accepting every file that's valid.
+- The rest of reading the files: accepting every file that's valid, and refusing what's under a blank
+  heading. Refusing a repeated option.
 - Telling when two ids are one person, or two columns are one subject. To the proofs, each id is a
   different person and each column is a different subject. REVIEWS.md has cases that get through.
 - Keeping each applicant's id, name, grades, choices and results together: when they're checked, when
@@ -220,7 +226,7 @@ After each round of replies, those rules hold for the choices that stand. So do 
   cut-off, and the totals that `place` prints.
 - What `scores` prints. It uses the proved check, but stores the grades and adds up most scores
   itself.
-- Turning the lists into rows of text, and saving them.
+- Turning the lists into rows of text, and saving them with the right permissions.
 
 **Checked at run time.** The proofs rely on a few cheap checks, which stop the program if they fail.
 The main ones are that applicants are checked in the order that they were read, that each choice has
@@ -238,7 +244,11 @@ that the rounds are taken in order, and that nobody has two standing choices for
 - With random rounds of replies and revisions, the four files, the totals and `changes` match a plain
   version (src/plain_replies.tests). A reply that doesn't fit is refused, and so is a cut that would
   leave someone worse off. `explain` has examples.
-- Saving when the disk fills up or fails, the power is cut, or two runs overlap.
+- Line breaks, stray quotes and text under a blank heading are put at random places in all three
+  files, and each command has to refuse them. Headings are compared with random spacing, and with
+  every invisible character.
+- Saving when the disk fills up or fails, the power is cut, or two runs overlap. Each report's mode
+  is followed through up to eight runs in a row that fail, are killed or lose power.
 - test/full_size.py runs the built program on the invented round. It checks everyone's offer, place
   in line and alternatives, and works out every 40th applicant's scores again by itself.
 - test/replies.py takes it through five rounds of 20,000 replies, with revisions, and compares each
