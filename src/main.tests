@@ -993,7 +993,7 @@ test "a column with no heading is refused as soon as anything can be seen in it"
   }
 
   seen = ["CSC", "A1", "Biology B3", "0", "-", "!", "é"][rng.below(7)]
-  rows[row][column].add(seen)
+  rows[row][column] = unseen[rng.below(unseen.size)] + seen
   if rng.below(4) == 0 { rows[row][column] = "\"{rows[row][column]}\"" }
   expect_file_refused(file, sheet_text(edit rng, rows), row + 1, unheaded(column + 1, seen))
 }
