@@ -8,13 +8,29 @@ import ./reports { Report }
 const sample_courses: [u8] = embed "../sample/courses.csv"
 const sample_applicants: [u8] = embed "../sample/applicants.csv"
 
-// Runs a test's commands on a machine that has the sample files.
+// Runs a test's commands on a machine that has no files.
+fn on_empty_machine(scene: fn()) { scenarios.run(main, autostart: false, scene) }
+
+// The machine has the sample, as courses.csv and applicants.csv.
 fn with_sample(scene: fn()) {
-  scenarios.run(main, autostart: false, () => {
+  on_empty_machine(() => {
     write_file("courses.csv", sample_courses)
     write_file("applicants.csv", sample_applicants)
     scene()
   })
+}
+
+// The machine has these files, as c.csv and a.csv.
+fn with_files(courses: Str, applicants: Str, scene: fn()) {
+  on_empty_machine(() => {
+    write_files(courses, applicants)
+    scene()
+  })
+}
+
+fn write_files(courses: Str, applicants: Str) {
+  write_file("c.csv", courses)
+  write_file("a.csv", applicants)
 }
 
 // Ekaette isn't here, since Agriculture is her only subject for two of AGR's requirements.
@@ -64,7 +80,7 @@ test "a file that can't be read" with scenarios {
 }
 
 test "invented applicants qualify for invented courses" with scenarios {
-  with_sample(() => {
+  on_empty_machine(() => {
     write_file("c.csv", run_command("invent-courses --count 3").stdout)
     write_file("a.csv", run_command("invent-applicants c.csv --count 9 --seed 5").stdout)
     expect run_command("scores c.csv a.csv").stdout.contains("\nU00000")
@@ -112,17 +128,17 @@ test "place saves the offers, waiting lists and alternatives" with scenarios {
   })
 }
 
-const other_courses = "code,name,places,minimum_utme,utme_weight,requirements\nA,Art,1,0,1,\n"
-const other_applicants = "id,name,utme,choices\n1,=1+1,9,A\n2,\"Obi, Ada\",8,A\n"
+const course_header = "code,name,places,minimum_utme,utme_weight,requirements\n"
+const gradeless_header = "id,name,utme,choices\n"
 
-fn write_other_round() {
-  write_file("c.csv", other_courses)
-  write_file("a.csv", other_applicants)
-}
+// Its code is A, and everyone qualifies for its one place.
+const art_course = "{course_header}A,Art,1,0,1,\n"
+
+// Both choose A. One name is a formula, and the other has a comma.
+const awkwardly_named_applicants = "{gradeless_header}1,=1+1,9,A\n2,\"Obi, Ada\",8,A\n"
 
 test "a name can't break a row or run as a formula" with scenarios {
-  with_sample(() => {
-    write_other_round()
+  with_files(art_course, awkwardly_named_applicants, () => {
     expect run_command("place c.csv a.csv -o out").exit_code == 0
     expect rows_of("offers.csv")[1].contains("'=1+1")
     expect rows_of("waiting.csv")[1] == `A,1,2,"Obi, Ada",8,1,`
@@ -151,7 +167,7 @@ test "a draft that was left behind is removed, unless it's an input" with scenar
 
 test "two runs at once leave one run's results" with scenarios {
   with_sample(() => {
-    write_other_round()
+    write_files(art_course, awkwardly_named_applicants)
     check_concurrent("place courses.csv applicants.csv -o out", "place c.csv a.csv -o out")
   })
 }
@@ -159,7 +175,7 @@ test "two runs at once leave one run's results" with scenarios {
 test "whatever fails, the folder never mixes two runs, and a summary means that it's whole"
     with scenarios {
   with_sample(() => {
-    write_other_round()
+    write_files(art_course, awkwardly_named_applicants)
     _ = run_command("place c.csv a.csv -o new")
     _ = run_command("place courses.csv applicants.csv -o old")
     _ = run_command("place courses.csv applicants.csv -o out")
@@ -225,9 +241,7 @@ fn expect_plain_results(courses: Str, applicants: Str) {
 }
 
 fn expect_results(courses: Str, applicants: Str, expected: plain_round.Results) {
-  with_sample(() => {
-    write_file("c.csv", courses)
-    write_file("a.csv", applicants)
+  with_files(courses, applicants, () => {
     expect run_command("scores c.csv a.csv") == CommandResult { stdout: expected.scores }
     expect run_command("place c.csv a.csv -o out").exit_code == 0
     for at, report in Report.all {
@@ -256,17 +270,15 @@ test "results are the plain version's over several tiles and groups of courses" 
 test "results are the plain version's when cores print and save several parts" with scenarios {
   set_time_limit(120s)
   rows = List.filled_by(4200, at => "{at},Ada Obi,{at % 400},A\n").join("")
-  expect_plain_results(other_courses, "id,name,utme,choices\n{rows}")
+  expect_plain_results(art_course, gradeless_header + rows)
 }
 
 test "scores are printed when no course's points fit in a byte" with scenarios {
   expect_plain_results(
-    other_courses.replace(",1,\n", ",1,S F9 x99\n"),
+    art_course.replace(",1,\n", ",1,S F9 x99\n"),
     "id,name,utme,choices,S\n1,A,1,A,F9\n",
   )
 }
-
-const course_header = "code,name,places,minimum_utme,utme_weight,requirements\n"
 
 fn rows_by(count: Size, row: fn(Int) -> Text) -> Text {
   List.filled_by(count, at => "{row(at)}\n").join("")
@@ -283,7 +295,7 @@ test "results are the plain version's where bids stop fitting in a word" with sc
     "{at},Ada Obi,{255 + at},{choices.join(" ")}"
   })
 
-  expect_plain_results(course_header + courses, "id,name,utme,choices\n{applicants}")
+  expect_plain_results(course_header + courses, gradeless_header + applicants)
 }
 
 // A code of 15 bytes is the longest that's copied as a block.
@@ -291,12 +303,12 @@ test "neighbors' alternatives don't run together when every course is open" with
   size = each(1, 7, 15, 16)
   courses = rows_by(each(4, 8, 9, 33), at => "{at.zero_pad(size)},A course,1,{at % 2},1,")
   applicants = rows_by(3, at => "{at},Ada Obi,{at},")
-  expect_plain_results(course_header + courses, "id,name,utme,choices\n{applicants}")
+  expect_plain_results(course_header + courses, gradeless_header + applicants)
 }
 
 test "blank rows may follow a full tile" with scenarios {
   applicants = rows_by(each(0, 127, 128), at => "{at},Ada Obi,{at},A")
-  expect_plain_results(other_courses, "id,name,utme,choices\n{applicants}\n,,,\n")
+  expect_plain_results(art_course, "{gradeless_header}{applicants}\n,,,\n")
 }
 
 test "results are the plain version's for a course that has no plan" with scenarios {
@@ -311,7 +323,7 @@ test "results are the plain version's for a course that has no plan" with scenar
   })
 
   expect_plain_results(
-    "{other_courses}T,Tangled,2,0,1,{rules}\n",
+    "{art_course}T,Tangled,2,0,1,{rules}\n",
     "id,name,utme,choices,{subjects}\n{applicants}",
   )
 }
@@ -326,16 +338,16 @@ test "ties and unusual names are handled alike in every section" with scenarios 
 
   expect_plain_results(
     "{course_header}A,Art,400,0,1,\nB,Botany,500,0,0,\nC,Chemistry,1,1,1,\n",
-    "id,name,utme,choices\n{applicants}",
+    gradeless_header + applicants,
   )
 }
 
 test "explain finds an applicant on either side of a section's end" with scenarios {
   set_time_limit(120s)
-  with_sample(() => {
-    write_file("courses.csv", "{other_courses}B,Botany,1,1,1,\n")
+  on_empty_machine(() => {
+    write_file("courses.csv", "{art_course}B,Botany,1,1,1,\n")
     applicants = rows_by(2049, at => "{at},Ada,{Int(at == 2048)},A")
-    write_file("applicants.csv", "id,name,utme,choices\n{applicants}2049,Ada,1,A\n")
+    write_file("applicants.csv", "{gradeless_header}{applicants}2049,Ada,1,A\n")
     expect explained("2047")[1] == "1. A Art: number 2049 on the waiting list"
     expect explained("2048")[1] == "1. A Art: offered a place"
     expect explained("2049")[1..] == [
@@ -353,8 +365,7 @@ test "an id that's repeated in another section is refused, and the results stay"
     _ = run_command("place courses.csv applicants.csv -o out")
     before = Report.all.map(report => rows_of(report.file_name))
     applicants = rows_by(1200, at => "U{at},{"Ada".repeat(20)},1,A")
-    write_file("c.csv", other_courses)
-    write_file("a.csv", "id,name,utme,choices\n{applicants}u7,Ada,1,A\n")
+    write_files(art_course, "{gradeless_header}{applicants}u7,Ada,1,A\n")
     expect run_command("place c.csv a.csv -o out")
       == CommandResult { exit_code: 1, stderr: "admit: a.csv, line 1202: u7 is also on line 9\n" }
     expect Report.all.map(report => rows_of(report.file_name)) == before
@@ -362,9 +373,9 @@ test "an id that's repeated in another section is refused, and the results stay"
 }
 
 test "a no-break space doesn't get an applicant a second offer" with scenarios {
-  with_sample(() => {
-    write_file("c.csv", "{other_courses}B,Botany,1,0,1,\n")
-    write_file("a.csv", "id,name,utme,choices\n1001,Ada,9,A\n1001\u{a0},Ada,9,B\n")
+  courses = "{art_course}B,Botany,1,0,1,\n"
+  applicants = "{gradeless_header}1001,Ada,9,A\n1001\u{a0},Ada,9,B\n"
+  with_files(courses, applicants, () => {
     expect run_command("place c.csv a.csv -o out")
       == CommandResult { exit_code: 1, stderr: "admit: a.csv, line 3: 1001 is also on line 2\n" }
   })
@@ -395,8 +406,8 @@ test "nothing invisible around a cell, a code or a subject changes the results" 
 }
 
 test "a sheet may start with a row of empty cells" with scenarios {
-  expected = plain_round.results(other_courses, other_applicants)
-  expect_results(other_courses, ",,,\n{other_applicants}", expected)
+  expected = plain_round.results(art_course, awkwardly_named_applicants)
+  expect_results(art_course, ",,,\n{awkwardly_named_applicants}", expected)
 }
 
 // Adds blank rows of any width, and columns with no name. No cell of the file may have a comma.
@@ -424,9 +435,9 @@ test "blank rows and columns change nothing, wherever they are" (seed: u32) with
 }
 
 test "a subject with two headings doesn't fill two requirements" with scenarios {
-  with_sample(() => {
-    write_file("c.csv", "{course_header}A,Art,1,0,1,English C6; any C6\n")
-    write_file("a.csv", "id,name,utme,choices,English,ENGLISH\n1,Ada,9,A,A1,A1\n")
+  courses = "{course_header}A,Art,1,0,1,English C6; any C6\n"
+  applicants = "id,name,utme,choices,English,ENGLISH\n1,Ada,9,A,A1,A1\n"
+  with_files(courses, applicants, () => {
     expect run_command("scores c.csv a.csv") == CommandResult {
       exit_code: 1,
       stderr: "admit: a.csv, line 1: \"English\" and \"ENGLISH\" are the same subject\n",
@@ -435,9 +446,9 @@ test "a subject with two headings doesn't fill two requirements" with scenarios 
 }
 
 test "an id isn't taken for a grade" with scenarios {
-  with_sample(() => {
-    write_file("c.csv", "{course_header}A,Art,1,0,1,English/id C6\n")
-    write_file("a.csv", "id,name,utme,choices,English\nA1,Ada,9,A,\n")
+  courses = "{course_header}A,Art,1,0,1,English/id C6\n"
+  applicants = "id,name,utme,choices,English\nA1,Ada,9,A,\n"
+  with_files(courses, applicants, () => {
     expect run_command("scores c.csv a.csv") == CommandResult {
       exit_code: 1,
       stderr: "admit: c.csv, line 2: a subject can't be called \"id\"\n",
@@ -449,28 +460,20 @@ const reply_header = "round,id,reply,courses\n"
 
 // Before any reply, Ada has MED, Musa has CSC and Udo has one of AGR's two places.
 fn with_five_applicants(scene: fn()) {
-  with_sample(() => {
-    write_file(
-      "c.csv",
-      course_header + """
-        MED,Medicine,1,250,1,Biology B3
-        CSC,Computing,1,200,1,English C6
-        AGR,Agriculture,2,160,1,Biology C6
-        """,
-    )
-    write_file(
-      "a.csv",
-      """
-        id,name,utme,choices,English,Biology
-        U1,Ada,300,MED CSC,A1,A1
-        U2,Musa,280,MED CSC,B2,B2
-        U3,Femi,260,MED CSC,B3,B3
-        U4,Ngozi,240,CSC,C4,C4
-        U5,Udo,170,AGR,C6,C6
-        """,
-    )
-    scene()
-  })
+  courses = course_header + """
+    MED,Medicine,1,250,1,Biology B3
+    CSC,Computing,1,200,1,English C6
+    AGR,Agriculture,2,160,1,Biology C6
+    """
+  applicants = """
+    id,name,utme,choices,English,Biology
+    U1,Ada,300,MED CSC,A1,A1
+    U2,Musa,280,MED CSC,B2,B2
+    U3,Femi,260,MED CSC,B3,B3
+    U4,Ngozi,240,CSC,C4,C4
+    U5,Udo,170,AGR,C6,C6
+    """
+  with_files(courses, applicants, scene)
 }
 
 fn run_with_replies(command: Str, rows: Str) -> CommandResult {
@@ -508,20 +511,14 @@ test "changes are those of the highest round alone" with scenarios {
 }
 
 test "places are filled afresh, so two can swap when someone with no offer leaves" with scenarios {
-  with_sample(() => {
-    write_file(
-      "c.csv",
-      "{course_header}ENG,English,1,0,0,English C6\nBIO,Biology,1,0,0,Biology C6\n",
-    )
-    write_file(
-      "a.csv",
-      """
-        id,name,utme,choices,English,Biology
-        U1,Ada,200,ENG BIO,C6,A1
-        U2,Musa,200,BIO ENG,A1,C6
-        U3,Femi,200,ENG,B3,B3
-        """,
-    )
+  courses = "{course_header}ENG,English,1,0,0,English C6\nBIO,Biology,1,0,0,Biology C6\n"
+  applicants = """
+    id,name,utme,choices,English,Biology
+    U1,Ada,200,ENG BIO,C6,A1
+    U2,Musa,200,BIO ENG,A1,C6
+    U3,Femi,200,ENG,B3,B3
+    """
+  with_files(courses, applicants, () => {
     expect_changes("1,U3,withdraw,\n", "U1,Ada,BIO,ENG\nU2,Musa,ENG,BIO\n")
   })
 }
@@ -778,9 +775,7 @@ fn expect_plain_story(edit rng: random.Rng, courses: Str, applicants: Str, round
   replies = plain_replies.text_of(story.rows)
   misfits = rng.sample(story.misfits, min(story.misfits.size, 2))
   bad_cuts = rng.sample(story.bad_cuts, min(story.bad_cuts.size, 2))
-  with_sample(() => {
-    write_file("c.csv", courses)
-    write_file("a.csv", applicants)
+  with_files(courses, applicants, () => {
     expect run_with_replies("changes c.csv a.csv", replies)
       == CommandResult { stdout: story.changes }
     expect run_with_replies("place c.csv a.csv -o out", replies)
@@ -827,14 +822,13 @@ test "replies' results are the plain version's over several tiles and sections" 
   var rng = random.new(1)
   courses = "{course_header}A,Art,400,0,1,\nB,Botany,900,0,0,\nC,Chemistry,300,1,1,\n"
   applicants = rows_by(2300, at => "U{at},Ada,{at % 9},{["A B", "B A", "A", ""][at % 4]}")
-  expect_plain_story(edit rng, courses, "id,name,utme,choices\n{applicants}", 3)
+  expect_plain_story(edit rng, courses, gradeless_header + applicants, 3)
 }
 
 test "the first reply that doesn't fit is the one reported, whichever core judges it"
     with scenarios {
-  with_sample(() => {
-    write_file("c.csv", other_courses)
-    write_file("a.csv", "id,name,utme,choices\n{rows_by(500, at => "{at},Ada,1,A")}")
+  applicants = gradeless_header + rows_by(500, at => "{at},Ada,1,A")
+  with_files(art_course, applicants, () => {
     expect run_with_replies("changes c.csv a.csv", rows_by(500, at => "1,{at},accept,A")).stderr
       == "admit: r.csv, line 3: before round 1, 1 had no offer\n"
   })
@@ -1000,21 +994,15 @@ test "a column with no heading is refused as soon as anything can be seen in it"
 
 test "quoted commas, doubled quotes, and extra columns that are named or empty are accepted"
     with scenarios {
-  with_sample(() => {
-    write_file(
-      "c.csv",
-      "code,name,places,minimum_utme,utme_weight,requirements,faculty,\r\n"
-        + "MED,\"Medicine, Surgery\",1,250,1,Biology B3,Health,\r\n"
-        + "CSC,Computing,1,200,1,English C6,Science, \r\n",
-    )
-    write_file(
-      "a.csv",
-      "id,name,utme,choices,,English,Biology\r\n"
-        + "U1,Ada,300,MED CSC,,A1,A1\r\n"
-        + "U2,Musa,280,MED CSC,\u{200b},B2,B2\r\n"
-        + "U3,Femi,260,MED CSC,\"\",B3,B3\r\n"
-        + "U4,\"Obi, Ngozi \"\"Ngo\"\"\",240,CSC, ,C4,C4\r\n",
-    )
+  courses = "code,name,places,minimum_utme,utme_weight,requirements,faculty,\r\n"
+    + "MED,\"Medicine, Surgery\",1,250,1,Biology B3,Health,\r\n"
+    + "CSC,Computing,1,200,1,English C6,Science, \r\n"
+  applicants = "id,name,utme,choices,,English,Biology\r\n"
+    + "U1,Ada,300,MED CSC,,A1,A1\r\n"
+    + "U2,Musa,280,MED CSC,\u{200b},B2,B2\r\n"
+    + "U3,Femi,260,MED CSC,\"\",B3,B3\r\n"
+    + "U4,\"Obi, Ngozi \"\"Ngo\"\"\",240,CSC, ,C4,C4\r\n"
+  with_files(courses, applicants, () => {
     write_file(
       "r.csv",
       "round,id,reply,courses,note,\r\n1,U1,decline,MED,\"said \"\"no\"\", by phone\",\r\n",
@@ -1059,16 +1047,13 @@ test "no command takes an option twice, however it's written" with scenarios {
 
 test "a heading that's spaced differently isn't a second subject" with scenarios {
   second = each("FurtherMaths", "fur\u{ad}ther\u{200b}maths")
-  with_sample(() => {
-    write_file("c.csv", "{course_header}ENG,Engineering,1,0,1,Further Maths C6; any C6\n")
-    write_file(
-      "a.csv",
-      """
-        id,name,utme,choices,Further Maths,{second},English
-        1,Ada,200,ENG,A1,A1,F9
-        2,Musa,300,ENG,,A1,A1
-        """,
-    )
+  courses = "{course_header}ENG,Engineering,1,0,1,Further Maths C6; any C6\n"
+  applicants = """
+    id,name,utme,choices,Further Maths,{second},English
+    1,Ada,200,ENG,A1,A1,F9
+    2,Musa,300,ENG,,A1,A1
+    """
+  with_files(courses, applicants, () => {
     for command in ["place c.csv a.csv --out out", "scores c.csv a.csv"] {
       expect run_command(command) == CommandResult {
         exit_code: 1,
