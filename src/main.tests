@@ -20,7 +20,7 @@ fn with_sample(scene: fn()) {
   })
 }
 
-// The machine has these files, as c.csv and a.csv.
+// The machine has these files as c.csv and a.csv, and an r.csv that has no replies yet.
 fn with_files(courses: Str, applicants: Str, scene: fn()) {
   on_empty_machine(() => {
     write_files(courses, applicants)
@@ -31,6 +31,7 @@ fn with_files(courses: Str, applicants: Str, scene: fn()) {
 fn write_files(courses: Str, applicants: Str) {
   write_file("c.csv", courses)
   write_file("a.csv", applicants)
+  write_replies("")
 }
 
 // Ekaette isn't here, since Agriculture is her only subject for two of AGR's requirements.
@@ -91,6 +92,11 @@ test "invented applicants qualify for invented courses" with scenarios {
   })
 }
 
+// Returns each report's text, or none if it isn't in the folder `out`.
+fn saved_reports() -> List<Text?> {
+  Report.all.map(report => read_file("out/{report.file_name}"))
+}
+
 fn rows_of(file: Str) -> List<Text> {
   text = read_file("out/{file}") else panic("the report was saved")
   (text.strip_prefix("\u{feff}") else panic("it has a byte-order mark")).lines()
@@ -139,7 +145,7 @@ const awkwardly_named_applicants = "{gradeless_header}1,=1+1,9,A\n2,\"Obi, Ada\"
 
 test "a name can't break a row or run as a formula" with scenarios {
   with_files(art_course, awkwardly_named_applicants, () => {
-    expect run_command("place c.csv a.csv -o out").exit_code == 0
+    expect run_command(place_command).exit_code == 0
     expect rows_of("offers.csv")[1].contains("'=1+1")
     expect rows_of("waiting.csv")[1] == `A,1,2,"Obi, Ada",8,1,`
   })
@@ -243,10 +249,8 @@ fn expect_plain_results(courses: Str, applicants: Str) {
 fn expect_results(courses: Str, applicants: Str, expected: plain_round.Results) {
   with_files(courses, applicants, () => {
     expect run_command("scores c.csv a.csv") == CommandResult { stdout: expected.scores }
-    expect run_command("place c.csv a.csv -o out").exit_code == 0
-    for at, report in Report.all {
-      expect read_file("out/{report.file_name}") == expected.reports[at]
-    }
+    expect run_command(place_command).exit_code == 0
+    for at, text in saved_reports() { expect text == expected.reports[at] }
   })
 }
 
@@ -361,24 +365,16 @@ test "explain finds an applicant on either side of a section's end" with scenari
 
 test "an id that's repeated in another section is refused, and the results stay" with scenarios {
   set_time_limit(120s)
-  with_sample(() => {
-    _ = run_command("place courses.csv applicants.csv -o out")
-    before = Report.all.map(report => rows_of(report.file_name))
-    applicants = rows_by(1200, at => "U{at},{"Ada".repeat(20)},1,A")
-    write_files(art_course, "{gradeless_header}{applicants}u7,Ada,1,A\n")
-    expect run_command("place c.csv a.csv -o out")
-      == CommandResult { exit_code: 1, stderr: "admit: a.csv, line 1202: u7 is also on line 9\n" }
-    expect Report.all.map(report => rows_of(report.file_name)) == before
+  applicants = rows_by(1200, at => "U{at},{"Ada".repeat(20)},1,A")
+  with_files(art_course, "{gradeless_header}{applicants}u7,Ada,1,A\n", () => {
+    expect_refused("a.csv", 1202, "u7 is also on line 9")
   })
 }
 
 test "a no-break space doesn't get an applicant a second offer" with scenarios {
   courses = "{art_course}B,Botany,1,0,1,\n"
   applicants = "{gradeless_header}1001,Ada,9,A\n1001\u{a0},Ada,9,B\n"
-  with_files(courses, applicants, () => {
-    expect run_command("place c.csv a.csv -o out")
-      == CommandResult { exit_code: 1, stderr: "admit: a.csv, line 3: 1001 is also on line 2\n" }
-  })
+  with_files(courses, applicants, () => { expect_refused("a.csv", 3, "1001 is also on line 2") })
 }
 
 // Each ~ in these files is a place where it can go.
@@ -438,10 +434,7 @@ test "a subject with two headings doesn't fill two requirements" with scenarios 
   courses = "{course_header}A,Art,1,0,1,English C6; any C6\n"
   applicants = "id,name,utme,choices,English,ENGLISH\n1,Ada,9,A,A1,A1\n"
   with_files(courses, applicants, () => {
-    expect run_command("scores c.csv a.csv") == CommandResult {
-      exit_code: 1,
-      stderr: "admit: a.csv, line 1: \"English\" and \"ENGLISH\" are the same subject\n",
-    }
+    expect_refused("a.csv", 1, `"English" and "ENGLISH" are the same subject`)
   })
 }
 
@@ -449,10 +442,7 @@ test "an id isn't taken for a grade" with scenarios {
   courses = "{course_header}A,Art,1,0,1,English/id C6\n"
   applicants = "id,name,utme,choices,English\nA1,Ada,9,A,\n"
   with_files(courses, applicants, () => {
-    expect run_command("scores c.csv a.csv") == CommandResult {
-      exit_code: 1,
-      stderr: "admit: c.csv, line 2: a subject can't be called \"id\"\n",
-    }
+    expect_refused("c.csv", 2, `a subject can't be called "id"`)
   })
 }
 
@@ -476,8 +466,10 @@ fn with_five_applicants(scene: fn()) {
   with_files(courses, applicants, scene)
 }
 
+fn write_replies(rows: Str) { write_file("r.csv", reply_header + rows) }
+
 fn run_with_replies(command: Str, rows: Str) -> CommandResult {
-  write_file("r.csv", reply_header + rows)
+  write_replies(rows)
   run_command("{command} --replies r.csv")
 }
 
@@ -536,8 +528,8 @@ test "a reply is judged against the results before its round" with scenarios {
     ("1,U1,withdraw,\n1,U4,request,AGR CSC", "1, U4 didn't have CSC as an open course"),
   )
   with_five_applicants(() => {
-    expect run_with_replies("changes c.csv a.csv", replies)
-      == CommandResult { exit_code: 1, stderr: "admit: r.csv, line 3: before round {message}\n" }
+    write_replies(replies)
+    expect_refused("r.csv", 3, "before round {message}")
   })
 }
 
@@ -549,11 +541,11 @@ test "changes needs a replies file that can be read" with scenarios {
   })
 }
 
-const place_five = "place c.csv a.csv --out out"
+const place_command = "place c.csv a.csv --out out"
 
 test "the withdrawn are counted by themselves, and are in no list" with scenarios {
   with_five_applicants(() => {
-    expect run_with_replies(place_five, "1,U1,decline,MED\n1,U5,withdraw,\n1,U4,request,AGR\n")
+    expect run_with_replies(place_command, "1,U1,decline,MED\n1,U5,withdraw,\n1,U4,request,AGR\n")
       == CommandResult {
         stdout: "applicants: 5\noffers: 3\nunplaced: 1\nvacancies: 1\nwithdrawn: 1\n",
       }
@@ -566,7 +558,7 @@ test "the withdrawn are counted by themselves, and are in no list" with scenario
 test "a request ranks below lower scores that came earlier, and keeps its number" with scenarios {
   with_five_applicants(() => {
     replies = "1,U1,decline,MED\n1,U2,accept,CSC\n3,U4,request,AGR\n3,U1,request,AGR\n"
-    expect run_with_replies(place_five, replies).exit_code == 0
+    expect run_with_replies(place_command, replies).exit_code == 0
     expect rows_of("offers.csv") == [
       "course,rank,id,name,score,choice,accepted",
       "MED,1,U3,Femi,267,1,",
@@ -582,19 +574,18 @@ test "a request ranks below lower scores that came earlier, and keeps its number
 
 test "a file with no replies still adds the column and the line" with scenarios {
   with_five_applicants(() => {
-    expect run_with_replies(place_five, "").stdout.ends_with("vacancies: 1\nwithdrawn: 0\n")
+    expect run_with_replies(place_command, "").stdout.ends_with("vacancies: 1\nwithdrawn: 0\n")
     expect rows_of("offers.csv")[..2]
       == ["course,rank,id,name,score,choice,accepted", "MED,1,U1,Ada,309,1,"]
   })
 }
 
 test "a refused reply leaves the earlier results as they were" with scenarios {
+  (id, message) =
+    each(("U1", "before round 2, U1 had withdrawn"), ("U9", `there's no applicant "U9"`))
   with_five_applicants(() => {
-    _ = run_command(place_five)
-    before = Report.all.map(report => rows_of(report.file_name))
-    result = run_with_replies(place_five, "1,U1,withdraw,\n2,{each("U1", "U9")},withdraw,\n")
-    expect result.exit_code == 1 and result.stderr.starts_with("admit: r.csv, line 3: ")
-    expect Report.all.map(report => rows_of(report.file_name)) == before
+    write_replies("1,U1,withdraw,\n2,{id},withdraw,\n")
+    expect_refused("r.csv", 3, message)
   })
 }
 
@@ -677,7 +668,7 @@ test "a round of revisions alone has its own changes" with scenarios {
 
 test "a course that's cut to its offers is no longer open" with scenarios {
   with_five_applicants(() => {
-    expect run_with_replies(place_five, "1,,places,AGR 1\n") == CommandResult {
+    expect run_with_replies(place_command, "1,,places,AGR 1\n") == CommandResult {
       stdout: "applicants: 5\noffers: 3\nunplaced: 2\nvacancies: 0\nwithdrawn: 0\n",
     }
 
@@ -687,7 +678,7 @@ test "a course that's cut to its offers is no longer open" with scenarios {
 
 test "a number of places lasts until a later round revises it" with scenarios {
   with_five_applicants(() => {
-    expect run_with_replies(place_five, "3,,places,MED 4\n1,,places,MED 9\n1,,places,CSC 3\n")
+    expect run_with_replies(place_command, "3,,places,MED 4\n1,,places,MED 9\n1,,places,CSC 3\n")
       == CommandResult {
         stdout: "applicants: 5\noffers: 5\nunplaced: 0\nvacancies: 4\nwithdrawn: 0\n",
       }
@@ -712,31 +703,38 @@ test "explain counts vacancies by the number in force" with scenarios {
   })
 }
 
-fn expect_refused(rows: Str, line: Int, message: Str) {
-  _ = run_command(place_five)
-  before = Report.all.map(report => rows_of(report.file_name))
-  for command in [place_five, "changes c.csv a.csv", "explain c.csv a.csv U5"] {
-    expect run_with_replies(command, rows)
-      == CommandResult { exit_code: 1, stderr: "admit: r.csv, line {line}: {message}\n" }
+// Expects every command that reads this file, which is c.csv, a.csv or r.csv, to refuse it and to
+// leave the earlier results alone. `scores` and a `place` with no replies use the fast reader, and
+// the others the plain one.
+fn expect_refused(file: Str, line: Int, message: Str) {
+  for report in Report.all { write_file("out/{report.file_name}", "earlier") }
+
+  var commands = [place_command, "changes c.csv a.csv", "explain c.csv a.csv U5"].map(
+    command => "{command} --replies r.csv"
+  )
+  if file != "r.csv" { commands.append([place_command, "scores c.csv a.csv"]) }
+  for command in commands {
+    expect run_command(command)
+      == CommandResult { exit_code: 1, stderr: "admit: {file}, line {line}: {message}\n" }
   }
 
-  expect Report.all.map(report => rows_of(report.file_name)) == before
+  expect saved_reports().all(text => text == "earlier")
 }
 
 test "a course is revised once in a round" with scenarios {
   with_five_applicants(() => {
-    message = "MED's places were already revised in round 2, on line 2"
-    expect_refused("2,,places,MED 2\n2,,places,MED 3\n", 3, message)
+    write_replies("2,,places,MED 2\n2,,places,MED 3\n")
+    expect_refused("r.csv", 3, "MED's places were already revised in round 2, on line 2")
   })
 }
 
 test "a revision doesn't change which replies fit, in its own round or before" with scenarios {
   with_five_applicants(() => {
     for round in [1, 2] {
-      message = "before round 1, U2 had an offer for another course, CSC"
-      expect_refused("{round},,places,MED 2\n1,U2,accept,MED\n", 3, message)
-      message_for_u4 = "before round 1, U4 didn't have CSC as an open course"
-      expect_refused("{round},,places,CSC 9\n1,U4,request,CSC\n", 3, message_for_u4)
+      write_replies("{round},,places,MED 2\n1,U2,accept,MED\n")
+      expect_refused("r.csv", 3, "before round 1, U2 had an offer for another course, CSC")
+      write_replies("{round},,places,CSC 9\n1,U4,request,CSC\n")
+      expect_refused("r.csv", 3, "before round 1, U4 didn't have CSC as an open course")
     }
 
     expect_changes("1,,places,AGR 1\n1,U4,request,AGR\n", "")
@@ -757,7 +755,8 @@ test "a cut that would take away an offer is refused" with scenarios {
     ("1,,places,CSC 1\n1,,places,MED 0", 1, "MED to 0 places", "U1"),
   )
   with_five_applicants(() => {
-    expect_refused(rows, 3, "in round {round}, cutting {cut} would take away {loser}'s offer")
+    write_replies(rows)
+    expect_refused("r.csv", 3, "in round {round}, cutting {cut} would take away {loser}'s offer")
   })
 }
 
@@ -778,11 +777,8 @@ fn expect_plain_story(edit rng: random.Rng, courses: Str, applicants: Str, round
   with_files(courses, applicants, () => {
     expect run_with_replies("changes c.csv a.csv", replies)
       == CommandResult { stdout: story.changes }
-    expect run_with_replies("place c.csv a.csv -o out", replies)
-      == CommandResult { stdout: story.totals }
-    for at, report in Report.all {
-      expect read_file("out/{report.file_name}") == story.reports[at]
-    }
+    expect run_with_replies(place_command, replies) == CommandResult { stdout: story.totals }
+    for at, text in saved_reports() { expect text == story.reports[at] }
 
     for misfit in misfits {
       result = run_with_replies("changes c.csv a.csv", plain_replies.text_of([misfit]) + replies)
@@ -834,27 +830,6 @@ test "the first reply that doesn't fit is the one reported, whichever core judge
   })
 }
 
-// Replaces one of `with_five_applicants`' files, and expects the commands to refuse it. `scores`
-// and a `place` with no replies use the fast reader, and the others the plain one.
-fn expect_file_refused(file: Str, text: Str, line: Int, message: Str) {
-  with_five_applicants(() => {
-    expect run_with_replies(place_five, "").exit_code == 0
-    before = Report.all.map(report => rows_of(report.file_name))
-    write_file(file, text)
-
-    var commands = [place_five, "changes c.csv a.csv", "explain c.csv a.csv U5"].map(
-      command => "{command} --replies r.csv"
-    )
-    if file != "r.csv" { commands.append([place_five, "scores c.csv a.csv"]) }
-    for command in commands {
-      expect run_command(command)
-        == CommandResult { exit_code: 1, stderr: "admit: {file}, line {line}: {message}\n" }
-    }
-
-    expect Report.all.map(report => rows_of(report.file_name)) == before
-  })
-}
-
 const line_break = "a cell that opens here has a line break in it, so look for a stray quote"
 
 test "two stray quotes don't swallow the applicants between them" with scenarios {
@@ -867,7 +842,10 @@ test "two stray quotes don't swallow the applicants between them" with scenarios
     U5,Udo,170,AGR,C6,C6
 
     """
-  expect_file_refused("a.csv", applicants, 3, line_break)
+  with_five_applicants(() => {
+    write_file("a.csv", applicants)
+    expect_refused("a.csv", 3, line_break)
+  })
 }
 
 test "ditto marks don't swallow a reply" with scenarios {
@@ -878,7 +856,10 @@ test "ditto marks don't swallow a reply" with scenarios {
     1,U1,decline,MED,"
 
     """
-  expect_file_refused("r.csv", replies, 3, line_break)
+  with_five_applicants(() => {
+    write_file("r.csv", replies)
+    expect_refused("r.csv", 3, line_break)
+  })
 }
 
 // Valid files, each with a named column that the results don't depend on.
@@ -930,7 +911,10 @@ test "no cell of any file may hold a line break, wherever it stands" (seed: u32)
   var chars = cell.trim_chars("\"").char_list().map(char => "{char}")
   chars.insert(rng.between(0, chars.size), ["\n", "\r", "\r\n"][rng.below(3)])
   cell = "\"{chars.join("")}\""
-  expect_file_refused(file, sheet_text(edit rng, rows), row + 1, line_break)
+  with_five_applicants(() => {
+    write_file(file, sheet_text(edit rng, rows))
+    expect_refused(file, row + 1, line_break)
+  })
 }
 
 // The next quote may be another stray one, or open a cell that's rightly quoted.
@@ -941,7 +925,10 @@ test "a stray quote is refused at its line, whichever later line has the next" (
   last = rng.between(first + 1, rows.size - 1)
   rows[first][rng.below(rows[first].size)].insert(0, "\"")
   rows[last][rng.below(rows[last].size)] = ["\"", "Garba\"", `"Obi, Ada"`][rng.below(3)]
-  expect_file_refused(file, sheet_text(edit rng, rows), first + 1, line_break)
+  with_five_applicants(() => {
+    write_file(file, sheet_text(edit rng, rows))
+    expect_refused(file, first + 1, line_break)
+  })
 }
 
 fn unheaded(column: Int, cell: Str) -> Text {
@@ -956,7 +943,10 @@ test "a requirement under a blank heading isn't dropped" with scenarios {
     AGR,Agriculture,2,160,1,Biology C6,
 
     """
-  expect_file_refused("c.csv", courses, 3, unheaded(7, "Biology B3"))
+  with_five_applicants(() => {
+    write_file("c.csv", courses)
+    expect_refused("c.csv", 3, unheaded(7, "Biology B3"))
+  })
 }
 
 test "a choice under a blank heading isn't dropped" with scenarios {
@@ -966,7 +956,10 @@ test "a choice under a blank heading isn't dropped" with scenarios {
     U2,Musa,280,MED,AGR,B2,B2
 
     """
-  expect_file_refused("a.csv", applicants, 3, unheaded(5, "AGR"))
+  with_five_applicants(() => {
+    write_file("a.csv", applicants)
+    expect_refused("a.csv", 3, unheaded(5, "AGR"))
+  })
 }
 
 test "a column with no heading is refused as soon as anything can be seen in it" (seed: u32)
@@ -989,7 +982,10 @@ test "a column with no heading is refused as soon as anything can be seen in it"
   seen = ["CSC", "A1", "Biology B3", "0", "-", "!", "é"][rng.below(7)]
   rows[row][column] = unseen[rng.below(unseen.size)] + seen
   if rng.below(4) == 0 { rows[row][column] = "\"{rows[row][column]}\"" }
-  expect_file_refused(file, sheet_text(edit rng, rows), row + 1, unheaded(column + 1, seen))
+  with_five_applicants(() => {
+    write_file(file, sheet_text(edit rng, rows))
+    expect_refused(file, row + 1, unheaded(column + 1, seen))
+  })
 }
 
 test "quoted commas, doubled quotes, and extra columns that are named or empty are accepted"
@@ -1016,10 +1012,10 @@ test "a second replies file doesn't replace the first" with scenarios {
   with_five_applicants(() => {
     write_file("first.csv", "{reply_header}1,U1,decline,MED\n")
     write_file("second.csv", "{reply_header}2,U5,accept,AGR\n")
-    result = run_command("{place_five} --replies first.csv --replies second.csv")
+    result = run_command("{place_command} --replies first.csv --replies second.csv")
     expect result.exit_code == 2 and result.stdout == ""
     expect result.stderr.contains("--replies was given twice")
-    expect Report.all.all(report => read_file("out/{report.file_name}") is none)
+    expect saved_reports().all(text => text is none)
   })
 }
 
@@ -1037,11 +1033,10 @@ test "no command takes an option twice, however it's written" with scenarios {
     ("invent-applicants c.csv --seed 1 --count 1 --seed 2", "--seed"),
   )
   with_five_applicants(() => {
-    write_file("r.csv", reply_header)
     result = run_command(command)
     expect result.exit_code == 2 and result.stdout == ""
     expect result.stderr.contains("{option} was given twice")
-    expect Report.all.all(report => read_file("out/{report.file_name}") is none)
+    expect saved_reports().all(text => text is none)
   })
 }
 
@@ -1054,11 +1049,6 @@ test "a heading that's spaced differently isn't a second subject" with scenarios
     2,Musa,300,ENG,,A1,A1
     """
   with_files(courses, applicants, () => {
-    for command in ["place c.csv a.csv --out out", "scores c.csv a.csv"] {
-      expect run_command(command) == CommandResult {
-        exit_code: 1,
-        stderr: "admit: a.csv, line 1: \"Further Maths\" and \"{second}\" are the same subject\n",
-      }
-    }
+    expect_refused("a.csv", 1, "\"Further Maths\" and \"{second}\" are the same subject")
   })
 }
