@@ -6,13 +6,13 @@ import ./plain_round
 import ./reports { Report }
 
 const sample_courses: [u8] = embed "../sample/courses.csv"
-const sample_applicants: [u8] = embed "../sample/applicants.csv"
+pub const sample_applicants: [u8] = embed "../sample/applicants.csv"
 
 // Runs a test's commands on a machine that has no files.
-fn on_empty_machine(scene: fn()) { scenarios.run(main, autostart: false, scene) }
+pub fn on_empty_machine(scene: fn()) { scenarios.run(main, autostart: false, scene) }
 
 // The machine has the sample, as courses.csv and applicants.csv.
-fn with_sample(scene: fn()) {
+pub fn with_sample(scene: fn()) {
   on_empty_machine(() => {
     write_file("courses.csv", sample_courses)
     write_file("applicants.csv", sample_applicants)
@@ -28,7 +28,7 @@ fn with_files(courses: Str, applicants: Str, scene: fn()) {
   })
 }
 
-fn write_files(courses: Str, applicants: Str) {
+pub fn write_files(courses: Str, applicants: Str) {
   write_file("c.csv", courses)
   write_file("a.csv", applicants)
   write_replies("")
@@ -135,110 +135,19 @@ test "place saves the offers, waiting lists and alternatives" with scenarios {
 }
 
 const course_header = "code,name,places,minimum_utme,utme_weight,requirements\n"
-const gradeless_header = "id,name,utme,choices\n"
+pub const gradeless_header = "id,name,utme,choices\n"
 
 // Its code is A, and everyone qualifies for its one place.
-const art_course = "{course_header}A,Art,1,0,1,\n"
+pub const art_course = "{course_header}A,Art,1,0,1,\n"
 
 // Both choose A. One name is a formula, and the other has a comma.
-const awkwardly_named_applicants = "{gradeless_header}1,=1+1,9,A\n2,\"Obi, Ada\",8,A\n"
+pub const awkwardly_named_applicants = "{gradeless_header}1,=1+1,9,A\n2,\"Obi, Ada\",8,A\n"
 
 test "a name can't break a row or run as a formula" with scenarios {
   with_files(art_course, awkwardly_named_applicants, () => {
     expect run_command(place_command).exit_code == 0
     expect rows_of("offers.csv")[1].contains("'=1+1")
     expect rows_of("waiting.csv")[1] == `A,1,2,"Obi, Ada",8,1,`
-  })
-}
-
-test "the results never overwrite an input" with scenarios {
-  with_sample(() => {
-    write_file("waiting.csv", sample_applicants)
-    expect run_command("place courses.csv waiting.csv -o .")
-      == CommandResult { exit_code: 1, stderr: "admit: the results would overwrite waiting.csv\n" }
-    expect read_file("waiting.csv") == sample_applicants.utf8()
-  })
-}
-
-test "a draft that was left behind is removed, unless it's an input" with scenarios {
-  ending = each("new", "draft")
-  with_sample(() => {
-    write_file(".offers.csv.{ending}", sample_applicants)
-    expect run_command("place courses.csv .offers.csv.{ending} -o .").exit_code == 1
-    expect read_file(".offers.csv.{ending}") == sample_applicants.utf8()
-    expect run_command("place courses.csv applicants.csv -o .").exit_code == 0
-    expect Report.all.all(report => read_file(".{report.file_name}.{ending}") is none)
-  })
-}
-
-test "two runs at once leave one run's results" with scenarios {
-  with_sample(() => {
-    write_files(art_course, awkwardly_named_applicants)
-    check_concurrent("place courses.csv applicants.csv -o out", "place c.csv a.csv -o out")
-  })
-}
-
-test "whatever fails, the folder never mixes two runs, and a summary means that it's whole"
-    with scenarios {
-  with_sample(() => {
-    write_files(art_course, awkwardly_named_applicants)
-    _ = run_command("place c.csv a.csv -o new")
-    _ = run_command("place courses.csv applicants.csv -o old")
-    _ = run_command("place courses.csv applicants.csv -o out")
-    result = simulate(() => run_command("place c.csv a.csv -o out"))
-
-    found = Report.all.filter(report => read_file("out/{report.file_name}") is not none)
-    runs = ["old", "new"].filter(run => {
-      found.all(
-        report => read_file("out/{report.file_name}") == read_file("{run}/{report.file_name}")
-      )
-    })
-
-    expect not runs.is_empty()
-    expect found == Report.all or not found.has(:summary)
-    if result.exit_code == 0 { expect found == Report.all and runs == ["new"] }
-  })
-}
-
-fn explained(id: Str) -> List<Text> {
-  run_command("explain courses.csv applicants.csv {id}").stdout.lines().map(line => "{line}")
-}
-
-test "explain shows each choice, and what's open to someone with no offer" with scenarios {
-  with_sample(() => {
-    expect explained("1003") == [
-      "1003 Folake Adeyemi, UTME 265",
-      "1. CSC Computer Science: offered a place",
-      "   score 327 = UTME 265 + English 6 + Mathematics 9x3 + Physics 8x2 + Chemistry 6 + Economics 7",
-      "2. AGR Agriculture: qualified, but offered a higher choice",
-      "   score 306 = UTME 265 + English 6 + Chemistry 6x2 + Biology 5x3 + Physics 8",
-    ]
-    expect explained("1004") == [
-      "1004 Emeka Nwosu, UTME 240",
-      "1. CSC Computer Science: number 1 on the waiting list",
-      "   score 287 = UTME 240 + English 5 + Mathematics 7x3 + Physics 6x2 + Biology 4 + Chemistry 5",
-      "No offer. Still open:",
-      "   AGR Agriculture, 3 vacancies",
-      "   ECO Economics, 1 vacancy",
-    ]
-    expect run_command("explain courses.csv applicants.csv 9")
-      == CommandResult { exit_code: 1, stderr: "admit: applicants.csv has no applicant 9\n" }
-  })
-}
-
-test "explain says why someone doesn't qualify" with scenarios {
-  with_sample(() => {
-    write_file("applicants.csv", sample_applicants.replace("205,AGR", "205,AGR MED ECO"))
-    expect explained("1007") == [
-      "1007 Ekaette Udo, UTME 205",
-      "1. AGR Agriculture: not qualified",
-      "   meets each requirement alone, but one subject can't fill two",
-      "2. MED Medicine and Surgery: not qualified",
-      "   needs a UTME score of 250",
-      "3. ECO Economics: not qualified",
-      "   needs Mathematics C6",
-      "No offer, and qualifies for no course with a vacancy.",
-    ]
   })
 }
 
@@ -284,7 +193,7 @@ test "scores are printed when no course's points fit in a byte" with scenarios {
   )
 }
 
-fn rows_by(count: Size, row: fn(Int) -> Text) -> Text {
+pub fn rows_by(count: Size, row: fn(Int) -> Text) -> Text {
   List.filled_by(count, at => "{row(at)}\n").join("")
 }
 
@@ -344,23 +253,6 @@ test "ties and unusual names are handled alike in every section" with scenarios 
     "{course_header}A,Art,400,0,1,\nB,Botany,500,0,0,\nC,Chemistry,1,1,1,\n",
     gradeless_header + applicants,
   )
-}
-
-test "explain finds an applicant on either side of a section's end" with scenarios {
-  set_time_limit(120s)
-  on_empty_machine(() => {
-    write_file("courses.csv", "{art_course}B,Botany,1,1,1,\n")
-    applicants = rows_by(2049, at => "{at},Ada,{Int(at == 2048)},A")
-    write_file("applicants.csv", "{gradeless_header}{applicants}2049,Ada,1,A\n")
-    expect explained("2047")[1] == "1. A Art: number 2049 on the waiting list"
-    expect explained("2048")[1] == "1. A Art: offered a place"
-    expect explained("2049")[1..] == [
-      "1. A Art: number 1 on the waiting list",
-      "   score 1 = UTME 1",
-      "No offer. Still open:",
-      "   B Botany, 1 vacancy",
-    ]
-  })
 }
 
 test "an id that's repeated in another section is refused, and the results stay" with scenarios {
@@ -446,10 +338,10 @@ test "an id isn't taken for a grade" with scenarios {
   })
 }
 
-const reply_header = "round,id,reply,courses\n"
+pub const reply_header = "round,id,reply,courses\n"
 
 // Before any reply, Ada has MED, Musa has CSC and Udo has one of AGR's two places.
-fn with_five_applicants(scene: fn()) {
+pub fn with_five_applicants(scene: fn()) {
   courses = course_header + """
     MED,Medicine,1,250,1,Biology B3
     CSC,Computing,1,200,1,English C6
@@ -468,7 +360,7 @@ fn with_five_applicants(scene: fn()) {
 
 fn write_replies(rows: Str) { write_file("r.csv", reply_header + rows) }
 
-fn run_with_replies(command: Str, rows: Str) -> CommandResult {
+pub fn run_with_replies(command: Str, rows: Str) -> CommandResult {
   write_replies(rows)
   run_command("{command} --replies r.csv")
 }
@@ -589,66 +481,6 @@ test "a refused reply leaves the earlier results as they were" with scenarios {
   })
 }
 
-test "the results never overwrite the replies" with scenarios {
-  with_five_applicants(() => {
-    write_file("offers.csv", reply_header)
-    expect run_command("place c.csv a.csv -o . --replies offers.csv")
-      == CommandResult { exit_code: 1, stderr: "admit: the results would overwrite offers.csv\n" }
-    expect read_file("offers.csv") == reply_header
-  })
-}
-
-fn expect_explained(id: Str, replies: Str, lines: [Str]) {
-  expect run_with_replies("explain c.csv a.csv {id}", replies)
-    == CommandResult { stdout: "{lines.join("\n")}\n" }
-}
-
-test "explain shows a request after the original choices" with scenarios {
-  with_five_applicants(() => {
-    expect_explained("U4", "1,U4,request,AGR\n1,U3,request,AGR\n", [
-      "U4 Ngozi, UTME 240",
-      "1. CSC Computing: number 2 on the waiting list",
-      "   score 246 = UTME 240 + English 6",
-      "2. AGR Agriculture (requested in round 1): number 1 on the waiting list",
-      "   score 246 = UTME 240 + Biology 6",
-      "No offer, and qualifies for no course with a vacancy.",
-    ])
-  })
-}
-
-test "explain shows what was given up and what was accepted" with scenarios {
-  with_five_applicants(() => {
-    expect_explained("U1", "1,U1,decline,MED\n2,U1,request,AGR\n5,U1,accept,AGR\n", [
-      "U1 Ada, UTME 300",
-      "1. MED Medicine: given up",
-      "2. CSC Computing: given up",
-      "3. AGR Agriculture (requested in round 2): accepted a place",
-      "   score 309 = UTME 300 + Biology 9",
-    ])
-  })
-}
-
-test "a course that was accepted and then declined can be requested again" with scenarios {
-  with_five_applicants(() => {
-    expect_explained("u5", "1,U5,accept,AGR\n2,U5,decline,AGR\n3,U5,request,AGR\n", [
-      "U5 Udo, UTME 170",
-      "1. AGR Agriculture: given up",
-      "2. AGR Agriculture (requested in round 3): offered a place",
-      "   score 174 = UTME 170 + Biology 4",
-    ])
-  })
-}
-
-test "explain shows the withdrawn no alternatives" with scenarios {
-  with_five_applicants(() => {
-    expect_explained("U4", "1,U4,withdraw,\n", [
-      "U4 Ngozi, UTME 240",
-      "1. CSC Computing: given up",
-      "Withdrew.",
-    ])
-  })
-}
-
 test "a new place is passed down the line, but not to someone who accepts" with scenarios {
   with_five_applicants(() => {
     expect_changes("1,,places,MED 2\n", "U2,Musa,CSC,MED\nU3,Femi,,CSC\n")
@@ -688,18 +520,6 @@ test "a number of places lasts until a later round revises it" with scenarios {
       "CSC,Computing,3,4,1,2,0,246",
       "AGR,Agriculture,2,5,1,1,0,174",
     ]
-  })
-}
-
-test "explain counts vacancies by the number in force" with scenarios {
-  with_five_applicants(() => {
-    expect_explained("U4", "1,,places,AGR 7\n2,U5,accept,AGR\n", [
-      "U4 Ngozi, UTME 240",
-      "1. CSC Computing: number 2 on the waiting list",
-      "   score 246 = UTME 240 + English 6",
-      "No offer. Still open:",
-      "   AGR Agriculture, 6 vacancies",
-    ])
   })
 }
 
