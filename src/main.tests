@@ -5,7 +5,7 @@ import ./plain_replies
 import ./plain_round
 import ./reports { Report }
 
-const sample_courses: [u8] = embed "../sample/courses.csv"
+pub const sample_courses: [u8] = embed "../sample/courses.csv"
 pub const sample_applicants: [u8] = embed "../sample/applicants.csv"
 
 // Runs a test's commands on a machine that has no files.
@@ -21,7 +21,7 @@ pub fn with_sample(scene: fn()) {
 }
 
 // The machine has these files as c.csv and a.csv, and an r.csv that has no replies yet.
-fn with_files(courses: Str, applicants: Str, scene: fn()) {
+pub fn with_files(courses: Str, applicants: Str, scene: fn()) {
   on_empty_machine(() => {
     write_files(courses, applicants)
     scene()
@@ -59,16 +59,6 @@ test "scores lists everyone who qualifies for each course" with scenarios {
         1006,ECO,285
 
         """,
-    }
-  })
-}
-
-test "a mistake in a file gives its name and line" with scenarios {
-  with_sample(() => {
-    write_file("bad.csv", "id,name,utme,choices,English\n")
-    expect run_command("scores courses.csv bad.csv") == CommandResult {
-      exit_code: 1,
-      stderr: "admit: bad.csv, line 1: there's no column called \"Mathematics\"\n",
     }
   })
 }
@@ -134,7 +124,7 @@ test "place saves the offers, waiting lists and alternatives" with scenarios {
   })
 }
 
-const course_header = "code,name,places,minimum_utme,utme_weight,requirements\n"
+pub const course_header = "code,name,places,minimum_utme,utme_weight,requirements\n"
 pub const gradeless_header = "id,name,utme,choices\n"
 
 // Its code is A, and everyone qualifies for its one place.
@@ -151,11 +141,11 @@ test "a name can't break a row or run as a formula" with scenarios {
   })
 }
 
-fn expect_plain_results(courses: Str, applicants: Str) {
+pub fn expect_plain_results(courses: Str, applicants: Str) {
   expect_results(courses, applicants, plain_round.results(courses, applicants))
 }
 
-fn expect_results(courses: Str, applicants: Str, expected: plain_round.Results) {
+pub fn expect_results(courses: Str, applicants: Str, expected: plain_round.Results) {
   with_files(courses, applicants, () => {
     expect run_command("scores c.csv a.csv") == CommandResult { stdout: expected.scores }
     expect run_command(place_command).exit_code == 0
@@ -219,11 +209,6 @@ test "neighbors' alternatives don't run together when every course is open" with
   expect_plain_results(course_header + courses, gradeless_header + applicants)
 }
 
-test "blank rows may follow a full tile" with scenarios {
-  applicants = rows_by(each(0, 127, 128), at => "{at},Ada Obi,{at},A")
-  expect_plain_results(art_course, "{gradeless_header}{applicants}\n,,,\n")
-}
-
 test "results are the plain version's for a course that has no plan" with scenarios {
   rules = List.filled_by(9, at => "S{at}/S{(at + 1) % 9}/S{(at + 3) % 9} C6 x{at}").join("; ")
   subjects = List.filled_by(9, at => "S{at}").join(",")
@@ -255,51 +240,8 @@ test "ties and unusual names are handled alike in every section" with scenarios 
   )
 }
 
-test "an id that's repeated in another section is refused, and the results stay" with scenarios {
-  set_time_limit(120s)
-  applicants = rows_by(1200, at => "U{at},{"Ada".repeat(20)},1,A")
-  with_files(art_course, "{gradeless_header}{applicants}u7,Ada,1,A\n", () => {
-    expect_refused("a.csv", 1202, "u7 is also on line 9")
-  })
-}
-
-test "a no-break space doesn't get an applicant a second offer" with scenarios {
-  courses = "{art_course}B,Botany,1,0,1,\n"
-  applicants = "{gradeless_header}1001,Ada,9,A\n1001\u{a0},Ada,9,B\n"
-  with_files(courses, applicants, () => { expect_refused("a.csv", 3, "1001 is also on line 2") })
-}
-
-// Each ~ in these files is a place where it can go.
-test "nothing invisible around a cell, a code or a subject changes the results" with scenarios {
-  set_time_limit(120s)
-  files = """
-    ~code~,name,places,minimum_utme,utme_weight,requirements~
-    ~A~,~Art~,~1~,~5~,~1~,~S~/~T~ C6~ x2~;~2~ of ~any C6~;~
-    B,Botany,1,0,1,~
-    ~,,,,,
-    |~id~,name,utme,choices,~S~,T,U,V,~
-    ~1~,~Ada~,~9~,~A~ ~B~,~A1~,~,B2,B3,
-    2,Musa,8,~,A1,A1,A1,,
-    ~,,,,,,,,
-    """
-  (courses, some(applicants)) = files.replace("~", "").cut('|') else panic("there are two files")
-  expected = plain_round.results(courses, applicants)
-
-  unseen = each(" ", "\u{a0}", "\u{3000}\t", "\u{200b}", "\u{200e}", "\u{feff}")
-  var pieces = files.split('~').map(piece => "{piece}")
-  pieces[each(0..pieces.size - 1)].add(unseen)
-  padded = pieces.join("")
-  (padded_courses, some(padded_applicants)) = padded.cut('|') else panic("there are two files")
-  expect_results(padded_courses, padded_applicants, expected)
-}
-
-test "a sheet may start with a row of empty cells" with scenarios {
-  expected = plain_round.results(art_course, awkwardly_named_applicants)
-  expect_results(art_course, ",,,\n{awkwardly_named_applicants}", expected)
-}
-
 // Adds blank rows of any width, and columns with no name. No cell of the file may have a comma.
-fn with_blanks(edit rng: random.Rng, file: Str) -> Text {
+pub fn with_blanks(edit rng: random.Rng, file: Str) -> Text {
   blanks: List<Text> = ["", " ", "\u{a0}", `""`]
   var rows = file.lines().map(line => line.split(',').map(cell => "{cell}"))
   for _ in 0..rng.below(4) {
@@ -313,29 +255,6 @@ fn with_blanks(edit rng: random.Rng, file: Str) -> Text {
   }
 
   rows_by(rows.size, at => rows[at].join(","))
-}
-
-test "blank rows and columns change nothing, wherever they are" (seed: u32) with scenarios {
-  var rng = random.new(seed)
-  (courses, applicants) = (sample_courses.utf8_lossy(), sample_applicants.utf8_lossy())
-  expected = plain_round.results(courses, applicants)
-  expect_results(with_blanks(edit rng, courses), with_blanks(edit rng, applicants), expected)
-}
-
-test "a subject with two headings doesn't fill two requirements" with scenarios {
-  courses = "{course_header}A,Art,1,0,1,English C6; any C6\n"
-  applicants = "id,name,utme,choices,English,ENGLISH\n1,Ada,9,A,A1,A1\n"
-  with_files(courses, applicants, () => {
-    expect_refused("a.csv", 1, `"English" and "ENGLISH" are the same subject`)
-  })
-}
-
-test "an id isn't taken for a grade" with scenarios {
-  courses = "{course_header}A,Art,1,0,1,English/id C6\n"
-  applicants = "id,name,utme,choices,English\nA1,Ada,9,A,\n"
-  with_files(courses, applicants, () => {
-    expect_refused("c.csv", 2, `a subject can't be called "id"`)
-  })
 }
 
 pub const reply_header = "round,id,reply,courses\n"
@@ -526,7 +445,7 @@ test "a number of places lasts until a later round revises it" with scenarios {
 // Expects every command that reads this file, which is c.csv, a.csv or r.csv, to refuse it and to
 // leave the earlier results alone. `scores` and a `place` with no replies use the fast reader, and
 // the others the plain one.
-fn expect_refused(file: Str, line: Int, message: Str) {
+pub fn expect_refused(file: Str, line: Int, message: Str) {
   for report in Report.all { write_file("out/{report.file_name}", "earlier") }
 
   var commands = [place_command, "changes c.csv a.csv", "explain c.csv a.csv U5"].map(
@@ -650,184 +569,6 @@ test "the first reply that doesn't fit is the one reported, whichever core judge
   })
 }
 
-const line_break = "a cell that opens here has a line break in it, so look for a stray quote"
-
-test "two stray quotes don't swallow the applicants between them" with scenarios {
-  applicants = """
-    id,name,utme,choices,English,Biology
-    U1,Ada,300,MED CSC,A1,A1
-    U2,"Musa,280,MED CSC,B2,B2
-    U3,Femi,260,MED CSC,B3,B3
-    U4,Ngozi",240,CSC,C4,C4
-    U5,Udo,170,AGR,C6,C6
-
-    """
-  with_five_applicants(() => {
-    write_file("a.csv", applicants)
-    expect_refused("a.csv", 3, line_break)
-  })
-}
-
-test "ditto marks don't swallow a reply" with scenarios {
-  replies = """
-    round,id,reply,courses,note
-    1,U5,accept,AGR,by phone
-    1,U2,accept,CSC,"
-    1,U1,decline,MED,"
-
-    """
-  with_five_applicants(() => {
-    write_file("r.csv", replies)
-    expect_refused("r.csv", 3, line_break)
-  })
-}
-
-// Valid files, each with a named column that the results don't depend on.
-const valid_files: List<(Text, Text)> = [
-  (
-    "c.csv",
-    """
-      code,name,places,minimum_utme,utme_weight,requirements,faculty
-      MED,Medicine,1,250,1,Biology B3,Health
-      CSC,Computing,1,200,1,English C6,
-      AGR,Agriculture,2,160,1,,Science
-      """,
-  ),
-  (
-    "a.csv",
-    """
-      id,name,utme,choices,English,Biology,Music
-      U1,Ada,300,MED CSC,A1,A1,
-      U2,Musa,280,,B2,B2,C4
-      U5,Udo,170,AGR,C6,C6,
-      """,
-  ),
-  (
-    "r.csv",
-    """
-      round,id,reply,courses,note
-      1,U5,accept,AGR,by phone
-      1,U1,decline,MED,
-      2,,places,CSC 2,
-      """,
-  ),
-]
-
-// Returns a file's name and the cells on each of its lines, with some blank rows and columns.
-fn random_sheet(edit rng: random.Rng) -> (Text, List<List<Text>>) {
-  (file, text) = valid_files[rng.below(valid_files.size)]
-  (file, with_blanks(edit rng, text).lines().map(line => line.split(',').map(cell => "{cell}")))
-}
-
-fn sheet_text(edit rng: random.Rng, rows: [List<Text>]) -> Text {
-  ending = ["\n", "\r\n"][rng.below(2)]
-  rows.map(row => row.join(",")).join(ending) + ["", ending][rng.below(2)]
-}
-
-test "no cell of any file may hold a line break, wherever it stands" (seed: u32) with scenarios {
-  var rng = random.new(seed), (file, rows) = random_sheet(edit rng)
-  row = rng.below(rows.size)
-  edit cell = rows[row][rng.below(rows[row].size)]
-  var chars = cell.trim_chars("\"").char_list().map(char => "{char}")
-  chars.insert(rng.between(0, chars.size), ["\n", "\r", "\r\n"][rng.below(3)])
-  cell = "\"{chars.join("")}\""
-  with_five_applicants(() => {
-    write_file(file, sheet_text(edit rng, rows))
-    expect_refused(file, row + 1, line_break)
-  })
-}
-
-// The next quote may be another stray one, or open a cell that's rightly quoted.
-test "a stray quote is refused at its line, whichever later line has the next" (seed: u32)
-    with scenarios {
-  var rng = random.new(seed), (file, rows) = random_sheet(edit rng)
-  first = rng.below(rows.size - 1)
-  last = rng.between(first + 1, rows.size - 1)
-  rows[first][rng.below(rows[first].size)].insert(0, "\"")
-  rows[last][rng.below(rows[last].size)] = ["\"", "Garba\"", `"Obi, Ada"`][rng.below(3)]
-  with_five_applicants(() => {
-    write_file(file, sheet_text(edit rng, rows))
-    expect_refused(file, first + 1, line_break)
-  })
-}
-
-fn unheaded(column: Int, cell: Str) -> Text {
-  "column {column} has no heading, but holds \"{cell}\""
-}
-
-test "a requirement under a blank heading isn't dropped" with scenarios {
-  courses = """
-    code,name,places,minimum_utme,utme_weight,requirements,
-    CSC,Computing,1,200,1,English C6,
-    MED,Medicine,1,0,1,English C6,Biology B3
-    AGR,Agriculture,2,160,1,Biology C6,
-
-    """
-  with_five_applicants(() => {
-    write_file("c.csv", courses)
-    expect_refused("c.csv", 3, unheaded(7, "Biology B3"))
-  })
-}
-
-test "a choice under a blank heading isn't dropped" with scenarios {
-  applicants = """
-    id,name,utme,choices,,English,Biology
-    U1,Ada,300,MED,,A1,A1
-    U2,Musa,280,MED,AGR,B2,B2
-
-    """
-  with_five_applicants(() => {
-    write_file("a.csv", applicants)
-    expect_refused("a.csv", 3, unheaded(5, "AGR"))
-  })
-}
-
-test "a column with no heading is refused as soon as anything can be seen in it" (seed: u32)
-    with scenarios {
-  var rng = random.new(seed), (file, rows) = random_sheet(edit rng)
-  header = rows.find_where(row => row.any(cell => cell is "code" | "id")) else panic("it has one")
-  width = copy rows[header].size
-  column = rng.between(0, width)
-  unseen: List<Text> = ["", " ", "\t", "\u{3000}", "\u{200b}\u{ad}"]
-  for edit row in rows {
-    if row.size == width { row.insert(column, unseen[rng.below(unseen.size)]) }
-  }
-
-  // It may be the only thing in its row.
-  row = rng.between(header + 1, rows.size)
-  if row == rows.size or rows[row].size != width + 1 {
-    rows.insert(row, List.filled(width + 1, ""))
-  }
-
-  seen = ["CSC", "A1", "Biology B3", "0", "-", "!", "é"][rng.below(7)]
-  rows[row][column] = unseen[rng.below(unseen.size)] + seen
-  if rng.below(4) == 0 { rows[row][column] = "\"{rows[row][column]}\"" }
-  with_five_applicants(() => {
-    write_file(file, sheet_text(edit rng, rows))
-    expect_refused(file, row + 1, unheaded(column + 1, seen))
-  })
-}
-
-test "quoted commas, doubled quotes, and extra columns that are named or empty are accepted"
-    with scenarios {
-  courses = "code,name,places,minimum_utme,utme_weight,requirements,faculty,\r\n"
-    + "MED,\"Medicine, Surgery\",1,250,1,Biology B3,Health,\r\n"
-    + "CSC,Computing,1,200,1,English C6,Science, \r\n"
-  applicants = "id,name,utme,choices,,English,Biology\r\n"
-    + "U1,Ada,300,MED CSC,,A1,A1\r\n"
-    + "U2,Musa,280,MED CSC,\u{200b},B2,B2\r\n"
-    + "U3,Femi,260,MED CSC,\"\",B3,B3\r\n"
-    + "U4,\"Obi, Ngozi \"\"Ngo\"\"\",240,CSC, ,C4,C4\r\n"
-  with_files(courses, applicants, () => {
-    write_file(
-      "r.csv",
-      "round,id,reply,courses,note,\r\n1,U1,decline,MED,\"said \"\"no\"\", by phone\",\r\n",
-    )
-    expect run_command("changes c.csv a.csv --replies r.csv")
-      == CommandResult { stdout: "id,name,was,now\nU1,Ada,MED,\nU2,Musa,CSC,MED\nU3,Femi,,CSC\n" }
-  })
-}
-
 test "a second replies file doesn't replace the first" with scenarios {
   with_five_applicants(() => {
     write_file("first.csv", "{reply_header}1,U1,decline,MED\n")
@@ -857,18 +598,5 @@ test "no command takes an option twice, however it's written" with scenarios {
     expect result.exit_code == 2 and result.stdout == ""
     expect result.stderr.contains("{option} was given twice")
     expect saved_reports().all(text => text is none)
-  })
-}
-
-test "a heading that's spaced differently isn't a second subject" with scenarios {
-  second = each("FurtherMaths", "fur\u{ad}ther\u{200b}maths")
-  courses = "{course_header}ENG,Engineering,1,0,1,Further Maths C6; any C6\n"
-  applicants = """
-    id,name,utme,choices,Further Maths,{second},English
-    1,Ada,200,ENG,A1,A1,F9
-    2,Musa,300,ENG,,A1,A1
-    """
-  with_files(courses, applicants, () => {
-    expect_refused("a.csv", 1, "\"Further Maths\" and \"{second}\" are the same subject")
   })
 }
