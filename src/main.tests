@@ -87,7 +87,7 @@ fn saved_reports() -> List<Text?> {
   Report.all.map(report => read_file("out/{report.file_name}"))
 }
 
-fn rows_of(file: Str) -> List<Text> {
+pub fn rows_of(file: Str) -> List<Text> {
   text = read_file("out/{file}") else panic("the report was saved")
   (text.strip_prefix("\u{feff}") else panic("it has a byte-order mark")).lines()
     .map(line => "{line}")
@@ -277,71 +277,16 @@ pub fn with_five_applicants(scene: fn()) {
   with_files(courses, applicants, scene)
 }
 
-fn write_replies(rows: Str) { write_file("r.csv", reply_header + rows) }
+pub fn write_replies(rows: Str) { write_file("r.csv", reply_header + rows) }
 
 pub fn run_with_replies(command: Str, rows: Str) -> CommandResult {
   write_replies(rows)
   run_command("{command} --replies r.csv")
 }
 
-fn expect_changes(replies: Str, rows: Str) {
+pub fn expect_changes(replies: Str, rows: Str) {
   expect run_with_replies("changes c.csv a.csv", replies)
     == CommandResult { stdout: "id,name,was,now\n{rows}" }
-}
-
-test "a declined place is passed down the line" with scenarios {
-  with_five_applicants(() => {
-    expect_changes("1,U1,decline,MED\n", "U1,Ada,MED,\nU2,Musa,CSC,MED\nU3,Femi,,CSC\n")
-  })
-}
-
-test "someone who accepts doesn't move up, and someone who declines still can" with scenarios {
-  with_five_applicants(() => {
-    expect_changes("1,U1,withdraw,\n1,U2,accept,CSC\n", "U1,Ada,MED,\nU3,Femi,,MED\n")
-    expect_changes("2,U1,withdraw,\n1,U2,decline,CSC\n", "U1,Ada,MED,\nU2,Musa,,MED\n")
-  })
-}
-
-test "changes are those of the highest round alone" with scenarios {
-  with_five_applicants(() => {
-    expect_changes(
-      "2,u1,Withdraw,\n1,U4,request,AGR\n1,U3,request,AGR\n",
-      "U1,Ada,MED,\nU2,Musa,CSC,MED\nU3,Femi,AGR,CSC\nU4,Ngozi,,AGR\n",
-    )
-    expect_changes("1,U1,decline,MED\n2,U2,accept,MED\n99,U2,accept,MED\n", "")
-    expect_changes("", "")
-  })
-}
-
-test "places are filled afresh, so two can swap when someone with no offer leaves" with scenarios {
-  courses = "{course_header}ENG,English,1,0,0,English C6\nBIO,Biology,1,0,0,Biology C6\n"
-  applicants = """
-    id,name,utme,choices,English,Biology
-    U1,Ada,200,ENG BIO,C6,A1
-    U2,Musa,200,BIO ENG,A1,C6
-    U3,Femi,200,ENG,B3,B3
-    """
-  with_files(courses, applicants, () => {
-    expect_changes("1,U3,withdraw,\n", "U1,Ada,BIO,ENG\nU2,Musa,ENG,BIO\n")
-  })
-}
-
-test "a reply is judged against the results before its round" with scenarios {
-  (replies, message) = each(
-    ("1,U1,decline,MED\n1,U2,accept,MED", "1, U2 had an offer for another course, CSC"),
-    ("1,U1,decline,MED\n2,U2,decline,CSC", "2, U2 had an offer for another course, MED"),
-    ("1,U1,decline,MED\n2,U1,accept,MED", "2, U1 had no offer"),
-    ("2,U3,accept,MED\n1,U4,decline,CSC", "1, U4 had no offer"),
-    ("1,U1,withdraw,\n2,U1,withdraw,", "2, U1 had withdrawn"),
-    ("1,U1,withdraw,\n7,U1,request,AGR", "7, U1 had withdrawn"),
-    ("1,U1,accept,MED\n2,U1,request,AGR", "2, U1 had an offer, and so can't make a request"),
-    ("1,U4,request,AGR\n2,U3,request,AGR", "2, U3 didn't have AGR as an open course"),
-    ("1,U1,withdraw,\n1,U4,request,AGR CSC", "1, U4 didn't have CSC as an open course"),
-  )
-  with_five_applicants(() => {
-    write_replies(replies)
-    expect_refused("r.csv", 3, "before round {message}")
-  })
 }
 
 test "changes needs a replies file that can be read" with scenarios {
@@ -352,95 +297,7 @@ test "changes needs a replies file that can be read" with scenarios {
   })
 }
 
-const place_command = "place c.csv a.csv --out out"
-
-test "the withdrawn are counted by themselves, and are in no list" with scenarios {
-  with_five_applicants(() => {
-    expect run_with_replies(place_command, "1,U1,decline,MED\n1,U5,withdraw,\n1,U4,request,AGR\n")
-      == CommandResult {
-        stdout: "applicants: 5\noffers: 3\nunplaced: 1\nvacancies: 1\nwithdrawn: 1\n",
-      }
-
-    expect rows_of("alternatives.csv")[1..] == ["U1,Ada,,AGR"]
-    expect Report.all.all(report => not rows_of(report.file_name).join("").contains("U5"))
-  })
-}
-
-test "a request ranks below lower scores that came earlier, and keeps its number" with scenarios {
-  with_five_applicants(() => {
-    replies = "1,U1,decline,MED\n1,U2,accept,CSC\n3,U4,request,AGR\n3,U1,request,AGR\n"
-    expect run_with_replies(place_command, replies).exit_code == 0
-    expect rows_of("offers.csv") == [
-      "course,rank,id,name,score,choice,accepted",
-      "MED,1,U3,Femi,267,1,",
-      "CSC,1,U2,Musa,288,2,yes",
-      "AGR,1,U5,Udo,174,1,",
-      "AGR,2,U1,Ada,309,3,",
-    ]
-    expect rows_of("waiting.csv")[1..] == ["CSC,1,U4,Ngozi,246,1,", "AGR,1,U4,Ngozi,246,2,"]
-    expect rows_of("alternatives.csv")[1..] == ["U4,Ngozi,CSC AGR,"]
-    expect rows_of("summary.csv")[3] == "AGR,Agriculture,2,5,2,0,1,174"
-  })
-}
-
-test "a file with no replies still adds the column and the line" with scenarios {
-  with_five_applicants(() => {
-    expect run_with_replies(place_command, "").stdout.ends_with("vacancies: 1\nwithdrawn: 0\n")
-    expect rows_of("offers.csv")[..2]
-      == ["course,rank,id,name,score,choice,accepted", "MED,1,U1,Ada,309,1,"]
-  })
-}
-
-test "a refused reply leaves the earlier results as they were" with scenarios {
-  (id, message) =
-    each(("U1", "before round 2, U1 had withdrawn"), ("U9", `there's no applicant "U9"`))
-  with_five_applicants(() => {
-    write_replies("1,U1,withdraw,\n2,{id},withdraw,\n")
-    expect_refused("r.csv", 3, message)
-  })
-}
-
-test "a new place is passed down the line, but not to someone who accepts" with scenarios {
-  with_five_applicants(() => {
-    expect_changes("1,,places,MED 2\n", "U2,Musa,CSC,MED\nU3,Femi,,CSC\n")
-    expect_changes("1,,Places,MED 2\n1,U2,accept,CSC\n", "U3,Femi,,MED\n")
-  })
-}
-
-test "a round of revisions alone has its own changes" with scenarios {
-  with_five_applicants(() => {
-    expect_changes(
-      "4,,places,CSC 2\n1,U3,request,AGR\n1,U4,request,AGR\n2,U5,accept,AGR\n",
-      "U3,Femi,AGR,CSC\nU4,Ngozi,,AGR\n",
-    )
-    expect_changes("1,U1,decline,MED\n2,,places,MED 1\n", "")
-  })
-}
-
-test "a course that's cut to its offers is no longer open" with scenarios {
-  with_five_applicants(() => {
-    expect run_with_replies(place_command, "1,,places,AGR 1\n") == CommandResult {
-      stdout: "applicants: 5\noffers: 3\nunplaced: 2\nvacancies: 0\nwithdrawn: 0\n",
-    }
-
-    expect rows_of("alternatives.csv")[1..] == ["U3,Femi,MED CSC,", "U4,Ngozi,CSC,"]
-  })
-}
-
-test "a number of places lasts until a later round revises it" with scenarios {
-  with_five_applicants(() => {
-    expect run_with_replies(place_command, "3,,places,MED 4\n1,,places,MED 9\n1,,places,CSC 3\n")
-      == CommandResult {
-        stdout: "applicants: 5\noffers: 5\nunplaced: 0\nvacancies: 4\nwithdrawn: 0\n",
-      }
-
-    expect rows_of("summary.csv")[1..] == [
-      "MED,Medicine,4,3,3,1,0,267",
-      "CSC,Computing,3,4,1,2,0,246",
-      "AGR,Agriculture,2,5,1,1,0,174",
-    ]
-  })
-}
+pub const place_command = "place c.csv a.csv --out out"
 
 // Expects every command that reads this file, which is c.csv, a.csv or r.csv, to refuse it and to
 // leave the earlier results alone. `scores` and a `place` with no replies use the fast reader, and
@@ -458,54 +315,6 @@ pub fn expect_refused(file: Str, line: Int, message: Str) {
   }
 
   expect saved_reports().all(text => text == "earlier")
-}
-
-test "a course is revised once in a round" with scenarios {
-  with_five_applicants(() => {
-    write_replies("2,,places,MED 2\n2,,places,MED 3\n")
-    expect_refused("r.csv", 3, "MED's places were already revised in round 2, on line 2")
-  })
-}
-
-test "a revision doesn't change which replies fit, in its own round or before" with scenarios {
-  with_five_applicants(() => {
-    for round in [1, 2] {
-      write_replies("{round},,places,MED 2\n1,U2,accept,MED\n")
-      expect_refused("r.csv", 3, "before round 1, U2 had an offer for another course, CSC")
-      write_replies("{round},,places,CSC 9\n1,U4,request,CSC\n")
-      expect_refused("r.csv", 3, "before round 1, U4 didn't have CSC as an open course")
-    }
-
-    expect_changes("1,,places,AGR 1\n1,U4,request,AGR\n", "")
-  })
-}
-
-test "a cut that would take away an offer is refused" with scenarios {
-  (rows, round, cut, loser) = each(
-    ("1,U5,accept,AGR\n1,,places,AGR 0", 1, "AGR to 0 places", "U5"),
-    ("1,U5,accept,AGR\n2,,places,AGR 0", 2, "AGR to 0 places", "U5"),
-    ("1,U3,request,AGR\n2,,places,AGR 1", 2, "AGR to 1 place", "U3"),
-    ("1,,places,MED 3\n2,,places,MED 1", 2, "MED to 1 place", "U2"),
-    // A later round can't make up for it.
-    ("2,,places,CSC 1\n1,,places,CSC 0", 1, "CSC to 0 places", "U2"),
-    // Ada would only move down.
-    ("1,,places,CSC 9\n1,,places,MED 0", 1, "MED to 0 places", "U1"),
-    // She would push Musa out of CSC, whose own revision is harmless.
-    ("1,,places,CSC 1\n1,,places,MED 0", 1, "MED to 0 places", "U1"),
-  )
-  with_five_applicants(() => {
-    write_replies(rows)
-    expect_refused("r.csv", 3, "in round {round}, cutting {cut} would take away {loser}'s offer")
-  })
-}
-
-test "a course can be cut below its offers if their holders leave or move up" with scenarios {
-  with_five_applicants(() => {
-    expect_changes("1,,places,MED 0\n1,U1,decline,MED\n", "U1,Ada,MED,\n")
-    expect_changes("1,,places,AGR 0\n1,U5,withdraw,\n", "U5,Udo,AGR,\n")
-    expect_changes("1,,places,CSC 0\n1,,places,MED 2\n", "U2,Musa,CSC,MED\n")
-    expect_changes("1,,places,CSC 0\n1,U1,withdraw,\n", "U1,Ada,MED,\nU2,Musa,CSC,MED\n")
-  })
 }
 
 fn expect_plain_story(edit rng: random.Rng, courses: Str, applicants: Str, round_count: Size) {
@@ -558,15 +367,6 @@ test "replies' results are the plain version's over several tiles and sections" 
   courses = "{course_header}A,Art,400,0,1,\nB,Botany,900,0,0,\nC,Chemistry,300,1,1,\n"
   applicants = rows_by(2300, at => "U{at},Ada,{at % 9},{["A B", "B A", "A", ""][at % 4]}")
   expect_plain_story(edit rng, courses, gradeless_header + applicants, 3)
-}
-
-test "the first reply that doesn't fit is the one reported, whichever core judges it"
-    with scenarios {
-  applicants = gradeless_header + rows_by(500, at => "{at},Ada,1,A")
-  with_files(art_course, applicants, () => {
-    expect run_with_replies("changes c.csv a.csv", rows_by(500, at => "1,{at},accept,A")).stderr
-      == "admit: r.csv, line 3: before round 1, 1 had no offer\n"
-  })
 }
 
 test "a second replies file doesn't replace the first" with scenarios {
