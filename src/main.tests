@@ -1,51 +1,21 @@
-// These tests run the real main on a simulated machine.
+// What the tests in src/end_to_end/ share. Those run the real main on a simulated machine, and have
+// a file for each subject.
+//
+// On that machine the courses are in c.csv, the applicants in a.csv and the replies in r.csv, and
+// the reports are saved in the folder `out`.
 import random
-import server/scenarios { CommandResult, check_concurrent, read_file, run_command, write_file }
+import server/scenarios { CommandResult, read_file, run_command, write_file }
 import ./plain_round
 import ./reports { Report }
+
+// Making files
 
 pub const sample_courses: [u8] = embed "../sample/courses.csv"
 pub const sample_applicants: [u8] = embed "../sample/applicants.csv"
 
-// Runs a test's commands on a machine that has no files.
-pub fn on_empty_machine(scene: fn()) { scenarios.run(main, autostart: false, scene) }
-
-// The machine has the sample, as courses.csv and applicants.csv.
-pub fn with_sample(scene: fn()) {
-  on_empty_machine(() => {
-    write_file("courses.csv", sample_courses)
-    write_file("applicants.csv", sample_applicants)
-    scene()
-  })
-}
-
-// The machine has these files as c.csv and a.csv, and an r.csv that has no replies yet.
-pub fn with_files(courses: Str, applicants: Str, scene: fn()) {
-  on_empty_machine(() => {
-    write_files(courses, applicants)
-    scene()
-  })
-}
-
-pub fn write_files(courses: Str, applicants: Str) {
-  write_file("c.csv", courses)
-  write_file("a.csv", applicants)
-  write_replies("")
-}
-
-// Returns each report's text, or none if it isn't in the folder `out`.
-pub fn saved_reports() -> List<Text?> {
-  Report.all.map(report => read_file("out/{report.file_name}"))
-}
-
-pub fn rows_of(file: Str) -> List<Text> {
-  text = read_file("out/{file}") else panic("the report was saved")
-  (text.strip_prefix("\u{feff}") else panic("it has a byte-order mark")).lines()
-    .map(line => "{line}")
-}
-
 pub const course_header = "code,name,places,minimum_utme,utme_weight,requirements\n"
 pub const gradeless_header = "id,name,utme,choices\n"
+pub const reply_header = "round,id,reply,courses\n"
 
 // Its code is A, and everyone qualifies for its one place.
 pub const art_course = "{course_header}A,Art,1,0,1,\n"
@@ -53,24 +23,12 @@ pub const art_course = "{course_header}A,Art,1,0,1,\n"
 // Both choose A. One name is a formula, and the other has a comma.
 pub const awkwardly_named_applicants = "{gradeless_header}1,=1+1,9,A\n2,\"Obi, Ada\",8,A\n"
 
-pub fn expect_plain_results(courses: Str, applicants: Str) {
-  expect_results(courses, applicants, plain_round.results(courses, applicants))
-}
-
-pub fn expect_results(courses: Str, applicants: Str, expected: plain_round.Results) {
-  with_files(courses, applicants, () => {
-    expect run_command("scores c.csv a.csv") == CommandResult { stdout: expected.scores }
-    expect run_command(place_command).exit_code == 0
-    for at, text in saved_reports() { expect text == expected.reports[at] }
-  })
-}
-
 pub fn rows_by(count: Size, row: fn(Int) -> Text) -> Text {
   List.filled_by(count, at => "{row(at)}\n").join("")
 }
 
 // Adds blank rows of any width, and columns with no name. No cell of the file may have a comma.
-pub fn with_blanks(edit rng: random.Rng, file: Str) -> Text {
+pub fn pad_with_blanks(edit rng: random.Rng, file: Str) -> Text {
   blanks: List<Text> = ["", " ", "\u{a0}", `""`]
   var rows = file.lines().map(line => line.split(',').map(cell => "{cell}"))
   for _ in 0..rng.below(4) {
@@ -86,7 +44,22 @@ pub fn with_blanks(edit rng: random.Rng, file: Str) -> Text {
   rows_by(rows.size, at => rows[at].join(","))
 }
 
-pub const reply_header = "round,id,reply,courses\n"
+// Setting up the machine
+
+// Runs a test's commands on a machine that has no files.
+pub fn on_empty_machine(scene: fn()) { scenarios.run(main, autostart: false, scene) }
+
+// Runs them on one that has these two files, and a replies file with no rows yet.
+pub fn with_files(courses: [u8], applicants: [u8], scene: fn()) {
+  on_empty_machine(() => {
+    write_file("c.csv", courses)
+    write_file("a.csv", applicants)
+    write_replies("")
+    scene()
+  })
+}
+
+pub fn with_sample(scene: fn()) { with_files(sample_courses, sample_applicants, scene) }
 
 // Before any reply, Ada has MED, Musa has CSC and Udo has one of AGR's two places.
 pub fn with_five_applicants(scene: fn()) {
@@ -108,21 +81,44 @@ pub fn with_five_applicants(scene: fn()) {
 
 pub fn write_replies(rows: Str) { write_file("r.csv", reply_header + rows) }
 
+// Running commands, and checking what they did
+
+pub const place_command = "place c.csv a.csv --out out"
+
 pub fn run_with_replies(command: Str, rows: Str) -> CommandResult {
   write_replies(rows)
   run_command("{command} --replies r.csv")
 }
 
+// Returns each report's text, or none if it's missing.
+pub fn saved_reports() -> List<Text?> {
+  Report.all.map(report => read_file("out/{report.file_name}"))
+}
+
+// Returns the lines of one saved report.
+pub fn rows_of(file: Str) -> List<Text> {
+  text = read_file("out/{file}") else panic("the report was saved")
+  (text.strip_prefix("\u{feff}") else panic("it has a byte-order mark")).lines()
+    .map(line => "{line}")
+}
+
+// Expects `scores` and `place` to give these results.
+pub fn expect_results(courses: Str, applicants: Str, expected: plain_round.Results) {
+  with_files(courses, applicants, () => {
+    expect run_command("scores c.csv a.csv") == CommandResult { stdout: expected.scores }
+    expect run_command(place_command).exit_code == 0
+    for at, text in saved_reports() { expect text == expected.reports[at] }
+  })
+}
+
+// Expects `changes` to print these rows after these replies.
 pub fn expect_changes(replies: Str, rows: Str) {
   expect run_with_replies("changes c.csv a.csv", replies)
     == CommandResult { stdout: "id,name,was,now\n{rows}" }
 }
 
-pub const place_command = "place c.csv a.csv --out out"
-
-// Expects every command that reads this file, which is c.csv, a.csv or r.csv, to refuse it and to
-// leave the earlier results alone. `scores` and a `place` with no replies use the fast reader, and
-// the others the plain one.
+// Expects every command that reads this file to refuse it, and to leave the earlier results alone.
+// `scores` and a `place` with no replies use the fast reader, and the others the plain one.
 pub fn expect_refused(file: Str, line: Int, message: Str) {
   for report in Report.all { write_file("out/{report.file_name}", "earlier") }
 

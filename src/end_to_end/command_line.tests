@@ -6,7 +6,7 @@ import ../main {
 
 test "a file that can't be read" with scenarios {
   with_sample(() => {
-    expect run_command("scores x applicants.csv")
+    expect run_command("scores x a.csv")
       == CommandResult { exit_code: 2, stderr: "admit: \"x\": no such file or folder\n" }
   })
 }

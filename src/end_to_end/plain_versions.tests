@@ -2,11 +2,15 @@
 import random
 import server/scenarios { CommandResult }
 import ../main {
-  art_course, course_header, expect_plain_results, gradeless_header, place_command, rows_by,
+  art_course, course_header, expect_results, gradeless_header, place_command, rows_by,
   run_with_replies, sample_applicants, sample_courses, saved_reports, with_files,
 }
 import ../plain_replies
 import ../plain_round
+
+fn expect_plain_results(courses: Str, applicants: Str) {
+  expect_results(courses, applicants, plain_round.results(courses, applicants))
+}
 
 test "the sample's results are the plain version's" with scenarios {
   expect_plain_results(sample_courses.utf8_lossy(), sample_applicants.utf8_lossy())
@@ -58,6 +62,11 @@ test "neighbors' alternatives don't run together when every course is open" with
   courses = rows_by(each(4, 8, 9, 33), at => "{at.zero_pad(size)},A course,1,{at % 2},1,")
   applicants = rows_by(3, at => "{at},Ada Obi,{at},")
   expect_plain_results(course_header + courses, gradeless_header + applicants)
+}
+
+test "blank rows may follow a full tile" with scenarios {
+  applicants = rows_by(each(0, 127, 128), at => "{at},Ada Obi,{at},A")
+  expect_plain_results(art_course, "{gradeless_header}{applicants}\n,,,\n")
 }
 
 test "results are the plain version's for a course that has no plan" with scenarios {

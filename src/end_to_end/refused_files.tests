@@ -2,14 +2,14 @@
 import random
 import server/scenarios { CommandResult, run_command, write_file }
 import ../main {
-  art_course, course_header, expect_refused, gradeless_header, rows_by, with_blanks, with_files,
+  art_course, course_header, expect_refused, gradeless_header, pad_with_blanks, rows_by, with_files,
   with_five_applicants, with_sample,
 }
 
 test "a mistake in a file gives its name and line" with scenarios {
   with_sample(() => {
     write_file("bad.csv", "id,name,utme,choices,English\n")
-    expect run_command("scores courses.csv bad.csv") == CommandResult {
+    expect run_command("scores c.csv bad.csv") == CommandResult {
       exit_code: 1,
       stderr: "admit: bad.csv, line 1: there's no column called \"Mathematics\"\n",
     }
@@ -125,7 +125,7 @@ const valid_files: List<(Text, Text)> = [
 // Returns a file's name and the cells on each of its lines, with some blank rows and columns.
 fn random_sheet(edit rng: random.Rng) -> (Text, List<List<Text>>) {
   (file, text) = valid_files[rng.below(valid_files.size)]
-  (file, with_blanks(edit rng, text).lines().map(line => line.split(',').map(cell => "{cell}")))
+  (file, pad_with_blanks(edit rng, text).lines().map(line => line.split(',').map(cell => "{cell}")))
 }
 
 fn sheet_text(edit rng: random.Rng, rows: [List<Text>]) -> Text {

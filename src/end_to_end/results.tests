@@ -7,7 +7,7 @@ import ../main {
 // Ekaette isn't here, since Agriculture is her only subject for two of AGR's requirements.
 test "scores lists everyone who qualifies for each course" with scenarios {
   with_sample(() => {
-    expect run_command("scores courses.csv applicants.csv") == CommandResult {
+    expect run_command("scores c.csv a.csv") == CommandResult {
       stdout: """
         id,course,score
         1001,MED,383
@@ -35,7 +35,7 @@ test "scores lists everyone who qualifies for each course" with scenarios {
 
 test "place saves the offers, waiting lists and alternatives" with scenarios {
   with_sample(() => {
-    expect run_command("place courses.csv applicants.csv --out out")
+    expect run_command(place_command)
       == CommandResult { stdout: "applicants: 7\noffers: 5\nunplaced: 2\nvacancies: 4\n" }
     expect rows_of("offers.csv") == [
       "course,rank,id,name,score,choice",

@@ -2,14 +2,14 @@
 import server/scenarios { CommandResult, check_concurrent, read_file, run_command, write_file }
 import ../main {
   art_course, awkwardly_named_applicants, reply_header, sample_applicants, with_five_applicants,
-  with_sample, write_files,
+  with_sample,
 }
 import ../reports { Report }
 
 test "the results never overwrite an input" with scenarios {
   with_sample(() => {
     write_file("waiting.csv", sample_applicants)
-    expect run_command("place courses.csv waiting.csv -o .")
+    expect run_command("place c.csv waiting.csv -o .")
       == CommandResult { exit_code: 1, stderr: "admit: the results would overwrite waiting.csv\n" }
     expect read_file("waiting.csv") == sample_applicants.utf8()
   })
@@ -28,28 +28,34 @@ test "a draft that was left behind is removed, unless it's an input" with scenar
   ending = each("new", "draft")
   with_sample(() => {
     write_file(".offers.csv.{ending}", sample_applicants)
-    expect run_command("place courses.csv .offers.csv.{ending} -o .").exit_code == 1
+    expect run_command("place c.csv .offers.csv.{ending} -o .").exit_code == 1
     expect read_file(".offers.csv.{ending}") == sample_applicants.utf8()
-    expect run_command("place courses.csv applicants.csv -o .").exit_code == 0
+    expect run_command("place c.csv a.csv -o .").exit_code == 0
     expect Report.all.all(report => read_file(".{report.file_name}.{ending}") is none)
   })
 }
 
+// These give other results than the sample does.
+fn write_art_files() {
+  write_file("art.csv", art_course)
+  write_file("artists.csv", awkwardly_named_applicants)
+}
+
 test "two runs at once leave one run's results" with scenarios {
   with_sample(() => {
-    write_files(art_course, awkwardly_named_applicants)
-    check_concurrent("place courses.csv applicants.csv -o out", "place c.csv a.csv -o out")
+    write_art_files()
+    check_concurrent("place c.csv a.csv -o out", "place art.csv artists.csv -o out")
   })
 }
 
 test "whatever fails, the folder never mixes two runs, and a summary means that it's whole"
     with scenarios {
   with_sample(() => {
-    write_files(art_course, awkwardly_named_applicants)
-    _ = run_command("place c.csv a.csv -o new")
-    _ = run_command("place courses.csv applicants.csv -o old")
-    _ = run_command("place courses.csv applicants.csv -o out")
-    result = simulate(() => run_command("place c.csv a.csv -o out"))
+    write_art_files()
+    _ = run_command("place art.csv artists.csv -o new")
+    _ = run_command("place c.csv a.csv -o old")
+    _ = run_command("place c.csv a.csv -o out")
+    result = simulate(() => run_command("place art.csv artists.csv -o out"))
 
     found = Report.all.filter(report => read_file("out/{report.file_name}") is not none)
     runs = ["old", "new"].filter(run => {

@@ -2,8 +2,8 @@
 import random
 import server/scenarios { CommandResult, run_command, write_file }
 import ../main {
-  art_course, awkwardly_named_applicants, expect_plain_results, expect_results, gradeless_header,
-  rows_by, sample_applicants, sample_courses, with_blanks, with_files,
+  art_course, awkwardly_named_applicants, expect_results, pad_with_blanks, sample_applicants,
+  sample_courses, with_files,
 }
 import ../plain_round
 
@@ -40,12 +40,11 @@ test "blank rows and columns change nothing, wherever they are" (seed: u32) with
   var rng = random.new(seed)
   (courses, applicants) = (sample_courses.utf8_lossy(), sample_applicants.utf8_lossy())
   expected = plain_round.results(courses, applicants)
-  expect_results(with_blanks(edit rng, courses), with_blanks(edit rng, applicants), expected)
-}
-
-test "blank rows may follow a full tile" with scenarios {
-  applicants = rows_by(each(0, 127, 128), at => "{at},Ada Obi,{at},A")
-  expect_plain_results(art_course, "{gradeless_header}{applicants}\n,,,\n")
+  expect_results(
+    pad_with_blanks(edit rng, courses),
+    pad_with_blanks(edit rng, applicants),
+    expected,
+  )
 }
 
 test "quoted commas, doubled quotes, and extra columns that are named or empty are accepted"
