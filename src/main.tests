@@ -23,6 +23,23 @@ pub const art_course = "{course_header}A,Art,1,0,1,\n"
 // Both choose A. One name is a formula, and the other has a comma.
 pub const awkwardly_named_applicants = "{gradeless_header}1,=1+1,9,A\n2,\"Obi, Ada\",8,A\n"
 
+// One subject could fill either of AGR's requirements, and English either of ECO's.
+pub const overlapping_courses = course_header + """
+  AGR,Agriculture,1,160,1,Biology/Agriculture C6 x3; Physics C6/Agriculture B3
+  ECO,Economics,1,200,2,English C6; 2 of any C5
+
+  """
+
+// With those courses, Ada has AGR and Ngozi has ECO.
+pub const four_applicants = """
+  id,name,utme,choices,English,Biology,Agriculture,Physics
+  U1,Ada,200,ECO AGR,C6,C5,A1,F9
+  U2,Musa,199,AGR,A1,D7,A1,D7
+  U3,Femi,160,AGR,F9,C6,B2,C6
+  U4,Ngozi,250,ECO,B3,B2,C4,
+
+  """
+
 pub fn rows_by(count: Size, row: fn(Int) -> Text) -> Text {
   List.filled_by(count, at => "{row(at)}\n").join("")
 }
@@ -122,7 +139,7 @@ pub fn expect_changes(replies: Str, rows: Str) {
 pub fn expect_refused(file: Str, line: Int, message: Str) {
   for report in Report.all { write_file("out/{report.file_name}", "earlier") }
 
-  var commands = [place_command, "changes c.csv a.csv", "explain c.csv a.csv U5"].map(
+  var commands = [place_command, "changes c.csv a.csv", "explain c.csv a.csv U1"].map(
     command => "{command} --replies r.csv"
   )
   if file != "r.csv" { commands.append([place_command, "scores c.csv a.csv"]) }

@@ -1,8 +1,8 @@
 // What `explain` prints, before any replies and after them.
 import server/scenarios { CommandResult, run_command, write_file }
 import ../main {
-  art_course, gradeless_header, rows_by, run_with_replies, sample_applicants, with_files,
-  with_five_applicants, with_sample,
+  art_course, four_applicants, gradeless_header, overlapping_courses, rows_by, run_with_replies,
+  sample_applicants, with_files, with_five_applicants, with_sample,
 }
 
 // Returns the lines that `explain` prints, which has to succeed.
@@ -53,6 +53,23 @@ test "explain says why someone doesn't qualify" with scenarios {
       "3. ECO Economics: not qualified",
       "   needs Mathematics C6",
       "No offer, and qualifies for no course with a vacancy.",
+    ]
+  })
+}
+
+test "someone who qualifies for none of their choices is still shown what's open" with scenarios {
+  courses = "{overlapping_courses}BIO,Biology,1,0,1,Biology C6 x2\nART,Art,2,0,1,\n"
+  with_files(courses, four_applicants.replace("199,AGR", "199,AGR ECO BIO"), () => {
+    expect explained("U2") == [
+      "U2 Musa, UTME 199",
+      "1. AGR Agriculture: not qualified",
+      "   meets each requirement alone, but one subject can't fill two",
+      "2. ECO Economics: not qualified",
+      "   needs a UTME score of 200",
+      "3. BIO Biology: not qualified",
+      "   needs Biology C6",
+      "No offer. Still open:",
+      "   ART Art, 2 vacancies",
     ]
   })
 }

@@ -2,8 +2,8 @@
 import random
 import server/scenarios { CommandResult, run_command, write_file }
 import ../main {
-  art_course, course_header, expect_refused, gradeless_header, pad_with_blanks, rows_by, with_files,
-  with_five_applicants, with_sample,
+  art_course, course_header, expect_refused, four_applicants, gradeless_header, overlapping_courses,
+  pad_with_blanks, rows_by, with_files, with_five_applicants, with_sample,
 }
 
 test "a mistake in a file gives its name and line" with scenarios {
@@ -13,6 +13,12 @@ test "a mistake in a file gives its name and line" with scenarios {
       exit_code: 1,
       stderr: "admit: bad.csv, line 1: there's no column called \"Mathematics\"\n",
     }
+  })
+}
+
+test "an id that's repeated in other capitals is refused" with scenarios {
+  with_files(overlapping_courses, "{four_applicants}u2,Udo,170,AGR,C6,C6,C6,C6\n", () => {
+    expect_refused("a.csv", 6, "u2 is also on line 3")
   })
 }
 

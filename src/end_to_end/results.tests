@@ -1,7 +1,8 @@
 // What `scores` prints and `place` saves before any replies, written out in full.
 import server/scenarios { CommandResult, run_command }
 import ../main {
-  art_course, awkwardly_named_applicants, place_command, rows_of, with_files, with_sample,
+  art_course, awkwardly_named_applicants, course_header, four_applicants, gradeless_header,
+  overlapping_courses, place_command, rows_by, rows_of, with_files, with_sample,
 }
 
 // Ekaette isn't here, since Agriculture is her only subject for two of AGR's requirements.
@@ -33,6 +34,28 @@ test "scores lists everyone who qualifies for each course" with scenarios {
   })
 }
 
+test "a subject that could fill two requirements fills just one" with scenarios {
+  with_files(overlapping_courses, four_applicants, () => {
+    expect run_command("scores c.csv a.csv") == CommandResult {
+      stdout: "id,course,score\nU1,AGR,224\nU1,ECO,418\nU3,AGR,188\nU4,ECO,521\n",
+    }
+  })
+}
+
+// An id is copied in blocks of 32 bytes, and a label holds at most 255.
+test "scores prints ids of any length" with scenarios {
+  ids = [("A", 31), ("B", 32), ("C", 33), ("D", 255), ("E", 256)].map(
+    ((letter, size)) => letter.repeat(size)
+  )
+  applicants = rows_by(ids.size, at => "{ids[at]},Ada,{98 + at},ART")
+  scores = rows_by(ids.size, at => "{ids[at]},ART,{98 + at}\n{ids[at]},LAW,{980 + 10 * at}")
+  courses = "{course_header}ART,Art,1,0,1,\nLAW,Law,1,0,10,\n"
+  with_files(courses, gradeless_header + applicants, () => {
+    expect run_command("scores c.csv a.csv")
+      == CommandResult { stdout: "id,course,score\n{scores}" }
+  })
+}
+
 test "place saves the offers, waiting lists and alternatives" with scenarios {
   with_sample(() => {
     expect run_command(place_command)
@@ -61,6 +84,13 @@ test "place saves the offers, waiting lists and alternatives" with scenarios {
       "AGR,Agriculture,3,4,0,3,0,",
       "ECO,Economics,2,5,1,1,0,285",
     ]
+  })
+}
+
+test "the places of a course that nobody chose are vacancies" with scenarios {
+  with_files("{overlapping_courses}ART,Art,3,0,1,\n", four_applicants, () => {
+    expect run_command(place_command)
+      == CommandResult { stdout: "applicants: 4\noffers: 2\nunplaced: 2\nvacancies: 3\n" }
   })
 }
 

@@ -1,8 +1,8 @@
 // What revising a course's places does, and which revisions are refused.
 import server/scenarios { CommandResult }
 import ../main {
-  expect_changes, expect_refused, place_command, rows_of, run_with_replies, with_five_applicants,
-  write_replies,
+  expect_changes, expect_refused, four_applicants, overlapping_courses, place_command, rows_of,
+  run_with_replies, with_files, with_five_applicants, write_replies,
 }
 
 test "a new place is passed down the line, but not to someone who accepts" with scenarios {
@@ -92,5 +92,13 @@ test "a course can be cut below its offers if their holders leave or move up" wi
     expect_changes("1,,places,AGR 0\n1,U5,withdraw,\n", "U5,Udo,AGR,\n")
     expect_changes("1,,places,CSC 0\n1,,places,MED 2\n", "U2,Musa,CSC,MED\n")
     expect_changes("1,,places,CSC 0\n1,U1,withdraw,\n", "U1,Ada,MED,\nU2,Musa,CSC,MED\n")
+  })
+}
+
+test "a course can be closed only if its holder has somewhere better to go" with scenarios {
+  with_files(overlapping_courses, four_applicants, () => {
+    write_replies("1,,places,ECO 0\n")
+    expect_refused("r.csv", 2, "in round 1, cutting ECO to 0 places would take away U4's offer")
+    expect_changes("1,,places,AGR 0\n1,,places,ECO 2\n", "U1,Ada,AGR,ECO\n")
   })
 }

@@ -1,8 +1,8 @@
 // What `place` does to the folder of results. src/saving.tests stops a save at each of its steps.
 import server/scenarios { CommandResult, check_concurrent, read_file, run_command, write_file }
 import ../main {
-  art_course, awkwardly_named_applicants, reply_header, sample_applicants, with_five_applicants,
-  with_sample,
+  art_course, awkwardly_named_applicants, four_applicants, overlapping_courses, reply_header,
+  sample_applicants, with_files, with_five_applicants, with_sample,
 }
 import ../reports { Report }
 
@@ -12,6 +12,16 @@ test "the results never overwrite an input" with scenarios {
     expect run_command("place c.csv waiting.csv -o .")
       == CommandResult { exit_code: 1, stderr: "admit: the results would overwrite waiting.csv\n" }
     expect read_file("waiting.csv") == sample_applicants.utf8()
+  })
+}
+
+test "an input isn't overwritten when the folder is given by name" with scenarios {
+  with_files(overlapping_courses, four_applicants, () => {
+    write_file("results/offers.csv", four_applicants)
+    expect run_command("place c.csv results/offers.csv --out results") == CommandResult {
+      exit_code: 1,
+      stderr: "admit: the results would overwrite results/offers.csv\n",
+    }
   })
 }
 
