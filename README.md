@@ -148,7 +148,7 @@ included.
   applicants (src/scanner.stet).
 - The courses become lists of steps with no branches, which work out what they have in common once
   (src/planner.stet). Vector code runs those for a tile at a time (src/course_tiles.stet).
-- Applicants try their choices in rounds, on all cores (src/placement.stet).
+- Applicants try their choices in waves, on all cores (src/placement.stet).
 - Rows are built from ready-made cells (src/output.stet), and the files are written side by side
   (src/saving.stet).
 
@@ -159,7 +159,7 @@ Other input gets the same answers more slowly. The times here are for 60,000 app
   takes up to about 50 ms.
 - A course with eight or so requirements that compete for the same subjects is checked one applicant
   at a time (src/assignment.stet). With 200 courses that each need any nine subjects, all weighted
-  differently, the round takes 5 s. Seven such requirements stay in vector code, but can be as slow,
+  differently, a run takes 5 s. Seven such requirements stay in vector code, but can be as slow,
   and get slower with every subject column.
 
 With `--replies`, the plain reader is used, and each choice is scored by itself. Five rounds of
@@ -238,7 +238,7 @@ that the rounds are taken in order, and that nobody has two standing choices for
   limits, and the offers with the textbook algorithm.
 - The vector reader accepts and refuses what the plain one does, on tidy, untidy and damaged rows. It
   gives up on a file that's edited while it reads.
-- The four files and `scores` match a plain version of the whole round (src/plain_round.tests), byte
+- The four files and `scores` match a plain version of the whole admission (src/plain_admission.tests), byte
   for byte, on random files and at the edges of a packed bid, a tile and a section. That version
   shares the program's plain readers.
 - With random rounds of replies and revisions, the four files, the totals and `changes` match a plain
@@ -249,7 +249,7 @@ that the rounds are taken in order, and that nobody has two standing choices for
   every invisible character.
 - Saving when the disk fills up or fails, the power is cut, or two runs overlap. Each report's mode
   is followed through up to eight runs in a row that fail, are killed or lose power.
-- test/full_size.py runs the built program on the invented round. It checks everyone's offer, place
+- test/full_size.py runs the built program on the invented files. It checks everyone's offer, place
   in line and alternatives, and works out every 40th applicant's scores again by itself.
 - test/replies.py takes it through five rounds of 20,000 replies, with revisions, and compares each
   round's offers, waiting lists and changes with the textbook algorithm's.

@@ -1,4 +1,4 @@
-// A whole round of admissions: checks everyone, fills the places, and says what's left.
+// A whole admission: checks everyone, fills the places, and says what's left.
 part promises, proofs/admissions
 
 import ./allotments { Allotment, are_needed, outranks }

@@ -79,7 +79,7 @@ fn prefers(applicant: Applicant, course: Int, offer: Int?) -> Bool {
   offer is not some(offered) or applicant.choices[wanted + 1..].has(offered)
 }
 
-test "the rules hold in a small round" (seed: u32, applicant_count: u8) {
+test "the rules hold in a small admission" (seed: u32, applicant_count: u8) {
   expect_rules_hold(seed, applicant_count % 30, most_places: 5)
 }
 

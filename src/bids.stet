@@ -41,8 +41,8 @@ pub spec fn are_grouped(bids: [Bid]) -> Bool {
     }
 }
 
-// One section's bids. In an ordinary round each fits in a word. For one that doesn't, the word has
-// its top bit set, and is a position in `large`.
+// One section's bids. Nearly every bid fits in a word. For one that doesn't, the word has its
+// top bit set, and is a position in `large`.
 pub type BidList {
   words: List<u64> = [],
   large: List<Bid> = [],
@@ -255,7 +255,7 @@ inline fn choose(condition: Bool, yes: u32, no: u32) -> u32 {
   no ^ ((yes ^ no) & (0 -% u32(Int(condition))))
 }
 
-// Where a bid comes in the whole round. The numbers ascend through the file, with some gaps.
+// Where a bid comes among everyone's. The numbers ascend through the file, with some gaps.
 pub type BidNumber = u32
 
 // Each section's numbers start at a multiple of this, so that a small table can find its section.

@@ -5,7 +5,7 @@
 // the reports are saved in the folder `out`.
 import random
 import server/scenarios { CommandResult, read_file, run_command, write_file }
-import ./plain_round
+import ./plain_admission
 import ./reports { Report }
 
 // Making files
@@ -120,7 +120,7 @@ pub fn rows_of(file: Str) -> List<Text> {
 }
 
 // Expects `scores` and `place` to give these results.
-pub fn expect_results(courses: Str, applicants: Str, expected: plain_round.Results) {
+pub fn expect_results(courses: Str, applicants: Str, expected: plain_admission.Results) {
   with_files(courses, applicants, () => {
     expect run_command("scores c.csv a.csv") == CommandResult { stdout: expected.scores }
     expect run_command(place_command).exit_code == 0

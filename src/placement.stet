@@ -2,14 +2,14 @@
 // holds the best who have tried it so far.
 //
 // The result doesn't depend on who tries first. So while many are being turned away, everyone tries
-// at once, in rounds that use all cores. The last few then try one at a time.
+// at once, in waves that use all cores. The last few then try one at a time.
 part proofs/placement
 
 import parallel
 import ./allotments { are_needed, full_course_needs_bar }
 import ./bars { Progress, are_stricter, is_held, is_refused, is_tried, next_open, no_bar }
 import ./bids { BidNumber, Bids, Candidate, candidate, number_of }
-import ./rounds { Shortlists, are_shortlists, lists_held }
+import ./waves { Shortlists, are_shortlists, lists_held }
 
 pub data Placement {
   // Each course refuses the candidates from its bar on, which is to say those who rank lowest.
@@ -18,7 +18,7 @@ pub data Placement {
   admitted: List<List<Candidate>>,
 }
 
-// Passing over this many bids in a round takes as long as following one refusal by itself.
+// Passing over this many bids in a wave takes as long as following one refusal by itself.
 const usual_bids_per_refusal = 256
 
 // The course is full, and holds nobody with a lower merit, or the same merit and a later row.
@@ -65,7 +65,7 @@ pub fn place(
   claim are_needed(result.bars, bids, places)
 
   few = bids.sections.sum(list => list.size()) / bids_per_refusal
-  Shortlists { bars, lists, earlier } = rounds.run(places, bids, few)
+  Shortlists { bars, lists, earlier } = waves.run(places, bids, few)
   follow_refusals(places, bids, bars, lists, earlier)
 }
 

@@ -62,7 +62,7 @@ test "when applicants and courses disagree, applicants get their way" {
   expect offers([1, 1], [[bid(0, 1), bid(1, 9)], [bid(1, 1), bid(0, 9)]]) == [0, 1]
 }
 
-// The textbook version, in rounds: everyone tries their best remaining choice, and each course
+// The textbook version, in waves: everyone tries their best remaining choice, and each course
 // strikes out those who aren't among its best.
 fn plain_offers(places: [Size], bids: [List<Choice>]) -> List<Int?> {
   var remaining = copy bids
@@ -94,7 +94,7 @@ test "offers are the textbook's, and the courses' lists agree with them" (seed: 
 
   expected = plain_offers(places, bids)
 
-  // These change how many rounds there are before the rest try one at a time.
+  // These change how many waves there are before the rest try one at a time.
   for bids_per_refusal in [1, 10, 1000] {
     expect offers(places, bids, bids_per_refusal) == expected
   }

@@ -3,7 +3,7 @@ import random
 import ./applicant_file
 import ./course_file
 import ./courses { Applicant, Course }
-import ./plain_round { Person, Position, Wish, csv_text, results_of }
+import ./plain_admission { Person, Position, Wish, csv_text, results_of }
 
 // A replies file's rows, and what `place` and `changes` should make of them.
 pub data Story {

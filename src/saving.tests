@@ -10,7 +10,7 @@ import ./sections
 with Fs, Disk, FileInfo, FileControl = FakeDisk.new()
 
 // Every report has the course's code in it.
-fn save_round(code: Str, folder: Path) fails io.Error {
+fn save_results(code: Str, folder: Path) fails io.Error {
   courses = "code,name,places,minimum_utme,utme_weight,requirements\n{code},Art,1,0,1,\n"
   applicants = "id,name,utme,choices\n1,Ada,9,{code}\n2,Musa,8,{code}\n"
   catalog = course_file.parse(courses) catch e { panic("{e.message}") }
@@ -27,25 +27,25 @@ fn reports_in(folder: Path) -> List<Text?> {
 }
 
 test "a disk that fills up leaves the earlier results as they were" {
-  save_round("OLD", "out")
+  save_results("OLD", "out")
   before = reports_in("out")
   Fs.free_bytes = each(0, 1500, 3500)
-  expect save_round("NEW".repeat(300), "out") fails io.Error { reason: :full, .. }
+  expect save_results("NEW".repeat(300), "out") fails io.Error { reason: :full, .. }
   expect reports_in("out") == before
   expect io.list_names("out").size == Report.all.size
 }
 
 test "wherever a save stops, one set of results is whole" {
-  save_round("OLD", "out")
+  save_results("OLD", "out")
   start = copy Fs.changes_tried
-  save_round("OLD", "out")
+  save_results("OLD", "out")
   step = each(0..Fs.changes_tried - start)
-  save_round("NEW", "new")
+  save_results("NEW", "new")
   before = reports_in("out")
 
   loses_power = each(false, true)
   if loses_power { Disk.power_loss_after = step } else { Fs.failing_changes = [step] }
-  save_round("NEW", "out") catch _ {}
+  save_results("NEW", "out") catch _ {}
   if loses_power { Disk.restart(each(0..4)) }
 
   latest = Report.all.map(report => {
@@ -58,9 +58,9 @@ test "wherever a save stops, one set of results is whole" {
 test "a new report has the permissions of the one that it replaces" {
   path = final_path("out", each(Report.all))
   mode = each(0o600, 0o640, 0o400, 0o664)
-  save_round("OLD", "out")
+  save_results("OLD", "out")
   file_details.chmod(path, mode)
-  save_round("NEW", "out")
+  save_results("NEW", "out")
   expect io.read(path).contains("NEW")
   expect file_details.metadata(path, false)?.mode == mode
 }
@@ -72,28 +72,28 @@ fn modes_in(folder: Path) -> List<Int?> {
 }
 
 test "private reports stay private after a run that couldn't name its drafts" {
-  save_round("OLD", "out")
+  save_results("OLD", "out")
   for report in Report.all { file_details.chmod(final_path("out", report), 0o600) }
 
   // The last change is a sync, and the one before it names the summary.
   start = copy Fs.changes_tried
-  save_round("OLD", "out")
+  save_results("OLD", "out")
   Fs.failing_changes = [Fs.changes_tried - start - 2]
-  expect save_round("NEW", "out") fails io.Error { .. }
+  expect save_results("NEW", "out") fails io.Error { .. }
   expect not io.exists(final_path("out", :summary))
 
-  save_round("NEW", "out")
+  save_results("NEW", "out")
   expect modes_in("out").all(mode => mode == 0o600)
 }
 
 test "drafts that were about to be named pass their permissions on" {
-  save_round("OLD", "out")
+  save_results("OLD", "out")
   for report in Report.all {
     file_details.chmod(final_path("out", report), 0o600)
     io.rename(final_path("out", report), stand_in_path("out", report))
   }
 
-  save_round("NEW", "out")
+  save_results("NEW", "out")
   expect modes_in("out").all(mode => mode == 0o600)
 }
 
@@ -107,7 +107,7 @@ fn save_until(stop: Stop, step: Size, code: Str, power_seed: Int) {
     :power_cut => Disk.power_loss_after = step
   }
 
-  save_round(code, "out") catch _ {}
+  save_results(code, "out") catch _ {}
   Fs.failing_changes = []
   if stop is :power_cut { Disk.restart(power_seed) }
 }
@@ -115,13 +115,13 @@ fn save_until(stop: Stop, step: Size, code: Str, power_seed: Int) {
 // Returns how many changes it takes to replace the reports in "out".
 fn save_and_count(code: Str) -> Size {
   start = copy Fs.changes_tried
-  save_round(code, "out")
+  save_results(code, "out")
   Fs.changes_tried - start
 }
 
 test "however many runs stop, each report keeps the permissions that it last had" (seed: u32) {
   var rng = random.new(seed), modes = List.filled(Report.all.size, 0o644)
-  save_round("FIRST", "out")
+  save_results("FIRST", "out")
   step_count = save_and_count("FIRST") + 2 * Report.all.size  // Leftovers take a few more.
   for run in 0..rng.between(1, 8) {
     for at, report in Report.all {
@@ -141,14 +141,14 @@ test "however many runs stop, each report keeps the permissions that it last had
     expect found.size == Report.all.size or not io.exists(final_path("out", :summary))
   }
 
-  save_round("LAST", "out")
+  save_results("LAST", "out")
   for at, mode in modes_in("out") { expect mode == modes[at] }
   expect io.list_names("out").size == Report.all.size
 }
 
 test "wherever two runs in a row stop, nothing in a private set's folder is open to others" {
   set_time_limit(120s)
-  save_round("OLD", "out")
+  save_results("OLD", "out")
   for report in Report.all { file_details.chmod(final_path("out", report), 0o600) }
   step_count = save_and_count("OLD")
   stop = each(Stop.all)
@@ -157,7 +157,7 @@ test "wherever two runs in a row stop, nothing in a private set's folder is open
     expect io.list_names("out").all(name => mode_of("out/{name}") == 0o600)
   }
 
-  save_round("NEW", "out")
+  save_results("NEW", "out")
   expect modes_in("out").all(mode => mode == 0o600)
 }
 
@@ -170,21 +170,21 @@ test "a report that has never been saved gets the usual permissions, whatever a 
   before = modes_in("out")
 
   Fs.default_umask = umask
-  save_round("NEW", "out")
+  save_results("NEW", "out")
   for at, mode in modes_in("out") { expect mode == (before[at] else (0o666 & ~umask)) }
 }
 
 test "a change that the disk refuses doesn't take permissions away" {
-  save_round("OLD", "out")
+  save_results("OLD", "out")
   save_until(:failure, each(0..save_and_count("OLD")), "NEW", 0)
-  save_round("NEW", "out")
+  save_results("NEW", "out")
   expect modes_in("out").all(mode => mode == 0o644)
 }
 
 test "a report that's made private while its draft is being written stays private" {
-  save_round("OLD", "out")
+  save_results("OLD", "out")
   _ = tasks.all(
-    () => save_round("NEW", "out"),
+    () => save_results("NEW", "out"),
     () => {
       while not io.exists(new_draft_path("out", :summary)) { _ = tasks.sleep(100us) }
       file_details.chmod(final_path("out", :offers), 0o600)

@@ -1,5 +1,5 @@
 import random
-import ./plain_round
+import ./plain_admission
 
 // Returns the applicants that the scanner finds after the first line, or none if it can't.
 fn scanned(text: [u8], catalog: Catalog) -> List<Applicant>? {
@@ -43,14 +43,14 @@ fn parsed(bytes: [u8], catalog: Catalog) -> List<Applicant>? {
 test "the scanner reads what the plain reader does" (seed: u32) {
   var rng = random.new(seed)
   count = if rng.below(20) == 0 { 2 * lanes + 1 } else { rng.below(12) }
-  (courses, applicants) = plain_round.random_files(edit rng, rng.below(30), count)
+  (courses, applicants) = plain_admission.random_files(edit rng, rng.below(30), count)
   catalog = course_file.parse(courses)
   expect scanned("{applicants}\n", catalog) == applicant_file.parse(applicants, catalog).applicants
 }
 
 test "the scanner refuses just the damaged rows that the plain reader does" (seed: u32) {
   var rng = random.new(seed)
-  (courses, applicants) = plain_round.random_files(edit rng, 12, 3)
+  (courses, applicants) = plain_admission.random_files(edit rng, 12, 3)
   catalog = course_file.parse(courses)
   for _ in 0..10 {
     var text = copy applicants.bytes

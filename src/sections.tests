@@ -1,7 +1,7 @@
 import random
 import system { FakeDisk }
 import tasks
-import ./plain_round
+import ./plain_admission
 
 with Fs, Disk, FileInfo, FileControl = FakeDisk.new()
 
@@ -41,7 +41,7 @@ fn scanned(text: [u8], catalog: Catalog, section_size: Size) -> List<Text>? {
 
 test "sections have the plain reader's applicants, wherever the file is cut" (seed: u32) {
   var rng = random.new(seed)
-  (courses, text) = plain_round.random_files(edit rng, 3, rng.between(1, 8))
+  (courses, text) = plain_admission.random_files(edit rng, 3, rng.between(1, 8))
   catalog = course_file.parse(courses)
   applications = applicant_file.parse(text, catalog)
   expect scanned(text, catalog, rng.between(10, 200))

@@ -1,4 +1,4 @@
-// One section's part in a round of the placement: its applicants move on to bids that aren't
+// One section's part in a wave of the placement: its applicants move on to bids that aren't
 // barred.
 part proofs/tries
 
@@ -15,15 +15,15 @@ pub spec fn are_held(positions: [u32], bids: Bids, section: Int, bars: [Candidat
   }
 }
 
-// The bid is held now, and wasn't in the round before.
+// The bid is held now, and wasn't in the wave before.
 pub spec fn is_new(
   bids: Bids,
   bars: [Candidate],
-  is_first_round: Bool,
+  is_first_wave: Bool,
   earlier: [Candidate],
   number: Int,
 ) -> Bool {
-  is_held(bids, bars, number) and (is_first_round or not is_held(bids, earlier, number))
+  is_held(bids, bars, number) and (is_first_wave or not is_held(bids, earlier, number))
 }
 
 // These are the section's new bids, once each.
@@ -32,7 +32,7 @@ pub spec fn are_new_tries(
   bids: Bids,
   section: Int,
   bars: [Candidate],
-  is_first_round: Bool,
+  is_first_wave: Bool,
   earlier: [Candidate],
 ) -> Bool {
   opaque
@@ -42,32 +42,32 @@ pub spec fn are_new_tries(
       pile.count_of(each) == Int(
         bids.is_for(each, course)
           and bids.section_of(number_of(each)) == section
-          and is_new(bids, bars, is_first_round, earlier, number_of(each))
+          and is_new(bids, bars, is_first_wave, earlier, number_of(each))
       )
     }
   }
 }
 
 // `holding` has the position of the bid that each applicant last tried, under the `earlier` bars.
-// Moves on those who are barred, or in the first round everyone, to their next bid that isn't, and
+// Moves on those who are barred, or in the first wave everyone, to their next bid that isn't, and
 // returns those bids.
 pub fn next_tries(
   bids: Bids,
   section: Size,
   bars: [Candidate],
-  is_first_round: Bool,
+  is_first_wave: Bool,
   edit holding: List<u32>,
   earlier: ProofOnly<List<Candidate>>,
 ) -> Piles {
   proved require section < bids.sections.size and are_stricter(bars, earlier)
-  proved require is_first_round or are_held(holding, bids, section, earlier)
+  proved require is_first_wave or are_held(holding, bids, section, earlier)
   claim are_held(holding, bids, section, bars)
-  claim are_new_tries(result, bids, section, bars, is_first_round, earlier)
+  claim are_new_tries(result, bids, section, bars, is_first_wave, earlier)
 
   list = bids.sections[section]
-  if is_first_round { holding = list.firsts() }
+  if is_first_wave { holding = list.firsts() }
 
-  spec progress = if is_first_round {
+  spec progress = if is_first_wave {
     Progress.at_start(bids, bars)
   } else {
     Progress.under(bids, earlier)
@@ -75,10 +75,10 @@ pub fn next_tries(
 
   spec before = holding
   stayed = move_on(bids, section, bars, edit holding, proof_only(progress))
-  new = holding[if is_first_round { 0 } else { stayed }..]
+  new = holding[if is_first_wave { 0 } else { stayed }..]
 
   tries = Piles(list, bids.first_numbers[section], bars.size, new)
-  proof piles_of_new_tries(tries, new, bids, section, bars, is_first_round, earlier)
+  proof piles_of_new_tries(tries, new, bids, section, bars, is_first_wave, earlier)
   tries
 }
 

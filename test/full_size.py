@@ -88,7 +88,7 @@ def check_placement(courses, applicants, scores):
         assert waiting[code] == ranked[int(course["places"]) :], code
 
     vacant = [code for code, course in courses.items() if len(admitted[code]) < int(course["places"])]
-    assert 0 < len(vacant) < len(courses), "the round should have both full and vacant courses"
+    assert 0 < len(vacant) < len(courses), "there should be both full and vacant courses"
     shown = [(row["id"], row["open_courses"].split()) for row in rows("out/alternatives.csv")]
     unplaced = [applicant["id"] for applicant in applicants if applicant["id"] not in offers]
     assert shown == [(who, [code for code in vacant if code in scores[who]]) for who in unplaced]

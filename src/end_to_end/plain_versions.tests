@@ -6,10 +6,10 @@ import ../main {
   run_with_replies, sample_applicants, sample_courses, saved_reports, with_files,
 }
 import ../plain_replies
-import ../plain_round
+import ../plain_admission
 
 fn expect_plain_results(courses: Str, applicants: Str) {
-  expect_results(courses, applicants, plain_round.results(courses, applicants))
+  expect_results(courses, applicants, plain_admission.results(courses, applicants))
 }
 
 test "the sample's results are the plain version's" with scenarios {
@@ -18,14 +18,14 @@ test "the sample's results are the plain version's" with scenarios {
 
 test "random files' results are the plain version's" (seed: u32) with scenarios {
   var rng = random.new(seed)
-  (courses, applicants) = plain_round.random_files(edit rng, rng.below(11), rng.below(15))
+  (courses, applicants) = plain_admission.random_files(edit rng, rng.below(11), rng.below(15))
   expect_plain_results(courses, applicants)
 }
 
 test "results are the plain version's over several tiles and groups of courses" with scenarios {
   set_time_limit(120s)
   var rng = random.new(each(1..=6))
-  (courses, applicants) = plain_round.random_files(edit rng, 20, 300)
+  (courses, applicants) = plain_admission.random_files(edit rng, 20, 300)
   expect_plain_results(courses, applicants)
 }
 
@@ -126,7 +126,7 @@ fn expect_plain_story(edit rng: random.Rng, courses: Str, applicants: Str, round
 
 test "random replies' results are the plain version's" (seed: u32) with scenarios {
   var rng = random.new(seed)
-  (courses, applicants) = plain_round.random_files(edit rng, rng.below(8), rng.below(25))
+  (courses, applicants) = plain_admission.random_files(edit rng, rng.below(8), rng.below(25))
   expect_plain_story(edit rng, courses, applicants, rng.below(7))
 }
 

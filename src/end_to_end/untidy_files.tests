@@ -5,7 +5,7 @@ import ../main {
   art_course, awkwardly_named_applicants, expect_results, pad_with_blanks, sample_applicants,
   sample_courses, with_files,
 }
-import ../plain_round
+import ../plain_admission
 
 // Each ~ in these files is a place where it can go.
 test "nothing invisible around a cell, a code or a subject changes the results" with scenarios {
@@ -21,7 +21,7 @@ test "nothing invisible around a cell, a code or a subject changes the results" 
     ~,,,,,,,,
     """
   (courses, some(applicants)) = files.replace("~", "").cut('|') else panic("there are two files")
-  expected = plain_round.results(courses, applicants)
+  expected = plain_admission.results(courses, applicants)
 
   unseen = each(" ", "\u{a0}", "\u{3000}\t", "\u{200b}", "\u{200e}", "\u{feff}")
   var pieces = files.split('~').map(piece => "{piece}")
@@ -32,14 +32,14 @@ test "nothing invisible around a cell, a code or a subject changes the results" 
 }
 
 test "a sheet may start with a row of empty cells" with scenarios {
-  expected = plain_round.results(art_course, awkwardly_named_applicants)
+  expected = plain_admission.results(art_course, awkwardly_named_applicants)
   expect_results(art_course, ",,,\n{awkwardly_named_applicants}", expected)
 }
 
 test "blank rows and columns change nothing, wherever they are" (seed: u32) with scenarios {
   var rng = random.new(seed)
   (courses, applicants) = (sample_courses.utf8_lossy(), sample_applicants.utf8_lossy())
-  expected = plain_round.results(courses, applicants)
+  expected = plain_admission.results(courses, applicants)
   expect_results(
     pad_with_blanks(edit rng, courses),
     pad_with_blanks(edit rng, applicants),

@@ -7,7 +7,7 @@ proof fn piles_of_new_tries(
   bids: Bids,
   section: Int,
   bars: [Candidate],
-  is_first_round: Bool,
+  is_first_wave: Bool,
   earlier: [Candidate],
 ) {
   require 0 <= section < bids.sections.size, tries.by_course.size == bars.size
@@ -16,18 +16,17 @@ proof fn piles_of_new_tries(
   }
 
   require every at: u32 {
-    new.count_of(at)
-      == Int(is_new(bids, bars, is_first_round, earlier, bids.number_at(section, at)))
+    new.count_of(at) == Int(is_new(bids, bars, is_first_wave, earlier, bids.number_at(section, at)))
   }
 
-  claim are_new_tries(tries, bids, section, bars, is_first_round, earlier)
+  claim are_new_tries(tries, bids, section, bars, is_first_wave, earlier)
 
   prove every course, pile in tries.by_course {
     every each: Candidate {
       pile.count_of(each) == Int(
         bids.is_for(each, course)
           and bids.section_of(number_of(each)) == section
-          and is_new(bids, bars, is_first_round, earlier, number_of(each))
+          and is_new(bids, bars, is_first_wave, earlier, number_of(each))
       )
     }
   } by {

@@ -1,5 +1,5 @@
-// The first part of the placement, in which everyone tries at once, in rounds that use all cores.
-part proofs/rounds
+// The first part of the placement, in which everyone tries at once, in waves that use all cores.
+part proofs/waves
 
 import parallel
 import ./allotments { are_needed, full_course_needs_bar, is_needed }
@@ -9,12 +9,12 @@ import ./piles { Piles }
 import ./selection { is_split_at, select }
 import ./tries { are_held, are_new_tries, is_new, next_tries }
 
-// How things stand after a round. These have an item for each course.
+// How things stand after a wave. These have an item for each course.
 pub data Shortlists {
   bars: List<Candidate>,
   // Those whom the course has just turned away come after those whom it holds.
   lists: List<List<Candidate>>,
-  earlier: ProofOnly<List<Candidate>>,  // The bars before the round.
+  earlier: ProofOnly<List<Candidate>>,  // The bars before the wave.
 }
 
 pub spec fn are_shortlists(
@@ -48,24 +48,24 @@ pub spec fn is_cut_at(list: [Candidate], places: Int, bar: Candidate) -> Bool {
     and every at, each in list { (each < bar) == (at < places) }
 }
 
-// Goes on until a round turns away no more than `few`.
+// Goes on until a wave turns away no more than `few`.
 pub fn run(places: [Size], bids: Bids, few: Size) -> Shortlists {
   claim are_shortlists(result.lists, places, bids, result.bars, result.earlier)
   claim are_needed(result.bars, bids, places)
 
   var lists = List.filled(places.size, List<Candidate>())
   var bars: List<Candidate> = places.map(count => if count == 0 { 0 } else { no_bar })
-  var holding = List.filled(bids.sections.size, List<u32>()), is_first_round = true
+  var holding = List.filled(bids.sections.size, List<u32>()), is_first_wave = true
   spec var earlier = bars
   loop {
     // A bar only falls as far as every fair allotment allows.
     invariant are_needed(bars, bids, places)
     invariant every course, list in lists {
       is_cut_at(list, places[course], bars[course])
-        and if is_first_round { list.is_empty() } else { lists_held(list, bids, earlier, course) }
+        and if is_first_wave { list.is_empty() } else { lists_held(list, bids, earlier, course) }
     }
 
-    tries = all_tries(bids, bars, is_first_round, edit holding, proof_only(earlier))
+    tries = all_tries(bids, bars, is_first_wave, edit holding, proof_only(earlier))
     spec (old_lists, old_bars) = (lists, bars)
     consider_all(places, tries, edit lists, edit bars)
     prove every course, list in lists {
@@ -79,7 +79,7 @@ pub fn run(places: [Size], bids: Bids, few: Size) -> Shortlists {
         course,
         bids,
         old_bars,
-        is_first_round,
+        is_first_wave,
         earlier,
       )
       cut_is_clean(list, gathered, places[course], bars[course], bids, old_bars, course)
@@ -94,34 +94,34 @@ pub fn run(places: [Size], bids: Bids, few: Size) -> Shortlists {
       return Shortlists { bars, lists, earlier: proof_only(earlier) }
     }
 
-    is_first_round = false
+    is_first_wave = false
   }
 }
 
 fn all_tries(
   bids: Bids,
   bars: [Candidate],
-  is_first_round: Bool,
+  is_first_wave: Bool,
   edit holding: List<List<u32>>,
   earlier: ProofOnly<List<Candidate>>,
 ) -> List<Piles> {
   proved require holding.size == bids.sections.size and are_stricter(bars, earlier)
-  proved require is_first_round
+  proved require is_first_wave
     or every section, held in holding { are_held(held, bids, section, earlier) }
   claim holding.size == result.size == bids.sections.size
   claim every section, held in holding { are_held(held, bids, section, bars) }
   claim every section, piles in result {
-    are_new_tries(piles, bids, section, bars, is_first_round, earlier)
+    are_new_tries(piles, bids, section, bars, is_first_wave, earlier)
   }
 
   var tries = List.filled(bids.sections.size, Piles.empty())
   parallel.each_index(tries.size, section => {
     invariant every done in 0..section { are_held(holding[done], bids, done, bars) }
     invariant every done in 0..section {
-      are_new_tries(tries[done], bids, done, bars, is_first_round, earlier)
+      are_new_tries(tries[done], bids, done, bars, is_first_wave, earlier)
     }
 
-    tries[section] = next_tries(bids, section, bars, is_first_round, edit holding[section], earlier)
+    tries[section] = next_tries(bids, section, bars, is_first_wave, edit holding[section], earlier)
   })
 
   tries
@@ -182,7 +182,7 @@ fn consider_all(
   })
 }
 
-// Adds a round's tries to a course's list, puts the best `places` first, and lowers its bar.
+// Adds a wave's tries to a course's list, puts the best `places` first, and lowers its bar.
 fn consider(
   edit list: List<Candidate>,
   edit bar: Candidate,

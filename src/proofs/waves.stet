@@ -1,5 +1,5 @@
-// Why a round leaves each course with just the bids that are held, and a bar that fits them.
-part of rounds
+// Why a wave leaves each course with just the bids that are held, and a bar that fits them.
+part of waves
 
 proof fn gathers_held(
   list: [Candidate],
@@ -8,16 +8,16 @@ proof fn gathers_held(
   course: Int,
   bids: Bids,
   bars: [Candidate],
-  is_first_round: Bool,
+  is_first_wave: Bool,
   earlier: [Candidate],
 ) {
   require 0 <= course < bars.size,
     are_stricter(bars, earlier),
     is_cut_at(list, places, bars[course])
-  require if is_first_round { list.is_empty() } else { lists_held(list, bids, earlier, course) }
+  require if is_first_wave { list.is_empty() } else { lists_held(list, bids, earlier, course) }
   require tries.size == bids.sections.size
   require every section, piles in tries {
-    are_new_tries(piles, bids, section, bars, is_first_round, earlier)
+    are_new_tries(piles, bids, section, bars, is_first_wave, earlier)
   }
 
   claim lists_held(gather(list, places, tries, course), bids, bars, course)
@@ -27,7 +27,7 @@ proof fn gathers_held(
       == Int(bids.is_for(each, course) and is_held(bids, bars, number_of(each)))
   } by {
     number = number_of(each)
-    is_tried = bids.is_for(each, course) and is_new(bids, bars, is_first_round, earlier, number)
+    is_tried = bids.is_for(each, course) and is_new(bids, bars, is_first_wave, earlier, number)
     count_gathered(
       list,
       places,

@@ -1,4 +1,5 @@
-// A plain version of a whole round, which the tuned one is compared with, and random files for it.
+// A plain version of a whole admission, which the tuned one is compared with, and random files for
+// it.
 import csv
 import random
 import ./applicant_file
