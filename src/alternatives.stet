@@ -44,7 +44,7 @@ pub simd fn add_rows(
       while unplaced != 0 {
         lane = half + masks.first_set_bit(unplaced)
         unplaced = masks.clear_first_set_bit(unplaced)
-        if not lists.add_plain_row(labels, lane, wanted, open, edit rows) {
+        if not lists.add_bare_row(labels, lane, wanted, open, edit rows) {
           rows.add_row(row_of(outcome, section, tile * lanes + lane, lists.labels[lane]))
         }
       }
@@ -150,7 +150,7 @@ simd fn Lists.list_wanted(edit self, bids: BidList, end: Size, codes: [Code], ed
     bid = bids.get(position)
     bidder += Int(bid.is_first)
     at = put_code(edit text, at, codes[bid.course], ' ')
-    awkward += Int(not codes[bid.course].is_plain())
+    awkward += Int(not codes[bid.course].is_bare())
     offers += Int(bid.is_offer())
     (bidders[bidder], ends[bidder]) = (bid.applicant, at)
     (awkward_counts[bidder], offer_counts[bidder]) = (awkward, offers)
@@ -177,7 +177,7 @@ simd fn Lists.list_wanted(edit self, bids: BidList, end: Size, codes: [Code], ed
     @wanted[lane] = Listing {
       start: ends[before],
       end: ends[after],
-      is_plain: awkward_counts[after] == awkward_counts[before],
+      is_bare: awkward_counts[after] == awkward_counts[before],
     }
 
     before = after
@@ -186,8 +186,8 @@ simd fn Lists.list_wanted(edit self, bids: BidList, end: Size, codes: [Code], ed
   if before != bidder { panic("a bid has no applicant") }
 }
 
-// Returns false, and adds nothing, if any cell isn't plain.
-inline fn Lists.add_plain_row(
+// Returns false, and adds nothing, if any cell isn't bare.
+inline fn Lists.add_bare_row(
   self,
   labels: Labels,
   lane: Size,
@@ -196,9 +196,7 @@ inline fn Lists.add_plain_row(
   edit rows: Output,
 ) -> Bool {
   label = @labels[lane]
-  if not (labels.is_plain(label) and @wanted[lane].is_plain and @open[lane].is_plain) {
-    return false
-  }
+  if not (labels.is_bare(label) and @wanted[lane].is_bare and @open[lane].is_bare) { return false }
 
   rows.add_with(
     (edit room) => put_text(edit room, 0, labels.bytes, label + 2, labels.bytes[label + 1], ',')

@@ -7,7 +7,7 @@ pub type Label = u32
 // Labels are copied in blocks of this size, so there are always this many bytes after the last.
 pub const block = 32
 
-pub const max_plain_size = 255
+pub const max_bare_size = 255
 
 // A label is the id's size, the text's size, and then the text, which is "id,name", or just the id
 // if names aren't kept. If that can't go into CSV as it is, the id's size is 0, and the text is a
@@ -32,7 +32,7 @@ pub fn Labels.new(keeps_names: Bool) -> Labels { Labels { keeps_names } }
 
 // This has to come before that many labels are added.
 pub fn Labels.make_room(edit self, count: Size) {
-  @bytes.grow_to(@end + count * (2 + max_plain_size) + 2 * block, 0)
+  @bytes.grow_to(@end + count * (2 + max_bare_size) + 2 * block, 0)
 }
 
 pub fn Labels.add(edit self, id: Str, name: Str) -> Label {
@@ -41,9 +41,9 @@ pub fn Labels.add(edit self, id: Str, name: Str) -> Label {
   label = Label(@end)
   text: Text = if @keeps_names { "{id},{name}" } else { id }
   if 0 < id.size
-      and text.size <= max_plain_size
-      and sheet.is_plain(id)
-      and (not @keeps_names or sheet.is_plain(name)) {
+      and text.size <= max_bare_size
+      and sheet.is_bare(id)
+      and (not @keeps_names or sheet.is_bare(name)) {
     @add_text(u8(id.size), text)
   } else {
     @add_text(0, u32(@awkward.size).le_bytes())
@@ -65,8 +65,8 @@ fn Labels.add_text(edit self, id_size: u8, text: [u8]) {
 // A cell of at most two blocks. The text that it's in goes on for two blocks after `start`.
 pub data Span { start: Size = 0, size: Int where 0 <= it <= 2 * block = 0 }
 
-// Adds an id and a name that are known to be plain.
-pub inline fn Labels.add_plain(edit self, text: [u8], id: Span, name: Span) -> Label {
+// Adds an id and a name that are known to be bare.
+pub inline fn Labels.add_bare(edit self, text: [u8], id: Span, name: Span) -> Label {
   claim result == old @end and @starts == old @starts + [@end]
 
   label = Label(@end)
@@ -111,7 +111,7 @@ pub inline fn Labels.prefetch(self, label: Size) {
   @bytes.prefetch(label + 1 + block)
 }
 
-pub inline fn Labels.is_plain(self, label: Size) -> Bool { @bytes[label] != 0 }
+pub inline fn Labels.is_bare(self, label: Size) -> Bool { @bytes[label] != 0 }
 
 // The id that's read back from each label.
 pub spec fn Labels.ids(self) -> List<List<u8>> {
@@ -140,12 +140,12 @@ spec fn Labels.id_at(self, label: Size) -> List<u8> {
 pub inline fn Labels.id(self, label: Size) -> [u8] {
   claim result == @id_at(label)
 
-  if not @is_plain(label) { return @awkward[@bytes.load_le32(label + 2)].0 }
+  if not @is_bare(label) { return @awkward[@bytes.load_le32(label + 2)].0 }
   @bytes[label + 2..label + 2 + @bytes[label]]
 }
 
 pub fn Labels.name(self, label: Size) -> [u8] {
-  if not @is_plain(label) { return @awkward[@bytes.load_le32(label + 2)].1 }
+  if not @is_bare(label) { return @awkward[@bytes.load_le32(label + 2)].1 }
   if not @keeps_names { return "" }
   @bytes[label + 3 + @bytes[label]..@after(label)]
 }

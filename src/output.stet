@@ -1,13 +1,13 @@
-// Builds rows of CSV from cells that are known to be plain. Each cell is copied as a block of a
+// Builds rows of CSV from cells that are known to be bare. Each cell is copied as a block of a
 // fixed size, and the next one overwrites whatever went past its end.
 import ./courses { Course }
-import ./labels { block, max_plain_size }
+import ./labels { block, max_bare_size }
 import ./sheet
 
 pub type Output { buffer: List<u8>, size: Size = 0 }
 
 // Enough for a label, two codes and three numbers, with a block to spare.
-pub const room_size = max_plain_size + 2 * code_size + 3 * 20 + 2 * block
+pub const room_size = max_bare_size + 2 * code_size + 3 * 20 + 2 * block
 
 pub fn Output.new(expected_size: Size) -> Output {
   Output { buffer: List.filled(expected_size + room_size, 0) }
@@ -70,19 +70,19 @@ pub inline fn Output.add_list(edit self, text: [u8], start: Size, end: Size, sep
 
 pub const code_size = 16
 
-// A course's code. The last byte is its size, or is `code_size` if it isn't plain or doesn't fit.
+// A course's code. The last byte is its size, or is `code_size` if it isn't bare or doesn't fit.
 pub type Code { bytes: [u8; code_size] = [0; code_size] }
 
 // Returns each course's code, and then an empty one, which stands for no course.
 pub fn codes_of(courses: [Course]) -> List<Code> {
   claim result.size == courses.size + 1
   claim every at, course in courses {
-    if result[at].is_plain() { result[at].text() == course.code.bytes }
+    if result[at].is_bare() { result[at].text() == course.code.bytes }
   }
 
   var codes = List.filled(courses.size + 1, Code {})
   for at, Course { code, .. } in courses {
-    fits = code.size < code_size and sheet.is_plain(code)
+    fits = code.size < code_size and sheet.is_bare(code)
     if fits { codes[at].bytes[..code.size].copy_from(code) }
     codes[at].bytes[code_size - 1] = u8(if fits { code.size } else { code_size })
   }
@@ -90,11 +90,11 @@ pub fn codes_of(courses: [Course]) -> List<Code> {
   codes
 }
 
-pub inline fn Code.is_plain(self) -> Bool { @bytes[code_size - 1] < code_size }
+pub inline fn Code.is_bare(self) -> Bool { @bytes[code_size - 1] < code_size }
 
 pub inline fn Code.size(self) -> Int { @bytes[code_size - 1] % code_size }
 
-// It's empty unless the code is plain.
+// It's empty unless the code is bare.
 pub spec fn Code.text(self) -> List<u8> { @bytes[..@size()] }
 
 // Each of these puts a cell at `at`, and then `separator`, and returns the position after that.

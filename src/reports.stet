@@ -115,9 +115,9 @@ simd fn Report.add_entries(
     labels = outcome.labels[section]
     rank = first_rank + index
     if with_accepted
-        or not labels.is_plain(bid.applicant)
-        or not codes[bid.course].is_plain()
-        or not codes[bid.offer].is_plain() {
+        or not labels.is_bare(bid.applicant)
+        or not codes[bid.course].is_bare()
+        or not codes[bid.offer].is_bare() {
       rows.add_row(@entry_row(outcome, entries[index], rank))
       continue
     }

@@ -233,7 +233,7 @@ simd fn read_words(text: [u8], is_last: Bool, is_id: Bool, edit rows: Rows) {
     window = text[start..start + 64]
 
     // Letters, digits, spaces, dots and slashes, with no space or sign at the start, and no space
-    // at the end, are always plain. The exception is a cell that starts with ID.
+    // at the end, are always bare. The exception is a cell that starts with ID.
     usual = masks.bitmask_x32(k => {
       ((window[k] | 0x20) -% 'a' < 26) | (window[k] -% '.' < 12) | (window[k] == ' ')
     })
@@ -246,7 +246,7 @@ simd fn read_words(text: [u8], is_last: Bool, is_id: Bool, edit rows: Rows) {
       and window.load_le16(0) != "ID".bytes.load_le16(0)
     if not is_usual {
       size = min(window.find_or_end(','), rows.ends[lane] - start)
-      is_tidy = if size == 0 { not is_id } else { is_plain(window[..size]) }
+      is_tidy = if size == 0 { not is_id } else { is_bare(window[..size]) }
     }
 
     if is_id {
@@ -259,8 +259,8 @@ simd fn read_words(text: [u8], is_last: Bool, is_id: Bool, edit rows: Rows) {
   }
 }
 
-fn is_plain(cell: [u8]) -> Bool {
-  cell.utf8() is some(text) and text == sheet.trim(text) and sheet.is_plain(text)
+fn is_bare(cell: [u8]) -> Bool {
+  cell.utf8() is some(text) and text == sheet.trim(text) and sheet.is_bare(text)
 }
 
 simd fn read_utme(text: [u8], is_last: Bool, edit rows: Rows, edit scores: [i16; lanes]) {
@@ -430,7 +430,7 @@ simd fn read_grades(
 
 simd fn add_labels(text: [u8], rows: Rows, edit labels: Labels, edit added: [Label; lanes]) {
   for lane in 0..rows.count {
-    added[lane] = labels.add_plain(text, rows.ids[lane], rows.names[lane])
+    added[lane] = labels.add_bare(text, rows.ids[lane], rows.names[lane])
   }
 }
 
@@ -441,7 +441,7 @@ fn finish_odd_rows(text: [u8], rows: Rows, layout: Layout, edit labels: Labels, 
   applicants.reverse()
   for lane in 0..rows.count {
     if not rows.is_odd[lane] {
-      batch.labels[lane] = labels.add_plain(text, rows.ids[lane], rows.names[lane])
+      batch.labels[lane] = labels.add_bare(text, rows.ids[lane], rows.names[lane])
       choices.push(batch.choices.of(lane))
       continue
     }

@@ -91,7 +91,7 @@ test "any byte at any place in a row is read as the plain reader would" {
   }
 }
 
-test "a label is plain just if the CSV writer would leave it alone" {
+test "a label is bare just if the CSV writer would leave it alone" {
   catalog = course_file.parse(two_courses)
   layout = Layout(applicant_file.parse_header("id,name,utme,choices", catalog), catalog)
   signs = ["", "I", "D", "e", "1", " ", ".", "/", "-"]
@@ -104,6 +104,6 @@ test "a label is plain just if the CSV writer would leave it alone" {
   })
 
   for at, name in names {
-    expect labels.is_plain(found[at]) == sheet.is_plain(name.trim())
+    expect labels.is_bare(found[at]) == sheet.is_bare(name.trim())
   }
 }

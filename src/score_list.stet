@@ -121,7 +121,7 @@ fn Formats.new(checker: Checker) -> Formats {
   codes = output.codes_of(checker.courses)
   usual = List.filled_by(checker.courses.size, course => {
     Scoring { method, row, utme_weight, base_points, .. } = checker.scorings[course]
-    if method is not :narrow or not codes[course].is_plain() { return Usual {} }
+    if method is not :narrow or not codes[course].is_bare() { return Usual {} }
 
     var start = [u8(0); code_size]
     start_size = u32(put_code(edit start, 0, codes[course], ','))
@@ -187,7 +187,7 @@ simd fn add_rows(
 
 const usual_room = block + code_size + 4
 
-// Puts one applicant's rows for as long as they have a plain code, points that fit in a byte and a
+// Puts one applicant's rows for as long as they have a bare code, points that fit in a byte and a
 // score below 1,000, and returns how many rows and bytes that was. `id` ends with its comma. This
 // is kept small, and has no calls, so that its variables stay in registers.
 simd fn put_usual_rows(
@@ -230,7 +230,7 @@ simd fn add_other_rows(
 ) {
   for course in courses {
     score = checker.score(scores, lane, course)
-    if not labels.is_plain(label) or not codes[course].is_plain() {
+    if not labels.is_bare(label) or not codes[course].is_bare() {
       rows.add_row([labels.id(label).utf8_lossy(), checker.courses[course].code, "{score}"])
       continue
     }

@@ -127,8 +127,9 @@ pub fn whole_number(what: Str, cell: Str, highest: Size) -> Size fails BadCell {
 // Names come from applicants, so a spreadsheet mustn't run one as a formula.
 pub fn new_writer() -> csv.Writer { csv.Writer.for_people(',', line_ending: :lf) }
 
-// Says whether that writer leaves this cell as it is, and the cells after it too.
-pub fn is_plain(cell: Str) -> Bool {
+// A cell is bare if it needs no quotes and no mark, so it can be copied straight into a row. That
+// is, the writer leaves it as it is, and the cells after it too.
+pub fn is_bare(cell: Str) -> Bool {
   var writer = new_writer()
   writer.write_cell(cell)
   writer.write_cell("1")

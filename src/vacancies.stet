@@ -7,34 +7,34 @@ import ./admissions { Eligibility, Outcome }
 import ./output { Code, code_size, list_block, put_code }
 import ./tiles { Lane, has_bit, has_mark, lanes }
 
-// Where a list of codes is. It's no use unless they're all plain.
-pub data Listing { start: Size = 0, end: Size = 0, is_plain: Bool = true }
+// Where a list of codes is. It's no use unless they're all bare.
+pub data Listing { start: Size = 0, end: Size = 0, is_bare: Bool = true }
 
 // What a list of codes should be.
-spec data Spelling { text: List<u8> = [], is_plain: Bool = true }
+spec data Spelling { text: List<u8> = [], is_bare: Bool = true }
 
 spec fn Spelling.then(self, next: Spelling) -> Spelling {
-  Spelling { text: @text + next.text, is_plain: @is_plain and next.is_plain }
+  Spelling { text: @text + next.text, is_bare: @is_bare and next.is_bare }
 }
 
 spec fn spelling_of(codes: [Code], listed: [Int]) -> Spelling {
   course = listed.last() else return Spelling {}
   earlier = spelling_of(codes, listed[..listed.size - 1])
-  code = codes.get(course) else return Spelling { ..earlier, is_plain: false }
-  earlier.then(Spelling { text: code.text() + [' '], is_plain: code.is_plain() })
+  code = codes.get(course) else return Spelling { ..earlier, is_bare: false }
+  earlier.then(Spelling { text: code.text() + [' '], is_bare: code.is_bare() })
 }
 
 spec fn Listing.shows(self, text: [u8], expected: Spelling) -> Bool {
   @start <= @end <= text.size
     and text[@start..@end] == expected.text
-    and @is_plain == expected.is_plain
+    and @is_bare == expected.is_bare
 }
 
 // The codes of the vacant courses among some of four neighbors.
 type Quartet {
   text: [u8; 4 * code_size] = [0; 4 * code_size],
   size: u8 where it <= 4 * code_size = 0,
-  is_plain: Bool = true,
+  is_bare: Bool = true,
 }
 
 // A group of eight courses, of which those in `flags` are vacant. `halves` has a quartet for each
@@ -109,7 +109,7 @@ fn quartet_of(outcome: Outcome, codes: [Code], first: Size, bits: u8) -> Quartet
 
     if (bits >> bit) & 1 == 0 or not has_a_place(outcome, first + bit) { continue }
     quartet.size = u8(put_code(edit quartet.text, quartet.size, codes[first + bit], ' '))
-    quartet.is_plain &= codes[first + bit].is_plain()
+    quartet.is_bare &= codes[first + bit].is_bare()
   }
 
   quartet
@@ -253,7 +253,7 @@ inline fn Listing.add(edit self, quartet: Quartet, edit text: [u8]) {
   claim self == Listing {
     start: old @start,
     end: old @end + quartet.size,
-    is_plain: old @is_plain and quartet.is_plain,
+    is_bare: old @is_bare and quartet.is_bare,
   }
 
   claim old @end + list_block <= text.size
@@ -261,5 +261,5 @@ inline fn Listing.add(edit self, quartet: Quartet, edit text: [u8]) {
 
   text[@end..@end + 4 * code_size].copy_from(quartet.text)
   @end += quartet.size
-  @is_plain &= quartet.is_plain
+  @is_bare &= quartet.is_bare
 }

@@ -1,9 +1,7 @@
 // Why the groups' quartets spell each applicant's open courses, and no list runs into the next.
 part of vacancies
 
-spec fn Quartet.spelling(self) -> Spelling {
-  Spelling { text: @text[..@size], is_plain: @is_plain }
-}
+spec fn Quartet.spelling(self) -> Spelling { Spelling { text: @text[..@size], is_bare: @is_bare } }
 
 spec fn Quartet.shows(self, expected: Spelling) -> Bool { @spelling() == expected }
 
