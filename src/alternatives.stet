@@ -9,7 +9,7 @@ import masks
 import ./admissions { Outcome }
 import ./bids { Bid, BidList, are_grouped }
 import ./labels { Labels }
-import ./output { Code, Output, code_size, list_block, put_code, put_text }
+import ./output { Code, Output, code_size, list_block, put_code, put_id_and_name }
 import ./tiles { Lane, lanes }
 import ./vacancies { Listing, Vacancies }
 
@@ -115,7 +115,7 @@ fn Lists.start_tile(edit self, labels: Labels, first_row: Size) {
     invariant label == labels.starts[first_row + lane]
     invariant every done in 0..lane { @labels[done] == labels.starts[first_row + done] }
 
-    labels.bytes.prefetch(label + 2048)
+    labels.prefetch_ahead(label)
     @labels[lane] = label
     label = labels.after(label)
   }
@@ -198,9 +198,7 @@ inline fn Lists.add_bare_row(
   label = @labels[lane]
   if not (labels.is_bare(label) and @wanted[lane].is_bare and @open[lane].is_bare) { return false }
 
-  rows.add_with(
-    (edit room) => put_text(edit room, 0, labels.bytes, label + 2, labels.bytes[label + 1], ',')
-  )
+  rows.add_with((edit room) => put_id_and_name(edit room, 0, labels, label, ','))
   rows.add_list(wanted, @wanted[lane].start, @wanted[lane].end, ',')
   rows.add_list(open, @open[lane].start, @open[lane].end, '\n')
   true

@@ -9,11 +9,14 @@ pub const block = 32
 
 pub const max_bare_size = 255
 
+// A label's text comes after its two sizes.
+const text_offset = 2
+
 // A label is the id's size, the text's size, and then the text, which is "id,name", or just the id
 // if names aren't kept. If that can't go into CSV as it is, the id's size is 0, and the text is a
-// position in `awkward`.
+// position in `awkward`. No other module knows this layout.
 pub type Labels {
-  pub readonly bytes: List<u8> = [],
+  bytes: List<u8> = [],
   pub readonly end: Size = 0,
   pub readonly count: Size = 0,
   keeps_names: Bool,
@@ -23,16 +26,16 @@ pub type Labels {
 }
   claim @starts.size == @count + 1 and @starts[0] == 0 and @starts[@count] == @end <= @bytes.size
   claim every at in 0..@count {
-    @starts[at] + 2 <= @starts[at + 1] <= @end
+    @starts[at] + text_offset <= @starts[at + 1] <= @end
       and @bytes.get(@starts[at] + 1) is some(size)
-      and @starts[at + 1] == @starts[at] + 2 + size
+      and @starts[at + 1] == @starts[at] + text_offset + size
   }
 
 pub fn Labels.new(keeps_names: Bool) -> Labels { Labels { keeps_names } }
 
 // This has to come before that many labels are added.
 pub fn Labels.make_room(edit self, count: Size) {
-  @bytes.grow_to(@end + count * (2 + max_bare_size) + 2 * block, 0)
+  @bytes.grow_to(@end + count * (text_offset + max_bare_size) + 2 * block, 0)
 }
 
 pub fn Labels.add(edit self, id: Str, name: Str) -> Label {
@@ -56,8 +59,8 @@ pub fn Labels.add(edit self, id: Str, name: Str) -> Label {
 fn Labels.add_text(edit self, id_size: u8, text: [u8]) {
   @bytes[@end] = id_size
   @bytes[@end + 1] = u8(text.size)
-  @bytes[@end + 2..@end + 2 + text.size].copy_from(text)
-  @end += 2 + text.size
+  @bytes[@end + text_offset..@end + text_offset + text.size].copy_from(text)
+  @end += text_offset + text.size
   @count += 1
   @starts = proof_only(@starts + [@end])
 }
@@ -74,13 +77,13 @@ pub inline fn Labels.add_bare(edit self, text: [u8], id: Span, name: Span) -> La
   edit room = @bytes[label..label + 5 * block]
   room[0] = u8(id.size)
   room[1] = u8(size)
-  copy_span(text, id, edit room[2..])
+  copy_span(text, id, edit room[text_offset..])
   if @keeps_names {
-    room[2 + id.size] = ','
-    copy_span(text, name, edit room[3 + id.size..])
+    room[text_offset + id.size] = ','
+    copy_span(text, name, edit room[text_offset + id.size + 1..])
   }
 
-  @end += 2 + size
+  @end += text_offset + size
   @count += 1
   @starts = proof_only(@starts + [@end])
   label
@@ -104,14 +107,55 @@ pub fn Labels.compact(self) -> Labels {
   }
 }
 
-pub inline fn Labels.after(self, label: Size) -> Size { label + 2 + @bytes[label + 1] }
+inline fn Labels.id_size(self, label: Size) -> u8 { @bytes[label] }
+
+inline fn Labels.text_size(self, label: Size) -> u8 { @bytes[label + 1] }
+
+pub inline fn Labels.after(self, label: Size) -> Size { label + text_offset + @text_size(label) }
 
 pub inline fn Labels.prefetch(self, label: Size) {
   @bytes.prefetch(label)
   @bytes.prefetch(label + 1 + block)
 }
 
-pub inline fn Labels.is_bare(self, label: Size) -> Bool { @bytes[label] != 0 }
+// For a loop that goes through the labels in order.
+pub inline fn Labels.prefetch_ahead(self, label: Size) { @bytes.prefetch(label + 2048) }
+
+pub inline fn Labels.is_bare(self, label: Size) -> Bool { @id_size(label) != 0 }
+
+// These two copy from a bare label to `room[at..]`, and return the position after that. They may
+// overwrite up to a block.
+
+pub inline fn Labels.copy_id(self, label: Size, edit room: [u8], at: Int) -> Int {
+  @copy_text(label, @id_size(label), edit room, at)
+}
+
+pub inline fn Labels.copy_id_and_name(self, label: Size, edit room: [u8], at: Int) -> Int {
+  @copy_text(label, @text_size(label), edit room, at)
+}
+
+inline fn Labels.copy_text(self, label: Size, size: u8, edit room: [u8], at: Int) -> Int {
+  start = label + text_offset
+  room[at..at + block].copy_from(@bytes[start..start + block])
+  if size > block { room[at..at + size].copy_from(@bytes[start..start + size]) }
+
+  at + size
+}
+
+// Returns a block that starts with the id and a comma, and the size of those two. It's none if the
+// label isn't bare, or they don't fit.
+pub inline fn Labels.short_id_cell(self, label: Size) -> ([u8; block], u8)? {
+  size = @id_size(label)
+  if not (0 < size < block) { return none }
+
+  var cell = [u8(0); block]
+  cell.copy_from(@bytes[label + text_offset..label + text_offset + block])
+  for k in 0..block {
+    cell[k] = if u8(k) == size { ',' } else { cell[k] }
+  }
+
+  (cell, size + 1)
+}
 
 // The id that's read back from each label.
 pub spec fn Labels.ids(self) -> List<List<u8>> {
@@ -126,11 +170,12 @@ spec fn Labels.id_at(self, label: Size) -> List<u8> {
   opaque
 
   size = @bytes.get(label) else return []
+  start = label + text_offset
   if size > 0 {
-    return @bytes[min(label + 2, @bytes.size)..min(label + 2 + size, @bytes.size)]
+    return @bytes[min(start, @bytes.size)..min(start + size, @bytes.size)]
   }
 
-  if label + 6 <= @bytes.size and @awkward.get(@bytes.load_le32(label + 2)) is some((id, _)) {
+  if start + 4 <= @bytes.size and @awkward.get(@bytes.load_le32(start)) is some((id, _)) {
     id.bytes
   } else {
     []
@@ -140,14 +185,14 @@ spec fn Labels.id_at(self, label: Size) -> List<u8> {
 pub inline fn Labels.id(self, label: Size) -> [u8] {
   claim result == @id_at(label)
 
-  if not @is_bare(label) { return @awkward[@bytes.load_le32(label + 2)].0 }
-  @bytes[label + 2..label + 2 + @bytes[label]]
+  if not @is_bare(label) { return @awkward[@bytes.load_le32(label + text_offset)].0 }
+  @bytes[label + text_offset..label + text_offset + @id_size(label)]
 }
 
 pub fn Labels.name(self, label: Size) -> [u8] {
-  if not @is_bare(label) { return @awkward[@bytes.load_le32(label + 2)].1 }
+  if not @is_bare(label) { return @awkward[@bytes.load_le32(label + text_offset)].1 }
   if not @keeps_names { return "" }
-  @bytes[label + 3 + @bytes[label]..@after(label)]
+  @bytes[label + text_offset + @id_size(label) + 1..@after(label)]
 }
 
 // Where an applicant is. `row` counts the applicants in their section.
@@ -195,4 +240,21 @@ test "labels give back what was added" (people: List<(Text, Text)>, keeps_names:
   }
 
   expect label == labels.end
+}
+
+test "a bare label's cells are copied whole, whatever their size" {
+  (id, name) = ("7".repeat(each(1, block - 1, block, block + 1, 251)), "Ada")
+  var labels = Labels(true), room = List.filled(1 + max_bare_size, u8(0))
+  labels.make_room(2)
+  _ = labels.add("U1", "Musa")
+  label = labels.add(id, name)
+
+  id_end = labels.copy_id(label, edit room, 1)
+  expect room[1..id_end] == id.bytes
+  name_end = labels.copy_id_and_name(label, edit room, 1)
+  expect room[1..name_end] == "{id},{name}".bytes
+
+  short = labels.short_id_cell(label)
+  expect (short is not none) == (id.size < block)
+  if short is some((cell, size)) { expect cell[..size] == "{id},".bytes }
 }

@@ -1,7 +1,7 @@
 // Builds rows of CSV from cells that are known to be bare. Each cell is copied as a block of a
 // fixed size, and the next one overwrites whatever went past its end.
 import ./courses { Course }
-import ./labels { block, max_bare_size }
+import ./labels { Labels, block, max_bare_size }
 import ./sheet
 
 pub type Output { buffer: List<u8>, size: Size = 0 }
@@ -107,19 +107,19 @@ pub inline fn put_code(edit room: [u8], at: Int, code: Code, separator: u8) -> I
   end_cell(edit room, at + code.size(), separator)
 }
 
-// The cell is `size` bytes of a label, from `start`.
-pub inline fn put_text(
+// Here and in `put_id_and_name`, the label has to be bare.
+pub inline fn put_id(edit room: [u8], at: Int, labels: Labels, label: Size, separator: u8) -> Int {
+  end_cell(edit room, labels.copy_id(label, edit room, at), separator)
+}
+
+pub inline fn put_id_and_name(
   edit room: [u8],
   at: Int,
-  labels: [u8],
-  start: Size,
-  size: u8,
+  labels: Labels,
+  label: Size,
   separator: u8,
 ) -> Int {
-  room[at..at + block].copy_from(labels[start..start + block])
-  if size > block { room[at..at + size].copy_from(labels[start..start + size]) }
-
-  end_cell(edit room, at + size, separator)
+  end_cell(edit room, labels.copy_id_and_name(label, edit room, at), separator)
 }
 
 pub inline fn put_number(edit room: [u8], at: Int, number: Int, separator: u8) -> Int {

@@ -3,7 +3,7 @@ import ./admissions { Outcome }
 import ./alternatives
 import ./bids { Bid, BidNumber, Bids }
 import ./courses { Score }
-import ./output { Code, Output, put_code, put_number, put_text }
+import ./output { Code, Output, put_code, put_id_and_name, put_number }
 import ./vacancies { Vacancies }
 
 pub table Report | file_name: Str     | header: Str {
@@ -125,14 +125,7 @@ simd fn Report.add_entries(
     rows.add_with((edit room) => {
       var at = put_code(edit room, 0, codes[bid.course], ',')
       at = put_number(edit room, at, rank, ',')
-      at = put_text(
-        edit room,
-        at,
-        labels.bytes,
-        bid.applicant + 2,
-        labels.bytes[bid.applicant + 1],
-        ',',
-      )
+      at = put_id_and_name(edit room, at, labels, bid.applicant, ',')
       at = put_number(edit room, at, bid.score, ',')
       at = put_number(edit room, at, Int(bid.choice) + 1, if with_offers { ',' } else { '\n' })
       if with_offers { put_code(edit room, at, codes[bid.offer], '\n') } else { at }

@@ -6,7 +6,7 @@ import cores
 import io
 import tasks
 import ./labels { Labels, block }
-import ./output { Code, Output, code_size, put_code, put_number, put_text, small_numbers }
+import ./output { Code, Output, code_size, put_code, put_id, put_number, small_numbers }
 import ./scanner { Batch }
 import ./sections { Collector, Roster }
 import ./tiles { ApplicantTile, Checker, CourseLists, Lane, Scores, Scoring, lanes, nobody }
@@ -145,15 +145,8 @@ simd fn add_rows(
   var label = packed.first_label
   for lane in 0..applicant_count {
     courses = lists.of(lane)
-    id_size = labels.bytes[label]
     var done: Size = 0
-    if 0 < id_size < block {
-      var id = [u8(0); block]
-      id.copy_from(labels.bytes[label + 2..label + 2 + block])
-      for k in 0..block {
-        id[k] = if u8(k) == id_size { ',' } else { id[k] }
-      }
-
+    if labels.short_id_cell(label) is some((id, id_size)) {
       (usual_count, size) = put_usual_rows(
         formats.usual,
         courses,
@@ -161,7 +154,7 @@ simd fn add_rows(
         lane,
         u16(packed.utme[lane]),
         id,
-        id_size + 1,
+        id_size,
         edit rows.room(courses.size * usual_room),
       )
       rows.keep(size)
@@ -236,7 +229,7 @@ simd fn add_other_rows(
     }
 
     rows.add_with((edit room) => {
-      var at = put_text(edit room, 0, labels.bytes, label + 2, labels.bytes[label], ',')
+      var at = put_id(edit room, 0, labels, label, ',')
       at = put_code(edit room, at, codes[course], ',')
       put_number(edit room, at, score, '\n')
     })
