@@ -23,7 +23,7 @@ fn contents(path: Path) -> Text? {
 }
 
 fn reports_in(folder: Path) -> List<Text?> {
-  Report.all.map(report => contents(final_path(folder, report)))
+  Report.all.map(report => contents(report_path(folder, report)))
 }
 
 test "a disk that fills up leaves the earlier results as they were" {
@@ -49,14 +49,14 @@ test "wherever a save stops, one set of results is whole" {
   if loses_power { Disk.restart(each(0..4)) }
 
   latest = Report.all.map(report => {
-    contents(stand_in_path("out", report)) else contents(final_path("out", report))
+    contents(stand_in_path("out", report)) else contents(report_path("out", report))
   })
 
   expect reports_in("out") == before or latest == reports_in("new")
 }
 
 test "a new report has the permissions of the one that it replaces" {
-  path = final_path("out", each(Report.all))
+  path = report_path("out", each(Report.all))
   mode = each(0o600, 0o640, 0o400, 0o664)
   save_results("OLD", "out")
   file_details.chmod(path, mode)
@@ -68,29 +68,29 @@ test "a new report has the permissions of the one that it replaces" {
 fn mode_of(path: Path) -> Int? { file_details.metadata(path, false)?.mode }
 
 fn modes_in(folder: Path) -> List<Int?> {
-  Report.all.map(report => mode_of(final_path(folder, report)))
+  Report.all.map(report => mode_of(report_path(folder, report)))
 }
 
-test "private reports stay private after a run that couldn't name its drafts" {
+test "private reports stay private after a run that couldn't name its stand-ins" {
   save_results("OLD", "out")
-  for report in Report.all { file_details.chmod(final_path("out", report), 0o600) }
+  for report in Report.all { file_details.chmod(report_path("out", report), 0o600) }
 
   // The last change is a sync, and the one before it names the summary.
   start = copy Fs.changes_tried
   save_results("OLD", "out")
   Fs.failing_changes = [Fs.changes_tried - start - 2]
   expect save_results("NEW", "out") fails io.Error { .. }
-  expect not io.exists(final_path("out", :summary))
+  expect not io.exists(report_path("out", :summary))
 
   save_results("NEW", "out")
   expect modes_in("out").all(mode => mode == 0o600)
 }
 
-test "drafts that were about to be named pass their permissions on" {
+test "stand-ins that were about to be named pass their permissions on" {
   save_results("OLD", "out")
   for report in Report.all {
-    file_details.chmod(final_path("out", report), 0o600)
-    io.rename(final_path("out", report), stand_in_path("out", report))
+    file_details.chmod(report_path("out", report), 0o600)
+    io.rename(report_path("out", report), stand_in_path("out", report))
   }
 
   save_results("NEW", "out")
@@ -125,7 +125,7 @@ test "however many runs stop, each report keeps the permissions that it last had
   step_count = save_and_count("FIRST") + 2 * Report.all.size  // Leftovers take a few more.
   for run in 0..rng.between(1, 8) {
     for at, report in Report.all {
-      path = final_path("out", report)
+      path = report_path("out", report)
       if not io.exists(path) or rng.below(2) == 0 { continue }
       modes[at] = [0o600, 0o640, 0o400, 0o664][rng.below(4)]
       file_details.chmod(path, modes[at])
@@ -138,7 +138,7 @@ test "however many runs stop, each report keeps the permissions that it last had
     found = reports_in("out").filter_map(text => text)
     codes = ["FIRST"] + List.filled_by(run + 1, each => "RUN{each}")
     expect codes.any(code => found.all(text => text.contains(code)))
-    expect found.size == Report.all.size or not io.exists(final_path("out", :summary))
+    expect found.size == Report.all.size or not io.exists(report_path("out", :summary))
   }
 
   save_results("LAST", "out")
@@ -149,7 +149,7 @@ test "however many runs stop, each report keeps the permissions that it last had
 test "wherever two runs in a row stop, nothing in a private set's folder is open to others" {
   set_time_limit(120s)
   save_results("OLD", "out")
-  for report in Report.all { file_details.chmod(final_path("out", report), 0o600) }
+  for report in Report.all { file_details.chmod(report_path("out", report), 0o600) }
   step_count = save_and_count("OLD")
   stop = each(Stop.all)
   for code in ["ONE", "TWO"] {
@@ -181,15 +181,15 @@ test "a change that the disk refuses doesn't take permissions away" {
   expect modes_in("out").all(mode => mode == 0o644)
 }
 
-test "a report that's made private while its draft is being written stays private" {
+test "a report that's made private while its new file is being written stays private" {
   save_results("OLD", "out")
   _ = tasks.all(
     () => save_results("NEW", "out"),
     () => {
-      while not io.exists(new_draft_path("out", :summary)) { _ = tasks.sleep(100us) }
-      file_details.chmod(final_path("out", :offers), 0o600)
+      while not io.exists(new_file_path("out", :summary)) { _ = tasks.sleep(100us) }
+      file_details.chmod(report_path("out", :offers), 0o600)
     },
   )
 
-  expect mode_of(final_path("out", :offers)) == 0o600
+  expect mode_of(report_path("out", :offers)) == 0o600
 }

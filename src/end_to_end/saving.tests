@@ -34,7 +34,7 @@ test "the results never overwrite the replies" with scenarios {
   })
 }
 
-test "a draft that was left behind is removed, unless it's an input" with scenarios {
+test "a hidden file that was left behind is removed, unless it's an input" with scenarios {
   ending = each("new", "draft")
   with_sample(() => {
     write_file(".offers.csv.{ending}", sample_applicants)
