@@ -22,6 +22,8 @@ pub data Bid {
 
 pub inline fn Bid.is_offer(self) -> Bool { @offer == @course }
 
+pub fn Bid.is_request(self) -> Bool { @merit < 0 }
+
 // Each applicant's bids are together, in the order of their labels, and they have just one merit
 // for a course.
 pub spec fn are_grouped(bids: [Bid]) -> Bool {
@@ -41,8 +43,8 @@ pub spec fn are_grouped(bids: [Bid]) -> Bool {
     }
 }
 
-// One section's bids. Nearly every bid fits in a word. For one that doesn't, the word has its
-// top bit set, and is a position in `large`.
+// One section's bids. Nearly every bid fits in a word. For one that doesn't, the word has its top
+// bit set, and is a position in `large`.
 pub type BidList {
   words: List<u64> = [],
   large: List<Bid> = [],

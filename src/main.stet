@@ -89,10 +89,6 @@ fn read_roster<C: Collector>(file: cli.File, catalog: Catalog) -> Roster<C.Secti
   sections.of_applications<C>(read_applications(file, catalog), catalog)
 }
 
-fn read_replies(file: cli.File, catalog: Catalog, applications: Applications) -> List<RoundRows> {
-  read_sheet(file, text => reply_file.parse(text, catalog, applications.applicants))
-}
-
 // Returns the results before any replies.
 fn first_outcome(catalog: Catalog, applications: Applications) -> Outcome {
   from catalog
@@ -100,11 +96,22 @@ fn first_outcome(catalog: Catalog, applications: Applications) -> Outcome {
   admissions.decide(sections.of_applications<Bidder>(applications, catalog))
 }
 
+// Returns the season before any replies, and the rounds that the file has for it.
+fn start_season(
+  file: cli.File,
+  catalog: Catalog,
+  applications: Applications,
+) -> (Season, List<RoundRows>) {
+  from catalog, applications
+
+  rounds = read_sheet(file, text => reply_file.parse(text, catalog, applications.applicants))
+  (Season(first_outcome(catalog, applications), applications.applicants), rounds)
+}
+
 fn after_replies(file: cli.File, catalog: Catalog, applications: Applications) -> Season {
   from catalog, applications
 
-  rounds = read_replies(file, catalog, applications)
-  start = Season(first_outcome(catalog, applications), applications.applicants)
+  (start, rounds) = start_season(file, catalog, applications)
   start.after(rounds) catch e { fail mistake_in(file, e) }
 }
 
@@ -144,15 +151,17 @@ fn print_explanation(courses: cli.File, applicants: cli.File, id: Str, options: 
   applications = read_applications(applicants, catalog)
   at = applications.applicants.find_where(each => each.id.equals_no_case_ascii(id))
     else fail Failure.bad_input("{applicants.text()} has no applicant {id}")
-  (applicant, subjects) = (applications.applicants[at], applications.subjects)
-  text = if options.replies is some(replies) {
+  applicant = applications.applicants[at]
+
+  // With no replies there's no need for a season, which would work out everyone's history.
+  (history, outcome) = if options.replies is some(replies) {
     last = after_replies(replies, catalog, applications)
-    explain.explain(last.outcome, subjects, applicant, last.histories[at], at)
+    (copy last.histories[at], last.outcome)
   } else {
-    outcome = first_outcome(catalog, applications)
-    explain.explain(outcome, subjects, applicant, History(applicant, catalog.courses), at)
+    (History(applicant, catalog.courses), first_outcome(catalog, applications))
   }
 
+  text = explain.explain(outcome, applications.subjects, applicant, history, at)
   print(add => add(text))
 }
 
@@ -165,8 +174,7 @@ fn print_scores(courses: cli.File, applicants: cli.File) {
 fn print_changes(courses: cli.File, applicants: cli.File, replies_file: cli.File) {
   catalog = read_sheet(courses, course_file.parse)
   applications = read_applications(applicants, catalog)
-  rounds = read_replies(replies_file, catalog, applications)
-  start = Season(first_outcome(catalog, applications), applications.applicants)
+  (start, rounds) = start_season(replies_file, catalog, applications)
   rows = changes.report(start, rounds) catch e { fail mistake_in(replies_file, e) }
   print(add => add(rows.bytes()))
 }

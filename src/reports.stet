@@ -102,6 +102,9 @@ simd fn look_up(outcome: Outcome, numbers: [BidNumber], edit entries: [Entry]) {
   }
 }
 
+// A row of bare cells is copied together here, and any other goes through the CSV writer. So does
+// every row of offers.csv after replies, since the quick way has no `accepted` cell. That's a small
+// part of such a run, and keeps a branch out of the usual one.
 simd fn Report.add_entries(
   self,
   outcome: Outcome,
@@ -168,10 +171,11 @@ fn summary_row(outcome: Outcome, index: Size) -> List<Text> {
   ]
 }
 
-// The last offer has the lowest score, unless it's a request.
+// Returns the lowest score that was admitted. That's the last offer's, unless it's a request, which
+// ranks last whatever its score.
 fn cut_off(bids: Bids, admitted: [BidNumber]) -> Score? {
   last = bids.get(try admitted.last())
-  if last.merit >= 0 { last.score } else { admitted.map(number => bids.get(number).score).min() }
+  if last.is_request() { admitted.map(number => bids.get(number).score).min() } else { last.score }
 }
 
 pub fn totals(outcome: Outcome) -> Text {

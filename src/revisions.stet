@@ -13,7 +13,9 @@ fn revised(take places: List<Size>, revisions: [Revision]) -> List<Size> {
   places
 }
 
-// If they do, the round can't cost anyone an offer (src/proofs/season.stet).
+// Says whether each course would still have room, with these numbers of places, for all the offers
+// that it has made. If so, the round can't cost anyone an offer (src/proofs/season.stet), and
+// needn't be checked by `refuse_lost_offers`.
 fn Season.offers_fit(self, places: [Size]) -> Bool {
   claim if result { @has_room_in(places) }
 

@@ -28,6 +28,11 @@ pub type Season {
   claim are_in_order(@outcome.bids, @histories, @locations)
 
 // Starts from these applicants' results, before any of them has replied.
+//
+// This fills the places again, and comes to the same offers. A season's claims need bids that were
+// made from its histories, and nothing proves that of the bids in `outcome`, which came from the
+// vector checker. Refilling also sets `is_after_replies`, so that a replies file with no rows still
+// gets the `accepted` column and the `withdrawn` line.
 pub fn Season.new(take outcome: Outcome, applicants: [Applicant]) -> Season {
   claim result.outcome.places == outcome.places
 
