@@ -55,53 +55,51 @@ fn mistake_in(text: Str) -> Mistake? {
   none
 }
 
-fn problem_with(row: Str) -> Text {
-  mistake = mistake_in("{header}1,u2,accept,A\n{row}\n") else return "nothing"
+// Returns what's wrong with a row that comes after a valid one.
+fn problem_after(first: Str, row: Str) -> Text {
+  mistake = mistake_in("{header}{first}\n{row}\n") else return "nothing"
   expect mistake.line == 3
   mistake.message
 }
 
-test problem_with {
-  "0,U1,withdraw,"     => `round has to be a whole number from 1 to 99, not "0"`
-  "100,U1,withdraw,"   => `round has to be a whole number from 1 to 99, not "100"`
-  ",U1,withdraw,"      => `round has to be a whole number from 1 to 99, not ""`
-  "1,U3,withdraw,"     => `there's no applicant "U3"`
-  "1,U1,leave,"        => `"leave" isn't accept, decline, withdraw or request`
-  "1,U1,accept,"       => "accept has to name just the offered course"
-  "1,U1,decline,A B"   => "decline has to name just the offered course"
-  "1,U1,withdraw,A"    => "withdraw can't name a course"
-  "1,U1,request,"      => "request has to name a course"
-  "1,U1,request,A B A" => "A is chosen twice"
-  "1,U1,accept,a"      => "there's no course a"
-  "1,U1,withdraw"      => "the row has 3 cells, and the header has 4"
-  "1,U2,accept,A"      => "u2 already replied in round 1, on line 2"
-  "2,U2,accept,A"      => "nothing"
+const a_reply = "1,u2,accept,A"
+const a_revision = "1,,places,B 2"
+
+test problem_after {
+  a_reply, "0,U1,withdraw,"     => `round has to be a whole number from 1 to 99, not "0"`
+  a_reply, "100,U1,withdraw,"   => `round has to be a whole number from 1 to 99, not "100"`
+  a_reply, ",U1,withdraw,"      => `round has to be a whole number from 1 to 99, not ""`
+  a_reply, "1,U3,withdraw,"     => `there's no applicant "U3"`
+  a_reply, "1,U1,leave,"        => `"leave" isn't accept, decline, withdraw or request`
+  a_reply, "1,U1,accept,"       => "accept has to name just the offered course"
+  a_reply, "1,U1,decline,A B"   => "decline has to name just the offered course"
+  a_reply, "1,U1,withdraw,A"    => "withdraw can't name a course"
+  a_reply, "1,U1,request,"      => "request has to name a course"
+  a_reply, "1,U1,request,A B A" => "A is chosen twice"
+  a_reply, "1,U1,accept,a"      => "there's no course a"
+  a_reply, "1,U1,withdraw"      => "the row has 3 cells, and the header has 4"
+  a_reply, "1,U2,accept,A"      => "u2 already replied in round 1, on line 2"
+  a_reply, "2,U2,accept,A"      => "nothing"
 }
 
-fn problem_with_revision(row: Str) -> Text {
-  mistake = mistake_in("{header}1,,places,B 2\n{row}\n") else return "nothing"
-  expect mistake.line == 3
-  mistake.message
-}
-
-test problem_with_revision {
-  "0,,places,A 1"     => `round has to be a whole number from 1 to 99, not "0"`
-  "1,U1,places,A 1"   => "places can't have an id"
-  "1,U3,places,A 1"   => "places can't have an id"
-  "1,,place,A 1"      => `there's no applicant ""`
-  "1,,places,a 1"     => "there's no course a"
-  "1,,places,1 A"     => "there's no course 1"
-  "1,,places,"        => `places needs just a course and a number, not ""`
-  "1,,places,A"       => `places needs just a course and a number, not "A"`
-  "1,,places,A 1 B 2" => `places needs just a course and a number, not "A 1 B 2"`
-  "1,,places,B 2"     => "B's places were already revised in round 1, on line 2"
-  "2,,places,B 2"     => "nothing"
-  "1,,places,A 2"     => "nothing"
-  "1,u2,accept,B"     => "nothing"
+test problem_after {
+  a_revision, "0,,places,A 1"     => `round has to be a whole number from 1 to 99, not "0"`
+  a_revision, "1,U1,places,A 1"   => "places can't have an id"
+  a_revision, "1,U3,places,A 1"   => "places can't have an id"
+  a_revision, "1,,place,A 1"      => `there's no applicant ""`
+  a_revision, "1,,places,a 1"     => "there's no course a"
+  a_revision, "1,,places,1 A"     => "there's no course 1"
+  a_revision, "1,,places,"        => `places needs just a course and a number, not ""`
+  a_revision, "1,,places,A"       => `places needs just a course and a number, not "A"`
+  a_revision, "1,,places,A 1 B 2" => `places needs just a course and a number, not "A 1 B 2"`
+  a_revision, "1,,places,B 2"     => "B's places were already revised in round 1, on line 2"
+  a_revision, "2,,places,B 2"     => "nothing"
+  a_revision, "1,,places,A 2"     => "nothing"
+  a_revision, "1,u2,accept,B"     => "nothing"
 }
 
 test "a revision's number has to be one that the courses file allows" {
   number = each("-1", "+1", "1.5", "B", "2147483648", "99999999999999999999")
-  expect problem_with_revision("1,,places,A {number}")
+  expect problem_after(a_revision, "1,,places,A {number}")
     == "places has to be a whole number from 0 to 2,147,483,647, not \"{number}\""
 }

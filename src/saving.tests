@@ -18,12 +18,42 @@ fn save_results(code: Str, folder: Path) fails io.Error {
   save(admissions.decide(sections.of_applications<Bidder>(applications, catalog)), folder)
 }
 
+// Returns how many changes it takes to replace the reports in "out".
+fn save_and_count(code: Str) -> Size {
+  start = copy Fs.changes_tried
+  save_results(code, "out")
+  Fs.changes_tried - start
+}
+
+type Stop = failure | kill | power_cut
+
+// Stops the run after `step` changes to the disk, unless it has fewer. Returns whether it failed.
+fn save_until(stop: Stop, step: Size, code: Str, power_seed: Int = 0) -> Bool {
+  match stop {
+    :failure => Fs.failing_changes = [step]
+    :kill => Fs.failing_changes = [step] + List.filled(100, 0)  // So it can't clean up.
+    :power_cut => Disk.power_loss_after = step
+  }
+
+  var has_failed = false
+  save_results(code, "out") catch _ { has_failed = true }
+  Fs.failing_changes = []
+  if stop is :power_cut { Disk.restart(power_seed) }
+  has_failed
+}
+
 fn contents(path: Path) -> Text? {
   if io.exists(path) { io.read(path).utf8_lossy() } else { none }
 }
 
 fn reports_in(folder: Path) -> List<Text?> {
   Report.all.map(report => contents(report_path(folder, report)))
+}
+
+fn mode_of(path: Path) -> Int? { file_details.metadata(path, false)?.mode }
+
+fn modes_in(folder: Path) -> List<Int?> {
+  Report.all.map(report => mode_of(report_path(folder, report)))
 }
 
 test "a disk that fills up leaves the earlier results as they were" {
@@ -37,17 +67,11 @@ test "a disk that fills up leaves the earlier results as they were" {
 
 test "wherever a save stops, one set of results is whole" {
   save_results("OLD", "out")
-  start = copy Fs.changes_tried
-  save_results("OLD", "out")
-  step = each(0..Fs.changes_tried - start)
+  step = each(0..save_and_count("OLD"))
   save_results("NEW", "new")
   before = reports_in("out")
 
-  loses_power = each(false, true)
-  if loses_power { Disk.power_loss_after = step } else { Fs.failing_changes = [step] }
-  save_results("NEW", "out") catch _ {}
-  if loses_power { Disk.restart(each(0..4)) }
-
+  _ = save_until(each(Stop.all), step, "NEW", each(0..4))
   latest = Report.all.map(report => {
     contents(stand_in_path("out", report)) else contents(report_path("out", report))
   })
@@ -65,21 +89,12 @@ test "a new report has the permissions of the one that it replaces" {
   expect file_details.metadata(path, false)?.mode == mode
 }
 
-fn mode_of(path: Path) -> Int? { file_details.metadata(path, false)?.mode }
-
-fn modes_in(folder: Path) -> List<Int?> {
-  Report.all.map(report => mode_of(report_path(folder, report)))
-}
-
 test "private reports stay private after a run that couldn't name its stand-ins" {
   save_results("OLD", "out")
   for report in Report.all { file_details.chmod(report_path("out", report), 0o600) }
 
   // The last change is a sync, and the one before it names the summary.
-  start = copy Fs.changes_tried
-  save_results("OLD", "out")
-  Fs.failing_changes = [Fs.changes_tried - start - 2]
-  expect save_results("NEW", "out") fails io.Error { .. }
+  expect save_until(:failure, save_and_count("OLD") - 2, "NEW")
   expect not io.exists(report_path("out", :summary))
 
   save_results("NEW", "out")
@@ -97,28 +112,6 @@ test "stand-ins that were about to be named pass their permissions on" {
   expect modes_in("out").all(mode => mode == 0o600)
 }
 
-type Stop = failure | kill | power_cut
-
-// Stops the run after `step` changes to the disk, unless it has fewer.
-fn save_until(stop: Stop, step: Size, code: Str, power_seed: Int) {
-  match stop {
-    :failure => Fs.failing_changes = [step]
-    :kill => Fs.failing_changes = [step] + List.filled(100, 0)  // So it can't clean up.
-    :power_cut => Disk.power_loss_after = step
-  }
-
-  save_results(code, "out") catch _ {}
-  Fs.failing_changes = []
-  if stop is :power_cut { Disk.restart(power_seed) }
-}
-
-// Returns how many changes it takes to replace the reports in "out".
-fn save_and_count(code: Str) -> Size {
-  start = copy Fs.changes_tried
-  save_results(code, "out")
-  Fs.changes_tried - start
-}
-
 test "however many runs stop, each report keeps the permissions that it last had" (seed: u32) {
   var rng = random.new(seed), modes = List.filled(Report.all.size, 0o644)
   save_results("FIRST", "out")
@@ -132,7 +125,7 @@ test "however many runs stop, each report keeps the permissions that it last had
       io.sync(path)
     }
 
-    save_until(Stop.all[rng.below(3)], rng.below(step_count + 1), "RUN{run}", rng.below(9))
+    _ = save_until(Stop.all[rng.below(3)], rng.below(step_count + 1), "RUN{run}", rng.below(9))
     for at, mode in modes_in("out") { expect mode is none or mode == modes[at] }
 
     found = reports_in("out").filter_map(text => text)
@@ -153,7 +146,7 @@ test "wherever two runs in a row stop, nothing in a private set's folder is open
   step_count = save_and_count("OLD")
   stop = each(Stop.all)
   for code in ["ONE", "TWO"] {
-    save_until(stop, each(0..step_count), code, 1)
+    _ = save_until(stop, each(0..step_count), code, 1)
     expect io.list_names("out").all(name => mode_of("out/{name}") == 0o600)
   }
 
@@ -166,7 +159,7 @@ test "a report that has never been saved gets the usual permissions, whatever a 
   Fs.default_umask = earlier_umask
   step_count = save_and_count("OLD")
   io.remove_tree("out")
-  save_until(each(Stop.all), each(0..step_count), "OLD", 1)
+  _ = save_until(each(Stop.all), each(0..step_count), "OLD", 1)
   before = modes_in("out")
 
   Fs.default_umask = umask
@@ -176,7 +169,7 @@ test "a report that has never been saved gets the usual permissions, whatever a 
 
 test "a change that the disk refuses doesn't take permissions away" {
   save_results("OLD", "out")
-  save_until(:failure, each(0..save_and_count("OLD")), "NEW", 0)
+  _ = save_until(:failure, each(0..save_and_count("OLD")), "NEW")
   save_results("NEW", "out")
   expect modes_in("out").all(mode => mode == 0o644)
 }
