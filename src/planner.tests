@@ -66,8 +66,7 @@ test step_count {
   "A C6; B C6; C/D C6"      => 3
   "A C6; B C6; any C6"      => 20
   "A C6; A C6"              => 0
-  "A C6 x3640"              => 0
-  "A C6 x3641"              => 0
+  "A C6 x238609249"         => 0  // The largest weight that a score has room for.
   "2000000000 of any C6 x0" => none
 }
 

@@ -54,6 +54,8 @@ test "courses with many different terms take several tiles" {
   expect_plain_scores(courses, random_applicants(edit rng, 66))
 }
 
+// Narrow lanes hold up to 127 points above a course's base, and the first two courses have 127 and
+// 128. The large weights are the highest that a score has room for.
 test "the largest scores are exact, in narrow lanes and wide ones" {
   var rng = random.new(3)
   courses = [
@@ -61,14 +63,13 @@ test "the largest scores are exact, in narrow lanes and wide ones" {
     Course { requirements: [any_subject(3, 6), any_subject(1, 2, minimum: 8)] },
     Course { requirements: [any_subject(1, 127, minimum: 8), any_subject(3, 0)] },
     Course { requirements: [any_subject(1, 238_609_294, minimum: 9)] },
-    Course { requirements: [any_subject(4, 910)] },
-    Course { requirements: [any_subject(4, 911)] },
+    Course { requirements: [any_subject(4, 59_652_323)] },
     Course { requirements: [any_subject(1, 5)], utme_weight: 5_368_709 },
     Course { requirements: [any_subject(1, 238_609_294)] },
   ]
 
   expect Checker.new(courses, plain.subject_count).scorings.map(each => each.method)
-    == [:narrow, :wide, :narrow, :narrow, :wide, :wide, :narrow, :wide]
+    == [:narrow, :wide, :narrow, :narrow, :wide, :narrow, :wide]
   extremes: List<Applicant> = [
     Applicant { utme: 400, grades: [9, 9, 9, 9, 9, 9] },
     Applicant { utme: 400, grades: [9, 9, 9, 1, 0, 0] },
