@@ -4,27 +4,13 @@
 Offers, waiting lists and alternatives are checked for everyone. Scores are worked out again, by
 trying every assignment, for every 40th applicant, or for every Nth if N is given as an argument.
 """
-import csv
-import os
 import re
-import subprocess
 import sys
-import time
 from collections import defaultdict
 
+from helpers import invent_files, rows, run
+
 POINTS = {grade: 9 - at for at, grade in enumerate("A1 B2 B3 C4 C5 C6 D7 E8 F9".split())}
-
-
-def run(arguments, output):
-    start = time.monotonic()
-    with open(output, "wb") as file:
-        subprocess.run([os.environ["PROGRAM"], *arguments.split()], stdout=file, check=True)
-    print(f"{arguments}: {time.monotonic() - start:.3f} s")
-
-
-def rows(path):
-    with open(path, encoding="utf-8-sig", newline="") as file:
-        yield from csv.DictReader(file)
 
 
 def slots_of(course):
@@ -95,9 +81,7 @@ def check_placement(courses, applicants, scores):
 
 
 def main():
-    run("invent-courses", "courses.csv")
-    run("invent-applicants courses.csv", "applicants.csv")
-    run("scores courses.csv applicants.csv", "scores.csv")
+    invent_files()
     run("place courses.csv applicants.csv --out out", "totals.txt")
     run("explain courses.csv applicants.csv U060000", "explained.txt")
 

@@ -1,6 +1,6 @@
 #!/bin/sh
-# Runs the built program, $PROGRAM, on 2,000,000 invented applicants, with the places raised to
-# match. The checksums are those of the program before it was tuned.
+# Runs the built program, $PROGRAM, on 2,000,000 invented applicants. The checksums are those of
+# the program before it was tuned.
 set -eu
 
 expect_sum() {
@@ -8,13 +8,11 @@ expect_sum() {
   [ "$found" = "$2" ] || { echo "$1: expected the checksum $2, but got $found"; exit 1; }
 }
 
-"$PROGRAM" invent-courses | awk -F, -v OFS=, 'NR > 1 { $3 = int($3 * 100 / 3) } 1' > courses.csv
-"$PROGRAM" invent-applicants courses.csv --count 2000000 > applicants.csv
+. "$(dirname "$0")/largest_setup.sh"
 expect_sum courses.csv "928396698 31984" < courses.csv
 expect_sum applicants.csv "2577433027 181104053" < applicants.csv
 
 "$PROGRAM" scores courses.csv applicants.csv | expect_sum scores "81293904 828282296"
-"$PROGRAM" place courses.csv applicants.csv --out out
 expect_sum offers.csv "2875454452 25582923" < out/offers.csv
 expect_sum waiting.csv "2007099686 69739320" < out/waiting.csv
 expect_sum alternatives.csv "306862222 59655256" < out/alternatives.csv

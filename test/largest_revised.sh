@@ -2,9 +2,7 @@
 # Runs the built program, $PROGRAM, on 2,000,000 invented applicants, and revises every course.
 set -eu
 
-"$PROGRAM" invent-courses | awk -F, -v OFS=, 'NR > 1 { $3 = int($3 * 100 / 3) } 1' > courses.csv
-"$PROGRAM" invent-applicants courses.csv --count 2000000 > applicants.csv
-"$PROGRAM" place courses.csv applicants.csv --out out
+. "$(dirname "$0")/largest_setup.sh"
 
 # One course is cut to nothing, and every other gets the most places that there can be. That's
 # refused unless the holders of its offers decline them.

@@ -5,39 +5,29 @@ Each round but the first also revises 50 courses' places. After each, the offers
 changes are compared with the textbook algorithm's, and nobody may be worse off unless they declined
 or withdrew. test/full_size.py checks the scores.
 """
-import csv
 import heapq
-import os
 import random
-import subprocess
-import time
 from collections import defaultdict, namedtuple
+
+from helpers import invent_files, rows, run
 
 Wish = namedtuple("Wish", "number course round")
 FILES = "courses.csv applicants.csv"
 
 
-def run(arguments, output):
-    start = time.monotonic()
-    with open(output, "wb") as file:
-        subprocess.run([os.environ["PROGRAM"], *arguments.split()], stdout=file, check=True)
-    print(f"{arguments}: {time.monotonic() - start:.3f} s")
-
-
-def rows(path, columns):
-    with open(path, encoding="utf-8-sig", newline="") as file:
-        return [[row[column] for column in columns.split()] for row in csv.DictReader(file)]
+def cells(path, columns):
+    return [[row[column] for column in columns.split()] for row in rows(path)]
 
 
 class Season:
     def __init__(self):
-        self.places = {code: int(places) for code, places in rows("courses.csv", "code places")}
+        self.places = {code: int(places) for code, places in cells("courses.csv", "code places")}
         self.scores = defaultdict(dict)
-        for who, code, score in rows("scores.csv", "id course score"):
+        for who, code, score in cells("scores.csv", "id course score"):
             self.scores[who][code] = int(score)
         self.wishes = {
             who: [Wish(number, code, 0) for number, code in enumerate(choices.split(), 1)]
-            for who, choices in rows("applicants.csv", "id choices")
+            for who, choices in cells("applicants.csv", "id choices")
         }
         self.counts = {who: len(wishes) for who, wishes in self.wishes.items()}
         self.order = {who: at for at, who in enumerate(self.wishes)}
@@ -106,16 +96,16 @@ def check_round(season, before, words):
     run(f"changes {FILES} --replies replies.csv", "changes.csv")
 
     offers = season.listed(season.held, lambda who: "yes" * (season.last_word.get(who) == "accept"))
-    assert rows("out/offers.csv", "course id score choice accepted") == offers
+    assert cells("out/offers.csv", "course id score choice accepted") == offers
     waiting = season.listed(season.refused, lambda who: code_of(season.offers, who))
-    assert rows("out/waiting.csv", "course id score choice offer") == waiting
+    assert cells("out/waiting.csv", "course id score choice offer") == waiting
     summary = [
         [code, str(places), str(places - len(season.held[code]))]
         for code, places in season.places.items()
     ]
-    assert rows("out/summary.csv", "course places vacancies") == summary
+    assert cells("out/summary.csv", "course places vacancies") == summary
     moves = [[who, code_of(before, who), code_of(season.offers, who)] for who in season.wishes]
-    assert rows("changes.csv", "id was now") == [move for move in moves if move[1] != move[2]]
+    assert cells("changes.csv", "id was now") == [move for move in moves if move[1] != move[2]]
 
     for who, offer in before.items():
         if words.get(who) not in ("decline", "withdraw"):
@@ -123,9 +113,7 @@ def check_round(season, before, words):
 
 
 def main():
-    run("invent-courses", "courses.csv")
-    run("invent-applicants courses.csv", "applicants.csv")
-    run(f"scores {FILES}", "scores.csv")
+    invent_files()
     season, rng = Season(), random.Random(1)
     with open("replies.csv", "w") as file:
         file.write("round,id,reply,courses\n")
