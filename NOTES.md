@@ -35,7 +35,6 @@ These are the ones that neither SPEC.md nor README.md gives.
 - An applicant has one grade for each subject, so the office combines any sittings beforehand.
 - A course may have no places, no requirements, or requirements that nobody could meet. An applicant
   may have no choices.
-- A file that's cut off after a row is taken as it is.
 
 ### Checking and placing
 - If several alternatives of one requirement cover a subject, the lowest minimum applies.

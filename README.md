@@ -134,6 +134,24 @@ the offers that it has made if enough of their holders decline, withdraw or move
 
     admit: replies.csv, line 2: in round 2, cutting MED to 0 places would take away 1001's offer
 
+## Known limits
+
+The program takes these without a warning, so check for them before you send offers.
+- An invisible character inside an id makes another applicant, who can get an offer of their own.
+- A file that's cut off after a row, or inside its last cell, is taken as it is. A UTME score of 288
+  at the very end could be read as 28.
+- Any column of grades can fill a requirement for `any`, even one that isn't a subject, such as a
+  `Hall` column that holds `A1`.
+
+These can get in your way.
+- A file that isn't UTF-8 is refused with exit code 2, and the message gives no line.
+- An `--out` path that ends in `/.` is refused with exit code 3. Leave off the dot.
+- Ids that are all digits aren't marked as text in the reports, so a spreadsheet may change them, as
+  from `007` to `7`.
+- `changes` prints a name's control characters as they are, and a terminal may act on them.
+- `invent-applicants` invents only the subjects that the courses name, so its applicants may have too
+  few subjects to meet a requirement for `any`.
+
 ## Speed
 
 These are whole runs on four cores of an AMD EPYC, with 200 invented courses, reading and saving
@@ -211,7 +229,8 @@ do these (src/reply_promises.stet):
 - The rest of reading the files: accepting every file that's valid, and refusing what's under a blank
   heading. Refusing a repeated option.
 - Telling when two ids are one person, or two columns are one subject. To the proofs, each id is a
-  different person and each column is a different subject. REVIEWS.md has cases that get through.
+  different person and each column is a different subject. "Known limits" has cases that get
+  through.
 - Keeping each applicant's id, name, grades, choices and results together: when they're checked, when
   the rounds of replies start, and when they're looked up for a reply, `explain` or alternatives.csv.
 - Keeping track of which choices stand and who has withdrawn: refusing just the replies that don't
