@@ -1,57 +1,117 @@
 # admit
 
-Checks every applicant against every course's subject requirements, fills the places by preference,
-and shows unplaced applicants what remains open to them. Applicants try their choices in order, and
-each course holds the best who have tried it. A tie goes to whoever is earlier in the file.
+`admit` is a command for a Nigerian university's admissions office. It checks every applicant against
+every course's subject requirements, fills the places by preference, and shows unplaced applicants
+what remains open to them.
 
-## Running it
+Applicants are judged by their school grades and their UTME score. UTME is the Unified Tertiary
+Matriculation Examination, Nigeria's national entrance exam, which is marked out of 400.
+
+## An example
+
+The folder sample/ has five courses and seven applicants. This is one of the courses, from
+sample/courses.csv:
+
+    code,name,places,minimum_utme,utme_weight,requirements
+    CSC,Computer Science,2,200,1,English C6; Mathematics C4 x3; Physics C6 x2; 2 of Chemistry/Biology/Economics C6
+
+These are two of the applicants, from sample/applicants.csv:
+
+    id,name,utme,choices,English,Mathematics,Biology,Chemistry,Physics,Agriculture,Economics,Government,Literature
+    1002,Musa Bello,288,MED CSC,B3,B2,B2,B3,B2,C4,,,
+    1004,Emeka Nwosu,240,CSC,C5,B3,C6,C5,C4,B3,C6,,
+
+From the top of the project, build the program and fill the places:
 
     stet build -o tmp/admit
     tmp/admit place sample/courses.csv sample/applicants.csv --out tmp/results
+
+The second command prints the totals:
+
+    applicants: 7
+    offers: 5
+    unplaced: 2
+    vacancies: 4
+
+It also saves four reports in tmp/results. The offers are in offers.csv:
+
+    course,rank,id,name,score,choice
+    MED,1,1001,Adaeze Okafor,383,1
+    CSC,1,1002,Musa Bello,350,2
+    CSC,2,1003,Folake Adeyemi,327,1
+    LAW,1,1005,Hauwa Garba,324,1
+    ECO,1,1006,Tamuno Briggs,285,2
+
+Applicants try their choices in order, and each course holds the best who have tried it. Medicine's
+one place went to Adaeze, so Musa got his second choice, and that left no room for Emeka. In
+alternatives.csv you can see that two other courses are still open to Emeka:
+
+    id,name,waiting_for,open_courses
+    1004,Emeka Nwosu,CSC,AGR ECO
+    1007,Ekaette Udo,,
+
+To see how one applicant's result came about, give `explain` their id:
+
     tmp/admit explain sample/courses.csv sample/applicants.csv 1004
-    tmp/admit scores sample/courses.csv sample/applicants.csv
 
-`explain` shows one applicant what became of each choice, how each score adds up, and what's still
-open. `scores` prints a row for each applicant and each course that they qualify for. `place` saves
-four files:
+It prints what became of each choice, how each score adds up, and what's still open:
 
-| File | What it lists |
+    1004 Emeka Nwosu, UTME 240
+    1. CSC Computer Science: number 1 on the waiting list
+       score 287 = UTME 240 + English 5 + Mathematics 7x3 + Physics 6x2 + Biology 4 + Chemistry 5
+    No offer. Still open:
+       AGR Agriculture, 3 vacancies
+       ECO Economics, 1 vacancy
+
+## What you can rely on
+
+The main rules are proved, which means that the compiler has checked that they hold for every
+possible set of courses and applicants, and not just for some examples.
+- Who qualifies for a course, and with what score, follows from its requirements exactly. One subject
+  never fills two requirements.
+- No course makes more offers than it has places, and nobody gets two offers.
+- Nobody is refused a course that they qualify for and prefer while it admits someone it ranks lower,
+  or has an empty place.
+- Once replies come in, whoever doesn't decline or withdraw keeps their offer or moves to a higher
+  choice. If a course is cut below the offers that it had made, this is checked on every run.
+
+The work on either side of those rules is only tested, on examples and on random files. That
+includes reading your files, telling when two ids are one person or two columns are one subject,
+recording what each reply gives up, and writing and saving the reports. Nothing can check that the
+grades you supply are right. [What's proved, and what's tested](#whats-proved-and-whats-tested)
+gives the exact account, and [Known limits](#known-limits) lists some mistakes that get through.
+
+## The commands
+
+| Command | What it does |
 |-|-|
-| offers.csv | Each course's offers, best first, with the score and which choice it was |
-| waiting.csv | Each course's waiting list: who qualifies and prefers it to the offer they hold, if any |
-| alternatives.csv | Each unplaced applicant, with the courses they qualify for that have vacancies |
-| summary.csv | Each course's places, offers, vacancies and lowest admitted score, and how many qualify |
+| `place COURSES APPLICANTS --out FOLDER` | It fills the places, and saves the four reports. |
+| `explain COURSES APPLICANTS ID` | It prints one applicant's results, with the reasons. |
+| `scores COURSES APPLICANTS` | It prints a row for each applicant and each course that they qualify for. |
+| `changes COURSES APPLICANTS --replies FILE` | It prints whose offer changed in the last round of [replies](#replies). |
+| `invent-courses` | It prints 200 made-up courses. |
+| `invent-applicants COURSES` | It prints 60,000 made-up applicants for those courses. |
 
-Earlier results stay until all four new files are safely written, so the disk needs room for both
-sets. A run that's cut short never leaves a mix of old and new files, and summary.csv is there only
-if the set is whole. It may leave hidden drafts, such as .offers.csv.new and .offers.csv.draft. Leave
-those for the next run to remove, since a report that's missing gets its permissions from them.
-
-Each report keeps the permissions that it last had, however many runs were cut short in between. One
-that has never been saved gets the usual ones.
-
-The exit code is 1 for a mistake in the input, 2 for a wrong or repeated option or a file that can't
-be read, and 3 if the results can't be written.
-
-To try it on 200 invented courses and 60,000 invented applicants (both take `--count` and `--seed`):
+The last two take `--count` and `--seed`. Use them to try the program at full size:
 
     tmp/admit invent-courses > tmp/courses.csv
     tmp/admit invent-applicants tmp/courses.csv > tmp/applicants.csv
     tmp/admit place tmp/courses.csv tmp/applicants.csv --out tmp/results
 
+The exit code is 1 for a mistake in the input, 2 for a wrong or repeated option or a file that can't
+be read, and 3 if the results can't be written.
+
 ## The input files
 
-Both are CSV in UTF-8, and their columns can be in any order. Applicants have a UTME score from 0 to
-400, their choices with the favorite first, and a column for each subject, which holds a grade from
-A1 to F9, or is blank. Every subject that a course names needs a column.
+The courses and applicants files are CSV in UTF-8, laid out as in the example, and their columns can
+be in any order.
 
-    id,name,utme,choices,English,Mathematics,Biology,Chemistry,Physics,Agriculture
-    1002,Musa Bello,288,AGR,B3,B2,B2,B3,B2,C4
+An applicant has a UTME score from 0 to 400, and a list of course codes with their favorite first.
+Each subject has a column, which holds a grade or is blank. From best to worst, the grades are A1,
+B2, B3, C4, C5, C6, D7, E8 and F9. Every subject that a course names needs a column.
 
-Courses have their requirements in one cell, with semicolons between them.
-
-    code,name,places,minimum_utme,utme_weight,requirements
-    AGR,Agriculture,3,160,1,English C6; Chemistry C6 x2; Biology/Agriculture C6 x3
+To qualify for a course, an applicant needs its `minimum_utme` and all of its requirements. Those go
+in one cell, with semicolons between them.
 
 | Requirement | Meaning |
 |-|-|
@@ -64,9 +124,10 @@ Courses have their requirements in one cell, with semicolons between them.
 
 A score is the UTME score times `utme_weight`, plus the weighted points of the subjects that fill the
 requirements, from 9 for A1 down to 1 for F9. Each subject fills at most one, and they're arranged to
-give the highest score. Weights that could take a score past 2,147,483,647 are refused.
+give the highest score. Weights that could take a score past 2,147,483,647 are refused. A course
+ranks applicants by score, and a tie goes to whoever is earlier in the applicants file.
 
-These limits keep a slip from changing the results unnoticed. A file that breaks one is refused.
+These rules keep a slip from changing the results unnoticed. A file that breaks one is refused.
 - **No cell may hold a line break,** in these files or the replies, even in a heading or a column
   that's ignored. Otherwise two stray quotes, such as ditto marks, would swallow the rows between
   them. A quoted cell may still have commas and doubled quotes.
@@ -76,6 +137,25 @@ These limits keep a slip from changing the results unnoticed. A file that breaks
   capitals, how an accent was typed, or spaces and invisible characters, wherever those stand. So
   `Further Maths` and `furthermaths` can't both be there, but `Further-Maths` is another subject. A
   requirement still has to match its heading exactly.
+
+## The reports
+
+`place` saves these four files in the folder that `--out` names.
+
+| File | What it lists |
+|-|-|
+| offers.csv | Each course's offers, best first, with the score and which choice it was |
+| waiting.csv | Each course's waiting list: who qualifies and prefers it to the offer they hold, if any |
+| alternatives.csv | Each unplaced applicant, with the courses they qualify for that have vacancies |
+| summary.csv | Each course's places, offers, vacancies and lowest admitted score, and how many qualify |
+
+Earlier results stay until all four new files are safely written, so the disk needs room for both
+sets. A run that's cut short never leaves a mix of old and new files, and summary.csv is there only
+if the set is whole. It may leave hidden files, such as .offers.csv.new and .offers.csv.draft. Leave
+those for the next run to remove, since a report that's missing gets its permissions from them.
+
+Each report keeps the permissions that it last had, however many runs were cut short in between. One
+that has never been saved gets the usual ones.
 
 ## Replies
 
@@ -113,6 +193,13 @@ apart from the unplaced, but the summary's `qualified` still counts everyone.
 changed in the file's highest round, with a blank for no offer.
 
     tmp/admit changes sample/courses.csv sample/applicants.csv --replies sample/replies.csv
+
+In the sample's last round Adaeze declines Medicine, so two others move up:
+
+    id,name,was,now
+    1001,Adaeze Okafor,MED,
+    1002,Musa Bello,CSC,MED
+    1004,Emeka Nwosu,AGR,CSC
 
 ### Revising a course's places
 
@@ -154,6 +241,9 @@ These can get in your way.
 
 ## Speed
 
+This section and the next are mainly for programmers. In them, a "plain" reader, check or version is
+the simple one that the tuned code is compared with.
+
 These are whole runs on four cores of an AMD EPYC, with 200 invented courses, reading and saving
 included.
 
@@ -168,7 +258,7 @@ included.
   (src/planner.stet). Vector code runs those for a tile at a time (src/course_tiles.stet).
 - Applicants try their choices in waves, on all cores (src/placement.stet).
 - Rows are built from ready-made cells (src/output.stet), and the files are written side by side
-  (src/saving.stet).
+  (src/writing.stet).
 
 Other input gets the same answers more slowly. The times here are for 60,000 applicants.
 - A row with quotes, or spaces around a cell, goes through the plain CSV reader, and a cell that
@@ -187,12 +277,14 @@ takes 0.5 s, and raises the memory to 1.3 GB.
 
 ## What's proved, and what's tested
 
-**Proved,** for every input, of the tuned code itself. Apart from one about reading, the proofs
-start from the courses, ids, grades and choices as they were read, and end at the lists that the
+### What's proved
+
+The proofs hold for every input, and are about the tuned code itself. Apart from one about reading,
+they start from the courses, ids, grades and choices as they were read, and end at the lists that the
 reports are written from. They say that a result is right, and not that a run finishes without a
 panic.
 
-Checking and placing (src/plain_check.stet and src/promises.stet):
+These rules are proved of checking and placing (src/plain_check.stet and src/promises.stet):
 - **Eligibility and scores match a plain check, and one subject never fills two requirements.** The
   plain check takes the best of all the arrangements that use no subject twice. Both the vector code
   and the code that takes one applicant at a time give its answer.
@@ -211,7 +303,7 @@ Checking and placing (src/plain_check.stet and src/promises.stet):
   the courses that they qualify for and that have a vacancy.
 - **A file with the same id twice is never accepted,** ignoring the capitals A to Z.
 
-In reading (src/sheet.stet):
+One rule is proved of reading (src/sheet.stet):
 - **No row that the plain reader passes on has a line break in a cell.** It's only tested that each
   command then refuses the file and names the right line, and that the vector reader does the same.
 
@@ -225,7 +317,9 @@ do these (src/reply_promises.stet):
 - **Nobody is offered, or kept waiting for, a choice that's recorded as given up,** and it stays
   given up. Nobody who's recorded as withdrawn has an offer or is on a waiting list.
 
-**Where the proofs stop.** These are only tested:
+### What's only tested
+
+The proofs don't cover these jobs:
 - The rest of reading the files: accepting every file that's valid, and refusing what's under a blank
   heading. Refusing a repeated option.
 - Telling when two ids are one person, or two columns are one subject. To the proofs, each id is a
@@ -247,19 +341,25 @@ do these (src/reply_promises.stet):
   itself.
 - Turning the lists into rows of text, and saving them with the right permissions.
 
-**Checked at run time.** The proofs rely on a few cheap checks, which stop the program if they fail.
+### What's checked on every run
+
+The proofs rely on a few cheap checks, which stop the program if they fail.
 The main ones are that applicants are checked in the order that they were read, that each choice has
 a known course and applicant, that the vector code never overwrites a result that it still needs,
 that the rounds are taken in order, and that nobody has two standing choices for one course.
 
-**The tests:**
+### The tests
+
+`stet prove --thorough` checks the proofs, and `stet test --thorough --scripts` runs the tests. A
+module's own tests are beside it. Those of whole commands are in src/end_to_end/, with a file for
+each subject, and their helpers are in src/main.tests. The scripts in test/ run the built program.
 - Both checkers are compared with a search of every assignment, on random courses and at their
   limits, and the offers with the textbook algorithm.
 - The vector reader accepts and refuses what the plain one does, on tidy, untidy and damaged rows. It
   gives up on a file that's edited while it reads.
-- The four files and `scores` match a plain version of the whole admission (src/plain_admission.tests), byte
-  for byte, on random files and at the edges of a packed bid, a tile and a section. That version
-  shares the program's plain readers.
+- The four files and `scores` match a plain version of the whole admission
+  (src/plain_admission.tests), byte for byte, on random files and at the edges of a packed bid, a
+  tile and a section. That version shares the program's plain readers.
 - With random rounds of replies and revisions, the four files, the totals and `changes` match a plain
   version (src/plain_replies.tests). A reply that doesn't fit is refused, and so is a cut that would
   leave someone worse off. `explain` has examples.
